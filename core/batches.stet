@@ -1,0 +1,31 @@
+// Cuts a job into batches for threads to share.
+//
+// The cuts depend only on the job's size, and never on the number of threads. So each step does the
+// same work, and gets the same answer, on any machine.
+import parallel
+
+// Enough batches for many cores to even out their loads.
+const most_batches = 512
+
+// A smaller batch would cost more to hand out than to run.
+const least_size = 256
+
+// The size of each batch but the last, for a job of `count` items. It's a power of two.
+pub fn size_for(count: Size) -> Size {
+  needed = max(count.ceil_div(most_batches), least_size)
+  1 << u64(needed - 1).bit_width()
+}
+
+// Calls `run(start, end)` for each batch of `0..count`, in parallel, and lists the results in
+// order.
+pub inline fn map<T>(count: Size, run: pure fn(Int, Int) -> T) -> List<T> {
+  size = size_for(count)
+  parallel.filled_by(count.ceil_div(size), k => run(k * size, min(k * size + size, count)))
+}
+
+// Where each of these sizes would start if they were laid end to end, and then where they'd end.
+pub fn bounds_of(sizes: [Int]) -> List<Int> {
+  var bounds: List<Int> = [0]
+  for k, size in sizes { bounds.push(bounds[k] + size) }
+  bounds
+}

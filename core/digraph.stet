@@ -1,0 +1,64 @@
+// A directed graph that can be walked along its links or against them.
+import parallel
+import ./rows { Rows }
+import ./scatter { Pair, Scatter }
+
+// Nodes are numbered from 0.
+pub type Node = u32
+
+// Stands in a list of nodes where there is none. It's above every real node.
+pub const no_node: Node = 0xffff_ffff
+
+// Every u32 but `no_node` can be a node.
+pub const max_nodes = 0xffff_ffff
+
+pub data Link { from: Node, to: Node }
+
+pub type GraphError = bad_node_count(Int) | unknown_node(UnknownNode)
+
+// The link at this position in the list has an end that isn't in the graph.
+pub data UnknownNode { position: Int, node: Node }
+
+GraphError is Shown {
+  fn text(self) -> Text {
+    match self {
+      :bad_node_count(count) => "a graph has from 0 to {max_nodes} nodes, and not {count}"
+      :unknown_node(bad) => "link {bad.position} names node {bad.node}, which isn't in the graph"
+    }
+  }
+}
+
+pub type Graph { internal readonly forward: Rows, internal readonly backward: Rows }
+
+// Builds the graph of the nodes in `0..node_count`, on all cores. Links may come in any order, be
+// repeated, or lead from a node to itself. If several are bad, the failure names the first.
+pub fn Graph.new(node_count: Int, links: [Link]) -> Graph fails GraphError {
+  if not 0 <= node_count <= max_nodes { fail :bad_node_count(node_count) }
+  if parallel.find_where(links, link => max(link.from, link.to) >= node_count) is some(position) {
+    link = links[position]
+    node = if link.from >= node_count { link.from } else { link.to }
+    fail :unknown_node(UnknownNode { position, node })
+  }
+
+  forward = Rows.of_pairs(node_count, Scatter(node_count, links.size, i => Pair {
+    key: links[i].from,
+    value: links[i].to,
+  }))
+
+  backward = Rows.of_pairs(node_count, Scatter(node_count, links.size, i => Pair {
+    key: links[i].to,
+    value: links[i].from,
+  }))
+
+  Graph { forward, backward }
+}
+
+pub fn Graph.node_count(self) -> Size { @forward.count() }
+
+pub fn Graph.link_count(self) -> Size { @forward.items.size }
+
+// The nodes that a node links to, in the order that the links were given.
+pub inline fn Graph.targets(self, node: Node) -> [Node] { @forward.row(node) }
+
+// The nodes that link to a node, in the order that the links were given.
+pub inline fn Graph.sources(self, node: Node) -> [Node] { @backward.row(node) }

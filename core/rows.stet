@@ -1,0 +1,40 @@
+// Many short lists of numbers, packed end to end in one long list.
+import parallel
+import ./batches
+import ./scatter { Scatter }
+
+// Row r is `items[starts[r]..starts[r + 1]]`.
+pub type Rows { pub readonly starts: List<Int>, pub readonly items: List<u32> }
+
+pub fn Rows.count(self) -> Size { @starts.size - 1 }
+
+pub inline fn Rows.row(self, row: Int) -> [u32] { @items[@starts[row]..@starts[row + 1]] }
+
+pub inline fn Rows.size_of(self, row: Int) -> Int { @starts[row + 1] - @starts[row] }
+
+// Puts each pair's value in the row that its key names. Values keep their order within a row.
+pub fn Rows.of_pairs(row_count: Size, pairs: Scatter) -> Rows {
+  bounds = batches.bounds_of(parallel.filled_by(pairs.range_count, range => pairs.count_in(range)))
+  total = bounds[pairs.range_count]
+
+  var starts = List.filled(row_count + 1, 0)
+  starts[row_count] = total
+  starts[..row_count].parallel_chunks(pairs.range_size, (first_row, edit own) => {
+    range = first_row / pairs.range_size
+    pairs.each_in(range, (row, _) => { own[row] += 1 })
+
+    var at = bounds[range]
+    for edit start in own { at += replace(edit start, at) }
+  })
+
+  var items = List.filled(total, u32(0))
+  parallel.parts(edit items, bounds, (range, edit own) => {
+    var next = starts.chunk_up_to(range, pairs.range_size).map(start => start - bounds[range])
+    pairs.each_in(range, (row, value) => {
+      own[next[row]] = value
+      next[row] += 1
+    })
+  })
+
+  Rows { starts, items }
+}
