@@ -3,11 +3,13 @@
 pub module
 
 import ./core/digraph
+import ./core/groups
 
 pub type Node = digraph.Node
 pub type Link = digraph.Link
 pub type Graph = digraph.Graph
 pub type GraphError = digraph.GraphError
 pub type UnknownNode = digraph.UnknownNode
+pub type Groups = groups.Groups
 
 pub const max_nodes = digraph.max_nodes

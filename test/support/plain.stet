@@ -1,0 +1,70 @@
+// A plain version of the package, for graphs that are too large to try every pair of nodes. It
+// uses another algorithm (Kosaraju's), and none of the package's code.
+import knots { Groups, Link, Node }
+
+// Says how the package's answer differs from the plain one, or returns none if they agree.
+pub fn first_mistake(node_count: Size, links: [Link], groups: Groups) -> Text? {
+  var targets = List.filled(node_count, List<Node>())
+  var sources = List.filled(node_count, List<Node>())
+  for link in links {
+    targets[link.from].push(link.to)
+    sources[link.to].push(link.from)
+  }
+
+  names = group_names(targets, sources)
+  for node, name in names {
+    if groups.group_of(u32(node)) != name { return "node {node} should be in group {name}" }
+  }
+
+  none
+}
+
+fn group_names(targets: [List<Node>], sources: [List<Node>]) -> List<Node> {
+  var names = List.filled(targets.size, u32(0)), is_grouped = List.filled(targets.size, false)
+  for root in reverse finishing_order(targets) {
+    if is_grouped[root] { continue }
+    is_grouped[root] = true
+
+    var group: List<Node> = [root], done = 0, lowest = root
+    while done < group.size {
+      for source in sources[group[done]] {
+        if not is_grouped[source] {
+          is_grouped[source] = true
+          group.push(source)
+          lowest = min(lowest, source)
+        }
+      }
+
+      done += 1
+    }
+
+    for node in group { names[node] = lowest }
+  }
+
+  names
+}
+
+// The nodes, in the order that a depth-first search finishes with them.
+fn finishing_order(targets: [List<Node>]) -> List<Node> {
+  var order = List<Node>(), is_seen = List.filled(targets.size, false), path = List<(Node, Int)>()
+  for root in 0..targets.size {
+    if is_seen[root] { continue }
+    is_seen[root] = true
+    path.push((u32(root), 0))
+    while path.pop() is some((node, next)) {
+      if next == targets[node].size {
+        order.push(node)
+        continue
+      }
+
+      path.push((node, next + 1))
+      target = targets[node][next]
+      if not is_seen[target] {
+        is_seen[target] = true
+        path.push((target, 0))
+      }
+    }
+  }
+
+  order
+}

@@ -1,0 +1,49 @@
+// Compares the package with the spec's own words, on graphs small enough to try every pair of
+// nodes.
+import knots { Graph, Groups, Link }
+
+// Whether each node can reach each other one, in any number of steps, including none.
+fn reach_table(node_count: Int, links: [Link]) -> List<List<Bool>> {
+  var reaches = List.filled_by(node_count, a => List.filled_by(node_count, b => a == b))
+  for link in links { reaches[link.from][link.to] = true }
+  for via in 0..node_count {
+    for a in 0..node_count {
+      for b in 0..node_count {
+        if reaches[a][via] and reaches[via][b] { reaches[a][b] = true }
+      }
+    }
+  }
+
+  reaches
+}
+
+fn expect_the_spec(node_count: Int, links: [Link]) {
+  groups = Groups.of(Graph.new(node_count, links))
+  reaches = reach_table(node_count, links)
+  nodes = List.filled_by(node_count, node => u32(node))
+  for node in nodes {
+    mutual = nodes.filter(other => reaches[node][other] and reaches[other][node])
+    expect groups.group_of(node) == mutual[0]
+  }
+}
+
+test "every graph of up to three nodes meets the spec" {
+  for node_count in 0..=3 {
+    for chosen in 0..1 << (node_count * node_count) {
+      var links = List<Link>()
+      for bit in 0..node_count * node_count {
+        link = Link { from: u32(bit / node_count), to: u32(bit % node_count) }
+        if (chosen >> bit) & 1 == 1 { links.push(link) }
+      }
+
+      expect_the_spec(node_count, links)
+    }
+  }
+}
+
+type FewNodes = Int where 1 <= it <= 14
+
+test "any small graph meets the spec" (node_count: FewNodes, pairs: List<(u8, u8)>) {
+  links = pairs.map(((a, b)) => Link { from: u32(a % node_count), to: u32(b % node_count) })
+  expect_the_spec(node_count, links)
+}

@@ -1,0 +1,35 @@
+// Compares the package with the plain version, on graphs that are cut into many batches.
+import knots { Graph, Groups, Link }
+import ../test/support/plain
+import ../test/support/shapes { Shape }
+
+fn mistake_on(node_count: Size, links: [Link]) -> Text? {
+  plain.first_mistake(node_count, links, Groups.of(Graph.new(node_count, links)))
+}
+
+test "each shape gets the plain version's answer" {
+  set_time_limit(120s)
+
+  shape = each(Shape.all)
+  node_count = each(64, 257, 6000)
+  expect mistake_on(node_count, shape.links(node_count, 1)) is none
+  expect mistake_on(node_count, shape.shuffled_links(node_count, 2)) is none
+}
+
+type SomeNodes = Int where 4 <= it <= 700
+
+test "so does a shape with stray links" (
+  shape: Shape,
+  node_count: SomeNodes,
+  seed: u16,
+  strays: List<(u16, u16)>,
+) {
+  set_time_limit(120s)
+
+  var links = shape.shuffled_links(node_count, seed)
+  for (a, b) in strays {
+    links.push(Link { from: u32(a % node_count), to: u32(b % node_count) })
+  }
+
+  expect mistake_on(node_count, links) is none
+}
