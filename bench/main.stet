@@ -1,0 +1,54 @@
+// Times the package on each test shape, beside the one-thread search in Stet's graph library.
+//
+// The arguments are a number of nodes, and then any shapes to time in place of all of them.
+import graph
+import knots { Graph, Groups, Link }
+import ../test/support/shapes { Shape }
+
+// The shortest of three runs, in milliseconds.
+fn best_time<T, E>(run: fn() -> T fails E) -> (T, Int) fails E {
+  var best = Int.max_value(), runs = 0
+  loop {
+    start = Clock.monotonic()
+    answer = run()
+    best = min(best, (Clock.monotonic() - start).ms())
+    runs += 1
+    if runs == 3 { return (answer, best) }
+  }
+}
+
+fn time_library(node_count: Size, links: [Link]) -> Int {
+  edges = links.map(link => (Int(link.from), Int(link.to)))
+  built = graph.Graph.from_edges(node_count, edges) else panic("a shape's links are in range")
+  best_time(() => built.strongly_connected_components()).1
+}
+
+fn print_row(cells: [Text]) {
+  Console.print(cells.map(cell => cell.pad_start(12)).join(""))
+}
+
+fn usage() -> u8 {
+  Log.line("usage: bench NODES [SHAPE...], with at least 4 nodes")
+  2
+}
+
+fn main() -> u8 {
+  args = Env.args()
+  node_count = args.first()?.to_int() else return usage()
+  if not 4 <= node_count <= knots.max_nodes { return usage() }
+
+  var chosen = List<Shape>()
+  for name in args[1..] { chosen.push(Shape.from_name("{name}") else return usage()) }
+  if chosen.is_empty() { chosen.extend(Shape.all) }
+
+  print_row(["shape", "links", "build ms", "groups ms", "library ms"])
+  for shape in chosen {
+    links = shape.shuffled_links(node_count, 1)
+    (built, build_ms) = best_time(() => Graph.new(node_count, links))
+    (_, groups_ms) = best_time(() => Groups.of(built))
+    library_ms = time_library(node_count, links)
+    print_row([shape.name, "{links.size}", "{build_ms}", "{groups_ms}", "{library_ms}"])
+  }
+
+  0
+}
