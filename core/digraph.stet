@@ -62,3 +62,8 @@ pub inline fn Graph.targets(self, node: Node) -> [Node] { @forward.row(node) }
 
 // The nodes that link to a node, in the order that the links were given.
 pub inline fn Graph.sources(self, node: Node) -> [Node] { @backward.row(node) }
+
+// Roughly what it costs to look at a node and all of its links.
+internal inline fn Graph.weight(self, node: Node) -> Int {
+  1 + @forward.size_of(node) + @backward.size_of(node)
+}

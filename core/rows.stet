@@ -38,3 +38,14 @@ pub fn Rows.of_pairs(row_count: Size, pairs: Scatter) -> Rows {
 
   Rows { starts, items }
 }
+
+// Builds rows in order, on one thread. `add_row(r, items)` pushes row r's items.
+pub inline fn Rows.build(row_count: Size, add_row: fn(Int, edit List<u32>)) -> Rows {
+  var starts = List.filled(row_count + 1, 0), items = List<u32>()
+  for row in 0..row_count {
+    add_row(row, edit items)
+    starts[row + 1] = items.size
+  }
+
+  Rows { starts, items }
+}

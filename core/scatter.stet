@@ -56,3 +56,15 @@ pub inline fn Scatter.each_in(self, range: Int, visit: fn(Int, u32)) {
     }
   }
 }
+
+// Where each number in `0..key_count` is in `keys`, which has no repeats. One that isn't there
+// gets 0.
+pub fn positions_of(key_count: Size, keys: [u32]) -> List<u32> {
+  pairs = Scatter(key_count, keys.size, i => Pair { key: keys[i], value: u32(i) })
+  var positions = List.filled(key_count, u32(0))
+  positions.parallel_chunks(pairs.range_size, (first_key, edit own) => {
+    pairs.each_in(first_key / pairs.range_size, (key, position) => { own[key] = position })
+  })
+
+  positions
+}

@@ -1,0 +1,16 @@
+// Works out which group each node is in. Each step takes whole groups out of the living nodes.
+import parallel
+import ./digraph { Graph, Node }
+import ./leftovers
+import ./node_set { NodeSet }
+import ./trim { trim }
+
+// Returns the lowest node of each node's group.
+pub fn group_names(graph: Graph) -> List<Node> {
+  // A node that's trimmed keeps its own number as its name.
+  var names = parallel.filled_by(graph.node_count(), node => u32(node))
+  var living = NodeSet.full(graph.node_count())
+  trim(graph, edit living)
+  leftovers.name_groups(graph, living, edit names)
+  names
+}
