@@ -1,5 +1,6 @@
 // A directed graph that can be walked along its links or against them.
 import parallel
+import ./node_set { NodeSet }
 import ./rows { Rows }
 import ./scatter { Pair, Scatter }
 
@@ -63,7 +64,7 @@ pub inline fn Graph.targets(self, node: Node) -> [Node] { @forward.row(node) }
 // The nodes that link to a node, in the order that the links were given.
 pub inline fn Graph.sources(self, node: Node) -> [Node] { @backward.row(node) }
 
-// Roughly what it costs to look at a node and all of its links.
-internal inline fn Graph.weight(self, node: Node) -> Int {
-  1 + @forward.size_of(node) + @backward.size_of(node)
+// Roughly what it costs to look at these nodes and all of their links.
+internal fn Graph.weight(self, nodes: NodeSet) -> Int {
+  nodes.sum(node => 1 + @forward.size_of(node) + @backward.size_of(node))
 }

@@ -10,6 +10,7 @@ pub fn name_groups(graph: Graph, living: NodeSet, edit names: [Node]) {
   nodes = living.list()
   positions = scatter.positions_of(graph.node_count(), nodes)
   links = Rows.build(nodes.size, (row, edit items) => {
+    graph.forward.prefetch_ahead(nodes, row)
     for target in graph.targets(nodes[row]) {
       if living.has(target) { items.push(positions[target]) }
     }

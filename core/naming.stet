@@ -1,6 +1,7 @@
 // Works out which group each node is in. Each step takes whole groups out of the living nodes.
 import parallel
 import ./digraph { Graph, Node }
+import ./giant
 import ./leftovers
 import ./node_set { NodeSet }
 import ./trim { trim }
@@ -11,6 +12,7 @@ pub fn group_names(graph: Graph) -> List<Node> {
   var names = parallel.filled_by(graph.node_count(), node => u32(node))
   var living = NodeSet.full(graph.node_count())
   trim(graph, edit living)
+  giant.extract(graph, edit living, edit names)
   leftovers.name_groups(graph, living, edit names)
   names
 }

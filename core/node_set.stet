@@ -7,10 +7,6 @@ import ./digraph { Node }
 // The bits from `node_count` on are never set.
 pub type NodeSet { node_count: Size, words: List<u64> }
 
-pub fn NodeSet.empty(node_count: Size) -> NodeSet {
-  NodeSet { node_count, words: List.filled(node_count.ceil_div(64), u64(0)) }
-}
-
 pub fn NodeSet.full(node_count: Size) -> NodeSet {
   var words = List.filled(node_count / 64, u64.max_value())
   if node_count % 64 > 0 { words.push((u64(1) << (node_count % 64)) - 1) }
@@ -21,8 +17,21 @@ inline fn bit_of(node: Node) -> u64 { u64(1) << (node % 64) }
 
 pub inline fn NodeSet.has(self, node: Node) -> Bool { @words[node / 64] & bit_of(node) != 0 }
 
+pub inline fn NodeSet.remove(edit self, node: Node) { @words[node / 64] &= ~bit_of(node) }
+
 pub fn NodeSet.remove_all(edit self, other: NodeSet) {
   for i, word in other.words { @words[i] &= ~word }
+}
+
+pub fn NodeSet.without(self, other: NodeSet) -> NodeSet {
+  var rest = copy self
+  rest.remove_all(other)
+  rest
+}
+
+pub fn NodeSet.first(self) -> Node? {
+  i = try @words.find_where(word => word != 0)
+  u32(i * 64 + @words[i].trailing_zeros())
 }
 
 // Visits the members of one batch of nodes, lowest first. A batch never splits a word.
@@ -57,6 +66,21 @@ pub inline fn NodeSet.sum(self, amount: pure fn(Node) -> Int) -> Int {
       total
     })
     .sum()
+}
+
+// The lowest of the members with the highest score, which is worked out in parallel.
+pub inline fn NodeSet.best(self, score: pure fn(Node) -> Int) -> Node? {
+  leaders = batches.map(@node_count, (start, end) => {
+    var leader: Node? = none, top = 0
+    @each_in(start, end, node => {
+      points = score(node)
+      if leader is none or points > top { (leader, top) = (node, points) }
+    })
+
+    leader
+  })
+
+  leaders.filter_map(leader => leader).max_by(node => (score(node), -Int(node)))
 }
 
 // The members, lowest first.

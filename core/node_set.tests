@@ -2,10 +2,18 @@ test "a set agrees with a list, on both sides of a word's end and a batch's" {
   node_count = each(0, 1, 63, 64, 65, 256, 257, 1000)
   nodes = List.filled_by(node_count, node => u32(node))
   var set = NodeSet.full(node_count)
-  expect set.list() == nodes and NodeSet.empty(node_count).list().is_empty()
+  expect set.list() == nodes and set.without(set).list().is_empty()
 
   set.remove_all(set.select(node => node % 3 == 0))
   kept = nodes.filter(node => node % 3 != 0)
   expect set.list() == kept and nodes.filter(node => set.has(node)) == kept
   expect set.sum(node => Int(node)) == kept.sum(node => Int(node))
+}
+
+test "the best member is the lowest of those that tie" {
+  var set = NodeSet.full(1000)
+  set.remove(299)
+  expect set.best(node => Int(node % 300)) == 599
+  expect set.best(_ => -1) == 0
+  expect set.without(set).best(_ => 1) is none
 }

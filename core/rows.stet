@@ -12,6 +12,13 @@ pub inline fn Rows.row(self, row: Int) -> [u32] { @items[@starts[row]..@starts[r
 
 pub inline fn Rows.size_of(self, row: Int) -> Int { @starts[row + 1] - @starts[row] }
 
+// Call this while reading row `order[at]`, to start loading the rows that come soon after. A row
+// takes two loads, of which the second needs the first, so they start at different distances.
+pub inline fn Rows.prefetch_ahead(self, order: [u32], at: Int) {
+  if order.get(at + 16) is some(row) { @starts.prefetch(row) }
+  if order.get(at + 8) is some(row) { @items.prefetch(@starts[row]) }
+}
+
 // Puts each pair's value in the row that its key names. Values keep their order within a row.
 pub fn Rows.of_pairs(row_count: Size, pairs: Scatter) -> Rows {
   bounds = batches.bounds_of(parallel.filled_by(pairs.range_count, range => pairs.count_in(range)))

@@ -11,7 +11,7 @@ const least_share = 32
 // would take a round for every two nodes. As it is, the rounds shrink geometrically, so their total
 // cost is linear.
 pub fn trim(graph: Graph, edit living: NodeSet) {
-  var weight = living.sum(node => graph.weight(node))
+  var weight = graph.weight(living)
   while weight > 0 {
     stranded = living.select(node => {
       not (has_other(graph.targets(node), node, living)
@@ -19,7 +19,7 @@ pub fn trim(graph: Graph, edit living: NodeSet) {
     })
 
     living.remove_all(stranded)
-    gain = stranded.sum(node => graph.weight(node))
+    gain = graph.weight(stranded)
     if gain * least_share < weight { return }
     weight -= gain
   }

@@ -1,0 +1,32 @@
+import ./digraph { Link }
+
+fn ring(start: Int, end: Int) -> List<Link> {
+  List.filled_by(end - start, k => {
+    Link { from: u32(start + k), to: u32(start + (k + 1) % (end - start)) }
+  })
+}
+
+// The nodes that are left, and each node's name.
+fn extracted(node_count: Size, links: [Link]) -> (List<Node>, List<Node>) {
+  var living = NodeSet.full(node_count), names = List.filled_by(node_count, node => u32(node))
+  extract(Graph.new(node_count, links), edit living, edit names)
+  (living.list(), names)
+}
+
+test "two giant knots are both extracted, though one leads to the other" {
+  (left, names) = extracted(200, ring(0, 100) + ring(100, 200) + [Link { from: 5, to: 150 }])
+  expect left.is_empty()
+  expect names == List.filled(100, u32(0)) + List.filled(100, u32(100))
+}
+
+test "busy nodes in small knots don't hide the giant" {
+  var links = ring(6, 400)
+  for start in [0, 2, 4] { links.append(ring(start, start + 2).repeat(3)) }
+  expect extracted(400, links).1[399] == 6
+}
+
+test "small knots are left for the tasks" {
+  var links = List<Link>()
+  for start in 0..100 by 2 { links.append(ring(start, start + 2)) }
+  expect extracted(100, links).0.size == 96
+}

@@ -1,0 +1,31 @@
+import ./digraph { Graph, Link }
+
+// Node 0 links to a level of `width` nodes, and each of those has two links to a second such level.
+// The `ballast` is links that can't be reached, which make a sweep look costly.
+fn fan(width: Int, ballast: Int) -> Graph {
+  var links = List.filled(ballast, Link { from: u32(2 * width + 1), to: u32(2 * width + 1) })
+  for k in 0..width {
+    links.push(Link { from: 0, to: u32(1 + k) })
+    for to in [k, (k + 1) % width] {
+      links.push(Link { from: u32(1 + k), to: u32(1 + width + to) })
+    }
+  }
+
+  Graph.new(2 * width + 2, links)
+}
+
+test "a level is crossed on one thread, on many, or by a sweep" {
+  (width, ballast) = each((10, 1000), (2100, 80_000), (2100, 0))
+  graph = fan(width, ballast)
+  var within = NodeSet.full(graph.node_count())
+  within.remove(3)
+  within.remove(4)
+
+  // Nodes 3 and 4 are the only ways to node `width + 4`.
+  expected = List
+    .filled_by(2 * width + 1, node => u32(node))
+    .filter(node => node != 3 and node != 4 and node != width + 4)
+  expect reach(graph.forward, graph.backward, within, 0).list() == expected
+  expect reach(graph.backward, graph.forward, within, u32(width + 2)).list()
+    == [0, 1, 2, u32(width + 2)]
+}
