@@ -46,13 +46,29 @@ pub fn Rows.of_pairs(row_count: Size, pairs: Scatter) -> Rows {
   Rows { starts, items }
 }
 
-// Builds rows in order, on one thread. `add_row(r, items)` pushes row r's items.
-pub inline fn Rows.build(row_count: Size, add_row: fn(Int, edit List<u32>)) -> Rows {
-  var starts = List.filled(row_count + 1, 0), items = List<u32>()
-  for row in 0..row_count {
-    add_row(row, edit items)
-    starts[row + 1] = items.size
-  }
+// Builds the rows in parallel. `add_row(r, items)` pushes row r's items after those already there.
+pub inline fn Rows.build(row_count: Size, add_row: pure fn(Int, edit List<u32>)) -> Rows {
+  Rows.join(batches.map(row_count, (start, end) => {
+    var starts = List.filled(end - start + 1, 0), items = List<u32>()
+    for row in start..end {
+      add_row(row, edit items)
+      starts[row - start + 1] = items.size
+    }
 
+    Rows { starts, items }
+  }))
+}
+
+fn Rows.join(pieces: [Rows]) -> Rows {
+  row_bounds = batches.bounds_of(pieces.map(piece => piece.count()))
+  item_bounds = batches.bounds_of(pieces.map(piece => piece.items.size))
+
+  var starts = List.filled(row_bounds[pieces.size] + 1, 0)
+  parallel.parts(edit starts[1..], row_bounds, (k, edit ends) => {
+    for row, edit end in ends { end = item_bounds[k] + pieces[k].starts[row + 1] }
+  })
+
+  var items = List.filled(item_bounds[pieces.size], u32(0))
+  parallel.parts(edit items, item_bounds, (k, edit own) => own.copy_from(pieces[k].items))
   Rows { starts, items }
 }

@@ -14,3 +14,10 @@ test "each value lands in its key's row, in order" {
   rows = Rows.of_pairs(row_count, Scatter(row_count, pair_count, i => pairs[i]))
   expect List.filled_by(rows.count(), row => rows.row(row).list()) == expected
 }
+
+test "rows that are built in batches come out in order" {
+  row_count = each(0, 1, 256, 257, 1000)
+  expected = List.filled_by(row_count, row => List.filled(row % 4, u32(row)))
+  rows = Rows.build(row_count, (row, edit items) => items.extend(expected[row]))
+  expect List.filled_by(rows.count(), row => rows.row(row).list()) == expected
+}
