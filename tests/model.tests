@@ -21,9 +21,12 @@ fn expect_the_spec(node_count: Int, links: [Link]) {
   groups = Groups.of(Graph.new(node_count, links))
   reaches = reach_table(node_count, links)
   nodes = List.filled_by(node_count, node => u32(node))
+  mutual = nodes.map(node => nodes.filter(other => reaches[node][other] and reaches[other][node]))
+  expect groups.names() == nodes.filter(node => mutual[node][0] == node)
   for node in nodes {
-    mutual = nodes.filter(other => reaches[node][other] and reaches[other][node])
-    expect groups.group_of(node) == mutual[0]
+    name = mutual[node][0]
+    expect groups.group_of(node) == name and groups.names()[groups.index_of(node)] == name
+    expect groups.members(node) == mutual[node]
   }
 }
 

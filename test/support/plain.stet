@@ -12,8 +12,17 @@ pub fn first_mistake(node_count: Size, links: [Link], groups: Groups) -> Text? {
   }
 
   names = group_names(targets, sources)
+  var members = List.filled(node_count, List<Node>())
   for node, name in names {
+    members[name].push(u32(node))
     if groups.group_of(u32(node)) != name { return "node {node} should be in group {name}" }
+  }
+
+  all_names = members.filter_map(group => group.min())
+  if groups.names() != all_names { return "the list of names is wrong" }
+  for index, name in all_names {
+    if groups.index_of(name) != index { return "group {name} should have index {index}" }
+    if groups.members(name) != members[name] { return "group {name} has the wrong members" }
   }
 
   none
