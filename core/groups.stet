@@ -1,18 +1,24 @@
 // The answer for a graph, and the ways to read it.
+import parallel
+import ./cycles
 import ./digraph { Graph, Node }
 import ./naming
 import ./partition { Partition }
+import ./rows { Rows }
 
 // A graph's strongly connected groups. Each is named by its lowest node.
 //
 // A method that takes a node answers for that node's group, so it takes a group's name or any other
 // member. Like an index into a list, a node that isn't in the graph causes a panic.
-pub type Groups { partition: Partition }
+pub type Groups { partition: Partition, cycles: Rows, knots: List<Node> }
 
 // Finds the groups of nodes that can all reach each other, on all cores.
 pub fn Groups.of(graph: Graph) -> Groups {
   partition = Partition(naming.group_names(graph))
-  Groups { partition }
+  examples = cycles.example_cycles(graph, partition)
+  knots =
+    parallel.filter(partition.names, name => examples.size_of(partition.index_of_name[name]) > 0)
+  Groups { partition, cycles: examples, knots }
 }
 
 // Every group's name, lowest first.
@@ -26,3 +32,14 @@ pub fn Groups.index_of(self, node: Node) -> Size { @partition.index_of(node) }
 
 // The nodes of a node's group, lowest first.
 pub fn Groups.members(self, node: Node) -> [Node] { @partition.members.row(@index_of(node)) }
+
+// The names of the groups that have a cycle, lowest first. Those are the groups of several nodes,
+// and the lone nodes that link to themselves.
+pub fn Groups.knots(self) -> [Node] { @knots }
+
+// An example cycle in a node's group, which is empty if the group isn't a knot. Each of its nodes
+// links to the next, and the last links to the first.
+//
+// It starts at the group's name, and is a shortest cycle through that node. A link from that node
+// to itself only counts in a group of one, since it wouldn't show what ties a larger one together.
+pub fn Groups.cycle(self, node: Node) -> [Node] { @cycles.row(@index_of(node)) }

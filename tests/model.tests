@@ -1,6 +1,6 @@
 // Compares the package with the spec's own words, on graphs small enough to try every pair of
 // nodes.
-import knots { Graph, Groups, Link }
+import knots { Graph, Groups, Link, Node }
 
 // Whether each node can reach each other one, in any number of steps, including none.
 fn reach_table(node_count: Int, links: [Link]) -> List<List<Bool>> {
@@ -17,6 +17,28 @@ fn reach_table(node_count: Int, links: [Link]) -> List<List<Bool>> {
   reaches
 }
 
+// The fewest links that lead from a node back to itself, without a link from any node to itself.
+fn shortest_round_trip(node_count: Int, links: [Link], start: Node) -> Int? {
+  var here = Set.of([start])
+  for steps in 1..=node_count {
+    here = Set.of(
+      links.filter(link => here.has(link.from) and link.from != link.to).map(link => link.to)
+    )
+    if here.has(start) { return steps }
+  }
+
+  none
+}
+
+fn expect_a_cycle(node_count: Int, links: [Link], name: Node, cycle: [Node]) {
+  has_own_link = links.has(Link { from: name, to: name })
+  expect cycle.size == (shortest_round_trip(node_count, links, name) else Int(has_own_link))
+  expect cycle.is_empty() or cycle[0] == name
+  for k, from in cycle {
+    expect links.has(Link { from, to: cycle[(k + 1) % cycle.size] })
+  }
+}
+
 fn expect_the_spec(node_count: Int, links: [Link]) {
   groups = Groups.of(Graph.new(node_count, links))
   reaches = reach_table(node_count, links)
@@ -27,7 +49,11 @@ fn expect_the_spec(node_count: Int, links: [Link]) {
     name = mutual[node][0]
     expect groups.group_of(node) == name and groups.names()[groups.index_of(node)] == name
     expect groups.members(node) == mutual[node]
+    expect_a_cycle(node_count, links, name, groups.cycle(node))
   }
+
+  expect groups.knots() == groups.names()
+    .filter(name => links.any(link => link.from == name and reaches[link.to][name]))
 }
 
 test "every graph of up to three nodes meets the spec" {

@@ -20,12 +20,55 @@ pub fn first_mistake(node_count: Size, links: [Link], groups: Groups) -> Text? {
 
   all_names = members.filter_map(group => group.min())
   if groups.names() != all_names { return "the list of names is wrong" }
+  var knots = List<Node>(), distances = List.filled(node_count, 0)
   for index, name in all_names {
     if groups.index_of(name) != index { return "group {name} should have index {index}" }
     if groups.members(name) != members[name] { return "group {name} has the wrong members" }
+
+    size = if members[name].size > 1 {
+      shortest_round_trip(targets, names, name, edit distances)
+    } else {
+      Int(targets[name].has(name))
+    }
+
+    cycle = groups.cycle(name)
+    if cycle.size != size { return "group {name} should have a cycle of {size} nodes" }
+    if size == 0 { continue }
+    if cycle[0] != name or not is_cycle(targets, cycle) { return "group {name} has a false cycle" }
+    knots.push(name)
   }
 
+  if groups.knots() != knots { return "the list of knots is wrong" }
   none
+}
+
+fn is_cycle(targets: [List<Node>], cycle: [Node]) -> Bool {
+  for k, node in cycle {
+    if not targets[node].has(cycle[(k + 1) % cycle.size]) { return false }
+  }
+
+  true
+}
+
+// A breadth-first search in one group. The group's `distances` have to start at 0.
+fn shortest_round_trip(
+  targets: [List<Node>],
+  names: [Node],
+  name: Node,
+  edit distances: [Int],
+) -> Int {
+  var queue = Deque<Node>()
+  queue.push_back(name)
+  while queue.pop_front() is some(node) {
+    for target in targets[node] {
+      if target == node or names[target] != name or distances[target] > 0 { continue }
+      if target == name { return distances[node] + 1 }
+      distances[target] = distances[node] + 1
+      queue.push_back(target)
+    }
+  }
+
+  panic("a group of several nodes has a cycle")
 }
 
 fn group_names(targets: [List<Node>], sources: [List<Node>]) -> List<Node> {
