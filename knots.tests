@@ -34,3 +34,25 @@ test "a refusal says what was wrong" {
   expect "{unknown}" == "link 3 names node 9, which isn't in the graph"
   expect "{GraphError.bad_node_count(-1)}" == "a graph has from 0 to 4294967295 nodes, and not -1"
 }
+
+test "two knots, a lone node that links to itself, and one that doesn't" {
+  groups = Groups.of(graph_of(7, [
+    (5, 1),
+    (1, 3),
+    (3, 5),
+    (1, 1),
+    (3, 2),
+    (5, 4),
+    (2, 4),
+    (4, 2),
+    (4, 0),
+    (6, 6),
+    (6, 3),
+  ]))
+
+  expect groups.names() == [0, 1, 2, 6] and groups.knots() == [1, 2, 6]
+  expect groups.group_of(5) == 1 and groups.index_of(4) == 2 and groups.members(3) == [1, 3, 5]
+  expect groups.cycle(5) == [1, 3, 5] and groups.cycle(6) == [6] and groups.cycle(0).is_empty()
+  expect groups.targets(1) == [2] and groups.targets(2) == [0] and groups.targets(6) == [1]
+  expect groups.targets(0).is_empty() and groups.link_count() == 3
+}

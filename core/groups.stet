@@ -1,5 +1,6 @@
 // The answer for a graph, and the ways to read it.
 import parallel
+import ./between
 import ./cycles
 import ./digraph { Graph, Node }
 import ./naming
@@ -10,7 +11,7 @@ import ./rows { Rows }
 //
 // A method that takes a node answers for that node's group, so it takes a group's name or any other
 // member. Like an index into a list, a node that isn't in the graph causes a panic.
-pub type Groups { partition: Partition, cycles: Rows, knots: List<Node> }
+pub type Groups { partition: Partition, cycles: Rows, knots: List<Node>, links: Rows }
 
 // Finds the groups of nodes that can all reach each other, on all cores.
 pub fn Groups.of(graph: Graph) -> Groups {
@@ -18,7 +19,7 @@ pub fn Groups.of(graph: Graph) -> Groups {
   examples = cycles.example_cycles(graph, partition)
   knots =
     parallel.filter(partition.names, name => examples.size_of(partition.index_of_name[name]) > 0)
-  Groups { partition, cycles: examples, knots }
+  Groups { partition, cycles: examples, knots, links: between.links_between(graph, partition) }
 }
 
 // Every group's name, lowest first.
@@ -43,3 +44,10 @@ pub fn Groups.knots(self) -> [Node] { @knots }
 // It starts at the group's name, and is a shortest cycle through that node. A link from that node
 // to itself only counts in a group of one, since it wouldn't show what ties a larger one together.
 pub fn Groups.cycle(self, node: Node) -> [Node] { @cycles.row(@index_of(node)) }
+
+// The graph between groups: the names of the other groups that a node's group links to, lowest
+// first and each once. Following these never leads back to the same group.
+pub fn Groups.targets(self, node: Node) -> [Node] { @links.row(@index_of(node)) }
+
+// The number of links in the graph between groups.
+pub fn Groups.link_count(self) -> Size { @links.items.size }

@@ -39,6 +39,12 @@ fn expect_a_cycle(node_count: Int, links: [Link], name: Node, cycle: [Node]) {
   }
 }
 
+fn expect_no_cycles_between(node_count: Int, groups: Groups) {
+  links = groups.names().flat_map(from => groups.targets(from).map(to => Link { from, to }))
+  reaches = reach_table(node_count, links)
+  expect not links.any(link => reaches[link.to][link.from])
+}
+
 fn expect_the_spec(node_count: Int, links: [Link]) {
   groups = Groups.of(Graph.new(node_count, links))
   reaches = reach_table(node_count, links)
@@ -50,7 +56,14 @@ fn expect_the_spec(node_count: Int, links: [Link]) {
     expect groups.group_of(node) == name and groups.names()[groups.index_of(node)] == name
     expect groups.members(node) == mutual[node]
     expect_a_cycle(node_count, links, name, groups.cycle(node))
+
+    exits = links.filter(link => mutual[node].has(link.from) and not mutual[node].has(link.to))
+    expect groups.targets(node)
+      == nodes.filter(other => exits.any(link => mutual[link.to][0] == other))
   }
+
+  expect groups.link_count() == groups.names().sum(name => groups.targets(name).size)
+  expect_no_cycles_between(node_count, groups)
 
   expect groups.knots() == groups.names()
     .filter(name => links.any(link => link.from == name and reaches[link.to][name]))

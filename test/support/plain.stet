@@ -12,7 +12,13 @@ pub fn first_mistake(node_count: Size, links: [Link], groups: Groups) -> Text? {
   }
 
   names = group_names(targets, sources)
-  var members = List.filled(node_count, List<Node>())
+  mistake_in_members(names, groups)
+    else mistake_in_cycles(targets, names, groups)
+    else mistake_in_links(links, names, groups)
+}
+
+fn mistake_in_members(names: [Node], groups: Groups) -> Text? {
+  var members = List.filled(names.size, List<Node>())
   for node, name in names {
     members[name].push(u32(node))
     if groups.group_of(u32(node)) != name { return "node {node} should be in group {name}" }
@@ -20,12 +26,19 @@ pub fn first_mistake(node_count: Size, links: [Link], groups: Groups) -> Text? {
 
   all_names = members.filter_map(group => group.min())
   if groups.names() != all_names { return "the list of names is wrong" }
-  var knots = List<Node>(), distances = List.filled(node_count, 0)
   for index, name in all_names {
     if groups.index_of(name) != index { return "group {name} should have index {index}" }
     if groups.members(name) != members[name] { return "group {name} has the wrong members" }
+  }
 
-    size = if members[name].size > 1 {
+  none
+}
+
+// This and the next check rely on the members, which have been checked by now.
+fn mistake_in_cycles(targets: [List<Node>], names: [Node], groups: Groups) -> Text? {
+  var knots = List<Node>(), distances = List.filled(names.size, 0)
+  for name in groups.names() {
+    size = if groups.members(name).size > 1 {
       shortest_round_trip(targets, names, name, edit distances)
     } else {
       Int(targets[name].has(name))
@@ -38,8 +51,20 @@ pub fn first_mistake(node_count: Size, links: [Link], groups: Groups) -> Text? {
     knots.push(name)
   }
 
-  if groups.knots() != knots { return "the list of knots is wrong" }
-  none
+  if groups.knots() != knots { "the list of knots is wrong" } else { none }
+}
+
+fn mistake_in_links(links: [Link], names: [Node], groups: Groups) -> Text? {
+  var expected = List<(Node, Node)>()
+  for link in links {
+    if names[link.from] != names[link.to] { expected.push((names[link.from], names[link.to])) }
+  }
+
+  expected.sort()
+  expected.dedup()
+  found = groups.names().flat_map(from => groups.targets(from).map(to => (from, to)))
+  if found != expected { return "the links between groups are wrong" }
+  if groups.link_count() != expected.size { "the count of links is wrong" } else { none }
 }
 
 fn is_cycle(targets: [List<Node>], cycle: [Node]) -> Bool {
