@@ -7,10 +7,7 @@ import ./scatter { Pair, Scatter }
 // Nodes are numbered from 0.
 pub type Node = u32
 
-// Stands in a list of nodes where there is none. It's above every real node.
-pub const no_node: Node = 0xffff_ffff
-
-// Every u32 but `no_node` can be a node.
+// A count of nodes has to fit in a u32 too.
 pub const max_nodes = 0xffff_ffff
 
 pub data Link { from: Node, to: Node }
@@ -63,6 +60,21 @@ pub inline fn Graph.targets(self, node: Node) -> [Node] { @forward.row(node) }
 
 // The nodes that link to a node, in the order that the links were given.
 pub inline fn Graph.sources(self, node: Node) -> [Node] { @backward.row(node) }
+
+// The graph of just these nodes, numbered from 0 in the same order. `listed` is `nodes.list()`.
+internal fn Graph.restricted_to(self, nodes: NodeSet, listed: [Node]) -> Graph {
+  Graph { forward: restrict(@forward, nodes, listed), backward: restrict(@backward, nodes, listed) }
+}
+
+fn restrict(links: Rows, nodes: NodeSet, listed: [Node]) -> Rows {
+  numbering = nodes.numbering()
+  Rows.build(listed.size, (row, edit kept) => {
+    links.prefetch_ahead(listed, row)
+    for other in links.row(listed[row]) {
+      if nodes.has(other) { kept.push(numbering.of(other)) }
+    }
+  })
+}
 
 // Roughly what it costs to look at these nodes and all of their links.
 internal fn Graph.weight(self, nodes: NodeSet) -> Int {

@@ -1,66 +1,81 @@
-// Splits the living nodes into islands, which have no links between them in either direction. A
-// group is never on two islands, so each island can be searched by itself.
+// Splits a graph into islands, which have no links between them in either direction. A group is
+// never on two islands, so each island can be searched by itself.
 //
 // A node's label is a node of its own island that's no higher than itself. So the labels always
 // form a forest, whose roots are their own labels.
 import parallel
 import ./batches
-import ./digraph { Graph, Node, no_node }
-import ./node_set { NodeSet }
+import ./digraph { Graph, Node }
+import ./rows { Rows }
 import ./scatter { Pair }
 
 // Spreading alone could take a round for each node of a long island. After this many, most links
 // have the same label at both ends, and it's cheaper to join the others one by one.
-const spreading_rounds = 3
+const spreading_rounds = 2
 
-// Labels each living node with the lowest node of its island, and the others with `no_node`.
-pub fn label(graph: Graph, living: NodeSet) -> List<Node> {
-  var labels = parallel.filled_by(graph.node_count(), node => {
-    if living.has(u32(node)) { u32(node) } else { no_node }
-  })
+// Labels each node with the lowest node of its island.
+pub fn label(graph: Graph) -> List<Node> {
+  var labels = parallel.filled_by(graph.node_count(), node => u32(node))
+  for _ in 0..spreading_rounds { labels = shortcut(spread(graph, labels)) }
 
-  var next = parallel.filled_by(graph.node_count(), _ => no_node)
-  for _ in 0..spreading_rounds {
-    living.assign(edit next, node => labels[lowest_label_near(graph, labels, node)])
-    swap(edit labels, edit next)
+  for seams in find_seams(graph.forward, labels) {
+    for at, seam in seams {
+      if seams.get(at + 16) is some(later) {
+        labels.prefetch(later.key)
+        labels.prefetch(later.value)
+      }
+
+      join(edit labels, seam.key, seam.value)
+    }
   }
 
-  for seams in find_seams(graph, living, labels) {
-    for seam in seams { join(edit labels, seam.key, seam.value) }
-  }
-
-  // Each round halves every node's distance from its root.
-  while living.sum(node => Int(labels[labels[node]] != labels[node])) > 0 {
-    living.assign(edit next, node => labels[labels[node]])
-    swap(edit labels, edit next)
+  while parallel.find_where(labels, label => labels[label] != label) is not none {
+    labels = shortcut(labels)
   }
 
   labels
 }
 
-// A neighbor that isn't living has the highest label of all, so it needs no test.
-inline fn lowest_label_near(graph: Graph, labels: [Node], node: Node) -> Node {
-  var lowest = labels[node]
-  for target in graph.targets(node) { lowest = min(lowest, labels[target]) }
-  for source in graph.sources(node) { lowest = min(lowest, labels[source]) }
-  lowest
+// Gives each node the lowest label among itself and its neighbors.
+fn spread(graph: Graph, labels: [Node]) -> List<Node> {
+  var next = parallel.map(labels, label => label)
+  next.parallel_chunks(batches.size_for(labels.size), (start, edit own) => {
+    lower_labels(graph.forward, labels, start, edit own)
+    lower_labels(graph.backward, labels, start, edit own)
+  })
+
+  next
 }
 
-// The two labels of each link whose living ends disagree.
-fn find_seams(graph: Graph, living: NodeSet, labels: [Node]) -> List<List<Pair>> {
-  batches.map(graph.node_count(), (start, end) => {
+fn lower_labels(links: Rows, labels: [Node], start: Int, edit own: [Node]) {
+  each_far_label(links, labels, start, start + own.size, (node, label) => {
+    own[node - start] = min(own[node - start], label)
+  })
+}
+
+// Gives each node its label's label, which halves its distance from its root.
+fn shortcut(labels: [Node]) -> List<Node> { parallel.map(labels, label => labels[label]) }
+
+// The two labels of each link whose ends disagree.
+fn find_seams(links: Rows, labels: [Node]) -> List<List<Pair>> {
+  batches.map(labels.size, (start, end) => {
     var seams = List<Pair>()
-    living.each_in(start, end, node => {
-      for target in graph.targets(node) {
-        other = labels[target]
-        if other != labels[node] and other != no_node {
-          seams.push(Pair { key: labels[node], value: other })
-        }
-      }
+    each_far_label(links, labels, start, end, (node, label) => {
+      if label != labels[node] { seams.push(Pair { key: labels[node], value: label }) }
     })
 
     seams
   })
+}
+
+// Calls `visit(node, label)` with the label at the far end of each link of the nodes in
+// `start..end`. The labels are fetched first, in a loop with no branches, so their loads overlap.
+inline fn each_far_label(links: Rows, labels: [Node], start: Int, end: Int, visit: fn(Int, Node)) {
+  first = links.starts[start]
+  far_labels = links.items[first..links.starts[end]].map(other => labels[other])
+  for node in start..end {
+    for at in links.starts[node]..links.starts[node + 1] { visit(node, far_labels[at - first]) }
+  }
 }
 
 inline fn join(edit labels: [Node], a: Node, b: Node) {

@@ -108,3 +108,20 @@ pub inline fn NodeSet.assign(self, edit table: [u32], value: pure fn(Node) -> u3
     @each_in(start, start + own.size, node => { own[Int(node) - start] = value(node) })
   })
 }
+
+// Numbers a set's members from 0, in order. Like the set, it's small enough to stay in the cache.
+pub type Numbering { words: [u64], count_before: List<u32> }
+
+pub fn NodeSet.numbering(self) -> Numbering {
+  var count_before = List.filled(@words.size, u32(0)), count = 0
+  for i, word in @words {
+    count_before[i] = u32(count)
+    count += word.count_ones()
+  }
+
+  Numbering { words: @words, count_before }
+}
+
+pub inline fn Numbering.of(self, member: Node) -> u32 {
+  @count_before[member / 64] + u32((@words[member / 64] & (bit_of(member) - 1)).count_ones())
+}

@@ -19,6 +19,12 @@ pub inline fn Rows.prefetch_ahead(self, order: [u32], at: Int) {
   if order.get(at + 8) is some(row) { @items.prefetch(@starts[row]) }
 }
 
+// Starts loading the entries of `table` that a row names. A long row needs only its first few,
+// since the processor runs ahead by itself in a long loop.
+pub inline fn Rows.prefetch_entries(self, row: Int, table: [u32]) {
+  for item in @row(row).first_items(16) { table.prefetch(item) }
+}
+
 // Puts each pair's value in the row that its key names. Values keep their order within a row.
 pub fn Rows.of_pairs(row_count: Size, pairs: Scatter) -> Rows {
   bounds = batches.bounds_of(parallel.filled_by(pairs.range_count, range => pairs.count_in(range)))

@@ -1,5 +1,4 @@
 // Tarjan's search for strongly connected groups, on one thread.
-import ./digraph { no_node }
 import ./rows { Rows }
 
 // An open node has been seen, but isn't in a group yet. Its rank is its position among the open
@@ -13,7 +12,7 @@ data Visit { rank: u32, low: u32, next: Int, end: Int }
 
 // Returns the lowest node of each node's group. Row n of `links` has the nodes that n links to.
 pub fn lowest_in_group(links: Rows) -> List<u32> {
-  var lowest = List.filled(links.count(), no_node), ranks = List.filled(links.count(), unseen)
+  var lowest = List.filled(links.count(), u32(0)), ranks = List.filled(links.count(), unseen)
 
   // The path is a list and not a recursion, since it can be as long as the graph.
   var open = List<u32>(), path = List<Visit>()
