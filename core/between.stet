@@ -12,13 +12,17 @@ const giant_share = 8
 pub fn links_between(graph: Graph, partition: Partition) -> Rows {
   Rows.build(partition.names.size, (index, edit targets) => {
     name = partition.names[index]
-    members = partition.members.row(index)
-    if members.size * giant_share > graph.node_count() {
+    if partition.members.size_of(index) * giant_share > graph.node_count() {
       targets.append(targets_of_giant(graph, partition, name))
     } else {
       first = targets.size
-      for member in members {
-        for target in graph.targets(member) {
+
+      // All the members are in one list, so looking ahead runs on into the next groups.
+      members = partition.members.items[..]
+      for at in partition.members.starts[index]..partition.members.starts[index + 1] {
+        graph.forward.prefetch_ahead(members, at)
+        graph.forward.prefetch_entries(members, at, partition.name_of)
+        for target in graph.targets(members[at]) {
           other = partition.name_of[target]
           if other != name { targets.push(other) }
         }

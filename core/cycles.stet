@@ -14,6 +14,7 @@ pub fn example_cycles(graph: Graph, partition: Partition) -> Rows {
     name = partition.names[index]
     size = partition.members.size_of(index)
     if size > 1 {
+      prefetch_members(graph, positions, partition.members.row(index).first_items(32))
       marks = Marks {
         positions,
         first: partition.members.starts[index],
@@ -25,6 +26,20 @@ pub fn example_cycles(graph: Graph, partition: Partition) -> Rows {
       cycle.push(name)
     }
   })
+}
+
+// A search of a small knot would otherwise wait for memory at every step.
+inline fn prefetch_members(graph: Graph, positions: [u32], members: [Node]) {
+  for member in members {
+    graph.forward.starts.prefetch(member)
+    graph.backward.starts.prefetch(member)
+    positions.prefetch(member)
+  }
+
+  for member in members {
+    graph.forward.items.prefetch(graph.forward.starts[member])
+    graph.backward.items.prefetch(graph.backward.starts[member])
+  }
 }
 
 // Says which searches have seen each member of one knot, with a bit for each search. The members'

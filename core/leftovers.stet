@@ -37,7 +37,7 @@ fn lowest_in_group(graph: Graph) -> List<Node> {
 fn task_links(links: Rows, own_nodes: [Node], positions: [u32], first: u32) -> Rows {
   Rows.build(own_nodes.size, (row, edit items) => {
     links.prefetch_ahead(own_nodes, row)
-    if own_nodes.get(row + 4) is some(soon) { links.prefetch_entries(soon, positions) }
+    links.prefetch_entries(own_nodes, row, positions)
     for target in links.row(own_nodes[row]) { items.push(positions[target] - first) }
   })
 }

@@ -19,9 +19,10 @@ pub inline fn Rows.prefetch_ahead(self, order: [u32], at: Int) {
   if order.get(at + 8) is some(row) { @items.prefetch(@starts[row]) }
 }
 
-// Starts loading the entries of `table` that a row names. A long row needs only its first few,
-// since the processor runs ahead by itself in a long loop.
-pub inline fn Rows.prefetch_entries(self, row: Int, table: [u32]) {
+// The third load, for a loop that also looks up each item in `table`. A long row needs only its
+// first few, since the processor runs ahead by itself in a long loop.
+pub inline fn Rows.prefetch_entries(self, order: [u32], at: Int, table: [u32]) {
+  row = order.get(at + 4) else return
   for item in @row(row).first_items(16) { table.prefetch(item) }
 }
 
