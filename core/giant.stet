@@ -15,10 +15,11 @@ const most_misses = 2
 pub fn extract(graph: Graph, edit living: NodeSet, edit names: [Node]) {
   var misses = 0
   while misses < most_misses and choose_pivot(graph, living, misses) is some(pivot) {
-    ahead = reach(graph.forward, graph.backward, living, pivot)
+    group = group_of(graph, living, pivot) else {
+      misses += 1
+      continue
+    }
 
-    // A path from a node of the group back to the pivot never leaves what the pivot reaches.
-    group = reach(graph.backward, graph.forward, ahead, pivot)
     name = group.first() else panic("a group has its pivot")
     group.assign(edit names, _ => name)
 
@@ -26,6 +27,14 @@ pub fn extract(graph: Graph, edit living: NodeSet, edit names: [Node]) {
     living.remove_all(group)
     if is_giant { trim(graph, edit living) } else { misses += 1 }
   }
+}
+
+// Returns none if either search is too thin to be worth finishing.
+fn group_of(graph: Graph, living: NodeSet, pivot: Node) -> NodeSet? {
+  ahead = try reach(graph.forward, graph.backward, living, pivot)
+
+  // A path from a node of the group back to the pivot never leaves what the pivot reaches.
+  reach(graph.backward, graph.forward, ahead, pivot)
 }
 
 // A node with many links both in and out is likely to be in the giant knot. Where that has misled,

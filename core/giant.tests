@@ -30,3 +30,18 @@ test "small knots are left for the tasks" {
   for start in 0..100 by 2 { links.append(ring(start, start + 2)) }
   expect extracted(100, links).0.size == 96
 }
+
+test "a long, thin knot is left for the tasks too" {
+  expect extracted(2000, ring(0, 2000)).0.size == 2000
+}
+
+test "a wide knot is extracted, though a long, thin loop hangs from it" {
+  var links = ring(0, 1100)
+  for spoke in 1100..20_000 {
+    links.push(Link { from: 0, to: u32(spoke) })
+    links.push(Link { from: u32(spoke), to: 0 })
+  }
+
+  (left, names) = extracted(20_000, links)
+  expect left.is_empty() and names.all(name => name == 0)
+}

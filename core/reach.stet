@@ -11,14 +11,25 @@ const least_shared_links = 2048
 // in order and usually stops early. Each link is in just one level, so sweeps take linear time.
 const sweep_advantage = 16
 
+// A search is thin if it has gone this deep, and found fewer nodes than this for each level.
+const thin_depth = 1024
+const thin_width = 16
+
 // The nodes of `within` that `start` reaches without leaving it. The search follows the links in
 // `along`, and `against` has the same links turned round.
-pub fn reach(along: Rows, against: Rows, within: NodeSet, start: Node) -> NodeSet {
+//
+// It gives up on a thin search, and returns none. No other thread could help with one, and Tarjan's
+// search does in one pass what a pivot needs two for.
+pub fn reach(along: Rows, against: Rows, within: NodeSet, start: Node) -> NodeSet? {
   var unseen = copy within, level: List<Node> = [start], next = List<Node>()
   unseen.remove(start)
 
-  var sweep_cost = cost_of_sweep(against, unseen)
+  var sweep_cost = cost_of_sweep(against, unseen), depth = 0, found_count = 0
   while not level.is_empty() {
+    depth += 1
+    found_count += level.size
+    if depth >= thin_depth and found_count < depth * thin_width { return none }
+
     link_count = count_links(along, level)
     next.clear()
     if link_count * sweep_advantage >= sweep_cost {

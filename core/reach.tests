@@ -25,7 +25,7 @@ test "a level is crossed on one thread, on many, or by a sweep" {
   expected = List
     .filled_by(2 * width + 1, node => u32(node))
     .filter(node => node != 3 and node != 4 and node != width + 4)
-  expect reach(graph.forward, graph.backward, within, 0).list() == expected
-  expect reach(graph.backward, graph.forward, within, u32(width + 2)).list()
+  expect reach(graph.forward, graph.backward, within, 0)?.list() == expected
+  expect reach(graph.backward, graph.forward, within, u32(width + 2))?.list()
     == [0, 1, 2, u32(width + 2)]
 }
