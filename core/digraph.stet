@@ -31,6 +31,10 @@ pub type Graph { internal readonly forward: Rows, internal readonly backward: Ro
 // Builds the graph of the nodes in `0..node_count`, on all cores. Links may come in any order, be
 // repeated, or lead from a node to itself. If several are bad, the failure names the first.
 pub fn Graph.new(node_count: Int, links: [Link]) -> Graph fails GraphError {
+  claim succeeds
+    == (0 <= node_count <= max_nodes
+      and every link in links { link.from < node_count and link.to < node_count })
+
   if not 0 <= node_count <= max_nodes { fail :bad_node_count(node_count) }
   if parallel.find_where(links, link => max(link.from, link.to) >= node_count) is some(position) {
     link = links[position]
