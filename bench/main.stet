@@ -37,10 +37,7 @@ fn main() -> u8 {
   node_count = args.first()?.to_int() else return usage()
   if not 4 <= node_count <= knots.max_nodes { return usage() }
 
-  var chosen = List<Shape>()
-  for name in args[1..] { chosen.push(Shape.from_name("{name}") else return usage()) }
-  if chosen.is_empty() { chosen.extend(Shape.all) }
-
+  chosen = shapes.named(args[1..].map(name => "{name}")) else return usage()
   print_row(["shape", "links", "build ms", "groups ms", "library ms"])
   for shape in chosen {
     links = shape.shuffled_links(node_count, 1)

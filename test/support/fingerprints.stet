@@ -1,7 +1,7 @@
 // Prints a hash of the whole answer for each shape, so that a script can compare thread counts.
 //
-// The first argument is the number of nodes. If "check" follows, each answer is also compared with
-// the plain version's.
+// The arguments are "hash" or "check", a number of nodes, and any shapes to use in place of all of
+// them. "check" also compares each answer with the plain version's.
 import knots { Graph, Groups, Node }
 import ./plain
 import ./shapes { Shape }
@@ -27,9 +27,11 @@ fn fingerprint(node_count: Size, groups: Groups) -> u64 {
 
 fn main() -> u8 {
   args = Env.args()
-  node_count = args.first()?.to_int() else return 2
-  should_check = args.get(1) is some(word) and "{word}" == "check"
-  for shape in Shape.all {
+  [mode, count, ..] = args else return 2
+  should_check = "{mode}" == "check"
+  node_count = count.to_int() else return 2
+  chosen = shapes.named(args[2..].map(name => "{name}")) else return 2
+  for shape in chosen {
     for is_shuffled in [false, true] {
       links = if is_shuffled {
         shape.shuffled_links(node_count, 7)

@@ -13,7 +13,17 @@ pub type Shape =
   | chain   // One path through every node.
   | grid    // Two-way streets, where the giant knot is wide and far across.
   | twins   // Two giant knots, of which one leads to the other.
+  | star    // One hub, which shares a knot with half of the nodes and links to a path of the rest.
   | decoy   // A giant knot, beside a hub in a tiny knot that makes a bad pivot.
+
+// The shapes with these names, or all of them if there are no names. It's none if one is unknown.
+pub fn named(names: [Text]) -> List<Shape>? {
+  if names.is_empty() { return Shape.all.list() }
+
+  var found = List<Shape>()
+  for name in names { found.push(try Shape.from_name(name)) }
+  found
+}
 
 // The shape's links, with its nodes numbered in a random order.
 pub fn Shape.shuffled_links(self, node_count: Size, seed: Int) -> List<Link> {
@@ -50,6 +60,10 @@ pub fn Shape.links(self, node_count: Size, seed: Int) -> List<Link> {
       sketch.add_random(0, half, 6 * half)
       sketch.add_random(half, node_count, 6 * half)
       for node in 0..half by 16 { sketch.add(node, half + node) }
+    }
+    :star => for node in 1..node_count {
+      sketch.add(0, node)
+      if node < half { sketch.add(node, 0) } else { sketch.add(node - 1, node) }
     }
     :decoy => {
       sketch.add_random(2, node_count, 6 * node_count)
