@@ -11,3 +11,8 @@
 4. The graph between groups has a link wherever my graph has one from a group to another, and nowhere else. It has no cycles and no repeated links.
 5. No shape of graph, however deep or lopsided, overflows the stack or takes quadratic time.
 6. A link to a node that doesn't exist is refused, and never dropped.
+
+## Other rules
+- If several cycles are equally short, which one is the example can depend on the order that the links were given in. No other answer about groups does.
+- If several links are bad, the failure names the first of them, and its `from` before its `to`.
+- A graph with no nodes is allowed, and has no groups.
