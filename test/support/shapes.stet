@@ -15,6 +15,10 @@ pub type Shape =
   | twins   // Two giant knots, of which one leads to the other.
   | star    // One hub, which shares a knot with half of the nodes and links to a path of the rest.
   | decoy   // A giant knot, beside a hub in a tiny knot that makes a bad pivot.
+  | crawl   // Pages in order, which mostly link within their own site.
+  | social  // Followers of a few huge hubs, with nodes and links in no order.
+  | deps    // Dependencies on older nodes, apart from the links that close small knots.
+  | roads   // Streets between neighbors, of which some are missing and some one-way.
 
 // The shapes with these names, or all of them if there are no names. It's none if one is unknown.
 pub fn named(names: [Text]) -> List<Shape>? {
@@ -74,6 +78,10 @@ pub fn Shape.links(self, node_count: Size, seed: Int) -> List<Link> {
 
       sketch.add(1, half)
     }
+    :crawl => sketch.add_crawl(node_count)
+    :social => sketch.add_followers(node_count)
+    :deps => sketch.add_dependencies(node_count)
+    :roads => sketch.add_roads(node_count)
   }
 
   sketch.links
@@ -134,6 +142,70 @@ fn Sketch.add_grid(edit self, node_count: Int) {
       if node + step >= node_count or (step == 1 and (node + 1) % width == 0) { continue }
       @add(node, node + step)
       @add(node + step, node)
+    }
+  }
+}
+
+// A number below `limit`. Each of the `draws` makes low numbers likelier.
+fn Sketch.skewed(edit self, limit: Int, draws: Int) -> Int {
+  var number = limit - 1
+  for _ in 0..draws { number = @rng.below(number + 1) }
+  number
+}
+
+// A fifth of the pages link nowhere, and some of the small sites never link to another.
+fn Sketch.add_crawl(edit self, node_count: Int) {
+  var start = 0
+  while start < node_count {
+    size = min(1 + @skewed(2000, 4), node_count - start)
+    chance_of_leaving = if size < 100 and @rng.chance(0.6) { 0.0 } else { 0.15 }
+    for page in start..start + size {
+      if @rng.chance(0.2) { continue }
+      for _ in 0..1 + @skewed(37, 2) {
+        is_leaving = @rng.chance(chance_of_leaving)
+        @add(page, if is_leaving { @rng.below(node_count) } else { start + @skewed(size, 2) })
+      }
+    }
+
+    start += size
+  }
+}
+
+// A tenth of the links go to a few hubs. A quarter of the nodes have no followers.
+fn Sketch.add_followers(edit self, node_count: Int) {
+  var by_fame = List.filled_by(node_count, node => node)
+  @rng.shuffle(edit by_fame)
+  for _ in 0..10 * node_count {
+    followed = @skewed(node_count - node_count / 4, if @rng.chance(0.1) { 20 } else { 3 })
+    @add(by_fame[@skewed(node_count, 2)], by_fame[followed])
+  }
+}
+
+// Half of the links are to recent nodes. A knot is a ring of two to six nodes in a row.
+fn Sketch.add_dependencies(edit self, node_count: Int) {
+  var start = 1
+  while start < node_count {
+    end = min(start + if @rng.chance(0.06) { 2 + @rng.below(5) } else { 1 }, node_count)
+    for node in start..end {
+      for _ in 0..1 + @rng.below(9) - Int(end - start > 1) {
+        @add(node, start - 1 - @rng.below(if @rng.chance(0.5) { min(start, 1000) } else { start }))
+      }
+    }
+
+    if end - start > 1 { @add_ring(start, end) }
+    start = end
+  }
+}
+
+fn Sketch.add_roads(edit self, node_count: Int) {
+  width = node_count.isqrt()
+  for node in 0..node_count {
+    for step in [1, width] {
+      if node + step >= node_count or (step == 1 and (node + 1) % width == 0) { continue }
+      if @rng.chance(0.32) { continue }
+      ways = @rng.below(9)
+      if ways != 0 { @add(node, node + step) }
+      if ways != 1 { @add(node + step, node) }
     }
   }
 }
