@@ -19,7 +19,7 @@ pub fn links_between(graph: Graph, partition: Partition) -> Rows {
 
       // All the members are in one list, so looking ahead runs on into the next groups.
       members = partition.members.items[..]
-      for at in partition.members.starts[index]..partition.members.starts[index + 1] {
+      for at in partition.members.starts.at(index)..partition.members.starts.at(index + 1) {
         graph.forward.prefetch_ahead(members, at)
         graph.forward.prefetch_entries(members, at, partition.name_of)
         for target in graph.targets(members[at]) {

@@ -17,7 +17,7 @@ pub fn example_cycles(graph: Graph, partition: Partition) -> Rows {
       prefetch_members(graph, positions, partition.members.row(index).first_items(32))
       marks = Marks {
         positions,
-        first: partition.members.starts[index],
+        first: partition.members.starts.at(index),
         sides: List.filled(size, 0),
       }
 
@@ -37,8 +37,8 @@ inline fn prefetch_members(graph: Graph, positions: [u32], members: [Node]) {
   }
 
   for member in members {
-    graph.forward.items.prefetch(graph.forward.starts[member])
-    graph.backward.items.prefetch(graph.backward.starts[member])
+    graph.forward.items.prefetch(graph.forward.starts.at(member))
+    graph.backward.items.prefetch(graph.backward.starts.at(member))
   }
 }
 

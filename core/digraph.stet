@@ -2,7 +2,6 @@
 import parallel
 import ./node_set { NodeSet }
 import ./rows { Rows }
-import ./scatter { Pair, Scatter }
 
 // Nodes are numbered from 0.
 pub type Node = u32
@@ -31,28 +30,26 @@ pub type Graph { internal readonly forward: Rows, internal readonly backward: Ro
 // Builds the graph of the nodes in `0..node_count`, on all cores. Links may come in any order, be
 // repeated, or lead from a node to itself. If several are bad, the failure names the first.
 pub fn Graph.new(node_count: Int, links: [Link]) -> Graph fails GraphError {
-  claim succeeds
+  tested claim succeeds
     == (0 <= node_count <= max_nodes
       and every link in links { link.from < node_count and link.to < node_count })
 
   if not 0 <= node_count <= max_nodes { fail :bad_node_count(node_count) }
-  if parallel.find_where(links, link => max(link.from, link.to) >= node_count) is some(position) {
-    link = links[position]
-    node = if link.from >= node_count { link.from } else { link.to }
-    fail :unknown_node(UnknownNode { position, node })
-  }
-
-  forward = Rows.of_pairs(node_count, Scatter(node_count, links.size, i => Pair {
-    key: links[i].from,
-    value: links[i].to,
-  }))
-
-  backward = Rows.of_pairs(node_count, Scatter(node_count, links.size, i => Pair {
-    key: links[i].to,
-    value: links[i].from,
-  }))
-
+  forward =
+    Rows.of_links(links, :from, node_count, node_count) else fail first_unknown(node_count, links)
+  backward =
+    Rows.of_links(links, :to, node_count, node_count) else fail first_unknown(node_count, links)
   Graph { forward, backward }
+}
+
+fn first_unknown(node_count: Int, links: [Link]) -> GraphError {
+  position = parallel.find_where(links, link => max(link.from, link.to) >= node_count)
+    else panic("a link was refused")
+  link = links[position]
+  :unknown_node(UnknownNode {
+    position,
+    node: if link.from >= node_count { link.from } else { link.to },
+  })
 }
 
 pub fn Graph.node_count(self) -> Size { @forward.count() }

@@ -71,10 +71,12 @@ fn find_seams(links: Rows, labels: [Node]) -> List<List<Pair>> {
 // Calls `visit(node, label)` with the label at the far end of each link of the nodes in
 // `start..end`. The labels are fetched first, in a loop with no branches, so their loads overlap.
 inline fn each_far_label(links: Rows, labels: [Node], start: Int, end: Int, visit: fn(Int, Node)) {
-  first = links.starts[start]
-  far_labels = links.items[first..links.starts[end]].map(other => labels[other])
+  first = links.starts.at(start)
+  far_labels = links.items[first..links.starts.at(end)].map(other => labels[other])
   for node in start..end {
-    for at in links.starts[node]..links.starts[node + 1] { visit(node, far_labels[at - first]) }
+    for at in links.starts.at(node)..links.starts.at(node + 1) {
+      visit(node, far_labels[at - first])
+    }
   }
 }
 

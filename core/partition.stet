@@ -1,8 +1,9 @@
 // Which nodes are in which group, arranged for lookups in both directions.
-import ./digraph { Node }
+import parallel
+import ./digraph { Link, Node }
 import ./node_set { NodeSet }
 import ./rows { Rows }
-import ./scatter { Pair, Scatter }
+import ./scatter
 
 // A group's index is the position of its name in `names`, and is its row in `members`.
 pub data Partition {
@@ -17,11 +18,13 @@ pub fn Partition.new(take name_of: List<Node>) -> Partition {
   node_count = name_of.size
   names = NodeSet.full(node_count).select(node => name_of[node] == node).list()
   index_of_name = scatter.positions_of(node_count, names)
-  members = Rows.of_pairs(names.size, Scatter(names.size, node_count, node => Pair {
-    key: index_of_name[name_of[node]],
-    value: u32(node),
-  }))
+  places = parallel.filled_by(node_count, node => Link {
+    from: index_of_name[name_of[node]],
+    to: u32(node),
+  })
 
+  members =
+    Rows.of_links(places, :from, names.size, node_count) else panic("each group has an index")
   Partition { name_of, names, index_of_name, members }
 }
 

@@ -1,22 +1,24 @@
 // Many short lists of numbers, packed end to end in one long list.
 import parallel
 import ./batches
-import ./scatter { Scatter }
+import ./digraph { Link }
+import ./spool { Side, Spool }
+import ./starts { Start, Starts }
 
 // Row r is `items[starts[r]..starts[r + 1]]`.
-pub type Rows { pub readonly starts: List<Int>, pub readonly items: List<u32> }
+pub type Rows { pub readonly starts: Starts, pub readonly items: List<u32> }
 
-pub fn Rows.count(self) -> Size { @starts.size - 1 }
+pub fn Rows.count(self) -> Size { @starts.count() - 1 }
 
-pub inline fn Rows.row(self, row: Int) -> [u32] { @items[@starts[row]..@starts[row + 1]] }
+pub inline fn Rows.row(self, row: Int) -> [u32] { @items[@starts.at(row)..@starts.at(row + 1)] }
 
-pub inline fn Rows.size_of(self, row: Int) -> Int { @starts[row + 1] - @starts[row] }
+pub inline fn Rows.size_of(self, row: Int) -> Int { @starts.at(row + 1) - @starts.at(row) }
 
 // Call this while reading row `order[at]`, to start loading the rows that come soon after. A row
 // takes two loads, of which the second needs the first, so they start at different distances.
 pub inline fn Rows.prefetch_ahead(self, order: [u32], at: Int) {
   if order.get(at + 16) is some(row) { @starts.prefetch(row) }
-  if order.get(at + 8) is some(row) { @items.prefetch(@starts[row]) }
+  if order.get(at + 8) is some(row) { @items.prefetch(@starts.at(row)) }
 }
 
 // The third load, for a loop that also looks up each item in `table`. A long row needs only its
@@ -26,56 +28,108 @@ pub inline fn Rows.prefetch_entries(self, order: [u32], at: Int, table: [u32]) {
   for item in @row(row).first_items(16) { table.prefetch(item) }
 }
 
-// Puts each pair's value in the row that its key names. Values keep their order within a row.
-pub fn Rows.of_pairs(row_count: Size, pairs: Scatter) -> Rows {
-  bounds = batches.bounds_of(parallel.filled_by(pairs.range_count, range => pairs.count_in(range)))
-  total = bounds[pairs.range_count]
+// Puts each link's value in the row that its key names. Values keep their order within a row. It
+// returns none if a key isn't below `row_count`.
+pub fn Rows.of_links(links: [Link], side: Side, row_count: Size, value_count: Size) -> Rows? {
+  spool = try Spool.of(links, side, row_count, value_count)
+  if starts.is_narrow(links.size) {
+    gather<u32>(spool, links, side, row_count)
+  } else {
+    gather<Int>(spool, links, side, row_count)
+  }
+}
 
-  var starts = List.filled(row_count + 1, 0)
-  starts[row_count] = total
-  starts[..row_count].parallel_chunks(pairs.range_size, (first_row, edit own) => {
-    range = first_row / pairs.range_size
-    pairs.each_in(range, (row, _) => { own[row] += 1 })
-
-    var at = bounds[range]
-    for edit start in own { at += replace(edit start, at) }
+fn gather<S: Start + Plain>(spool: Spool, links: [Link], side: Side, row_count: Size) -> Rows {
+  size = spool.range_size()
+  var firsts = List.filled(row_count + 1, S.from_int(0))
+  var totals = List.filled(spool.range_count(), 0)
+  edit counts = firsts[..row_count]
+  parallel.each_index(totals.size, range => {
+    totals[range] = count_range(spool, range, links, side, edit counts.chunk_up_to(range, size))
   })
 
-  var items = List.filled(total, u32(0))
+  bounds = batches.bounds_of(totals)
+  firsts[..row_count].parallel_chunks(size, (first_row, edit own) => {
+    var at = bounds[first_row / size]
+    for edit start in own { at += replace(edit start, S.from_int(at)).to_int() }
+  })
+
+  firsts[row_count] = S.from_int(links.size)
+  var items = List.filled(links.size, u32(0))
   parallel.parts(edit items, bounds, (range, edit own) => {
-    var next = starts.chunk_up_to(range, pairs.range_size).map(start => start - bounds[range])
-    pairs.each_in(range, (row, value) => {
-      own[next[row]] = value
-      next[row] += 1
-    })
+    var next =
+      firsts.chunk_up_to(range, size).map(start => S.from_int(start.to_int() - bounds[range]))
+    place_range(spool, range, links, side, edit next, edit own)
   })
 
-  Rows { starts, items }
+  Rows { starts: S.pack(firsts), items }
+}
+
+simd fn count_range<S: Start + Plain>(
+  spool: Spool,
+  range: Int,
+  links: [Link],
+  side: Side,
+  edit counts: [S],
+) -> Int {
+  counts.fill(S.from_int(0))
+  spool.each_in(range, links, side, (row, _) => {
+    counts[row] = S.from_int(counts[row].to_int() + 1)
+  })
+
+  counts.sum(count => count.to_int())
+}
+
+simd fn place_range<S: Start + Plain>(
+  spool: Spool,
+  range: Int,
+  links: [Link],
+  side: Side,
+  edit next: [S],
+  edit items: [u32],
+) {
+  spool.each_in(range, links, side, (row, value) => {
+    at = next[row].to_int()
+    items.prefetch(at)
+    items[at] = value
+    next[row] = S.from_int(at + 1)
+  })
 }
 
 // Builds the rows in parallel. `add_row(r, items)` pushes row r's items after those already there.
 pub inline fn Rows.build(row_count: Size, add_row: pure fn(Int, edit List<u32>)) -> Rows {
   Rows.join(batches.map(row_count, (start, end) => {
-    var starts = List.filled(end - start + 1, 0), items = List<u32>()
+    var ends = List.filled(end - start, 0), items = List<u32>()
     for row in start..end {
       add_row(row, edit items)
-      starts[row - start + 1] = items.size
+      ends[row - start] = items.size
     }
 
-    Rows { starts, items }
+    Batch { ends, items }
   }))
 }
 
-fn Rows.join(pieces: [Rows]) -> Rows {
-  row_bounds = batches.bounds_of(pieces.map(piece => piece.count()))
-  item_bounds = batches.bounds_of(pieces.map(piece => piece.items.size))
+type Batch { ends: List<Int>, items: List<u32> }
 
-  var starts = List.filled(row_bounds[pieces.size] + 1, 0)
-  parallel.parts(edit starts[1..], row_bounds, (k, edit ends) => {
-    for row, edit end in ends { end = item_bounds[k] + pieces[k].starts[row + 1] }
+fn Rows.join(built: [Batch]) -> Rows {
+  bounds = batches.bounds_of(built.map(batch => batch.items.size))
+  var items = List.filled(bounds[built.size], u32(0))
+  parallel.parts(edit items, bounds, (k, edit own) => own.copy_from(built[k].items))
+  joined = if starts.is_narrow(items.size) {
+    join_starts<u32>(built, bounds)
+  } else {
+    join_starts<Int>(built, bounds)
+  }
+
+  Rows { starts: joined, items }
+}
+
+fn join_starts<S: Start + Plain>(built: [Batch], item_bounds: [Int]) -> Starts {
+  row_bounds = batches.bounds_of(built.map(batch => batch.ends.size))
+  var firsts = List.filled(row_bounds[built.size] + 1, S.from_int(0))
+  parallel.parts(edit firsts[1..], row_bounds, (k, edit ends) => {
+    for row, edit end in ends { end = S.from_int(item_bounds[k] + built[k].ends[row]) }
   })
 
-  var items = List.filled(item_bounds[pieces.size], u32(0))
-  parallel.parts(edit items, item_bounds, (k, edit own) => own.copy_from(pieces[k].items))
-  Rows { starts, items }
+  S.pack(firsts)
 }

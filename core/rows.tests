@@ -1,23 +1,60 @@
 import random
-import ./scatter { Pair }
+
+fn Rows.lists(self) -> List<List<u32>> { List.filled_by(@count(), row => @row(row).list()) }
+
+fn expected_rows(row_count: Size, links: [Link]) -> List<List<u32>> {
+  var expected = List.filled(row_count, List<u32>())
+  for link in links { expected[link.from].push(link.to) }
+  expected
+}
+
+// Each key is at most `spread` past a point that moves steadily through the rows.
+fn drifting_links(row_count: Size, link_count: Size, spread: Int) -> List<Link> {
+  var rng = random.new(1)
+  List.filled_by(link_count, i => {
+    Link { from: u32((i * row_count / link_count + rng.below(spread)) % row_count), to: u32(i) }
+  })
+}
 
 test "each value lands in its key's row, in order" {
-  // These sizes lie on both sides of a batch's, and of a range's.
-  row_count = each(1, 255, 256, 257, 1500)
-  pair_count = each(0, 1, 256, 257, 3000)
-  var rng = random.new(1)
-  pairs = List.filled_by(pair_count, i => Pair { key: u32(rng.below(row_count)), value: u32(i) })
+  // These sizes lie on both sides of a range's, and of a block's.
+  row_count = each(1, 256, 257, 1500)
+  link_count = each(0, 1, 1024, 1025, 9000)
+  links = drifting_links(row_count, link_count, each(1, 40, 1500))
+  expected = expected_rows(row_count, links)
+  expect Rows.of_links(links, :from, row_count, link_count)?.lists() == expected
 
-  var expected = List.filled(row_count, List<u32>())
-  for pair in pairs { expected[pair.key].push(pair.value) }
+  turned = links.map(link => Link { from: link.to, to: link.from })
+  expect Rows.of_links(turned, :to, row_count, link_count)?.lists() == expected
+}
 
-  rows = Rows.of_pairs(row_count, Scatter(row_count, pair_count, i => pairs[i]))
-  expect List.filled_by(rows.count(), row => rows.row(row).list()) == expected
+test "links keep their order when some blocks are copied and others aren't" {
+  scattered = drifting_links(1500, 1024, 1500)
+  close = drifting_links(300, 1024, 40)
+  links = scattered + close + close + scattered + close + scattered
+  expect Rows.of_links(links, :from, 1500, 1024)?.lists() == expected_rows(1500, links)
+}
+
+test "a value can use all of its bits" {
+  links = drifting_links(1500, 3000, 1500).map(link => Link { ..link, to: 0xffff_fffe - link.to })
+  expect Rows.of_links(links, :from, 1500, 0xffff_ffff)?.lists() == expected_rows(1500, links)
+}
+
+test "a key that's out of range is refused, wherever it is" {
+  var links = drifting_links(600, 3000, each(1, 600))
+  links[each(0, 1023, 1024, 2999)].from = each(600, 0xffff_ffff)
+  expect Rows.of_links(links, :from, 600, 3000) is none
+}
+
+test "the wide starts that over four billion links need give the same rows" {
+  links = drifting_links(600, 3000, each(1, 600))
+  spool = Spool.of(links, :from, 600, 3000) else panic("the keys are in range")
+  expect gather<Int>(spool, links, :from, 600).lists() == expected_rows(600, links)
 }
 
 test "rows that are built in batches come out in order" {
   row_count = each(0, 1, 256, 257, 1000)
   expected = List.filled_by(row_count, row => List.filled(row % 4, u32(row)))
   rows = Rows.build(row_count, (row, edit items) => items.extend(expected[row]))
-  expect List.filled_by(rows.count(), row => rows.row(row).list()) == expected
+  expect rows.lists() == expected
 }

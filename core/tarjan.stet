@@ -49,7 +49,7 @@ inline fn enter(links: Rows, node: u32, edit ranks: [u32], edit open: List<u32>)
   open.push(node)
   rank = u32(open.size)
   ranks[node] = rank
-  Visit { rank, low: rank, next: links.starts[node], end: links.starts[Int(node) + 1] }
+  Visit { rank, low: rank, next: links.starts.at(node), end: links.starts.at(Int(node) + 1) }
 }
 
 inline fn close(group: [u32], edit ranks: [u32], edit lowest: [u32]) {

@@ -1,0 +1,238 @@
+// Deals links out to ranges of their keys, so that each range can then be sorted by one thread, in
+// its own cache, with no locks or atomics.
+//
+// Each part of the input is dealt by one thread, in one pass, onto pages that it takes as it needs
+// them. A block of links whose keys are close together isn't copied at all.
+import parallel
+import ./digraph { Link }
+
+// Few enough ranges that the ends of all their pages stay in the nearest cache.
+const most_ranges = 256
+const least_range_bits = 8
+
+const most_parts = 32
+const block_size = 1024
+
+// An entry is stored as a whole u64, whose spare bytes the next entry covers.
+const word_size = 8
+
+// Which end of a link is its key. The other end is its value.
+pub type Side = from | to
+
+inline fn key_of(link: Link, side: Side) -> u32 {
+  if side is :from { link.from } else { link.to }
+}
+
+inline fn value_of(link: Link, side: Side) -> u32 {
+  if side is :from { link.to } else { link.from }
+}
+
+type RangeBits = Int where least_range_bits <= it <= 24
+type EntrySize = Int where 1 <= it < word_size
+
+// An entry has a value, above the low `range_bits` bits of its key.
+data Layout { range_bits: RangeBits, range_count: Size, entry_size: EntrySize, page_size: Size }
+
+// Some of a range's links. They're either entries in the spool's bytes, or a stretch of the given
+// links, which may have some of a neighboring range's too.
+data Piece { range: u32, is_given: Bool, start: Int, end: Int }
+
+pub type Spool { layout: Layout, bytes: List<u8>, parts: List<List<Piece>> }
+
+// Returns none if a key isn't below `key_count`. Values have to be below `value_count`, or else
+// they come back wrong.
+pub inline fn Spool.of(links: [Link], side: Side, key_count: Size, value_count: Size) -> Spool? {
+  range_bits = max(u64(max(key_count - 1, 0) / most_ranges).bit_width(), least_range_bits)
+  range_count = key_count.ceil_div(1 << range_bits)
+  entry_size = (range_bits + u64(max(value_count - 1, 0)).bit_width()).ceil_div(8)
+  part_size = max(links.size.ceil_div(most_parts), max(range_count, 1) * 256).round_up(block_size)
+
+  // A range's last page in each part is half empty, so it's kept to a small share of them.
+  page_size =
+    1 << u64(min(part_size, links.size) / max(range_count, 1) / 2).bit_width().clamp(6, 12)
+  layout = Layout { range_bits, range_count, entry_size, page_size }
+
+  // The system only provides the pages that are written to.
+  room = (min(part_size, links.size) / ((page_size - word_size) / entry_size) + 2 * range_count)
+    * page_size
+  part_count = links.size.ceil_div(part_size)
+  var bytes = List.filled(part_count * room, u8(0))
+  dealt = parallel.map_parts(
+    edit bytes,
+    List.filled_by(part_count + 1, k => k * room),
+    (k, edit own) => {
+      own_links = links.chunk_up_to(k, part_size)
+      var pieces = try deal(own_links, side, key_count, layout, edit own)
+      for edit piece in pieces {
+        shift = k * if piece.is_given { part_size } else { room }
+        piece = Piece { ..piece, start: piece.start + shift, end: piece.end + shift }
+      }
+
+      pieces.sort_by_int(piece => Int(piece.range))
+      some(pieces)
+    },
+  )
+
+  var parts = List<List<Piece>>()
+  for part in take dealt { parts.push(try part) }
+  Spool { layout, bytes, parts }
+}
+
+// A range's open piece is `firsts[range]..cursors[range]`, and pages from `free` on are unused.
+type Dealer {
+  layout: Layout,
+  firsts: List<Int>,
+  cursors: List<Int>,
+  free: Int,
+  pieces: List<Piece>,
+}
+
+simd fn deal(
+  links: [Link],
+  side: Side,
+  key_count: Size,
+  layout: Layout,
+  edit bytes: [u8],
+) -> List<Piece>? {
+  // The first pages start at different depths, so that their ends don't compete for a cache set.
+  cursors = List.filled_by(layout.range_count, range => {
+    range * layout.page_size + range * 320 % (layout.page_size - word_size)
+  })
+
+  var dealer = Dealer {
+    layout,
+    firsts: cursors,
+    cursors,
+    free: layout.range_count * layout.page_size,
+    pieces: [],
+  }
+
+  for start in 0..links.size by block_size {
+    block = links[start..].first_items(block_size)
+    (low, high) = key_bounds(block, side)
+    if high >= key_count { return none }
+
+    (first, last) = (Int(low) >> layout.range_bits, Int(high) >> layout.range_bits)
+    if last - first > 1 {
+      if side is :from {
+        dealer.add_all(block, :from, edit bytes)
+      } else {
+        dealer.add_all(block, :to, edit bytes)
+      }
+    } else {
+      for range in first..=last {
+        dealer.close(range)
+        dealer.pieces.push(Piece {
+          range: u32(range),
+          is_given: true,
+          start,
+          end: start + block.size,
+        })
+      }
+    }
+  }
+
+  for range in 0..layout.range_count { dealer.close(range) }
+  dealer.pieces
+}
+
+inline fn key_bounds(links: [Link], side: Side) -> (u32, u32) {
+  var low = u32.max_value(), high: u32 = 0
+  for link in links {
+    low = min(low, key_of(link, side))
+    high = max(high, key_of(link, side))
+  }
+
+  (low, high)
+}
+
+inline fn Dealer.add_all(edit self, links: [Link], side: Side, edit bytes: [u8]) {
+  var done = 0
+  while fill_page(links, side, done, @layout, edit @cursors, edit bytes) is some(last) {
+    range = Int(key_of(links[last], side)) >> @layout.range_bits
+    @close(range)
+    (@firsts[range], @cursors[range]) = (@free, @free)
+    bytes.prefetch(@free)
+    @free += @layout.page_size
+    done = last + 1
+  }
+}
+
+// Adds the links from `start` on, and stops at one that fills its page.
+inline fn fill_page(
+  links: [Link],
+  side: Side,
+  start: Size,
+  layout: Layout,
+  edit cursors: [Int],
+  edit bytes: [u8],
+) -> Int? {
+  key_mask = (u32(1) << layout.range_bits) - 1
+  page_mask = layout.page_size - 1
+  last_entry = layout.page_size - word_size - layout.entry_size
+  for i in start..links.size {
+    links.prefetch(i + block_size)
+    key = key_of(links[i], side)
+    entry = (u64(value_of(links[i], side)) << layout.range_bits) | u64(key & key_mask)
+    edit cursor = cursors[key >> layout.range_bits]
+    at = cursor
+    bytes.store_le64(at, entry)
+    bytes.prefetch(at + 64)
+    cursor = at + layout.entry_size
+    if at & page_mask > last_entry { return i }
+  }
+
+  none
+}
+
+fn Dealer.close(edit self, range: Int) {
+  (start, end) = (@firsts[range], @cursors[range])
+  if start < end {
+    @pieces.push(Piece { range: u32(range), is_given: false, start, end })
+  }
+
+  @firsts[range] = end
+}
+
+// Range r has the keys from `r * range_size()` up to the next range's.
+pub fn Spool.range_size(self) -> Size { 1 << @layout.range_bits }
+
+pub fn Spool.range_count(self) -> Size { @layout.range_count }
+
+// Calls `visit(key, value)` for each of a range's links, in the order that they were given. The key
+// counts from the start of the range. `links` and `side` are what the spool was made from.
+pub inline fn Spool.each_in(self, range: Int, links: [Link], side: Side, visit: fn(u32, u32)) {
+  bits = @layout.range_bits
+  entry_size = @layout.entry_size
+  key_mask = (u32(1) << bits) - 1
+  entry_mask = (u64(1) << (entry_size * 8)) - 1
+  first_key = u32(range << bits)
+  for part in @parts {
+    pieces =
+      part[part.partition_point(p => p.range < range)..part.partition_point(p => p.range <= range)]
+    for k, piece in pieces {
+      if piece.is_given {
+        given = links[piece.start..piece.end]
+        for i, link in given {
+          given.prefetch(i + 256)
+          key = key_of(link, side) ^ first_key
+          if key <= key_mask { visit(key, value_of(link, side)) }
+        }
+      } else {
+        entries = @bytes[piece.start..piece.end - entry_size + word_size]
+        next = @bytes[
+          (if pieces.get(k + 1) is some(later) and not later.is_given {
+            later.start
+          } else {
+            piece.start
+          })..
+        ]
+        for at in 0..=entries.size - word_size by entry_size {
+          next.prefetch(at)
+          entry = entries.load_le64(at)
+          visit(u32.wrap(entry) & key_mask, u32((entry & entry_mask) >> bits))
+        }
+      }
+    }
+  }
+}

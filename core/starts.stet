@@ -1,0 +1,35 @@
+// Where each row starts in a long list. That takes four bytes a row, unless the list is too long.
+
+// One of the two lists is empty.
+pub type Starts { narrow: List<u32>, wide: List<Int> }
+
+// A type that starts are stored as. Code that fills in starts is written once, for both.
+pub trait Start {
+  from_int(position: Int) -> Self
+  to_int(self) -> Int
+  pack(take starts: List<Self>) -> Starts
+}
+
+pub u32 is Start {
+  fn from_int(position: Int) -> u32 { u32(position) }
+  fn to_int(self) -> Int { Int(self) }
+  fn pack(take starts: List<u32>) -> Starts { Starts { narrow: starts, wide: [] } }
+}
+
+pub Int is Start {
+  fn from_int(position: Int) -> Int { position }
+  fn to_int(self) -> Int { self }
+  fn pack(take starts: List<Int>) -> Starts { Starts { narrow: [], wide: starts } }
+}
+
+// Whether the starts in a list of this size can be u32s.
+pub fn is_narrow(item_count: Size) -> Bool { item_count <= u32.max_value() }
+
+pub fn Starts.count(self) -> Size { @narrow.size + @wide.size }
+
+// The test for the narrow list takes the place of its bounds check, so it costs nothing.
+pub inline fn Starts.at(self, i: Int) -> Int {
+  if @narrow.get(i) is some(start) { Int(start) } else { @wide[i] }
+}
+
+pub inline fn Starts.prefetch(self, i: Int) { @narrow.prefetch(i) }
