@@ -5,7 +5,11 @@ import ./batches
 import ./digraph { Node }
 
 // The bits from `node_count` on are never set.
-pub type NodeSet { node_count: Size, words: List<u64> }
+pub type NodeSet { node_count: Size, pub words: List<u64> }
+
+pub fn NodeSet.empty(node_count: Size) -> NodeSet {
+  NodeSet { node_count, words: List.filled(node_count.ceil_div(64), 0) }
+}
 
 pub fn NodeSet.full(node_count: Size) -> NodeSet {
   var words = List.filled(node_count / 64, u64.max_value())
@@ -16,6 +20,11 @@ pub fn NodeSet.full(node_count: Size) -> NodeSet {
 inline fn bit_of(node: Node) -> u64 { u64(1) << (node % 64) }
 
 pub inline fn NodeSet.has(self, node: Node) -> Bool { @words[node / 64] & bit_of(node) != 0 }
+
+// 1 for a member, and otherwise 0.
+pub inline fn NodeSet.bit(self, node: Node) -> u64 { (@words[node / 64] >> (node % 64)) & 1 }
+
+pub inline fn NodeSet.add(edit self, node: Node) { @words[node / 64] |= bit_of(node) }
 
 pub inline fn NodeSet.remove(edit self, node: Node) { @words[node / 64] &= ~bit_of(node) }
 
@@ -28,6 +37,8 @@ pub fn NodeSet.without(self, other: NodeSet) -> NodeSet {
   rest.remove_all(other)
   rest
 }
+
+pub simd fn NodeSet.count(self) -> Int { @words.sum(word => word.count_ones()) }
 
 pub fn NodeSet.first(self) -> Node? {
   i = try @words.find_where(word => word != 0)
@@ -43,6 +54,43 @@ pub inline fn NodeSet.each_in(self, start: Int, end: Int, visit: fn(Node)) {
       rest &= rest - 1
     }
   }
+}
+
+// Adds the members of one batch of nodes to `nodes`, lowest first.
+pub inline fn NodeSet.list_in(self, start: Int, end: Int, edit nodes: List<Node>) {
+  words = @words[start / 64..end.ceil_div(64)]
+  var at = nodes.size
+  total = at + words.sum(word => word.count_ones())
+  nodes.grow_to(total + 8, 0)
+  for i, word in words {
+    if word == 0 { continue }
+
+    // Eight are written at a time, and any spare ones are covered later, so there are few branches.
+    first = u32(start + i * 64)
+    var rest = word
+    for next in at..at + word.count_ones() by 8 {
+      edit slots = nodes[next..next + 8]
+      for k in 0..8 {
+        slots[k] = first | u32(rest.trailing_zeros())
+        rest &= rest -% 1
+      }
+    }
+
+    at += word.count_ones()
+  }
+
+  nodes.truncate(total)
+}
+
+// The set whose word i is `change(i, word)`, which runs in parallel, and can't add a bit past the
+// last node's.
+pub inline fn NodeSet.map_words(self, change: pure fn(Int, u64) -> u64) -> NodeSet {
+  var words = List.filled(@words.size, u64(0))
+  words.parallel_chunks(batches.size_for(@node_count) / 64, (first, edit own) => {
+    for i, edit word in own { word = change(first + i, @words[first + i]) }
+  })
+
+  NodeSet { node_count: @node_count, words }
 }
 
 // The members that pass a test, which runs in parallel.
@@ -66,6 +114,24 @@ pub inline fn NodeSet.sum(self, amount: pure fn(Node) -> Int) -> Int {
       total
     })
     .sum()
+}
+
+// About how many words a sample has.
+const sampled_words = 1024
+
+// An odd step is less likely to fall in with a pattern in the numbering.
+fn NodeSet.sample_step(self) -> Int { (@words.size / sampled_words) | 1 }
+
+// Visits the members in an evenly spread sample of the nodes, which is all of a small graph.
+pub inline fn NodeSet.each_sampled(self, visit: fn(Node)) {
+  for i in 0..@words.size by @sample_step() { @each_in(i * 64, i * 64 + 64, visit) }
+}
+
+// Roughly the sum of an amount for each member, going by a sample.
+pub inline fn NodeSet.estimate(self, amount: fn(Node) -> Int) -> Int {
+  var total = 0
+  @each_sampled(node => { total += amount(node) })
+  total * @sample_step()
 }
 
 // The lowest of the members with the highest score, which is worked out in parallel.

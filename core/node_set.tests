@@ -7,6 +7,12 @@ test "a set agrees with a list, on both sides of a word's end and a batch's" {
   set.remove_all(set.select(node => node % 3 == 0))
   kept = nodes.filter(node => node % 3 != 0)
   expect set.list() == kept and nodes.filter(node => set.has(node)) == kept
+  expect set.count() == kept.size
+
+  var listed = List<Node>()
+  set.list_in(0, node_count, edit listed)
+  expect listed == kept
+
   numbering = set.numbering()
   expect kept.map(node => numbering.of(node)) == nodes[..kept.size]
   expect set.sum(node => Int(node)) == kept.sum(node => Int(node))

@@ -1,17 +1,21 @@
-// Finds all that one node reaches, a level at a time, in the cheapest way for each level's width.
-import ./batches
+// Finds all that one node reaches, in the cheapest way for the width of the search's frontier: on
+// one thread, in lanes, or a whole level at a time.
 import ./digraph { Node }
+import ./frontier { Frontier }
+import ./lanes
+import ./levels
 import ./node_set { NodeSet }
 import ./rows { Rows }
 
-// A level with fewer links than this isn't worth waking other threads for.
-const least_shared_links = 2048
+// A frontier is shared among lanes once it has this many nodes, and until it has a quarter of that.
+const least_shared = 256
 
-// A sweep may cost this many times as much as following the level's links, since it reads memory
-// in order and usually stops early. Each link is in just one level, so sweeps take linear time.
-const sweep_advantage = 16
+// A frontier is wide if it has one part in this many of the graph's nodes, or links to match.
+const wide_share = 256
+const least_wide = 1024
+const links_per_node = 8
 
-// A search is thin if it has gone this deep, and found fewer nodes than this for each level.
+// A search is thin if it has taken this many steps, and found fewer nodes than this for each.
 const thin_depth = 1024
 const thin_width = 16
 
@@ -20,70 +24,31 @@ const thin_width = 16
 //
 // It gives up on a thin search, and returns none. No other thread could help with one, and Tarjan's
 // search does in one pass what a pivot needs two for.
-pub fn reach(along: Rows, against: Rows, within: NodeSet, start: Node) -> NodeSet? {
-  var unseen = copy within, level: List<Node> = [start], next = List<Node>()
+pub simd fn reach(along: Rows, against: Rows, within: NodeSet, start: Node) -> NodeSet? {
+  var unseen = copy within, frontier = Frontier.of([start]), depth = 0
   unseen.remove(start)
 
-  var sweep_cost = cost_of_sweep(against, unseen), depth = 0, found_count = 0
-  while not level.is_empty() {
-    depth += 1
-    found_count += level.size
-    if depth >= thin_depth and found_count < depth * thin_width { return none }
+  wide = max(along.count() / wide_share, least_wide)
+  limits = lanes.Limits {
+    least: least_shared / 4,
+    most: 2 * wide,
+    most_links: wide * links_per_node,
+  }
 
-    link_count = count_links(along, level)
-    next.clear()
-    if link_count * sweep_advantage >= sweep_cost {
-      next = sweep(against, within.without(unseen), edit unseen)
-      sweep_cost = cost_of_sweep(against, unseen)
-    } else if link_count >= least_shared_links {
-      for found in follow_in_parallel(along, level, unseen) { admit(found, edit unseen, edit next) }
+  while not frontier.nodes().is_empty() {
+    nodes = frontier.nodes()
+    if nodes.size >= wide or nodes.sum(node => along.size_of(node)) > limits.most_links {
+      frontier = Frontier.of(levels.search(along, against, within, nodes, edit unseen, wide))
+    } else if nodes.size >= least_shared {
+      frontier = Frontier.of(lanes.search(along, nodes, edit unseen, limits))
     } else {
-      for node in level { admit(along.row(node), edit unseen, edit next) }
+      _ = frontier.step(along, 0, edit unseen.words, _ => panic("a set has a bit for each node"))
+      depth += 1
+      if depth >= thin_depth and depth.is_power_of_two() {
+        if within.count() - unseen.count() < depth * thin_width { return none }
+      }
     }
-
-    swap(edit level, edit next)
   }
 
   within.without(unseen)
-}
-
-fn count_links(along: Rows, level: [Node]) -> Int {
-  if level.size < least_shared_links { return level.sum(node => along.size_of(node)) }
-  batches.map(level.size, (start, end) => level[start..end].sum(node => along.size_of(node))).sum()
-}
-
-inline fn admit(candidates: [Node], edit unseen: NodeSet, edit next: List<Node>) {
-  for node in candidates {
-    if unseen.has(node) {
-      unseen.remove(node)
-      next.push(node)
-    }
-  }
-}
-
-// The unseen nodes that each batch of the level links to. Threads only read the set, so a node can
-// be listed more than once.
-fn follow_in_parallel(along: Rows, level: [Node], unseen: NodeSet) -> List<List<Node>> {
-  batches.map(level.size, (start, end) => {
-    var found = List<Node>()
-    for at in start..end {
-      along.prefetch_ahead(level, at)
-      for target in along.row(level[at]) {
-        if unseen.has(target) { found.push(target) }
-      }
-    }
-
-    found
-  })
-}
-
-// Finds the next level from the other side: each unseen node looks for a link from a reached one.
-fn sweep(against: Rows, reached: NodeSet, edit unseen: NodeSet) -> List<Node> {
-  found = unseen.select(node => against.row(node).any(source => reached.has(source)))
-  unseen.remove_all(found)
-  found.list()
-}
-
-fn cost_of_sweep(against: Rows, unseen: NodeSet) -> Int {
-  against.count() / 64 + unseen.sum(node => 1 + against.size_of(node))
 }

@@ -2,6 +2,7 @@
 import parallel
 import ./batches
 import ./digraph { Link }
+import ./node_set { NodeSet }
 import ./spool { Side, Spool }
 import ./starts { Start, Starts }
 
@@ -26,6 +27,75 @@ pub inline fn Rows.prefetch_ahead(self, order: [u32], at: Int) {
 pub inline fn Rows.prefetch_entries(self, order: [u32], at: Int, table: [u32]) {
   row = order.get(at + 4) else return
   for item in @row(row).first_items(16) { table.prefetch(item) }
+}
+
+// A row of up to this many items is copied with no loop.
+const short_row = 16
+
+// Copies these rows into `out`, end to end, while they fit. Returns the numbers of rows and items.
+// A loop over the copy is faster than one for each row, whose end can't be predicted.
+pub inline fn Rows.copy_some(self, rows: [u32], edit out: [u32]) -> (Size, Size) {
+  items = @items[..]
+  var count: Size = 0
+  for k, row in rows {
+    if rows.get(k + 32) is some(later) { @starts.prefetch(later) }
+    if rows.get(k + 16) is some(later) {
+      items.prefetch(@starts.at(later))
+      items.prefetch(@starts.at(later) + short_row - 1)
+    }
+
+    start = @starts.at(row)
+    size = Size(@starts.at(Int(row) + 1) - start)
+    if count + size + short_row > out.size { return (k, count) }
+    if size <= short_row and start + short_row <= items.size {
+      out[count..count + short_row].copy_from(items[start..start + short_row])
+    } else {
+      out[count..count + size].copy_from(items[start..start + size])
+    }
+
+    count += size
+  }
+
+  (rows.size, count)
+}
+
+// The rows in `among` that have an item in `wanted`.
+pub fn Rows.linked_to(self, wanted: NodeSet, among: NodeSet) -> NodeSet {
+  var found = NodeSet.empty(@count())
+  found.words.parallel_chunks(batches.size_for(@count()) / 64, (first, edit own) => {
+    find_linked(self, wanted, among, first, edit own)
+  })
+
+  found
+}
+
+// Most rows are settled by their first few items, which are all tried, with no branches.
+const probes = 4
+
+simd fn find_linked(rows: Rows, wanted: NodeSet, among: NodeSet, first: Size, edit found: [u64]) {
+  items = rows.items[..]
+  var nodes = List<u32>()
+  among.list_in(first * 64, (first + found.size) * 64, edit nodes)
+  var unsure: Size = 0
+  for k in 0..nodes.size {
+    rows.prefetch_ahead(nodes, k + 16)
+    node = nodes[k]
+    row = rows.row(node)
+    if row.is_empty() { continue }
+    var hit: u64 = 0
+    for probe in 0..probes { hit |= wanted.bit(row[min(probe, row.size - 1)]) }
+    found[node / 64 - first] |= hit << (node % 64)
+    nodes[unsure] = node
+    unsure += Int((hit == 0) & (row.size > probes))
+  }
+
+  rest = nodes[..unsure]
+  for k, node in rest {
+    rows.prefetch_ahead(rest, k)
+    if rows.row(node)[probes..].any(item => wanted.has(item)) {
+      found[node / 64 - first] |= u64(1) << (node % 64)
+    }
+  }
 }
 
 // Puts each link's value in the row that its key names. Values keep their order within a row. It

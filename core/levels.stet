@@ -1,0 +1,76 @@
+// Carries on a search that has grown wide, a level at a time, by reading the graph in order on all
+// cores.
+import ./digraph { Node }
+import ./node_set { NodeSet }
+import ./rows { Rows }
+
+// Each task marks nodes in a whole set of its own, so there can't be many.
+const marking_tasks = 8
+
+// A task lists this many nodes' worth of a level at a time, so that the list stays in its cache.
+const listed_span = 16_384
+
+// Searches on from `nodes` until a level has fewer than `least` nodes, and returns that level.
+// `against` has the links of `along` turned round, and `unseen` is a part of `within`.
+pub fn search(
+  along: Rows,
+  against: Rows,
+  within: NodeSet,
+  nodes: [Node],
+  edit unseen: NodeSet,
+  least: Int,
+) -> List<Node> {
+  var level = NodeSet.empty(along.count())
+  for node in nodes { level.add(node) }
+  loop {
+    level = if should_look_back(along, level, unseen) {
+      against.linked_to(within.without(unseen), unseen)
+    } else {
+      follow_all(along, level, unseen)
+    }
+
+    unseen.remove_all(level)
+    if level.count() < least { return level.list() }
+  }
+}
+
+// Whether it's cheaper for each unseen node to look for a link from a reached one. That can read
+// the same links many times, but only once the level has taken a third of the nodes that were left.
+fn should_look_back(along: Rows, level: NodeSet, unseen: NodeSet) -> Bool {
+  (width, left) = (level.count(), unseen.count())
+  left <= width or (left <= 2 * width and level.estimate(node => along.size_of(node)) > 12 * left)
+}
+
+// The unseen nodes that the level links to.
+fn follow_all(along: Rows, level: NodeSet, unseen: NodeSet) -> NodeSet {
+  size = level.words.size
+  share = size.ceil_div(marking_tasks)
+  var marks = List.filled(marking_tasks * size, u64(0))
+  marks.parallel_chunks(size, (start, edit own) => {
+    first = min(start / size * share, size)
+    mark_targets(along, level, first * 64, min(first + share, size) * 64, edit own)
+  })
+
+  unseen.map_words((i, word) => {
+    var marked: u64 = 0
+    for task in 0..marking_tasks { marked |= marks[task * size + i] }
+    word & marked
+  })
+}
+
+simd fn mark_targets(along: Rows, level: NodeSet, start: Int, end: Int, edit marks: [u64]) {
+  var nodes = List<Node>(), buffer = List.filled(2048, u32(0))
+  for at in start..end by listed_span {
+    nodes.clear()
+    level.list_in(at, min(at + listed_span, end), edit nodes)
+    var done = 0
+    while done < nodes.size {
+      (node_count, link_count) = along.copy_some(nodes[done..], edit buffer)
+      for target in if node_count == 0 { along.row(nodes[done]) } else { buffer[..link_count] } {
+        marks[target / 64] |= u64(1) << (target % 64)
+      }
+
+      done += max(node_count, 1)
+    }
+  }
+}
