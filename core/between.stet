@@ -1,28 +1,19 @@
 // Builds the smaller graph whose nodes are the groups.
-import parallel
 import ./digraph { Graph, Node }
 import ./node_set { NodeSet }
-import ./partition { Partition }
+import ./partition { Giant, Partition }
 import ./rows { Rows }
-
-// A group with more than one part in this many of the nodes is too much work for one thread.
-const giant_share = 8
 
 // Has a row for each group, with the names of the other groups that it links to, lowest first.
 pub fn links_between(graph: Graph, partition: Partition) -> Rows {
   Rows.build(partition.names.size, (index, edit targets) => {
     name = partition.names[index]
-    if partition.members.size_of(index) * giant_share > graph.node_count() {
-      targets.append(targets_of_giant(graph, partition, name))
+    if partition.giants.first_where(giant => giant.name == name) is some(giant) {
+      targets.append(targets_of_giant(graph, partition, giant))
     } else {
       first = targets.size
-
-      // All the members are in one list, so looking ahead runs on into the next groups.
-      members = partition.members.items[..]
-      for at in partition.members.starts.at(index)..partition.members.starts.at(index + 1) {
-        graph.forward.prefetch_ahead(members, at)
-        graph.forward.prefetch_entries(members, at, partition.name_of)
-        for target in graph.targets(members[at]) {
+      for member in partition.members(name) {
+        for target in graph.targets(member) {
           other = partition.name_of[target]
           if other != name { targets.push(other) }
         }
@@ -35,13 +26,9 @@ pub fn links_between(graph: Graph, partition: Partition) -> Rows {
 
 // Most of a giant's links stay inside it. So this never reads them, and has the other nodes look
 // for a link from the giant, in parallel.
-fn targets_of_giant(graph: Graph, partition: Partition, name: Node) -> List<Node> {
-  all = NodeSet.full(graph.node_count())
-  giant = all.select(node => partition.name_of[node] == name)
-  entries = all.without(giant).select(node => graph.sources(node).any(source => giant.has(source)))
-  parallel.filter(partition.names, other => {
-    partition.members.row(partition.index_of_name[other]).any(member => entries.has(member))
-  })
+fn targets_of_giant(graph: Graph, partition: Partition, giant: Giant) -> List<Node> {
+  outside = NodeSet.full(graph.node_count()).without(giant.nodes)
+  graph.backward.linked_to(giant.nodes, outside).image(node => partition.name_of[node]).list()
 }
 
 fn sort_and_dedup_from(edit names: List<Node>, first: Int) {

@@ -1,6 +1,6 @@
 // A directed graph that can be walked along its links or against them.
 import parallel
-import ./node_set { NodeSet }
+import ./node_set { NodeSet, Numbering }
 import ./rows { Rows }
 
 // Nodes are numbered from 0.
@@ -68,7 +68,7 @@ internal fn Graph.restricted_to(self, nodes: NodeSet, listed: [Node]) -> Graph {
 }
 
 fn restrict(links: Rows, nodes: NodeSet, listed: [Node]) -> Rows {
-  numbering = nodes.numbering()
+  numbering = Numbering(nodes)
   Rows.build(listed.size, (row, edit kept) => {
     links.prefetch_ahead(listed, row)
     for other in links.row(listed[row]) {

@@ -1,9 +1,9 @@
 // The answer for a graph, and the ways to read it.
-import parallel
 import ./between
 import ./cycles
 import ./digraph { Graph, Node }
 import ./naming
+import ./node_set { NodeSet }
 import ./partition { Partition }
 import ./rows { Rows }
 
@@ -11,15 +11,26 @@ import ./rows { Rows }
 //
 // A method that takes a node answers for that node's group, so it takes a group's name or any other
 // member. Like an index into a list, a node that isn't in the graph causes a panic.
-pub type Groups { partition: Partition, cycles: Rows, knots: List<Node>, links: Rows }
+pub type Groups {
+  partition: Partition,
+  cycles: Rows,
+  knots: List<Node>,
+  self_linked: NodeSet,
+  links: Rows,
+}
 
 // Finds the groups of nodes that can all reach each other, on all cores.
 pub fn Groups.of(graph: Graph) -> Groups {
   partition = Partition(naming.group_names(graph))
-  examples = cycles.example_cycles(graph, partition)
-  knots =
-    parallel.filter(partition.names, name => examples.size_of(partition.index_of_name[name]) > 0)
-  Groups { partition, cycles: examples, knots, links: between.links_between(graph, partition) }
+  self_linked = partition.name_numbers.set.without(partition.tangles.set)
+    .select(node => graph.targets(node).has(node))
+  Groups {
+    cycles: cycles.example_cycles(graph, partition),
+    knots: self_linked.union(partition.tangles.set).list(),
+    self_linked,
+    links: between.links_between(graph, partition),
+    partition,
+  }
 }
 
 // Every group's name, lowest first.
@@ -29,10 +40,10 @@ pub fn Groups.names(self) -> [Node] { @partition.names }
 pub fn Groups.group_of(self, node: Node) -> Node { @partition.name_of[node] }
 
 // The position of a node's group in `names()`, for a table with an entry for each group.
-pub fn Groups.index_of(self, node: Node) -> Size { @partition.index_of(node) }
+pub fn Groups.index_of(self, node: Node) -> Size { @partition.name_numbers.of(@group_of(node)) }
 
 // The nodes of a node's group, lowest first.
-pub fn Groups.members(self, node: Node) -> [Node] { @partition.members.row(@index_of(node)) }
+pub fn Groups.members(self, node: Node) -> [Node] { @partition.members(@group_of(node)) }
 
 // The names of the groups that have a cycle, lowest first. Those are the groups of several nodes,
 // and the lone nodes that link to themselves.
@@ -43,7 +54,11 @@ pub fn Groups.knots(self) -> [Node] { @knots }
 //
 // It starts at the group's name, and is a shortest cycle through that node. A link from that node
 // to itself only counts in a group of one, since it wouldn't show what ties a larger one together.
-pub fn Groups.cycle(self, node: Node) -> [Node] { @cycles.row(@index_of(node)) }
+pub fn Groups.cycle(self, node: Node) -> [Node] {
+  name = @group_of(node)
+  if @partition.tangles.set.has(name) { return @cycles.row(@partition.tangles.of(name)) }
+  if @self_linked.has(name) { @partition.alone(name) } else { [] }
+}
 
 // The graph between groups: the names of the other groups that a node's group links to, lowest
 // first and each once. Following these never leads back to the same group.

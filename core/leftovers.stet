@@ -4,7 +4,7 @@ import parallel
 import ./batches
 import ./digraph { Graph, Node }
 import ./islands
-import ./node_set { NodeSet }
+import ./node_set { NodeSet, Numbering }
 import ./rows { Rows }
 import ./scatter { Pair }
 import ./tarjan
@@ -14,7 +14,7 @@ pub fn name_groups(graph: Graph, living: NodeSet, edit names: [Node]) {
   listed = living.list()
   lowest = lowest_in_group(graph.restricted_to(living, listed))
   found = parallel.map(lowest, node => listed[node])
-  numbering = living.numbering()
+  numbering = Numbering(living)
   living.assign(edit names, node => found[numbering.of(node)])
 }
 

@@ -4,9 +4,6 @@ import ./digraph { Node }
 import ./node_set { NodeSet }
 import ./rows { Rows }
 
-// Each task marks nodes in a whole set of its own, so there can't be many.
-const marking_tasks = 8
-
 // A task lists this many nodes' worth of a level at a time, so that the list stays in its cache.
 const listed_span = 16_384
 
@@ -43,19 +40,12 @@ fn should_look_back(along: Rows, level: NodeSet, unseen: NodeSet) -> Bool {
 
 // The unseen nodes that the level links to.
 fn follow_all(along: Rows, level: NodeSet, unseen: NodeSet) -> NodeSet {
-  size = level.words.size
-  share = size.ceil_div(marking_tasks)
-  var marks = List.filled(marking_tasks * size, u64(0))
-  marks.parallel_chunks(size, (start, edit own) => {
-    first = min(start / size * share, size)
-    mark_targets(along, level, first * 64, min(first + share, size) * 64, edit own)
+  var found = NodeSet.marked(along.count(), (start, end, edit marks) => {
+    mark_targets(along, level, start, end, edit marks)
   })
 
-  unseen.map_words((i, word) => {
-    var marked: u64 = 0
-    for task in 0..marking_tasks { marked |= marks[task * size + i] }
-    word & marked
-  })
+  found.keep_only(unseen)
+  found
 }
 
 simd fn mark_targets(along: Rows, level: NodeSet, start: Int, end: Int, edit marks: [u64]) {
@@ -67,7 +57,7 @@ simd fn mark_targets(along: Rows, level: NodeSet, start: Int, end: Int, edit mar
     while done < nodes.size {
       (node_count, link_count) = along.copy_some(nodes[done..], edit buffer)
       for target in if node_count == 0 { along.row(nodes[done]) } else { buffer[..link_count] } {
-        marks[target / 64] |= u64(1) << (target % 64)
+        node_set.mark(edit marks, target)
       }
 
       done += max(node_count, 1)

@@ -1,5 +1,6 @@
 // A set of nodes with one bit for each. Even a huge graph's set mostly stays in a core's cache, so
 // asking about a link's far end is cheap.
+import masks
 import parallel
 import ./batches
 import ./digraph { Node }
@@ -15,6 +16,66 @@ pub fn NodeSet.full(node_count: Size) -> NodeSet {
   var words = List.filled(node_count / 64, u64.max_value())
   if node_count % 64 > 0 { words.push((u64(1) << (node_count % 64)) - 1) }
   NodeSet { node_count, words }
+}
+
+// The nodes for which `test(node, table[node])` is true, which runs in parallel, on vectors.
+pub inline fn NodeSet.matching(table: [u32], test: pure fn(Node, u32) -> Bool) -> NodeSet {
+  var set = NodeSet.empty(table.size)
+  set.words.parallel_chunks(batches.size_for(table.size) / 64, (first, edit own) => {
+    match_words(table, first, edit own, test)
+  })
+
+  set
+}
+
+simd fn match_words(
+  table: [u32],
+  first: Size,
+  edit words: [u64],
+  test: pure fn(Node, u32) -> Bool,
+) {
+  for i, edit word in words {
+    entries = table.chunk_up_to(first + i, 64)
+    base = u32((first + i) * 64)
+    if entries.size == 64 {
+      word = masks.bitmask_x64(k => test(base | u32(k), entries[k]))
+    } else {
+      for k, entry in entries { word |= u64(test(base | u32(k), entry)) << k }
+    }
+  }
+}
+
+// Each task marks nodes in a whole set of its own, so there can't be many.
+const marking_tasks = 8
+
+// The nodes that some task marks. `mark(start, end, marks)` does the work for one range of nodes,
+// and may mark any node at all.
+pub inline fn NodeSet.marked(node_count: Size, mark: pure fn(Int, Int, edit [u64])) -> NodeSet {
+  var set = NodeSet.empty(node_count)
+  size = set.words.size
+  share = max(size.ceil_div(marking_tasks), batches.size_for(node_count) / 64)
+  var marks = List.filled(size.ceil_div(share) * size, u64(0))
+  marks.parallel_chunks(max(size, 1), (start, edit own) => {
+    first = start / size * share
+    mark(first * 64, min(first + share, size) * 64, edit own)
+  })
+
+  set.words.parallel_chunks(max(share, 1024), (first, edit own) => {
+    for task in marks.chunks(size) {
+      for i, word in task[first..first + own.size] { own[i] |= word }
+    }
+  })
+
+  set
+}
+
+pub inline fn mark(edit marks: [u64], node: Node) { marks[node / 64] |= bit_of(node) }
+
+// The nodes that the members map to, found in parallel.
+pub inline fn NodeSet.image(self, map: pure fn(Node) -> Node) -> NodeSet {
+  NodeSet.marked(@node_count, (start, end, edit marks) => {
+    @each_in(start, end, node => mark(edit marks, map(node)))
+  })
 }
 
 inline fn bit_of(node: Node) -> u64 { u64(1) << (node % 64) }
@@ -36,6 +97,16 @@ pub fn NodeSet.without(self, other: NodeSet) -> NodeSet {
   var rest = copy self
   rest.remove_all(other)
   rest
+}
+
+pub fn NodeSet.union(self, other: NodeSet) -> NodeSet {
+  var both = copy self
+  for i, word in other.words { both.words[i] |= word }
+  both
+}
+
+pub fn NodeSet.keep_only(edit self, other: NodeSet) {
+  for i, word in other.words { @words[i] &= word }
 }
 
 pub simd fn NodeSet.count(self) -> Int { @words.sum(word => word.count_ones()) }
@@ -80,17 +151,6 @@ pub inline fn NodeSet.list_in(self, start: Int, end: Int, edit nodes: List<Node>
   }
 
   nodes.truncate(total)
-}
-
-// The set whose word i is `change(i, word)`, which runs in parallel, and can't add a bit past the
-// last node's.
-pub inline fn NodeSet.map_words(self, change: pure fn(Int, u64) -> u64) -> NodeSet {
-  var words = List.filled(@words.size, u64(0))
-  words.parallel_chunks(batches.size_for(@node_count) / 64, (first, edit own) => {
-    for i, edit word in own { word = change(first + i, @words[first + i]) }
-  })
-
-  NodeSet { node_count: @node_count, words }
 }
 
 // The members that pass a test, which runs in parallel.
@@ -176,18 +236,20 @@ pub inline fn NodeSet.assign(self, edit table: [u32], value: pure fn(Node) -> u3
 }
 
 // Numbers a set's members from 0, in order. Like the set, it's small enough to stay in the cache.
-pub type Numbering { words: [u64], count_before: List<u32> }
+pub type Numbering { pub readonly set: NodeSet, count_before: List<u32> }
 
-pub fn NodeSet.numbering(self) -> Numbering {
-  var count_before = List.filled(@words.size, u32(0)), count = 0
-  for i, word in @words {
-    count_before[i] = u32(count)
-    count += word.count_ones()
+pub simd fn Numbering.new(take set: NodeSet) -> Numbering {
+  var count_before = List.filled(set.words.size + 1, u32(0))
+  for i, word in set.words {
+    count_before[i + 1] = count_before[i] + u32(word.count_ones())
   }
 
-  Numbering { words: @words, count_before }
+  Numbering { set, count_before }
 }
 
-pub inline fn Numbering.of(self, member: Node) -> u32 {
-  @count_before[member / 64] + u32((@words[member / 64] & (bit_of(member) - 1)).count_ones())
+pub fn Numbering.count(self) -> Size { @count_before[@set.words.size] }
+
+// How many members are below a node.
+pub inline fn Numbering.of(self, node: Node) -> u32 {
+  @count_before[node / 64] + u32((@set.words[node / 64] & (bit_of(node) - 1)).count_ones())
 }

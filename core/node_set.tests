@@ -13,7 +13,7 @@ test "a set agrees with a list, on both sides of a word's end and a batch's" {
   set.list_in(0, node_count, edit listed)
   expect listed == kept
 
-  numbering = set.numbering()
+  numbering = Numbering(set)
   expect kept.map(node => numbering.of(node)) == nodes[..kept.size]
   expect set.sum(node => Int(node)) == kept.sum(node => Int(node))
 }
@@ -24,4 +24,14 @@ test "the best member is the lowest of those that tie" {
   expect set.best(node => Int(node % 300)) == 599
   expect set.best(_ => -1) == 0
   expect set.without(set).best(_ => 1) is none
+}
+
+test "a set can be made from a table, or as the image of another" {
+  node_count = each(0, 1, 64, 65, 1000, 5000)
+  table = List.filled_by(node_count, node => u32(node * 7 % node_count))
+  set = NodeSet.matching(table, (node, entry) => entry < node)
+  expect set.list()
+    == List.filled_by(node_count, node => u32(node)).filter(node => table[node] < node)
+  expect set.image(node => table[node] / 2).list()
+    == Set.of(set.list().map(node => table[node] / 2)).keys().sorted()
 }

@@ -1,31 +1,80 @@
 // Which nodes are in which group, arranged for lookups in both directions.
+//
+// Most groups are lone nodes, which need no list of members. A group of several is a *tangle*.
 import parallel
 import ./digraph { Link, Node }
-import ./node_set { NodeSet }
+import ./node_set { NodeSet, Numbering }
 import ./rows { Rows }
-import ./scatter
 
-// A group's index is the position of its name in `names`, and is its row in `members`.
+// A tangle with more than about one part in this many of the nodes is a giant.
+const giant_share = 8
+const sample_size = 256
+
+// A giant is too much work for one thread, so it's handled as a set.
+pub data Giant { name: Node, nodes: NodeSet, members: List<Node> }
+
 pub data Partition {
   name_of: List<Node>,
   names: List<Node>,
-  index_of_name: List<u32>,
-  members: Rows,
+  name_numbers: Numbering,
+
+  // The tangles' names. A tangle's number is its row in `tangle_members`, which is empty for a
+  // giant.
+  tangles: Numbering,
+  tangle_members: Rows,
+  giants: List<Giant>,
+
+  // The nodes that aren't their group's name, apart from those in giants.
+  renamed: NodeSet,
 }
 
 // `name_of` has the lowest node of each node's group.
 pub fn Partition.new(take name_of: List<Node>) -> Partition {
   node_count = name_of.size
-  names = NodeSet.full(node_count).select(node => name_of[node] == node).list()
-  index_of_name = scatter.positions_of(node_count, names)
-  places = parallel.filled_by(node_count, node => Link {
-    from: index_of_name[name_of[node]],
-    to: u32(node),
+  named = NodeSet.matching(name_of, (node, name) => name == node)
+  giants = giant_names(name_of).map(giant => {
+    nodes = NodeSet.matching(name_of, (_, name) => name == giant)
+    Giant { name: giant, nodes, members: nodes.list() }
   })
 
-  members =
-    Rows.of_links(places, :from, names.size, node_count) else panic("each group has an index")
-  Partition { name_of, names, index_of_name, members }
+  var renamed = NodeSet.full(node_count).without(named)
+  for giant in giants { renamed.remove_all(giant.nodes) }
+
+  var tangled = renamed.image(node => name_of[node])
+  listed = renamed.union(tangled).list()
+  for giant in giants { tangled.add(giant.name) }
+
+  tangles = Numbering(tangled)
+  places = parallel.map(listed, node => Link { from: tangles.of(name_of[node]), to: node })
+  tangle_members =
+    Rows.of_links(places, :from, tangles.count(), node_count) else panic("each tangle has a number")
+  Partition {
+    names: named.list(),
+    name_numbers: Numbering(named),
+    name_of,
+    tangles,
+    tangle_members,
+    giants,
+    renamed,
+  }
 }
 
-pub fn Partition.index_of(self, node: Node) -> Size { @index_of_name[@name_of[node]] }
+// Goes by a sample. Which tangles count as giants changes the time that it takes, and no answer.
+fn giant_names(name_of: [Node]) -> List<Node> {
+  count = min(name_of.size, sample_size)
+  sample = List.filled_by(count, k => name_of[k * name_of.size / count]).sorted()
+  sample
+    .chunks_by(name => name)
+    .filter(run => run.size > max(count / giant_share, 1))
+    .map(run => run[0])
+}
+
+// The members of the group with this name, lowest first.
+pub fn Partition.members(self, name: Node) -> [Node] {
+  if not @tangles.set.has(name) { return @alone(name) }
+  if @giants.first_where(giant => giant.name == name) is some(giant) { return giant.members }
+  @tangle_members.row(@tangles.of(name))
+}
+
+// A list of just this name.
+pub fn Partition.alone(self, name: Node) -> [Node] { @name_of[name..Int(name) + 1] }

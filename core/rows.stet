@@ -166,22 +166,26 @@ simd fn place_range<S: Start + Plain>(
   })
 }
 
+// Some rows that one thread has built. A row's items are pushed, and then the row is ended.
+pub data RowBatch { items: List<u32> = [], ends: List<Int> = [] }
+
+pub inline fn RowBatch.end_row(edit self) { @ends.push(@items.size) }
+
 // Builds the rows in parallel. `add_row(r, items)` pushes row r's items after those already there.
 pub inline fn Rows.build(row_count: Size, add_row: pure fn(Int, edit List<u32>)) -> Rows {
   Rows.join(batches.map(row_count, (start, end) => {
-    var ends = List.filled(end - start, 0), items = List<u32>()
+    var batch = RowBatch {}
+    batch.ends.reserve(end - start)
     for row in start..end {
-      add_row(row, edit items)
-      ends[row - start] = items.size
+      add_row(row, edit batch.items)
+      batch.end_row()
     }
 
-    Batch { ends, items }
+    batch
   }))
 }
 
-type Batch { ends: List<Int>, items: List<u32> }
-
-fn Rows.join(built: [Batch]) -> Rows {
+pub fn Rows.join(built: [RowBatch]) -> Rows {
   bounds = batches.bounds_of(built.map(batch => batch.items.size))
   var items = List.filled(bounds[built.size], u32(0))
   parallel.parts(edit items, bounds, (k, edit own) => own.copy_from(built[k].items))
@@ -194,7 +198,7 @@ fn Rows.join(built: [Batch]) -> Rows {
   Rows { starts: joined, items }
 }
 
-fn join_starts<S: Start + Plain>(built: [Batch], item_bounds: [Int]) -> Starts {
+fn join_starts<S: Start + Plain>(built: [RowBatch], item_bounds: [Int]) -> Starts {
   row_bounds = batches.bounds_of(built.map(batch => batch.ends.size))
   var firsts = List.filled(row_bounds[built.size] + 1, S.from_int(0))
   parallel.parts(edit firsts[1..], row_bounds, (k, edit ends) => {
