@@ -1,27 +1,72 @@
 // Builds the smaller graph whose nodes are the groups.
+//
+// Each batch of nodes writes its groups' links straight into its own part of one list, which has
+// room for all of their members' links. So there's a gap after each part.
+import parallel
+import ./batches
 import ./digraph { Graph, Node }
 import ./node_set { NodeSet }
 import ./partition { Giant, Partition }
 import ./rows { Rows }
+import ./small_sort
+import ./starts { Start, Starts }
 
-// Has a row for each group, with the names of the other groups that it links to, lowest first.
-pub fn links_between(graph: Graph, partition: Partition) -> Rows {
-  Rows.build(partition.names.size, (index, edit targets) => {
-    name = partition.names[index]
-    if partition.giants.first_where(giant => giant.name == name) is some(giant) {
-      targets.append(targets_of_giant(graph, partition, giant))
-    } else {
-      first = targets.size
-      for member in partition.members(name) {
-        for target in graph.targets(member) {
-          other = partition.name_of[target]
-          if other != name { targets.push(other) }
-        }
-      }
+// Groups are handled a few at a time, about this many links' worth, to stay in the nearest cache.
+const run_links = 2048
 
-      sort_and_dedup_from(edit targets, first)
-    }
+// `rows` has a row for each node, which only means anything if it's a name. After each batch of
+// `1 << batch_bits` nodes it has one more, which is the gap.
+pub type GroupLinks {
+  rows: Rows,
+  batch_bits: Int where 0 <= it < 32,
+  pub readonly count: Size,
+
+  // The lone nodes that link to themselves, which turn up along the way.
+  pub readonly self_linked: NodeSet,
+}
+
+// The names of the other groups that a group links to, lowest first.
+pub inline fn GroupLinks.targets(self, name: Node) -> [Node] {
+  @rows.row(Int(name) + (name >> @batch_bits))
+}
+
+// What a batch has written: the size of each of its groups' rows, and their total.
+type Written { sizes: List<u32>, total: Size, self_linked: List<Node> }
+
+pub fn GroupLinks.of(graph: Graph, partition: Partition) -> GroupLinks {
+  node_count = graph.node_count()
+  size = batches.size_for(node_count)
+  from_giants = partition.giants.map(giant => targets_of_giant(graph, partition, giant))
+
+  var bounds = batches.bounds_of(
+    batches.map(node_count, (start, end) => room_for(graph, partition, from_giants, start, end))
+  )
+  var items = List.filled(bounds[bounds.size - 1], u32(0))
+  written = parallel.map_parts(edit items, bounds, (k, edit own) => {
+    write_batch(graph, partition, from_giants, k * size, min(k * size + size, node_count), edit own)
   })
+
+  count = written.sum(batch => batch.total)
+  if count < items.size / 2 { (items, bounds) = without_gaps(items, bounds, written) }
+
+  var self_linked = NodeSet.empty(node_count)
+  for batch in written {
+    for node in batch.self_linked { self_linked.add(node) }
+  }
+
+  names = partition.name_numbers.set
+  firsts = if starts.is_narrow(items.size) {
+    row_starts<u32>(names, node_count, bounds, written)
+  } else {
+    row_starts<Int>(names, node_count, bounds, written)
+  }
+
+  GroupLinks {
+    rows: Rows { starts: firsts, items },
+    batch_bits: size.trailing_zeros(),
+    count,
+    self_linked,
+  }
 }
 
 // Most of a giant's links stay inside it. So this never reads them, and has the other nodes look
@@ -31,17 +76,154 @@ fn targets_of_giant(graph: Graph, partition: Partition, giant: Giant) -> List<No
   graph.backward.linked_to(giant.nodes, outside).image(node => partition.name_of[node]).list()
 }
 
-fn sort_and_dedup_from(edit names: List<Node>, first: Int) {
-  if names.size - first < 2 { return }
-  names[first..].sort()
+simd fn room_for(
+  graph: Graph,
+  partition: Partition,
+  from_giants: [List<Node>],
+  start: Int,
+  end: Int,
+) -> Int {
+  var room = small_sort.width
+  partition.name_numbers.set.each_in(start, end, name => { room += graph.forward.size_of(name) })
 
-  var end = first + 1
-  for at in first + 1..names.size {
-    if names[at] != names[end - 1] {
-      names[end] = names[at]
-      end += 1
-    }
+  listed = partition.tangle_members
+  (first, last) = (partition.tangles.of(u32(start)), partition.tangles.count_below(end))
+  members = listed.items[listed.starts.at(first)..listed.starts.at(last)]
+  for member in members {
+    room += graph.forward.size_of(member) * Int(partition.renamed.bit(member))
   }
 
-  names.truncate(end)
+  for k, giant in partition.giants {
+    if start <= giant.name < end { room += from_giants[k].size }
+  }
+
+  room
+}
+
+simd fn write_batch(
+  graph: Graph,
+  partition: Partition,
+  from_giants: [List<Node>],
+  start: Int,
+  end: Int,
+  edit out: [Node],
+) -> Written {
+  var names = List<Node>(), self_linked = List<Node>(), links = List<Node>(), picked = List<u32>()
+  partition.name_numbers.set.list_in(start, end, edit names)
+
+  var sizes = List.filled(names.size, u32(0))
+  var ends = List.filled(run_links, 0)
+  var total: Size = 0
+  var done = 0
+  while done < names.size {
+    if partition.giants.find_where(giant => giant.name == names[done]) is some(k) {
+      out[total..total + from_giants[k].size].copy_from(from_giants[k])
+      sizes[done] = u32(from_giants[k].size)
+      total += from_giants[k].size
+      done += 1
+      continue
+    }
+
+    run = copy_links(graph.forward, partition, names[done..], edit links, edit ends)
+    rename(partition, edit links[..ends[run - 1]], edit picked)
+
+    var from = 0
+    for k, name in names[done..done + run] {
+      (size, has_own) =
+        small_sort.sort_distinct(links[from..], ends[k] - from, name, edit out[total..])
+      if has_own and not partition.tangles.set.has(name) { self_linked.push(name) }
+      sizes[done + k] = u32(size)
+      total += size
+      from = ends[k]
+    }
+
+    done += run
+  }
+
+  Written { sizes, total, self_linked }
+}
+
+// Copies the links of the first few groups, and returns how many groups that was. Their ends in
+// `links` go in `ends`. It stops before a giant.
+simd fn copy_links(
+  forward: Rows,
+  partition: Partition,
+  names: [Node],
+  edit links: List<Node>,
+  edit ends: [Int],
+) -> Int {
+  var count: Size = 0
+  for k, name in names.first_items(ends.size) {
+    if count >= run_links { return k }
+    forward.prefetch_ahead(names, k + 16)
+    if partition.tangles.set.has(name) {
+      listed = partition.tangle_members
+      number = partition.tangles.of(name)
+      if listed.size_of(number) == 0 { return k }
+      for at in listed.starts.at(number)..listed.starts.at(Int(number) + 1) {
+        forward.prefetch_ahead(listed.items, at)
+        count = forward.copy_row(listed.items[at], edit links, count)
+      }
+    } else {
+      count = forward.copy_row(name, edit links, count)
+    }
+
+    ends[k] = count
+  }
+
+  min(names.size, ends.size)
+}
+
+// Replaces each node with its group's name. The sets are asked first, since they fit in the cache.
+simd fn rename(partition: Partition, edit nodes: [Node], edit picked: List<u32>) {
+  picked.grow_to(run_links, 0)
+  for start in 0..nodes.size by run_links {
+    edit run = nodes[start..].first_items(run_links)
+    var count = 0
+    for at, node in run {
+      picked[count] = u32(at)
+      count += Int(partition.renamed.bit(node))
+    }
+
+    for at in picked[..count] { run[at] = partition.name_of[run[at]] }
+    for giant in partition.giants {
+      for edit node in run {
+        node ^= (node ^ giant.name) & (0 -% u32(giant.nodes.bit(node)))
+      }
+    }
+  }
+}
+
+fn without_gaps(items: [Node], bounds: [Int], written: [Written]) -> (List<Node>, List<Int>) {
+  closed = batches.bounds_of(written.map(batch => batch.total))
+  var kept = List.filled(closed[written.size], u32(0))
+  parallel.parts(
+    edit kept,
+    closed,
+    (k, edit own) => own.copy_from(items[bounds[k]..].first_items(own.size)),
+  )
+  (kept, closed)
+}
+
+fn row_starts<S: Start + Plain>(
+  names: NodeSet,
+  node_count: Size,
+  bounds: [Int],
+  written: [Written],
+) -> Starts {
+  size = batches.size_for(node_count)
+  var firsts = List.filled(node_count + written.size, S.from_int(0))
+  firsts.parallel_chunks(size + 1, (slot, edit own) => {
+    k = slot / (size + 1)
+    var at = bounds[k], done = 0
+    sizes = written[k].sizes[..]
+    names.each_in(k * size, k * size + own.size - 1, name => {
+      own[name - k * size] = S.from_int(at)
+      at += sizes[done]
+      done += 1
+      own[name - k * size + 1] = S.from_int(at)
+    })
+  })
+
+  S.pack(firsts)
 }

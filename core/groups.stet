@@ -1,9 +1,8 @@
 // The answer for a graph, and the ways to read it.
-import ./between
+import ./between { GroupLinks }
 import ./cycles
 import ./digraph { Graph, Node }
 import ./naming
-import ./node_set { NodeSet }
 import ./partition { Partition }
 import ./rows { Rows }
 
@@ -11,26 +10,14 @@ import ./rows { Rows }
 //
 // A method that takes a node answers for that node's group, so it takes a group's name or any other
 // member. Like an index into a list, a node that isn't in the graph causes a panic.
-pub type Groups {
-  partition: Partition,
-  cycles: Rows,
-  knots: List<Node>,
-  self_linked: NodeSet,
-  links: Rows,
-}
+pub type Groups { partition: Partition, cycles: Rows, knots: List<Node>, links: GroupLinks }
 
 // Finds the groups of nodes that can all reach each other, on all cores.
 pub fn Groups.of(graph: Graph) -> Groups {
   partition = Partition(naming.group_names(graph))
-  self_linked = partition.name_numbers.set.without(partition.tangles.set)
-    .select(node => graph.targets(node).has(node))
-  Groups {
-    cycles: cycles.example_cycles(graph, partition),
-    knots: self_linked.union(partition.tangles.set).list(),
-    self_linked,
-    links: between.links_between(graph, partition),
-    partition,
-  }
+  links = GroupLinks.of(graph, partition)
+  knots = links.self_linked.union(partition.tangles.set).list()
+  Groups { cycles: cycles.example_cycles(graph, partition), partition, knots, links }
 }
 
 // Every group's name, lowest first.
@@ -57,12 +44,12 @@ pub fn Groups.knots(self) -> [Node] { @knots }
 pub fn Groups.cycle(self, node: Node) -> [Node] {
   name = @group_of(node)
   if @partition.tangles.set.has(name) { return @cycles.row(@partition.tangles.of(name)) }
-  if @self_linked.has(name) { @partition.alone(name) } else { [] }
+  if @links.self_linked.has(name) { @partition.alone(name) } else { [] }
 }
 
 // The graph between groups: the names of the other groups that a node's group links to, lowest
 // first and each once. Following these never leads back to the same group.
-pub fn Groups.targets(self, node: Node) -> [Node] { @links.row(@index_of(node)) }
+pub fn Groups.targets(self, node: Node) -> [Node] { @links.targets(@group_of(node)) }
 
 // The number of links in the graph between groups.
-pub fn Groups.link_count(self) -> Size { @links.items.size }
+pub fn Groups.link_count(self) -> Size { @links.count }

@@ -253,3 +253,6 @@ pub fn Numbering.count(self) -> Size { @count_before[@set.words.size] }
 pub inline fn Numbering.of(self, node: Node) -> u32 {
   @count_before[node / 64] + u32((@set.words[node / 64] & (bit_of(node) - 1)).count_ones())
 }
+
+// The same for the end of a batch, which may be the end of the graph.
+pub fn Numbering.count_below(self, end: Int) -> Size { @count_before[end.ceil_div(64)] }

@@ -7,7 +7,7 @@ import ./spool { Side, Spool }
 import ./starts { Start, Starts }
 
 // Row r is `items[starts[r]..starts[r + 1]]`.
-pub type Rows { pub readonly starts: Starts, pub readonly items: List<u32> }
+pub data Rows { starts: Starts, items: List<u32> }
 
 pub fn Rows.count(self) -> Size { @starts.count() - 1 }
 
@@ -47,16 +47,30 @@ pub inline fn Rows.copy_some(self, rows: [u32], edit out: [u32]) -> (Size, Size)
     start = @starts.at(row)
     size = Size(@starts.at(Int(row) + 1) - start)
     if count + size + short_row > out.size { return (k, count) }
-    if size <= short_row and start + short_row <= items.size {
-      out[count..count + short_row].copy_from(items[start..start + short_row])
-    } else {
-      out[count..count + size].copy_from(items[start..start + size])
-    }
-
+    copy_items(items, start, size, edit out[count..])
     count += size
   }
 
   (rows.size, count)
+}
+
+// Copies a row into `out` from `at` on, and returns where it ends. `out` grows as it needs to, and
+// always has some items to spare after that.
+pub inline fn Rows.copy_row(self, row: u32, edit out: List<u32>, at: Size) -> Size {
+  start = @starts.at(row)
+  size = Size(@starts.at(Int(row) + 1) - start)
+  if at + size + short_row > out.size { out.grow_to(2 * (at + size + short_row), 0) }
+  copy_items(@items, start, size, edit out[at..])
+  at + size
+}
+
+// It may write up to `short_row` items, whatever the size.
+inline fn copy_items(items: [u32], start: Int, size: Size, edit out: [u32]) {
+  if size <= short_row and start + short_row <= items.size {
+    out[..short_row].copy_from(items[start..start + short_row])
+  } else {
+    out[..size].copy_from(items[start..start + size])
+  }
 }
 
 // The rows in `among` that have an item in `wanted`.

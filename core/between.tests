@@ -1,0 +1,36 @@
+import ./digraph { Link }
+
+test "a group's links are found in any batch, and under any of its members" {
+  // Nodes 3, 300 and 599 are a tangle, which has more links than a run does.
+  var links = List.filled_by(3 * run_links, k => Link {
+    from: u32(if k % 2 == 0 { 300 } else { 599 }),
+    to: u32(k % 500),
+  })
+
+  links.append([
+    Link { from: 255, to: 599 },
+    Link { from: 256, to: 256 },
+    Link { from: 256, to: 0 },
+  ])
+  name_of = List.filled_by(600, node => u32(if node == 300 or node == 599 { 3 } else { node }))
+
+  found = GroupLinks.of(Graph.new(600, links), Partition(name_of))
+  expect found.targets(3)
+    == List.filled_by(500, k => u32(k)).filter(name => name != 3 and name != 300)
+  expect found.targets(255) == [3] and found.targets(256) == [0] and found.targets(598).is_empty()
+  expect found.count == 500 and found.self_linked.list() == [256]
+}
+
+test "wide starts are the same as narrow ones" {
+  names = NodeSet.full(300)
+  written = [256, 44].map(count => Written {
+    sizes: List.filled(count, 2),
+    total: 2 * count,
+    self_linked: [],
+  })
+
+  narrow = row_starts<u32>(names, 300, [0, 600, 700], written)
+  wide = row_starts<Int>(names, 300, [0, 1 << 32, 1 << 33], written)
+  expect narrow.at(256) == 512 and narrow.at(257) == 600 and narrow.at(301) == 688
+  expect wide.at(256) == 512 and wide.at(257) == 1 << 32 and wide.at(301) == (1 << 32) + 88
+}
