@@ -108,8 +108,8 @@ simd fn write_batch(
   end: Int,
   edit out: [Node],
 ) -> Written {
-  var names = List<Node>(), self_linked = List<Node>(), links = List<Node>(), picked = List<u32>()
-  partition.name_numbers.set.list_in(start, end, edit names)
+  var self_linked = List<Node>(), links = List<Node>(), picked = List<u32>()
+  names = partition.name_numbers.set.list_in(start, end)
 
   var sizes = List.filled(names.size, u32(0))
   var ends = List.filled(run_links, 0)

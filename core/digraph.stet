@@ -76,8 +76,3 @@ fn restrict(links: Rows, nodes: NodeSet, listed: [Node]) -> Rows {
     }
   })
 }
-
-// Roughly what it costs to look at these nodes and all of their links.
-internal fn Graph.weight(self, nodes: NodeSet) -> Int {
-  nodes.sum(node => 1 + @forward.size_of(node) + @backward.size_of(node))
-}

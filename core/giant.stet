@@ -4,29 +4,36 @@ import ./node_set { NodeSet }
 import ./reach { reach }
 import ./trim { trim }
 
-// A knot is giant if it has at least one part in this many of the living nodes and links.
-const least_share = 8
+// A knot is giant if it has at least one part in this many of the living nodes.
+const giant_share = 8
+
+// It isn't worth looking for one among less than one part in this many of the graph.
+const least_living_share = 16
 
 // A pivot outside the giant knot wastes a search, so only this many are tried.
 const most_misses = 2
 
 // Names the groups of some pivots, and removes them from `living`. It goes on while they're giant,
-// since a second giant would otherwise be left to one thread.
+// since a second giant would otherwise be left to one thread. What's left has been trimmed.
 pub fn extract(graph: Graph, edit living: NodeSet, edit names: [Node]) {
-  var misses = 0
-  while misses < most_misses and choose_pivot(graph, living, misses) is some(pivot) {
+  var misses = 0, is_trimmed = false
+  while misses < most_misses and living.count() * least_living_share > graph.node_count() {
+    pivot = choose_pivot(graph, living, misses) else break
     group = group_of(graph, living, pivot) else {
       misses += 1
       continue
     }
 
     name = group.first() else panic("a group has its pivot")
-    group.assign(edit names, _ => name)
+    group.fill(edit names, name)
 
-    is_giant = graph.weight(group) * least_share >= graph.weight(living)
+    is_giant = group.count() * giant_share >= living.count()
     living.remove_all(group)
     if is_giant { trim(graph, edit living) } else { misses += 1 }
+    is_trimmed = is_trimmed or is_giant
   }
+
+  if not is_trimmed { trim(graph, edit living) }
 }
 
 // Returns none if either search is too thin to be worth finishing.
@@ -39,10 +46,19 @@ fn group_of(graph: Graph, living: NodeSet, pivot: Node) -> NodeSet? {
 
 // A node with many links both in and out is likely to be in the giant knot. Where that has misled,
 // so may the next such node. But the middle node is as likely to be in a knot as the knot is large.
+// A search from the middle also reaches all of the lanes soonest.
 fn choose_pivot(graph: Graph, living: NodeSet, misses: Int) -> Node? {
-  if misses > 0 {
-    return living.best(node => -(Int(node) - graph.node_count() / 2).abs())
-  }
+  var pivot: Node? = none, best = (0, 0)
+  living.each_sampled(node => {
+    links = if misses > 0 {
+      0
+    } else {
+      min(graph.forward.size_of(node), graph.backward.size_of(node))
+    }
 
-  living.best(node => min(graph.forward.size_of(node), graph.backward.size_of(node)))
+    score = (links, -(Int(node) - graph.node_count() / 2).abs())
+    if pivot is none or score > best { (pivot, best) = (node, score) }
+  })
+
+  pivot else living.first()
 }

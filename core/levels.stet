@@ -49,10 +49,9 @@ fn follow_all(along: Rows, level: NodeSet, unseen: NodeSet) -> NodeSet {
 }
 
 simd fn mark_targets(along: Rows, level: NodeSet, start: Int, end: Int, edit marks: [u64]) {
-  var nodes = List<Node>(), buffer = List.filled(2048, u32(0))
+  var buffer = List.filled(2048, u32(0))
   for at in start..end by listed_span {
-    nodes.clear()
-    level.list_in(at, min(at + listed_span, end), edit nodes)
+    nodes = level.list_in(at, min(at + listed_span, end))
     var done = 0
     while done < nodes.size {
       (node_count, link_count) = along.copy_some(nodes[done..], edit buffer)

@@ -3,15 +3,13 @@ import parallel
 import ./digraph { Graph, Node }
 import ./giant
 import ./leftovers
-import ./node_set { NodeSet }
-import ./trim { trim }
+import ./trim
 
 // Returns the lowest node of each node's group.
 pub fn group_names(graph: Graph) -> List<Node> {
   // A node that's trimmed keeps its own number as its name.
   var names = parallel.filled_by(graph.node_count(), node => u32(node))
-  var living = NodeSet.full(graph.node_count())
-  trim(graph, edit living)
+  var living = trim.linked_nodes(graph)
   giant.extract(graph, edit living, edit names)
   leftovers.name_groups(graph, living, edit names)
   names

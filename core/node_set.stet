@@ -109,7 +109,9 @@ pub fn NodeSet.keep_only(edit self, other: NodeSet) {
   for i, word in other.words { @words[i] &= word }
 }
 
-pub simd fn NodeSet.count(self) -> Int { @words.sum(word => word.count_ones()) }
+pub fn NodeSet.count(self) -> Int { count_in(@words) }
+
+simd fn count_in(words: [u64]) -> Int { words.sum(word => word.count_ones()) }
 
 pub fn NodeSet.first(self) -> Node? {
   i = try @words.find_where(word => word != 0)
@@ -127,53 +129,40 @@ pub inline fn NodeSet.each_in(self, start: Int, end: Int, visit: fn(Node)) {
   }
 }
 
-// Adds the members of one batch of nodes to `nodes`, lowest first.
-pub inline fn NodeSet.list_in(self, start: Int, end: Int, edit nodes: List<Node>) {
+// The members of one batch of nodes, lowest first.
+pub fn NodeSet.list_in(self, start: Int, end: Int) -> List<Node> {
   words = @words[start / 64..end.ceil_div(64)]
-  var at = nodes.size
-  total = at + words.sum(word => word.count_ones())
-  nodes.grow_to(total + 8, 0)
+  var nodes = List.filled(count_in(words), u32(0))
+  write_members(words, start, edit nodes)
+  nodes
+}
+
+// `words` has the bits of the nodes from `start` on, and `nodes` has just enough room for them.
+simd fn write_members(words: [u64], start: Int, edit nodes: [Node]) {
+  var at = 0
   for i, word in words {
-    if word == 0 { continue }
+    first = u32(start + i * 64)
+    end = at + word.count_ones()
+    var rest = word
 
     // Eight are written at a time, and any spare ones are covered later, so there are few branches.
-    first = u32(start + i * 64)
-    var rest = word
-    for next in at..at + word.count_ones() by 8 {
-      edit slots = nodes[next..next + 8]
+    while at < end and at + 8 <= nodes.size {
+      edit slots = nodes[at..at + 8]
       for k in 0..8 {
         slots[k] = first | u32(rest.trailing_zeros())
         rest &= rest -% 1
       }
+
+      at += 8
     }
 
-    at += word.count_ones()
+    for last in at..end {
+      nodes[last] = first | u32(rest.trailing_zeros())
+      rest &= rest - 1
+    }
+
+    at = end
   }
-
-  nodes.truncate(total)
-}
-
-// The members that pass a test, which runs in parallel.
-pub inline fn NodeSet.select(self, test: pure fn(Node) -> Bool) -> NodeSet {
-  var words = List.filled(@words.size, u64(0))
-  words.parallel_chunks(batches.size_for(@node_count) / 64, (first, edit own) => {
-    @each_in(first * 64, (first + own.size) * 64, node => {
-      if test(node) { own[Int(node / 64) - first] |= bit_of(node) }
-    })
-  })
-
-  NodeSet { node_count: @node_count, words }
-}
-
-// Adds up an amount for each member, in parallel.
-pub inline fn NodeSet.sum(self, amount: pure fn(Node) -> Int) -> Int {
-  batches
-    .map(@node_count, (start, end) => {
-      var total = 0
-      @each_in(start, end, node => { total += amount(node) })
-      total
-    })
-    .sum()
 }
 
 // About how many words a sample has.
@@ -194,38 +183,42 @@ pub inline fn NodeSet.estimate(self, amount: fn(Node) -> Int) -> Int {
   total * @sample_step()
 }
 
-// The lowest of the members with the highest score, which is worked out in parallel.
-pub inline fn NodeSet.best(self, score: pure fn(Node) -> Int) -> Node? {
-  leaders = batches.map(@node_count, (start, end) => {
-    var leader: Node? = none, top = 0
-    @each_in(start, end, node => {
-      points = score(node)
-      if leader is none or points > top { (leader, top) = (node, points) }
-    })
-
-    leader
-  })
-
-  leaders.filter_map(leader => leader).max_by(node => (score(node), -Int(node)))
-}
-
 // The members, lowest first.
 pub fn NodeSet.list(self) -> List<Node> {
-  size = batches.size_for(@node_count)
-  bounds = batches.bounds_of(batches.map(@node_count, (start, end) => {
-    @words[start / 64..end.ceil_div(64)].sum(word => word.count_ones())
-  }))
-
+  size = max(batches.size_for(@node_count), 4096)
+  bounds =
+    batches.bounds_of(parallel.map(@words.chunks(size / 64).list(), words => count_in(words)))
   var nodes = List.filled(bounds[bounds.size - 1], u32(0))
-  parallel.parts(edit nodes, bounds, (k, edit own) => {
-    var at = 0
-    @each_in(k * size, min(k * size + size, @node_count), node => {
-      own[at] = node
-      at += 1
-    })
-  })
-
+  parallel.parts(
+    edit nodes,
+    bounds,
+    (k, edit own) => write_members(@words.chunk_up_to(k, size / 64), k * size, edit own),
+  )
   nodes
+}
+
+// Sets each member's entry in `table` to one value, in parallel.
+pub fn NodeSet.fill(self, edit table: [u32], value: u32) {
+  table.parallel_chunks(batches.size_for(@node_count), (start, edit own) => {
+    fill_members(@words[start / 64..], edit own, value)
+  })
+}
+
+simd fn fill_members(words: [u64], edit table: [u32], value: u32) {
+  for i in 0..table.size.ceil_div(32) {
+    bits = u32.wrap(words[i / 2] >> (i % 2 * 32))
+    edit entries = table.chunk_up_to(i, 32)
+    if bits == 0 { continue }
+    if entries.size == 32 {
+      for k in 0..32 {
+        entries[k] = if bits & (u32(1) << k) != 0 { value } else { entries[k] }
+      }
+    } else {
+      for k, edit entry in entries {
+        if (bits >> k) & 1 == 1 { entry = value }
+      }
+    }
+  }
 }
 
 // Sets each member's entry in `table`, in parallel, and leaves the other entries alone.

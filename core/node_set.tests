@@ -1,29 +1,22 @@
 test "a set agrees with a list, on both sides of a word's end and a batch's" {
-  node_count = each(0, 1, 63, 64, 65, 256, 257, 1000)
+  node_count = each(0, 1, 63, 64, 65, 256, 257, 1000, 9000)
   nodes = List.filled_by(node_count, node => u32(node))
   var set = NodeSet.full(node_count)
   expect set.list() == nodes and set.without(set).list().is_empty()
 
-  set.remove_all(set.select(node => node % 3 == 0))
+  set.remove_all(NodeSet.matching(nodes, (node, _) => node % 3 == 0))
   kept = nodes.filter(node => node % 3 != 0)
   expect set.list() == kept and nodes.filter(node => set.has(node)) == kept
   expect set.count() == kept.size
+  expect set.list_in(0, node_count) == kept
 
-  var listed = List<Node>()
-  set.list_in(0, node_count, edit listed)
-  expect listed == kept
+  var table = copy nodes
+  set.fill(edit table, 7)
+  expect table == nodes.map(node => if node % 3 == 0 { node } else { 7 })
 
   numbering = Numbering(set)
   expect kept.map(node => numbering.of(node)) == nodes[..kept.size]
-  expect set.sum(node => Int(node)) == kept.sum(node => Int(node))
-}
-
-test "the best member is the lowest of those that tie" {
-  var set = NodeSet.full(1000)
-  set.remove(299)
-  expect set.best(node => Int(node % 300)) == 599
-  expect set.best(_ => -1) == 0
-  expect set.without(set).best(_ => 1) is none
+  expect set.estimate(node => Int(node)) == kept.sum(node => Int(node))
 }
 
 test "a set can be made from a table, or as the image of another" {

@@ -73,7 +73,7 @@ inline fn copy_items(items: [u32], start: Int, size: Size, edit out: [u32]) {
   }
 }
 
-// The rows in `among` that have an item in `wanted`.
+// The rows in `among` that have an item in `wanted`, other than their own number.
 pub fn Rows.linked_to(self, wanted: NodeSet, among: NodeSet) -> NodeSet {
   var found = NodeSet.empty(@count())
   found.words.parallel_chunks(batches.size_for(@count()) / 64, (first, edit own) => {
@@ -88,8 +88,7 @@ const probes = 4
 
 simd fn find_linked(rows: Rows, wanted: NodeSet, among: NodeSet, first: Size, edit found: [u64]) {
   items = rows.items[..]
-  var nodes = List<u32>()
-  among.list_in(first * 64, (first + found.size) * 64, edit nodes)
+  var nodes = among.list_in(first * 64, (first + found.size) * 64)
   var unsure: Size = 0
   for k in 0..nodes.size {
     rows.prefetch_ahead(nodes, k + 16)
@@ -97,7 +96,11 @@ simd fn find_linked(rows: Rows, wanted: NodeSet, among: NodeSet, first: Size, ed
     row = rows.row(node)
     if row.is_empty() { continue }
     var hit: u64 = 0
-    for probe in 0..probes { hit |= wanted.bit(row[min(probe, row.size - 1)]) }
+    for probe in 0..probes {
+      item = row[min(probe, row.size - 1)]
+      hit |= wanted.bit(item) & u64(item != node)
+    }
+
     found[node / 64 - first] |= hit << (node % 64)
     nodes[unsure] = node
     unsure += Int((hit == 0) & (row.size > probes))
@@ -106,7 +109,7 @@ simd fn find_linked(rows: Rows, wanted: NodeSet, among: NodeSet, first: Size, ed
   rest = nodes[..unsure]
   for k, node in rest {
     rows.prefetch_ahead(rest, k)
-    if rows.row(node)[probes..].any(item => wanted.has(item)) {
+    if rows.row(node)[probes..].any(item => wanted.has(item) and item != node) {
       found[node / 64 - first] |= u64(1) << (node % 64)
     }
   }

@@ -1,4 +1,5 @@
 // Where each row starts in a long list. That takes four bytes a row, unless the list is too long.
+import ./node_set { NodeSet }
 
 // One of the two lists is empty.
 pub type Starts { narrow: List<u32>, wide: List<Int> }
@@ -33,3 +34,17 @@ pub inline fn Starts.at(self, i: Int) -> Int {
 }
 
 pub inline fn Starts.prefetch(self, i: Int) { @narrow.prefetch(i) }
+
+// The rows that aren't empty.
+pub fn Starts.filled_rows(self) -> NodeSet {
+  if @wide.is_empty() {
+    return NodeSet.matching(@narrow[1..], (row, end) => end != @narrow[row])
+  }
+
+  var filled = NodeSet.empty(@wide.size - 1)
+  for row in 0..@wide.size - 1 {
+    if @wide[row + 1] != @wide[row] { filled.add(u32(row)) }
+  }
+
+  filled
+}

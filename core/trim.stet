@@ -1,30 +1,26 @@
 // Trims the nodes that have no way in or no way out. Each of those is a group by itself.
-import ./digraph { Graph, Node }
+import ./digraph { Graph }
 import ./node_set { NodeSet }
 
 // A round has to trim one part in this many of what's left to earn another.
-const least_share = 32
+const least_share = 8
+const most_rounds = 16
+
+// The nodes that have links both in and out. This first round only looks at how many there are.
+pub fn linked_nodes(graph: Graph) -> NodeSet {
+  var living = graph.forward.starts.filled_rows()
+  living.keep_only(graph.backward.starts.filled_rows())
+  living
+}
 
 // Removes such nodes from `living`, in parallel rounds, since trimming one can strand another.
 //
 // It stops once a round gains little, and leaves the rest to later steps. Otherwise a long path
-// would take a round for every two nodes. As it is, the rounds shrink geometrically, so their total
-// cost is linear.
+// would take a round for every two nodes.
 pub fn trim(graph: Graph, edit living: NodeSet) {
-  var weight = graph.weight(living)
-  while weight > 0 {
-    stranded = living.select(node => {
-      not (has_other(graph.targets(node), node, living)
-        and has_other(graph.sources(node), node, living))
-    })
-
-    living.remove_all(stranded)
-    gain = graph.weight(stranded)
-    if gain * least_share < weight { return }
-    weight -= gain
+  for _ in 0..most_rounds {
+    before = living.count()
+    living = graph.backward.linked_to(living, graph.forward.linked_to(living, living))
+    if (before - living.count()) * least_share <= before { return }
   }
-}
-
-inline fn has_other(neighbors: [Node], node: Node, living: NodeSet) -> Bool {
-  neighbors.any(other => other != node and living.has(other))
 }

@@ -1,4 +1,4 @@
-import ./digraph { Link }
+import ./digraph { Link, Node }
 
 fn left_after_trim(node_count: Size, pairs: [(Node, Node)]) -> List<Node> {
   var living = NodeSet.full(node_count)
