@@ -3,6 +3,7 @@ import parallel
 import ./digraph { Graph, Node }
 import ./giant
 import ./leftovers
+import ./nearby
 import ./trim
 
 // Returns the lowest node of each node's group.
@@ -10,7 +11,9 @@ pub fn group_names(graph: Graph) -> List<Node> {
   // A node that's trimmed keeps its own number as its name.
   var names = parallel.filled_by(graph.node_count(), node => u32(node))
   var living = trim.linked_nodes(graph)
+  nearby.trim_in_order(graph, edit living, edit names)
   giant.extract(graph, edit living, edit names)
+  nearby.trim_enclosed(graph, edit living, edit names)
   leftovers.name_groups(graph, living, edit names)
   names
 }

@@ -33,3 +33,20 @@ test "so does a shape with stray links" (
 
   expect mistake_on(node_count, links) is none
 }
+
+test "so does a shape that's numbered in order, with stray links" (
+  shape: Shape,
+  seed: u16,
+  strays: List<(u16, u16)>,
+) {
+  set_time_limit(120s)
+
+  // This many nodes make five batches.
+  node_count = 1100
+  var links = shape.links(node_count, seed)
+  for (a, b) in strays.first_items(seed % 8) {
+    links.push(Link { from: u32(a % node_count), to: u32(b % node_count) })
+  }
+
+  expect mistake_on(node_count, links) is none
+}
