@@ -2,6 +2,7 @@
 import parallel
 import ./batches
 import ./digraph { Link }
+import ./in_order
 import ./node_set { NodeSet }
 import ./spool { Side, Spool }
 import ./starts { Start, Starts }
@@ -118,12 +119,21 @@ simd fn find_linked(rows: Rows, wanted: NodeSet, among: NodeSet, first: Size, ed
 // Puts each link's value in the row that its key names. Values keep their order within a row. It
 // returns none if a key isn't below `row_count`.
 pub fn Rows.of_links(links: [Link], side: Side, row_count: Size, value_count: Size) -> Rows? {
-  spool = try Spool.of(links, side, row_count, value_count)
   if starts.is_narrow(links.size) {
-    gather<u32>(spool, links, side, row_count)
+    sort_links<u32>(links, side, row_count, value_count)
   } else {
-    gather<Int>(spool, links, side, row_count)
+    sort_links<Int>(links, side, row_count, value_count)
   }
+}
+
+fn sort_links<S: Start + Plain>(
+  links: [Link],
+  side: Side,
+  row_count: Size,
+  value_count: Size,
+) -> Rows? {
+  in_order.rows_of<S>(links, side, row_count)
+    else gather<S>(try Spool.of(links, side, row_count, value_count), links, side, row_count)
 }
 
 fn gather<S: Start + Plain>(spool: Spool, links: [Link], side: Side, row_count: Size) -> Rows {
@@ -160,8 +170,8 @@ simd fn count_range<S: Start + Plain>(
   edit counts: [S],
 ) -> Int {
   counts.fill(S.from_int(0))
-  spool.each_in(range, links, side, (row, _) => {
-    counts[row] = S.from_int(counts[row].to_int() + 1)
+  spool.each_in(range, links, side, edit counts, (edit count, _) => {
+    count = S.from_int(count.to_int() + 1)
   })
 
   counts.sum(count => count.to_int())
@@ -175,11 +185,11 @@ simd fn place_range<S: Start + Plain>(
   edit next: [S],
   edit items: [u32],
 ) {
-  spool.each_in(range, links, side, (row, value) => {
-    at = next[row].to_int()
+  spool.each_in(range, links, side, edit next, (edit place, value) => {
+    at = place.to_int()
     items.prefetch(at)
     items[at] = value
-    next[row] = S.from_int(at + 1)
+    place = S.from_int(at + 1)
   })
 }
 

@@ -35,6 +35,12 @@ test "links keep their order when some blocks are copied and others aren't" {
   expect Rows.of_links(links, :from, 1500, 1024)?.lists() == expected_rows(1500, links)
 }
 
+test "one link that's out of order is noticed, wherever it is" {
+  var links = drifting_links(600, 20_000, 1)
+  links[each(1, 255, 256, 600, 1023, 1024, 19_999)].from = each(0, 599)
+  expect Rows.of_links(links, :from, 600, 20_000)?.lists() == expected_rows(600, links)
+}
+
 test "a value can use all of its bits" {
   links = drifting_links(1500, 3000, 1500).map(link => Link { ..link, to: 0xffff_fffe - link.to })
   expect Rows.of_links(links, :from, 1500, 0xffff_ffff)?.lists() == expected_rows(1500, links)
@@ -48,8 +54,7 @@ test "a key that's out of range is refused, wherever it is" {
 
 test "the wide starts that over four billion links need give the same rows" {
   links = drifting_links(600, 3000, each(1, 600))
-  spool = Spool.of(links, :from, 600, 3000) else panic("the keys are in range")
-  expect gather<Int>(spool, links, :from, 600).lists() == expected_rows(600, links)
+  expect sort_links<Int>(links, :from, 600, 3000)?.lists() == expected_rows(600, links)
 }
 
 test "rows that are built in batches come out in order" {

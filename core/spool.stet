@@ -3,6 +3,7 @@
 //
 // Each part of the input is dealt by one thread, in one pass, onto pages that it takes as it needs
 // them. A block of links whose keys are close together isn't copied at all.
+import hint
 import parallel
 import ./digraph { Link }
 
@@ -19,11 +20,11 @@ const word_size = 8
 // Which end of a link is its key. The other end is its value.
 pub type Side = from | to
 
-inline fn key_of(link: Link, side: Side) -> u32 {
+pub inline fn key_of(link: Link, side: Side) -> u32 {
   if side is :from { link.from } else { link.to }
 }
 
-inline fn value_of(link: Link, side: Side) -> u32 {
+pub inline fn value_of(link: Link, side: Side) -> u32 {
   if side is :from { link.to } else { link.from }
 }
 
@@ -199,40 +200,69 @@ pub fn Spool.range_size(self) -> Size { 1 << @layout.range_bits }
 
 pub fn Spool.range_count(self) -> Size { @layout.range_count }
 
-// Calls `visit(key, value)` for each of a range's links, in the order that they were given. The key
-// counts from the start of the range. `links` and `side` are what the spool was made from.
-pub inline fn Spool.each_in(self, range: Int, links: [Link], side: Side, visit: fn(u32, u32)) {
-  bits = @layout.range_bits
-  entry_size = @layout.entry_size
-  key_mask = (u32(1) << bits) - 1
-  entry_mask = (u64(1) << (entry_size * 8)) - 1
-  first_key = u32(range << bits)
+// Calls `visit(edit slot, value)` for each of a range's links, in the order that they were given.
+// `slots` has one for each key in the range. `links` and `side` are what the spool was made from.
+pub inline fn Spool.each_in<S: Plain>(
+  self,
+  range: Int,
+  links: [Link],
+  side: Side,
+  edit slots: [S],
+  visit: fn(edit S, u32),
+) {
+  first_key = u32(range << @layout.range_bits)
   for part in @parts {
     pieces =
       part[part.partition_point(p => p.range < range)..part.partition_point(p => p.range <= range)]
     for k, piece in pieces {
       if piece.is_given {
         given = links[piece.start..piece.end]
-        for i, link in given {
-          given.prefetch(i + 256)
-          key = key_of(link, side) ^ first_key
-          if key <= key_mask { visit(key, value_of(link, side)) }
+        if side is :from {
+          each_given(given, :from, first_key, edit slots, visit)
+        } else {
+          each_given(given, :to, first_key, edit slots, visit)
         }
       } else {
-        entries = @bytes[piece.start..piece.end - entry_size + word_size]
-        next = @bytes[
-          (if pieces.get(k + 1) is some(later) and not later.is_given {
-            later.start
-          } else {
-            piece.start
-          })..
-        ]
-        for at in 0..=entries.size - word_size by entry_size {
-          next.prefetch(at)
-          entry = entries.load_le64(at)
-          visit(u32.wrap(entry) & key_mask, u32((entry & entry_mask) >> bits))
-        }
+        next = if pieces.get(k + 1) is some(later) and not later.is_given { later } else { piece }
+        entries = @bytes[piece.start..piece.end - @layout.entry_size + word_size]
+        each_entry(entries, @bytes[next.start..], @layout, edit slots, visit)
       }
     }
+  }
+}
+
+simd fn each_given<S: Plain>(
+  links: [Link],
+  side: Side,
+  first_key: u32,
+  edit slots: [S],
+  visit: fn(edit S, u32),
+) {
+  hint.no_inline()
+  for i, link in links {
+    links.prefetch(i + 256)
+    if edit slots.get(key_of(link, side) ^ first_key) is some(slot) {
+      visit(edit slot, value_of(link, side))
+    }
+  }
+}
+
+// It prefetches the `next` piece as it goes, since that's on another page.
+simd fn each_entry<S: Plain>(
+  entries: [u8],
+  next: [u8],
+  layout: Layout,
+  edit slots: [S],
+  visit: fn(edit S, u32),
+) {
+  hint.no_inline()
+  key_mask = (u64(1) << layout.range_bits) - 1
+  value_mask = u32.wrap((u64(1) << (layout.entry_size * 8 - layout.range_bits)) - 1)
+  var at: Size = 0
+  while at <= entries.size - word_size {
+    next.prefetch(at)
+    entry = entries.load_le64(at)
+    visit(edit slots[Int(entry & key_mask)], u32.wrap(entry >> layout.range_bits) & value_mask)
+    at += layout.entry_size
   }
 }
