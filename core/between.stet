@@ -2,10 +2,12 @@
 //
 // Each batch of nodes writes its groups' links straight into its own part of one list, which has
 // room for all of their members' links. So there's a gap after each part.
+import hint
 import parallel
 import ./batches
 import ./digraph { Graph, Node }
 import ./node_set { NodeSet }
+import ./sieve { keep_if }
 import ./partition { Giant, Partition }
 import ./rows { Rows }
 import ./small_sort
@@ -27,7 +29,11 @@ pub type GroupLinks {
 
 // The names of the other groups that a group links to, lowest first.
 pub inline fn GroupLinks.targets(self, name: Node) -> [Node] {
-  @rows.row(Int(name) + (name >> @batch_bits))
+  row = @rows.row(Int(name) + (name >> @batch_bits))
+
+  // Callers mostly read the groups in order.
+  row.prefetch(256)
+  row
 }
 
 // What a batch has written: the size of each of its groups' rows, and their total.
@@ -108,7 +114,7 @@ simd fn write_batch(
   end: Int,
   edit out: [Node],
 ) -> Written {
-  var self_linked = List<Node>(), links = List<Node>(), picked = List<u32>()
+  var self_linked = List<Node>(), links = List<Node>(), picked = [u32(0); run_links]
   names = partition.name_numbers.set.list_in(start, end)
 
   var sizes = List.filled(names.size, u32(0))
@@ -127,20 +133,44 @@ simd fn write_batch(
     run = copy_links(graph.forward, partition, names[done..], edit links, edit ends)
     rename(partition, edit links[..ends[run - 1]], edit picked)
 
-    var from = 0
-    for k, name in names[done..done + run] {
-      (size, has_own) =
-        small_sort.sort_distinct(links[from..], ends[k] - from, name, edit out[total..])
-      if has_own and not partition.tangles.set.has(name) { self_linked.push(name) }
-      sizes[done + k] = u32(size)
-      total += size
-      from = ends[k]
-    }
-
+    total += sort_rows(
+      partition,
+      names[done..done + run],
+      links,
+      ends,
+      edit out[total..],
+      edit sizes[done..],
+      edit self_linked,
+    )
     done += run
   }
 
   Written { sizes, total, self_linked }
+}
+
+// Writes a row for each name, from the names that it links to, and returns their total size.
+simd fn sort_rows(
+  partition: Partition,
+  names: [Node],
+  links: [Node],
+  ends: [Int],
+  edit out: [Node],
+  edit sizes: [u32],
+  edit self_linked: List<Node>,
+) -> Size {
+  hint.no_inline()
+  var from: Size = 0, total: Size = 0
+  for k, name in names {
+    out.prefetch(total + 256)
+    (size, has_own) =
+      small_sort.sort_distinct(links[from..], ends[k] - from, name, edit out[total..])
+    if has_own and not partition.tangles.set.has(name) { self_linked.push(name) }
+    sizes[k] = u32(size)
+    total += size
+    from = ends[k]
+  }
+
+  total
 }
 
 // Copies the links of the first few groups, and returns how many groups that was. Their ends in
@@ -152,10 +182,11 @@ simd fn copy_links(
   edit links: List<Node>,
   edit ends: [Int],
 ) -> Int {
+  hint.no_inline()
   var count: Size = 0
   for k, name in names.first_items(ends.size) {
     if count >= run_links { return k }
-    forward.prefetch_ahead(names, k + 16)
+    forward.prefetch_ahead(names, k)
     if partition.tangles.set.has(name) {
       listed = partition.tangle_members
       number = partition.tangles.of(name)
@@ -175,22 +206,34 @@ simd fn copy_links(
 }
 
 // Replaces each node with its group's name. The sets are asked first, since they fit in the cache.
-simd fn rename(partition: Partition, edit nodes: [Node], edit picked: List<u32>) {
-  picked.grow_to(run_links, 0)
+// Each loop picks out the positions that the next has to look at, with no branches.
+simd fn rename(partition: Partition, edit nodes: [Node], edit picked: [u32; run_links]) {
+  hint.no_inline()
+  (renamed, name_of) = (partition.renamed.words[..], partition.name_of[..])
   for start in 0..nodes.size by run_links {
     edit run = nodes[start..].first_items(run_links)
-    var count = 0
-    for at, node in run {
-      picked[count] = u32(at)
-      count += Int(partition.renamed.bit(node))
+    var count: Size = 0
+    if partition.giants.is_empty() {
+      for at, node in run {
+        picked[count] = u32(at)
+        count += Int(node_set.is_marked(renamed, node))
+      }
+    } else {
+      for at in 0..run.size { picked[at] = u32(at) }
+      count = run.size
+      for giant in partition.giants {
+        (name, members) = (giant.name, giant.nodes.words[..])
+        count = keep_if(edit picked[..count], at => {
+          is_member = node_set.is_marked(members, run[at])
+          run[at] ^= (run[at] ^ name) * u32(is_member)
+          not is_member
+        })
+      }
+
+      count = keep_if(edit picked[..count], at => node_set.is_marked(renamed, run[at]))
     }
 
-    for at in picked[..count] { run[at] = partition.name_of[run[at]] }
-    for giant in partition.giants {
-      for edit node in run {
-        node ^= (node ^ giant.name) & (0 -% u32(giant.nodes.bit(node)))
-      }
-    }
+    for at in picked[..count] { run[at] = name_of[run[at]] }
   }
 }
 

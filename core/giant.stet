@@ -2,7 +2,6 @@
 import ./digraph { Graph, Node }
 import ./node_set { NodeSet }
 import ./reach { reach }
-import ./trim { trim }
 
 // A knot is giant if it has at least one part in this many of the living nodes.
 const giant_share = 8
@@ -14,9 +13,9 @@ const least_living_share = 16
 const most_misses = 2
 
 // Names the groups of some pivots, and removes them from `living`. It goes on while they're giant,
-// since a second giant would otherwise be left to one thread. What's left has been trimmed.
+// since a second giant would otherwise be left to one thread.
 pub fn extract(graph: Graph, edit living: NodeSet, edit names: [Node]) {
-  var misses = 0, is_trimmed = false
+  var misses = 0
   while misses < most_misses and living.count() * least_living_share > graph.node_count() {
     pivot = choose_pivot(graph, living, misses) else break
     group = group_of(graph, living, pivot) else {
@@ -27,13 +26,9 @@ pub fn extract(graph: Graph, edit living: NodeSet, edit names: [Node]) {
     name = group.first() else panic("a group has its pivot")
     group.fill(edit names, name)
 
-    is_giant = group.count() * giant_share >= living.count()
+    if group.count() * giant_share < living.count() { misses += 1 }
     living.remove_all(group)
-    if is_giant { trim(graph, edit living) } else { misses += 1 }
-    is_trimmed = is_trimmed or is_giant
   }
-
-  if not is_trimmed { trim(graph, edit living) }
 }
 
 // Returns none if either search is too thin to be worth finishing.

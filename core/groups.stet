@@ -1,4 +1,5 @@
 // The answer for a graph, and the ways to read it.
+import hint
 import ./between { GroupLinks }
 import ./cycles
 import ./digraph { Graph, Node }
@@ -49,7 +50,15 @@ pub fn Groups.cycle(self, node: Node) -> [Node] {
 
 // The graph between groups: the names of the other groups that a node's group links to, lowest
 // first and each once. Following these never leads back to the same group.
-pub fn Groups.targets(self, node: Node) -> [Node] { @links.targets(@group_of(node)) }
+pub fn Groups.targets(self, node: Node) -> [Node] {
+  // Most callers pass a name. With a branch, the row's load needn't wait for the name's.
+  if @group_of(node) == node { @links.targets(node) } else { @targets_of_member(node) }
+}
+
+fn Groups.targets_of_member(self, node: Node) -> [Node] {
+  hint.no_inline()
+  @links.targets(@group_of(node))
+}
 
 // The number of links in the graph between groups.
 pub fn Groups.link_count(self) -> Size { @links.count }

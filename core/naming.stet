@@ -14,6 +14,7 @@ pub fn group_names(graph: Graph) -> List<Node> {
   nearby.trim_in_order(graph, edit living, edit names)
   giant.extract(graph, edit living, edit names)
   nearby.trim_enclosed(graph, edit living, edit names)
+  trim.trim(graph, edit living)
   leftovers.name_groups(graph, living, edit names)
   names
 }

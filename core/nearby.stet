@@ -166,7 +166,7 @@ simd fn search_enclosed(
   for k, root in nodes {
     links.prefetch_ahead(nodes, k)
     if not search.has_seen(root) {
-      search.run(links, root, edit names, target => living.has(target))
+      search.run(links, root, 0, edit names, target => living.has(target))
     }
   }
 }
@@ -185,10 +185,11 @@ simd fn search_falling(
     if search.has_seen(root) { continue }
 
     // Until the search gives up on one, all the nodes below the root are closed.
-    if search.unnamed().is_empty() and only_falls(links, root) {
+    floor = if search.unnamed().is_empty() { root } else { first }
+    if floor == root and only_falls(links, root) {
       search.skip(root)
     } else {
-      search.run(links, root, edit names, target => target > first and living.has(target))
+      search.run(links, root, floor, edit names, target => living.has(target))
     }
   }
 }

@@ -71,6 +71,10 @@ pub inline fn NodeSet.marked(node_count: Size, mark: pure fn(Int, Int, edit [u64
 
 pub inline fn mark(edit marks: [u64], node: Node) { marks[node / 64] |= bit_of(node) }
 
+pub inline fn is_marked(marks: [u64], node: Node) -> Bool {
+  (marks[node / 64] >> (node % 64)) & 1 == 1
+}
+
 // The nodes that the members map to, found in parallel.
 pub inline fn NodeSet.image(self, map: pure fn(Node) -> Node) -> NodeSet {
   NodeSet.marked(@node_count, (start, end, edit marks) => {
@@ -120,13 +124,7 @@ pub fn NodeSet.first(self) -> Node? {
 
 // Visits the members of one batch of nodes, lowest first. A batch never splits a word.
 pub inline fn NodeSet.each_in(self, start: Int, end: Int, visit: fn(Node)) {
-  for i in start / 64..end.ceil_div(64) {
-    var rest = @words[i]
-    while rest != 0 {
-      visit(u32(i * 64 + rest.trailing_zeros()))
-      rest &= rest - 1
-    }
-  }
+  for i in start / 64..end.ceil_div(64) { each_bit(@words[i], bit => visit(u32(i * 64 + bit))) }
 }
 
 // The members of one batch of nodes, lowest first.
@@ -137,31 +135,54 @@ pub fn NodeSet.list_in(self, start: Int, end: Int) -> List<Node> {
   nodes
 }
 
+// The positions of each byte's set bits, and then zeros.
+const bit_positions: List<[u8; 8]> = List.filled_by(256, byte => positions_in(byte))
+
+fn positions_in(byte: Int) -> [u8; 8] {
+  var positions = [u8(0); 8], count = 0
+  for bit in 0..8 {
+    if (byte >> bit) & 1 == 1 {
+      positions[count] = u8(bit)
+      count += 1
+    }
+  }
+
+  positions
+}
+
 // `words` has the bits of the nodes from `start` on, and `nodes` has just enough room for them.
 simd fn write_members(words: [u64], start: Int, edit nodes: [Node]) {
-  var at = 0
+  var at: Size = 0
   for i, word in words {
+    if word == 0 { continue }
+
     first = u32(start + i * 64)
-    end = at + word.count_ones()
-    var rest = word
+    if at + 64 > nodes.size {
+      each_bit(word, bit => {
+        nodes[at] = first | u32(bit)
+        at += 1
+      })
 
-    // Eight are written at a time, and any spare ones are covered later, so there are few branches.
-    while at < end and at + 8 <= nodes.size {
-      edit slots = nodes[at..at + 8]
-      for k in 0..8 {
-        slots[k] = first | u32(rest.trailing_zeros())
-        rest &= rest -% 1
-      }
-
-      at += 8
+      continue
     }
 
-    for last in at..end {
-      nodes[last] = first | u32(rest.trailing_zeros())
-      rest &= rest - 1
+    // Eight are written for each byte, and any spare ones are covered later, so there's no branch.
+    edit room = nodes[at..at + 64]
+    for shift in 0..64 by 8 {
+      positions = bit_positions[u8.wrap(word >> shift)]
+      edit slots = room[(word & ((u64(1) << shift) - 1)).count_ones()..][..8]
+      for k in 0..8 { slots[k] = first | u32(shift) | u32(positions[k]) }
     }
 
-    at = end
+    at += word.count_ones()
+  }
+}
+
+inline fn each_bit(word: u64, visit: fn(Int)) {
+  var rest = word
+  while rest != 0 {
+    visit(rest.trailing_zeros())
+    rest &= rest - 1
   }
 }
 

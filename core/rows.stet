@@ -1,9 +1,11 @@
 // Many short lists of numbers, packed end to end in one long list.
+import masks
 import parallel
 import ./batches
 import ./digraph { Link }
 import ./in_order
 import ./node_set { NodeSet }
+import ./sieve { keep_if }
 import ./spool { Side, Spool }
 import ./starts { Start, Starts }
 
@@ -19,8 +21,11 @@ pub inline fn Rows.size_of(self, row: Int) -> Int { @starts.at(row + 1) - @start
 // Call this while reading row `order[at]`, to start loading the rows that come soon after. A row
 // takes two loads, of which the second needs the first, so they start at different distances.
 pub inline fn Rows.prefetch_ahead(self, order: [u32], at: Int) {
-  if order.get(at + 16) is some(row) { @starts.prefetch(row) }
-  if order.get(at + 8) is some(row) { @items.prefetch(@starts.at(row)) }
+  if order.get(at + 32) is some(row) { @starts.prefetch(row) }
+  if order.get(at + 16) is some(row) {
+    @items.prefetch(@starts.at(row))
+    @items.prefetch(@starts.at(row) + short_row - 1)
+  }
 }
 
 // The third load, for a loop that also looks up each item in `table`. A long row needs only its
@@ -39,12 +44,7 @@ pub inline fn Rows.copy_some(self, rows: [u32], edit out: [u32]) -> (Size, Size)
   items = @items[..]
   var count: Size = 0
   for k, row in rows {
-    if rows.get(k + 32) is some(later) { @starts.prefetch(later) }
-    if rows.get(k + 16) is some(later) {
-      items.prefetch(@starts.at(later))
-      items.prefetch(@starts.at(later) + short_row - 1)
-    }
-
+    @prefetch_ahead(rows, k)
     start = @starts.at(row)
     size = Size(@starts.at(Int(row) + 1) - start)
     if count + size + short_row > out.size { return (k, count) }
@@ -84,35 +84,55 @@ pub fn Rows.linked_to(self, wanted: NodeSet, among: NodeSet) -> NodeSet {
   found
 }
 
-// Most rows are settled by their first few items, which are all tried, with no branches.
+// Most rows are settled by their first few items, so those are tried a round at a time.
 const probes = 4
 
+// Few enough rows that they stay in the cache from one round to the next.
+const probed_words = 32
+
+// A row that's yet to be settled. Its items from `next` up to `end` haven't been tried.
+data Probe { row: u32, item: u32, next: Int, end: Int }
+
 simd fn find_linked(rows: Rows, wanted: NodeSet, among: NodeSet, first: Size, edit found: [u64]) {
-  items = rows.items[..]
-  var nodes = among.list_in(first * 64, (first + found.size) * 64)
-  var unsure: Size = 0
-  for k in 0..nodes.size {
-    rows.prefetch_ahead(nodes, k + 16)
-    node = nodes[k]
-    row = rows.row(node)
-    if row.is_empty() { continue }
-    var hit: u64 = 0
-    for probe in 0..probes {
-      item = row[min(probe, row.size - 1)]
-      hit |= wanted.bit(item) & u64(item != node)
+  (items, marks) = (rows.items[..], wanted.words[..])
+  var unsure = List<Probe>()
+  for start in 0..found.size by probed_words {
+    edit own = found[start..].first_items(probed_words)
+    base = u32((first + start) * 64)
+    nodes = among.list_in(base, Int(base) + own.size * 64)
+    unsure.grow_to(nodes.size, Probe { row: 0, item: 0, next: 0, end: 0 })
+    var count: Size = 0
+    for k, row in nodes {
+      if nodes.get(k + 24) is some(later) { rows.starts.prefetch(later) }
+      (next, end) = (rows.starts.at(row), rows.starts.at(Int(row) + 1))
+      items.prefetch(next)
+      unsure[count] = Probe { row, item: 0, next, end }
+      count += Int(next < end)
     }
 
-    found[node / 64 - first] |= hit << (node % 64)
-    nodes[unsure] = node
-    unsure += Int((hit == 0) & (row.size > probes))
-  }
+    var hits = [u8(0); probed_words * 64]
+    for _ in 0..probes {
+      for edit probe in unsure[..count] {
+        probe.item = items[probe.next]
+        probe.next += 1
+      }
 
-  rest = nodes[..unsure]
-  for k, node in rest {
-    rows.prefetch_ahead(rest, k)
-    if rows.row(node)[probes..].any(item => wanted.has(item) and item != node) {
-      found[node / 64 - first] |= u64(1) << (node % 64)
+      count = keep_if(edit unsure[..count], probe => {
+        is_hit = node_set.is_marked(marks, probe.item) & (probe.item != probe.row)
+        hits[probe.row - base] = u8(is_hit)
+        (not is_hit) & (probe.next < probe.end)
+      })
     }
+
+    for probe in unsure[..count] {
+      hits[probe.row - base] = u8(
+        items[probe.next..probe.end].any(
+          item => node_set.is_marked(marks, item) and item != probe.row
+        )
+      )
+    }
+
+    for i, edit word in own { word = masks.bitmask_x64(k => hits[i * 64 + k] != 0) }
   }
 }
 

@@ -2,8 +2,11 @@
 //
 // An ordinary sort would mispredict a branch for nearly every item. A short list goes through a
 // sorting network instead, whose steps are vector instructions.
+import hint
 import masks
+import sorted/numbers
 import ./digraph { Node }
+import ./sieve { keep_if }
 
 // The longest list that takes one pass through the network.
 pub const width = 16
@@ -34,6 +37,14 @@ pub inline fn sort_distinct(
     lanes[k] = if lanes[k] == unwanted { absent } else { lanes[k] }
   }
 
+  // Where there's a giant, most lists have only its name.
+  edit slots = out[..width]
+  first = given[0]
+  if masks.bitmask_x16(k => (lanes[k] != first) & (lanes[k] != absent)) == 0 {
+    slots[0] = first
+    return (Int((size > 0) & (first != unwanted)), had_unwanted)
+  }
+
   sort_lanes(edit lanes)
 
   var before = [absent; width]
@@ -45,7 +56,6 @@ pub inline fn sort_distinct(
   kept =
     u32(masks.bitmask_x16(k => lanes[k] != before[k]) & masks.bitmask_x16(k => lanes[k] != absent))
 
-  edit slots = out[..width]
   for k in 0..width { slots[k] = lanes[k] }
 
   // Usually the ones to keep all come first.
@@ -89,6 +99,7 @@ inline fn close_gaps(edit slots: [Node], kept: u32) {
 }
 
 fn sort_long(nodes: [Node], unwanted: Node, edit out: [Node]) -> (Size, Bool) {
+  hint.no_inline()
   var size: Size = 0, previous = unwanted
   for node in nodes {
     out[size] = node
@@ -96,13 +107,10 @@ fn sort_long(nodes: [Node], unwanted: Node, edit out: [Node]) -> (Size, Bool) {
     previous = node
   }
 
-  out[..size].sort()
+  numbers.sort_u32s(edit out[..size])
 
-  var count = min(size, 1)
-  for at in 1..size {
-    out[count] = out[at]
-    count += Int(out[at] != out[count - 1])
-  }
+  previous = unwanted
+  count = keep_if(edit out[..size], node => node != replace(edit previous, node))
 
   (count, nodes.has(unwanted))
 }

@@ -40,11 +40,13 @@ pub inline fn Search.skip(edit self, node: Node) { @ranks[node - @first] = close
 pub inline fn Search.has_seen(self, node: Node) -> Bool { @ranks[node - @first] != unseen }
 
 // Searches from a node that it hasn't seen. `names` has an entry for each node of the range, which
-// is set to the lowest node of its group. `is_way_out` is asked about targets outside the range.
+// is set to the lowest node of its group. Targets below `floor` are ignored,
+// and `is_way_out` is asked about the others that are outside the range.
 pub inline fn Search.run(
   edit self,
   links: Rows,
   root: Node,
+  floor: Node,
   edit names: [Node],
   is_way_out: fn(Node) -> Bool,
 ) {
@@ -54,6 +56,8 @@ pub inline fn Search.run(
     while visit.next < visit.end {
       target = links.items[visit.next]
       visit.next += 1
+      if target < floor { continue }
+
       rank = @ranks.get(Int(target) - @first) else {
         if is_way_out(target) { return @give_up() }
         continue
@@ -104,7 +108,9 @@ pub simd fn lowest_in_group(links: Rows) -> List<Node> {
   var names = List.filled(links.count(), u32(0))
   var search = Search { first: 0, ranks: List.filled(links.count(), unseen) }
   for root in 0..links.count() {
-    if not search.has_seen(u32(root)) { search.run(links, u32(root), edit names, _ => false) }
+    if not search.has_seen(u32(root)) {
+      search.run(links, u32(root), u32(root), edit names, _ => false)
+    }
   }
 
   names
