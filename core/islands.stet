@@ -5,9 +5,8 @@
 // form a forest, whose roots are their own labels.
 import parallel
 import ./batches
-import ./digraph { Graph, Node }
+import ./digraph { Graph, Link, Node }
 import ./rows { Rows }
-import ./scatter { Pair }
 
 // Spreading alone could take a round for each node of a long island. After this many, most links
 // have the same label at both ends, and it's cheaper to join the others one by one.
@@ -21,11 +20,11 @@ pub fn label(graph: Graph) -> List<Node> {
   for seams in find_seams(graph.forward, labels) {
     for at, seam in seams {
       if seams.get(at + 16) is some(later) {
-        labels.prefetch(later.key)
-        labels.prefetch(later.value)
+        labels.prefetch(later.from)
+        labels.prefetch(later.to)
       }
 
-      join(edit labels, seam.key, seam.value)
+      join(edit labels, seam.from, seam.to)
     }
   }
 
@@ -57,11 +56,11 @@ fn lower_labels(links: Rows, labels: [Node], start: Int, edit own: [Node]) {
 fn shortcut(labels: [Node]) -> List<Node> { parallel.map(labels, label => labels[label]) }
 
 // The two labels of each link whose ends disagree.
-fn find_seams(links: Rows, labels: [Node]) -> List<List<Pair>> {
+fn find_seams(links: Rows, labels: [Node]) -> List<List<Link>> {
   batches.map(labels.size, (start, end) => {
-    var seams = List<Pair>()
+    var seams = List<Link>()
     each_far_label(links, labels, start, end, (node, label) => {
-      if label != labels[node] { seams.push(Pair { key: labels[node], value: label }) }
+      if label != labels[node] { seams.push(Link { from: labels[node], to: label }) }
     })
 
     seams

@@ -2,16 +2,17 @@
 // threads.
 import parallel
 import ./batches
-import ./digraph { Graph, Node }
+import ./digraph { Graph, Link, Node }
 import ./islands
 import ./node_set { NodeSet, Numbering }
 import ./rows { Rows }
-import ./scatter { Pair }
 import ./tarjan
 
 // `living` has to be made of whole groups.
 pub fn name_groups(graph: Graph, living: NodeSet, edit names: [Node]) {
   listed = living.list()
+  if listed.is_empty() { return }
+
   lowest = lowest_in_group(graph.restricted_to(living, listed))
   found = parallel.map(lowest, node => listed[node])
   numbering = Numbering(living)
@@ -20,7 +21,7 @@ pub fn name_groups(graph: Graph, living: NodeSet, edit names: [Node]) {
 
 fn lowest_in_group(graph: Graph) -> List<Node> {
   (nodes, bounds) = plan_tasks(islands.label(graph))
-  positions = scatter.positions_of(graph.node_count(), nodes)
+  positions = order_by(nodes).items
 
   var found = List.filled(nodes.size, u32(0))
   parallel.parts(edit found, bounds, (task, edit own) => {
@@ -45,14 +46,19 @@ fn task_links(links: Rows, own_nodes: [Node], positions: [u32], first: u32) -> R
 // Lists the nodes island by island, and says where each task's nodes start. A task has whole
 // islands. An island's nodes stay in order, so a task's numbers agree on which of them is lowest.
 fn plan_tasks(labels: [Node]) -> (List<Node>, List<Int>) {
-  var sorted = parallel.filled_by(labels.size, node => Pair { key: labels[node], value: u32(node) })
-  parallel.sort_by_int(edit sorted, pair => Int(pair.key))
+  by_label = order_by(labels)
 
   var bounds: List<Int> = [0]
-  bounds.append(batches.map(sorted.size, (_, end) => {
-    sorted.partition_point(pair => pair.key <= sorted[end - 1].key)
+  bounds.append(batches.map(labels.size, (_, end) => {
+    by_label.starts.at(Int(labels[by_label.items[end - 1]]) + 1)
   }))
 
   bounds.dedup()
-  (parallel.map(sorted, pair => pair.value), bounds)
+  (by_label.items, bounds)
+}
+
+// Row k has the positions in `keys` that hold k. Each key is a position too.
+fn order_by(keys: [u32]) -> Rows {
+  pairs = parallel.filled_by(keys.size, at => Link { from: keys[at], to: u32(at) })
+  Rows.of_links(pairs, :from, keys.size, keys.size) else panic("each key is a position")
 }

@@ -20,19 +20,23 @@ pub fn trim_enclosed(graph: Graph, edit living: NodeSet, edit names: [Node]) {
 // one.
 const falling_share = 8
 
+// Finding the rising links reads them all, which isn't worth it for less than this share of nodes.
+const least_living_share = 16
+
 // If links mostly lead to older nodes, or mostly to newer ones, this trims the groups that have no
 // way back into their batch. In a graph of dependencies, that's nearly all of them.
 pub fn trim_in_order(graph: Graph, edit living: NodeSet, edit names: [Node]) {
-  links = if mostly_falls(graph.forward, living) {
-    graph.forward
-  } else if mostly_falls(graph.backward, living) {
-    graph.backward
-  } else {
+  trim_falling(graph.forward, edit living, edit names)
+  trim_falling(graph.backward, edit living, edit names)
+}
+
+fn trim_falling(links: Rows, edit living: NodeSet, edit names: [Node]) {
+  if living.count() * least_living_share <= links.count() or not mostly_falls(links, living) {
     return
   }
 
-  size = batches.size_for(graph.node_count())
-  rises = batches.map(graph.node_count(), (start, end) => rising_from(links, start, end, size))
+  size = batches.size_for(links.count())
+  rises = batches.map(links.count(), (start, end) => rising_from(links, start, end, size))
   trim_batches(links, edit living, edit names, k => {
     if k == 0 { return [] }
 
@@ -56,7 +60,8 @@ fn mostly_falls(links: Rows, living: NodeSet) -> Bool {
     }
   })
 
-  rising * falling_share <= falling
+  // Where hardly any links leave their batches, the sample says nothing, and it's worth a try.
+  (rising - falling_share) * falling_share <= falling
 }
 
 // A batch's links to later ones. `entries` are their targets in the next, which ends at `next_end`.

@@ -43,9 +43,9 @@ pub type Spool { layout: Layout, bytes: List<u8>, parts: List<List<Piece>> }
 // Returns none if a key isn't below `key_count`. Values have to be below `value_count`, or else
 // they come back wrong.
 pub inline fn Spool.of(links: [Link], side: Side, key_count: Size, value_count: Size) -> Spool? {
-  range_bits = max(u64(max(key_count - 1, 0) / most_ranges).bit_width(), least_range_bits)
+  range_bits = max(bits_below(key_count.ceil_div(most_ranges)), least_range_bits)
   range_count = key_count.ceil_div(1 << range_bits)
-  entry_size = (range_bits + u64(max(value_count - 1, 0)).bit_width()).ceil_div(8)
+  entry_size = (range_bits + bits_below(value_count)).ceil_div(8)
   part_size = max(links.size.ceil_div(most_parts), max(range_count, 1) * 256).round_up(block_size)
 
   // A range's last page in each part is half empty, so it's kept to a small share of them.
@@ -78,6 +78,9 @@ pub inline fn Spool.of(links: [Link], side: Side, key_count: Size, value_count: 
   for part in take dealt { parts.push(try part) }
   Spool { layout, bytes, parts }
 }
+
+// How many bits the numbers below a limit need.
+fn bits_below(limit: Size) -> Int { u64(max(limit - 1, 0)).bit_width() }
 
 // A range's open piece is `firsts[range]..cursors[range]`, and pages from `free` on are unused.
 type Dealer {

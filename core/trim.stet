@@ -3,8 +3,10 @@ import ./digraph { Graph }
 import ./node_set { NodeSet }
 
 // A round has to trim one part in this many of what's left to earn another.
-const least_share = 8
-const most_rounds = 16
+const least_share = 32
+
+// A round can read every link that's left, so a limit keeps their total cost linear.
+const most_rounds = 64
 
 // The nodes that have links both in and out. This first round only looks at how many there are.
 pub fn linked_nodes(graph: Graph) -> NodeSet {
