@@ -1,7 +1,9 @@
 // A directed graph that can be walked along its links or against them.
 import parallel
+import ./link_sort
 import ./node_set { NodeSet, Numbering }
 import ./rows { Rows }
+import ./spool { KeyOutOfRange, Spool }
 
 // Nodes are numbered from 0.
 pub type Node = u32
@@ -35,10 +37,15 @@ pub fn Graph.new(node_count: Int, links: [Link]) -> Graph fails GraphError {
       and every link in links { link.from < node_count and link.to < node_count })
 
   if not 0 <= node_count <= max_nodes { fail :bad_node_count(node_count) }
-  forward =
-    Rows.of_links(links, :from, node_count, node_count) else fail first_unknown(node_count, links)
-  backward =
-    Rows.of_links(links, :to, node_count, node_count) else fail first_unknown(node_count, links)
+
+  // The links are checked as they're sorted, to save reading them all once more.
+  both_ways(node_count, links) catch _ { fail first_unknown(node_count, links) }
+}
+
+fn both_ways(node_count: Size, links: [Link]) -> Graph fails KeyOutOfRange {
+  var spool = Spool.new()
+  forward = link_sort.rows_of(links, :from, node_count, node_count, edit spool)
+  backward = link_sort.rows_of(links, :to, node_count, node_count, edit spool)
   Graph { forward, backward }
 }
 

@@ -11,7 +11,7 @@ import ./rows { Rows }
 const lane_count = 16
 
 // A lane stops for its mail after this many links, so that the search soon reaches idle lanes.
-const round_links = 16_384
+const round_links = 32_768
 
 // Lanes suit a frontier of `least` to `most` nodes, of which none has over `most_links`.
 pub data Limits { least: Int, most: Int, most_links: Int }

@@ -4,6 +4,7 @@ import parallel
 import ./batches
 import ./digraph { Graph, Link, Node }
 import ./islands
+import ./link_sort
 import ./node_set { NodeSet, Numbering }
 import ./rows { Rows }
 import ./tarjan
@@ -60,5 +61,5 @@ fn plan_tasks(labels: [Node]) -> (List<Node>, List<Int>) {
 // Row k has the positions in `keys` that hold k. Each key is a position too.
 fn order_by(keys: [u32]) -> Rows {
   pairs = parallel.filled_by(keys.size, at => Link { from: keys[at], to: u32(at) })
-  Rows.of_links(pairs, :from, keys.size, keys.size) else panic("each key is a position")
+  link_sort.by_from(pairs, keys.size, keys.size)
 }

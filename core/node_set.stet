@@ -187,7 +187,7 @@ inline fn each_bit(word: u64, visit: fn(Int)) {
 }
 
 // About how many words a sample has.
-const sampled_words = 1024
+const sampled_words = 256
 
 // An odd step is less likely to fall in with a pattern in the numbering.
 fn NodeSet.sample_step(self) -> Int { (@words.size / sampled_words) | 1 }

@@ -3,6 +3,7 @@
 // Most groups are lone nodes, which need no list of members. A group of several is a *tangle*.
 import parallel
 import ./digraph { Link, Node }
+import ./link_sort
 import ./node_set { NodeSet, Numbering }
 import ./rows { Rows }
 
@@ -46,8 +47,7 @@ pub fn Partition.new(take name_of: List<Node>) -> Partition {
 
   tangles = Numbering(tangled)
   places = parallel.map(listed, node => Link { from: tangles.of(name_of[node]), to: node })
-  tangle_members =
-    Rows.of_links(places, :from, tangles.count(), node_count) else panic("each tangle has a number")
+  tangle_members = link_sort.by_from(places, tangles.count(), node_count)
   Partition {
     names: named.list(),
     name_numbers: Numbering(named),

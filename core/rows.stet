@@ -2,11 +2,8 @@
 import masks
 import parallel
 import ./batches
-import ./digraph { Link }
-import ./in_order
 import ./node_set { NodeSet }
 import ./sieve { keep_if }
-import ./spool { Side, Spool }
 import ./starts { Start, Starts }
 
 // Row r is `items[starts[r]..starts[r + 1]]`.
@@ -134,83 +131,6 @@ simd fn find_linked(rows: Rows, wanted: NodeSet, among: NodeSet, first: Size, ed
 
     for i, edit word in own { word = masks.bitmask_x64(k => hits[i * 64 + k] != 0) }
   }
-}
-
-// Puts each link's value in the row that its key names. Values keep their order within a row. It
-// returns none if a key isn't below `row_count`.
-pub fn Rows.of_links(links: [Link], side: Side, row_count: Size, value_count: Size) -> Rows? {
-  if starts.is_narrow(links.size) {
-    sort_links<u32>(links, side, row_count, value_count)
-  } else {
-    sort_links<Int>(links, side, row_count, value_count)
-  }
-}
-
-fn sort_links<S: Start + Plain>(
-  links: [Link],
-  side: Side,
-  row_count: Size,
-  value_count: Size,
-) -> Rows? {
-  in_order.rows_of<S>(links, side, row_count)
-    else gather<S>(try Spool.of(links, side, row_count, value_count), links, side, row_count)
-}
-
-fn gather<S: Start + Plain>(spool: Spool, links: [Link], side: Side, row_count: Size) -> Rows {
-  size = spool.range_size()
-  var firsts = List.filled(row_count + 1, S.from_int(0))
-  var totals = List.filled(spool.range_count(), 0)
-  edit counts = firsts[..row_count]
-  parallel.each_index(totals.size, range => {
-    totals[range] = count_range(spool, range, links, side, edit counts.chunk_up_to(range, size))
-  })
-
-  bounds = batches.bounds_of(totals)
-  firsts[..row_count].parallel_chunks(size, (first_row, edit own) => {
-    var at = bounds[first_row / size]
-    for edit start in own { at += replace(edit start, S.from_int(at)).to_int() }
-  })
-
-  firsts[row_count] = S.from_int(links.size)
-  var items = List.filled(links.size, u32(0))
-  parallel.parts(edit items, bounds, (range, edit own) => {
-    var next =
-      firsts.chunk_up_to(range, size).map(start => S.from_int(start.to_int() - bounds[range]))
-    place_range(spool, range, links, side, edit next, edit own)
-  })
-
-  Rows { starts: S.pack(firsts), items }
-}
-
-simd fn count_range<S: Start + Plain>(
-  spool: Spool,
-  range: Int,
-  links: [Link],
-  side: Side,
-  edit counts: [S],
-) -> Int {
-  counts.fill(S.from_int(0))
-  spool.each_in(range, links, side, edit counts, (edit count, _) => {
-    count = S.from_int(count.to_int() + 1)
-  })
-
-  counts.sum(count => count.to_int())
-}
-
-simd fn place_range<S: Start + Plain>(
-  spool: Spool,
-  range: Int,
-  links: [Link],
-  side: Side,
-  edit next: [S],
-  edit items: [u32],
-) {
-  spool.each_in(range, links, side, edit next, (edit place, value) => {
-    at = place.to_int()
-    items.prefetch(at)
-    items[at] = value
-    place = S.from_int(at + 1)
-  })
 }
 
 // Some rows that one thread has built. A row's items are pushed, and then the row is ended.

@@ -11,7 +11,7 @@ import ./digraph { Link }
 const most_ranges = 256
 const least_range_bits = 8
 
-const most_parts = 32
+const most_parts = 64
 const block_size = 1024
 
 // An entry is stored as a whole u64, whose spare bytes the next entry covers.
@@ -31,52 +31,78 @@ pub inline fn value_of(link: Link, side: Side) -> u32 {
 type RangeBits = Int where least_range_bits <= it <= 24
 type EntrySize = Int where 1 <= it < word_size
 
-// An entry has a value, above the low `range_bits` bits of its key.
-data Layout { range_bits: RangeBits, range_count: Size, entry_size: EntrySize, page_size: Size }
+// An entry has a value, above the low `range_bits` bits of its key. A part has `part_size`
+// links, and `part_room` bytes for their pages.
+data Layout {
+  range_bits: RangeBits,
+  range_count: Size,
+  entry_size: EntrySize,
+  page_size: Size,
+  part_size: Size where it > 0,
+  part_room: Size,
+}
 
 // Some of a range's links. They're either entries in the spool's bytes, or a stretch of the given
 // links, which may have some of a neighboring range's too.
 data Piece { range: u32, is_given: Bool, start: Int, end: Int }
 
+// `parts` has the pieces that each part of the links was dealt into, sorted by their ranges.
 pub type Spool { layout: Layout, bytes: List<u8>, parts: List<List<Piece>> }
 
-// Returns none if a key isn't below `key_count`. Values have to be below `value_count`, or else
-// they come back wrong.
-pub inline fn Spool.of(links: [Link], side: Side, key_count: Size, value_count: Size) -> Spool? {
+// A spool can be filled more than once, which saves the system clearing new memory for it.
+pub fn Spool.new() -> Spool { Spool { layout: Layout.of(0, 0, 0), bytes: [], parts: [] } }
+
+pub data KeyOutOfRange {}
+
+// Replaces what the spool has with these links, and fails if a key isn't below `key_count`. Values
+// have to be below `value_count`, or else they come back wrong.
+pub fn Spool.fill(edit self, links: [Link], side: Side, key_count: Size, value_count: Size)
+    fails KeyOutOfRange {
+  layout = Layout.of(links.size, key_count, value_count)
+  (part_size, room) = (layout.part_size, layout.part_room)
+  var parts = List.filled(links.size.ceil_div(part_size), List<Piece>())
+
+  // The system only provides the memory that's written to.
+  if @bytes.size < parts.size * room { @bytes = List.filled(parts.size * room, 0) }
+  edit bytes = @bytes[..]
+  parallel.each_index(parts.size, k => {
+    pieces =
+      deal(links.chunk_up_to(k, part_size), side, key_count, layout, edit bytes.chunk(k, room))
+    parts[k] = in_range_order(pieces, k * part_size, k * room)
+  })
+
+  (@layout, @parts) = (layout, parts)
+}
+
+fn Layout.of(link_count: Size, key_count: Size, value_count: Size) -> Layout {
   range_bits = max(bits_below(key_count.ceil_div(most_ranges)), least_range_bits)
   range_count = key_count.ceil_div(1 << range_bits)
   entry_size = (range_bits + bits_below(value_count)).ceil_div(8)
-  part_size = max(links.size.ceil_div(most_parts), max(range_count, 1) * 256).round_up(block_size)
+  part_size = max(link_count.ceil_div(most_parts), max(range_count, 1) * 256).round_up(block_size)
+  longest = min(part_size, link_count)
 
   // A range's last page in each part is half empty, so it's kept to a small share of them.
-  page_size =
-    1 << u64(min(part_size, links.size) / max(range_count, 1) / 2).bit_width().clamp(6, 12)
-  layout = Layout { range_bits, range_count, entry_size, page_size }
+  page_size = 1 << u64(longest / max(range_count, 1) / 2).bit_width().clamp(6, 12)
+  page_count = longest / ((page_size - word_size) / entry_size) + 2 * range_count
+  Layout {
+    range_bits,
+    range_count,
+    entry_size,
+    page_size,
+    part_size,
+    part_room: page_count * page_size,
+  }
+}
 
-  // The system only provides the pages that are written to.
-  room = (min(part_size, links.size) / ((page_size - word_size) / entry_size) + 2 * range_count)
-    * page_size
-  part_count = links.size.ceil_div(part_size)
-  var bytes = List.filled(part_count * room, u8(0))
-  dealt = parallel.map_parts(
-    edit bytes,
-    List.filled_by(part_count + 1, k => k * room),
-    (k, edit own) => {
-      own_links = links.chunk_up_to(k, part_size)
-      var pieces = try deal(own_links, side, key_count, layout, edit own)
-      for edit piece in pieces {
-        shift = k * if piece.is_given { part_size } else { room }
-        piece = Piece { ..piece, start: piece.start + shift, end: piece.end + shift }
-      }
+// Sorts a part's pieces, and has them count from the start of all the links or bytes.
+fn in_range_order(take pieces: List<Piece>, first_link: Int, first_byte: Int) -> List<Piece> {
+  for edit piece in pieces {
+    shift = if piece.is_given { first_link } else { first_byte }
+    piece = Piece { ..piece, start: piece.start + shift, end: piece.end + shift }
+  }
 
-      pieces.sort_by_int(piece => Int(piece.range))
-      some(pieces)
-    },
-  )
-
-  var parts = List<List<Piece>>()
-  for part in take dealt { parts.push(try part) }
-  Spool { layout, bytes, parts }
+  pieces.sort_by_int(piece => Int(piece.range))
+  pieces
 }
 
 // How many bits the numbers below a limit need.
@@ -97,7 +123,7 @@ simd fn deal(
   key_count: Size,
   layout: Layout,
   edit bytes: [u8],
-) -> List<Piece>? {
+) -> List<Piece> fails KeyOutOfRange {
   // The first pages start at different depths, so that their ends don't compete for a cache set.
   cursors = List.filled_by(layout.range_count, range => {
     range * layout.page_size + range * 320 % (layout.page_size - word_size)
@@ -114,7 +140,7 @@ simd fn deal(
   for start in 0..links.size by block_size {
     block = links[start..].first_items(block_size)
     (low, high) = key_bounds(block, side)
-    if high >= key_count { return none }
+    if high >= key_count { fail KeyOutOfRange {} }
 
     (first, last) = (Int(low) >> layout.range_bits, Int(high) >> layout.range_bits)
     if last - first > 1 {
@@ -204,7 +230,7 @@ pub fn Spool.range_size(self) -> Size { 1 << @layout.range_bits }
 pub fn Spool.range_count(self) -> Size { @layout.range_count }
 
 // Calls `visit(edit slot, value)` for each of a range's links, in the order that they were given.
-// `slots` has one for each key in the range. `links` and `side` are what the spool was made from.
+// `slots` has one for each key in the range. `links` and `side` are what it was filled from.
 pub inline fn Spool.each_in<S: Plain>(
   self,
   range: Int,
