@@ -82,7 +82,7 @@ fn Layout.of(link_count: Size, key_count: Size, value_count: Size) -> Layout {
   longest = min(part_size, link_count)
 
   // A range's last page in each part is half empty, so it's kept to a small share of them.
-  page_size = 1 << u64(longest / max(range_count, 1) / 2).bit_width().clamp(6, 12)
+  page_size = 1 << u64(longest / max(range_count, 1) / 2).bit_width().clamp(6, 11)
   page_count = longest / ((page_size - word_size) / entry_size) + 2 * range_count
   Layout {
     range_bits,
