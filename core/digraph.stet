@@ -32,7 +32,7 @@ pub type Graph { internal readonly forward: Rows, internal readonly backward: Ro
 // Builds the graph of the nodes in `0..node_count`, on all cores. Links may come in any order, be
 // repeated, or lead from a node to itself. If several are bad, the failure names the first.
 pub fn Graph.new(node_count: Int, links: [Link]) -> Graph fails GraphError {
-  tested claim succeeds
+  claim succeeds
     == (0 <= node_count <= max_nodes
       and every link in links { link.from < node_count and link.to < node_count })
 
@@ -43,6 +43,8 @@ pub fn Graph.new(node_count: Int, links: [Link]) -> Graph fails GraphError {
 }
 
 fn both_ways(node_count: Size, links: [Link]) -> Graph fails KeyOutOfRange {
+  claim succeeds == every link in links { link.from < node_count and link.to < node_count }
+
   var spool = Spool.new()
   forward = link_sort.rows_of(links, :from, node_count, node_count, edit spool)
   backward = link_sort.rows_of(links, :to, node_count, node_count, edit spool)

@@ -4,7 +4,7 @@ import ./batches
 import ./digraph { Link }
 import ./in_order
 import ./rows { Rows }
-import ./spool { KeyOutOfRange, Side, Spool }
+import ./spool { KeyOutOfRange, Side, Spool, keys_below }
 import ./starts { Start }
 
 // Puts each link's value in the row that its key names. Values keep their order within a row, and
@@ -16,6 +16,8 @@ pub fn rows_of(
   value_count: Size,
   edit spool: Spool,
 ) -> Rows fails KeyOutOfRange {
+  claim succeeds == keys_below(links, side, row_count)
+
   if starts.is_narrow(links.size) {
     sort_links<u32>(links, side, row_count, value_count, edit spool)
   } else {
@@ -36,6 +38,8 @@ fn sort_links<S: Start + Plain>(
   value_count: Size,
   edit spool: Spool,
 ) -> Rows fails KeyOutOfRange {
+  claim succeeds == keys_below(links, side, row_count)
+
   in_order.rows_of<S>(links, side, row_count) else {
     spool.fill(links, side, row_count, value_count)
     return gather<S>(spool, links, side, row_count)

@@ -28,6 +28,24 @@ pub inline fn value_of(link: Link, side: Side) -> u32 {
   if side is :from { link.to } else { link.from }
 }
 
+pub spec fn keys_below(links: [Link], side: Side, limit: Int) -> Bool {
+  every link in links { key_of(link, side) < limit }
+}
+
+// Checking each chunk of the links is the same as checking them all.
+pub proof fn keys_below_in_chunks(links: [Link], size: Size, side: Side, limit: Int) {
+  require size > 0, links.size <= 1 << 48
+  claim keys_below(links, side, limit) == every k in 0..links.size.ceil_div(size) {
+    keys_below(links.chunk_up_to(k, size), side, limit)
+  }
+
+  if links.find_where(link => key_of(link, side) >= limit) is some(i) {
+    prove 0 <= i / size < links.size.ceil_div(size)
+    prove links.chunk_up_to(i / size, size)[i % size] == links[i]
+    prove not keys_below(links.chunk_up_to(i / size, size), side, limit)
+  }
+}
+
 type RangeBits = Int where least_range_bits <= it <= 24
 type EntrySize = Int where 1 <= it < word_size
 
@@ -58,19 +76,35 @@ pub data KeyOutOfRange {}
 // have to be below `value_count`, or else they come back wrong.
 pub fn Spool.fill(edit self, links: [Link], side: Side, key_count: Size, value_count: Size)
     fails KeyOutOfRange {
+  claim succeeds == keys_below(links, side, key_count)
+
   layout = Layout.of(links.size, key_count, value_count)
   (part_size, room) = (layout.part_size, layout.part_room)
-  var parts = List.filled(links.size.ceil_div(part_size), List<Piece>())
+  part_count = links.size.ceil_div(part_size)
 
   // The system only provides the memory that's written to.
-  if @bytes.size < parts.size * room { @bytes = List.filled(parts.size * room, 0) }
+  if @bytes.size < part_count * room { @bytes = List.filled(part_count * room, 0) }
+
   edit bytes = @bytes[..]
-  parallel.each_index(parts.size, k => {
-    pieces =
-      deal(links.chunk_up_to(k, part_size), side, key_count, layout, edit bytes.chunk(k, room))
-    parts[k] = in_range_order(pieces, k * part_size, k * room)
+  var parts = List.filled(part_count, List<Piece>()), is_dealt = List.filled(part_count, false)
+  parallel.each_index(part_count, k => {
+    invariant every j in 0..k {
+      is_dealt[j] == keys_below(links.chunk_up_to(j, part_size), side, key_count)
+    }
+
+    is_dealt[k] = deal(
+      links.chunk_up_to(k, part_size),
+      side,
+      key_count,
+      layout,
+      edit bytes.chunk(k, room),
+      edit parts[k],
+    )
+    put_in_range_order(edit parts[k], k * part_size, k * room)
   })
 
+  proof keys_below_in_chunks(links, part_size, side, key_count)
+  if is_dealt.has(false) { fail KeyOutOfRange {} }
   (@layout, @parts) = (layout, parts)
 }
 
@@ -95,14 +129,13 @@ fn Layout.of(link_count: Size, key_count: Size, value_count: Size) -> Layout {
 }
 
 // Sorts a part's pieces, and has them count from the start of all the links or bytes.
-fn in_range_order(take pieces: List<Piece>, first_link: Int, first_byte: Int) -> List<Piece> {
+fn put_in_range_order(edit pieces: [Piece], first_link: Int, first_byte: Int) {
   for edit piece in pieces {
     shift = if piece.is_given { first_link } else { first_byte }
     piece = Piece { ..piece, start: piece.start + shift, end: piece.end + shift }
   }
 
   pieces.sort_by_int(piece => Int(piece.range))
-  pieces
 }
 
 // How many bits the numbers below a limit need.
@@ -117,13 +150,17 @@ type Dealer {
   pieces: List<Piece>,
 }
 
+// Returns false if a key isn't below `key_count`.
 simd fn deal(
   links: [Link],
   side: Side,
   key_count: Size,
   layout: Layout,
   edit bytes: [u8],
-) -> List<Piece> fails KeyOutOfRange {
+  edit pieces: List<Piece>,
+) -> Bool {
+  claim result == keys_below(links, side, key_count)
+
   // The first pages start at different depths, so that their ends don't compete for a cache set.
   cursors = List.filled_by(layout.range_count, range => {
     range * layout.page_size + range * 320 % (layout.page_size - word_size)
@@ -137,10 +174,13 @@ simd fn deal(
     pieces: [],
   }
 
-  for start in 0..links.size by block_size {
+  for number in 0..links.size.ceil_div(block_size) {
+    invariant keys_below(links.first_items(number * block_size), side, key_count)
+
+    start = number * block_size
     block = links[start..].first_items(block_size)
     (low, high) = key_bounds(block, side)
-    if high >= key_count { fail KeyOutOfRange {} }
+    if high >= key_count { return false }
 
     (first, last) = (Int(low) >> layout.range_bits, Int(high) >> layout.range_bits)
     if last - first > 1 {
@@ -163,12 +203,24 @@ simd fn deal(
   }
 
   for range in 0..layout.range_count { dealer.close(range) }
-  dealer.pieces
+  pieces = dealer.pieces
+  true
 }
 
-inline fn key_bounds(links: [Link], side: Side) -> (u32, u32) {
+// The lowest and highest of the keys.
+pub inline fn key_bounds(links: [Link], side: Side) -> (u32, u32) {
+  claim every link in links { key_of(link, side) <= result.1 }
+  claim links.is_empty() or links.any(link => key_of(link, side) == result.1)
+
   var low = u32.max_value(), high: u32 = 0
-  for link in links {
+  for i, link in links {
+    invariant every earlier in links[..i] { key_of(earlier, side) <= high }
+    invariant if i == 0 {
+      high == 0
+    } else {
+      links[..i].any(earlier => key_of(earlier, side) == high)
+    }
+
     low = min(low, key_of(link, side))
     high = max(high, key_of(link, side))
   }
