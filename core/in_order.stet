@@ -51,8 +51,6 @@ simd fn copy_values(links: [Link], side: Side, row_count: Size, edit values: [u3
   claim if result { keys_below(links, side, row_count) }
 
   for number in 0..links.size.ceil_div(block_size) {
-    invariant keys_below(links.first_items(number * block_size), side, row_count)
-
     start = number * block_size
     block = links[start..].first_items(block_size + 1)
     if not is_sorted(block, side) or key_bounds(block, side).1 >= row_count { return false }

@@ -42,7 +42,6 @@ pub proof fn keys_below_in_chunks(links: [Link], size: Size, side: Side, limit: 
   if links.find_where(link => key_of(link, side) >= limit) is some(i) {
     prove 0 <= i / size < links.size.ceil_div(size)
     prove links.chunk_up_to(i / size, size)[i % size] == links[i]
-    prove not keys_below(links.chunk_up_to(i / size, size), side, limit)
   }
 }
 
@@ -214,7 +213,6 @@ pub inline fn key_bounds(links: [Link], side: Side) -> (u32, u32) {
 
   var low = u32.max_value(), high: u32 = 0
   for i, link in links {
-    invariant every earlier in links[..i] { key_of(earlier, side) <= high }
     invariant if i == 0 {
       high == 0
     } else {
