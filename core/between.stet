@@ -7,9 +7,10 @@ import parallel
 import ./batches
 import ./digraph { Graph, Node }
 import ./node_set { NodeSet }
-import ./sieve { keep_if }
 import ./partition { Giant, Partition }
+import ./probe
 import ./rows { Rows }
+import ./sieve { keep_if }
 import ./small_sort
 import ./starts { Start, Starts }
 
@@ -79,9 +80,12 @@ pub fn GroupLinks.of(graph: Graph, partition: Partition) -> GroupLinks {
 // for a link from the giant, in parallel.
 fn targets_of_giant(graph: Graph, partition: Partition, giant: Giant) -> List<Node> {
   outside = NodeSet.full(graph.node_count()).without(giant.nodes)
-  graph.backward.linked_to(giant.nodes, outside).image(node => partition.name_of[node]).list()
+  probe.linked_to(graph.backward, giant.nodes, outside)
+    .image(node => partition.name_of[node])
+    .list()
 }
 
+// The most that a batch could write, which is all of its groups' links before repeats are dropped.
 simd fn room_for(
   graph: Graph,
   partition: Partition,
@@ -96,7 +100,7 @@ simd fn room_for(
   (first, last) = (partition.tangles.of(u32(start)), partition.tangles.count_below(end))
   members = listed.items[listed.starts.at(first)..listed.starts.at(last)]
   for member in members {
-    room += graph.forward.size_of(member) * Int(partition.renamed.bit(member))
+    room += graph.forward.size_of(member) * Int(partition.renamed.has(member))
   }
 
   for k, giant in partition.giants {
@@ -106,6 +110,7 @@ simd fn room_for(
   room
 }
 
+// Writes the rows of the groups whose names are in `start..end`.
 simd fn write_batch(
   graph: Graph,
   partition: Partition,
@@ -248,6 +253,7 @@ fn without_gaps(items: [Node], bounds: [Int], written: [Written]) -> (List<Node>
   (kept, closed)
 }
 
+// Batch k's rows start at `bounds[k]`.
 fn row_starts<S: Start + Plain>(
   names: NodeSet,
   node_count: Size,

@@ -2,6 +2,7 @@
 // cores.
 import ./digraph { Node }
 import ./node_set { NodeSet }
+import ./probe
 import ./rows { Rows }
 
 // A task lists this many nodes' worth of a level at a time, so that the list stays in its cache.
@@ -21,7 +22,7 @@ pub fn search(
   for node in nodes { level.add(node) }
   loop {
     level = if should_look_back(along, level, unseen) {
-      against.linked_to(within.without(unseen), unseen)
+      probe.linked_to(against, within.without(unseen), unseen)
     } else {
       follow_all(along, level, unseen)
     }

@@ -18,76 +18,9 @@ pub fn NodeSet.full(node_count: Size) -> NodeSet {
   NodeSet { node_count, words }
 }
 
-// The nodes for which `test(node, table[node])` is true, which runs in parallel, on vectors.
-pub inline fn NodeSet.matching(table: [u32], test: pure fn(Node, u32) -> Bool) -> NodeSet {
-  var set = NodeSet.empty(table.size)
-  set.words.parallel_chunks(batches.size_for(table.size) / 64, (first, edit own) => {
-    match_words(table, first, edit own, test)
-  })
-
-  set
-}
-
-simd fn match_words(
-  table: [u32],
-  first: Size,
-  edit words: [u64],
-  test: pure fn(Node, u32) -> Bool,
-) {
-  for i, edit word in words {
-    entries = table.chunk_up_to(first + i, 64)
-    base = u32((first + i) * 64)
-    if entries.size == 64 {
-      word = masks.bitmask_x64(k => test(base | u32(k), entries[k]))
-    } else {
-      for k, entry in entries { word |= u64(test(base | u32(k), entry)) << k }
-    }
-  }
-}
-
-// Each task marks nodes in a whole set of its own, so there can't be many.
-const marking_tasks = 8
-
-// The nodes that some task marks. `mark(start, end, marks)` does the work for one range of nodes,
-// and may mark any node at all.
-pub inline fn NodeSet.marked(node_count: Size, mark: pure fn(Int, Int, edit [u64])) -> NodeSet {
-  var set = NodeSet.empty(node_count)
-  size = set.words.size
-  share = max(size.ceil_div(marking_tasks), batches.size_for(node_count) / 64)
-  var marks = List.filled(size.ceil_div(share) * size, u64(0))
-  marks.parallel_chunks(max(size, 1), (start, edit own) => {
-    first = start / size * share
-    mark(first * 64, min(first + share, size) * 64, edit own)
-  })
-
-  set.words.parallel_chunks(max(share, 1024), (first, edit own) => {
-    for task in marks.chunks(size) {
-      for i, word in task[first..first + own.size] { own[i] |= word }
-    }
-  })
-
-  set
-}
-
-pub inline fn mark(edit marks: [u64], node: Node) { marks[node / 64] |= bit_of(node) }
-
-pub inline fn is_marked(marks: [u64], node: Node) -> Bool {
-  (marks[node / 64] >> (node % 64)) & 1 == 1
-}
-
-// The nodes that the members map to, found in parallel.
-pub inline fn NodeSet.image(self, map: pure fn(Node) -> Node) -> NodeSet {
-  NodeSet.marked(@node_count, (start, end, edit marks) => {
-    @each_in(start, end, node => mark(edit marks, map(node)))
-  })
-}
-
 inline fn bit_of(node: Node) -> u64 { u64(1) << (node % 64) }
 
 pub inline fn NodeSet.has(self, node: Node) -> Bool { @words[node / 64] & bit_of(node) != 0 }
-
-// 1 for a member, and otherwise 0.
-pub inline fn NodeSet.bit(self, node: Node) -> u64 { (@words[node / 64] >> (node % 64)) & 1 }
 
 pub inline fn NodeSet.add(edit self, node: Node) { @words[node / 64] |= bit_of(node) }
 
@@ -246,6 +179,71 @@ simd fn fill_members(words: [u64], edit table: [u32], value: u32) {
 pub inline fn NodeSet.assign(self, edit table: [u32], value: pure fn(Node) -> u32) {
   table.parallel_chunks(batches.size_for(@node_count), (start, edit own) => {
     @each_in(start, start + own.size, node => { own[Int(node) - start] = value(node) })
+  })
+}
+
+// The nodes for which `test(node, table[node])` is true, which runs in parallel, on vectors.
+pub inline fn NodeSet.matching(table: [u32], test: pure fn(Node, u32) -> Bool) -> NodeSet {
+  var set = NodeSet.empty(table.size)
+  set.words.parallel_chunks(batches.size_for(table.size) / 64, (first, edit own) => {
+    match_words(table, first, edit own, test)
+  })
+
+  set
+}
+
+simd fn match_words(
+  table: [u32],
+  first: Size,
+  edit words: [u64],
+  test: pure fn(Node, u32) -> Bool,
+) {
+  for i, edit word in words {
+    entries = table.chunk_up_to(first + i, 64)
+    base = u32((first + i) * 64)
+    if entries.size == 64 {
+      word = masks.bitmask_x64(k => test(base | u32(k), entries[k]))
+    } else {
+      for k, entry in entries { word |= u64(test(base | u32(k), entry)) << k }
+    }
+  }
+}
+
+// Each task marks nodes in a whole set of its own, so there can't be many.
+const marking_tasks = 8
+
+// The nodes that some task marks. `run(start, end, marks)` does the work for one range of nodes,
+// and may mark any node at all.
+pub inline fn NodeSet.marked(node_count: Size, run: pure fn(Int, Int, edit [u64])) -> NodeSet {
+  var set = NodeSet.empty(node_count)
+  size = set.words.size
+  share = max(size.ceil_div(marking_tasks), batches.size_for(node_count) / 64)
+  var marks = List.filled(size.ceil_div(share) * size, u64(0))
+  marks.parallel_chunks(max(size, 1), (start, edit own) => {
+    first = start / size * share
+    run(first * 64, min(first + share, size) * 64, edit own)
+  })
+
+  set.words.parallel_chunks(max(share, 1024), (first, edit own) => {
+    for task in marks.chunks(size) {
+      for i, word in task[first..first + own.size] { own[i] |= word }
+    }
+  })
+
+  set
+}
+
+// These two are for a set's bare words, which a hot loop can keep in registers.
+pub inline fn mark(edit marks: [u64], node: Node) { marks[node / 64] |= bit_of(node) }
+
+pub inline fn is_marked(marks: [u64], node: Node) -> Bool {
+  (marks[node / 64] >> (node % 64)) & 1 == 1
+}
+
+// The nodes that the members map to, found in parallel.
+pub inline fn NodeSet.image(self, map: pure fn(Node) -> Node) -> NodeSet {
+  NodeSet.marked(@node_count, (start, end, edit marks) => {
+    @each_in(start, end, node => mark(edit marks, map(node)))
   })
 }
 

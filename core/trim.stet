@@ -1,6 +1,7 @@
 // Trims the nodes that have no way in or no way out. Each of those is a group by itself.
 import ./digraph { Graph }
 import ./node_set { NodeSet }
+import ./probe
 
 // A round has to trim one part in this many of what's left to earn another.
 const least_share = 32
@@ -22,7 +23,8 @@ pub fn linked_nodes(graph: Graph) -> NodeSet {
 pub fn trim(graph: Graph, edit living: NodeSet) {
   for _ in 0..most_rounds {
     before = living.count()
-    living = graph.backward.linked_to(living, graph.forward.linked_to(living, living))
+    with_way_out = probe.linked_to(graph.forward, living, living)
+    living = probe.linked_to(graph.backward, living, with_way_out)
     if (before - living.count()) * least_share <= before { return }
   }
 }
