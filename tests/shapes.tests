@@ -1,5 +1,6 @@
 // Compares the package with the plain version, on graphs that are cut into many batches.
 import knots { Graph, Groups, Link }
+import random
 import ../test/support/plain
 import ../test/support/shapes { Shape }
 
@@ -49,4 +50,28 @@ test "so does a shape that's numbered in order, with stray links" (
   }
 
   expect mistake_on(node_count, links) is none
+}
+
+// Whether a batch may ignore the links that fall out of it depends on just how the others rise.
+test "so do dependencies with links to newer nodes, at any distance" (seed: u16) {
+  set_time_limit(120s)
+
+  node_count = 1100
+  var rng = random.new(seed), links = List<Link>()
+  for node in 1..node_count {
+    for reach in [8, 400] {
+      if rng.chance(0.6) {
+        links.push(Link { from: u32(node), to: u32(node - 1 - rng.below(min(node, reach))) })
+      }
+    }
+  }
+
+  farthest = 1 << rng.between(2, 10)
+  for _ in 0..rng.below(24) {
+    from = rng.below(node_count)
+    links.push(Link { from: u32(from), to: u32(min(from + rng.below(farthest), node_count - 1)) })
+  }
+
+  expect mistake_on(node_count, links) is none
+  expect mistake_on(node_count, links.map(link => Link { from: link.to, to: link.from })) is none
 }
