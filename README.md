@@ -40,38 +40,51 @@ Passing one of those a node that isn't in the graph causes a panic. demo/main.st
 `STET_CORES` limits the threads. Inside a server's request, Stet runs parallel loops on one thread.
 
 ## How it works
-1. **Trim** (core/trim.stet). Parallel rounds remove the nodes with no way in or out.
-2. **Extract the giant** (giant.stet, reach.stet). A pivot's knot is what it reaches both forward and backward. This repeats while the knots are giant.
-3. **Spread labels** (islands.stet) to split the leftovers into islands with no links between them.
-4. **Share the islands** among threads as tasks (leftovers.stet), each of which runs Tarjan's search.
-5. List the members (partition.stet), the cycles (cycles.stet) and the links between groups (between.stet).
+`Graph.new` sorts the links by each end (core/link_sort.stet). It copies those that are in order already (in_order.stet), and first deals the others out to ranges of nodes (spool.stet). Then `Groups.of` takes these steps:
+1. **Trim** the nodes with no way in or out (trim.stet). If links mostly lead to older nodes, or to newer ones, also trim the groups that have no way back into their batch of nearby nodes (nearby.stet).
+2. **Extract the giant** (giant.stet, reach.stet). A pivot's knot is what it reaches both forward and backward. A narrow search is shared among lanes of nodes (lanes.stet), and a wide one takes a level at a time (levels.stet). This repeats while the knots are giant.
+3. **Trim again:** first the groups with no way into or out of their batch, which is a task that runs Tarjan's search, and then single nodes, in parallel rounds.
+4. **Spread labels** (islands.stet) to split the leftovers into islands with no links between them.
+5. **Share the islands** among threads as tasks (leftovers.stet), each of which runs Tarjan's search.
+6. List the members (partition.stet), the links between groups (between.stet) and the cycles (cycles.stet).
 
-There are no locks or atomics. A thread writes only its own part of a list, and how work is cut up depends only on its size.
+There are no locks or atomics. A thread writes only its own part of a list, and how work is cut up doesn't depend on the number of threads.
 
 ## Speed
-These are seconds for 10 million nodes, numbered at random, on four cores of a busy shared machine. The last column is the one-thread search in Stet's `graph` library, which finds only the groups, and no cycles or smaller graph.
+These are seconds for 10 million nodes, on four cores of a busy shared machine, where times drift by a tenth or more. The caller reads each node's group, each knot's cycle and all the links between groups, on one thread.
+
+| Shape | Links | `Graph.new` | `Groups.of` | Reading |
+|-|-:|-:|-:|-:|
+| `crawl`: pages in order, linking mostly within sites | 80M | 0.33 | 0.33 | 0.04 |
+| `social`: followers of hubs, in no order | 100M | 0.67 | 0.22 | 0.05 |
+| `deps`: dependencies on older nodes | 50M | 0.24 | 0.28 | 0.23 |
+| `roads`: a map, numbered row by row | 24M | 0.08 | 0.19 | 0.02 |
+
+It helps to number nodes that are near each other together. Numbered at random, `Groups.of` takes 0.6 s on `crawl`, 0.7 s on `roads` and over 6 s on `deps`. The next shapes are all numbered at random. The last column is the one-thread search in Stet's `graph` library, which finds only the groups, and no cycles or smaller graph.
 
 | Shape | Links | `Graph.new` | `Groups.of` | Library |
 |-|-:|-:|-:|-:|
-| `dense`: random links | 80M | 1.3 | 0.7 | 7.6 |
-| `twins`: two giant knots | 60M | 0.9 | 1.4 | 7.2 |
-| `web`: a giant knot with fringes | 79M | 1.3 | 1.5 | 5.3 |
-| `grid`: two-way streets | 40M | 0.6 | 2.1 | 5.8 |
-| `crumbs`: small knots in small islands | 12M | 0.2 | 2.2 | 4.0 |
-| `layers`: no cycles | 40M | 0.6 | 2.2 | 3.6 |
-| `ladder`: one long line of small knots | 13M | 0.3 | 6.8 | 5.0 |
-| `ring`: one long cycle | 10M | 0.2 | 8.8 | 5.6 |
+| `dense`: random links | 80M | 0.6 | 0.14 | 6.0 |
+| `twins`: two giant knots | 60M | 0.4 | 0.4 | 5.5 |
+| `web`: a giant knot with fringes | 79M | 0.5 | 0.5 | 3.9 |
+| `grid`: two-way streets | 40M | 0.3 | 0.8 | 4.2 |
+| `crumbs`: small knots in small islands | 12M | 0.1 | 1.9 | 2.9 |
+| `layers`: no cycles | 40M | 0.3 | 1.3 | 2.2 |
+| `ladder`: one long line of small knots | 13M | 0.1 | 5.5 | 3.6 |
+| `ring`: one long cycle | 10M | 0.1 | 6.3 | 4.2 |
 
-An island is searched by one thread, so a graph whose leftovers are one huge island, like the last two, gains little from more cores. A graph takes 16 bytes a node and 8 a link, and building it takes 8 more a link. The `dense` graph peaks at 2 GB, including its list of links.
+An island is searched by one thread, so a graph whose leftovers are one huge island, like the last two, gains little from more cores.
 
-To time your machine, build with `stet build bench/main.stet -o tmp/bench`, and run `tmp/bench 1000000`, or `tmp/bench 1000000 web ring`.
+A graph takes 8 bytes a node and 8 a link, or 16 a node if it has over four billion links. Building it takes up to about 5.5 more a link, or 6.5 beyond 16 million nodes and 7.5 beyond 268 million. The `social` graph peaks at 2.2 GB, of which 0.8 GB is its list of links.
+
+To time your machine, build with `stet build bench/load.stet -o tmp/load`, and run `tmp/load 10000000`, or `tmp/load 1000000 web ring`. bench/main.stet takes the same arguments, and makes the second table.
 
 ## What's proved, and what's tested
 **Proved:** if `Graph.new` returns, it has refused the graph exactly when the node count is out of range or a link names a node that doesn't exist.
 
-**Only tested:** everything about the answers, which are the groups, their names, the cycles and the graph between groups.
+**Only tested:** that a graph holds the links that it was given, and everything about the answers, which are the groups, their names, the cycles and the graph between groups.
 - They're compared with the spec's own words on every graph of up to three nodes, and on generated ones of up to 14 (tests/model.tests). laws.stet has the main rules as tested claims.
-- They're compared with a plain version, which uses another algorithm, on twelve shapes of graph (tests/shapes.tests).
-- test/threads.sh does that on real threads at 300,000 nodes, and checks that 1, 2, 3, 4 and 8 threads agree. Its deep and lopsided shapes would show up a stack overflow or quadratic time. slow/huge.sh runs three of the shapes at 20 million nodes. Nothing larger has been tried.
+- They're compared with a plain version, which uses another algorithm, on sixteen shapes of graph, with and without stray links (tests/shapes.tests).
+- test/threads.sh does that on real threads at 300,000 nodes, and checks that 1, 2, 3, 4 and 8 threads agree. Its deep and lopsided shapes would show up a stack overflow or quadratic time. slow/huge.sh runs four of the shapes at 20 million nodes. Nothing larger has been tried, so the code for over four billion links has only been run on small lists.
 
 **Checked at run time:** the indexes and sums that the compiler can't prove safe. A bug there causes a panic.
