@@ -2,7 +2,6 @@
 //
 // Each batch of nodes writes its groups' links straight into its own part of one list, which has
 // room for all of their members' links. So there's a gap after each part.
-import hint
 import parallel
 import ./batches
 import ./digraph { Graph, Node }
@@ -163,7 +162,6 @@ simd fn sort_rows(
   edit sizes: [u32],
   edit self_linked: List<Node>,
 ) -> Size {
-  hint.no_inline()
   var from: Size = 0, total: Size = 0
   for k, name in names {
     out.prefetch(total + 256)
@@ -187,7 +185,6 @@ simd fn copy_links(
   edit links: List<Node>,
   edit ends: [Int],
 ) -> Int {
-  hint.no_inline()
   var count: Size = 0
   for k, name in names.first_items(ends.size) {
     if count >= run_links { return k }
@@ -213,7 +210,6 @@ simd fn copy_links(
 // Replaces each node with its group's name. The sets are asked first, since they fit in the cache.
 // Each loop picks out the positions that the next has to look at, with no branches.
 simd fn rename(partition: Partition, edit nodes: [Node], edit picked: [u32; run_links]) {
-  hint.no_inline()
   (renamed, name_of) = (partition.renamed.words[..], partition.name_of[..])
   for start in 0..nodes.size by run_links {
     edit run = nodes[start..].first_items(run_links)

@@ -1,5 +1,4 @@
 // The answer for a graph, and the ways to read it.
-import hint
 import ./between { GroupLinks }
 import ./cycles
 import ./digraph { Graph, Node }
@@ -52,11 +51,7 @@ pub fn Groups.cycle(self, node: Node) -> [Node] {
 // first and each once. Following these never leads back to the same group.
 pub fn Groups.targets(self, node: Node) -> [Node] {
   // Most callers pass a name. With a branch, the row's load needn't wait for the name's.
-  if @group_of(node) == node { @links.targets(node) } else { @targets_of_member(node) }
-}
-
-fn Groups.targets_of_member(self, node: Node) -> [Node] {
-  hint.no_inline()
+  if @group_of(node) == node { return @links.targets(node) }
   @links.targets(@group_of(node))
 }
 

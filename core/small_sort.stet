@@ -2,7 +2,6 @@
 //
 // An ordinary sort would mispredict a branch for nearly every item. A short list goes through a
 // sorting network instead, whose steps are vector instructions.
-import hint
 import masks
 import sorted/numbers
 import ./digraph { Node }
@@ -99,7 +98,6 @@ inline fn close_gaps(edit slots: [Node], kept: u32) {
 }
 
 fn sort_long(nodes: [Node], unwanted: Node, edit out: [Node]) -> (Size, Bool) {
-  hint.no_inline()
   var size: Size = 0, previous = unwanted
   for node in nodes {
     out[size] = node

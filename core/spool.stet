@@ -3,7 +3,6 @@
 //
 // Each part of the input is dealt by one thread, in one pass, onto pages that it takes as it needs
 // them. A block of links whose keys are close together isn't copied at all.
-import hint
 import parallel
 import ./digraph { Link }
 
@@ -317,7 +316,6 @@ simd fn each_given<S: Plain>(
   edit slots: [S],
   visit: fn(edit S, u32),
 ) {
-  hint.no_inline()
   for i, link in links {
     links.prefetch(i + 256)
     if edit slots.get(key_of(link, side) ^ first_key) is some(slot) {
@@ -334,7 +332,6 @@ simd fn each_entry<S: Plain>(
   edit slots: [S],
   visit: fn(edit S, u32),
 ) {
-  hint.no_inline()
   key_mask = (u64(1) << layout.range_bits) - 1
   value_mask = u32.wrap((u64(1) << (layout.entry_size * 8 - layout.range_bits)) - 1)
   var at: Size = 0
