@@ -31,10 +31,13 @@ pub fn named(names: [Text]) -> List<Shape>? {
 
 // The shape's links, with its nodes numbered in a random order.
 pub fn Shape.shuffled_links(self, node_count: Size, seed: Int) -> List<Link> {
+  shuffled(node_count, @links(node_count, seed), seed)
+}
+
+// The same graph, with its nodes numbered in a random order.
+pub fn shuffled(node_count: Size, take links: List<Link>, seed: Int) -> List<Link> {
   var rng = random.stream(seed, 1), numbers = List.filled_by(node_count, node => u32(node))
   rng.shuffle(edit numbers)
-
-  var links = @links(node_count, seed)
   for edit link in links {
     link = Link { from: numbers[link.from], to: numbers[link.to] }
   }
