@@ -8,7 +8,22 @@ pub data Rows { starts: Starts, items: List<u32> }
 
 pub fn Rows.count(self) -> Size { @starts.count() - 1 }
 
-pub inline fn Rows.row(self, row: Int) -> [u32] { @items[@starts.at(row)..@starts.at(row + 1)] }
+// Whether a row can be read.
+pub spec fn Rows.has_row(self, row: Int) -> Bool {
+  0 <= row < @starts.count() - 1
+    and 0 <= @starts.value(row) <= @starts.value(row + 1) <= @items.size
+}
+
+// A row's items, or none if it can't be read.
+pub spec fn Rows.listed(self, row: Int) -> [u32] {
+  if @has_row(row) { @items[@starts.value(row)..@starts.value(row + 1)] } else { [] }
+}
+
+pub inline fn Rows.row(self, row: Int) -> [u32] {
+  claim @has_row(row) and result == @listed(row)
+
+  @items[@starts.at(row)..@starts.at(row + 1)]
+}
 
 pub inline fn Rows.size_of(self, row: Int) -> Int { @starts.at(row + 1) - @starts.at(row) }
 

@@ -5,6 +5,7 @@
 // them. A block of links whose keys are close together isn't copied at all.
 import parallel
 import ./digraph { Link }
+import ./rows { Rows }
 
 // Few enough ranges that the ends of all their pages stay in the nearest cache.
 const most_ranges = 256
@@ -29,6 +30,20 @@ pub inline fn value_of(link: Link, side: Side) -> u32 {
 
 pub spec fn keys_below(links: [Link], side: Side, limit: Int) -> Bool {
   every link in links { key_of(link, side) < limit }
+}
+
+// The values of the links that have this key, in order.
+pub spec fn values_at(links: [Link], side: Side, key: Int) -> [u32] {
+  links.filter(link => key_of(link, side) == key).map(link => value_of(link, side))
+}
+
+// There's a row for each key, which has just that key's values.
+pub spec fn are_rows_of(rows: Rows, links: [Link], side: Side, row_count: Int) -> Bool {
+  rows.starts.count() == row_count + 1
+    and rows.items.size == links.size
+    and every key in 0..row_count {
+      rows.has_row(key) and rows.listed(key) == values_at(links, side, key)
+    }
 }
 
 // Checking each chunk of the links is the same as checking them all.

@@ -28,8 +28,15 @@ pub fn is_narrow(item_count: Size) -> Bool { item_count <= u32.max_value() }
 
 pub fn Starts.count(self) -> Size { @narrow.size + @wide.size }
 
+// What `at` returns, or 0 where it would panic.
+pub spec fn Starts.value(self, i: Int) -> Int {
+  if @narrow.get(i) is some(start) { Int(start) } else { @wide.get(i) else 0 }
+}
+
 // The test for the narrow list takes the place of its bounds check, so it costs nothing.
 pub inline fn Starts.at(self, i: Int) -> Int {
+  claim 0 <= i < @count() and result == @value(i)
+
   if @narrow.get(i) is some(start) { Int(start) } else { @wide[i] }
 }
 
