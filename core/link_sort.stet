@@ -53,7 +53,7 @@ fn gather<S: Start + Plain>(spool: Spool, links: [Link], side: Side, row_count: 
   var totals = List.filled(spool.range_count(), 0)
   edit counts = firsts[..row_count]
   parallel.each_index(totals.size, range => {
-    totals[range] = count_range(spool, range, links, side, edit counts.chunk_up_to(range, size))
+    totals[range] = spool.count_range(range, links, side, edit counts.chunk_up_to(range, size))
   })
 
   bounds = batches.bounds_of(totals)
@@ -67,39 +67,8 @@ fn gather<S: Start + Plain>(spool: Spool, links: [Link], side: Side, row_count: 
   parallel.parts(edit items, bounds, (range, edit own) => {
     var next =
       firsts.chunk_up_to(range, size).map(start => S.from_int(start.to_int() - bounds[range]))
-    place_range(spool, range, links, side, edit next, edit own)
+    spool.place_range(range, links, side, edit next, edit own)
   })
 
   Rows { starts: S.pack(firsts), items }
-}
-
-simd fn count_range<S: Start + Plain>(
-  spool: Spool,
-  range: Int,
-  links: [Link],
-  side: Side,
-  edit counts: [S],
-) -> Int {
-  counts.fill(S.from_int(0))
-  spool.each_in(range, links, side, edit counts, (edit count, _) => {
-    count = S.from_int(count.to_int() + 1)
-  })
-
-  counts.sum(count => count.to_int())
-}
-
-simd fn place_range<S: Start + Plain>(
-  spool: Spool,
-  range: Int,
-  links: [Link],
-  side: Side,
-  edit next: [S],
-  edit items: [u32],
-) {
-  spool.each_in(range, links, side, edit next, (edit place, value) => {
-    at = place.to_int()
-    items.prefetch(at)
-    items[at] = value
-    place = S.from_int(at + 1)
-  })
 }

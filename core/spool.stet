@@ -6,6 +6,7 @@
 import parallel
 import ./digraph { Link }
 import ./rows { Rows }
+import ./starts { Start }
 
 // Few enough ranges that the ends of all their pages stay in the nearest cache.
 const most_ranges = 256
@@ -75,10 +76,11 @@ data Layout {
 
 // Some of a range's links. They're either entries in the spool's bytes, or a stretch of the given
 // links, which may have some of a neighboring range's too.
-data Piece { range: u32, is_given: Bool, start: Int, end: Int }
+// `start` and `end` count from the start of their part.
+data Piece { is_given: Bool, start: Int, end: Int }
 
-// `parts` has the pieces that each part of the links was dealt into, sorted by their ranges.
-pub type Spool { layout: Layout, bytes: List<u8>, parts: List<List<Piece>> }
+// `parts[k][range]` has the pieces that part k's links in that range were dealt into, in order.
+pub type Spool { layout: Layout, bytes: List<u8>, parts: List<List<List<Piece>>> }
 
 // A spool can be filled more than once, which saves the system clearing new memory for it.
 pub fn Spool.new() -> Spool { Spool { layout: Layout.of(0, 0, 0), bytes: [], parts: [] } }
@@ -99,7 +101,8 @@ pub fn Spool.fill(edit self, links: [Link], side: Side, key_count: Size, value_c
   if @bytes.size < part_count * room { @bytes = List.filled(part_count * room, 0) }
 
   edit bytes = @bytes[..]
-  var parts = List.filled(part_count, List<Piece>()), is_dealt = List.filled(part_count, false)
+  var parts = List.filled(part_count, List<List<Piece>>())
+  var is_dealt = List.filled(part_count, false)
   parallel.each_index(part_count, k => {
     invariant every j in 0..k {
       is_dealt[j] == keys_below(links.chunk_up_to(j, part_size), side, key_count)
@@ -113,7 +116,6 @@ pub fn Spool.fill(edit self, links: [Link], side: Side, key_count: Size, value_c
       edit bytes.chunk(k, room),
       edit parts[k],
     )
-    put_in_range_order(edit parts[k], k * part_size, k * room)
   })
 
   proof keys_below_in_chunks(links, part_size, side, key_count)
@@ -141,16 +143,6 @@ fn Layout.of(link_count: Size, key_count: Size, value_count: Size) -> Layout {
   }
 }
 
-// Sorts a part's pieces, and has them count from the start of all the links or bytes.
-fn put_in_range_order(edit pieces: [Piece], first_link: Int, first_byte: Int) {
-  for edit piece in pieces {
-    shift = if piece.is_given { first_link } else { first_byte }
-    piece = Piece { ..piece, start: piece.start + shift, end: piece.end + shift }
-  }
-
-  pieces.sort_by_int(piece => Int(piece.range))
-}
-
 // How many bits the numbers below a limit need.
 fn bits_below(limit: Size) -> Int { u64(max(limit - 1, 0)).bit_width() }
 
@@ -160,7 +152,7 @@ type Dealer {
   firsts: List<Int>,
   cursors: List<Int>,
   free: Int,
-  pieces: List<Piece>,
+  pieces: List<List<Piece>>,
 }
 
 // Returns false if a key isn't below `key_count`.
@@ -170,7 +162,7 @@ simd fn deal(
   key_count: Size,
   layout: Layout,
   edit bytes: [u8],
-  edit pieces: List<Piece>,
+  edit pieces: List<List<Piece>>,
 ) -> Bool {
   claim result == keys_below(links, side, key_count)
 
@@ -184,33 +176,28 @@ simd fn deal(
     firsts: cursors,
     cursors,
     free: layout.range_count * layout.page_size,
-    pieces: [],
+    pieces: List.filled(layout.range_count, []),
   }
 
   for number in 0..links.size.ceil_div(block_size) {
     invariant keys_below(links.first_items(number * block_size), side, key_count)
 
     start = number * block_size
-    block = links[start..].first_items(block_size)
-    (low, high) = key_bounds(block, side)
+    end = min(start + block_size, links.size)
+    (low, high) = key_bounds(links[start..end], side)
     if high >= key_count { return false }
 
     (first, last) = (Int(low) >> layout.range_bits, Int(high) >> layout.range_bits)
     if last - first > 1 {
       if side is :from {
-        dealer.add_all(block, :from, edit bytes)
+        dealer.add_all(links, :from, start, end, edit bytes)
       } else {
-        dealer.add_all(block, :to, edit bytes)
+        dealer.add_all(links, :to, start, end, edit bytes)
       }
     } else {
       for range in first..=last {
         dealer.close(range)
-        dealer.pieces.push(Piece {
-          range: u32(range),
-          is_given: true,
-          start,
-          end: start + block.size,
-        })
+        dealer.pieces[range].push(Piece { is_given: true, start, end })
       }
     }
   }
@@ -240,9 +227,18 @@ pub inline fn key_bounds(links: [Link], side: Side) -> (u32, u32) {
   (low, high)
 }
 
-inline fn Dealer.add_all(edit self, links: [Link], side: Side, edit bytes: [u8]) {
-  var done = 0
-  while fill_page(links, side, done, @layout, edit @cursors, edit bytes) is some(last) {
+inline fn Dealer.add_all(
+  edit self,
+  links: [Link],
+  side: Side,
+  start: Size,
+  end: Size,
+  edit bytes: [u8],
+) {
+  require end <= links.size
+
+  var done = start
+  while @fill_page(links, side, done, end, edit bytes) is some(last) {
     range = Int(key_of(links[last], side)) >> @layout.range_bits
     @close(range)
     (@firsts[range], @cursors[range]) = (@free, @free)
@@ -252,19 +248,23 @@ inline fn Dealer.add_all(edit self, links: [Link], side: Side, edit bytes: [u8])
   }
 }
 
-// Adds the links from `start` on, and stops at one that fills its page.
-inline fn fill_page(
+// Adds the links in `start..end`, and stops at one that fills its page.
+inline fn Dealer.fill_page(
+  edit self,
   links: [Link],
   side: Side,
   start: Size,
-  layout: Layout,
-  edit cursors: [Int],
+  end: Size,
   edit bytes: [u8],
 ) -> Int? {
+  require end <= links.size
+
+  layout = copy @layout
+  edit cursors = @cursors[..]
   key_mask = (u32(1) << layout.range_bits) - 1
   page_mask = layout.page_size - 1
   last_entry = layout.page_size - word_size - layout.entry_size
-  for i in start..links.size {
+  for i in start..end {
     links.prefetch(i + block_size)
     key = key_of(links[i], side)
     entry = (u64(value_of(links[i], side)) << layout.range_bits) | u64(key & key_mask)
@@ -281,9 +281,7 @@ inline fn fill_page(
 
 fn Dealer.close(edit self, range: Int) {
   (start, end) = (@firsts[range], @cursors[range])
-  if start < end {
-    @pieces.push(Piece { range: u32(range), is_given: false, start, end })
-  }
+  if start < end { @pieces[range].push(Piece { is_given: false, start, end }) }
 
   @firsts[range] = end
 }
@@ -293,59 +291,116 @@ pub fn Spool.range_size(self) -> Size { 1 << @layout.range_bits }
 
 pub fn Spool.range_count(self) -> Size { @layout.range_count }
 
-// Calls `visit(edit slot, value)` for each of a range's links, in the order that they were given.
-// `slots` has one for each key in the range. `links` and `side` are what it was filled from.
-pub inline fn Spool.each_in<S: Plain>(
+// Counts the links of each key in a range, and returns their total. `links` and `side` are what the
+// spool was filled from.
+pub simd fn Spool.count_range<S: Start + Plain>(
   self,
   range: Int,
   links: [Link],
   side: Side,
-  edit slots: [S],
-  visit: fn(edit S, u32),
+  edit counts: [S],
+) -> Int {
+  var no_items = List<u32>()
+  counts.fill(S.from_int(0))
+  @sweep(range, links, side, :counting, edit counts, edit no_items)
+  counts.sum(count => count.to_int())
+}
+
+// Writes the values of each key in a range to `items`, in order, from that key's place in `next`
+// on.
+pub simd fn Spool.place_range<S: Start + Plain>(
+  self,
+  range: Int,
+  links: [Link],
+  side: Side,
+  edit next: [S],
+  edit items: [u32],
 ) {
-  first_key = u32(range << @layout.range_bits)
-  for part in @parts {
-    pieces =
-      part[part.partition_point(p => p.range < range)..part.partition_point(p => p.range <= range)]
-    for k, piece in pieces {
-      if piece.is_given {
-        given = links[piece.start..piece.end]
-        if side is :from {
-          each_given(given, :from, first_key, edit slots, visit)
-        } else {
-          each_given(given, :to, first_key, edit slots, visit)
-        }
+  @sweep(range, links, side, :placing, edit next, edit items)
+}
+
+type Pass = counting | placing
+
+// Moves a key's slot on by one. The placing pass first writes the value where the slot says.
+inline fn advance<S: Start + Plain>(pass: Pass, value: u32, edit slot: S, edit items: [u32]) {
+  at = slot.to_int()
+  if pass is :placing {
+    items.prefetch(at)
+    items[at] = value
+  }
+
+  slot = S.from_int(at + 1)
+}
+
+// Advances the slots for each of a range's links, in the order that they were given.
+inline fn Spool.sweep<S: Start + Plain>(
+  self,
+  range: Int,
+  links: [Link],
+  side: Side,
+  pass: Pass,
+  edit slots: [S],
+  edit items: [u32],
+) {
+  for k, part in @parts {
+    given = links.chunk_up_to(k, @layout.part_size)
+    bytes = @bytes.chunk(k, @layout.part_room)
+    sweep_pieces(part[range], range, given, side, bytes, @layout, pass, edit slots, edit items)
+  }
+}
+
+inline fn sweep_pieces<S: Start + Plain>(
+  pieces: [Piece],
+  range: Int,
+  links: [Link],
+  side: Side,
+  bytes: [u8],
+  layout: Layout,
+  pass: Pass,
+  edit slots: [S],
+  edit items: [u32],
+) {
+  first_key = u32(range << layout.range_bits)
+  for k, piece in pieces {
+    if piece.is_given {
+      given = links[piece.start..piece.end]
+      if side is :from {
+        sweep_given(given, :from, first_key, pass, edit slots, edit items)
       } else {
-        next = if pieces.get(k + 1) is some(later) and not later.is_given { later } else { piece }
-        entries = @bytes[piece.start..piece.end - @layout.entry_size + word_size]
-        each_entry(entries, @bytes[next.start..], @layout, edit slots, visit)
+        sweep_given(given, :to, first_key, pass, edit slots, edit items)
       }
+    } else {
+      next = if pieces.get(k + 1) is some(later) and not later.is_given { later } else { piece }
+      entries = bytes[piece.start..piece.end - layout.entry_size + word_size]
+      sweep_entries(entries, bytes[next.start..], layout, pass, edit slots, edit items)
     }
   }
 }
 
-simd fn each_given<S: Plain>(
+inline fn sweep_given<S: Start + Plain>(
   links: [Link],
   side: Side,
   first_key: u32,
+  pass: Pass,
   edit slots: [S],
-  visit: fn(edit S, u32),
+  edit items: [u32],
 ) {
   for i, link in links {
     links.prefetch(i + 256)
-    if edit slots.get(key_of(link, side) ^ first_key) is some(slot) {
-      visit(edit slot, value_of(link, side))
+    if edit slots.get(Int(key_of(link, side)) - first_key) is some(slot) {
+      advance(pass, value_of(link, side), edit slot, edit items)
     }
   }
 }
 
 // It prefetches the `next` piece as it goes, since that's on another page.
-simd fn each_entry<S: Plain>(
+inline fn sweep_entries<S: Start + Plain>(
   entries: [u8],
   next: [u8],
   layout: Layout,
+  pass: Pass,
   edit slots: [S],
-  visit: fn(edit S, u32),
+  edit items: [u32],
 ) {
   key_mask = (u64(1) << layout.range_bits) - 1
   value_mask = u32.wrap((u64(1) << (layout.entry_size * 8 - layout.range_bits)) - 1)
@@ -353,7 +408,8 @@ simd fn each_entry<S: Plain>(
   while at <= entries.size - word_size {
     next.prefetch(at)
     entry = entries.load_le64(at)
-    visit(edit slots[Int(entry & key_mask)], u32.wrap(entry >> layout.range_bits) & value_mask)
+    value = u32.wrap(entry >> layout.range_bits) & value_mask
+    advance(pass, value, edit slots[Int(entry & key_mask)], edit items)
     at += layout.entry_size
   }
 }
