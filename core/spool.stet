@@ -8,6 +8,8 @@ import ./digraph { Link }
 import ./rows { Rows }
 import ./starts { Start }
 
+part proofs/spool
+
 // Few enough ranges that the ends of all their pages stay in the nearest cache.
 const most_ranges = 256
 const least_range_bits = 8
@@ -38,6 +40,10 @@ pub spec fn values_at(links: [Link], side: Side, key: Int) -> [u32] {
   links.filter(link => key_of(link, side) == key).map(link => value_of(link, side))
 }
 
+pub spec fn values_below(links: [Link], side: Side, limit: Int) -> Bool {
+  every link in links { value_of(link, side) < limit }
+}
+
 // There's a row for each key, which has just that key's values.
 pub spec fn are_rows_of(rows: Rows, links: [Link], side: Side, row_count: Int) -> Bool {
   rows.starts.count() == row_count + 1
@@ -62,6 +68,7 @@ pub proof fn keys_below_in_chunks(links: [Link], size: Size, side: Side, limit: 
 
 type RangeBits = Int where least_range_bits <= it <= 24
 type EntrySize = Int where 1 <= it < word_size
+type PageSize = Int where it is 64 | 128 | 256 | 512 | 1024 | 2048
 
 // An entry has a value, above the low `range_bits` bits of its key. A part has `part_size`
 // links, and `part_room` bytes for their pages.
@@ -69,10 +76,10 @@ data Layout {
   range_bits: RangeBits,
   range_count: Size,
   entry_size: EntrySize,
-  page_size: Size,
+  page_size: PageSize,
   part_size: Size where it > 0,
   part_room: Size,
-}
+} where range_bits <= 8 * entry_size
 
 // Some of a range's links. They're either entries in the spool's bytes, or a stretch of the given
 // links, which may have some of a neighboring range's too.
@@ -92,6 +99,8 @@ pub data KeyOutOfRange {}
 pub fn Spool.fill(edit self, links: [Link], side: Side, key_count: Size, value_count: Size)
     fails KeyOutOfRange {
   claim succeeds == keys_below(links, side, key_count)
+  claim if succeeds { @range_count() == key_count.ceil_div(@range_size()) }
+  claim if succeeds and values_below(links, side, value_count) { @holds(links, side) }
 
   layout = Layout.of(links.size, key_count, value_count)
   (part_size, room) = (layout.part_size, layout.part_room)
@@ -106,6 +115,13 @@ pub fn Spool.fill(edit self, links: [Link], side: Side, key_count: Size, value_c
   parallel.each_index(part_count, k => {
     invariant every j in 0..k {
       is_dealt[j] == keys_below(links.chunk_up_to(j, part_size), side, key_count)
+    }
+
+    invariant every j in 0..k {
+      given = links.chunk_up_to(j, part_size)
+      if is_dealt[j] and layout.fits(given, side) {
+        layout.is_dealt(parts[j], given, side, bytes.chunk(j, room))
+      }
     }
 
     is_dealt[k] = deal(
@@ -124,6 +140,9 @@ pub fn Spool.fill(edit self, links: [Link], side: Side, key_count: Size, value_c
 }
 
 fn Layout.of(link_count: Size, key_count: Size, value_count: Size) -> Layout {
+  claim result.range_count == key_count.ceil_div(1 << result.range_bits)
+  claim value_count <= result.value_limit()
+
   range_bits = max(bits_below(key_count.ceil_div(most_ranges)), least_range_bits)
   range_count = key_count.ceil_div(1 << range_bits)
   entry_size = (range_bits + bits_below(value_count)).ceil_div(8)
@@ -144,13 +163,19 @@ fn Layout.of(link_count: Size, key_count: Size, value_count: Size) -> Layout {
 }
 
 // How many bits the numbers below a limit need.
-fn bits_below(limit: Size) -> Int { u64(max(limit - 1, 0)).bit_width() }
+fn bits_below(limit: Size) -> Int {
+  claim 0 <= result <= 56 and limit <= 1 << result
 
-// A range's open piece is `firsts[range]..cursors[range]`, and pages from `free` on are unused.
+  u64(max(limit - 1, 0)).bit_width()
+}
+
+// A range's open piece is `firsts[range]..cursors[range]`, on a page that ends at `limits[range]`.
+// Pages from `free` on are unused.
 type Dealer {
   layout: Layout,
   firsts: List<Int>,
   cursors: List<Int>,
+  limits: ProofOnly<List<Int>>,
   free: Int,
   pieces: List<List<Piece>>,
 }
@@ -164,7 +189,9 @@ simd fn deal(
   edit bytes: [u8],
   edit pieces: List<List<Piece>>,
 ) -> Bool {
+  proved require layout.range_count == key_count.ceil_div(1 << layout.range_bits)
   claim result == keys_below(links, side, key_count)
+  claim if result and layout.fits(links, side) { layout.is_dealt(pieces, links, side, bytes) }
 
   // The first pages start at different depths, so that their ends don't compete for a cache set.
   cursors = List.filled_by(layout.range_count, range => {
@@ -175,12 +202,17 @@ simd fn deal(
     layout,
     firsts: cursors,
     cursors,
+    limits: proof_only(
+      range_list(0, layout.range_count).map(range => (range + 1) * layout.page_size)
+    ),
     free: layout.range_count * layout.page_size,
     pieces: List.filled(layout.range_count, []),
   }
 
   for number in 0..links.size.ceil_div(block_size) {
     invariant keys_below(links.first_items(number * block_size), side, key_count)
+    invariant dealer.layout == layout and dealer.is_sound() and dealer.has_room()
+    invariant dealer.has_dealt(links, side, min(number * block_size, links.size), bytes)
 
     start = number * block_size
     end = min(start + block_size, links.size)
@@ -195,21 +227,58 @@ simd fn deal(
         dealer.add_all(links, :to, start, end, edit bytes)
       }
     } else {
-      for range in first..=last {
+      spec before = dealer
+      for range in first..last + 1 {
+        invariant dealer.layout == layout and dealer.is_sound() and dealer.has_room()
+        invariant every other in 0..layout.range_count {
+          dealer.entries(other, links, side, bytes)
+            == before.entries(other, links, side, bytes)
+              + if first <= other < range {
+                layout.entries_for(links[start..end], side, other)
+              } else {
+                []
+              }
+        }
+
+        spec open = dealer
         dealer.close(range)
+        proof closing_keeps_entries(open, dealer, range, links, side, bytes)
+        spec closed = dealer
         dealer.pieces[range].push(Piece { is_given: true, start, end })
+        proof giving_adds_entries(closed, dealer, range, start, end, links, side, bytes)
+      }
+
+      prove every other in 0..layout.range_count {
+        layout.entries_for(links[..end], side, other)
+          == layout.entries_for(links[..start], side, other)
+            + if first <= other <= last {
+              layout.entries_for(links[start..end], side, other)
+            } else {
+              []
+            }
+      } by {
+        block_entries(layout, links, side, start, end, low, high, other)
       }
     }
   }
 
-  for range in 0..layout.range_count { dealer.close(range) }
+  for range in 0..layout.range_count {
+    invariant dealer.layout == layout and dealer.is_sound()
+    invariant dealer.has_dealt(links, side, links.size, bytes)
+    invariant every done in 0..range { dealer.firsts[done] == dealer.cursors[done] }
+
+    spec before = dealer
+    dealer.close(range)
+    proof closing_keeps_entries(before, dealer, range, links, side, bytes)
+  }
+
   pieces = dealer.pieces
   true
 }
 
 // The lowest and highest of the keys.
 pub inline fn key_bounds(links: [Link], side: Side) -> (u32, u32) {
-  claim every link in links { key_of(link, side) <= result.1 }
+  claim every link in links { result.0 <= key_of(link, side) <= result.1 }
   claim links.is_empty() or links.any(link => key_of(link, side) == result.1)
 
   var low = u32.max_value(), high: u32 = 0
@@ -236,14 +305,26 @@ inline fn Dealer.add_all(
   edit bytes: [u8],
 ) {
   require end <= links.size
+  proved require start <= end and @is_sound() and @has_room()
+  proved require @has_dealt(links, side, start, bytes)
+  claim @layout == old @layout and @is_sound() and @has_room()
+  claim @has_dealt(links, side, end, bytes)
 
   var done = start
   while @fill_page(links, side, done, end, edit bytes) is some(last) {
+    invariant done <= end and @layout == old @layout and @is_sound() and @has_room()
+    invariant @has_dealt(links, side, done, bytes)
+
     range = Int(key_of(links[last], side)) >> @layout.range_bits
+    spec open = self
     @close(range)
+    proof closing_keeps_entries(open, self, range, links, side, bytes)
+    spec closed = self
     (@firsts[range], @cursors[range]) = (@free, @free)
     bytes.prefetch(@free)
     @free += @layout.page_size
+    @limits = proof_only(@limits.with_item_at(range, @free))
+    proof new_page_keeps_entries(closed, self, range, links, side, bytes)
     done = last + 1
   }
 }
@@ -258,6 +339,16 @@ inline fn Dealer.fill_page(
   edit bytes: [u8],
 ) -> Int? {
   require end <= links.size
+  proved require start <= end and @is_sound() and @has_room()
+  proved require @has_dealt(links, side, start, bytes)
+  claim @layout == old @layout and @is_sound()
+  claim if result is some(last) {
+    start <= last < end
+      and @has_dealt(links, side, last + 1, bytes)
+      and @has_room_except(Int(key_of(links[last], side)) >> @layout.range_bits)
+  } else {
+    @has_dealt(links, side, end, bytes) and @has_room()
+  }
 
   layout = copy @layout
   edit cursors = @cursors[..]
@@ -265,6 +356,10 @@ inline fn Dealer.fill_page(
   page_mask = layout.page_size - 1
   last_entry = layout.page_size - word_size - layout.entry_size
   for i in start..end {
+    invariant @is_sound() and @has_room() and @has_dealt(links, side, i, bytes)
+
+    spec before = self
+    spec old_bytes = bytes
     links.prefetch(i + block_size)
     key = key_of(links[i], side)
     entry = (u64(value_of(links[i], side)) << layout.range_bits) | u64(key & key_mask)
@@ -273,6 +368,7 @@ inline fn Dealer.fill_page(
     bytes.store_le64(at, entry)
     bytes.prefetch(at + 64)
     cursor = at + layout.entry_size
+    proof writing_adds_entry(before, self, links, side, i, old_bytes, bytes)
     if at & page_mask > last_entry { return i }
   }
 
@@ -280,6 +376,8 @@ inline fn Dealer.fill_page(
 }
 
 fn Dealer.close(edit self, range: Int) {
+  claim @is_closing_of(old self, range)
+
   (start, end) = (@firsts[range], @cursors[range])
   if start < end { @pieces[range].push(Piece { is_given: false, start, end }) }
 
@@ -290,6 +388,16 @@ fn Dealer.close(edit self, range: Int) {
 pub fn Spool.range_size(self) -> Size { 1 << @layout.range_bits }
 
 pub fn Spool.range_count(self) -> Size { @layout.range_count }
+
+// The spool has all of these links, and no others.
+pub spec fn Spool.holds(self, links: [Link], side: Side) -> Bool {
+  @parts.size == links.size.ceil_div(@layout.part_size)
+    and @parts.size * @layout.part_room <= @bytes.size
+    and every k, part in @parts {
+      given = links.chunk_up_to(k, @layout.part_size)
+      @layout.is_dealt(part, given, side, @bytes.chunk(k, @layout.part_room))
+    }
+}
 
 // Counts the links of each key in a range, and returns their total. `links` and `side` are what the
 // spool was filled from.

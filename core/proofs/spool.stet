@@ -1,0 +1,386 @@
+// Why a spool gives back the links that it was filled from.
+part of spool
+
+// What's kept of a link: its key's place in its range, and its value.
+spec data Entry { slot: Int, value: u32 }
+
+spec fn Layout.value_limit(self) -> Int { 1 << (8 * @entry_size - @range_bits) }
+
+spec fn Layout.fits(self, links: [Link], side: Side) -> Bool {
+  values_below(links, side, @value_limit())
+}
+
+spec fn Layout.range_of(self, link: Link, side: Side) -> Int {
+  Int(key_of(link, side)) >> @range_bits
+}
+
+spec fn Layout.entry_for(self, link: Link, side: Side) -> Entry {
+  slot = key_of(link, side) - (@range_of(link, side) << @range_bits)
+  Entry { slot, value: value_of(link, side) }
+}
+
+spec fn Layout.entries_for(self, links: [Link], side: Side, range: Int) -> [Entry] {
+  links.filter(link => @range_of(link, side) == range).map(link => @entry_for(link, side))
+}
+
+// Reads the entry that's in the low bytes of a word.
+spec fn Layout.entry_in(self, word: u64) -> Entry {
+  opaque
+  value_mask = u32.wrap(u64(@value_limit() - 1))
+  Entry {
+    slot: Int(word & u64((1 << @range_bits) - 1)),
+    value: u32.wrap(word >> @range_bits) & value_mask,
+  }
+}
+
+// The word that starts with these bytes, and then has zeros.
+spec fn word_of(bytes: [u8]) -> u64 {
+  opaque
+  u64(bytes.get(0) else 0)
+    | (u64(bytes.get(1) else 0) <<% 8)
+    | (u64(bytes.get(2) else 0) <<% 16)
+    | (u64(bytes.get(3) else 0) <<% 24)
+    | (u64(bytes.get(4) else 0) <<% 32)
+    | (u64(bytes.get(5) else 0) <<% 40)
+    | (u64(bytes.get(6) else 0) <<% 48)
+}
+
+spec fn Layout.decode(self, bytes: [u8]) -> [Entry] {
+  decreases bytes.size
+
+  last = bytes.size - @entry_size
+  if last < 0 { return [] }
+  @decode(bytes[..last]) + [@entry_in(word_of(bytes[last..]))]
+}
+
+spec fn stretch<T: Exact>(items: [T], start: Int, end: Int) -> [T] {
+  if 0 <= start <= end <= items.size { items[start..end] } else { [] }
+}
+
+spec fn Layout.in_piece(
+  self,
+  piece: Piece,
+  range: Int,
+  links: [Link],
+  side: Side,
+  bytes: [u8],
+) -> [Entry] {
+  if piece.is_given {
+    @entries_for(stretch(links, piece.start, piece.end), side, range)
+  } else {
+    @decode(stretch(bytes, piece.start, piece.end))
+  }
+}
+
+spec fn Layout.in_pieces(
+  self,
+  pieces: [Piece],
+  range: Int,
+  links: [Link],
+  side: Side,
+  bytes: [u8],
+) -> [Entry] {
+  decreases pieces.size
+
+  last = pieces.last() else return []
+  @in_pieces(pieces[..pieces.size - 1], range, links, side, bytes)
+    + @in_piece(last, range, links, side, bytes)
+}
+
+spec fn Layout.has_whole_entries(self, piece: Piece) -> Bool {
+  piece.is_given or (0 <= piece.start <= piece.end and (piece.end - piece.start) % @entry_size == 0)
+}
+
+// Each range's pieces have just that range's links, in order.
+spec fn Layout.is_dealt(
+  self,
+  pieces: [List<Piece>],
+  links: [Link],
+  side: Side,
+  bytes: [u8],
+) -> Bool {
+  opaque
+  pieces.size == @range_count and every range, own in pieces {
+    @in_pieces(own, range, links, side, bytes) == @entries_for(links, side, range)
+      and every piece in own { @has_whole_entries(piece) }
+  }
+}
+
+// Dealing
+
+spec fn Dealer.has_ranges(self) -> Bool {
+  count = @layout.range_count
+  @firsts.size == count
+    and @cursors.size == count
+    and @limits.size == count
+    and @pieces.size == count
+}
+
+// No later write can touch a stored piece, whether it's open or closed.
+spec fn Dealer.is_sound(self) -> Bool {
+  (count, page_size) = (@layout.range_count, @layout.page_size)
+  @has_ranges()
+    and @free % page_size == 0
+    and (every range in 0..count {
+      0 <= @limits[range] - page_size <= @firsts[range] <= @cursors[range] < @limits[range] <= @free
+        and @limits[range] % page_size == 0
+        and (@cursors[range] - @firsts[range]) % @layout.entry_size == 0
+    })
+    and (every a in 0..count {
+      every b in 0..count {
+        a == b or @limits[a] <= @limits[b] - page_size or @limits[b] <= @limits[a] - page_size
+      }
+    })
+    and every range in 0..count {
+      every piece in @pieces[range] {
+        @layout.has_whole_entries(piece) and @is_out_of_the_way(piece)
+      }
+    }
+}
+
+spec fn Dealer.is_out_of_the_way(self, piece: Piece) -> Bool {
+  piece.is_given
+    or (piece.end <= @free and every range in 0..min(@cursors.size, @limits.size) {
+      piece.end <= @cursors[range] or @limits[range] <= piece.start
+    })
+}
+
+spec fn Dealer.has_room_except(self, full: Int) -> Bool {
+  every range in 0..min(@cursors.size, @limits.size) {
+    range == full or @cursors[range] + word_size <= @limits[range]
+  }
+}
+
+spec fn Dealer.has_room(self) -> Bool { @has_room_except(-1) }
+
+// All that a range has so far.
+spec fn Dealer.entries(self, range: Int, links: [Link], side: Side, bytes: [u8]) -> [Entry] {
+  if not (@has_ranges() and 0 <= range < @layout.range_count) { return [] }
+  @layout.in_pieces(@pieces[range], range, links, side, bytes)
+    + @layout.decode(stretch(bytes, @firsts[range], @cursors[range]))
+}
+
+spec fn Dealer.has_dealt(self, links: [Link], side: Side, done: Int, bytes: [u8]) -> Bool {
+  if @layout.fits(links, side) {
+    every range in 0..@layout.range_count {
+      @entries(range, links, side, bytes)
+        == @layout.entries_for(stretch(links, 0, done), side, range)
+    }
+  }
+}
+
+spec fn Dealer.is_closing_of(self, open: Dealer, range: Int) -> Bool {
+  0 <= range < min(open.firsts.size, open.cursors.size) and {
+    piece = Piece { is_given: false, start: open.firsts[range], end: open.cursors[range] }
+    (@layout, @cursors, @limits, @free) == (open.layout, open.cursors, open.limits, open.free)
+      and @firsts == open.firsts.with_item_at(range, piece.end)
+      and if piece.start < piece.end {
+        @adds_piece(open, range, piece)
+      } else {
+        @pieces == open.pieces
+      }
+  }
+}
+
+spec fn Dealer.adds_piece(self, before: Dealer, range: Int, piece: Piece) -> Bool {
+  @pieces.size == before.pieces.size and every other, own in before.pieces {
+    @pieces[other] == if other == range { own + [piece] } else { own }
+  }
+}
+
+proof fn closing_keeps_entries(
+  open: Dealer,
+  closed: Dealer,
+  range: Int,
+  links: [Link],
+  side: Side,
+  bytes: [u8],
+) {
+  require open.is_sound() and closed.is_closing_of(open, range)
+  claim closed.is_sound()
+  claim every other in 0..open.layout.range_count {
+    closed.entries(other, links, side, bytes) == open.entries(other, links, side, bytes)
+  }
+}
+
+proof fn giving_adds_entries(
+  before: Dealer,
+  after: Dealer,
+  range: Int,
+  start: Size,
+  end: Size,
+  links: [Link],
+  side: Side,
+  bytes: [u8],
+) {
+  require before.is_sound()
+    and 0 <= range < before.layout.range_count
+    and start <= end <= links.size
+  require before.firsts[range] == before.cursors[range]
+  require (after.layout, after.firsts, after.cursors, after.limits, after.free)
+    == (before.layout, before.firsts, before.cursors, before.limits, before.free)
+  require after.adds_piece(before, range, Piece { is_given: true, start, end })
+  claim after.is_sound()
+  claim every other in 0..before.layout.range_count {
+    after.entries(other, links, side, bytes)
+      == before.entries(other, links, side, bytes)
+        + if other == range {
+          before.layout.entries_for(links[start..end], side, range)
+        } else {
+          []
+        }
+  }
+}
+
+proof fn block_entries(
+  layout: Layout,
+  links: [Link],
+  side: Side,
+  start: Int,
+  end: Int,
+  low: u32,
+  high: u32,
+  range: Int,
+) {
+  require 0 <= start <= end <= links.size
+  require every link in links[start..end] { low <= key_of(link, side) <= high }
+  claim layout.entries_for(links[..end], side, range)
+    == layout.entries_for(links[..start], side, range)
+      + if Int(low) >> layout.range_bits <= range <= Int(high) >> layout.range_bits {
+        layout.entries_for(links[start..end], side, range)
+      } else {
+        []
+      }
+
+  prove links[..end] == links[..start] + links[start..end]
+  prove every link in links[start..end] {
+    Int(low) >> layout.range_bits <= layout.range_of(link, side) <= Int(high) >> layout.range_bits
+  }
+}
+
+proof fn new_page_keeps_entries(
+  before: Dealer,
+  after: Dealer,
+  range: Int,
+  links: [Link],
+  side: Side,
+  bytes: [u8],
+) {
+  require before.is_sound() and 0 <= range < before.layout.range_count
+  require before.firsts[range] == before.cursors[range]
+  require after.layout == before.layout and after.pieces == before.pieces
+  require after.free == before.free + before.layout.page_size
+  require after.firsts == before.firsts.with_item_at(range, before.free)
+  require after.cursors == before.cursors.with_item_at(range, before.free)
+  require after.limits == before.limits.with_item_at(range, after.free)
+  claim after.is_sound()
+  claim every other in 0..before.layout.range_count {
+    after.entries(other, links, side, bytes) == before.entries(other, links, side, bytes)
+  }
+}
+
+spec fn Layout.word_for(self, link: Link, side: Side) -> u64 {
+  (u64(value_of(link, side)) <<% @range_bits)
+    | u64(key_of(link, side) & u32((1 << @range_bits) - 1))
+}
+
+proof fn word_reads_back(layout: Layout, link: Link, side: Side) {
+  require value_of(link, side) < layout.value_limit()
+  claim layout.entry_in(layout.word_for(link, side)) == layout.entry_for(link, side) by {
+    cases layout.range_bits
+  }
+}
+
+// A word's spare bytes don't matter.
+proof fn entry_is_low_bytes(layout: Layout, bytes: [u8], at: Int) {
+  require 0 <= at and at + word_size <= bytes.size <= 1 << 48
+  claim layout.entry_in(bytes.load_le64(at))
+    == layout.entry_in(word_of(bytes[at..at + layout.entry_size]))
+
+  word = bytes.load_le64(at)
+  low = word & u64((1 << (8 * layout.entry_size)) - 1)
+  prove word_of(bytes[at..at + layout.entry_size]) == low by { cases layout.entry_size }
+  spare_bits_are_ignored(layout, word)
+}
+
+proof fn spare_bits_are_ignored(layout: Layout, word: u64) {
+  claim layout.entry_in(word) == layout.entry_in(word & u64((1 << (8 * layout.entry_size)) - 1))
+}
+
+proof fn pieces_are_untouched(
+  layout: Layout,
+  pieces: [Piece],
+  range: Int,
+  links: [Link],
+  side: Side,
+  before: [u8],
+  after: [u8],
+) {
+  require every piece in pieces {
+    piece.is_given
+      or stretch(after, piece.start, piece.end) == stretch(before, piece.start, piece.end)
+  }
+
+  claim layout.in_pieces(pieces, range, links, side, after)
+    == layout.in_pieces(pieces, range, links, side, before)
+}
+
+proof fn place_in_page(layout: Layout, at: Int, limit: Int) {
+  require limit % layout.page_size == 0
+    and 0 <= limit - layout.page_size <= at < limit <= Int.max_value()
+  claim at & (layout.page_size - 1) == at - (limit - layout.page_size)
+}
+
+proof fn writing_adds_entry(
+  before: Dealer,
+  after: Dealer,
+  links: [Link],
+  side: Side,
+  i: Int,
+  old_bytes: [u8],
+  bytes: [u8],
+) {
+  spec layout = before.layout
+  spec range = layout.range_of(links[i], side)
+  spec at = before.cursors[range]
+
+  require 0 <= i < links.size
+    and before.is_sound()
+    and before.has_room()
+    and range < layout.range_count
+  require before.has_dealt(links, side, i, old_bytes)
+  require (after.layout, after.firsts, after.limits, after.free, after.pieces)
+    == (before.layout, before.firsts, before.limits, before.free, before.pieces)
+  require after.cursors == before.cursors.with_item_at(range, at + layout.entry_size)
+  require at + word_size <= bytes.size and bytes.size == old_bytes.size and bytes.size <= 1 << 48
+  require bytes.load_le64(at) == layout.word_for(links[i], side)
+  require every p in 0..bytes.size { at <= p < at + word_size or bytes[p] == old_bytes[p] }
+
+  claim after.is_sound() and after.has_dealt(links, side, i + 1, bytes)
+  claim after.has_room_except(range)
+  claim if at & (layout.page_size - 1) <= layout.page_size - word_size - layout.entry_size {
+    after.has_room()
+  }
+
+  place_in_page(layout, at, before.limits[range])
+  prove after.is_sound()
+  if layout.fits(links, side) {
+    word_reads_back(layout, links[i], side)
+    entry_is_low_bytes(layout, bytes, at)
+    prove links[..i + 1] == links[..i] + [links[i]]
+    prove every other in 0..layout.range_count {
+      after.entries(other, links, side, bytes) == layout.entries_for(links[..i + 1], side, other)
+    } by {
+      pieces_are_untouched(layout, before.pieces[other], other, links, side, old_bytes, bytes)
+      (first, cursor) = (before.firsts[other], before.cursors[other])
+      prove stretch(bytes, first, cursor) == stretch(old_bytes, first, cursor)
+      if other == range {
+        open = bytes[first..at + layout.entry_size]
+        prove open[..at - first] == bytes[first..at]
+          and open[at - first..] == bytes[at..at + layout.entry_size]
+        prove layout.decode(open)
+          == layout.decode(bytes[first..at]) + [layout.entry_for(links[i], side)]
+      }
+    }
+  }
+}
