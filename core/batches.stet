@@ -12,6 +12,8 @@ const least_size = 256
 
 // The size of each batch but the last, for a job of `count` items. It's a power of two.
 pub fn size_for(count: Size) -> Size {
+  claim least_size <= result <= max(count, least_size) and result % 64 == 0
+
   needed = max(count.ceil_div(most_batches), least_size)
   1 << u64(needed - 1).bit_width()
 }
@@ -25,6 +27,9 @@ pub inline fn map<T>(count: Size, run: pure fn(Int, Int) -> T) -> List<T> {
 
 // Where each of these sizes would start if they were laid end to end, and then where they'd end.
 pub fn bounds_of(sizes: [Int]) -> List<Int> {
+  claim result.size == sizes.size + 1 and result[0] == 0
+  claim every k, size in sizes { result[k + 1] == result[k] + size }
+
   var bounds: List<Int> = [0]
   for k, size in sizes { bounds.push(bounds[k] + size) }
   bounds

@@ -3,7 +3,7 @@ import parallel
 import ./link_sort
 import ./node_set { NodeSet, Numbering }
 import ./rows { Rows }
-import ./spool { KeyOutOfRange, Spool }
+import ./spool { KeyOutOfRange, Spool, are_rows_of }
 
 // Nodes are numbered from 0.
 pub type Node = u32
@@ -29,12 +29,18 @@ GraphError is Shown {
 
 pub type Graph { internal readonly forward: Rows, internal readonly backward: Rows }
 
+// Each node's rows have the far ends of all of its links, in order, and nothing else.
+internal spec fn Graph.holds(self, node_count: Int, links: [Link]) -> Bool {
+  are_rows_of(@forward, links, :from, node_count) and are_rows_of(@backward, links, :to, node_count)
+}
+
 // Builds the graph of the nodes in `0..node_count`, on all cores. Links may come in any order, be
 // repeated, or lead from a node to itself. If several are bad, the failure names the first.
 pub fn Graph.new(node_count: Int, links: [Link]) -> Graph fails GraphError {
   claim succeeds
     == (0 <= node_count <= max_nodes
       and every link in links { link.from < node_count and link.to < node_count })
+  claim if succeeds { result.holds(node_count, links) }
 
   if not 0 <= node_count <= max_nodes { fail :bad_node_count(node_count) }
 
@@ -44,6 +50,7 @@ pub fn Graph.new(node_count: Int, links: [Link]) -> Graph fails GraphError {
 
 fn both_ways(node_count: Size, links: [Link]) -> Graph fails KeyOutOfRange {
   claim succeeds == every link in links { link.from < node_count and link.to < node_count }
+  claim if succeeds { result.holds(node_count, links) }
 
   var spool = Spool.new()
   forward = link_sort.rows_of(links, :from, node_count, node_count, edit spool)

@@ -408,10 +408,28 @@ pub simd fn Spool.count_range<S: Start + Plain>(
   side: Side,
   edit counts: [S],
 ) -> Int {
+  proved require 0 <= range < @range_count() and counts.size <= @range_size()
+  claim result == counts.sum(count => count.to_int())
+  claim if @holds(links, side) {
+    every k, count in counts {
+      count.to_int() == values_at(links, side, range * @range_size() + k).size
+    }
+  }
+
   var no_items = List<u32>()
   counts.fill(S.from_int(0))
+  spec start = Tally.of(counts, no_items)
   @sweep(range, links, side, :counting, edit counts, edit no_items)
+  proof slots_count(start, @layout.entries_for(links, side, range))
+  proof slots_are_keys(@layout, links, side, range)
   counts.sum(count => count.to_int())
+}
+
+// Stretches of these sizes, from these starts, lie one after another in a list of `room` items.
+pub spec fn have_room(firsts: [Int], sizes: [Int], room: Int) -> Bool {
+  firsts.size == sizes.size and every k, first in firsts {
+    0 <= first <= first + sizes[k] <= room and every j in 0..k { firsts[j] + sizes[j] <= first }
+  }
 }
 
 // Writes the values of each key in a range to `items`, in order, from that key's place in `next`
@@ -424,7 +442,23 @@ pub simd fn Spool.place_range<S: Start + Plain>(
   edit next: [S],
   edit items: [u32],
 ) {
+  spec firsts = Tally.of(old next, old items).slots
+  spec sizes =
+    range_list(0, firsts.size).map(k => values_at(links, side, range * @range_size() + k).size)
+
+  proved require 0 <= range < @range_count() and next.size <= @range_size()
+  claim if @holds(links, side) and have_room(firsts, sizes, items.size) {
+    every k, first in firsts {
+      items[first..first + sizes[k]] == values_at(links, side, range * @range_size() + k)
+    }
+  }
+
+  spec start = Tally.of(next, items)
   @sweep(range, links, side, :placing, edit next, edit items)
+  proof slots_are_keys(@layout, links, side, range)
+  proof if have_room(firsts, sizes, items.size) {
+    slots_place(start, sizes, @layout.entries_for(links, side, range))
+  }
 }
 
 type Pass = counting | placing
@@ -450,10 +484,27 @@ inline fn Spool.sweep<S: Start + Plain>(
   edit slots: [S],
   edit items: [u32],
 ) {
+  spec start = Tally.of(old slots, old items)
+
+  proved require 0 <= range < @range_count() and slots.size <= @range_size()
+  proved require pass is :placing or items.is_empty()
+  claim if @holds(links, side) {
+    Tally.of(slots, items) == start.after(@layout.entries_for(links, side, range))
+  }
+
   for k, part in @parts {
+    spec done = @layout.entries_for(links.first_items(k * @layout.part_size), side, range)
+
+    invariant if @holds(links, side) { Tally.of(slots, items) == start.after(done) }
+
     given = links.chunk_up_to(k, @layout.part_size)
     bytes = @bytes.chunk(k, @layout.part_room)
     sweep_pieces(part[range], range, given, side, bytes, @layout, pass, edit slots, edit items)
+    prove links.first_items((k + 1) * @layout.part_size)
+      == links.first_items(k * @layout.part_size) + given
+    prove if @holds(links, side) { @layout.is_dealt(part, given, side, bytes) }
+    proof unfold @layout.is_dealt(part, given, side, bytes)
+    proof tallies_join(start, done, @layout.entries_for(given, side, range))
   }
 }
 
@@ -468,10 +519,27 @@ inline fn sweep_pieces<S: Start + Plain>(
   edit slots: [S],
   edit items: [u32],
 ) {
+  spec start = Tally.of(old slots, old items)
+  spec are_whole = every piece in pieces { layout.has_whole_entries(piece) }
+
+  proved require 0 <= range and slots.size <= 1 << layout.range_bits
+  proved require pass is :placing or items.is_empty()
+  claim if are_whole {
+    Tally.of(slots, items) == start.after(layout.in_pieces(pieces, range, links, side, bytes))
+  }
+
   first_key = u32(range << layout.range_bits)
   for k, piece in pieces {
+    spec done = layout.in_pieces(pieces[..k], range, links, side, bytes)
+
+    invariant if are_whole { Tally.of(slots, items) == start.after(done) }
+
+    spec own = layout.in_piece(piece, range, links, side, bytes)
+    prove layout.in_pieces(pieces[..k + 1], range, links, side, bytes) == done + own
+    proof tallies_join(start, done, own)
     if piece.is_given {
       given = links[piece.start..piece.end]
+      proof other_ranges_are_ignored(Tally.of(slots, items), layout, given, side, range)
       if side is :from {
         sweep_given(given, :from, first_key, pass, edit slots, edit items)
       } else {
@@ -480,6 +548,10 @@ inline fn sweep_pieces<S: Start + Plain>(
     } else {
       next = if pieces.get(k + 1) is some(later) and not later.is_given { later } else { piece }
       entries = bytes[piece.start..piece.end - layout.entry_size + word_size]
+      prove if are_whole {
+        entries[..piece.end - piece.start] == bytes[piece.start..piece.end]
+      }
+
       sweep_entries(entries, bytes[next.start..], layout, pass, edit slots, edit items)
     }
   }
@@ -493,11 +565,24 @@ inline fn sweep_given<S: Start + Plain>(
   edit slots: [S],
   edit items: [u32],
 ) {
+  spec start = Tally.of(old slots, old items)
+
+  proved require pass is :placing or items.is_empty()
+  claim Tally.of(slots, items) == start.after(entries_from(links, side, first_key))
+
   for i, link in links {
+    invariant Tally.of(slots, items) == start.after(entries_from(links[..i], side, first_key))
+
+    spec entry = Entry { slot: key_of(link, side) - first_key, value: value_of(link, side) }
+    prove entries_from(links[..i + 1], side, first_key)
+      == entries_from(links[..i], side, first_key) + [entry]
+    spec next = Tally.of(slots, items).advanced(entry)
     links.prefetch(i + 256)
     if edit slots.get(Int(key_of(link, side)) - first_key) is some(slot) {
       advance(pass, value_of(link, side), edit slot, edit items)
     }
+
+    prove Tally.of(slots, items) == next
   }
 }
 
@@ -510,14 +595,30 @@ inline fn sweep_entries<S: Start + Plain>(
   edit slots: [S],
   edit items: [u32],
 ) {
+  spec start = Tally.of(old slots, old items)
+  spec size = entries.size + layout.entry_size - word_size
+
+  proved require pass is :placing or items.is_empty()
+  claim if size >= 0 and size % layout.entry_size == 0 {
+    Tally.of(slots, items) == start.after(layout.decode(entries[..size]))
+  }
+
   key_mask = (u64(1) << layout.range_bits) - 1
   value_mask = u32.wrap((u64(1) << (layout.entry_size * 8 - layout.range_bits)) - 1)
   var at: Size = 0
   while at <= entries.size - word_size {
+    invariant at % layout.entry_size == 0 and (at == 0 or at <= size)
+    invariant Tally.of(slots, items) == start.after(layout.decode(entries[..at]))
+
     next.prefetch(at)
     entry = entries.load_le64(at)
     value = u32.wrap(entry >> layout.range_bits) & value_mask
+    spec read = Entry { slot: Int(entry & key_mask), value }
+    prove layout.entry_in(entry) == read by { unfold layout.entry_in(entry) }
+    proof next_entry(layout, entries, at)
+    spec wanted = Tally.of(slots, items).advanced(read)
     advance(pass, value, edit slots[Int(entry & key_mask)], edit items)
+    prove Tally.of(slots, items) == wanted
     at += layout.entry_size
   }
 }

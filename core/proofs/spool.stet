@@ -384,3 +384,143 @@ proof fn writing_adds_entry(
     }
   }
 }
+
+// Sweeping
+
+// Where each of a range's keys has got to, and the values that have been placed.
+spec data Tally { slots: List<Int>, items: List<u32> }
+
+spec fn Tally.of<S: Start + Plain>(slots: [S], items: [u32]) -> Tally {
+  Tally { slots: slots.map(slot => slot.to_int()), items }
+}
+
+spec fn Tally.advanced(self, entry: Entry) -> Tally {
+  at = @slots.get(entry.slot) else return self
+  Tally {
+    slots: @slots.with_item_at(entry.slot, at + 1),
+    items: if 0 <= at < @items.size { @items.with_item_at(at, entry.value) } else { @items },
+  }
+}
+
+spec fn Tally.after(self, entries: [Entry]) -> Tally {
+  decreases entries.size
+  claim result.slots.size == @slots.size and result.items.size == @items.size
+
+  last = entries.last() else return self
+  @after(entries[..entries.size - 1]).advanced(last)
+}
+
+spec fn entries_from(links: [Link], side: Side, first_key: Int) -> [Entry] {
+  links.map(link => Entry { slot: key_of(link, side) - first_key, value: value_of(link, side) })
+}
+
+spec fn values_in(entries: [Entry], slot: Int) -> [u32] {
+  entries.filter(entry => entry.slot == slot).map(entry => entry.value)
+}
+
+proof fn next_entry(layout: Layout, bytes: [u8], at: Int) {
+  require 0 <= at and at + word_size <= bytes.size <= 1 << 48
+  claim layout.decode(bytes[..at + layout.entry_size])
+    == layout.decode(bytes[..at]) + [layout.entry_in(bytes.load_le64(at))]
+
+  entry_is_low_bytes(layout, bytes, at)
+  prove bytes[..at + layout.entry_size][at..] == bytes[at..at + layout.entry_size]
+  prove bytes[..at + layout.entry_size][..at] == bytes[..at]
+}
+
+proof fn tallies_join(start: Tally, first: [Entry], second: [Entry]) {
+  decreases second.size
+  claim start.after(first + second) == start.after(first).after(second)
+
+  if second.size > 0 {
+    tallies_join(start, first, second[..second.size - 1])
+    prove (first + second)[..first.size + second.size - 1] == first + second[..second.size - 1]
+  }
+}
+
+proof fn other_ranges_are_ignored(
+  start: Tally,
+  layout: Layout,
+  links: [Link],
+  side: Side,
+  range: Int,
+) {
+  require start.slots.size <= 1 << layout.range_bits
+  decreases links.size
+  claim start.after(entries_from(links, side, range << layout.range_bits))
+    == start.after(layout.entries_for(links, side, range))
+
+  if links.last() is some(last) {
+    rest = links[..links.size - 1]
+    other_ranges_are_ignored(start, layout, rest, side, range)
+    prove links == rest + [last]
+    entry = Entry {
+      slot: key_of(last, side) - (range << layout.range_bits),
+      value: value_of(last, side),
+    }
+
+    prove entries_from(links, side, range << layout.range_bits)
+      == entries_from(rest, side, range << layout.range_bits) + [entry]
+    prove (layout.range_of(last, side) == range) == (0 <= entry.slot < 1 << layout.range_bits)
+    prove layout.entries_for(links, side, range)
+      == layout.entries_for(rest, side, range)
+        + if layout.range_of(last, side) == range { [entry] } else { [] }
+  }
+}
+
+proof fn slots_are_keys(layout: Layout, links: [Link], side: Side, range: Int) {
+  claim every slot in 0..1 << layout.range_bits {
+    values_in(layout.entries_for(links, side, range), slot)
+      == values_at(links, side, range * (1 << layout.range_bits) + slot)
+  } by {
+    slot_is_key(layout, links, side, range, slot)
+  }
+}
+
+proof fn slot_is_key(layout: Layout, links: [Link], side: Side, range: Int, slot: Int) {
+  require 0 <= slot < 1 << layout.range_bits
+  decreases links.size
+  claim values_in(layout.entries_for(links, side, range), slot)
+    == values_at(links, side, range * (1 << layout.range_bits) + slot)
+
+  if links.last() is some(last) {
+    slot_is_key(layout, links[..links.size - 1], side, range, slot)
+    prove links == links[..links.size - 1] + [last]
+    prove (key_of(last, side) == range * (1 << layout.range_bits) + slot)
+      == (layout.range_of(last, side) == range and layout.entry_for(last, side).slot == slot)
+  }
+}
+
+proof fn slots_count(start: Tally, entries: [Entry]) {
+  decreases entries.size
+  claim every slot, first in start.slots {
+    start.after(entries).slots[slot] == first + values_in(entries, slot).size
+  }
+
+  if entries.last() is some(last) {
+    slots_count(start, entries[..entries.size - 1])
+    prove entries == entries[..entries.size - 1] + [last]
+  }
+}
+
+proof fn slots_place(start: Tally, sizes: [Int], entries: [Entry]) {
+  require have_room(start.slots, sizes, start.items.size)
+  require every slot, size in sizes { values_in(entries, slot).size <= size }
+  decreases entries.size
+  claim every slot, first in start.slots {
+    start.after(entries).items[first..first + values_in(entries, slot).size]
+      == values_in(entries, slot)
+  }
+
+  if entries.last() is some(last) {
+    rest = entries[..entries.size - 1]
+    prove entries == rest + [last]
+    prove every slot in 0..sizes.size {
+      values_in(entries, slot)
+        == values_in(rest, slot) + if last.slot == slot { [last.value] } else { [] }
+    }
+
+    slots_place(start, sizes, rest)
+    slots_count(start, rest)
+  }
+}
