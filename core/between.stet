@@ -79,9 +79,7 @@ pub fn GroupLinks.of(graph: Graph, partition: Partition) -> GroupLinks {
 // for a link from the giant, in parallel.
 fn targets_of_giant(graph: Graph, partition: Partition, giant: Giant) -> List<Node> {
   outside = NodeSet.full(graph.node_count()).without(giant.nodes)
-  probe.linked_to(graph.backward, giant.nodes, outside)
-    .image(node => partition.name_of[node])
-    .list()
+  probe.linked_to(graph.backward, giant.nodes, outside).image(partition.name_of).list()
 }
 
 // The most that a batch could write, which is all of its groups' links before repeats are dropped.
@@ -118,6 +116,8 @@ simd fn write_batch(
   end: Int,
   edit out: [Node],
 ) -> Written {
+  proved require start >= 0 and start % 64 == 0
+
   var self_linked = List<Node>(), links = List<Node>(), picked = [u32(0); run_links]
   names = partition.name_numbers.set.list_in(start, end)
 

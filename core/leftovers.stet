@@ -5,7 +5,7 @@ import ./batches
 import ./digraph { Graph, Link, Node }
 import ./islands
 import ./link_sort
-import ./node_set { NodeSet, Numbering }
+import ./node_set { NodeSet }
 import ./rows { Rows }
 import ./tarjan
 
@@ -16,8 +16,7 @@ pub fn name_groups(graph: Graph, living: NodeSet, edit names: [Node]) {
 
   lowest = lowest_in_group(graph.restricted_to(living, listed))
   found = parallel.map(lowest, node => listed[node])
-  numbering = Numbering(living)
-  living.assign(edit names, node => found[numbering.of(node)])
+  living.assign(edit names, found)
 }
 
 fn lowest_in_group(graph: Graph) -> List<Node> {

@@ -117,6 +117,8 @@ fn trim_batch(
   edit names: [Node],
   edit left: [u64],
 ) {
+  proved require first % 64 == 0
+
   var nodes = living.list_in(first, Int(first) + names.size)
   if nodes.is_empty() { return }
 

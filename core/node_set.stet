@@ -5,14 +5,57 @@ import parallel
 import ./batches
 import ./digraph { Node }
 
+part proofs/node_set
+
 // The bits from `node_count` on are never set.
-pub type NodeSet { node_count: Size, pub words: List<u64> }
+pub type NodeSet { pub readonly node_count: Size, pub words: List<u64> }
+
+pub spec fn is_set(word: u64, bit: Int) -> Bool { 0 <= bit < 64 and (word >> bit) & 1 == 1 }
+
+// Whether a set's bare words have a node.
+pub spec fn is_in(words: [u64], node: Int) -> Bool {
+  0 <= node < 64 * words.size and is_set(words[node / 64], node % 64)
+}
+
+pub spec fn NodeSet.holds(self, node: Int) -> Bool { is_in(@words, node) }
+
+// It has a bit for each of this many nodes, and has no others.
+pub spec fn NodeSet.is_over(self, node_count: Int) -> Bool {
+  @node_count == node_count
+    and @words.size == @node_count.ceil_div(64)
+    and every node: Int { not @holds(node) or node < node_count }
+}
+
+pub spec fn is_rising(nodes: [Node]) -> Bool {
+  every j in 0..nodes.size {
+    every i in 0..j { nodes[i] < nodes[j] }
+  }
+}
+
+pub spec fn has_node(nodes: [Node], node: Int) -> Bool {
+  any other in nodes { other == node }
+}
+
+// How many members are below a node.
+pub spec fn rank(words: [u64], node: Int) -> Int {
+  opaque
+  if node < 0 { return 0 }
+  word = words.get(node / 64) else 0
+  words.first_items(node / 64).sum(whole => whole.count_ones()) + rank_in(word, node % 64)
+}
 
 pub fn NodeSet.empty(node_count: Size) -> NodeSet {
+  claim result.is_over(node_count) and every node: Int { not result.holds(node) }
+  claim every word in result.words { word == 0 }
+
   NodeSet { node_count, words: List.filled(node_count.ceil_div(64), 0) }
 }
 
 pub fn NodeSet.full(node_count: Size) -> NodeSet {
+  claim result.is_over(node_count)
+  claim every node: Int { result.holds(node) == (0 <= node < node_count) }
+
+  proof bits_of_mask(node_count % 64)
   var words = List.filled(node_count / 64, u64.max_value())
   if node_count % 64 > 0 { words.push((u64(1) << (node_count % 64)) - 1) }
   NodeSet { node_count, words }
@@ -20,38 +63,83 @@ pub fn NodeSet.full(node_count: Size) -> NodeSet {
 
 inline fn bit_of(node: Node) -> u64 { u64(1) << (node % 64) }
 
-pub inline fn NodeSet.has(self, node: Node) -> Bool { @words[node / 64] & bit_of(node) != 0 }
+pub inline fn NodeSet.has(self, node: Node) -> Bool {
+  claim result == @holds(node)
 
-pub inline fn NodeSet.add(edit self, node: Node) { @words[node / 64] |= bit_of(node) }
+  @words[node / 64] & bit_of(node) != 0
+}
 
-pub inline fn NodeSet.remove(edit self, node: Node) { @words[node / 64] &= ~bit_of(node) }
+pub inline fn NodeSet.add(edit self, node: Node) {
+  claim @node_count == old @node_count and @words.size == old @words.size
+  claim every other: Int { @holds(other) == ((old self).holds(other) or other == node) }
+
+  mark(edit @words, node)
+}
+
+pub inline fn NodeSet.remove(edit self, node: Node) {
+  claim @node_count == old @node_count and @words.size == old @words.size
+  claim every other: Int { @holds(other) == ((old self).holds(other) and other != node) }
+
+  @words[node / 64] &= ~bit_of(node)
+}
 
 pub fn NodeSet.remove_all(edit self, other: NodeSet) {
+  require other.words.size == @words.size
+  claim @node_count == old @node_count and @words.size == old @words.size
+  claim every node: Int {
+    @holds(node) == ((old self).holds(node) and not other.holds(node))
+  }
+
   for i, word in other.words { @words[i] &= ~word }
 }
 
 pub fn NodeSet.without(self, other: NodeSet) -> NodeSet {
+  claim result.node_count == @node_count and result.words.size == @words.size
+  claim every node: Int {
+    result.holds(node) == (@holds(node) and not other.holds(node))
+  }
+
   var rest = copy self
   rest.remove_all(other)
   rest
 }
 
 pub fn NodeSet.union(self, other: NodeSet) -> NodeSet {
+  require other.words.size == @words.size
+  claim result.node_count == @node_count and result.words.size == @words.size
+  claim every node: Int { result.holds(node) == (@holds(node) or other.holds(node)) }
+
   var both = copy self
   for i, word in other.words { both.words[i] |= word }
   both
 }
 
 pub fn NodeSet.keep_only(edit self, other: NodeSet) {
+  require other.words.size == @words.size
+  claim @node_count == old @node_count and @words.size == old @words.size
+  claim every node: Int {
+    @holds(node) == ((old self).holds(node) and other.holds(node))
+  }
+
   for i, word in other.words { @words[i] &= word }
 }
 
-pub fn NodeSet.count(self) -> Int { count_in(@words) }
+pub fn NodeSet.count(self) -> Size { count_in(@words) }
 
-simd fn count_in(words: [u64]) -> Int { words.sum(word => word.count_ones()) }
+simd fn count_in(words: [u64]) -> Size {
+  claim result == words.sum(word => word.count_ones())
+
+  words.sum(word => word.count_ones())
+}
 
 pub fn NodeSet.first(self) -> Node? {
+  claim if result is some(first) { @holds(first) }
+  claim every node: Int {
+    if @holds(node) { result is some(first) and first <= node }
+  }
+
   i = try @words.find_where(word => word != 0)
+  proof lowest_bit(@words[i])
   u32(i * 64 + @words[i].trailing_zeros())
 }
 
@@ -62,9 +150,17 @@ pub inline fn NodeSet.each_in(self, start: Int, end: Int, visit: fn(Node)) {
 
 // The members of one batch of nodes, lowest first.
 pub fn NodeSet.list_in(self, start: Int, end: Int) -> List<Node> {
+  proved require 0 <= start and start % 64 == 0
+  claim is_rising(result)
+  claim every node: Int {
+    has_node(result, node) == (start <= node < end.round_up(64) and @holds(node))
+  }
+
   words = @words[start / 64..end.ceil_div(64)]
   var nodes = List.filled(count_in(words), u32(0))
   write_members(words, start, edit nodes)
+  proof listed_in_order(nodes, words, start)
+  proof words_in_stretch(@words, start / 64, end.ceil_div(64))
   nodes
 }
 
@@ -85,29 +181,58 @@ fn positions_in(byte: Int) -> [u8; 8] {
 
 // `words` has the bits of the nodes from `start` on, and `nodes` has just enough room for them.
 simd fn write_members(words: [u64], start: Int, edit nodes: [Node]) {
+  proved require 0 <= start and start % 64 == 0
+  claim are_listed(nodes, words, start, 64 * words.size)
+
   var at: Size = 0
+  proof rank_of_word(words, 0)
   for i, word in words {
+    invariant at == rank(words, 64 * i) and are_listed(nodes, words, start, 64 * i)
+
+    proof ranks_in_word(words, i)
     if word == 0 { continue }
 
-    first = u32(start + i * 64)
-    if at + 64 > nodes.size {
-      each_bit(word, bit => {
-        nodes[at] = first | u32(bit)
-        at += 1
-      })
-
-      continue
-    }
-
-    // Eight are written for each byte, and any spare ones are covered later, so there's no branch.
-    edit room = nodes[at..at + 64]
-    for shift in 0..64 by 8 {
-      positions = bit_positions[u8.wrap(word >> shift)]
-      edit slots = room[(word & ((u64(1) << shift) - 1)).count_ones()..][..8]
-      for k in 0..8 { slots[k] = first | u32(shift) | u32(positions[k]) }
-    }
-
+    spec before = nodes
+    write_word(word, u32(start + i * 64), edit nodes[at..])
+    prove every k in 0..at { nodes[k] == before[k] }
     at += word.count_ones()
+  }
+}
+
+// Writes the members of the word whose first node is `first`. It may write up to 64 nodes.
+inline fn write_word(word: u64, first: Node, edit nodes: [Node]) {
+  proved require first % 64 == 0
+  claim are_written(nodes, word, first, 64)
+
+  if nodes.size < 64 {
+    var rest = word, at = 0
+    spec var done = 0
+    while rest != 0 {
+      invariant 0 <= done <= 64 and rest == word & ~low_bits(done) and at == rank_in(word, done)
+      invariant are_written(nodes, word, first, done)
+
+      bit = rest.trailing_zeros()
+      proof next_bit(word, done)
+      proof ranks_rise(word)
+      nodes[at] = first + u32(bit)
+      at += 1
+      rest &= rest - 1
+      spec done = bit + 1
+    }
+
+    return
+  }
+
+  // Eight are written for each byte, and any spare ones are covered later, so there's no branch.
+  for byte in 0..8 {
+    invariant are_written(nodes, word, first, 8 * byte)
+
+    shift = 8 * byte
+    positions = bit_positions[u8.wrap(word >> shift)]
+    proof positions_are_ranks(word, byte)
+    proof ranks_rise(word)
+    edit slots = nodes[(word & ((u64(1) << shift) - 1)).count_ones()..][..8]
+    for k in 0..8 { slots[k] = first +% u32(shift) +% u32(positions[k]) }
   }
 }
 
@@ -139,28 +264,57 @@ pub inline fn NodeSet.estimate(self, amount: fn(Node) -> Int) -> Int {
 
 // The members, lowest first.
 pub fn NodeSet.list(self) -> List<Node> {
-  size = max(batches.size_for(@node_count), 4096)
-  bounds =
-    batches.bounds_of(parallel.map(@words.chunks(size / 64).list(), words => count_in(words)))
-  var nodes = List.filled(bounds[bounds.size - 1], u32(0))
-  parallel.parts(
-    edit nodes,
-    bounds,
-    (k, edit own) => write_members(@words.chunk_up_to(k, size / 64), k * size, edit own),
-  )
+  claim is_rising(result) and every node: Int { has_node(result, node) == @holds(node) }
+  claim result.size == rank(@words, 64 * @words.size)
+  claim every k, node in result { rank(@words, node) == k }
+
+  size = max(batches.size_for(@node_count), 4096) / 64
+  counts =
+    parallel.filled_by(@words.size.ceil_div(size), k => count_in(@words.chunk_up_to(k, size)))
+  bounds = batches.bounds_of(counts)
+  proof bounds_are_ranks(@words, size, bounds)
+  var nodes = List.filled(bounds[counts.size], u32(0))
+  parallel.parts(edit nodes, bounds, (k, edit own) => {
+    invariant are_listed(nodes, @words, 0, 64 * min(k * size, @words.size))
+
+    spec before = nodes
+    write_members(@words.chunk_up_to(k, size), k * size * 64, edit own)
+    proof stretch_is_listed(before, nodes, @words, k * size, min(k * size + size, @words.size))
+  })
+
+  proof listed_in_order(nodes, @words, 0)
   nodes
 }
 
 // Sets each member's entry in `table` to one value, in parallel.
 pub fn NodeSet.fill(self, edit table: [u32], value: u32) {
+  claim every node, entry in table {
+    entry == if @holds(node) { value } else { (old table)[node] }
+  }
+
   table.parallel_chunks(batches.size_for(@node_count), (start, edit own) => {
+    invariant start % 64 == 0
+    invariant every node, entry in table {
+      entry == if node < start and @holds(node) { value } else { (old table)[node] }
+    }
+
     fill_members(@words[start / 64..], edit own, value)
+    proof words_in_stretch(@words, start / 64, @words.size)
   })
 }
 
 simd fn fill_members(words: [u64], edit table: [u32], value: u32) {
+  claim every node, entry in table {
+    entry == if is_in(words, node) { value } else { (old table)[node] }
+  }
+
   for i in 0..table.size.ceil_div(32) {
+    invariant every node, entry in table {
+      entry == if node < 32 * i and is_in(words, node) { value } else { (old table)[node] }
+    }
+
     bits = u32.wrap(words[i / 2] >> (i % 2 * 32))
+    proof half_of_word(words, i, bits)
     edit entries = table.chunk_up_to(i, 32)
     if bits == 0 { continue }
     if entries.size == 32 {
@@ -175,17 +329,62 @@ simd fn fill_members(words: [u64], edit table: [u32], value: u32) {
   }
 }
 
-// Sets each member's entry in `table`, in parallel, and leaves the other entries alone.
-pub inline fn NodeSet.assign(self, edit table: [u32], value: pure fn(Node) -> u32) {
+// Sets the members' entries in `table` to these values, in order, and leaves the others alone.
+pub fn NodeSet.assign(self, edit table: [u32], values: [u32]) {
+  claim every node, entry in table {
+    if @holds(node) { values.get(rank(@words, node)) == entry } else { entry == (old table)[node] }
+  }
+
+  numbering = Numbering(self)
   table.parallel_chunks(batches.size_for(@node_count), (start, edit own) => {
-    @each_in(start, start + own.size, node => { own[Int(node) - start] = value(node) })
+    invariant start % 64 == 0
+    invariant every node, entry in table {
+      if node < start and @holds(node) {
+        values.get(rank(@words, node)) == entry
+      } else {
+        entry == (old table)[node]
+      }
+    }
+
+    assign_batch(numbering, start, values, edit own)
   })
+}
+
+fn assign_batch(numbering: Numbering, start: Size, values: [u32], edit table: [u32]) {
+  proved require start % 64 == 0
+  claim every k, entry in table {
+    if numbering.set.holds(start + k) {
+      values.get(rank(numbering.set.words, start + k)) == entry
+    } else {
+      entry == (old table)[k]
+    }
+  }
+
+  nodes = numbering.set.list_in(start, start + table.size)
+  for done, node in nodes {
+    invariant every k, entry in table {
+      if has_node(nodes[..done], start + k) {
+        values.get(rank(numbering.set.words, start + k)) == entry
+      } else {
+        entry == (old table)[k]
+      }
+    }
+
+    table[Int(node) - start] = values[numbering.of(node)]
+  }
 }
 
 // The nodes for which `test(node, table[node])` is true, which runs in parallel, on vectors.
 pub inline fn NodeSet.matching(table: [u32], test: pure fn(Node, u32) -> Bool) -> NodeSet {
+  claim result.is_over(table.size)
+  claim every node, entry in table {
+    node > u32.max_value() or result.holds(node) == test(u32(node), entry)
+  }
+
   var set = NodeSet.empty(table.size)
   set.words.parallel_chunks(batches.size_for(table.size) / 64, (first, edit own) => {
+    invariant every i, word in set.words { i >= first or is_match(word, table, i, test) }
+
     match_words(table, first, edit own, test)
   })
 
@@ -198,71 +397,181 @@ simd fn match_words(
   edit words: [u64],
   test: pure fn(Node, u32) -> Bool,
 ) {
+  claim every i, word in words { is_match(word, table, first + i, test) }
+
   for i, edit word in words {
+    invariant every j in 0..i { is_match(words[j], table, first + j, test) }
+
     entries = table.chunk_up_to(first + i, 64)
     base = u32((first + i) * 64)
-    if entries.size == 64 {
-      word = masks.bitmask_x64(k => test(base | u32(k), entries[k]))
+    word = if entries.size == 64 {
+      masks.bitmask_x64(k => test(base + u32(k), entries[k]))
     } else {
-      for k, entry in entries { word |= u64(test(base | u32(k), entry)) << k }
+      masks.bitmask_x64(k => k < entries.size and test(base + u32(k), entries[k]))
     }
+
+    prove every k, entry in entries {
+      entry == table[base + k] and is_set(word, k) == test(u32(base + k), entry)
+    }
+
+    prove every k in entries.size..64 { not is_set(word, k) }
+    prove is_match(word, table, first + i, test)
   }
 }
 
 // Each task marks nodes in a whole set of its own, so there can't be many.
 const marking_tasks = 8
 
-// The nodes that some task marks. `run(start, end, marks)` does the work for one range of nodes,
-// and may mark any node at all.
-pub inline fn NodeSet.marked(node_count: Size, run: pure fn(Int, Int, edit [u64])) -> NodeSet {
-  var set = NodeSet.empty(node_count)
-  size = set.words.size
-  share = max(size.ceil_div(marking_tasks), batches.size_for(node_count) / 64)
-  var marks = List.filled(size.ceil_div(share) * size, u64(0))
-  marks.parallel_chunks(max(size, 1), (start, edit own) => {
-    first = start / size * share
-    run(first * 64, min(first + share, size) * 64, edit own)
-  })
+// A task lists this many nodes' worth of a set at a time, so that the list stays in its cache.
+pub const listed_span = 16_384
 
-  set.words.parallel_chunks(max(share, 1024), (first, edit own) => {
-    for task in marks.chunks(size) {
-      for i, word in task[first..first + own.size] { own[i] |= word }
+// How many nodes' worth of work each marking task has.
+pub fn marking_share(node_count: Size) -> Size {
+  claim result > 0 and result % 64 == 0
+
+  max(node_count.ceil_div(marking_tasks).round_up(64), batches.size_for(node_count))
+}
+
+// The nodes that any of these sets has.
+pub fn NodeSet.union_of(node_count: Size, sets: [NodeSet]) -> NodeSet {
+  proved require every set in sets { set.words.size == node_count.ceil_div(64) }
+  claim result.node_count == node_count and result.words.size == node_count.ceil_div(64)
+  claim every node: Int {
+    result.holds(node) == any set in sets { set.holds(node) }
+  }
+
+  var all = NodeSet.empty(node_count)
+  all.words.parallel_chunks(max(marking_share(node_count) / 64, 1024), (first, edit own) => {
+    invariant every i, word in all.words {
+      if i < first { is_union(word, sets, i) } else { word == 0 }
     }
+
+    add_words(sets, first, edit own)
   })
 
-  set
+  all
+}
+
+fn add_words(sets: [NodeSet], first: Size, edit words: [u64]) {
+  proved require every word in words { word == 0 }
+  claim every i, word in words { is_union(word, sets, first + i) }
+
+  for k, set in sets {
+    invariant every i, word in words { is_union(word, sets[..k], first + i) }
+
+    spec before = words
+    for i, word in set.words[first..first + words.size] { words[i] |= word }
+    prove every i, word in words { is_union(word, sets[..k + 1], first + i) } by {
+      union_grows(before[i], sets, k, first + i)
+    }
+  }
 }
 
 // These two are for a set's bare words, which a hot loop can keep in registers.
-pub inline fn mark(edit marks: [u64], node: Node) { marks[node / 64] |= bit_of(node) }
+pub inline fn mark(edit marks: [u64], node: Node) {
+  claim every other: Int {
+    is_in(marks, other) == (is_in(old marks, other) or other == node)
+  }
+
+  marks[node / 64] |= bit_of(node)
+}
 
 pub inline fn is_marked(marks: [u64], node: Node) -> Bool {
+  claim result == is_in(marks, node) and node < 64 * marks.size
+
   (marks[node / 64] >> (node % 64)) & 1 == 1
 }
 
-// The nodes that the members map to, found in parallel.
-pub inline fn NodeSet.image(self, map: pure fn(Node) -> Node) -> NodeSet {
-  NodeSet.marked(@node_count, (start, end, edit marks) => {
-    @each_in(start, end, node => mark(edit marks, map(node)))
-  })
+// The members' entries in `table`, found in parallel.
+pub fn NodeSet.image(self, table: [Node]) -> NodeSet {
+  require @node_count == table.size and @words.size == table.size.ceil_div(64)
+  claim result.node_count == table.size and result.words.size == @words.size
+  claim every entry: Int {
+    result.holds(entry) == @has_entry(table, entry, 0, table.size)
+  }
+
+  share = marking_share(@node_count)
+  images = parallel.filled_by(
+    @node_count.ceil_div(share),
+    k => @image_of(table, k * share, k * share + share),
+  )
+  prove every node in 0..table.size {
+    0 <= node / share < images.size and node / share * share <= node < node / share * share + share
+  }
+
+  prove every node, entry in table {
+    if @holds(node) { images[node / share].holds(entry) }
+  }
+
+  NodeSet.union_of(@node_count, images)
+}
+
+// Some member in `start..end` has this entry in the table.
+pub spec fn NodeSet.has_entry(self, table: [Node], entry: Int, start: Int, end: Int) -> Bool {
+  any node, own in table { start <= node < end and @holds(node) and own == entry }
+}
+
+fn NodeSet.image_of(self, table: [Node], start: Size, end: Size) -> NodeSet {
+  proved require @node_count == table.size and @words.size == table.size.ceil_div(64)
+  proved require start % 64 == 0 and end % 64 == 0
+  claim result.words.size == @words.size
+  claim every entry: Int { result.holds(entry) == @has_entry(table, entry, start, end) }
+
+  var image = NodeSet.empty(@node_count), at = start
+  while at < min(end, @node_count) {
+    invariant at % 64 == 0 and start <= at <= max(start, end) and image.words.size == @words.size
+    invariant every entry: Int { image.holds(entry) == @has_entry(table, entry, start, at) }
+
+    next = min(at + listed_span, end)
+    nodes = @list_in(at, min(next, @node_count))
+    for k, node in nodes {
+      invariant image.words.size == @words.size
+      invariant every entry: Int {
+        image.holds(entry)
+          == (@has_entry(table, entry, start, at)
+            or any j in 0..k { nodes[j] < table.size and table[nodes[j]] == entry })
+      }
+
+      image.add(table[node])
+    }
+
+    at = next
+  }
+
+  image
 }
 
 // Numbers a set's members from 0, in order. Like the set, it's small enough to stay in the cache.
 pub type Numbering { pub readonly set: NodeSet, count_before: List<u32> }
+  claim @count_before.size == @set.words.size + 1
+  claim every i, count in @count_before { count == rank(@set.words, 64 * i) }
 
 pub simd fn Numbering.new(take set: NodeSet) -> Numbering {
+  claim result.set == set
+
   var count_before = List.filled(set.words.size + 1, u32(0))
+  proof rank_of_word(set.words, 0)
   for i, word in set.words {
+    invariant every j in 0..i + 1 { count_before[j] == rank(set.words, 64 * j) }
+
+    proof ranks_in_word(set.words, i)
     count_before[i + 1] = count_before[i] + u32(word.count_ones())
   }
 
   Numbering { set, count_before }
 }
 
-pub fn Numbering.count(self) -> Size { @count_before[@set.words.size] }
+pub fn Numbering.count(self) -> Size {
+  claim result == rank(@set.words, 64 * @set.words.size)
+
+  @count_before[@set.words.size]
+}
 
 // How many members are below a node.
 pub inline fn Numbering.of(self, node: Node) -> u32 {
+  claim result == rank(@set.words, node)
+
+  proof if node / 64 < @set.words.size { ranks_in_word(@set.words, node / 64) }
   @count_before[node / 64] + u32((@set.words[node / 64] & (bit_of(node) - 1)).count_ones())
 }
 

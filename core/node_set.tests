@@ -25,6 +25,6 @@ test "a set can be made from a table, or as the image of another" {
   set = NodeSet.matching(table, (node, entry) => entry < node)
   expect set.list()
     == List.filled_by(node_count, node => u32(node)).filter(node => table[node] < node)
-  expect set.image(node => table[node] / 2).list()
+  expect set.image(table.map(entry => entry / 2)).list()
     == Set.of(set.list().map(node => table[node] / 2)).keys().sorted()
 }

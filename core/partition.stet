@@ -41,7 +41,7 @@ pub fn Partition.new(take name_of: List<Node>) -> Partition {
   var renamed = NodeSet.full(node_count).without(named)
   for giant in giants { renamed.remove_all(giant.nodes) }
 
-  var tangled = renamed.image(node => name_of[node])
+  var tangled = renamed.image(name_of)
   listed = renamed.union(tangled).list()
   for giant in giants { tangled.add(giant.name) }
 

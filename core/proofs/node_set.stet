@@ -1,0 +1,311 @@
+// Why a set's bits, its ranks and its list of members agree.
+part of node_set
+
+spec fn low_bits(count: Int) -> u64 {
+  if count >= 64 { u64.max_value() } else { u64((1 << max(count, 0)) - 1) }
+}
+
+spec fn rank_in(word: u64, bit: Int) -> Int { (word & low_bits(bit)).count_ones() }
+
+// Each member below `end` is in the list, at its rank.
+spec fn are_listed(nodes: [Node], words: [u64], start: Int, end: Int) -> Bool {
+  every node in 0..end {
+    if is_in(words, node) {
+      nodes.get(rank(words, node)) is some(listed) and listed == start + node
+    }
+  }
+}
+
+spec fn are_written(nodes: [Node], word: u64, first: Int, end: Int) -> Bool {
+  every bit in 0..end {
+    if is_set(word, bit) {
+      rank_in(word, bit) < nodes.size and nodes[rank_in(word, bit)] == first + bit
+    }
+  }
+}
+
+spec fn is_match(word: u64, table: [u32], i: Int, test: fn(Node, u32) -> Bool) -> Bool {
+  every bit in 0..64 {
+    node = 64 * i + bit
+    0 <= node <= u32.max_value()
+      and is_set(word, bit) == (node < table.size and test(u32(node), table[node]))
+  }
+}
+
+spec fn is_union(word: u64, sets: [NodeSet], i: Int) -> Bool {
+  every bit in 0..64 {
+    is_set(word, bit) == any set in sets { is_set(set.words.get(i) else 0, bit) }
+  }
+}
+
+proof fn union_grows(word: u64, sets: [NodeSet], k: Int, i: Int) {
+  require 0 <= k < sets.size and 0 <= i < sets[k].words.size and is_union(word, sets[..k], i)
+  claim is_union(word | sets[k].words[i], sets[..k + 1], i)
+}
+
+proof fn bits_of_mask(count: Int) {
+  require 0 <= count < 64
+  claim every bit in 0..64 { is_set((u64(1) << count) - 1, bit) == (bit < count) }
+  claim every bit in 0..64 { is_set(u64.max_value(), bit) }
+}
+
+proof fn lowest_bit(word: u64) {
+  require word != 0
+  claim is_set(word, word.trailing_zeros())
+  claim every bit in 0..word.trailing_zeros() { not is_set(word, bit) }
+}
+
+proof fn half_of_word(words: [u64], half: Int, bits: u32) {
+  require 0 <= half < 2 * words.size and bits == u32.wrap(words[half / 2] >> (half % 2 * 32))
+  claim every k in 0..32 { is_in(words, 32 * half + k) == ((bits >> k) & 1 == 1) }
+  claim every k in 0..32 { is_in(words, 32 * half + k) == (bits & (u32(1) << k) != 0) }
+}
+
+pub proof fn words_in_stretch(words: [u64], start: Int, end: Int) {
+  require 0 <= start <= end <= words.size
+  claim every node in 64 * start..64 * end {
+    is_in(words, node) == is_in(words[start..end], node - 64 * start)
+  }
+
+  claim every node in 0..64 * (end - start) {
+    is_in(words[start..end], node) == is_in(words, node + 64 * start)
+  }
+}
+
+proof fn next_rank_in(word: u64, bit: Int) {
+  require 0 <= bit < 64
+  claim rank_in(word, bit + 1) == rank_in(word, bit) + Int(is_set(word, bit)) by { cases bit }
+}
+
+proof fn ranks_rise(word: u64) {
+  claim every later in 0..65 {
+    every bit in 0..later {
+      rank_in(word, bit) + Int(is_set(word, bit)) <= rank_in(word, later)
+    }
+  } by {
+    rank_in_rises(word, bit, later)
+  }
+}
+
+proof fn rank_in_rises(word: u64, bit: Int, later: Int) {
+  require 0 <= bit < later <= 64
+  decreases later
+  claim rank_in(word, bit) + Int(is_set(word, bit)) <= rank_in(word, later)
+
+  next_rank_in(word, later - 1)
+  if bit < later - 1 { rank_in_rises(word, bit, later - 1) }
+}
+
+proof fn next_bit(word: u64, done: Int) {
+  spec rest = word & ~low_bits(done)
+  spec bit = rest.trailing_zeros()
+
+  require 0 <= done <= 64 and rest != 0
+
+  claim done <= bit < 64
+    and is_set(word, bit)
+    and every other in done..bit { not is_set(word, other) }
+  claim rest & (rest - 1) == word & ~low_bits(bit + 1)
+  claim rank_in(word, bit) == rank_in(word, done)
+    and rank_in(word, bit + 1) == rank_in(word, done) + 1
+
+  prove word & low_bits(bit) == word & low_bits(done)
+  next_rank_in(word, bit)
+}
+
+proof fn positions_of_byte(byte: u8, bit: Int) {
+  require 0 <= bit < 8 and is_set(u64(byte), bit)
+  claim rank_in(u64(byte), bit) < 8 and bit_positions[byte][rank_in(u64(byte), bit)] == bit
+}
+
+proof fn rank_in_byte(word: u64, byte: Int, bit: Int) {
+  spec bits = u64(u8.wrap(word >> (8 * byte)))
+
+  require 0 <= byte < 8 and 0 <= bit < 8
+  decreases bit
+
+  claim rank_in(word, 8 * byte + bit) == rank_in(word, 8 * byte) + rank_in(bits, bit)
+  claim is_set(word, 8 * byte + bit) == is_set(bits, bit)
+
+  if bit > 0 {
+    rank_in_byte(word, byte, bit - 1)
+    next_rank_in(word, 8 * byte + bit - 1)
+    next_rank_in(bits, bit - 1)
+  }
+}
+
+proof fn positions_are_ranks(word: u64, byte: Int) {
+  require 0 <= byte < 8
+  claim every bit in 8 * byte..8 * byte + 8 {
+    k = rank_in(word, bit) - rank_in(word, 8 * byte)
+    if is_set(word, bit) {
+      0 <= k < 8 and bit_positions[u8.wrap(word >> (8 * byte))][k] == bit - 8 * byte
+    }
+  } by {
+    rank_in_byte(word, byte, bit - 8 * byte)
+    if is_set(word, bit) {
+      positions_of_byte(u8.wrap(word >> (8 * byte)), bit - 8 * byte)
+    }
+  }
+}
+
+proof fn rank_of_word(words: [u64], i: Int) {
+  require 0 <= i <= words.size
+  claim rank(words, 64 * i) == words[..i].sum(word => word.count_ones())
+
+  unfold rank(words, 64 * i)
+}
+
+proof fn rank_of_node(words: [u64], node: Int) {
+  require 0 <= node < 64 * words.size
+  claim rank(words, node) == rank(words, node / 64 * 64) + rank_in(words[node / 64], node % 64)
+  claim rank(words, node / 64 * 64 + 64)
+    == rank(words, node / 64 * 64) + words[node / 64].count_ones()
+
+  unfold rank(words, node)
+  rank_of_word(words, node / 64)
+  rank_of_word(words, node / 64 + 1)
+}
+
+proof fn next_rank(words: [u64], node: Int) {
+  require 0 <= node < 64 * words.size
+  claim rank(words, node + 1) == rank(words, node) + Int(is_in(words, node))
+
+  rank_of_node(words, node)
+  next_rank_in(words[node / 64], node % 64)
+  if node % 64 < 63 { rank_of_node(words, node + 1) }
+}
+
+pub proof fn rank_rises(words: [u64], node: Int, later: Int) {
+  require 0 <= node < later <= 64 * words.size
+  decreases later
+  claim 0 <= rank(words, node) and rank(words, node) + Int(is_in(words, node)) <= rank(words, later)
+
+  next_rank(words, later - 1)
+  if node < later - 1 { rank_rises(words, node, later - 1) } else { unfold rank(words, node) }
+}
+
+proof fn ranks_in_word(words: [u64], i: Int) {
+  require 0 <= i < words.size
+  claim every node in 64 * i..64 * i + 64 {
+    rank(words, node) == rank(words, 64 * i) + rank_in(words[i], node - 64 * i)
+  } by {
+    rank_of_node(words, node)
+  }
+
+  claim rank(words, 64 * i + 64) == rank(words, 64 * i) + words[i].count_ones() by {
+    rank_of_node(words, 64 * i)
+  }
+
+  claim every node in 0..64 * i {
+    if is_in(words, node) { rank(words, node) < rank(words, 64 * i) }
+  } by {
+    rank_rises(words, node, 64 * i)
+  }
+}
+
+// The member that has a rank.
+spec fn member_at(words: [u64], position: Int, end: Int) -> Int {
+  decreases end
+
+  if end <= 0 or rank(words, end - 1) <= position {
+    end - 1
+  } else {
+    member_at(words, position, end - 1)
+  }
+}
+
+proof fn rank_has_member(words: [u64], position: Int, end: Int) {
+  spec member = member_at(words, position, end)
+
+  require 0 <= end <= 64 * words.size and 0 <= position < rank(words, end)
+  decreases end
+
+  claim is_in(words, member) and rank(words, member) == position
+
+  rank_of_word(words, 0)
+  next_rank(words, end - 1)
+  if rank(words, end - 1) > position { rank_has_member(words, position, end - 1) }
+}
+
+proof fn listed_in_order(nodes: [Node], words: [u64], start: Int) {
+  require 0 <= start and are_listed(nodes, words, start, 64 * words.size)
+  require nodes.size == words.sum(word => word.count_ones())
+  claim nodes.size == rank(words, 64 * words.size)
+  claim every k, node in nodes {
+    is_in(words, node - start) and rank(words, node - start) == k
+  }
+
+  claim is_rising(nodes)
+  claim every node: Int { has_node(nodes, node) == is_in(words, node - start) }
+
+  rank_of_word(words, words.size)
+  prove every k, node in nodes {
+    is_in(words, node - start) and rank(words, node - start) == k
+  } by {
+    rank_has_member(words, k, 64 * words.size)
+  }
+
+  prove every j in 0..nodes.size {
+    every i in 0..j { nodes[i] < nodes[j] }
+  } by {
+    if nodes[j] < nodes[i] { rank_rises(words, nodes[j] - start, nodes[i] - start) }
+  }
+}
+
+proof fn bounds_are_ranks(words: [u64], size: Size, bounds: [Int]) {
+  require size > 0
+    and words.size <= 1 << 48
+    and bounds.size == words.size.ceil_div(size) + 1
+    and bounds[0] == 0
+  require every k in 0..bounds.size - 1 {
+    bounds[k + 1] == bounds[k] + words.chunk_up_to(k, size).sum(word => word.count_ones())
+  }
+
+  claim every k, bound in bounds { bound == rank(words, 64 * min(k * size, words.size)) }
+  claim bounds[bounds.size - 1] == words.sum(word => word.count_ones())
+
+  prove every k in 0..bounds.size {
+    bounds[k] == words[..min(k * size, words.size)].sum(word => word.count_ones())
+  }
+
+  prove every k, bound in bounds { bound == rank(words, 64 * min(k * size, words.size)) } by {
+    rank_of_word(words, min(k * size, words.size))
+  }
+}
+
+proof fn rank_in_stretch(words: [u64], start: Int, end: Int, node: Int) {
+  require 0 <= start <= end <= words.size and 64 * start <= node < 64 * end
+  claim rank(words, node) == rank(words, 64 * start) + rank(words[start..end], node - 64 * start)
+
+  unfold rank(words, node)
+  unfold rank(words[start..end], node - 64 * start)
+  rank_of_word(words, start)
+  prove words[..node / 64] == words[..start] + words[start..end][..node / 64 - start]
+}
+
+proof fn stretch_is_listed(before: [Node], nodes: [Node], words: [u64], start: Int, end: Int) {
+  spec first = rank(words, 64 * start)
+  spec last = rank(words, 64 * end)
+
+  require 0 <= start <= end <= words.size
+    and 0 <= first <= last <= nodes.size
+    and nodes.size == before.size
+  require are_listed(before, words, 0, 64 * start) and every k in 0..first { nodes[k] == before[k] }
+  require are_listed(nodes[first..last], words[start..end], 64 * start, 64 * (end - start))
+
+  claim are_listed(nodes, words, 0, 64 * end)
+
+  words_in_stretch(words, start, end)
+  prove every node in 0..64 * end {
+    if is_in(words, node) {
+      nodes.get(rank(words, node)) is some(listed) and listed == node
+    }
+  } by {
+    if node < 64 * start {
+      rank_rises(words, node, 64 * start)
+    } else {
+      rank_in_stretch(words, start, end, node)
+    }
+  }
+}
