@@ -20,7 +20,7 @@ pub fn size_for(count: Size) -> Size {
 
 // Calls `run(start, end)` for each batch of `0..count`, in parallel, and lists the results in
 // order.
-pub inline fn map<T>(count: Size, run: pure fn(Int, Int) -> T) -> List<T> {
+pub inline fn map<T>(count: Size, run: pure fn(Size, Size) -> T) -> List<T> {
   size = size_for(count)
   parallel.filled_by(count.ceil_div(size), k => run(k * size, min(k * size + size, count)))
 }

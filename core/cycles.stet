@@ -2,7 +2,6 @@
 //
 // Two breadth-first searches leave that node, one along the links and one against them, and stop
 // where they meet. In a giant knot they usually see only a tiny share of the nodes.
-import ./batches
 import ./digraph { Graph, Node }
 import ./partition { Partition }
 import ./rows { Rows, RowBatch }
@@ -10,7 +9,7 @@ import ./rows { Rows, RowBatch }
 // Has a row for each tangle.
 pub fn example_cycles(graph: Graph, partition: Partition) -> Rows {
   names = partition.tangles.set.list()
-  Rows.join(batches.map(names.size, (start, end) => cycles_in(graph, partition, names, start, end)))
+  Rows.build(names.size, (start, end) => cycles_in(graph, partition, names, start, end))
 }
 
 simd fn cycles_in(
@@ -20,12 +19,19 @@ simd fn cycles_in(
   start: Int,
   end: Int,
 ) -> RowBatch {
-  var cycles = RowBatch {}
+  proved require start <= end
+  claim result.spans(start, end)
+
+  var cycles = RowBatch { first: start }
   var ahead = Search { side: 1 }
   var behind = Search { side: 2 }
   var sides = List<u8>()
   listed = partition.tangle_members
   for number in start..end {
+    invariant cycles.spans(start, number)
+
+    spec before = cycles
+
     // All the members are in one list, so looking ahead runs on into the next tangles.
     for at in listed.starts.at(number)..listed.starts.at(Int(number) + 1) {
       graph.forward.prefetch_ahead(listed.items, at)
@@ -52,6 +58,7 @@ simd fn cycles_in(
     }
 
     cycles.end_row()
+    proof rows.row_is_added(before, cycles)
   }
 
   cycles
@@ -108,6 +115,8 @@ inline fn add_shortest_cycle(
   edit behind: Search,
   edit cycle: List<Node>,
 ) {
+  claim (old cycle).is_prefix_of(cycle)
+
   ahead.start_at(knot.name)
   behind.start_at(knot.name)
   sides[0] = ahead.side | behind.side

@@ -1,9 +1,10 @@
 // A directed graph that can be walked along its links or against them.
 import parallel
 import ./link_sort
-import ./node_set { NodeSet, Numbering }
-import ./rows { Rows }
-import ./spool { KeyOutOfRange, Spool, are_rows_of }
+import ./node_set { NodeSet, Numbering, has_node }
+import ./paths { is_graph, is_restriction, is_reverse }
+import ./rows { RowBatch, Rows }
+import ./spool { KeyOutOfRange, Side, Spool, are_rows_of, key_of, value_of }
 
 // Nodes are numbered from 0.
 pub type Node = u32
@@ -28,6 +29,7 @@ GraphError is Shown {
 }
 
 pub type Graph { internal readonly forward: Rows, internal readonly backward: Rows }
+  claim is_graph(@forward) and is_graph(@backward) and is_reverse(@forward, @backward)
 
 // Each node's rows have the far ends of all of its links, in order, and nothing else.
 internal spec fn Graph.holds(self, node_count: Int, links: [Link]) -> Bool {
@@ -49,13 +51,26 @@ pub fn Graph.new(node_count: Int, links: [Link]) -> Graph fails GraphError {
 }
 
 fn both_ways(node_count: Size, links: [Link]) -> Graph fails KeyOutOfRange {
+  proved require node_count <= max_nodes
   claim succeeds == every link in links { link.from < node_count and link.to < node_count }
   claim if succeeds { result.holds(node_count, links) }
 
   var spool = Spool.new()
   forward = link_sort.rows_of(links, :from, node_count, node_count, edit spool)
   backward = link_sort.rows_of(links, :to, node_count, node_count, edit spool)
+  proof rows_have_links(forward, links, :from, node_count)
+  proof rows_have_links(backward, links, :to, node_count)
   Graph { forward, backward }
+}
+
+internal proof fn rows_have_links(rows: Rows, links: [Link], side: Side, node_count: Int) {
+  require are_rows_of(rows, links, side, node_count) and spool.keys_below(links, side, node_count)
+  claim every key: Int {
+    every value: Int {
+      rows.leads(key, value)
+        == any link in links { key_of(link, side) == key and value_of(link, side) == value }
+    }
+  }
 }
 
 fn first_unknown(node_count: Int, links: [Link]) -> GraphError {
@@ -80,15 +95,79 @@ pub inline fn Graph.sources(self, node: Node) -> [Node] { @backward.row(node) }
 
 // The graph of just these nodes, numbered from 0 in the same order. `listed` is `nodes.list()`.
 internal fn Graph.restricted_to(self, nodes: NodeSet, listed: [Node]) -> Graph {
-  Graph { forward: restrict(@forward, nodes, listed), backward: restrict(@backward, nodes, listed) }
+  proved require nodes.is_over(@node_count()) and nodes.is_listed_in(listed)
+  claim is_restriction(result.forward, @forward, listed)
+
+  numbering = Numbering(nodes)
+  proof node_set.rising_list_is_short(listed, @node_count())
+  Graph {
+    forward: restrict(@forward, numbering, listed),
+    backward: restrict(@backward, numbering, listed),
+  }
 }
 
-fn restrict(links: Rows, nodes: NodeSet, listed: [Node]) -> Rows {
-  numbering = Numbering(nodes)
-  Rows.build(listed.size, (row, edit kept) => {
-    links.prefetch_ahead(listed, row)
-    for other in links.row(listed[row]) {
-      if nodes.has(other) { kept.push(numbering.of(other)) }
+fn restrict(links: Rows, numbering: Numbering, listed: [Node]) -> Rows {
+  proved require numbering.set.is_listed_in(listed) and listed.size <= max_nodes
+  claim is_graph(result) and is_restriction(result, links, listed)
+
+  Rows.build(listed.size, (start, end) => restrict_batch(links, numbering, listed, start, end))
+}
+
+// The row has the positions in `listed` of those of a node's targets that are there.
+spec fn is_restricted_row(row: [u32], links: Rows, listed: [Node], node: Int) -> Bool {
+  every to: Int {
+    has_node(row, to) == (listed.get(to) is some(target) and links.leads(node, target))
+  }
+}
+
+fn restrict_batch(
+  links: Rows,
+  numbering: Numbering,
+  listed: [Node],
+  start: Size,
+  end: Size,
+) -> RowBatch {
+  require start <= end <= listed.size
+  proved require numbering.set.is_listed_in(listed)
+  claim result.spans(start, end)
+  claim every row in start..end {
+    is_restricted_row(result.listed(row), links, listed, listed[row])
+  }
+
+  var batch = RowBatch { first: start }
+  batch.ends.reserve(end - start)
+  for row in start..end {
+    invariant batch.spans(start, row)
+    invariant every done in start..row {
+      is_restricted_row(batch.listed(done), links, listed, listed[done])
     }
-  })
+
+    spec before = batch
+    links.prefetch_ahead(listed, row)
+    add_numbers(numbering, links.row(listed[row]), edit batch.items)
+    batch.end_row()
+    proof rows.row_is_added(before, batch)
+    prove is_restricted_row(batch.listed(row), links, listed, listed[row])
+  }
+
+  batch
+}
+
+// Adds the numbers of those nodes that have one.
+inline fn add_numbers(numbering: Numbering, nodes: [Node], edit numbers: List<u32>) {
+  claim (old numbers).is_prefix_of(numbers)
+  claim every number: Int {
+    has_node(numbers[old numbers.size..], number)
+      == any node in nodes { numbering.gives(node, number) }
+  }
+
+  for k, node in nodes {
+    invariant (old numbers).is_prefix_of(numbers)
+    invariant every number: Int {
+      has_node(numbers[old numbers.size..], number)
+        == any j in 0..k { numbering.gives(nodes[j], number) }
+    }
+
+    if numbering.set.has(node) { numbers.push(numbering.of(node)) }
+  }
 }

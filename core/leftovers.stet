@@ -6,11 +6,13 @@ import ./digraph { Graph, Link, Node }
 import ./islands
 import ./link_sort
 import ./node_set { NodeSet }
-import ./rows { Rows }
+import ./rows { RowBatch, Rows }
 import ./tarjan
 
 // `living` has to be made of whole groups.
 pub fn name_groups(graph: Graph, living: NodeSet, edit names: [Node]) {
+  proved require living.is_over(graph.node_count())
+
   listed = living.list()
   if listed.is_empty() { return }
 
@@ -36,11 +38,46 @@ fn lowest_in_group(graph: Graph) -> List<Node> {
 // The links of a task whose nodes are at the positions from `first` on. The task numbers them from
 // 0, so that its search stays in the cache.
 fn task_links(links: Rows, own_nodes: [Node], positions: [u32], first: u32) -> Rows {
-  Rows.build(own_nodes.size, (row, edit items) => {
+  Rows.build(
+    own_nodes.size,
+    (start, end) => task_batch(links, own_nodes, positions, first, start, end),
+  )
+}
+
+fn task_batch(
+  links: Rows,
+  own_nodes: [Node],
+  positions: [u32],
+  first: u32,
+  start: Size,
+  end: Size,
+) -> RowBatch {
+  require start <= end <= own_nodes.size
+  claim result.spans(start, end)
+
+  var batch = RowBatch { first: start }
+  batch.ends.reserve(end - start)
+  for row in start..end {
+    invariant batch.spans(start, row)
+
+    spec before = batch
     links.prefetch_ahead(own_nodes, row)
     links.prefetch_entries(own_nodes, row, positions)
-    for target in links.row(own_nodes[row]) { items.push(positions[target] - first) }
-  })
+    add_positions(links.row(own_nodes[row]), positions, first, edit batch.items)
+    batch.end_row()
+    proof rows.row_is_added(before, batch)
+  }
+
+  batch
+}
+
+inline fn add_positions(nodes: [Node], positions: [u32], first: u32, edit items: List<u32>) {
+  claim items.size == old items.size + nodes.size and (old items).is_prefix_of(items)
+  claim every k, node in nodes {
+    node < positions.size and items[old items.size + k] == positions[node] - first
+  }
+
+  for node in nodes { items.push(positions[node] - first) }
 }
 
 // Lists the nodes island by island, and says where each task's nodes start. A task has whole

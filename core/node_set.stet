@@ -44,6 +44,14 @@ pub spec fn rank(words: [u64], node: Int) -> Int {
   words.first_items(node / 64).sum(whole => whole.count_ones()) + rank_in(word, node % 64)
 }
 
+// The list has just the members, lowest first, so each is at its rank.
+pub spec fn NodeSet.is_listed_in(self, nodes: [Node]) -> Bool {
+  is_rising(nodes)
+    and nodes.size == rank(@words, 64 * @words.size)
+    and (every node: Int { has_node(nodes, node) == @holds(node) })
+    and every k, node in nodes { rank(@words, node) == k }
+}
+
 pub fn NodeSet.empty(node_count: Size) -> NodeSet {
   claim result.is_over(node_count) and every node: Int { not result.holds(node) }
   claim every word in result.words { word == 0 }
@@ -264,9 +272,7 @@ pub inline fn NodeSet.estimate(self, amount: fn(Node) -> Int) -> Int {
 
 // The members, lowest first.
 pub fn NodeSet.list(self) -> List<Node> {
-  claim is_rising(result) and every node: Int { has_node(result, node) == @holds(node) }
-  claim result.size == rank(@words, 64 * @words.size)
-  claim every k, node in result { rank(@words, node) == k }
+  claim @is_listed_in(result)
 
   size = max(batches.size_for(@node_count), 4096) / 64
   counts =
@@ -545,6 +551,10 @@ fn NodeSet.image_of(self, table: [Node], start: Size, end: Size) -> NodeSet {
 pub type Numbering { pub readonly set: NodeSet, count_before: List<u32> }
   claim @count_before.size == @set.words.size + 1
   claim every i, count in @count_before { count == rank(@set.words, 64 * i) }
+
+pub spec fn Numbering.gives(self, node: Int, number: Int) -> Bool {
+  @set.holds(node) and rank(@set.words, node) == number
+}
 
 pub simd fn Numbering.new(take set: NodeSet) -> Numbering {
   claim result.set == set

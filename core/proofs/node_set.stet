@@ -309,3 +309,12 @@ proof fn stretch_is_listed(before: [Node], nodes: [Node], words: [u64], start: I
     }
   }
 }
+
+pub proof fn rising_list_is_short(nodes: [Node], limit: Int) {
+  require limit >= 0 and is_rising(nodes) and every node in nodes { node < limit }
+  claim nodes.size <= limit
+
+  prove every k in 0..nodes.size { k <= nodes[k] }
+
+  if nodes.size > 0 { prove nodes.size - 1 <= nodes[nodes.size - 1] }
+}
