@@ -1,8 +1,7 @@
 // Where each row starts in a long list. That takes four bytes a row, unless the list is too long.
 import ./node_set { NodeSet }
 
-// One of the two lists is empty.
-pub type Starts { narrow: List<u32>, wide: List<Int> }
+pub type Starts { narrow: List<u32>, wide: List<Int> } where narrow.is_empty() or wide.is_empty()
 
 // A type that starts are stored as. Code that fills in starts is written once, for both.
 pub trait Start {
@@ -44,12 +43,22 @@ pub inline fn Starts.prefetch(self, i: Int) { @narrow.prefetch(i) }
 
 // The rows that aren't empty.
 pub fn Starts.filled_rows(self) -> NodeSet {
+  proved require 1 <= @count() <= 1 << 32
+  claim result.is_over(@count() - 1)
+  claim every row in 0..@count() - 1 { result.holds(row) == (@value(row + 1) != @value(row)) }
+
   if @wide.is_empty() {
     return NodeSet.matching(@narrow[1..], (row, end) => end != @narrow[row])
   }
 
   var filled = NodeSet.empty(@wide.size - 1)
   for row in 0..@wide.size - 1 {
+    invariant filled.node_count == @wide.size - 1
+      and filled.words.size == (@wide.size - 1).ceil_div(64)
+    invariant every other: Int {
+      filled.holds(other) == (0 <= other < row and @wide[other + 1] != @wide[other])
+    }
+
     if @wide[row + 1] != @wide[row] { filled.add(u32(row)) }
   }
 
