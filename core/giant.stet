@@ -1,6 +1,7 @@
 // Extracts giant knots. A pivot's group is the nodes that it reaches and that also reach it.
 import ./digraph { Graph, Node }
 import ./node_set { NodeSet }
+import ./paths { are_together, is_progress, is_whole }
 import ./reach { reach }
 
 // A knot is giant if it has at least one part in this many of the living nodes.
@@ -15,8 +16,14 @@ const most_misses = 2
 // Names the groups of some pivots, and removes them from `living`. It goes on while they're giant,
 // since a second giant would otherwise be left to one thread.
 pub fn extract(graph: Graph, edit living: NodeSet, edit names: [Node]) {
+  proved require is_progress(graph.forward, living, names)
+  claim is_progress(graph.forward, living, names)
+
+  proof paths.paths_join(graph.forward)
   var misses = 0
   while misses < most_misses and living.count() * least_living_share > graph.node_count() {
+    invariant is_progress(graph.forward, living, names)
+
     pivot = choose_pivot(graph, living, misses) else break
     group = group_of(graph, living, pivot) else {
       misses += 1
@@ -33,18 +40,44 @@ pub fn extract(graph: Graph, edit living: NodeSet, edit names: [Node]) {
 
 // Returns none if either search is too thin to be worth finishing.
 fn group_of(graph: Graph, living: NodeSet, pivot: Node) -> NodeSet? {
+  proved require living.is_over(graph.forward.row_count())
+    and is_whole(graph.forward, living)
+    and living.holds(pivot)
+  claim if result is some(group) {
+    group.is_over(graph.forward.row_count()) and every node: Int {
+      group.holds(node) == are_together(graph.forward, pivot, node)
+    }
+  }
+
   ahead = try reach(graph.forward, graph.backward, living, pivot)
+  prove every node: Int {
+    if are_together(graph.forward, pivot, node) { ahead.holds(node) }
+  } by {
+    paths.holds_in_group(graph.forward, pivot, node, member => ahead.holds(member))
+  }
 
   // A path from a node of the group back to the pivot never leaves what the pivot reaches.
-  reach(graph.backward, graph.forward, ahead, pivot)
+  group = try reach(graph.backward, graph.forward, ahead, pivot)
+  proof paths.paths_turn_round(graph.forward, graph.backward)
+  prove every node: Int {
+    if are_together(graph.backward, pivot, node) { group.holds(node) }
+  } by {
+    paths.holds_in_group(graph.backward, pivot, node, member => group.holds(member))
+  }
+
+  group
 }
 
 // A node with many links both in and out is likely to be in the giant knot. Where that has misled,
 // so may the next such node. But the middle node is as likely to be in a knot as the knot is large.
 // A search from the middle also reaches all of the lanes soonest.
 fn choose_pivot(graph: Graph, living: NodeSet, misses: Int) -> Node? {
+  claim if result is some(node) { living.holds(node) }
+
   var pivot: Node? = none, best = (0, 0)
   living.each_sampled(node => {
+    invariant if pivot is some(chosen) { living.holds(chosen) }
+
     links = if misses > 0 {
       0
     } else {

@@ -4,9 +4,12 @@
 // So where links join nearby nodes, as on a map, threads seldom have to wait for each other.
 import parallel
 import ./digraph { Node }
-import ./frontier { Frontier }
-import ./node_set { NodeSet }
+import ./frontier { Frontier, View, are_reached, is_mailed, is_search }
+import ./node_set { NodeSet, has_node, is_in }
+import ./paths { reaches }
 import ./rows { Rows }
+
+part proofs/lanes
 
 const lane_count = 16
 
@@ -17,55 +20,161 @@ const round_links = 32_768
 pub data Limits { least: Int, most: Int, most_links: Int }
 
 // `mail[k]` has the nodes that are bound for lane k, and each lane has `size` nodes.
-type Lane { first: Node, size: u32, frontier: Frontier, mail: List<List<Node>> }
+type Lane { first: Node where it % 64 == 0, size: u32, frontier: Frontier, mail: List<List<Node>> }
 
-// Searches on from `nodes` until the frontier leaves the limits, and returns the frontier.
-pub fn search(along: Rows, nodes: [Node], edit unseen: NodeSet, limits: Limits) -> List<Node> {
+// Searches on from `nodes` until the frontier leaves the limits, and returns the frontier. The
+// search began at `origin`, and stays `within` a set.
+pub fn search(
+  along: Rows,
+  nodes: [Node],
+  edit unseen: NodeSet,
+  limits: Limits,
+  origin: ProofOnly<Node>,
+  within: ProofOnly<NodeSet>,
+) -> List<Node> {
+  proved require is_search(along, origin, within.words, unseen.words, nodes)
+  claim is_search(along, origin, within.words, unseen.words, result)
+  claim unseen.node_count == old unseen.node_count
+
   lane_words = unseen.words.size.ceil_div(lane_count)
-  size = u32(lane_words * 64)
   count = unseen.words.size.ceil_div(lane_words)
-  no_mail = List.filled(count, List<Node>())
-  var sent = List.filled(count, no_mail)
-  var lanes = List.filled_by(count, k => {
-    Lane { first: u32(k * size), size, frontier: Frontier.of([]), mail: no_mail }
-  })
-
-  for node in nodes { lanes[node / size].frontier.push(node) }
+  var lanes = lanes_for(nodes, count, u32(lane_words * 64))
+  var sent = List.filled(count, List.filled(count, List<Node>()))
 
   edit words = unseen.words[..]
   var is_last_round = false
+  spec task = Task { along, origin, within: within.words, lane_words }
   loop {
+    invariant task.is_shared(words, lanes, sent, 0, 0)
+      and lanes.size == count
+      and sent.size == count
+
     parallel.each_index(count, k => {
+      invariant task.is_shared(words, lanes, sent, k, if is_last_round { 0 } else { k })
+
+      spec old_words = words
+      spec old_lanes = lanes
       edit own = words.chunk_up_to(k, lane_words)
       lanes[k].receive(sent, k, edit own)
-      if not is_last_round { lanes[k].run(along, limits, edit own) }
+      proof receiving_keeps(
+        task,
+        sent,
+        k,
+        if is_last_round { 0 } else { k },
+        old_words,
+        old_lanes,
+        words,
+        lanes,
+      )
+      if not is_last_round {
+        spec received_words = words
+        spec received_lanes = lanes
+        prove every node in lanes[k].frontier.nodes() { is_waiting(lanes, node) }
+        prove are_reached(along, origin, lanes[k].frontier.nodes())
+        lanes[k].run(along, limits, edit own, origin)
+        proof running_keeps(task, sent, k, received_words, received_lanes, words, lanes)
+      }
     })
 
-    if is_last_round { return lanes.flat_map(lane => lane.frontier.nodes().list()) }
-
-    var waiting = 0
-    for k, edit lane in lanes {
-      swap(edit lane.mail, edit sent[k])
-      waiting += lane.frontier.nodes().size + sent[k].sum(mail => mail.size)
+    if is_last_round {
+      left = frontier_of(lanes)
+      proof sharing_ends(task, words, lanes, sent, left)
+      return left
     }
 
+    spec finished = lanes
+    spec delivered = sent
+    waiting = post(edit lanes, edit sent)
+    proof posting_keeps(task, words, finished, delivered, lanes, sent)
     is_last_round =
       not limits.least <= waiting <= limits.most or lanes.any(lane => lane.is_at_hub(along, limits))
   }
 }
 
-simd fn Lane.receive(edit self, sent: [List<List<Node>>], number: Int, edit unseen: [u64]) {
-  for mail in sent { @frontier.admit(mail[number], @first, edit unseen) }
+// Gives each node to its lane.
+fn lanes_for(nodes: [Node], count: Size, size: u32) -> List<Lane> {
+  claim result.size == count and are_lanes(result, size)
+  claim every node: Int { is_waiting(result, node) == has_node(nodes, node) }
+
+  no_mail = List.filled(count, List<Node>())
+  var lanes = List.filled_by(count, k => {
+    Lane { first: u32(k * size), size, frontier: Frontier.of([]), mail: no_mail }
+  })
+
+  for k, node in nodes {
+    invariant lanes.size == count and are_lanes(lanes, size)
+    invariant every other: Int { is_waiting(lanes, other) == has_node(nodes[..k], other) }
+
+    lanes[node / size].frontier.push(node)
+  }
+
+  lanes
 }
 
-simd fn Lane.run(edit self, along: Rows, limits: Limits, edit unseen: [u64]) {
+fn frontier_of(lanes: [Lane]) -> List<Node> {
+  claim every node: Int { has_node(result, node) == is_waiting(lanes, node) }
+
+  var nodes = List<Node>()
+  for k, lane in lanes {
+    invariant every node: Int { has_node(nodes, node) == is_waiting(lanes[..k], node) }
+
+    nodes.extend(lane.frontier.nodes())
+  }
+
+  nodes
+}
+
+// Sends each lane's mail, and returns how many nodes are waiting in frontiers or in the mail.
+fn post(edit lanes: [Lane], edit sent: [List<List<Node>>]) -> Int {
+  require sent.size == lanes.size
+  claim every k, lane in lanes { is_posted((old lanes)[k], lane, sent[k]) }
+
+  var waiting = 0
+  for k, edit lane in lanes {
+    invariant every j in 0..k { is_posted((old lanes)[j], lanes[j], sent[j]) }
+    invariant every j in k..lanes.size { lanes[j] == (old lanes)[j] }
+
+    swap(edit lane.mail, edit sent[k])
+    waiting += lane.frontier.nodes().size + sent[k].sum(mail => mail.size)
+  }
+
+  waiting
+}
+
+simd fn Lane.receive(edit self, sent: [List<List<Node>>], number: Int, edit unseen: [u64]) {
+  claim @has_received(old self, sent, number, old unseen, unseen)
+
+  for k, mail in sent {
+    invariant @has_received(old self, sent[..k], number, old unseen, unseen)
+
+    @frontier.admit(mail[number], @first, edit unseen)
+    prove every node: Int {
+      is_sent_to(sent[..k + 1], number, node)
+        == (is_sent_to(sent[..k], number, node) or has_node(mail[number], node))
+    }
+  }
+}
+
+simd fn Lane.run(
+  edit self,
+  along: Rows,
+  limits: Limits,
+  edit unseen: [u64],
+  origin: ProofOnly<Node>,
+) {
+  spec start = View { ..(old self).view(old unseen), mail: [] }
+
+  claim if start.is_reached(along, origin) { @view(unseen).follows(start, along, origin) }
+
   for edit nodes in @mail { nodes.clear() }
 
   var spent = 0
   while spent < round_links and not @frontier.nodes().is_empty() and not @is_at_hub(along, limits) {
-    (first, size) = (@first, @size)
-    edit mail = @mail[..]
-    spent += 1 + @frontier.step(along, first, edit unseen, node => mail[node / size].push(node))
+    invariant if start.is_reached(along, origin) { @view(unseen).follows(start, along, origin) }
+
+    spec before = @view(unseen)
+    spent += 1 + @frontier.step(along, @first, edit unseen, @size, edit @mail[..], origin)
+    proof frontier.steps_join(start, before, @view(unseen), along, origin)
   }
 }
 

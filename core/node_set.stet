@@ -247,6 +247,9 @@ inline fn write_word(word: u64, first: Node, edit nodes: [Node]) {
 inline fn each_bit(word: u64, visit: fn(Int)) {
   var rest = word
   while rest != 0 {
+    invariant rest & ~word == 0
+
+    prove is_set(word, rest.trailing_zeros())
     visit(rest.trailing_zeros())
     rest &= rest - 1
   }

@@ -1,10 +1,11 @@
 // Finds all that one node reaches, in the cheapest way for the width of the search's frontier: on
 // one thread, in lanes, or a whole level at a time.
 import ./digraph { Node }
-import ./frontier { Frontier }
+import ./frontier { Frontier, is_search }
 import ./lanes
 import ./levels
 import ./node_set { NodeSet }
+import ./paths { is_graph, is_reverse, reaches }
 import ./rows { Rows }
 
 // A frontier is shared among lanes once it has this many nodes, and until it has a quarter of that.
@@ -19,14 +20,31 @@ const links_per_node = 8
 const thin_depth = 1024
 const thin_width = 16
 
+// All that's found is reached from the start, and no link leads from it to the rest of `within`.
+pub spec fn is_reach(along: Rows, within: NodeSet, start: Int, found: NodeSet) -> Bool {
+  found.is_over(along.row_count()) and found.holds(start) and every node: Int {
+    if found.holds(node) {
+      within.holds(node) and reaches(along, start, node) and every next: Int {
+        if along.leads(node, next) and within.holds(next) { found.holds(next) }
+      }
+    }
+  }
+}
+
 // The nodes of `within` that `start` reaches without leaving it. The search follows the links in
 // `along`, and `against` has the same links turned round.
 //
 // It gives up on a thin search, and returns none. No other thread could help with one, and Tarjan's
 // search does in one pass what a pivot needs two for.
 pub simd fn reach(along: Rows, against: Rows, within: NodeSet, start: Node) -> NodeSet? {
-  var unseen = copy within, frontier = Frontier.of([start]), depth = 0
+  proved require is_graph(along) and is_graph(against) and is_reverse(along, against)
+  proved require within.is_over(along.row_count()) and within.holds(start)
+  claim if result is some(found) { is_reach(along, within, start, found) }
+
+  var unseen = copy within, frontier = Frontier.of([start]), no_mail = List<List<Node>>(), depth = 0
   unseen.remove(start)
+  proof paths.reaches_itself(along, start)
+  origin: ProofOnly<Node> = proof_only(start)
 
   wide = max(along.count() / wide_share, least_wide)
   limits = lanes.Limits {
@@ -36,13 +54,18 @@ pub simd fn reach(along: Rows, against: Rows, within: NodeSet, start: Node) -> N
   }
 
   while not frontier.nodes().is_empty() {
+    invariant is_search(along, start, within.words, unseen.words, frontier.nodes())
+    invariant unseen.node_count == along.row_count() and no_mail.is_empty()
+
     nodes = frontier.nodes()
     if nodes.size >= wide or nodes.sum(node => along.size_of(node)) > limits.most_links {
-      frontier = Frontier.of(levels.search(along, against, within, nodes, edit unseen, wide))
+      frontier =
+        Frontier.of(levels.search(along, against, within, nodes, edit unseen, wide, origin))
     } else if nodes.size >= least_shared {
-      frontier = Frontier.of(lanes.search(along, nodes, edit unseen, limits))
+      frontier =
+        Frontier.of(lanes.search(along, nodes, edit unseen, limits, origin, proof_only(within)))
     } else {
-      _ = frontier.step(along, 0, edit unseen.words, _ => panic("a set has a bit for each node"))
+      _ = frontier.step(along, 0, edit unseen.words[..], 1, edit no_mail[..], origin)
       depth += 1
       if depth >= thin_depth and depth.is_power_of_two() {
         if within.count() - unseen.count() < depth * thin_width { return none }

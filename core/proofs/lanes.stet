@@ -1,0 +1,265 @@
+// Why no node is lost between the lanes.
+part of lanes
+
+// What stays the same during a search.
+spec data Task { along: Rows, origin: Int, within: List<u64>, lane_words: Int }
+
+spec fn are_lanes(lanes: [Lane], size: Int) -> Bool {
+  every k, lane in lanes { lane.size == size and lane.first == k * size }
+}
+
+spec fn is_waiting(lanes: [Lane], node: Int) -> Bool {
+  any lane in lanes { has_node(lane.frontier.nodes(), node) }
+}
+
+spec fn is_sent_to(sent: [List<List<Node>>], number: Int, node: Int) -> Bool {
+  any mail in sent { mail.get(number) is some(own) and has_node(own, node) }
+}
+
+spec fn Lane.view(self, unseen: [u64]) -> View {
+  View { first: @first, unseen, nodes: @frontier.nodes(), lane_size: @size, mail: @mail }
+}
+
+spec fn Lane.has_received(
+  self,
+  before: Lane,
+  sent: [List<List<Node>>],
+  number: Int,
+  old_unseen: [u64],
+  unseen: [u64],
+) -> Bool {
+  (@first, @size, @mail, unseen.size) == (before.first, before.size, before.mail, old_unseen.size)
+    and (every node: Int {
+      is_in(unseen, node - @first)
+        == (is_in(old_unseen, node - @first) and not is_sent_to(sent, number, node))
+    })
+    and every node: Int {
+      has_node(@frontier.nodes(), node)
+        == (has_node(before.frontier.nodes(), node)
+          or (is_in(old_unseen, node - @first) and is_sent_to(sent, number, node)))
+    }
+}
+
+spec fn is_posted(before: Lane, after: Lane, sent: [List<Node>]) -> Bool {
+  sent == before.mail
+    and (after.first, after.size, after.frontier) == (before.first, before.size, before.frontier)
+}
+
+spec fn Task.is_mail_reached(self, mail: [List<Node>]) -> Bool {
+  every own in mail { are_reached(@along, @origin, own) }
+}
+
+// A node is on its way to a lane that has yet to read its mail, or from one that has just run.
+spec fn Task.is_on_its_way(
+  self,
+  lanes: [Lane],
+  sent: [List<List<Node>>],
+  received: Int,
+  ran: Int,
+  node: Int,
+) -> Bool {
+  size = 64 * @lane_words
+  (node >= received * size and any mail in sent { is_mailed(mail, size, node) })
+    or any k, lane in lanes { k < ran and is_mailed(lane.mail, size, node) }
+}
+
+// Like `is_search`, when the first few lanes have read their mail, and the first few have run.
+spec fn Task.is_shared(
+  self,
+  unseen: [u64],
+  lanes: [Lane],
+  sent: [List<List<Node>>],
+  received: Int,
+  ran: Int,
+) -> Bool {
+  unseen.size == @within.size
+    and not is_in(unseen, @origin)
+    and @lane_words > 0
+    and lanes.size * @lane_words >= unseen.size
+    and are_lanes(lanes, 64 * @lane_words)
+    and (every mail in sent { @is_mail_reached(mail) })
+    and (every k, lane in lanes {
+      if k < ran { @is_mail_reached(lane.mail) }
+    })
+    and (every node: Int {
+      if is_waiting(lanes, node) { is_in(@within, node) and not is_in(unseen, node) }
+    })
+    and (every node: Int {
+      if is_in(unseen, node) { is_in(@within, node) }
+    })
+    and every node: Int {
+      if is_in(@within, node) and not is_in(unseen, node) {
+        reaches(@along, @origin, node)
+          and (is_waiting(lanes, node) or every next: Int {
+            if @along.leads(node, next) and is_in(unseen, next) {
+              @is_on_its_way(lanes, sent, received, ran, next)
+            }
+          })
+      }
+    }
+}
+
+// Only lane k and its own words differ.
+spec fn Task.is_turn_of(
+  self,
+  k: Int,
+  old_words: [u64],
+  old_lanes: [Lane],
+  words: [u64],
+  lanes: [Lane],
+) -> Bool {
+  0 <= k < lanes.size
+    and lanes.size == old_lanes.size
+    and words.size == old_words.size
+    and 0 <= k * @lane_words <= words.size
+    and (every j, lane in lanes { j == k or lane == old_lanes[j] })
+    and every i, word in words {
+      k * @lane_words <= i < k * @lane_words + @lane_words or word == old_words[i]
+    }
+}
+
+spec fn Task.own(self, words: [u64], k: Int) -> [u64] {
+  start = k * @lane_words
+  if 0 <= start <= words.size and @lane_words >= 0 {
+    words[start..min(start + @lane_words, words.size)]
+  } else {
+    []
+  }
+}
+
+proof fn own_words(
+  task: Task,
+  k: Int,
+  old_words: [u64],
+  old_lanes: [Lane],
+  words: [u64],
+  lanes: [Lane],
+) {
+  spec first = 64 * (k * task.lane_words)
+
+  require task.lane_words > 0 and task.is_turn_of(k, old_words, old_lanes, words, lanes)
+
+  claim every node: Int {
+    if first <= node < first + 64 * task.lane_words {
+      is_in(words, node) == is_in(task.own(words, k), node - first)
+        and is_in(old_words, node) == is_in(task.own(old_words, k), node - first)
+    } else {
+      is_in(words, node) == is_in(old_words, node)
+        and not is_in(task.own(words, k), node - first)
+        and not is_in(task.own(old_words, k), node - first)
+    }
+  }
+
+  claim every node: Int {
+    if not has_node(lanes[k].frontier.nodes(), node)
+        and not has_node(old_lanes[k].frontier.nodes(), node) {
+      is_waiting(lanes, node) == is_waiting(old_lanes, node)
+    }
+  }
+}
+
+proof fn receiving_keeps(
+  task: Task,
+  sent: [List<List<Node>>],
+  k: Int,
+  ran: Int,
+  old_words: [u64],
+  old_lanes: [Lane],
+  words: [u64],
+  lanes: [Lane],
+) {
+  require task.is_turn_of(k, old_words, old_lanes, words, lanes)
+    and task.is_shared(old_words, old_lanes, sent, k, ran)
+  require lanes[k].has_received(old_lanes[k], sent, k, task.own(old_words, k), task.own(words, k))
+  claim task.is_shared(words, lanes, sent, k + 1, ran)
+
+  own_words(task, k, old_words, old_lanes, words, lanes)
+  size = 64 * task.lane_words
+  prove lanes[k].first == 64 * (k * task.lane_words)
+  prove every node in k * size..k * size + size { node / size == k }
+  prove every node: Int {
+    if is_in(words, node) and task.is_on_its_way(old_lanes, sent, k, ran, node) {
+      task.is_on_its_way(lanes, sent, k + 1, ran, node)
+    }
+  }
+
+  prove every node: Int {
+    is_waiting(lanes, node)
+      == (is_waiting(old_lanes, node) or (is_in(old_words, node) and not is_in(words, node)))
+  }
+}
+
+proof fn running_keeps(
+  task: Task,
+  sent: [List<List<Node>>],
+  k: Int,
+  old_words: [u64],
+  old_lanes: [Lane],
+  words: [u64],
+  lanes: [Lane],
+) {
+  require task.is_turn_of(k, old_words, old_lanes, words, lanes)
+    and task.is_shared(old_words, old_lanes, sent, k + 1, k)
+  require lanes[k].view(task.own(words, k)).follows(
+    View { ..old_lanes[k].view(task.own(old_words, k)), mail: [] },
+    task.along,
+    task.origin,
+  )
+  claim task.is_shared(words, lanes, sent, k + 1, k + 1)
+
+  own_words(task, k, old_words, old_lanes, words, lanes)
+  prove lanes[k].first == 64 * (k * task.lane_words)
+  prove every node: Int {
+    if is_in(words, node) { is_in(old_words, node) }
+  }
+
+  prove every node: Int {
+    if task.is_on_its_way(old_lanes, sent, k + 1, k, node) {
+      task.is_on_its_way(lanes, sent, k + 1, k + 1, node)
+    }
+  }
+
+  prove every node: Int {
+    if is_in(words, node) and lanes[k].view(task.own(words, k)).has_handled(node) {
+      task.is_on_its_way(lanes, sent, k + 1, k + 1, node)
+    }
+  }
+}
+
+proof fn posting_keeps(
+  task: Task,
+  words: [u64],
+  old_lanes: [Lane],
+  old_sent: [List<List<Node>>],
+  lanes: [Lane],
+  sent: [List<List<Node>>],
+) {
+  require task.is_shared(words, old_lanes, old_sent, lanes.size, lanes.size)
+  require old_lanes.size == lanes.size and sent.size == lanes.size
+  require every k, lane in lanes { is_posted(old_lanes[k], lane, sent[k]) }
+  claim task.is_shared(words, lanes, sent, 0, 0)
+
+  prove every node: Int { is_waiting(lanes, node) == is_waiting(old_lanes, node) }
+  prove every node: Int {
+    if is_in(words, node)
+        and task.is_on_its_way(old_lanes, old_sent, lanes.size, lanes.size, node) {
+      task.is_on_its_way(lanes, sent, 0, 0, node)
+    }
+  }
+}
+
+proof fn sharing_ends(
+  task: Task,
+  words: [u64],
+  lanes: [Lane],
+  sent: [List<List<Node>>],
+  left: [Node],
+) {
+  require task.is_shared(words, lanes, sent, lanes.size, 0)
+  require every node: Int { has_node(left, node) == is_waiting(lanes, node) }
+  claim is_search(task.along, task.origin, task.within, words, left)
+
+  prove every node: Int {
+    if is_in(words, node) { not task.is_on_its_way(lanes, sent, lanes.size, 0, node) }
+  }
+}
