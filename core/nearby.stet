@@ -6,14 +6,21 @@ import masks
 import parallel
 import ./batches
 import ./digraph { Graph, Node }
-import ./node_set { NodeSet }
+import ./node_set { NodeSet, has_node, is_in }
+import ./paths { are_together, is_alone, is_graph, is_name_of, is_progress, is_whole }
 import ./rows { Rows }
 import ./tarjan { Search }
 
+part proofs/nearby
+
 // Trims the groups that have no way out of their batch, and then those that have no way in.
 pub fn trim_enclosed(graph: Graph, edit living: NodeSet, edit names: [Node]) {
-  trim_batches(graph.forward, edit living, edit names, _ => none)
-  trim_batches(graph.backward, edit living, edit names, _ => none)
+  proved require is_progress(graph.forward, living, names)
+  claim is_progress(graph.forward, living, names)
+
+  proof paths.paths_turn_round(graph.forward, graph.backward)
+  trim_batches(graph.forward, [], edit living, edit names)
+  trim_batches(graph.backward, [], edit living, edit names)
 }
 
 // Links mostly fall if at most one rises to a later batch for this many that fall to an earlier
@@ -26,27 +33,44 @@ const least_living_share = 16
 // If links mostly lead to older nodes, or mostly to newer ones, this trims the groups that have no
 // way back into their batch. In a graph of dependencies, that's nearly all of them.
 pub fn trim_in_order(graph: Graph, edit living: NodeSet, edit names: [Node]) {
+  proved require is_progress(graph.forward, living, names)
+  claim is_progress(graph.forward, living, names)
+
+  proof paths.paths_turn_round(graph.forward, graph.backward)
   trim_falling(graph.forward, edit living, edit names)
   trim_falling(graph.backward, edit living, edit names)
 }
 
 fn trim_falling(links: Rows, edit living: NodeSet, edit names: [Node]) {
+  proved require is_graph(links) and is_progress(links, living, names)
+  claim is_progress(links, living, names)
+
   if living.count() * least_living_share <= links.count() or not mostly_falls(links, living) {
     return
   }
 
   size = batches.size_for(links.count())
   rises = batches.map(links.count(), (start, end) => rising_from(links, start, end, size))
-  trim_batches(links, edit living, edit names, k => {
-    if k == 0 { return [] }
+  trim_batches(links, rises, edit living, edit names)
+}
 
-    // A link from further back could land in this batch, or leap over it.
-    if rises[..k].any(rise => rise.highest >= k * size and rise.highest >= rise.next_end) {
-      return none
-    }
+// All of batch k's nodes that an earlier batch links to. It's none if they aren't known, or if a
+// link leaps over the batch.
+fn entries_of(rises: [Rise], k: Size, size: Size) -> [Node]? {
+  claim if result is some(entries) {
+    rises.size > 0
+      and (k == 0 or (is_never_leapt(rises, k, size) and entries == rises[k - 1].entries))
+  }
 
-    rises[k - 1].entries[..]
-  })
+  if rises.is_empty() { return none }
+  if k == 0 { return [] }
+
+  // A link from further back could land in this batch, or leap over it.
+  if rises[..k].any(rise => rise.highest >= k * size and rise.highest >= rise.next_end) {
+    return none
+  }
+
+  rises[k - 1].entries[..]
 }
 
 fn mostly_falls(links: Rows, living: NodeSet) -> Bool {
@@ -67,44 +91,77 @@ fn mostly_falls(links: Rows, living: NodeSet) -> Bool {
 // A batch's links to later ones. `entries` are their targets in the next, which ends at `next_end`.
 type Rise { entries: List<Node>, highest: Node, next_end: Int }
 
-simd fn rising_from(links: Rows, start: Int, end: Int, size: Size) -> Rise {
+simd fn rising_from(links: Rows, start: Size, end: Size, size: Size) -> Rise {
+  proved require is_graph(links)
+  claim result.next_end == end + size and result.describes(links, start, end)
+
   var rise = Rise { entries: [], highest: 0, next_end: end + size }
-  for targets in links.items[links.starts.at(start)..links.starts.at(end)].chunks(256) {
+  all = links.items[links.starts.at(start)..links.starts.at(end)]
+  for number in 0..all.size.ceil_div(256) {
+    invariant rise.next_end == end + size
+      and every i in 0..min(256 * number, all.size) { rise.notes(all[i], end) }
+
+    targets = all.chunk_up_to(number, 256)
     var highest: Node = 0
     for target in targets { highest = max(highest, target) }
+    prove every target in targets { target <= highest }
     if highest < end { continue }
 
     rise.highest = max(rise.highest, highest)
-    for target in targets {
+    for k, target in targets {
+      invariant rise.next_end == end + size and rise.highest >= highest
+      invariant every i in 0..256 * number + k { rise.notes(all[i], end) }
+
       if end <= target < rise.next_end { rise.entries.push(target) }
     }
   }
 
+  proof rows.rows_are_together(links, start, end)
   rise
 }
 
-// `entries_of(k)` has all of batch k's nodes that an earlier batch links to. It's none if they
-// aren't known, or if a link leaps over the batch.
-inline fn trim_batches(
-  links: Rows,
-  edit living: NodeSet,
-  edit names: [Node],
-  entries_of: pure fn(Int) -> [Node]?,
-) {
+// `rises` has one for each batch, or else is empty.
+fn trim_batches(links: Rows, rises: [Rise], edit living: NodeSet, edit names: [Node]) {
+  proved require is_graph(links) and is_progress(links, living, names)
+  proved require rises.is_empty() or are_rises(rises, links, batches.size_for(names.size))
+  claim is_progress(links, living, names)
+
   size = batches.size_for(names.size)
+  batch_words = size / 64
   var left = NodeSet.empty(names.size)
   edit words = left.words[..]
   parallel.each_index(names.size.ceil_div(size), k => {
+    invariant is_trimmed_up_to(links, living, old names, names, words, min(k * size, names.size))
+
+    spec old_names = names
+    spec old_words = words
+    proof if rises.size > 0 and k > 0 and is_never_leapt(rises, k, size) {
+      only_last_batch_enters(rises, links, size, k)
+    }
+
+    prove k * size == 64 * (k * batch_words)
     trim_batch(
       links,
       living,
       u32(k * size),
-      entries_of(k),
+      entries_of(rises, k, size),
       edit names.chunk_up_to(k, size),
-      edit words.chunk_up_to(k, size / 64),
+      edit words.chunk_up_to(k, batch_words),
+    )
+    proof batch_is_added(
+      links,
+      living,
+      old names,
+      old_names,
+      old_words,
+      names,
+      words,
+      k * batch_words,
+      batch_words,
     )
   })
 
+  proof paths.paths_join(links)
   living = left
 }
 
@@ -117,25 +174,74 @@ fn trim_batch(
   edit names: [Node],
   edit left: [u64],
 ) {
+  proved require is_graph(links) and living.is_over(links.row_count()) and is_whole(links, living)
   proved require first % 64 == 0
+    and (names.size % 64 == 0 or first + names.size == links.row_count())
+  proved require if entries is some(known) { are_entries(known, links, first) }
+  claim is_batch_trimmed(links, living, first, old names, names, left)
 
-  var nodes = living.list_in(first, Int(first) + names.size)
+  left.fill(0)
+  nodes = living.list_in(first, Int(first) + names.size)
   if nodes.is_empty() { return }
 
   var search = Search(first, names.size, nodes)
   if entries is some(known)
       and reached_from(links, living, first, names.size, known) is some(entered) {
-    for node in entered {
-      search.skip(node)
-      node_set.mark(edit left, node - first)
-    }
-
-    search_falling(links, living, first, nodes, edit search, edit names)
+    set_aside(entered, edit search, edit left)
+    proof fence_holds_groups(links, living, first, names.size, entered)
+    spec start = search
+    search_falling(links, living, nodes, edit search, edit names)
+    spec aside = left
+    mark_left(search.unnamed(), first, edit left)
+    proof batch_is_trimmed(links, living, start, search, old names, names, aside, left)
   } else {
+    spec start = search
     search_enclosed(links, living, nodes, edit search, edit names)
+    spec aside = left
+    mark_left(search.unnamed(), first, edit left)
+    proof batch_is_trimmed(links, living, start, search, old names, names, aside, left)
+  }
+}
+
+// Takes these nodes out of a search that has yet to start, and leaves them living.
+fn set_aside(nodes: [Node], edit search: Search, edit left: [u64]) {
+  proved require search.is_at_rest() and search.unnamed().is_empty()
+  claim search.is_at_rest()
+    and search.first == old search.first
+    and search.ranks.size == old search.ranks.size
+  claim every node: Int {
+    search.is_closed(node) == ((old search).is_closed(node) or has_node(nodes, node))
   }
 
-  for node in search.unnamed() { node_set.mark(edit left, node - first) }
+  claim every k: Int {
+    is_in(left, k) == (is_in(old left, k) or has_node(nodes, search.first + k))
+  }
+
+  for done, node in nodes {
+    invariant search.is_at_rest() and search.unnamed().is_empty()
+    invariant search.first == old search.first and search.ranks.size == old search.ranks.size
+    invariant every other: Int {
+      search.is_closed(other) == ((old search).is_closed(other) or has_node(nodes[..done], other))
+    }
+
+    search.skip(node)
+  }
+
+  mark_left(nodes, search.first, edit left)
+}
+
+fn mark_left(nodes: [Node], first: Node, edit left: [u64]) {
+  claim every k: Int {
+    is_in(left, k) == (is_in(old left, k) or has_node(nodes, first + k))
+  }
+
+  for done, node in nodes {
+    invariant every k: Int {
+      is_in(left, k) == (is_in(old left, k) or has_node(nodes[..done], first + k))
+    }
+
+    node_set.mark(edit left, node - first)
+  }
 }
 
 // The living nodes that the entries reach within their batch. It's none if they also reach a later
@@ -147,20 +253,54 @@ fn reached_from(
   size: Size,
   entries: [Node],
 ) -> List<Node>? {
-  var seen = NodeSet.empty(size), reached = List<Node>(), targets = entries, done = 0
-  loop {
-    for target in targets {
-      if target < first or not living.has(target) { continue }
-      if target - first >= size { return none }
-      if not seen.has(target - first) {
-        seen.add(target - first)
-        reached.push(target)
-      }
+  proved require are_entries(entries, links, first)
+  claim if result is some(entered) { is_fenced(links, living, first, size, entered) }
+
+  var seen = NodeSet.empty(size), reached = List<Node>(), done: Size = 0
+  if not add_unseen(entries, living, first, size, edit seen, edit reached) { return none }
+  while done < reached.size {
+    invariant is_list_of(reached, seen, living, first, size)
+      and has_all(reached, entries, living, first)
+    invariant every k in 0..min(done, reached.size) {
+      has_all(reached, links.listed(reached[k]), living, first)
     }
 
-    targets = links.row(reached.get(done) else return reached)
+    if not add_unseen(links.row(reached[done]), living, first, size, edit seen, edit reached) {
+      return none
+    }
+
     done += 1
   }
+
+  reached
+}
+
+// Adds the living targets in the batch, unless there's one beyond it.
+inline fn add_unseen(
+  targets: [Node],
+  living: NodeSet,
+  first: Node,
+  size: Size,
+  edit seen: NodeSet,
+  edit reached: List<Node>,
+) -> Bool {
+  proved require is_list_of(reached, seen, living, first, size)
+  claim is_list_of(reached, seen, living, first, size) and (old reached).is_prefix_of(reached)
+  claim if result { has_all(reached, targets, living, first) }
+
+  for k, target in targets {
+    invariant is_list_of(reached, seen, living, first, size) and (old reached).is_prefix_of(reached)
+    invariant has_all(reached, targets[..k], living, first)
+
+    if target < first or not living.has(target) { continue }
+    if target - first >= size { return false }
+    if not seen.has(target - first) {
+      seen.add(target - first)
+      reached.push(target)
+    }
+  }
+
+  true
 }
 
 simd fn search_enclosed(
@@ -170,11 +310,23 @@ simd fn search_enclosed(
   edit search: Search,
   edit names: [Node],
 ) {
+  proved require is_graph(links) and search.is_at_rest() and names.size == search.ranks.size
+  proved require search.can_see(links, 0, living.words)
+  claim search.is_at_rest() and search.has_named(old search, links, old names, names)
+  claim every node in nodes { not search.is_unseen(node) }
+
   for k, root in nodes {
+    invariant search.is_at_rest() and search.has_named(old search, links, old names, names)
+    invariant every j in 0..k { not search.is_unseen(nodes[j]) }
+
+    spec before = search
+    spec old_names = names
+    proof sight_is_kept(old search, search, links, 0, living.words, old names, names)
     links.prefetch_ahead(nodes, k)
-    if not search.has_seen(root) {
-      search.run(links, root, 0, edit names, target => living.has(target))
-    }
+    if search.has_seen(root) { continue }
+
+    search.run(links, root, 0, edit names, living.words)
+    proof namings_join(old search, before, search, links, old names, old_names, names)
   }
 }
 
@@ -183,25 +335,50 @@ simd fn search_enclosed(
 simd fn search_falling(
   links: Rows,
   living: NodeSet,
-  first: Node,
   nodes: [Node],
   edit search: Search,
   edit names: [Node],
 ) {
-  for root in nodes {
+  proved require is_graph(links) and search.is_at_rest() and names.size == search.ranks.size
+  proved require search.can_see(links, search.first, living.words)
+  proved require node_set.is_rising(nodes)
+  proved require every node: Int {
+    if search.covers(node) and not search.is_closed(node) { has_node(nodes, node) }
+  }
+
+  claim search.is_at_rest() and search.has_named(old search, links, old names, names)
+  claim every node in nodes { not search.is_unseen(node) }
+
+  for k, root in nodes {
+    invariant search.is_at_rest() and search.has_named(old search, links, old names, names)
+    invariant every j in 0..k { not search.is_unseen(nodes[j]) }
+
+    spec before = search
+    spec old_names = names
+    proof sight_is_kept(old search, search, links, search.first, living.words, old names, names)
     if search.has_seen(root) { continue }
 
     // Until the search gives up on one, all the nodes below the root are closed.
-    floor = if search.unnamed().is_empty() { root } else { first }
+    floor = if search.unnamed().is_empty() { root } else { search.first }
+    prove every node in search.first..floor { search.is_closed(node) }
+    prove search.can_see(links, floor, living.words)
     if floor == root and only_falls(links, root) {
+      proof paths.has_way_on(links, root)
       search.skip(root)
+      prove search.has_named(before, links, old_names, names)
     } else {
-      search.run(links, root, floor, edit names, target => living.has(target))
+      search.run(links, root, floor, edit names, living.words)
     }
+
+    proof namings_join(old search, before, search, links, old names, old_names, names)
   }
 }
 
 inline fn only_falls(links: Rows, node: Node) -> Bool {
+  claim if result {
+    every target in links.listed(node) { target <= node }
+  }
+
   start = links.starts.at(node)
   size = links.starts.at(Int(node) + 1) - start
   if not 0 <= size <= 16 or start + 16 > links.items.size {

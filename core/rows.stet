@@ -237,3 +237,15 @@ fn join_starts<S: Start + Plain>(
 
   S.pack(firsts)
 }
+
+// The items of some rows in a row are all in one stretch.
+pub proof fn rows_are_together(rows: Rows, start: Int, end: Int) {
+  require 0 <= start and every row in start..end { rows.has_row(row) }
+  decreases end - start
+  claim every row in start..end {
+    rows.starts.value(start) <= rows.starts.value(row)
+      and rows.starts.value(row + 1) <= rows.starts.value(end)
+  }
+
+  if start < end { rows_are_together(rows, start, end - 1) }
+}
