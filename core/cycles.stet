@@ -2,6 +2,7 @@
 //
 // Two breadth-first searches leave that node, one along the links and one against them, and stop
 // where they meet. In a giant knot they usually see only a tiny share of the nodes.
+import ./batches
 import ./digraph { Graph, Node }
 import ./partition { Partition }
 import ./rows { Rows, RowBatch }
@@ -9,7 +10,8 @@ import ./rows { Rows, RowBatch }
 // Has a row for each tangle.
 pub fn example_cycles(graph: Graph, partition: Partition) -> Rows {
   names = partition.tangles.set.list()
-  Rows.build(names.size, (start, end) => cycles_in(graph, partition, names, start, end))
+  built = batches.map(names.size, (start, end) => cycles_in(graph, partition, names, start, end))
+  Rows.join(names.size, built)
 }
 
 simd fn cycles_in(

@@ -1,8 +1,9 @@
 // A directed graph that can be walked along its links or against them.
 import parallel
+import ./batches
 import ./link_sort
 import ./node_set { NodeSet, Numbering, has_node }
-import ./paths { is_graph, is_restriction, is_reverse }
+import ./paths { is_graph, is_restricted_row, is_restriction, is_reverse }
 import ./rows { RowBatch, Rows }
 import ./spool { KeyOutOfRange, Side, Spool, are_rows_of, key_of, value_of }
 
@@ -110,14 +111,9 @@ fn restrict(links: Rows, numbering: Numbering, listed: [Node]) -> Rows {
   proved require numbering.set.is_listed_in(listed) and listed.size <= max_nodes
   claim is_graph(result) and is_restriction(result, links, listed)
 
-  Rows.build(listed.size, (start, end) => restrict_batch(links, numbering, listed, start, end))
-}
-
-// The row has the positions in `listed` of those of a node's targets that are there.
-spec fn is_restricted_row(row: [u32], links: Rows, listed: [Node], node: Int) -> Bool {
-  every to: Int {
-    has_node(row, to) == (listed.get(to) is some(target) and links.leads(node, target))
-  }
+  built =
+    batches.map(listed.size, (start, end) => restrict_batch(links, numbering, listed, start, end))
+  Rows.join(listed.size, built)
 }
 
 fn restrict_batch(

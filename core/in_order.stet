@@ -113,9 +113,17 @@ proof fn keys_rise(links: [Link], side: Side) {
 
 proof fn rows_are_stretches(rows: Rows, links: [Link], side: Side, row_count: Int) {
   require rows.starts.count() == row_count + 1 and rows.items.size == links.size
+  require row_count >= 0 and keys_below(links, side, row_count)
   require every i, link in links { rows.items[i] == value_of(link, side) }
   require every row in 0..row_count + 1 { is_start(links, side, row, rows.starts.value(row)) }
   claim are_rows_of(rows, links, side, row_count)
+
+  prove is_start(links, side, 0, rows.starts.value(0))
+    and is_start(links, side, row_count, rows.starts.value(row_count))
+  prove if rows.starts.value(0) > 0 { key_of(links[0], side) < 0 }
+  prove if rows.starts.value(row_count) < links.size {
+    key_of(links[links.size - 1], side) >= row_count
+  }
 
   prove every row in 0..row_count {
     rows.has_row(row) and rows.listed(row) == values_at(links, side, row)

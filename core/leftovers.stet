@@ -2,70 +2,101 @@
 // threads.
 import parallel
 import ./batches
-import ./digraph { Graph, Link, Node }
-import ./islands
+import ./digraph { Graph, Link, Node, max_nodes }
+import ./islands { labels_agree }
 import ./link_sort
-import ./node_set { NodeSet }
+import ./node_set { NodeSet, has_node, is_rising }
+import ./paths {
+  are_names, are_together, is_graph, is_name_of, is_progress, is_restriction, reaches,
+}
 import ./rows { RowBatch, Rows }
+import ./spool { are_rows_of, values_at }
 import ./tarjan
 
-// `living` has to be made of whole groups.
+part proofs/leftovers
+
 pub fn name_groups(graph: Graph, living: NodeSet, edit names: [Node]) {
-  proved require living.is_over(graph.node_count())
+  proved require is_progress(graph.forward, living, names)
+  claim are_names(graph.forward, names)
 
   listed = living.list()
   if listed.is_empty() { return }
 
-  lowest = lowest_in_group(graph.restricted_to(living, listed))
-  found = parallel.map(lowest, node => listed[node])
-  living.assign(edit names, found)
+  small = graph.restricted_to(living, listed)
+  lowest = lowest_in_group(small)
+  proof names_carry_over(small.forward, graph.forward, listed, lowest)
+  living.assign(edit names, parallel.map(lowest, node => listed[node]))
 }
 
 fn lowest_in_group(graph: Graph) -> List<Node> {
-  (nodes, bounds) = plan_tasks(islands.label(graph))
+  claim are_names(graph.forward, result)
+
+  labels = islands.label(graph)
+  (nodes, bounds) = plan_tasks(labels)
   positions = order_by(nodes).items
+  proof positions_undo_order(labels, nodes, positions)
+  proof tasks_stand_alone(graph.forward, labels, nodes, positions, bounds)
 
   var found = List.filled(nodes.size, u32(0))
   parallel.parts(edit found, bounds, (task, edit own) => {
+    invariant every at in 0..bounds[task] { is_name_of(graph.forward, nodes[at], found[at]) }
+
     own_nodes = nodes[bounds[task]..bounds[task + 1]]
-    links = task_links(graph.forward, own_nodes, positions, u32(bounds[task]))
-    for row, lowest in tarjan.lowest_in_group(links) { own[row] = own_nodes[lowest] }
+    run_task(graph.forward, own_nodes, positions, u32(bounds[task]), edit own)
   })
 
   parallel.map(positions, position => found[position])
 }
 
-// The links of a task whose nodes are at the positions from `first` on. The task numbers them from
-// 0, so that its search stays in the cache.
-fn task_links(links: Rows, own_nodes: [Node], positions: [u32], first: u32) -> Rows {
-  Rows.build(
-    own_nodes.size,
-    (start, end) => task_batch(links, own_nodes, positions, first, start, end),
-  )
+// Names the groups of a task whose nodes are at the positions from `first` on. The task numbers
+// them from 0, so that its search stays in the cache.
+fn run_task(links: Rows, nodes: [Node], positions: [u32], first: u32, edit names: [Node]) {
+  proved require is_task(links, nodes, positions, first)
+  claim nodes.size <= names.size and every k, node in nodes { is_name_of(links, node, names[k]) }
+
+  built =
+    batches.map(nodes.size, (start, end) => task_batch(links, nodes, positions, first, start, end))
+  small = Rows.join(nodes.size, built)
+  prove is_graph(small) and is_restriction(small, links, nodes)
+  lowest = tarjan.lowest_in_group(small)
+  proof names_carry_over(small, links, nodes, lowest)
+  for row, own in lowest {
+    invariant row <= names.size and every k in 0..row { names[k] == nodes[lowest[k]] }
+
+    names[row] = nodes[own]
+  }
 }
 
 fn task_batch(
   links: Rows,
-  own_nodes: [Node],
+  nodes: [Node],
   positions: [u32],
   first: u32,
   start: Size,
   end: Size,
 ) -> RowBatch {
-  require start <= end <= own_nodes.size
+  require start <= end <= nodes.size
+  proved require is_task(links, nodes, positions, first)
   claim result.spans(start, end)
+  claim every row in start..end {
+    paths.is_restricted_row(result.listed(row), links, nodes, nodes[row])
+  }
 
   var batch = RowBatch { first: start }
   batch.ends.reserve(end - start)
   for row in start..end {
     invariant batch.spans(start, row)
+    invariant every done in start..row {
+      paths.is_restricted_row(batch.listed(done), links, nodes, nodes[done])
+    }
 
     spec before = batch
-    links.prefetch_ahead(own_nodes, row)
-    links.prefetch_entries(own_nodes, row, positions)
-    add_positions(links.row(own_nodes[row]), positions, first, edit batch.items)
+    links.prefetch_ahead(nodes, row)
+    links.prefetch_entries(nodes, row, positions)
+    add_positions(links.row(nodes[row]), positions, first, edit batch.items)
     batch.end_row()
     proof rows.row_is_added(before, batch)
+    proof row_is_renumbered(links, nodes, positions, first, row, batch.listed(row))
   }
 
   batch
@@ -83,19 +114,33 @@ inline fn add_positions(nodes: [Node], positions: [u32], first: u32, edit items:
 // Lists the nodes island by island, and says where each task's nodes start. A task has whole
 // islands. An island's nodes stay in order, so a task's numbers agree on which of them is lowest.
 fn plan_tasks(labels: [Node]) -> (List<Node>, List<Int>) {
+  claim is_order_of(result.0, labels) and are_cuts(result.1, result.0, labels)
+
   by_label = order_by(labels)
-
-  var bounds: List<Int> = [0]
-  bounds.append(batches.map(labels.size, (_, end) => {
+  ends = batches.map(labels.size, (_, end) => {
     by_label.starts.at(Int(labels[by_label.items[end - 1]]) + 1)
-  }))
+  })
 
-  bounds.dedup()
+  prove every end in ends { is_cut(end, by_label.items, labels) }
+  prove if labels.size > 0 { ends.last() == labels.size }
+  var bounds: List<Int> = [0]
+  for k, end in ends {
+    invariant bounds.first() == 0 and bounds.last() == (ends.get(k - 1) else 0)
+    invariant every bound in bounds { is_cut(bound, by_label.items, labels) }
+
+    if bounds.last() != end { bounds.push(end) }
+  }
+
   (by_label.items, bounds)
 }
 
 // Row k has the positions in `keys` that hold k. Each key is a position too.
 fn order_by(keys: [u32]) -> Rows {
+  claim is_order_of(result.items, keys) and are_keyed(result, keys)
+  claim every key in 0..keys.size + 1 { is_cut(result.starts.value(key), result.items, keys) }
+
   pairs = parallel.filled_by(keys.size, at => Link { from: keys[at], to: u32(at) })
-  link_sort.by_from(pairs, keys.size, keys.size)
+  sorted = link_sort.by_from(pairs, keys.size, keys.size)
+  proof rows_are_an_order(sorted, pairs, keys)
+  sorted
 }

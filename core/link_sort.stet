@@ -3,6 +3,7 @@ import parallel
 import ./batches
 import ./digraph { Link }
 import ./in_order
+import ./node_set { has_node, is_rising }
 import ./rows { Rows }
 import ./spool {
   KeyOutOfRange, Side, Spool, are_rows_of, have_room, key_of, keys_below, values_at, values_below,
@@ -68,6 +69,8 @@ fn gather<S: Start + Plain>(spool: Spool, links: [Link], side: Side, row_count: 
   (firsts, bounds) = row_starts<S>(spool, links, side, row_count)
   items = place_values(spool, links, side, firsts, bounds)
   proof rows_lie_end_to_end(links, side, row_count)
+  proof all_links_are_below(links, side, row_count)
+  prove links_below(links, side, 0) == 0
   Rows { starts: S.pack(firsts), items }
 }
 

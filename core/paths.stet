@@ -1,6 +1,6 @@
 // What it means for nodes to share a group. These words and lemmas are only for claims.
 import ./digraph { max_nodes }
-import ./node_set { NodeSet }
+import ./node_set { NodeSet, has_node }
 import ./rows { Rows }
 
 // Each row can be read, and each link leads to a row.
@@ -20,10 +20,17 @@ pub spec fn is_reverse(links: Rows, turned: Rows) -> Bool {
   }
 }
 
-// Node k of `part` stands for `nodes[k]`, and it has all of the links among those.
-pub spec fn is_restriction(part: Rows, links: Rows, nodes: [u32]) -> Bool {
-  part.row_count() == nodes.size and every a, from in nodes {
-    every b, to in nodes { part.leads(a, b) == links.leads(from, to) }
+// Node k of `small` stands for `nodes[k]`, and it has all of the links among those.
+pub spec fn is_restriction(small: Rows, links: Rows, nodes: [u32]) -> Bool {
+  small.row_count() == nodes.size and every a, from in nodes {
+    every b, to in nodes { small.leads(a, b) == links.leads(from, to) }
+  }
+}
+
+// The row has the positions in `listed` of those of a node's targets that are there.
+pub spec fn is_restricted_row(row: [u32], links: Rows, listed: [u32], node: Int) -> Bool {
+  every to: Int {
+    has_node(row, to) == (listed.get(to) is some(target) and links.leads(node, target))
   }
 }
 
@@ -52,6 +59,10 @@ pub spec fn is_name_of(links: Rows, node: Int, name: Int) -> Bool {
   are_together(links, node, name) and every other: Int {
     if are_together(links, node, other) { name <= other }
   }
+}
+
+pub spec fn are_names(links: Rows, names: [u32]) -> Bool {
+  names.size == links.row_count() and every node, name in names { is_name_of(links, node, name) }
 }
 
 pub spec fn is_alone(links: Rows, node: Int) -> Bool {

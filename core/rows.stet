@@ -146,17 +146,13 @@ pub proof fn row_is_added(before: RowBatch, after: RowBatch) {
 
 pub inline fn RowBatch.end_row(edit self) { @ends.push(@items.size) }
 
-// Builds the rows in parallel. `build_batch(start, end)` builds those in `start..end`.
-pub inline fn Rows.build(row_count: Size, build_batch: pure fn(Size, Size) -> RowBatch) -> Rows {
-  Rows.join(row_count, batches.map(row_count, build_batch))
-}
-
 pub spec fn are_batches(built: [RowBatch], row_count: Size, size: Size) -> Bool {
   size > 0
     and built.size == row_count.ceil_div(size)
     and every k, batch in built { batch.spans(k * size, min(k * size + size, row_count)) }
 }
 
+// Joins the rows that `batches.map` has built.
 pub fn Rows.join(row_count: Size, built: [RowBatch]) -> Rows {
   proved require are_batches(built, row_count, batches.size_for(row_count))
   claim result.row_count() == row_count
@@ -248,4 +244,13 @@ pub proof fn rows_are_together(rows: Rows, start: Int, end: Int) {
   }
 
   if start < end { rows_are_together(rows, start, end - 1) }
+}
+
+// The rows cover all the items between their starts.
+pub proof fn item_has_row(rows: Rows, at: Int, end: Int) {
+  require 0 <= end and rows.starts.value(0) <= at < rows.starts.value(end)
+  decreases end
+  claim any row in 0..end { rows.starts.value(row) <= at < rows.starts.value(row + 1) }
+
+  if at < rows.starts.value(end - 1) and end > 0 { item_has_row(rows, at, end - 1) }
 }

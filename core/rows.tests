@@ -1,7 +1,7 @@
 fn Rows.lists(self) -> List<List<u32>> { List.filled_by(@count(), row => @row(row).list()) }
 
 fn rows_from(lists: [List<u32>]) -> Rows {
-  Rows.build(lists.size, (start, end) => {
+  Rows.join(lists.size, batches.map(lists.size, (start, end) => {
     var batch = RowBatch { first: start }
     for items in lists[start..end] {
       batch.items.extend(items)
@@ -9,7 +9,7 @@ fn rows_from(lists: [List<u32>]) -> Rows {
     }
 
     batch
-  })
+  }))
 }
 
 test "rows that are built in batches come out in order" {

@@ -48,6 +48,8 @@ pub spec fn values_below(links: [Link], side: Side, limit: Int) -> Bool {
 pub spec fn are_rows_of(rows: Rows, links: [Link], side: Side, row_count: Int) -> Bool {
   rows.starts.count() == row_count + 1
     and rows.items.size == links.size
+    and rows.starts.value(0) == 0
+    and rows.starts.value(row_count) == links.size
     and every key in 0..row_count {
       rows.has_row(key) and rows.listed(key) == values_at(links, side, key)
     }

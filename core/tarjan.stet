@@ -242,8 +242,7 @@ inline fn Search.give_up(edit self) {
 // Returns the lowest node of each node's group. Row n of `links` has the nodes that n links to.
 pub simd fn lowest_in_group(links: Rows) -> List<Node> {
   proved require is_graph(links)
-  claim result.size == links.row_count()
-    and every node, name in result { is_name_of(links, node, name) }
+  claim paths.are_names(links, result)
 
   var names = List.filled(links.count(), u32(0))
   var search = Search { first: 0, ranks: List.filled(links.count(), unseen) }

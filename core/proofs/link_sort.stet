@@ -107,3 +107,28 @@ proof fn totals_add_up(
     bounds[range] == links_below(links, side, min(range * size, row_count))
   }
 }
+
+// If the links' values rise, so do those of each row.
+pub proof fn rows_keep_order(links: [Link], key: Int) {
+  require every j in 0..links.size {
+    every i in 0..j { links[i].to < links[j].to }
+  }
+
+  decreases links.size
+  claim is_rising(values_at(links, :from, key))
+  claim every value: Int {
+    has_node(values_at(links, :from, key), value)
+      == any link in links { link.from == key and link.to == value }
+  }
+
+  if links.last() is some(last) {
+    rest = links[..links.size - 1]
+    rows_keep_order(rest, key)
+    prove links == rest + [last]
+    prove values_at(links, :from, key)
+      == values_at(rest, :from, key) + if last.from == key { [last.to] } else { [] }
+    prove every value in values_at(rest, :from, key) {
+      has_node(values_at(rest, :from, key), value) and value < last.to
+    }
+  }
+}
