@@ -2,9 +2,9 @@
 //
 // Most groups are lone nodes, which need no list of members. A group of several is a *tangle*.
 import parallel
-import ./digraph { Link, Node }
+import ./digraph { Link, Node, max_nodes }
 import ./link_sort
-import ./node_set { NodeSet, Numbering }
+import ./node_set { NodeSet, Numbering, has_node, is_rising, rank }
 import ./rows { Rows }
 
 // A tangle with more than about one part in this many of the nodes is a giant.
@@ -14,40 +14,116 @@ const sample_size = 256
 // A giant is too much work for one thread, so it's handled as a set.
 pub data Giant { name: Node, nodes: NodeSet, members: List<Node> }
 
-pub data Partition {
-  name_of: List<Node>,
-  names: List<Node>,
-  name_numbers: Numbering,
+pub type Partition {
+  pub readonly name_of: List<Node>,
+  pub readonly names: List<Node>,
+  pub readonly name_numbers: Numbering,
 
   // The tangles' names. A tangle's number is its row in `tangle_members`, which is empty for a
   // giant.
-  tangles: Numbering,
-  tangle_members: Rows,
-  giants: List<Giant>,
+  pub readonly tangles: Numbering,
+  pub readonly tangle_members: Rows,
+  pub readonly giants: List<Giant>,
 
   // The nodes that aren't their group's name, apart from those in giants.
-  renamed: NodeSet,
+  pub readonly renamed: NodeSet,
+}
+  claim is_naming(@name_of) and are_giants(@giants, @name_of)
+  claim are_names(@name_numbers.set, @name_of) and @name_numbers.set.is_listed_in(@names)
+  claim are_tangles(@tangles.set, @name_of) and are_renamed(@renamed, @giants, @name_of)
+  claim are_tangle_members(@tangle_members, @tangles.set, @giants, @name_of)
+
+pub spec fn is_named(name_of: [Node], node: Int, name: Int) -> Bool {
+  name_of.get(node) is some(own) and own == name
+}
+
+// Each node's name is no higher than it, and is its own name.
+pub spec fn is_naming(name_of: [Node]) -> Bool {
+  name_of.size <= max_nodes
+    and every node, name in name_of { name <= node and name_of[name] == name }
+}
+
+pub spec fn is_tangle(name_of: [Node], name: Int) -> Bool {
+  any node, own in name_of { own == name and node != name }
+}
+
+pub spec fn are_members(members: [Node], name_of: [Node], name: Int) -> Bool {
+  is_rising(members)
+    and every node: Int { has_node(members, node) == is_named(name_of, node, name) }
+}
+
+pub spec fn is_giant(giants: [Giant], name: Int) -> Bool {
+  any giant in giants { giant.name == name }
+}
+
+pub spec fn are_giants(giants: [Giant], name_of: [Node]) -> Bool {
+  every giant in giants {
+    giant.nodes.is_over(name_of.size)
+      and is_tangle(name_of, giant.name)
+      and are_members(giant.members, name_of, giant.name)
+      and every node: Int {
+        giant.nodes.holds(node) == is_named(name_of, node, giant.name)
+      }
+  }
+}
+
+pub spec fn are_names(set: NodeSet, name_of: [Node]) -> Bool {
+  set.is_over(name_of.size) and every node, name in name_of { set.holds(node) == (name == node) }
+}
+
+pub spec fn are_tangles(set: NodeSet, name_of: [Node]) -> Bool {
+  set.is_over(name_of.size) and every name: Int { set.holds(name) == is_tangle(name_of, name) }
+}
+
+pub spec fn are_renamed(set: NodeSet, giants: [Giant], name_of: [Node]) -> Bool {
+  set.is_over(name_of.size) and every node, name in name_of {
+    set.holds(node) == (name != node and not is_giant(giants, name))
+  }
+}
+
+pub spec fn are_tangle_members(
+  members: Rows,
+  tangles: NodeSet,
+  giants: [Giant],
+  name_of: [Node],
+) -> Bool {
+  every name in 0..name_of.size {
+    listed = members.listed(rank(tangles.words, name))
+    if tangles.holds(name) {
+      members.has_row(rank(tangles.words, name))
+        and if is_giant(giants, name) {
+          listed.size == 0
+        } else {
+          are_members(listed, name_of, name)
+        }
+    }
+  }
 }
 
 // `name_of` has the lowest node of each node's group.
 pub fn Partition.new(take name_of: List<Node>) -> Partition {
-  node_count = name_of.size
-  named = NodeSet.matching(name_of, (node, name) => name == node)
-  giants = giant_names(name_of).map(giant => {
-    nodes = NodeSet.matching(name_of, (_, name) => name == giant)
-    Giant { name: giant, nodes, members: nodes.list() }
-  })
+  proved require is_naming(name_of)
+  claim result.name_of == name_of
 
-  var renamed = NodeSet.full(node_count).without(named)
-  for giant in giants { renamed.remove_all(giant.nodes) }
+  named = NodeSet.matching(name_of, (node, name) => name == node)
+  giants = find_giants(name_of)
+  renamed = find_renamed(name_of, named, giants)
 
   var tangled = renamed.image(name_of)
   listed = renamed.union(tangled).list()
-  for giant in giants { tangled.add(giant.name) }
+  for k, giant in giants {
+    invariant tangled.node_count == name_of.size and tangled.words.size == renamed.words.size
+    invariant every name: Int {
+      tangled.holds(name)
+        == (renamed.has_entry(name_of, name, 0, name_of.size) or is_giant(giants[..k], name))
+    }
 
+    tangled.add(giant.name)
+  }
+
+  prove are_tangles(tangled, name_of)
   tangles = Numbering(tangled)
-  places = parallel.map(listed, node => Link { from: tangles.of(name_of[node]), to: node })
-  tangle_members = link_sort.by_from(places, tangles.count(), node_count)
+  tangle_members = list_members(name_of, tangles, listed, proof_only(giants))
   Partition {
     names: named.list(),
     name_numbers: Numbering(named),
@@ -59,8 +135,80 @@ pub fn Partition.new(take name_of: List<Node>) -> Partition {
   }
 }
 
+fn find_giants(name_of: [Node]) -> List<Giant> {
+  proved require is_naming(name_of)
+  claim are_giants(result, name_of)
+
+  var giants = List<Giant>()
+  for giant in common_names(name_of) {
+    invariant are_giants(giants, name_of)
+
+    nodes = NodeSet.matching(name_of, (_, name) => name == giant)
+    members = nodes.list()
+    if members.size > 1 {
+      prove has_node(members, members[0]) and has_node(members, members[1])
+      giants.push(Giant { name: giant, nodes, members })
+    }
+  }
+
+  giants
+}
+
+fn find_renamed(name_of: [Node], named: NodeSet, giants: [Giant]) -> NodeSet {
+  proved require are_names(named, name_of) and are_giants(giants, name_of)
+  claim are_renamed(result, giants, name_of)
+
+  var renamed = NodeSet.full(name_of.size).without(named)
+  for k, giant in giants {
+    invariant are_renamed(renamed, giants[..k], name_of)
+
+    renamed.remove_all(giant.nodes)
+  }
+
+  renamed
+}
+
+// `listed` has the members of all the tangles but the giants.
+fn list_members(
+  name_of: [Node],
+  tangles: Numbering,
+  listed: [Node],
+  giants: ProofOnly<List<Giant>>,
+) -> Rows {
+  proved require are_tangles(tangles.set, name_of) and is_rising(listed)
+  proved require every node: Int {
+    has_node(listed, node)
+      == (name_of.get(node) is some(name)
+        and tangles.set.holds(name)
+        and not is_giant(giants, name))
+  }
+
+  claim are_tangle_members(result, tangles.set, giants, name_of)
+
+  places = parallel.map(listed, node => Link { from: tangles.of(name_of[node]), to: node })
+  members = link_sort.by_from(places, tangles.count(), name_of.size)
+  proof node_set.ranks_differ(tangles.set.words)
+  prove every k, place in places { has_node(listed, listed[k]) and place.to < name_of.size }
+  prove every name in 0..name_of.size {
+    row = members.listed(rank(tangles.set.words, name))
+    if tangles.set.holds(name) {
+      is_rising(row) and every node: Int {
+        has_node(row, node) == (is_named(name_of, node, name) and not is_giant(giants, name))
+      }
+    }
+  } by {
+    link_sort.rows_keep_order(places, rank(tangles.set.words, name))
+  }
+
+  prove every row in 0..members.row_count() {
+    members.listed(row).size == 0 or members.leads(row, members.listed(row)[0])
+  }
+
+  members
+}
+
 // Goes by a sample. Which tangles count as giants changes the time that it takes, and no answer.
-fn giant_names(name_of: [Node]) -> List<Node> {
+fn common_names(name_of: [Node]) -> List<Node> {
   count = min(name_of.size, sample_size)
   sample = List.filled_by(count, k => name_of[k * name_of.size / count]).sorted()
   sample
@@ -71,6 +219,8 @@ fn giant_names(name_of: [Node]) -> List<Node> {
 
 // The members of the group with this name, lowest first.
 pub fn Partition.members(self, name: Node) -> [Node] {
+  claim if is_named(@name_of, name, name) { are_members(result, @name_of, name) }
+
   if not @tangles.set.has(name) { return @alone(name) }
   if @giants.first_where(giant => giant.name == name) is some(giant) { return giant.members }
   @tangle_members.row(@tangles.of(name))

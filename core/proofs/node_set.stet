@@ -318,3 +318,21 @@ pub proof fn rising_list_is_short(nodes: [Node], limit: Int) {
 
   if nodes.size > 0 { prove nodes.size - 1 <= nodes[nodes.size - 1] }
 }
+
+// Each member has its own rank, which is below the number of members.
+pub proof fn ranks_differ(words: [u64]) {
+  claim every node in 0..64 * words.size {
+    if is_in(words, node) { 0 <= rank(words, node) < rank(words, 64 * words.size) }
+  } by {
+    rank_rises(words, node, 64 * words.size)
+  }
+
+  claim every a in 0..64 * words.size {
+    every b in 0..64 * words.size {
+      if is_in(words, a) and is_in(words, b) and rank(words, a) == rank(words, b) { a == b }
+    }
+  } by {
+    if a < b { rank_rises(words, a, b) }
+    if b < a { rank_rises(words, b, a) }
+  }
+}
