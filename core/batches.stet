@@ -12,10 +12,15 @@ const least_size = 256
 
 // The size of each batch but the last, for a job of `count` items. It's a power of two.
 pub fn size_for(count: Size) -> Size {
-  claim least_size <= result <= max(count, least_size) and result % 64 == 0
+  claim result == 1 << bits_for(count) and result >= least_size and result % 64 == 0
 
-  needed = max(count.ceil_div(most_batches), least_size)
-  1 << u64(needed - 1).bit_width()
+  1 << bits_for(count)
+}
+
+pub fn bits_for(count: Size) -> Int {
+  claim 8 <= result <= 48
+
+  u64(max(count.ceil_div(most_batches), least_size) - 1).bit_width()
 }
 
 // Calls `run(start, end)` for each batch of `0..count`, in parallel, and lists the results in

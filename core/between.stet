@@ -5,31 +5,74 @@
 import parallel
 import ./batches
 import ./digraph { Graph, Node }
-import ./node_set { NodeSet }
-import ./partition { Giant, Partition }
+import ./node_set { NodeSet, has_node, is_in, is_rising }
+import ./partition {
+  Giant, Partition, are_names, is_giant, is_named, is_naming, is_set_of, is_tangle,
+}
+import ./paths { is_graph, is_reverse }
 import ./probe
 import ./rows { Rows }
-import ./sieve { keep_if }
 import ./small_sort
 import ./starts { Start, Starts }
 
+part proofs/between
+
 // Groups are handled a few at a time, about this many links' worth, to stay in the nearest cache.
 const run_links = 2048
+
+// A graph, and the name of each node's group.
+pub spec data Grouping { links: Rows, name_of: List<Node> }
+
+pub spec fn Grouping.of(graph: Graph, partition: Partition) -> Grouping {
+  Grouping { links: graph.forward, name_of: partition.name_of }
+}
+
+// A member of the group links to a node.
+pub spec fn Grouping.leads(self, name: Int, node: Int) -> Bool {
+  any member, own in @name_of { own == name and @links.leads(member, node) }
+}
+
+// A member of one group links to a member of another, or of the same one.
+pub spec fn Grouping.joins(self, name: Int, other: Int) -> Bool {
+  any node, own in @name_of { own == other and @leads(name, node) }
+}
+
+pub spec fn Grouping.targets(self, name: Int) -> [Node] {
+  opaque
+  node_set.nodes_where(0, @name_of.size, other => other != name and @joins(name, other))
+}
+
+pub spec fn Grouping.is_lone_knot(self, name: Int) -> Bool {
+  @joins(name, name) and not is_tangle(@name_of, name)
+}
 
 // `rows` has a row for each node, which only means anything if it's a name. After each batch of
 // `1 << batch_bits` nodes it has one more, which is the gap.
 pub type GroupLinks {
   rows: Rows,
-  batch_bits: Int where 0 <= it < 32,
+  batch_bits: Int where 0 <= it <= 48,
   pub readonly count: Size,
 
   // The lone nodes that link to themselves, which turn up along the way.
   pub readonly self_linked: NodeSet,
 }
 
+pub spec fn GroupLinks.holds(self, grouping: Grouping, names: [Node]) -> Bool {
+  @count == names.sum(name => grouping.targets(name).size)
+    and @self_linked.is_over(grouping.name_of.size)
+    and (every node: Int { @self_linked.holds(node) == grouping.is_lone_knot(node) })
+    and every name in names { @listed(name) == grouping.targets(name) }
+}
+
+pub spec fn GroupLinks.listed(self, name: Int) -> [Node] {
+  @rows.listed(name + (name >> @batch_bits))
+}
+
 // The names of the other groups that a group links to, lowest first.
 pub inline fn GroupLinks.targets(self, name: Node) -> [Node] {
-  row = @rows.row(Int(name) + (name >> @batch_bits))
+  claim result == @listed(name)
+
+  row = @rows.row(Int(name) + (Int(name) >> @batch_bits))
 
   // Callers mostly read the groups in order.
   row.prefetch(256)
@@ -40,46 +83,115 @@ pub inline fn GroupLinks.targets(self, name: Node) -> [Node] {
 type Written { sizes: List<u32>, total: Size, self_linked: List<Node> }
 
 pub fn GroupLinks.of(graph: Graph, partition: Partition) -> GroupLinks {
+  proved require partition.name_of.size == graph.forward.row_count()
+  claim result.holds(Grouping.of(graph, partition), partition.names)
+
   node_count = graph.node_count()
   size = batches.size_for(node_count)
-  from_giants = partition.giants.map(giant => targets_of_giant(graph, partition, giant))
+  names = partition.name_numbers.set
+  spec plan = Plan { grouping: Grouping.of(graph, partition), names, size }
+  (spaced, spaced_bounds, written) = write_batches(graph, partition, size)
 
-  var bounds = batches.bounds_of(
-    batches.map(node_count, (start, end) => room_for(graph, partition, from_giants, start, end))
-  )
+  count = written.sum(batch => batch.total)
+  proof totals_add_up(plan, written, partition.names)
+  var items = spaced, bounds = spaced_bounds
+  if count < items.size / 2 {
+    spec old_items = items
+    spec old_bounds = bounds
+    (items, bounds) = without_gaps(items, bounds, written)
+    proof gaps_change_nothing(plan, written, old_items, old_bounds, items, bounds)
+  }
+
+  firsts = if starts.is_narrow(items.size) {
+    row_starts<u32>(names, size, bounds, written)
+  } else {
+    row_starts<Int>(names, size, bounds, written)
+  }
+
+  rows = Rows { starts: firsts, items }
+  batch_bits = batches.bits_for(node_count)
+  prove every name in partition.names {
+    rows.listed(name + (Int(name) >> batch_bits)) == plan.grouping.targets(name)
+  } by {
+    prove has_node(partition.names, name) and Int(name) >> batch_bits == name / size
+    row_is_found(plan, written, bounds, rows, name)
+  }
+
+  self_linked = lone_knots(node_count, written)
+  proof lone_knots_are_found(plan, written)
+  GroupLinks { rows, batch_bits, count, self_linked }
+}
+
+// Returns all the rows, where each batch's start, and what each batch has written.
+fn write_batches(
+  graph: Graph,
+  partition: Partition,
+  size: Size,
+) -> (List<Node>, List<Int>, List<Written>) {
+  spec plan = Plan {
+    grouping: Grouping.of(graph, partition),
+    names: partition.name_numbers.set,
+    size,
+  }
+
+  proved require partition.name_of.size == graph.forward.row_count() and size > 0 and size % 64 == 0
+  claim result.1.size == result.2.size + 1
+    and plan.is_written(result.2)
+    and plan.is_placed(result.0, result.1, result.2.size)
+
+  node_count = graph.node_count()
+  from_giants = partition.giants.map(giant => targets_of_giant(graph, partition, giant))
+  bounds = batches.bounds_of(parallel.filled_by(node_count.ceil_div(size), k => {
+    room_for(graph, partition, from_giants, k * size, min(k * size + size, node_count))
+  }))
+
   var items = List.filled(bounds[bounds.size - 1], u32(0))
   written = parallel.map_parts(edit items, bounds, (k, edit own) => {
+    invariant plan.is_placed(items, bounds, k)
+
     write_batch(graph, partition, from_giants, k * size, min(k * size + size, node_count), edit own)
   })
 
-  count = written.sum(batch => batch.total)
-  if count < items.size / 2 { (items, bounds) = without_gaps(items, bounds, written) }
+  (items, bounds, written)
+}
 
-  var self_linked = NodeSet.empty(node_count)
-  for batch in written {
-    for node in batch.self_linked { self_linked.add(node) }
+fn lone_knots(node_count: Size, written: [Written]) -> NodeSet {
+  claim result.node_count == node_count and result.words.size == node_count.ceil_div(64)
+  claim every node: Int {
+    result.holds(node) == any batch in written { has_node(batch.self_linked, node) }
   }
 
-  names = partition.name_numbers.set
-  firsts = if starts.is_narrow(items.size) {
-    row_starts<u32>(names, node_count, bounds, written)
-  } else {
-    row_starts<Int>(names, node_count, bounds, written)
+  var knots = NodeSet.empty(node_count)
+  for k, batch in written {
+    invariant knots.node_count == node_count and knots.words.size == node_count.ceil_div(64)
+    invariant every node: Int {
+      knots.holds(node) == any j in 0..k { has_node(written[j].self_linked, node) }
+    }
+
+    node_set.mark_all(edit knots.words, batch.self_linked)
   }
 
-  GroupLinks {
-    rows: Rows { starts: firsts, items },
-    batch_bits: size.trailing_zeros(),
-    count,
-    self_linked,
-  }
+  knots
 }
 
 // Most of a giant's links stay inside it. So this never reads them, and has the other nodes look
 // for a link from the giant, in parallel.
 fn targets_of_giant(graph: Graph, partition: Partition, giant: Giant) -> List<Node> {
+  proved require partition.name_of.size == graph.forward.row_count()
+    and is_set_of(giant.nodes, partition.name_of, giant.name)
+  claim result == Grouping.of(graph, partition).targets(giant.name)
+
   outside = NodeSet.full(graph.node_count()).without(giant.nodes)
-  probe.linked_to(graph.backward, giant.nodes, outside).image(partition.name_of).list()
+  linked = probe.linked_to(graph.backward, giant.nodes, outside)
+  spec grouping = Grouping.of(graph, partition)
+  proof giant_leads_there(grouping, graph.backward, giant)
+  prove every node, name in partition.name_of {
+    linked.holds(node) == (name != giant.name and grouping.leads(giant.name, node))
+  }
+
+  targets = linked.image(partition.name_of).list()
+  proof targets_are_known(grouping, giant.name, targets)
+  targets
 }
 
 // The most that a batch could write, which is all of its groups' links before repeats are dropped.
@@ -112,30 +224,56 @@ simd fn write_batch(
   graph: Graph,
   partition: Partition,
   from_giants: [List<Node>],
-  start: Int,
-  end: Int,
+  start: Size,
+  end: Size,
   edit out: [Node],
 ) -> Written {
-  proved require start >= 0 and start % 64 == 0
+  spec grouping = Grouping.of(graph, partition)
+  spec own_names = partition.name_numbers.set.members_in(start, end)
+
+  proved require partition.name_of.size == graph.forward.row_count()
+  proved require start % 64 == 0 and (end % 64 == 0 or end == partition.name_of.size)
+  proved require every k, giant in partition.giants {
+    from_giants.get(k) is some(row) and row == grouping.targets(giant.name)
+  }
+
+  claim result.describes(grouping, own_names)
+    and result.total <= out.size
+    and out[..result.total] == grouping.rows_of(own_names)
 
   var self_linked = List<Node>(), links = List<Node>(), picked = [u32(0); run_links]
   names = partition.name_numbers.set.list_in(start, end)
+  proof node_set.members_are_known(partition.name_numbers.set, names, start, end)
+  prove every name in names {
+    has_node(names, name) and is_named(partition.name_of, name, name)
+  }
 
   var sizes = List.filled(names.size, u32(0))
   var ends = List.filled(run_links, 0)
   var total: Size = 0
-  var done = 0
+  var done: Size = 0
   while done < names.size {
+    invariant done <= names.size
+      and total <= out.size
+      and out[..total] == grouping.rows_of(names[..done])
+    invariant are_sizes(grouping, names[..done], sizes)
+      and are_lone_knots(grouping, names[..done], self_linked)
+
+    spec earlier = out[..total]
     if partition.giants.find_where(giant => giant.name == names[done]) is some(k) {
       out[total..total + from_giants[k].size].copy_from(from_giants[k])
       sizes[done] = u32(from_giants[k].size)
       total += from_giants[k].size
+      prove out[..total] == earlier + grouping.targets(names[done])
+      prove names[..done + 1] == names[..done] + [names[done]]
       done += 1
       continue
     }
 
     run = copy_links(graph.forward, partition, names[done..], edit links, edit ends)
+    spec copied = links
     rename(partition, edit links[..ends[run - 1]], edit picked)
+    proof renaming_finds_groups(grouping, names[done..done + run], copied, links, ends)
 
     total += sort_rows(
       partition,
@@ -145,7 +283,10 @@ simd fn write_batch(
       edit out[total..],
       edit sizes[done..],
       edit self_linked,
+      proof_only(graph.forward),
     )
+    prove out[..total] == earlier + grouping.rows_of(names[done..done + run])
+    prove names[..done + run] == names[..done] + names[done..done + run]
     done += run
   }
 
@@ -161,15 +302,44 @@ simd fn sort_rows(
   edit out: [Node],
   edit sizes: [u32],
   edit self_linked: List<Node>,
+  forward: ProofOnly<Rows>,
 ) -> Size {
+  spec grouping = Grouping { links: forward, name_of: partition.name_of }
+
+  proved require are_renamed_links(grouping, names, links, ends)
+  proved require every name in names { name < partition.name_of.size }
+  claim result <= out.size
+    and out[..result] == grouping.rows_of(names)
+    and are_sizes(grouping, names, sizes)
+  claim every node: Int {
+    has_node(self_linked, node)
+      == (has_node(old self_linked, node)
+        or (has_node(names, node) and grouping.is_lone_knot(node)))
+  }
+
   var from: Size = 0, total: Size = 0
   for k, name in names {
+    invariant from == start_of(ends, k)
+      and total <= out.size
+      and out[..total] == grouping.rows_of(names[..k])
+    invariant are_sizes(grouping, names[..k], sizes)
+    invariant every node: Int {
+      has_node(self_linked, node)
+        == (has_node(old self_linked, node)
+          or (has_node(names[..k], node) and grouping.is_lone_knot(node)))
+    }
+
+    spec earlier = out[..total]
     out.prefetch(total + 256)
     (size, has_own) =
       small_sort.sort_distinct(links[from..], ends[k] - from, name, edit out[total..])
+    prove links[from..][..ends[k] - from] == links[from..ends[k]]
+    proof targets_are_known(grouping, name, out[total..][..size])
     if has_own and not partition.tangles.set.has(name) { self_linked.push(name) }
     sizes[k] = u32(size)
     total += size
+    prove out[..total] == earlier + grouping.targets(name)
+    prove names[..k + 1] == names[..k] + [name]
     from = ends[k]
   }
 
@@ -184,91 +354,293 @@ simd fn copy_links(
   names: [Node],
   edit links: List<Node>,
   edit ends: [Int],
-) -> Int {
+) -> Size {
+  spec grouping = Grouping { links: forward, name_of: partition.name_of }
+
+  proved require every name in names { is_named(partition.name_of, name, name) }
+  claim result <= names.size and are_copied_links(grouping, names[..result], links, ends)
+
   var count: Size = 0
   for k, name in names.first_items(ends.size) {
+    invariant count == start_of(ends, k)
+      and count <= links.size
+      and are_copied_links(grouping, names[..k], links, ends)
+
     if count >= run_links { return k }
     forward.prefetch_ahead(names, k)
+    spec old_links = links
+    spec old_ends = ends
     if partition.tangles.set.has(name) {
       listed = partition.tangle_members
       number = partition.tangles.of(name)
       if listed.size_of(number) == 0 { return k }
-      for at in listed.starts.at(number)..listed.starts.at(Int(number) + 1) {
-        forward.prefetch_ahead(listed.items, at)
-        count = forward.copy_row(listed.items[at], edit links, count)
-      }
+      count = copy_members(forward, listed, number, edit links, count)
     } else {
       count = forward.copy_row(name, edit links, count)
     }
 
     ends[k] = count
+    prove every node: Int {
+      has_node(links[start_of(old_ends, k)..count], node) == grouping.leads(name, node)
+    }
+
+    proof copy_grows(grouping, names, k, old_links, old_ends, links, ends)
   }
 
   min(names.size, ends.size)
 }
 
+// Copies the links of a tangle's members into `links` from `start` on, and returns where they end.
+inline fn copy_members(
+  forward: Rows,
+  members: Rows,
+  tangle: u32,
+  edit links: List<Node>,
+  start: Size,
+) -> Size {
+  proved require members.has_row(tangle) and start <= links.size
+  claim start <= result <= links.size and links[..start] == (old links)[..start]
+  claim every node: Int {
+    has_node(links[start..result], node) == forward.any_leads(members.listed(tangle), node)
+  }
+
+  var count = start
+  first = members.starts.at(tangle)
+  for at in first..members.starts.at(Int(tangle) + 1) {
+    invariant start <= count <= links.size and links[..start] == (old links)[..start]
+    invariant every node: Int {
+      has_node(links[start..count], node) == forward.any_leads(members.items[first..at], node)
+    }
+
+    spec earlier = links[start..count]
+    forward.prefetch_ahead(members.items, at)
+    count = forward.copy_row(members.items[at], edit links, count)
+    prove links[start..count] == earlier + forward.listed(members.items[at])
+  }
+
+  count
+}
+
 // Replaces each node with its group's name. The sets are asked first, since they fit in the cache.
 // Each loop picks out the positions that the next has to look at, with no branches.
 simd fn rename(partition: Partition, edit nodes: [Node], edit picked: [u32; run_links]) {
-  (renamed, name_of) = (partition.renamed.words[..], partition.name_of[..])
-  for start in 0..nodes.size by run_links {
-    edit run = nodes[start..].first_items(run_links)
-    var count: Size = 0
-    if partition.giants.is_empty() {
-      for at, node in run {
-        picked[count] = u32(at)
-        count += Int(node_set.is_marked(renamed, node))
-      }
-    } else {
-      for at in 0..run.size { picked[at] = u32(at) }
-      count = run.size
-      for giant in partition.giants {
-        (name, members) = (giant.name, giant.nodes.words[..])
-        count = keep_if(edit picked[..count], at => {
-          is_member = node_set.is_marked(members, run[at])
-          run[at] ^= (run[at] ^ name) * u32(is_member)
-          not is_member
-        })
-      }
+  claim every k, name in nodes { is_renamed(partition.name_of, (old nodes)[k], name) }
 
-      count = keep_if(edit picked[..count], at => node_set.is_marked(renamed, run[at]))
+  for number in 0..nodes.size.ceil_div(run_links) {
+    invariant every k, name in nodes {
+      if k < number * run_links {
+        is_renamed(partition.name_of, (old nodes)[k], name)
+      } else {
+        name == (old nodes)[k]
+      }
     }
 
-    for at in picked[..count] { run[at] = name_of[run[at]] }
+    rename_run(partition, edit nodes.chunk_up_to(number, run_links), edit picked)
   }
 }
 
+inline fn rename_run(partition: Partition, edit nodes: [Node], edit picked: [u32; run_links]) {
+  require nodes.size <= run_links
+  claim every k, name in nodes { is_renamed(partition.name_of, (old nodes)[k], name) }
+
+  (renamed, name_of) = (partition.renamed.words[..], partition.name_of[..])
+  var count: Size = 0
+  if partition.giants.is_empty() {
+    for at, node in nodes {
+      invariant count <= at and is_rising(picked[..count])
+      invariant every k: Int {
+        has_node(picked[..count], k) == (0 <= k < at and is_in(renamed, nodes[k]))
+      }
+
+      invariant every earlier in picked[..count] { earlier < at }
+
+      spec before = picked[..count]
+      picked[count] = u32(at)
+      count += Int(node_set.is_marked(renamed, node))
+      prove picked[..count] == before + if is_in(renamed, node) { [u32(at)] } else { [] }
+    }
+  } else {
+    count = name_giants(partition, edit nodes, edit picked[..nodes.size])
+    spec unnamed = picked[..count]
+    count = keep_marked(renamed, nodes, edit picked[..count])
+    proof others_keep_their_names(partition, old nodes, nodes, unnamed, picked[..count])
+  }
+
+  prove are_picked(picked[..count], name_of, old nodes, nodes)
+  for k, at in picked[..count] {
+    invariant are_picked(picked[k..count], name_of, old nodes, nodes)
+
+    nodes[at] = name_of[nodes[at]]
+  }
+}
+
+// Renames the nodes that are in giants, and picks the others.
+inline fn name_giants(partition: Partition, edit nodes: [Node], edit picked: [u32]) -> Size {
+  proved require picked.size == nodes.size
+  claim result <= picked.size
+    and are_outside(picked[..result], partition.giants, partition.name_of, old nodes, nodes)
+
+  for at in 0..picked.size { picked[at] = u32(at) }
+  prove every at in 0..picked.size { picked[at] == at and has_node(picked, at) }
+
+  var count = picked.size
+  for k, giant in partition.giants {
+    invariant 0 <= count <= picked.size
+      and are_outside(picked[..count], partition.giants[..k], partition.name_of, old nodes, nodes)
+
+    spec old_picks = picked[..count]
+    spec earlier = nodes
+    count = name_members(giant.name, giant.nodes.words, edit nodes, edit picked[..count])
+    proof giant_is_named(
+      partition.giants,
+      k,
+      partition.name_of,
+      old nodes,
+      earlier,
+      nodes,
+      old_picks,
+      picked[..count],
+    )
+  }
+
+  count
+}
+
+// Gives a name to the picked nodes that are its members, and keeps the other picks.
+inline fn name_members(name: Node, members: [u64], edit nodes: [Node], edit picked: [u32]) -> Size {
+  proved require is_rising(picked)
+  claim result <= picked.size and are_kept(picked[..result], old picked, members, old nodes, false)
+  claim are_named(name, members, old picked, old nodes, nodes)
+
+  var count: Size = 0
+  for k in 0..picked.size {
+    invariant count <= k and are_kept(picked[..count], (old picked)[..k], members, old nodes, false)
+    invariant every j in k..picked.size { picked[j] == (old picked)[j] }
+    invariant are_named(name, members, (old picked)[..k], old nodes, nodes)
+
+    spec before = picked[..count]
+    at = picked[k]
+    is_member = node_set.is_marked(members, nodes[at])
+    prove not has_node((old picked)[..k], at) and nodes[at] == (old nodes)[at]
+    nodes[at] = either(is_member, name, nodes[at])
+    picked[count] = at
+    count += Int(not is_member)
+    prove every other: Int {
+      has_node((old picked)[..k + 1], other) == (other == at or has_node((old picked)[..k], other))
+    }
+
+    proof keeping_grows(before, picked[..count], old picked, k, members, old nodes, false)
+  }
+
+  count
+}
+
+// An `if` that's sure to have no branch.
+inline fn either(is_first: Bool, first: Node, second: Node) -> Node {
+  claim result == if is_first { first } else { second }
+
+  second ^ ((second ^ first) * u32(is_first))
+}
+
+// Keeps the picks whose nodes are marked.
+inline fn keep_marked(marks: [u64], nodes: [Node], edit picked: [u32]) -> Size {
+  proved require is_rising(picked)
+  claim result <= picked.size and are_kept(picked[..result], old picked, marks, nodes, true)
+
+  var count: Size = 0
+  for k in 0..picked.size {
+    invariant count <= k and are_kept(picked[..count], (old picked)[..k], marks, nodes, true)
+    invariant every j in k..picked.size { picked[j] == (old picked)[j] }
+
+    spec before = picked[..count]
+    at = picked[k]
+    picked[count] = at
+    count += Int(node_set.is_marked(marks, nodes[at]))
+    proof keeping_grows(before, picked[..count], old picked, k, marks, nodes, true)
+  }
+
+  count
+}
+
 fn without_gaps(items: [Node], bounds: [Int], written: [Written]) -> (List<Node>, List<Int>) {
+  claim are_moved(written, written.size, items, bounds, result.0, result.1)
+    and result.1.size == written.size + 1
+
   closed = batches.bounds_of(written.map(batch => batch.total))
   var kept = List.filled(closed[written.size], u32(0))
-  parallel.parts(
-    edit kept,
-    closed,
-    (k, edit own) => own.copy_from(items[bounds[k]..].first_items(own.size)),
-  )
+  parallel.parts(edit kept, closed, (k, edit own) => {
+    invariant are_moved(written, k, items, bounds, kept, closed)
+
+    own.copy_from(items[bounds[k]..bounds[k] + own.size])
+  })
+
   (kept, closed)
 }
 
-// Batch k's rows start at `bounds[k]`.
+// Batch k has `size` nodes, and its rows start at `bounds[k]`.
 fn row_starts<S: Start + Plain>(
   names: NodeSet,
-  node_count: Size,
+  size: Size,
   bounds: [Int],
   written: [Written],
 ) -> Starts {
-  size = batches.size_for(node_count)
+  proved require size > 0 and size % 64 == 0 and names.is_over(names.node_count)
+  proved require written.size == names.node_count.ceil_div(size) and bounds.size == written.size + 1
+  claim result.count() == names.node_count + written.size
+  claim every k, batch in written {
+    every j, name in batch_names(names, size, k) {
+      j < batch.sizes.size
+        and result.value(name + k) == bounds[k] + batch.sizes[..j].sum()
+        and result.value(name + k + 1) == bounds[k] + batch.sizes[..j + 1].sum()
+    }
+  }
+
+  node_count = names.node_count
   var firsts = List.filled(node_count + written.size, S.from_int(0))
-  firsts.parallel_chunks(size + 1, (slot, edit own) => {
-    k = slot / (size + 1)
-    var at = bounds[k], done = 0
-    sizes = written[k].sizes[..]
-    names.each_in(k * size, k * size + own.size - 1, name => {
-      own[name - k * size] = S.from_int(at)
-      at += sizes[done]
-      done += 1
-      own[name - k * size + 1] = S.from_int(at)
-    })
+  parallel.each_index(written.size, k => {
+    invariant every done in 0..k {
+      are_starts(
+        firsts.chunk_up_to(done, size + 1),
+        done * size,
+        batch_names(names, size, done),
+        written[done].sizes,
+        bounds[done],
+      )
+    }
+
+    own_names = names.list_in(k * size, min(k * size + size, node_count))
+    proof node_set.members_are_known(names, own_names, k * size, min(k * size + size, node_count))
+    write_starts(
+      own_names,
+      k * size,
+      written[k].sizes,
+      bounds[k],
+      edit firsts.chunk_up_to(k, size + 1),
+    )
   })
 
   S.pack(firsts)
+}
+
+// `firsts` has a slot for each node from `first` on, and one more.
+fn write_starts<S: Start + Plain>(
+  names: [Node],
+  first: Size,
+  sizes: [u32],
+  start: Int,
+  edit firsts: [S],
+) {
+  proved require is_rising(names)
+  claim are_starts(firsts, first, names, sizes, start)
+
+  var at = start
+  for k, name in names {
+    invariant k <= sizes.size
+      and at == start + sizes[..k].sum()
+      and are_starts(firsts, first, names[..k], sizes, start)
+
+    firsts[name - first] = S.from_int(at)
+    at += sizes[k]
+    firsts[name - first + 1] = S.from_int(at)
+  }
 }

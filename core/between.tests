@@ -29,8 +29,15 @@ test "wide starts are the same as narrow ones" {
     self_linked: [],
   })
 
-  narrow = row_starts<u32>(names, 300, [0, 600, 700], written)
-  wide = row_starts<Int>(names, 300, [0, 1 << 32, 1 << 33], written)
+  narrow = row_starts<u32>(names, 256, [0, 600, 700], written)
+  wide = row_starts<Int>(names, 256, [0, 1 << 32, 1 << 33], written)
   expect narrow.at(256) == 512 and narrow.at(257) == 600 and narrow.at(301) == 688
   expect wide.at(256) == 512 and wide.at(257) == 1 << 32 and wide.at(301) == (1 << 32) + 88
+}
+
+test "the picks whose nodes are marked come first, in order" (nodes: List<u8>, marks: [u64; 4]) {
+  all = List.filled_by(nodes.size, at => u32(at))
+  var picked = copy all
+  count = keep_marked(marks, nodes.map(node => u32(node)), edit picked)
+  expect picked[..count] == all.filter(at => node_set.is_marked(marks, nodes[at]))
 }

@@ -160,26 +160,12 @@ inline fn mark_targets(along: Rows, nodes: [Node], edit buffer: [Node], edit mar
 
     (node_count, link_count) = along.copy_some(nodes[done..], edit buffer)
     targets = if node_count == 0 { along.row(nodes[done]) } else { buffer[..link_count] }
-    mark_all(targets, edit marks)
+    node_set.mark_all(edit marks, targets)
     prove every node: Int {
       along.any_leads(nodes[..done + max(node_count, 1)], node)
         == (along.any_leads(nodes[..done], node) or has_node(targets, node))
     }
 
     done += max(node_count, 1)
-  }
-}
-
-inline fn mark_all(nodes: [Node], edit marks: [u64]) {
-  claim every node: Int {
-    is_in(marks, node) == (is_in(old marks, node) or has_node(nodes, node))
-  }
-
-  for k, node in nodes {
-    invariant every other: Int {
-      is_in(marks, other) == (is_in(old marks, other) or has_node(nodes[..k], other))
-    }
-
-    node_set.mark(edit marks, node)
   }
 }

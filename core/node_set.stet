@@ -36,6 +36,21 @@ pub spec fn has_node(nodes: [Node], node: Int) -> Bool {
   any other in nodes { other == node }
 }
 
+// The nodes in `start..end` that pass a test, lowest first.
+pub spec fn nodes_where(start: Int, end: Int, test: fn(Int) -> Bool) -> [Node] {
+  decreases max(end - start, 0)
+
+  if end <= start { return [] }
+  last = end - 1
+  nodes_where(start, last, test)
+    + if 0 <= last <= u32.max_value() and test(last) { [u32(last)] } else { [] }
+}
+
+pub spec fn NodeSet.members_in(self, start: Int, end: Int) -> [Node] {
+  opaque
+  nodes_where(start, end, node => @holds(node))
+}
+
 // How many members are below a node.
 pub spec fn rank(words: [u64], node: Int) -> Int {
   opaque
@@ -476,13 +491,27 @@ fn add_words(sets: [NodeSet], first: Size, edit words: [u64]) {
   }
 }
 
-// These two are for a set's bare words, which a hot loop can keep in registers.
+// These three are for a set's bare words, which a hot loop can keep in registers.
 pub inline fn mark(edit marks: [u64], node: Node) {
   claim every other: Int {
     is_in(marks, other) == (is_in(old marks, other) or other == node)
   }
 
   marks[node / 64] |= bit_of(node)
+}
+
+pub inline fn mark_all(edit marks: [u64], nodes: [Node]) {
+  claim every node: Int {
+    is_in(marks, node) == (is_in(old marks, node) or has_node(nodes, node))
+  }
+
+  for k, node in nodes {
+    invariant every other: Int {
+      is_in(marks, other) == (is_in(old marks, other) or has_node(nodes[..k], other))
+    }
+
+    mark(edit marks, node)
+  }
 }
 
 pub inline fn is_marked(marks: [u64], node: Node) -> Bool {

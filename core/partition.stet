@@ -52,18 +52,20 @@ pub spec fn are_members(members: [Node], name_of: [Node], name: Int) -> Bool {
     and every node: Int { has_node(members, node) == is_named(name_of, node, name) }
 }
 
+pub spec fn is_set_of(members: NodeSet, name_of: [Node], name: Int) -> Bool {
+  members.is_over(name_of.size)
+    and every node: Int { members.holds(node) == is_named(name_of, node, name) }
+}
+
 pub spec fn is_giant(giants: [Giant], name: Int) -> Bool {
   any giant in giants { giant.name == name }
 }
 
 pub spec fn are_giants(giants: [Giant], name_of: [Node]) -> Bool {
   every giant in giants {
-    giant.nodes.is_over(name_of.size)
-      and is_tangle(name_of, giant.name)
+    is_tangle(name_of, giant.name)
       and are_members(giant.members, name_of, giant.name)
-      and every node: Int {
-        giant.nodes.holds(node) == is_named(name_of, node, giant.name)
-      }
+      and is_set_of(giant.nodes, name_of, giant.name)
   }
 }
 

@@ -336,3 +336,80 @@ pub proof fn ranks_differ(words: [u64]) {
     if b < a { rank_rises(words, b, a) }
   }
 }
+
+// Only one rising list has just those nodes.
+pub proof fn rising_list_is_known(nodes: [Node], start: Int, end: Int, test: fn(Int) -> Bool) {
+  require is_rising(nodes) and every node: Int {
+    has_node(nodes, node) == (start <= node < end and test(node))
+  }
+
+  decreases max(end - start, 0)
+  claim nodes == nodes_where(start, end, test)
+
+  if nodes.last() is some(last) { prove has_node(nodes, last) }
+  if start < end {
+    rest = if nodes.last() is some(last) and last == end - 1 {
+      nodes[..nodes.size - 1]
+    } else {
+      nodes
+    }
+
+    prove every node: Int {
+      has_node(rest, node) == (has_node(nodes, node) and node != end - 1)
+    }
+
+    rising_list_is_known(rest, start, end - 1, test)
+  }
+}
+
+pub proof fn nodes_are_rising(start: Int, end: Int, test: fn(Int) -> Bool) {
+  require 0 <= start and end <= 1 << 32
+  decreases max(end - start, 0)
+  claim is_rising(nodes_where(start, end, test))
+  claim every node: Int {
+    has_node(nodes_where(start, end, test), node) == (start <= node < end and test(node))
+  }
+
+  if start < end {
+    nodes_are_rising(start, end - 1, test)
+    prove every node in nodes_where(start, end - 1, test) {
+      has_node(nodes_where(start, end - 1, test), node)
+    }
+  }
+}
+
+pub proof fn members_are_known(set: NodeSet, nodes: [Node], start: Int, end: Int) {
+  require is_rising(nodes) and every node: Int {
+    has_node(nodes, node) == (start <= node < end and set.holds(node))
+  }
+
+  claim nodes == set.members_in(start, end)
+
+  unfold set.members_in(start, end)
+  rising_list_is_known(nodes, start, end, node => set.holds(node))
+}
+
+pub proof fn members_are_rising(set: NodeSet, start: Int, end: Int) {
+  require 0 <= start and end <= 1 << 32
+  claim is_rising(set.members_in(start, end))
+  claim every node: Int {
+    has_node(set.members_in(start, end), node) == (start <= node < end and set.holds(node))
+  }
+
+  unfold set.members_in(start, end)
+  nodes_are_rising(start, end, node => set.holds(node))
+}
+
+pub proof fn members_join(set: NodeSet, start: Int, middle: Int, end: Int) {
+  require start <= middle <= end
+  decreases end - middle
+  claim set.members_in(start, end) == set.members_in(start, middle) + set.members_in(middle, end)
+
+  unfold set.members_in(start, end)
+  unfold set.members_in(middle, end)
+  if middle < end {
+    members_join(set, start, middle, end - 1)
+    unfold set.members_in(start, end - 1)
+    unfold set.members_in(middle, end - 1)
+  }
+}

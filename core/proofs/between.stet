@@ -1,0 +1,435 @@
+// Why each group's row has just the groups that it links to.
+part of between
+
+spec fn Grouping.rows_of(self, names: [Node]) -> [Node] { names.flat_map(name => @targets(name)) }
+
+proof fn targets_are_known(grouping: Grouping, name: Int, row: [Node]) {
+  require is_naming(grouping.name_of) and is_rising(row)
+  require every other: Int {
+    has_node(row, other) == (other != name and grouping.joins(name, other))
+  }
+
+  claim row == grouping.targets(name)
+
+  unfold grouping.targets(name)
+  node_set.rising_list_is_known(
+    row,
+    0,
+    grouping.name_of.size,
+    other => other != name and grouping.joins(name, other),
+  )
+}
+
+pub proof fn targets_are_rising(grouping: Grouping, name: Int) {
+  require is_naming(grouping.name_of)
+  claim is_rising(grouping.targets(name))
+  claim every other: Int {
+    has_node(grouping.targets(name), other) == (other != name and grouping.joins(name, other))
+  }
+
+  unfold grouping.targets(name)
+  node_set.nodes_are_rising(
+    0,
+    grouping.name_of.size,
+    other => other != name and grouping.joins(name, other),
+  )
+}
+
+proof fn giant_leads_there(grouping: Grouping, backward: Rows, giant: Giant) {
+  require is_reverse(grouping.links, backward)
+    and is_set_of(giant.nodes, grouping.name_of, giant.name)
+  claim every node, name in grouping.name_of {
+    name == giant.name
+      or probe.is_linked(backward, node, giant.nodes.words) == grouping.leads(giant.name, node)
+  } by {
+    prove every member in backward.listed(node) {
+      backward.leads(node, member) and grouping.links.leads(member, node)
+    }
+  }
+}
+
+// Copying and renaming
+
+spec fn start_of(ends: [Int], k: Int) -> Int { ends.get(k - 1) else 0 }
+
+spec fn are_ends(ends: [Int], count: Int, room: Int) -> Bool {
+  count <= ends.size
+    and every k in 0..count { 0 <= start_of(ends, k) <= ends[k] <= ends[count - 1] <= room }
+}
+
+spec fn are_copied_links(grouping: Grouping, names: [Node], links: [Node], ends: [Int]) -> Bool {
+  are_ends(ends, names.size, links.size) and every k, name in names {
+    every node: Int {
+      has_node(links[start_of(ends, k)..ends[k]], node) == grouping.leads(name, node)
+    }
+  }
+}
+
+spec fn are_renamed_links(grouping: Grouping, names: [Node], links: [Node], ends: [Int]) -> Bool {
+  are_ends(ends, names.size, links.size) and every k, name in names {
+    every other: Int {
+      has_node(links[start_of(ends, k)..ends[k]], other) == grouping.joins(name, other)
+    }
+  }
+}
+
+proof fn copy_grows(
+  grouping: Grouping,
+  names: [Node],
+  k: Int,
+  old_links: [Node],
+  old_ends: [Int],
+  links: [Node],
+  ends: [Int],
+) {
+  spec start = start_of(old_ends, k)
+
+  require 0 <= k < min(names.size, ends.size)
+    and are_copied_links(grouping, names[..k], old_links, old_ends)
+  require old_ends.size == ends.size and every j in 0..k { ends[j] == old_ends[j] }
+  require 0 <= start <= ends[k] <= links.size
+    and start <= old_links.size
+    and links[..start] == old_links[..start]
+  require every node: Int {
+    has_node(links[start..ends[k]], node) == grouping.leads(names[k], node)
+  }
+
+  claim are_copied_links(grouping, names[..k + 1], links, ends)
+
+  prove are_ends(ends, k + 1, links.size)
+  prove every j in 0..k {
+    links[start_of(ends, j)..ends[j]] == old_links[start_of(old_ends, j)..old_ends[j]]
+  }
+}
+
+spec fn is_renamed(name_of: [Node], node: Node, name: Node) -> Bool {
+  node >= name_of.size or name_of[node] == name
+}
+
+proof fn renaming_finds_groups(
+  grouping: Grouping,
+  names: [Node],
+  copied: [Node],
+  links: [Node],
+  ends: [Int],
+) {
+  require is_graph(grouping.links) and grouping.links.row_count() == grouping.name_of.size
+  require names.size > 0
+    and are_copied_links(grouping, names, copied, ends)
+    and links.size == copied.size
+  require every at in 0..ends[names.size - 1] {
+    is_renamed(grouping.name_of, copied[at], links[at])
+  }
+
+  claim are_renamed_links(grouping, names, links, ends)
+
+  prove every k, name in names {
+    every other: Int {
+      has_node(links[start_of(ends, k)..ends[k]], other) == grouping.joins(name, other)
+    }
+  } by {
+    (before, after) = (copied[start_of(ends, k)..ends[k]], links[start_of(ends, k)..ends[k]])
+    prove every at, node in before {
+      has_node(before, node)
+        and grouping.leads(name, node)
+        and is_named(grouping.name_of, node, after[at])
+    }
+  }
+}
+
+// The picked nodes are as they were, and the others have been renamed.
+spec fn are_picked(picked: [u32], name_of: [Node], old_nodes: [Node], nodes: [Node]) -> Bool {
+  is_rising(picked)
+    and nodes.size == old_nodes.size
+    and (every at in picked { at < nodes.size })
+    and every at, node in nodes {
+      if has_node(picked, at) {
+        node == old_nodes[at]
+      } else {
+        is_renamed(name_of, old_nodes[at], node)
+      }
+    }
+}
+
+spec fn is_kept(at: Int, marks: [u64], nodes: [Node], if_marked: Bool) -> Bool {
+  nodes.get(at) is some(node) and is_in(marks, node) == if_marked
+}
+
+spec fn are_kept(kept: [u32], picked: [u32], marks: [u64], nodes: [Node], if_marked: Bool) -> Bool {
+  is_rising(kept) and every at: Int {
+    has_node(kept, at) == (has_node(picked, at) and is_kept(at, marks, nodes, if_marked))
+  }
+}
+
+proof fn keeping_grows(
+  before: [u32],
+  after: [u32],
+  picked: [u32],
+  k: Int,
+  marks: [u64],
+  nodes: [Node],
+  if_marked: Bool,
+) {
+  require 0 <= k < picked.size
+    and is_rising(picked)
+    and are_kept(before, picked[..k], marks, nodes, if_marked)
+  require after
+    == before + if is_kept(picked[k], marks, nodes, if_marked) { [picked[k]] } else { [] }
+  claim are_kept(after, picked[..k + 1], marks, nodes, if_marked)
+
+  prove every at in before { has_node(before, at) and at < picked[k] }
+}
+
+spec fn are_named(
+  name: Node,
+  members: [u64],
+  picked: [u32],
+  old_nodes: [Node],
+  nodes: [Node],
+) -> Bool {
+  nodes.size == old_nodes.size and every at, node in nodes {
+    node
+      == if has_node(picked, at) and is_in(members, old_nodes[at]) { name } else { old_nodes[at] }
+  }
+}
+
+// Like `are_picked`, and no picked node is in one of these giants.
+spec fn are_outside(
+  picked: [u32],
+  giants: [Giant],
+  name_of: [Node],
+  old_nodes: [Node],
+  nodes: [Node],
+) -> Bool {
+  are_picked(picked, name_of, old_nodes, nodes) and every at, node in nodes {
+    if has_node(picked, at) and name_of.get(node) is some(name) { not is_giant(giants, name) }
+  }
+}
+
+proof fn giant_is_named(
+  giants: [Giant],
+  k: Int,
+  name_of: [Node],
+  first: [Node],
+  before: [Node],
+  after: [Node],
+  picked: [u32],
+  kept: [u32],
+) {
+  require 0 <= k < giants.size and is_set_of(giants[k].nodes, name_of, giants[k].name)
+  require are_outside(picked, giants[..k], name_of, first, before)
+  require are_kept(kept, picked, giants[k].nodes.words, before, false)
+  require are_named(giants[k].name, giants[k].nodes.words, picked, before, after)
+  claim are_outside(kept, giants[..k + 1], name_of, first, after)
+
+  prove every at in kept { has_node(kept, at) }
+}
+
+proof fn others_keep_their_names(
+  partition: Partition,
+  first: [Node],
+  nodes: [Node],
+  picked: [u32],
+  kept: [u32],
+) {
+  require are_outside(picked, partition.giants, partition.name_of, first, nodes)
+  require are_kept(kept, picked, partition.renamed.words, nodes, true)
+  claim are_picked(kept, partition.name_of, first, nodes)
+
+  prove every at in kept { has_node(kept, at) }
+}
+
+// Batches
+
+spec fn are_sizes(grouping: Grouping, names: [Node], sizes: [u32]) -> Bool {
+  names.size <= sizes.size and every k, name in names { sizes[k] == grouping.targets(name).size }
+}
+
+spec fn are_lone_knots(grouping: Grouping, names: [Node], knots: [Node]) -> Bool {
+  every node: Int {
+    has_node(knots, node) == (has_node(names, node) and grouping.is_lone_knot(node))
+  }
+}
+
+spec fn Written.describes(self, grouping: Grouping, names: [Node]) -> Bool {
+  @total == grouping.rows_of(names).size
+    and are_sizes(grouping, names, @sizes)
+    and are_lone_knots(grouping, names, @self_linked)
+}
+
+spec fn batch_names(names: NodeSet, size: Int, k: Int) -> [Node] {
+  names.members_in(k * size, min(k * size + size, names.node_count))
+}
+
+// How the groups are cut into batches.
+spec data Plan { grouping: Grouping, names: NodeSet, size: Int }
+
+spec fn Plan.names_in(self, k: Int) -> [Node] { batch_names(@names, @size, k) }
+
+spec fn Plan.is_written(self, written: [Written]) -> Bool {
+  @size > 0
+    and written.size == (@names.node_count + @size - 1) / @size
+    and every k, batch in written { batch.describes(@grouping, @names_in(k)) }
+}
+
+// The first few batches' rows are in place.
+spec fn Plan.is_placed(self, items: [Node], bounds: [Int], count: Int) -> Bool {
+  count < bounds.size and every k in 0..count {
+    own = @grouping.rows_of(@names_in(k))
+    0 <= bounds[k]
+      and bounds[k] + own.size <= bounds[count] <= items.size
+      and items[bounds[k]..bounds[k] + own.size] == own
+  }
+}
+
+spec fn are_moved(
+  written: [Written],
+  count: Int,
+  items: [Node],
+  bounds: [Int],
+  kept: [Node],
+  closed: [Int],
+) -> Bool {
+  count <= min(written.size, bounds.size) and count < closed.size and every k in 0..count {
+    total = written[k].total
+    0 <= closed[k]
+      and closed[k] + total <= closed[count] <= kept.size
+      and 0 <= bounds[k]
+      and bounds[k] + total <= items.size
+      and kept[closed[k]..closed[k] + total] == items[bounds[k]..bounds[k] + total]
+  }
+}
+
+proof fn gaps_change_nothing(
+  plan: Plan,
+  written: [Written],
+  items: [Node],
+  bounds: [Int],
+  kept: [Node],
+  closed: [Int],
+) {
+  require plan.is_written(written) and plan.is_placed(items, bounds, written.size)
+  require are_moved(written, written.size, items, bounds, kept, closed)
+  claim plan.is_placed(kept, closed, written.size)
+}
+
+spec fn are_starts<S: Start + Plain>(
+  firsts: [S],
+  first: Int,
+  names: [Node],
+  sizes: [u32],
+  start: Int,
+) -> Bool {
+  names.size <= sizes.size and every k, name in names {
+    0 <= name - first < firsts.size - 1
+      and firsts[name - first].to_int() == start + sizes[..k].sum()
+      and firsts[name - first + 1].to_int() == start + sizes[..k + 1].sum()
+  }
+}
+
+proof fn sizes_add_up(grouping: Grouping, names: [Node], sizes: [u32], count: Int) {
+  require are_sizes(grouping, names, sizes) and 0 <= count <= names.size
+  decreases count
+  claim sizes[..count].sum() == grouping.rows_of(names[..count]).size
+
+  if count > 0 {
+    sizes_add_up(grouping, names, sizes, count - 1)
+    prove names[..count] == names[..count - 1] + [names[count - 1]]
+  }
+}
+
+proof fn row_is_in_rows(grouping: Grouping, names: [Node], sizes: [u32], j: Int) {
+  require are_sizes(grouping, names, sizes) and 0 <= j < names.size
+  claim sizes[..j].sum() <= sizes[..j + 1].sum() <= grouping.rows_of(names).size
+  claim grouping.rows_of(names)[sizes[..j].sum()..sizes[..j + 1].sum()]
+    == grouping.targets(names[j])
+
+  sizes_add_up(grouping, names, sizes, j)
+  prove names == names[..j] + [names[j]] + names[j + 1..]
+  prove grouping.rows_of(names)
+    == grouping.rows_of(names[..j]) + grouping.targets(names[j]) + grouping.rows_of(names[j + 1..])
+}
+
+proof fn name_has_batch(plan: Plan, written: [Written], name: Int) {
+  require plan.is_written(written)
+    and plan.names.is_over(plan.names.node_count)
+    and plan.names.node_count <= 1 << 32
+  require plan.names.holds(name)
+  claim 0 <= name / plan.size < written.size and has_node(plan.names_in(name / plan.size), name)
+
+  k = name / plan.size
+  prove k * plan.size <= name < k * plan.size + plan.size
+  node_set.members_are_rising(
+    plan.names,
+    k * plan.size,
+    min(k * plan.size + plan.size, plan.names.node_count),
+  )
+}
+
+proof fn row_is_found(plan: Plan, written: [Written], bounds: [Int], rows: Rows, name: Int) {
+  require plan.is_written(written) and plan.is_placed(rows.items, bounds, written.size)
+  require plan.names.is_over(plan.names.node_count)
+    and plan.names.node_count <= 1 << 32
+    and plan.names.holds(name)
+  require rows.starts.count() == plan.names.node_count + written.size
+  require every k, batch in written {
+    every j, own in plan.names_in(k) {
+      j < batch.sizes.size
+        and rows.starts.value(own + k) == bounds[k] + batch.sizes[..j].sum()
+        and rows.starts.value(own + k + 1) == bounds[k] + batch.sizes[..j + 1].sum()
+    }
+  }
+
+  claim rows.listed(name + name / plan.size) == plan.grouping.targets(name)
+
+  name_has_batch(plan, written, name)
+  k = name / plan.size
+  if plan.names_in(k).find_where(own => own == name) is some(j) {
+    row_is_in_rows(plan.grouping, plan.names_in(k), written[k].sizes, j)
+  }
+}
+
+proof fn lone_knots_are_found(plan: Plan, written: [Written]) {
+  require plan.is_written(written)
+    and is_naming(plan.grouping.name_of)
+    and are_names(plan.names, plan.grouping.name_of)
+  claim every node: Int {
+    plan.grouping.is_lone_knot(node) == any batch in written { has_node(batch.self_linked, node) }
+  } by {
+    if plan.grouping.is_lone_knot(node) { name_has_batch(plan, written, node) }
+  }
+}
+
+proof fn batches_add_up(plan: Plan, written: [Written], count: Int) {
+  require plan.is_written(written) and 0 <= count <= written.size
+  decreases count
+  claim written[..count].sum(batch => batch.total)
+    == plan.grouping.rows_of(
+      plan.names.members_in(0, min(count * plan.size, plan.names.node_count))
+    ).size
+
+  if count == 0 {
+    unfold plan.names.members_in(0, 0)
+  } else {
+    batches_add_up(plan, written, count - 1)
+    start = (count - 1) * plan.size
+    prove start < plan.names.node_count
+    node_set.members_join(plan.names, 0, start, min(start + plan.size, plan.names.node_count))
+  }
+}
+
+proof fn rows_add_up(grouping: Grouping, names: [Node]) {
+  claim grouping.rows_of(names).size == names.sum(name => grouping.targets(name).size)
+}
+
+proof fn totals_add_up(plan: Plan, written: [Written], names: [Node]) {
+  require plan.is_written(written)
+    and plan.names.is_over(plan.names.node_count)
+    and plan.names.is_listed_in(names)
+  claim written.sum(batch => batch.total) == names.sum(name => plan.grouping.targets(name).size)
+
+  batches_add_up(plan, written, written.size)
+  prove written.size * plan.size >= plan.names.node_count and written[..written.size] == written
+  rows_add_up(plan.grouping, names)
+  node_set.members_are_known(plan.names, names, 0, plan.names.node_count)
+}
