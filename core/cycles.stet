@@ -4,11 +4,50 @@
 // where they meet. In a giant knot they usually see only a tiny share of the nodes.
 import ./batches
 import ./digraph { Graph, Node }
-import ./partition { Partition }
+import ./node_set { NodeSet, has_node, is_rising, rank }
+import ./partition { Partition, are_members, is_named }
+import ./paths { are_names, are_together, is_graph, is_reverse, reaches, reaches_in }
 import ./rows { Rows, RowBatch }
+
+part proofs/cycles
+
+// Each node links to the next, and the last links to the first.
+pub spec fn is_cycle(links: Rows, cycle: [Node]) -> Bool {
+  cycle.size > 0 and every k, from in cycle { links.leads(from, cycle.get(k + 1) else cycle[0]) }
+}
+
+// No way out of the name and back takes fewer links than this, apart from a link to itself.
+pub spec fn has_no_cycle_below(links: Rows, name: Int, size: Int) -> Bool {
+  every last: Int {
+    every steps in 0..size - 1 {
+      not (last != name and links.leads(last, name) and reaches_in(links, name, last, steps))
+    }
+  }
+}
+
+pub spec fn is_example(links: Rows, name: Int, cycle: [Node]) -> Bool {
+  opaque
+  cycle.size > 1
+    and is_cycle(links, cycle)
+    and has_no_cycle_below(links, name, cycle.size)
+    and every k, node in cycle {
+      (node == name) == (k == 0) and are_together(links, name, node)
+    }
+}
+
+pub spec fn are_examples(cycles: Rows, links: Rows, tangles: NodeSet) -> Bool {
+  every name: Int {
+    if tangles.holds(name) {
+      is_example(links, name, cycles.listed(rank(tangles.words, name)))
+    }
+  }
+}
 
 // Has a row for each tangle.
 pub fn example_cycles(graph: Graph, partition: Partition) -> Rows {
+  proved require are_names(graph.forward, partition.name_of)
+  claim are_examples(result, graph.forward, partition.tangles.set)
+
   names = partition.tangles.set.list()
   built = batches.map(names.size, (start, end) => cycles_in(graph, partition, names, start, end))
   Rows.join(names.size, built)
@@ -18,11 +57,16 @@ simd fn cycles_in(
   graph: Graph,
   partition: Partition,
   names: [Node],
-  start: Int,
-  end: Int,
+  start: Size,
+  end: Size,
 ) -> RowBatch {
-  proved require start <= end
+  require start <= end <= names.size
+  proved require are_names(graph.forward, partition.name_of)
+    and partition.tangles.set.is_listed_in(names)
   claim result.spans(start, end)
+  claim every number in start..end {
+    is_example(graph.forward, names[number], result.listed(number))
+  }
 
   var cycles = RowBatch { first: start }
   var ahead = Search { side: 1 }
@@ -30,9 +74,10 @@ simd fn cycles_in(
   var sides = List<u8>()
   listed = partition.tangle_members
   for number in start..end {
-    invariant cycles.spans(start, number)
-
-    spec before = cycles
+    invariant cycles.spans(start, number) and ahead.side == 1 and behind.side == 2
+    invariant every done in start..number {
+      is_example(graph.forward, names[done], cycles.listed(done))
+    }
 
     // All the members are in one list, so looking ahead runs on into the next tangles.
     for at in listed.starts.at(number)..listed.starts.at(Int(number) + 1) {
@@ -46,8 +91,14 @@ simd fn cycles_in(
       partition.members(names[number])
     }
 
+    prove has_node(names, names[number])
+    prove are_members(members, partition.name_of, names[number])
+    proof members_are_a_group(graph.forward, partition.name_of, names[number], members)
+    spec before = cycles
     if members.size == 2 {
       cycles.items.extend(members)
+      proof pair_is_a_cycle(graph.forward, members)
+      prove cycles.items[before.items.size..] == members
     } else {
       knot = Knot(members, partition.name_of)
       if knot.slot_count() <= sides.size {
@@ -73,16 +124,25 @@ const dense_share = 16
 type Knot { members: [Node], name_of: [Node], name: Node, span: u32, is_dense: Bool }
 
 inline fn Knot.new(members: [Node], name_of: [Node]) -> Knot {
+  proved require members.size > 0 and are_members(members, name_of, members[0])
+  claim result.is_sound() and result.members == members and result.name == members[0]
+
   span = members[members.size - 1] - members[0]
   Knot { members, name_of, name: members[0], span, is_dense: span < members.size * dense_share }
 }
 
 inline fn Knot.slot_count(self) -> Size {
+  claim result == @slot_total()
+
   if @is_dense { Int(@span) + 1 } else { @members.size }
 }
 
 // Returns none if the node isn't a member. The name's slot is 0.
 inline fn Knot.slot_of(self, node: Node) -> Int? {
+  proved require @is_sound()
+  claim (result is not none) == has_node(@members, node)
+  claim if result is some(slot) { 0 <= slot < @slot_total() and @node_in(slot) == node }
+
   offset = node -% @name
   if offset > @span { return none }
   if @is_dense {
@@ -94,15 +154,21 @@ inline fn Knot.slot_of(self, node: Node) -> Int? {
 }
 
 // A node that a search has seen, and the position of the visit that led to it.
-data Visit { node: Node, parent: u32 }
+data Visit { node: Node, parent: u32, depth: ProofOnly<Size> }
 
-// One of the two searches. Its next level is the visits from `done` on.
-type Search { side: u8, visits: List<Visit> = [], done: Int = 0 }
+// One of the two searches. Its next level is the visits from `done` on, whose depth is `radius`.
+type Search {
+  side: u8,
+  visits: List<Visit> = [],
+  done: Size = 0,
+  radius: ProofOnly<Size> = proof_only(0),
+}
 
 inline fn Search.start_at(edit self, node: Node) {
   @visits.clear()
-  @visits.push(Visit { node, parent: 0 })
+  @visits.push(Visit { node, parent: 0, depth: proof_only(0) })
   @done = 0
+  @radius = proof_only(0)
 }
 
 // The positions of two visits, one of each search, whose nodes are linked.
@@ -117,7 +183,13 @@ inline fn add_shortest_cycle(
   edit behind: Search,
   edit cycle: List<Node>,
 ) {
+  proved require knot.is_sound() and is_group(graph.forward, knot.members)
+  proved require ahead.side == 1 and behind.side == 2
+  proved require knot.slot_total() <= sides.size
+    and every slot in 0..knot.slot_total() { sides[slot] == 0 }
+  claim ahead.side == 1 and behind.side == 2
   claim (old cycle).is_prefix_of(cycle)
+    and is_example(graph.forward, knot.name, cycle[old cycle.size..])
 
   ahead.start_at(knot.name)
   behind.start_at(knot.name)
@@ -125,11 +197,23 @@ inline fn add_shortest_cycle(
 
   // Each search takes a whole level at a time, so the first meeting closes a shortest cycle.
   loop {
+    invariant ahead.side == 1 and behind.side == 2 and cycle == old cycle
+    invariant ahead.is_ready(graph.forward, knot) and behind.is_ready(graph.backward, knot)
+    invariant ahead.is_marked_in(sides, behind, knot)
+
+    spec least = ahead.radius + behind.radius + 1
+    proof cycles_are_longer(graph.forward, graph.backward, knot, ahead, behind)
     if ahead.visits.size <= behind.visits.size {
       meeting = ahead.advance(graph.forward, behind, knot, edit sides) else continue
+      proof meeting_is_a_cycle(
+        graph.forward, graph.backward, knot, ahead, meeting.ours, behind, meeting.theirs, least,
+      )
       return add_cycle(ahead, meeting.ours, behind, meeting.theirs, edit cycle)
     } else {
       meeting = behind.advance(graph.backward, ahead, knot, edit sides) else continue
+      proof meeting_is_a_cycle(
+        graph.forward, graph.backward, knot, ahead, meeting.theirs, behind, meeting.ours, least,
+      )
       return add_cycle(ahead, meeting.theirs, behind, meeting.ours, edit cycle)
     }
   }
@@ -143,16 +227,38 @@ inline fn Search.advance(
   knot: Knot,
   edit sides: [u8],
 ) -> Meeting? {
+  proved require knot.is_sound()
+    and @is_ready(links, knot)
+    and @is_marked_in(sides, other, knot)
+    and other.has(knot.name)
+  claim @side == old @side
+  claim if result is some(meeting) {
+    @is_tree(links, knot)
+      and @meets(links, meeting.ours, other, meeting.theirs)
+      and @visits[meeting.ours].depth == old @radius
+  } else {
+    @is_ready(links, knot) and @is_marked_in(sides, other, knot)
+  }
+
   level_end = @visits.size
   if @done == level_end {
     panic("the two searches of a knot meet before either runs out")
   }
 
   for at in @done..level_end {
+    invariant @is_under_way(links, knot, at, level_end) and @is_marked_in(sides, other, knot)
+
     node = @visits[at].node
-    for next in links.row(node) {
+    targets = links.row(node)
+    for k, next in targets {
+      invariant @is_under_way(links, knot, at, level_end) and @is_marked_in(sides, other, knot)
+      invariant @visits[at].node == node
+        and every j in 0..k { @has_followed(knot, node, targets[j], @radius) }
+
       slot = knot.slot_of(next) else continue
       if next == node { continue }
+
+      prove links.leads(node, next)
       if sides[slot] & other.side != 0 {
         theirs = other.visits.find_last_where(visit => visit.node == next)
           else panic("a marked node was visited")
@@ -160,13 +266,18 @@ inline fn Search.advance(
       }
 
       if sides[slot] == 0 {
+        spec before = self
+        spec unmarked = sides
         sides[slot] = @side
-        @visits.push(Visit { node: next, parent: u32(at) })
+        @visits.push(Visit { node: next, parent: u32(at), depth: proof_only(@radius + 1) })
+        proof visit_is_added(before, self, links, knot, at, level_end, next)
+        proof mark_is_added(before, self, other, knot, unmarked, sides, slot)
       }
     }
   }
 
   @done = level_end
+  @radius = proof_only(@radius + 1)
   none
 }
 
@@ -178,6 +289,9 @@ fn add_cycle(
   first_home: Int,
   edit cycle: List<Node>,
 ) {
+  proved require ahead.has_parents() and behind.has_parents()
+  claim cycle == old cycle + joined(ahead, last_out, behind, first_home)
+
   cycle.push(ahead.visits[0].node)
   way_out = cycle.size
   ahead.add_way_back(last_out, edit cycle)
@@ -187,8 +301,13 @@ fn add_cycle(
 
 // Adds the nodes from a visit back to the search's start, which is left out.
 fn Search.add_way_back(self, from: Int, edit path: List<Node>) {
+  proved require @has_parents()
+  claim path == old path + @way_back(from)
+
   var at = from
   while at != 0 {
+    invariant path + @way_back(at) == old path + @way_back(from)
+
     path.push(@visits[at].node)
     at = @visits[at].parent
   }

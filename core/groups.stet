@@ -3,8 +3,8 @@ import ./between { GroupLinks }
 import ./cycles
 import ./digraph { Graph, Node }
 import ./naming
-import ./partition { Partition, is_naming }
-import ./paths { are_names, are_together, is_graph }
+import ./partition { Partition }
+import ./paths
 import ./rows { Rows }
 
 // A graph's strongly connected groups. Each is named by its lowest node.
@@ -16,7 +16,7 @@ pub type Groups { partition: Partition, cycles: Rows, knots: List<Node>, links: 
 // Finds the groups of nodes that can all reach each other, on all cores.
 pub fn Groups.of(graph: Graph) -> Groups {
   names = naming.group_names(graph)
-  proof names_are_a_naming(graph.forward, names)
+  proof paths.names_are_groups(graph.forward, names)
   partition = Partition(names)
   links = GroupLinks.of(graph, partition)
   knots = links.self_linked.union(partition.tangles.set).list()
@@ -60,13 +60,3 @@ pub fn Groups.targets(self, node: Node) -> [Node] {
 
 // The number of links in the graph between groups.
 pub fn Groups.link_count(self) -> Size { @links.count }
-
-proof fn names_are_a_naming(links: Rows, names: [Node]) {
-  require is_graph(links) and are_names(links, names)
-  claim is_naming(names)
-  claim every a, name in names {
-    every b, other in names { (name == other) == are_together(links, a, b) }
-  }
-
-  paths.paths_join(links)
-}

@@ -286,3 +286,14 @@ pub proof fn trimming_is_progress(links: Rows, living: NodeSet, left: NodeSet, n
 
   paths_join(links)
 }
+
+// Two nodes have the same name exactly when they're together.
+pub proof fn names_are_groups(links: Rows, names: [u32]) {
+  require is_graph(links) and are_names(links, names)
+  claim every node, name in names { name <= node and names[name] == name }
+  claim every a, name in names {
+    every b, other in names { (name == other) == are_together(links, a, b) }
+  }
+
+  paths_join(links)
+}
