@@ -11,5 +11,6 @@ pub type Graph = digraph.Graph
 pub type GraphError = digraph.GraphError
 pub type UnknownNode = digraph.UnknownNode
 pub type Groups = groups.Groups
+pub type Walk = digraph.Walk
 
 pub const max_nodes = digraph.max_nodes

@@ -61,7 +61,9 @@ pub spec fn GroupLinks.holds(self, grouping: Grouping, names: [Node]) -> Bool {
   @count == names.sum(name => grouping.targets(name).size)
     and @self_linked.is_over(grouping.name_of.size)
     and (every node: Int { @self_linked.holds(node) == grouping.is_lone_knot(node) })
-    and every name in names { @listed(name) == grouping.targets(name) }
+    and every name in names {
+      @rows.has_row(name + (Int(name) >> @batch_bits)) and @listed(name) == grouping.targets(name)
+    }
 }
 
 pub spec fn GroupLinks.listed(self, name: Int) -> [Node] {
@@ -111,7 +113,8 @@ pub fn GroupLinks.of(graph: Graph, partition: Partition) -> GroupLinks {
   rows = Rows { starts: firsts, items }
   batch_bits = batches.bits_for(node_count)
   prove every name in partition.names {
-    rows.listed(name + (Int(name) >> batch_bits)) == plan.grouping.targets(name)
+    rows.has_row(name + (Int(name) >> batch_bits))
+      and rows.listed(name + (Int(name) >> batch_bits)) == plan.grouping.targets(name)
   } by {
     prove has_node(partition.names, name) and Int(name) >> batch_bits == name / size
     row_is_found(plan, written, bounds, rows, name)

@@ -32,18 +32,61 @@ GraphError is Shown {
 pub type Graph { internal readonly forward: Rows, internal readonly backward: Rows }
   claim is_graph(@forward) and is_graph(@backward) and is_reverse(@forward, @backward)
 
-// Each node's rows have the far ends of all of its links, in order, and nothing else.
-internal spec fn Graph.holds(self, node_count: Int, links: [Link]) -> Bool {
-  are_rows_of(@forward, links, :from, node_count) and are_rows_of(@backward, links, :to, node_count)
+pub spec fn Graph.has_link(self, from: Int, to: Int) -> Bool { @forward.leads(from, to) }
+
+// Each of a walk's nodes links to the next.
+pub spec data Walk { nodes: List<Int> }
+
+pub spec fn Graph.has_walk(self, walk: Walk, from: Int, to: Int) -> Bool {
+  walk.nodes.first() == from
+    and walk.nodes.last() == to
+    and every k in 1..walk.nodes.size { @has_link(walk.nodes[k - 1], walk.nodes[k]) }
+}
+
+pub spec fn Graph.reaches(self, from: Int, to: Int) -> Bool {
+  opaque
+  any walk: Walk { @has_walk(walk, from, to) }
 }
 
 // Builds the graph of the nodes in `0..node_count`, on all cores. Links may come in any order, be
 // repeated, or lead from a node to itself. If several are bad, the failure names the first.
 pub fn Graph.new(node_count: Int, links: [Link]) -> Graph fails GraphError {
+  // It's refused exactly when it's bad.
   claim succeeds
     == (0 <= node_count <= max_nodes
       and every link in links { link.from < node_count and link.to < node_count })
-  claim if succeeds { result.holds(node_count, links) }
+
+  // The failure names the bad count, or else the first bad end.
+  claim if fails :bad_node_count(count) { count == node_count and not 0 <= count <= max_nodes }
+  claim if fails :unknown_node(bad) {
+    links.get(bad.position) is some(link)
+      and bad.node >= node_count
+      and bad.node == (if link.from >= node_count { link.from } else { link.to })
+      and every earlier in links[..bad.position] {
+        earlier.from < node_count and earlier.to < node_count
+      }
+  }
+
+  // It has every link that it was given, both ways and in order, and no others.
+  claim if succeeds {
+    result.node_count() == node_count and result.link_count() == links.size
+  }
+
+  claim if succeeds {
+    every node in 0..node_count {
+      result.targets(u32(node)) == links.filter(link => link.from == node).map(link => link.to)
+        and result.sources(u32(node))
+          == links.filter(link => link.to == node).map(link => link.from)
+    }
+  }
+
+  claim if succeeds {
+    every from: Int {
+      every to: Int {
+        result.has_link(from, to) == any link in links { link.from == from and link.to == to }
+      }
+    }
+  }
 
   if not 0 <= node_count <= max_nodes { fail :bad_node_count(node_count) }
 
@@ -54,7 +97,18 @@ pub fn Graph.new(node_count: Int, links: [Link]) -> Graph fails GraphError {
 fn both_ways(node_count: Size, links: [Link]) -> Graph fails KeyOutOfRange {
   proved require node_count <= max_nodes
   claim succeeds == every link in links { link.from < node_count and link.to < node_count }
-  claim if succeeds { result.holds(node_count, links) }
+  claim if succeeds {
+    are_rows_of(result.forward, links, :from, node_count)
+      and are_rows_of(result.backward, links, :to, node_count)
+  }
+
+  claim if succeeds {
+    every from: Int {
+      every to: Int {
+        result.has_link(from, to) == any link in links { link.from == from and link.to == to }
+      }
+    }
+  }
 
   var spool = Spool.new()
   forward = link_sort.rows_of(links, :from, node_count, node_count, edit spool)
@@ -64,7 +118,7 @@ fn both_ways(node_count: Size, links: [Link]) -> Graph fails KeyOutOfRange {
   Graph { forward, backward }
 }
 
-internal proof fn rows_have_links(rows: Rows, links: [Link], side: Side, node_count: Int) {
+proof fn rows_have_links(rows: Rows, links: [Link], side: Side, node_count: Int) {
   require are_rows_of(rows, links, side, node_count) and spool.keys_below(links, side, node_count)
   claim every key: Int {
     every value: Int {

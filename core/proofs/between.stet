@@ -380,7 +380,8 @@ proof fn row_is_found(plan: Plan, written: [Written], bounds: [Int], rows: Rows,
     }
   }
 
-  claim rows.listed(name + name / plan.size) == plan.grouping.targets(name)
+  claim rows.has_row(name + name / plan.size)
+    and rows.listed(name + name / plan.size) == plan.grouping.targets(name)
 
   name_has_batch(plan, written, name)
   k = name / plan.size

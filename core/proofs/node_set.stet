@@ -156,7 +156,7 @@ proof fn rank_of_word(words: [u64], i: Int) {
   unfold rank(words, 64 * i)
 }
 
-proof fn rank_of_node(words: [u64], node: Int) {
+pub proof fn rank_of_node(words: [u64], node: Int) {
   require 0 <= node < 64 * words.size
   claim rank(words, node) == rank(words, node / 64 * 64) + rank_in(words[node / 64], node % 64)
   claim rank(words, node / 64 * 64 + 64)
@@ -411,5 +411,18 @@ pub proof fn members_join(set: NodeSet, start: Int, middle: Int, end: Int) {
     members_join(set, start, middle, end - 1)
     unfold set.members_in(start, end - 1)
     unfold set.members_in(middle, end - 1)
+  }
+}
+
+pub proof fn rank_is_at_most_node(words: [u64], node: Int) {
+  require 0 <= node <= 64 * words.size
+  decreases node
+  claim 0 <= rank(words, node) <= node
+
+  if node == 0 {
+    rank_of_word(words, 0)
+  } else {
+    rank_is_at_most_node(words, node - 1)
+    next_rank(words, node - 1)
   }
 }
