@@ -200,6 +200,7 @@ inline fn add_shortest_cycle(
     invariant ahead.side == 1 and behind.side == 2 and cycle == old cycle
     invariant ahead.is_ready(graph.forward, knot) and behind.is_ready(graph.backward, knot)
     invariant ahead.is_marked_in(sides, behind, knot)
+    decreases ahead.work_left(sides) + behind.visits.size - behind.done
 
     spec least = ahead.radius + behind.radius + 1
     proof cycles_are_longer(graph.forward, graph.backward, knot, ahead, behind)
@@ -237,7 +238,9 @@ inline fn Search.advance(
       and @meets(links, meeting.ours, other, meeting.theirs)
       and @visits[meeting.ours].depth == old @radius
   } else {
-    @is_ready(links, knot) and @is_marked_in(sides, other, knot)
+    @is_ready(links, knot)
+      and @is_marked_in(sides, other, knot)
+      and @work_left(sides) < (old self).work_left(old sides)
   }
 
   level_end = @visits.size
@@ -247,11 +250,13 @@ inline fn Search.advance(
 
   for at in @done..level_end {
     invariant @is_under_way(links, knot, at, level_end) and @is_marked_in(sides, other, knot)
+    invariant @work_left(sides) == (old self).work_left(old sides)
 
     node = @visits[at].node
     targets = links.row(node)
     for k, next in targets {
       invariant @is_under_way(links, knot, at, level_end) and @is_marked_in(sides, other, knot)
+      invariant @work_left(sides) == (old self).work_left(old sides)
       invariant @visits[at].node == node
         and every j in 0..k { @has_followed(knot, node, targets[j], @radius) }
 
@@ -290,6 +295,7 @@ fn add_cycle(
   edit cycle: List<Node>,
 ) {
   proved require ahead.has_parents() and behind.has_parents()
+  proved require 0 <= last_out < ahead.visits.size and 0 <= first_home < behind.visits.size
   claim cycle == old cycle + joined(ahead, last_out, behind, first_home)
 
   cycle.push(ahead.visits[0].node)
@@ -301,12 +307,13 @@ fn add_cycle(
 
 // Adds the nodes from a visit back to the search's start, which is left out.
 fn Search.add_way_back(self, from: Int, edit path: List<Node>) {
-  proved require @has_parents()
+  proved require @has_parents() and 0 <= from < @visits.size
   claim path == old path + @way_back(from)
 
   var at = from
   while at != 0 {
-    invariant path + @way_back(at) == old path + @way_back(from)
+    invariant 0 <= at <= from and path + @way_back(at) == old path + @way_back(from)
+    decreases at
 
     path.push(@visits[at].node)
     at = @visits[at].parent

@@ -1,6 +1,6 @@
 // The nodes that a search has reached, but whose links it has yet to follow.
 import ./digraph { Node }
-import ./node_set { has_node, is_in }
+import ./node_set { count_of, has_node, is_in }
 import ./paths { reaches }
 import ./rows { Rows }
 
@@ -20,6 +20,9 @@ pub fn Frontier.push(edit self, node: Node) {
 
   @queue.push(node)
 }
+
+// How many more nodes' links a search could have to follow. Each step lowers it.
+pub spec fn Frontier.work_left(self, unseen: [u64]) -> Int { @nodes().size + count_of(unseen) }
 
 // The nodes of `within` that have been seen are all reached from the origin. Each is either in the
 // frontier, or has no link to one that's unseen.
@@ -143,6 +146,8 @@ pub inline fn Frontier.step(
     View { first, unseen, nodes: @nodes(), lane_size, mail }.follows(before, along, origin)
   }
 
+  claim @work_left(unseen) < (old self).work_left(old unseen)
+
   if @done * 2 > @queue.size {
     @queue.remove_range(0, @done)
     @done = 0
@@ -201,6 +206,8 @@ pub inline fn Frontier.admit(edit self, candidates: [Node], first: Node, edit un
 
   proved require first % 64 == 0
   claim View { ..before, unseen, nodes: @nodes() }.has_sifted(before, candidates)
+  claim @work_left(unseen) == (old self).work_left(old unseen)
+  claim (old self).nodes().is_prefix_of(@nodes())
 
   var no_mail = List<List<Node>>()
   sift(candidates, first, edit unseen, edit @queue, proof_only(@done), 1, edit no_mail[..])
@@ -225,14 +232,16 @@ inline fn sift(
   }
 
   proved require first % 64 == 0 and done <= queue.size
-  claim queue.size >= old queue.size
+  claim (old queue).is_prefix_of(queue)
+  claim queue.size + count_of(unseen) == old queue.size + count_of(old unseen)
   claim View { first, unseen, nodes: queue[done..], lane_size, mail }.has_sifted(before, candidates)
 
   var end = queue.size
   queue.grow_by(candidates.size, 0)
   edit slots = queue[..]
   for k, node in candidates {
-    invariant old queue.size <= end <= old queue.size + k
+    invariant old queue.size <= end <= old queue.size + k and (old queue).is_prefix_of(slots)
+    invariant end + count_of(unseen) == old queue.size + count_of(old unseen)
     invariant View { first, unseen, nodes: slots[done..end], lane_size, mail }.has_sifted(
       before,
       candidates[..k],

@@ -1,6 +1,6 @@
 // Extracts giant knots. A pivot's group is the nodes that it reaches and that also reach it.
 import ./digraph { Graph, Node }
-import ./node_set { NodeSet }
+import ./node_set { NodeSet, count_of }
 import ./paths { are_together, is_progress, is_whole }
 import ./reach { reach }
 
@@ -23,6 +23,7 @@ pub fn extract(graph: Graph, edit living: NodeSet, edit names: [Node]) {
   var misses = 0
   while misses < most_misses and living.count() * least_living_share > graph.node_count() {
     invariant is_progress(graph.forward, living, names)
+    decreases most_misses - misses + count_of(living.words)
 
     pivot = choose_pivot(graph, living, misses) else break
     group = group_of(graph, living, pivot) else {
@@ -34,7 +35,10 @@ pub fn extract(graph: Graph, edit living: NodeSet, edit names: [Node]) {
     group.fill(edit names, name)
 
     if group.count() * giant_share < living.count() { misses += 1 }
+    spec before = living
     living.remove_all(group)
+    proof node_set.parts_are_smaller(living.words, group.words, before.words)
+    proof node_set.member_is_counted(group.words, pivot)
   }
 }
 

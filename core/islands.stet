@@ -45,6 +45,7 @@ pub fn label(graph: Graph) -> List<Node> {
   proof links_are_joined(graph.forward, spread_labels, seams, joined)
   while parallel.find_where(labels, label => labels[label] != label) is not none {
     invariant has_same_roots(labels, joined)
+    decreases labels.sum(own => Int(own))
 
     labels = shortcut(labels)
   }
@@ -91,9 +92,13 @@ fn lower_labels(links: Rows, labels: [Node], start: Size, edit own: [Node]) {
 fn shortcut(labels: [Node]) -> List<Node> {
   proved require is_forest(labels)
   claim has_same_roots(result, labels)
+  claim if any own in labels { labels[own] != own } {
+    result.sum(own => Int(own)) < labels.sum(own => Int(own))
+  }
 
   next = parallel.map(labels, label => labels[label])
   proof shortcuts_keep_roots(labels, next)
+  proof lower_labels_add_up(labels, next)
   next
 }
 

@@ -5,7 +5,7 @@
 import parallel
 import ./digraph { Node }
 import ./frontier { Frontier, View, are_reached, is_mailed, is_search }
-import ./node_set { NodeSet, has_node, is_in }
+import ./node_set { NodeSet, count_of, has_node, is_in }
 import ./paths { reaches }
 import ./rows { Rows }
 
@@ -18,6 +18,10 @@ const round_links = 32_768
 
 // Lanes suit a frontier of `least` to `most` nodes, of which none has over `most_links`.
 pub data Limits { least: Int, most: Int, most_links: Int }
+
+pub spec fn Limits.is_hub(self, along: Rows, node: Int) -> Bool {
+  along.starts.value(node + 1) - along.starts.value(node) > @most_links
+}
 
 // `mail[k]` has the nodes that are bound for lane k, and each lane has `size` nodes.
 type Lane { first: Node where it % 64 == 0, size: u32, frontier: Frontier, mail: List<List<Node>> }
@@ -33,8 +37,11 @@ pub fn search(
   within: ProofOnly<NodeSet>,
 ) -> List<Node> {
   proved require is_search(along, origin, within.words, unseen.words, nodes)
+  proved require limits.least > 0 and nodes.size > 0
+  proved require every node in nodes { not limits.is_hub(along, node) }
   claim is_search(along, origin, within.words, unseen.words, result)
   claim unseen.node_count == old unseen.node_count
+  claim result.size + count_of(unseen.words) < nodes.size + count_of(old unseen.words)
 
   lane_words = unseen.words.size.ceil_div(lane_count)
   count = unseen.words.size.ceil_div(lane_words)
@@ -44,13 +51,33 @@ pub fn search(
   edit words = unseen.words[..]
   var is_last_round = false
   spec task = Task { along, origin, within: within.words, lane_words }
+  spec all_work = work_left(words, lanes)
+  prove has_node(nodes, nodes[0]) and is_waiting(lanes, nodes[0])
+  prove every lane in lanes {
+    if lane.frontier.nodes().first() is some(oldest) { is_waiting(lanes, oldest) }
+  }
+
   loop {
     invariant task.is_shared(words, lanes, sent, 0, 0)
       and lanes.size == count
       and sent.size == count
+    invariant work_left(words, lanes) < all_work
+      or (work_left(words, lanes) == all_work
+        and not is_last_round
+        and any lane in lanes { lane.can_run(along, limits) })
+    decreases if is_last_round { 0 } else { 1 + work_left(words, lanes) }
+
+    spec round = Round {
+      along,
+      limits,
+      lanes,
+      work: work_left(words, lanes),
+      is_last: is_last_round,
+    }
 
     parallel.each_index(count, k => {
       invariant task.is_shared(words, lanes, sent, k, if is_last_round { 0 } else { k })
+      invariant round.has_gone_up_to(k, words, lanes)
 
       spec old_words = words
       spec old_lanes = lanes
@@ -66,6 +93,7 @@ pub fn search(
         words,
         lanes,
       )
+      proof work_is_shared(task, k, old_words, old_lanes, words, lanes)
       if not is_last_round {
         spec received_words = words
         spec received_lanes = lanes
@@ -73,6 +101,7 @@ pub fn search(
         prove are_reached(along, origin, lanes[k].frontier.nodes())
         lanes[k].run(along, limits, edit own, origin)
         proof running_keeps(task, sent, k, received_words, received_lanes, words, lanes)
+        proof work_is_shared(task, k, received_words, received_lanes, words, lanes)
       }
     })
 
@@ -86,6 +115,7 @@ pub fn search(
     spec delivered = sent
     waiting = post(edit lanes, edit sent)
     proof posting_keeps(task, words, finished, delivered, lanes, sent)
+    proof same_frontiers_wait(finished, lanes)
     is_last_round =
       not limits.least <= waiting <= limits.most or lanes.any(lane => lane.is_at_hub(along, limits))
   }
@@ -95,6 +125,7 @@ pub fn search(
 fn lanes_for(nodes: [Node], count: Size, size: u32) -> List<Lane> {
   claim result.size == count and are_lanes(result, size)
   claim every node: Int { is_waiting(result, node) == has_node(nodes, node) }
+  claim waiting_in(result) == nodes.size
 
   no_mail = List.filled(count, List<Node>())
   var lanes = List.filled_by(count, k => {
@@ -102,7 +133,7 @@ fn lanes_for(nodes: [Node], count: Size, size: u32) -> List<Lane> {
   })
 
   for k, node in nodes {
-    invariant lanes.size == count and are_lanes(lanes, size)
+    invariant lanes.size == count and are_lanes(lanes, size) and waiting_in(lanes) == k
     invariant every other: Int { is_waiting(lanes, other) == has_node(nodes[..k], other) }
 
     lanes[node / size].frontier.push(node)
@@ -113,10 +144,12 @@ fn lanes_for(nodes: [Node], count: Size, size: u32) -> List<Lane> {
 
 fn frontier_of(lanes: [Lane]) -> List<Node> {
   claim every node: Int { has_node(result, node) == is_waiting(lanes, node) }
+  claim result.size == waiting_in(lanes)
 
   var nodes = List<Node>()
   for k, lane in lanes {
     invariant every node: Int { has_node(nodes, node) == is_waiting(lanes[..k], node) }
+    invariant nodes.size == waiting_in(lanes[..k])
 
     nodes.extend(lane.frontier.nodes())
   }
@@ -128,11 +161,13 @@ fn frontier_of(lanes: [Lane]) -> List<Node> {
 fn post(edit lanes: [Lane], edit sent: [List<List<Node>>]) -> Int {
   require sent.size == lanes.size
   claim every k, lane in lanes { is_posted((old lanes)[k], lane, sent[k]) }
+  claim if every lane in old lanes { lane.is_empty() } { result == 0 }
 
   var waiting = 0
   for k, edit lane in lanes {
     invariant every j in 0..k { is_posted((old lanes)[j], lanes[j], sent[j]) }
     invariant every j in k..lanes.size { lanes[j] == (old lanes)[j] }
+    invariant if every j in 0..k { (old lanes)[j].is_empty() } { waiting == 0 }
 
     swap(edit lane.mail, edit sent[k])
     waiting += lane.frontier.nodes().size + sent[k].sum(mail => mail.size)
@@ -143,9 +178,13 @@ fn post(edit lanes: [Lane], edit sent: [List<List<Node>>]) -> Int {
 
 simd fn Lane.receive(edit self, sent: [List<List<Node>>], number: Int, edit unseen: [u64]) {
   claim @has_received(old self, sent, number, old unseen, unseen)
+  claim @frontier.work_left(unseen) == (old @frontier).work_left(old unseen)
+  claim (old @frontier).nodes().is_prefix_of(@frontier.nodes())
 
   for k, mail in sent {
     invariant @has_received(old self, sent[..k], number, old unseen, unseen)
+    invariant @frontier.work_left(unseen) == (old @frontier).work_left(old unseen)
+    invariant (old @frontier).nodes().is_prefix_of(@frontier.nodes())
 
     @frontier.admit(mail[number], @first, edit unseen)
     prove every node: Int {
@@ -165,12 +204,23 @@ simd fn Lane.run(
   spec start = View { ..(old self).view(old unseen), mail: [] }
 
   claim if start.is_reached(along, origin) { @view(unseen).follows(start, along, origin) }
+  claim if (old self).can_run(along, limits) {
+    @frontier.work_left(unseen) < (old @frontier).work_left(old unseen)
+  } else {
+    @frontier == old @frontier and unseen == old unseen and @has_no_mail()
+  }
 
   for edit nodes in @mail { nodes.clear() }
 
   var spent = 0
   while spent < round_links and not @frontier.nodes().is_empty() and not @is_at_hub(along, limits) {
     invariant if start.is_reached(along, origin) { @view(unseen).follows(start, along, origin) }
+    invariant if spent == 0 {
+      @frontier == old @frontier and unseen == old unseen and @has_no_mail()
+    } else {
+      (old self).can_run(along, limits)
+        and @frontier.work_left(unseen) < (old @frontier).work_left(old unseen)
+    }
 
     spec before = @view(unseen)
     spent += 1 + @frontier.step(along, @first, edit unseen, @size, edit @mail[..], origin)
@@ -179,5 +229,7 @@ simd fn Lane.run(
 }
 
 fn Lane.is_at_hub(self, along: Rows, limits: Limits) -> Bool {
+  claim result == (@frontier.nodes().size > 0 and not @can_run(along, limits))
+
   @frontier.nodes().first() is some(oldest) and along.size_of(oldest) > limits.most_links
 }

@@ -3,7 +3,7 @@
 import parallel
 import ./digraph { Node }
 import ./frontier { is_search }
-import ./node_set { NodeSet, has_node, is_in }
+import ./node_set { NodeSet, count_of, has_node, is_in }
 import ./paths { is_graph, is_reverse, reaches }
 import ./probe
 import ./rows { Rows }
@@ -22,8 +22,10 @@ pub fn search(
   proved require is_graph(along) and is_graph(against) and is_reverse(along, against)
   proved require within.is_over(along.row_count()) and unseen.node_count == along.row_count()
   proved require is_search(along, origin, within.words, unseen.words, nodes)
+  proved require least > 0
   claim is_search(along, origin, within.words, unseen.words, result)
     and unseen.node_count == along.row_count()
+  claim count_of(unseen.words) + result.size <= count_of(old unseen.words)
 
   proof paths.paths_join(along)
   var level = NodeSet.empty(along.count())
@@ -37,6 +39,8 @@ pub fn search(
   loop {
     invariant unseen.is_over(along.row_count()) and level.words.size == within.words.size
     invariant is_level(along, origin, within, unseen, level) and not unseen.holds(origin)
+    invariant count_of(unseen.words) <= count_of(old unseen.words)
+    decreases count_of(unseen.words)
 
     spec previous = level
     level = if should_look_back(along, level, unseen) {
@@ -57,7 +61,9 @@ pub fn search(
       }
     }
 
+    spec before = unseen
     unseen.remove_all(level)
+    proof node_set.parts_are_smaller(unseen.words, level.words, before.words)
     if level.count() < least { return level.list() }
   }
 }

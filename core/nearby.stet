@@ -6,7 +6,7 @@ import masks
 import parallel
 import ./batches
 import ./digraph { Graph, Node }
-import ./node_set { NodeSet, has_node, is_in }
+import ./node_set { NodeSet, count_of, has_node, is_in }
 import ./paths { are_together, is_alone, is_graph, is_name_of, is_progress, is_whole }
 import ./rows { Rows }
 import ./tarjan { Search }
@@ -265,6 +265,9 @@ fn reached_from(
       has_all(reached, links.listed(reached[k]), living, first)
     }
 
+    invariant reached.size == count_of(seen.words) and seen.words.size == size.ceil_div(64)
+    decreases 64 * seen.words.size - done
+
     if not add_unseen(links.row(reached[done]), living, first, size, edit seen, edit reached) {
       return none
     }
@@ -287,10 +290,14 @@ inline fn add_unseen(
   proved require is_list_of(reached, seen, living, first, size)
   claim is_list_of(reached, seen, living, first, size) and (old reached).is_prefix_of(reached)
   claim if result { has_all(reached, targets, living, first) }
+  claim reached.size - count_of(seen.words) == old reached.size - count_of(old seen.words)
+  claim seen.words.size == old seen.words.size
 
   for k, target in targets {
     invariant is_list_of(reached, seen, living, first, size) and (old reached).is_prefix_of(reached)
     invariant has_all(reached, targets[..k], living, first)
+    invariant reached.size - count_of(seen.words) == old reached.size - count_of(old seen.words)
+    invariant seen.words.size == old seen.words.size
 
     if target < first or not living.has(target) { continue }
     if target - first >= size { return false }

@@ -19,6 +19,8 @@ pub spec fn is_in(words: [u64], node: Int) -> Bool {
 
 pub spec fn NodeSet.holds(self, node: Int) -> Bool { is_in(@words, node) }
 
+pub spec fn count_of(words: [u64]) -> Int { words.sum(word => word.count_ones()) }
+
 // It has a bit for each of this many nodes, and has no others.
 pub spec fn NodeSet.is_over(self, node_count: Int) -> Bool {
   @node_count == node_count
@@ -95,6 +97,7 @@ pub inline fn NodeSet.has(self, node: Node) -> Bool {
 pub inline fn NodeSet.add(edit self, node: Node) {
   claim @node_count == old @node_count and @words.size == old @words.size
   claim every other: Int { @holds(other) == ((old self).holds(other) or other == node) }
+  claim count_of(@words) == count_of(old @words) + Int(not (old self).holds(node))
 
   mark(edit @words, node)
 }
@@ -147,7 +150,11 @@ pub fn NodeSet.keep_only(edit self, other: NodeSet) {
   for i, word in other.words { @words[i] &= word }
 }
 
-pub fn NodeSet.count(self) -> Size { count_in(@words) }
+pub fn NodeSet.count(self) -> Size {
+  claim result == count_of(@words) and result <= 64 * @words.size
+
+  count_in(@words)
+}
 
 simd fn count_in(words: [u64]) -> Size {
   claim result == words.sum(word => word.count_ones())
@@ -290,7 +297,7 @@ pub inline fn NodeSet.estimate(self, amount: fn(Node) -> Int) -> Int {
 
 // The members, lowest first.
 pub fn NodeSet.list(self) -> List<Node> {
-  claim @is_listed_in(result)
+  claim @is_listed_in(result) and result.size == count_of(@words)
 
   size = max(batches.size_for(@node_count), 4096) / 64
   counts =
@@ -496,6 +503,8 @@ pub inline fn mark(edit marks: [u64], node: Node) {
   claim every other: Int {
     is_in(marks, other) == (is_in(old marks, other) or other == node)
   }
+
+  claim count_of(marks) == count_of(old marks) + Int(not is_in(old marks, node))
 
   marks[node / 64] |= bit_of(node)
 }

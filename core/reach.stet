@@ -56,12 +56,14 @@ pub simd fn reach(along: Rows, against: Rows, within: NodeSet, start: Node) -> N
   while not frontier.nodes().is_empty() {
     invariant is_search(along, start, within.words, unseen.words, frontier.nodes())
     invariant unseen.node_count == along.row_count() and no_mail.is_empty()
+    decreases frontier.work_left(unseen.words)
 
     nodes = frontier.nodes()
     if nodes.size >= wide or nodes.sum(node => along.size_of(node)) > limits.most_links {
       frontier =
         Frontier.of(levels.search(along, against, within, nodes, edit unseen, wide, origin))
     } else if nodes.size >= least_shared {
+      proof rows.each_is_within_total(along, nodes)
       frontier =
         Frontier.of(lanes.search(along, nodes, edit unseen, limits, origin, proof_only(within)))
     } else {

@@ -254,3 +254,12 @@ pub proof fn item_has_row(rows: Rows, at: Int, end: Int) {
 
   if at < rows.starts.value(end - 1) and end > 0 { item_has_row(rows, at, end - 1) }
 }
+
+pub spec fn Rows.total_size(self, rows: [u32]) -> Int {
+  rows.sum(row => @starts.value(row + 1) - @starts.value(row))
+}
+
+pub proof fn each_is_within_total(rows: Rows, numbers: [u32]) {
+  require every row in numbers { rows.has_row(row) }
+  claim every row in numbers { rows.listed(row).size <= rows.total_size(numbers) }
+}

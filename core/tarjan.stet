@@ -159,10 +159,13 @@ pub inline fn Search.run(
   loop {
     invariant @is_running(links, floor, ways_out, visit) and @rank_of(root) != unseen
     invariant @has_closed(start, links, old names, names)
+    decreases @steps_left()
 
+    spec most_steps = @steps_left()
     while visit.next < visit.end {
       invariant @is_running(links, floor, ways_out, visit) and @rank_of(root) != unseen
-      invariant @has_closed(start, links, old names, names)
+      invariant @has_closed(start, links, old names, names) and @steps_left() <= most_steps
+      decreases (@steps_left(), visit.end - visit.next)
 
       proof link_is_followed(self, links, floor, ways_out, visit)
       target = links.items[visit.next]
@@ -204,6 +207,7 @@ pub inline fn Search.run(
 
 inline fn Search.enter(edit self, links: Rows, node: Node) -> Visit {
   claim @has_entered(old self, links, node, result) and @path == old @path
+  claim @unseen_count() == (old self).unseen_count() - Int((old self).is_unseen(node))
 
   @open.push(node)
   rank = u32(@open.size)
@@ -214,10 +218,11 @@ inline fn Search.enter(edit self, links: Rows, node: Node) -> Visit {
 // The open nodes from `start` on are a group.
 inline fn Search.close(edit self, start: Int, edit names: [Node]) {
   claim @is_closing_of(old self, start, old names, names)
+  claim @unseen_count() <= (old self).unseen_count()
 
   name = @open[start..].min() else panic("a group has the node that closed it")
   for k, node in @open[start..] {
-    invariant @ranks.size == old @ranks.size
+    invariant @ranks.size == old @ranks.size and @unseen_count() <= (old self).unseen_count()
     invariant every i, rank in @ranks {
       rank == if has_node(@open[start..start + k], @first + i) { closed } else { (old @ranks)[i] }
     }

@@ -98,6 +98,11 @@ proof fn mark_is_added(
 
 // Searching
 
+// The visits that it has yet to follow, and those that it could still make.
+spec fn Search.work_left(self, sides: [u8]) -> Int {
+  @visits.size - @done + sides.count(side => side == 0)
+}
+
 spec fn Search.has_parents(self) -> Bool {
   every k in 1..@visits.size { @visits[k].parent < k }
 }

@@ -92,3 +92,14 @@ proof fn links_are_joined(links: Rows, before: [Node], seams: [List<Link>], afte
     prove root_of(before, node) == root_of(before, parent)
   }
 }
+
+proof fn lower_labels_add_up(before: [Node], after: [Node]) {
+  require after.size == before.size and every node, own in after { own <= before[node] }
+  decreases after.size
+  claim after.sum(own => Int(own)) + Int(any node, own in after { own != before[node] })
+    <= before.sum(own => Int(own))
+
+  if after.size > 0 {
+    lower_labels_add_up(before[..after.size - 1], after[..after.size - 1])
+  }
+}

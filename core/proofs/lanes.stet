@@ -1,4 +1,4 @@
-// Why no node is lost between the lanes.
+// Why no node is lost between the lanes, and why their rounds come to an end.
 part of lanes
 
 // What stays the same during a search.
@@ -262,4 +262,61 @@ proof fn sharing_ends(
   prove every node: Int {
     if is_in(words, node) { not task.is_on_its_way(lanes, sent, lanes.size, 0, node) }
   }
+}
+
+// Coming to an end
+
+spec fn waiting_in(lanes: [Lane]) -> Int { lanes.sum(lane => lane.frontier.nodes().size) }
+
+spec fn work_left(unseen: [u64], lanes: [Lane]) -> Int { count_of(unseen) + waiting_in(lanes) }
+
+spec fn Lane.can_run(self, along: Rows, limits: Limits) -> Bool {
+  @frontier.nodes().first() is some(oldest) and not limits.is_hub(along, oldest)
+}
+
+spec fn Lane.has_no_mail(self) -> Bool {
+  every own in @mail { own.size == 0 }
+}
+
+spec fn Lane.is_empty(self) -> Bool { @frontier.nodes().size == 0 and @has_no_mail() }
+
+// How things stood when a round began.
+spec data Round { along: Rows, limits: Limits, lanes: List<Lane>, work: Int, is_last: Bool }
+
+// A round gets some work done, unless no lane can run, and then none sends any mail.
+spec fn Round.has_gone_up_to(self, turn: Int, unseen: [u64], lanes: [Lane]) -> Bool {
+  lanes.size == @lanes.size
+    and work_left(unseen, lanes) <= @work
+    and (every k, lane in lanes { k < turn or lane == @lanes[k] })
+    and (@is_last or work_left(unseen, lanes) < @work or every k, lane in lanes {
+      if k < turn {
+        lane.has_no_mail()
+          and not lane.can_run(@along, @limits)
+          and not @lanes[k].can_run(@along, @limits)
+      }
+    })
+}
+
+proof fn work_is_shared(
+  task: Task,
+  k: Int,
+  old_words: [u64],
+  old_lanes: [Lane],
+  words: [u64],
+  lanes: [Lane],
+) {
+  require task.lane_words > 0 and task.is_turn_of(k, old_words, old_lanes, words, lanes)
+  claim work_left(words, lanes) - lanes[k].frontier.work_left(task.own(words, k))
+    == work_left(old_words, old_lanes) - old_lanes[k].frontier.work_left(task.own(old_words, k))
+
+  (start, end) = (k * task.lane_words, min(k * task.lane_words + task.lane_words, words.size))
+  prove words == old_words[..start] + task.own(words, k) + old_words[end..]
+  prove old_words == old_words[..start] + task.own(old_words, k) + old_words[end..]
+  prove lanes == old_lanes.with_item_at(k, lanes[k])
+}
+
+proof fn same_frontiers_wait(before: [Lane], after: [Lane]) {
+  require after.size == before.size
+    and every k, lane in after { lane.frontier == before[k].frontier }
+  claim waiting_in(after) == waiting_in(before)
 }

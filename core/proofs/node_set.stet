@@ -426,3 +426,52 @@ pub proof fn rank_is_at_most_node(words: [u64], node: Int) {
     next_rank(words, node - 1)
   }
 }
+
+// Two parts of a set that share no node have no more members than it does.
+pub proof fn parts_are_smaller(first: [u64], second: [u64], whole: [u64]) {
+  require first.size == whole.size and second.size == whole.size
+  require every node: Int {
+    Int(is_in(first, node)) + Int(is_in(second, node)) <= Int(is_in(whole, node))
+  }
+
+  claim count_of(first) + count_of(second) <= count_of(whole)
+
+  prove every end in 0..64 * whole.size + 1 {
+    rank(first, end) + rank(second, end) <= rank(whole, end)
+  } by {
+    ranks_add_up(first, second, whole, end)
+  }
+
+  rank_of_word(first, whole.size)
+  rank_of_word(second, whole.size)
+  rank_of_word(whole, whole.size)
+}
+
+proof fn ranks_add_up(first: [u64], second: [u64], whole: [u64], end: Int) {
+  require first.size == whole.size and second.size == whole.size and 0 <= end <= 64 * whole.size
+  require every node: Int {
+    Int(is_in(first, node)) + Int(is_in(second, node)) <= Int(is_in(whole, node))
+  }
+
+  decreases end
+  claim rank(first, end) + rank(second, end) <= rank(whole, end)
+
+  if end == 0 {
+    rank_of_word(first, 0)
+    rank_of_word(second, 0)
+    rank_of_word(whole, 0)
+  } else {
+    ranks_add_up(first, second, whole, end - 1)
+    next_rank(first, end - 1)
+    next_rank(second, end - 1)
+    next_rank(whole, end - 1)
+  }
+}
+
+pub proof fn member_is_counted(words: [u64], node: Int) {
+  require is_in(words, node)
+  claim count_of(words) > 0
+
+  rank_rises(words, node, 64 * words.size)
+  rank_of_word(words, words.size)
+}

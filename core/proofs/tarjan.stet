@@ -11,6 +11,11 @@ spec fn Search.has_ranks(self) -> Bool {
   }
 }
 
+spec fn Search.unseen_count(self) -> Int { @ranks.count(rank => rank == unseen) }
+
+// The search steps down to each node once, and back up from it once.
+spec fn Search.steps_left(self) -> Int { 2 * @unseen_count() + @path.size }
+
 spec fn Search.ranked(self, rank: Int) -> Int { @open.get(rank - 1) else 0 }
 
 // A link doesn't lead back below a rank, unless it's to another group.
