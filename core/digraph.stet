@@ -5,7 +5,7 @@ import ./link_sort
 import ./node_set { NodeSet, Numbering, has_node }
 import ./paths { is_graph, is_restricted_row, is_restriction, is_reverse }
 import ./rows { RowBatch, Rows }
-import ./spool { KeyOutOfRange, Side, Spool, are_rows_of, key_of, value_of }
+import ./spool { OutOfRange, Side, Spool, are_rows_of, key_of, value_of }
 
 // Nodes are numbered from 0.
 pub type Node = u32
@@ -51,6 +51,9 @@ pub spec fn Graph.reaches(self, from: Int, to: Int) -> Bool {
 // Builds the graph of the nodes in `0..node_count`, on all cores. Links may come in any order, be
 // repeated, or lead from a node to itself. If several are bad, the failure names the first.
 pub fn Graph.new(node_count: Int, links: [Link]) -> Graph fails GraphError {
+  claim never panics
+  claim terminates
+
   // It's refused exactly when it's bad.
   claim succeeds
     == (0 <= node_count <= max_nodes
@@ -94,7 +97,7 @@ pub fn Graph.new(node_count: Int, links: [Link]) -> Graph fails GraphError {
   both_ways(node_count, links) catch _ { fail first_unknown(node_count, links) }
 }
 
-fn both_ways(node_count: Size, links: [Link]) -> Graph fails KeyOutOfRange {
+fn both_ways(node_count: Size, links: [Link]) -> Graph fails OutOfRange {
   proved require node_count <= max_nodes
   claim succeeds == every link in links { link.from < node_count and link.to < node_count }
   claim if succeeds {
@@ -129,6 +132,8 @@ proof fn rows_have_links(rows: Rows, links: [Link], side: Side, node_count: Int)
 }
 
 fn first_unknown(node_count: Int, links: [Link]) -> GraphError {
+  proved require any link in links { max(link.from, link.to) >= node_count }
+
   position = parallel.find_where(links, link => max(link.from, link.to) >= node_count)
     else panic("a link was refused")
   link = links[position]

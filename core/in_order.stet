@@ -16,6 +16,7 @@ const sampled_blocks = 16
 
 // Returns none, usually at once, unless the keys never fall and are all below `row_count`.
 pub fn rows_of<S: Start + Plain>(links: [Link], side: Side, row_count: Size) -> Rows? {
+  proved require links.size <= S.highest()
   claim if result is some(rows) {
     keys_below(links, side, row_count) and are_rows_of(rows, links, side, row_count)
   }
@@ -76,7 +77,7 @@ fn values_in_order(links: [Link], side: Side, row_count: Size) -> List<u32>? {
 }
 
 fn row_starts<S: Start + Plain>(links: [Link], side: Side, row_count: Size) -> List<S> {
-  proved require never_fall(links, side)
+  proved require never_fall(links, side) and links.size <= S.highest()
   claim result.size == row_count + 1
   claim every row, start in result { is_start(links, side, row, start.to_int()) }
 
@@ -182,7 +183,8 @@ simd fn find_ends<S: Start + Plain>(
   first_row: Size,
   edit ends: [S],
 ) {
-  proved require keys_in_order(links, side)
+  proved require keys_in_order(links, side) and start + links.size <= min(S.highest(), 1 << 48)
+  proved require every link in links { first_row <= key_of(link, side) < first_row + ends.size }
   proved require every end in ends { end.to_int() == 0 }
   claim every k, end in ends {
     is_start(links, side, first_row + k + 1, end.to_int() - start)

@@ -1,29 +1,31 @@
 // Sorts links into rows, on all cores.
 import parallel
 import ./batches
-import ./digraph { Link }
+import ./digraph { Link, max_nodes }
 import ./in_order
 import ./node_set { has_node, is_rising }
 import ./rows { Rows }
 import ./spool {
-  KeyOutOfRange, Side, Spool, are_rows_of, have_room, key_of, keys_below, values_at, values_below,
+  OutOfRange, Side, Spool, are_rows_of, have_room, key_of, keys_below, values_at, values_below,
 }
 import ./starts { Start }
 
 part proofs/link_sort
 
-// Puts each link's value in the row that its key names. Values keep their order within a row, and
-// have to be below `value_count`. It fails if a key isn't below `row_count`.
+// Puts each link's value in the row that its key names. Values keep their order within a row. It
+// fails if a key isn't below `row_count`, and may fail if a value isn't below `value_count`.
 pub fn rows_of(
   links: [Link],
   side: Side,
   row_count: Size,
   value_count: Size,
   edit spool: Spool,
-) -> Rows fails KeyOutOfRange {
-  claim succeeds == keys_below(links, side, row_count)
-  claim if succeeds and values_below(links, side, value_count) {
-    are_rows_of(result, links, side, row_count)
+) -> Rows fails OutOfRange {
+  proved require row_count <= max_nodes and value_count <= max_nodes
+  claim if succeeds {
+    keys_below(links, side, row_count) and are_rows_of(result, links, side, row_count)
+  } else {
+    not (keys_below(links, side, row_count) and values_below(links, side, value_count))
   }
 
   if starts.is_narrow(links.size) {
@@ -35,8 +37,9 @@ pub fn rows_of(
 
 // The same by `from`, for links that the package has made itself.
 pub fn by_from(links: [Link], row_count: Size, value_count: Size) -> Rows {
-  claim keys_below(links, :from, row_count)
-  claim if values_below(links, :from, value_count) { are_rows_of(result, links, :from, row_count) }
+  proved require row_count <= max_nodes and value_count <= max_nodes
+  proved require keys_below(links, :from, row_count) and values_below(links, :from, value_count)
+  claim are_rows_of(result, links, :from, row_count)
 
   var spool = Spool.new()
   rows_of(links, :from, row_count, value_count, edit spool) catch _ { panic("each link has a row") }
@@ -48,10 +51,12 @@ fn sort_links<S: Start + Plain>(
   row_count: Size,
   value_count: Size,
   edit spool: Spool,
-) -> Rows fails KeyOutOfRange {
-  claim succeeds == keys_below(links, side, row_count)
-  claim if succeeds and values_below(links, side, value_count) {
-    are_rows_of(result, links, side, row_count)
+) -> Rows fails OutOfRange {
+  proved require row_count <= max_nodes and value_count <= max_nodes and links.size <= S.highest()
+  claim if succeeds {
+    keys_below(links, side, row_count) and are_rows_of(result, links, side, row_count)
+  } else {
+    not (keys_below(links, side, row_count) and values_below(links, side, value_count))
   }
 
   in_order.rows_of<S>(links, side, row_count) else {
@@ -62,9 +67,8 @@ fn sort_links<S: Start + Plain>(
 
 // Counts each row's links, and then puts them in place.
 fn gather<S: Start + Plain>(spool: Spool, links: [Link], side: Side, row_count: Size) -> Rows {
-  proved require keys_below(links, side, row_count)
-  proved require spool.range_count() == row_count.ceil_div(spool.range_size())
-  claim if spool.holds(links, side) { are_rows_of(result, links, side, row_count) }
+  proved require spool.is_ready(links, side, row_count) and links.size <= S.highest()
+  claim are_rows_of(result, links, side, row_count)
 
   (firsts, bounds) = row_starts<S>(spool, links, side, row_count)
   items = place_values(spool, links, side, firsts, bounds)
@@ -81,48 +85,28 @@ fn row_starts<S: Start + Plain>(
   side: Side,
   row_count: Size,
 ) -> (List<S>, List<Int>) {
-  proved require keys_below(links, side, row_count)
-  proved require spool.range_count() == row_count.ceil_div(spool.range_size())
+  proved require spool.is_ready(links, side, row_count) and links.size <= S.highest()
   claim result.0.size == row_count + 1 and result.1.size == spool.range_count() + 1
-  claim if spool.holds(links, side) {
-    are_starts(result.0, links, side, 0, row_count + 1)
-      and are_bounds(result.1, links, side, row_count, spool.range_size())
-  }
+  claim are_starts(result.0, links, side, 0, row_count + 1)
+    and are_bounds(result.1, links, side, row_count, spool.range_size())
 
   size = spool.range_size()
   var firsts = List.filled(row_count + 1, S.from_int(0))
-  var totals = List.filled(spool.range_count(), 0)
-  edit counts = firsts[..row_count]
-  parallel.each_index(totals.size, range => {
-    invariant if spool.holds(links, side) {
-      are_sizes(counts, links, side, 0, min(range * size, row_count)) and every done in 0..range {
-        totals[done] == links_in(links, side, done * size, min(done * size + size, row_count))
-      }
-    }
-
-    totals[range] = spool.count_range(range, links, side, edit counts.chunk_up_to(range, size))
-    proof if spool.holds(links, side) {
-      sizes_add_up(counts.chunk_up_to(range, size), links, side, range * size)
-    }
-  })
-
+  totals = count_rows(spool, links, side, edit firsts[..row_count])
+  proof rows_lie_end_to_end(links, side, row_count)
   bounds = batches.bounds_of(totals)
-  proof if spool.holds(links, side) { totals_add_up(totals, bounds, links, side, row_count, size) }
+  proof totals_add_up(totals, bounds, links, side, row_count, size)
   firsts[..row_count].parallel_chunks(size, (first_row, edit own) => {
-    invariant if spool.holds(links, side) {
-      are_starts(firsts, links, side, 0, min(first_row, row_count))
-        and are_sizes(firsts, links, side, first_row, row_count)
-    }
+    invariant are_starts(firsts, links, side, 0, min(first_row, row_count))
+      and are_sizes(firsts, links, side, first_row, row_count)
 
-    proof rows_lie_end_to_end(links, side, row_count)
     spec sizes = own
+    prove every k, count in own { count.to_int() == values_at(links, side, first_row + k).size }
     var at = bounds[first_row / size]
     for k, edit start in own {
       invariant every j in k..own.size { own[j].to_int() == sizes[j].to_int() }
-      invariant if spool.holds(links, side) {
-        at == links_below(links, side, first_row + k)
-          and every j in 0..k { own[j].to_int() == links_below(links, side, first_row + j) }
-      }
+      invariant at == links_below(links, side, first_row + k)
+      invariant every j in 0..k { own[j].to_int() == links_below(links, side, first_row + j) }
 
       at += replace(edit start, S.from_int(at)).to_int()
     }
@@ -133,6 +117,45 @@ fn row_starts<S: Start + Plain>(
   (firsts, bounds)
 }
 
+// Counts each row's links, and returns each range's total.
+fn count_rows<S: Start + Plain>(
+  spool: Spool,
+  links: [Link],
+  side: Side,
+  edit counts: [S],
+) -> List<Int> {
+  proved require spool.is_ready(links, side, counts.size) and links.size <= S.highest()
+  claim are_sizes(counts, links, side, 0, counts.size) and result.size == spool.range_count()
+  claim every range, total in result {
+    size = spool.range_size()
+    total == links_in(links, side, range * size, min(range * size + size, counts.size))
+  }
+
+  (size, row_count) = (spool.range_size(), counts.size)
+  var totals = List.filled(spool.range_count(), 0)
+  parallel.each_index(totals.size, range => {
+    invariant are_sizes(counts, links, side, 0, min(range * size, row_count))
+    invariant every done in 0..range {
+      totals[done] == links_in(links, side, done * size, min(done * size + size, row_count))
+    }
+
+    edit own = counts.chunk_up_to(range, size)
+    spool.count_range(range, links, side, edit own)
+    proof sizes_add_up(own, links, side, range * size)
+    totals[range] = total_of(own)
+  })
+
+  totals
+}
+
+simd fn total_of<S: Start + Plain>(counts: [S]) -> Int {
+  proved require every count in counts { count.to_int() >= 0 }
+  proved require counts.sum(count => count.to_int()) <= 1 << 48
+  claim result == counts.sum(count => count.to_int())
+
+  counts.sum(count => count.to_int())
+}
+
 fn place_values<S: Start + Plain>(
   spool: Spool,
   links: [Link],
@@ -141,40 +164,33 @@ fn place_values<S: Start + Plain>(
   bounds: [Int],
 ) -> List<u32> {
   spec row_count = firsts.size - 1
-  spec is_ready = spool.holds(links, side)
-    and are_starts(firsts, links, side, 0, firsts.size)
-    and are_bounds(bounds, links, side, row_count, spool.range_size())
 
-  proved require row_count >= 0 and keys_below(links, side, row_count)
-  proved require spool.range_count() == row_count.ceil_div(spool.range_size())
-    and bounds.size == spool.range_count() + 1
-  claim result.size == links.size
-  claim if is_ready { are_placed(result, links, side, row_count) }
+  proved require spool.is_ready(links, side, row_count) and links.size <= S.highest()
+  proved require are_starts(firsts, links, side, 0, firsts.size)
+  proved require bounds.size == spool.range_count() + 1
+    and are_bounds(bounds, links, side, row_count, spool.range_size())
+  claim result.size == links.size and are_placed(result, links, side, row_count)
 
   size = spool.range_size()
   var items = List.filled(links.size, u32(0))
+  proof rows_lie_end_to_end(links, side, row_count + 1)
+  proof all_links_are_below(links, side, row_count)
   parallel.parts(edit items, bounds, (range, edit own) => {
-    invariant if is_ready { are_placed(items, links, side, min(range * size, row_count)) }
+    invariant are_placed(items, links, side, min(range * size, row_count))
 
     var next =
       firsts.chunk_up_to(range, size).map(start => S.from_int(start.to_int() - bounds[range]))
-    proof rows_lie_end_to_end(links, side, row_count + 1)
-    proof all_links_are_below(links, side, row_count)
     spec places = next.map(place => place.to_int())
     spec sizes = range_list(0, next.size).map(k => values_at(links, side, range * size + k).size)
-    prove if is_ready {
-      every k, place in places {
-        place == links_below(links, side, range * size + k) - bounds[range]
-      }
+    prove every k, place in places {
+      place == links_below(links, side, range * size + k) - bounds[range]
     }
 
-    prove if is_ready { have_room(places, sizes, own.size) }
+    prove have_room(places, sizes, own.size)
     spool.place_range(range, links, side, edit next, edit own)
-    prove if is_ready {
-      every key in range * size..min(range * size + size, row_count) {
-        start = links_below(links, side, key) - bounds[range]
-        own[start..start + values_at(links, side, key).size] == values_at(links, side, key)
-      }
+    prove every key in range * size..min(range * size + size, row_count) {
+      start = links_below(links, side, key) - bounds[range]
+      own[start..start + values_at(links, side, key).size] == values_at(links, side, key)
     }
   })
 

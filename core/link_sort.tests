@@ -51,7 +51,14 @@ test "a key that's out of range is refused, wherever it is" {
   var links = drifting_links(600, 3000, each(1, 600))
   links[each(0, 1023, 1024, 2999)].from = each(600, 0xffff_ffff)
   var spool = Spool.new()
-  expect rows_of(links, :from, 600, 3000, edit spool) fails KeyOutOfRange {}
+  expect rows_of(links, :from, 600, 3000, edit spool) fails OutOfRange {}
+}
+
+test "a value that's too large for the spool is refused" {
+  var links = drifting_links(600, 3000, 600)
+  links[each(0, 1023, 1024, 2999)].to = each(3000, 0xffff_ffff)
+  var spool = Spool.new()
+  expect rows_of(links, :from, 600, 3000, edit spool) fails OutOfRange {}
 }
 
 test "the wide starts that over four billion links need give the same rows" {

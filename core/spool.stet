@@ -4,7 +4,8 @@
 // Each part of the input is dealt by one thread, in one pass, onto pages that it takes as it needs
 // them. A block of links whose keys are close together isn't copied at all.
 import parallel
-import ./digraph { Link }
+import ./batches
+import ./digraph { Link, max_nodes }
 import ./rows { Rows }
 import ./starts { Start }
 
@@ -31,6 +32,10 @@ pub inline fn value_of(link: Link, side: Side) -> u32 {
   if side is :from { link.to } else { link.from }
 }
 
+inline fn opposite(side: Side) -> Side {
+  if side is :from { :to } else { :from }
+}
+
 pub spec fn keys_below(links: [Link], side: Side, limit: Int) -> Bool {
   every link in links { key_of(link, side) < limit }
 }
@@ -42,6 +47,10 @@ pub spec fn values_at(links: [Link], side: Side, key: Int) -> [u32] {
 
 pub spec fn values_below(links: [Link], side: Side, limit: Int) -> Bool {
   every link in links { value_of(link, side) < limit }
+}
+
+spec fn are_in_range(links: [Link], side: Side, key_count: Int, value_count: Int) -> Bool {
+  keys_below(links, side, key_count) and values_below(links, side, value_count)
 }
 
 // There's a row for each key, which has just that key's values.
@@ -94,15 +103,15 @@ pub type Spool { layout: Layout, bytes: List<u8>, parts: List<List<List<Piece>>>
 // A spool can be filled more than once, which saves the system clearing new memory for it.
 pub fn Spool.new() -> Spool { Spool { layout: Layout.of(0, 0, 0), bytes: [], parts: [] } }
 
-pub data KeyOutOfRange {}
+pub data OutOfRange {}
 
-// Replaces what the spool has with these links, and fails if a key isn't below `key_count`. Values
-// have to be below `value_count`, or else they come back wrong.
+// Replaces what the spool has with these links, and fails if a key isn't below `key_count`, or a
+// value isn't below `value_count`.
 pub fn Spool.fill(edit self, links: [Link], side: Side, key_count: Size, value_count: Size)
-    fails KeyOutOfRange {
-  claim succeeds == keys_below(links, side, key_count)
-  claim if succeeds { @range_count() == key_count.ceil_div(@range_size()) }
-  claim if succeeds and values_below(links, side, value_count) { @holds(links, side) }
+    fails OutOfRange {
+  proved require key_count <= max_nodes and value_count <= max_nodes
+  claim succeeds == are_in_range(links, side, key_count, value_count)
+  claim if succeeds { @is_ready(links, side, key_count) }
 
   layout = Layout.of(links.size, key_count, value_count)
   (part_size, room) = (layout.part_size, layout.part_room)
@@ -116,20 +125,19 @@ pub fn Spool.fill(edit self, links: [Link], side: Side, key_count: Size, value_c
   var is_dealt = List.filled(part_count, false)
   parallel.each_index(part_count, k => {
     invariant every j in 0..k {
-      is_dealt[j] == keys_below(links.chunk_up_to(j, part_size), side, key_count)
+      is_dealt[j] == are_in_range(links.chunk_up_to(j, part_size), side, key_count, value_count)
     }
 
     invariant every j in 0..k {
       given = links.chunk_up_to(j, part_size)
-      if is_dealt[j] and layout.fits(given, side) {
-        layout.is_dealt(parts[j], given, side, bytes.chunk(j, room))
-      }
+      if is_dealt[j] { layout.is_dealt(parts[j], given, side, bytes.chunk(j, room)) }
     }
 
     is_dealt[k] = deal(
       links.chunk_up_to(k, part_size),
       side,
       key_count,
+      value_count,
       layout,
       edit bytes.chunk(k, room),
       edit parts[k],
@@ -137,13 +145,17 @@ pub fn Spool.fill(edit self, links: [Link], side: Side, key_count: Size, value_c
   })
 
   proof keys_below_in_chunks(links, part_size, side, key_count)
-  if is_dealt.has(false) { fail KeyOutOfRange {} }
+  proof keys_below_in_chunks(links, part_size, opposite(side), value_count)
+  if is_dealt.has(false) { fail OutOfRange {} }
   (@layout, @parts) = (layout, parts)
 }
 
 fn Layout.of(link_count: Size, key_count: Size, value_count: Size) -> Layout {
+  proved require link_count <= 1 << 48 and key_count <= max_nodes and value_count <= max_nodes
   claim result.range_count == key_count.ceil_div(1 << result.range_bits)
-  claim value_count <= result.value_limit()
+  claim result.range_count <= most_ranges and value_count <= result.value_limit()
+  claim result.has_room_for(min(result.part_size, link_count))
+  claim link_count.ceil_div(result.part_size) <= most_parts and result.part_room <= 1 << 54
 
   range_bits = max(bits_below(key_count.ceil_div(most_ranges)), least_range_bits)
   range_count = key_count.ceil_div(1 << range_bits)
@@ -154,6 +166,7 @@ fn Layout.of(link_count: Size, key_count: Size, value_count: Size) -> Layout {
   // A range's last page in each part is half empty, so it's kept to a small share of them.
   page_size = 1 << u64(longest / max(range_count, 1) / 2).bit_width().clamp(6, 11)
   page_count = longest / ((page_size - word_size) / entry_size) + 2 * range_count
+  proof pages_are_enough(page_size, entry_size, longest)
   Layout {
     range_bits,
     range_count,
@@ -166,7 +179,7 @@ fn Layout.of(link_count: Size, key_count: Size, value_count: Size) -> Layout {
 
 // How many bits the numbers below a limit need.
 fn bits_below(limit: Size) -> Int {
-  claim 0 <= result <= 56 and limit <= 1 << result
+  claim 0 <= result <= 56 and limit <= 1 << result and (result == 0 or 1 << result < 2 * limit)
 
   u64(max(limit - 1, 0)).bit_width()
 }
@@ -182,18 +195,21 @@ type Dealer {
   pieces: List<List<Piece>>,
 }
 
-// Returns false if a key isn't below `key_count`.
+// Returns false if a key or a value is out of range.
 simd fn deal(
   links: [Link],
   side: Side,
   key_count: Size,
+  value_count: Size,
   layout: Layout,
   edit bytes: [u8],
   edit pieces: List<List<Piece>>,
 ) -> Bool {
   proved require layout.range_count == key_count.ceil_div(1 << layout.range_bits)
-  claim result == keys_below(links, side, key_count)
-  claim if result and layout.fits(links, side) { layout.is_dealt(pieces, links, side, bytes) }
+  proved require layout.range_count <= most_ranges and value_count <= layout.value_limit()
+  proved require layout.has_room_for(links.size) and bytes.size == layout.part_room
+  claim result == are_in_range(links, side, key_count, value_count)
+  claim if result { layout.is_dealt(pieces, links, side, bytes) }
 
   // The first pages start at different depths, so that their ends don't compete for a cache set.
   cursors = List.filled_by(layout.range_count, range => {
@@ -211,17 +227,22 @@ simd fn deal(
     pieces: List.filled(layout.range_count, []),
   }
 
+  proof first_pages_have_room(layout, dealer.cursors)
   for number in 0..links.size.ceil_div(block_size) {
-    invariant keys_below(links.first_items(number * block_size), side, key_count)
+    invariant are_in_range(links.first_items(number * block_size), side, key_count, value_count)
+    invariant dealer.is_inside(links.size)
+      and dealer.is_thrifty(min(number * block_size, links.size))
     invariant dealer.layout == layout and dealer.is_sound() and dealer.has_room()
     invariant dealer.has_dealt(links, side, min(number * block_size, links.size), bytes)
 
     start = number * block_size
     end = min(start + block_size, links.size)
     (low, high) = key_bounds(links[start..end], side)
-    if high >= key_count { return false }
+    highest_value = key_bounds(links[start..end], opposite(side)).1
+    if high >= key_count or highest_value >= value_count { return false }
 
     (first, last) = (Int(low) >> layout.range_bits, Int(high) >> layout.range_bits)
+    prove last < layout.range_count
     if last - first > 1 {
       if side is :from {
         dealer.add_all(links, :from, start, end, edit bytes)
@@ -232,6 +253,7 @@ simd fn deal(
       spec before = dealer
       for range in first..last + 1 {
         invariant dealer.layout == layout and dealer.is_sound() and dealer.has_room()
+        invariant dealer.is_inside(links.size) and dealer.spent() == before.spent()
         invariant every other in 0..layout.range_count {
           dealer.entries(other, links, side, bytes)
             == before.entries(other, links, side, bytes)
@@ -264,8 +286,10 @@ simd fn deal(
     }
   }
 
+  proof pages_fit(dealer, links.size, links.size)
   for range in 0..layout.range_count {
     invariant dealer.layout == layout and dealer.is_sound()
+    invariant dealer.is_inside(links.size) and dealer.free <= bytes.size
     invariant dealer.has_dealt(links, side, links.size, bytes)
     invariant every done in 0..range { dealer.firsts[done] == dealer.cursors[done] }
 
@@ -308,25 +332,33 @@ inline fn Dealer.add_all(
 ) {
   require end <= links.size
   proved require start <= end and @is_sound() and @has_room()
-  proved require @has_dealt(links, side, start, bytes)
+  proved require @layout.can_deal(links, side, start, end, bytes.size)
+  proved require @is_inside(links.size)
+    and @is_thrifty(start)
+    and @has_dealt(links, side, start, bytes)
   claim @layout == old @layout and @is_sound() and @has_room()
   claim @has_dealt(links, side, end, bytes)
+  claim @is_inside(links.size) and @is_thrifty(end)
 
   var done = start
   while @fill_page(links, side, done, end, edit bytes) is some(last) {
     invariant done <= end and @layout == old @layout and @is_sound() and @has_room()
     invariant @has_dealt(links, side, done, bytes)
+    invariant start <= done and @is_inside(links.size) and @is_thrifty(done)
+    decreases end - done
 
     range = Int(key_of(links[last], side)) >> @layout.range_bits
     spec open = self
     @close(range)
     proof closing_keeps_entries(open, self, range, links, side, bytes)
     spec closed = self
+    proof pages_fit(self, last + 1, links.size)
     (@firsts[range], @cursors[range]) = (@free, @free)
     bytes.prefetch(@free)
     @free += @layout.page_size
     @limits = proof_only(@limits.with_item_at(range, @free))
     proof new_page_keeps_entries(closed, self, range, links, side, bytes)
+    proof new_page_spends_nothing(closed, self, range)
     done = last + 1
   }
 }
@@ -342,14 +374,19 @@ inline fn Dealer.fill_page(
 ) -> Int? {
   require end <= links.size
   proved require start <= end and @is_sound() and @has_room()
-  proved require @has_dealt(links, side, start, bytes)
-  claim @layout == old @layout and @is_sound()
+  proved require @layout.can_deal(links, side, start, end, bytes.size)
+  proved require @is_inside(links.size)
+    and @is_thrifty(start)
+    and @has_dealt(links, side, start, bytes)
+  claim @layout == old @layout and @is_sound() and @is_inside(links.size)
   claim if result is some(last) {
     start <= last < end
+      and @is_thrifty(last + 1)
+      and @is_full(@layout.range_of(links[last], side))
       and @has_dealt(links, side, last + 1, bytes)
       and @has_room_except(Int(key_of(links[last], side)) >> @layout.range_bits)
   } else {
-    @has_dealt(links, side, end, bytes) and @has_room()
+    @has_dealt(links, side, end, bytes) and @has_room() and @is_thrifty(end)
   }
 
   layout = copy @layout
@@ -359,7 +396,9 @@ inline fn Dealer.fill_page(
   last_entry = layout.page_size - word_size - layout.entry_size
   for i in start..end {
     invariant @is_sound() and @has_room() and @has_dealt(links, side, i, bytes)
+    invariant @is_inside(links.size) and @is_thrifty(i)
 
+    proof pages_fit(self, i, links.size)
     spec before = self
     spec old_bytes = bytes
     links.prefetch(i + block_size)
@@ -371,6 +410,7 @@ inline fn Dealer.fill_page(
     bytes.prefetch(at + 64)
     cursor = at + layout.entry_size
     proof writing_adds_entry(before, self, links, side, i, old_bytes, bytes)
+    proof writing_spends_entry(before, self, layout.range_of(links[i], side), i, links.size)
     if at & page_mask > last_entry { return i }
   }
 
@@ -378,6 +418,7 @@ inline fn Dealer.fill_page(
 }
 
 fn Dealer.close(edit self, range: Int) {
+  proved require @has_ranges() and 0 <= range < @layout.range_count
   claim @is_closing_of(old self, range)
 
   (start, end) = (@firsts[range], @cursors[range])
@@ -391,9 +432,25 @@ pub fn Spool.range_size(self) -> Size { 1 << @layout.range_bits }
 
 pub fn Spool.range_count(self) -> Size { @layout.range_count }
 
-// The spool has all of these links, and no others.
+// The spool has all of these links and no others, and a range for each of their keys.
+pub spec fn Spool.is_ready(self, links: [Link], side: Side, key_count: Int) -> Bool {
+  0 <= key_count
+    and keys_below(links, side, key_count)
+    and @range_count() == key_count.ceil_div(@range_size())
+    and @range_count() <= batches.most_batches
+    and @holds(links, side)
+}
+
+// There are slots for the keys of a range's links, and none for the next range's.
+pub spec fn Spool.has_slots(self, links: [Link], side: Side, range: Int, count: Int) -> Bool {
+  0 <= range < @range_count()
+    and count <= @range_size()
+    and (count == @range_size() or keys_below(links, side, range * @range_size() + count))
+}
+
 pub spec fn Spool.holds(self, links: [Link], side: Side) -> Bool {
-  @parts.size == links.size.ceil_div(@layout.part_size)
+  @layout.range_count <= most_ranges
+    and @parts.size == links.size.ceil_div(@layout.part_size)
     and @parts.size * @layout.part_room <= @bytes.size
     and every k, part in @parts {
       given = links.chunk_up_to(k, @layout.part_size)
@@ -401,30 +458,29 @@ pub spec fn Spool.holds(self, links: [Link], side: Side) -> Bool {
     }
 }
 
-// Counts the links of each key in a range, and returns their total. `links` and `side` are what the
-// spool was filled from.
+// Counts the links of each key in a range. `links` and `side` are what the spool was filled from.
 pub simd fn Spool.count_range<S: Start + Plain>(
   self,
   range: Int,
   links: [Link],
   side: Side,
   edit counts: [S],
-) -> Int {
-  proved require 0 <= range < @range_count() and counts.size <= @range_size()
-  claim result == counts.sum(count => count.to_int())
-  claim if @holds(links, side) {
-    every k, count in counts {
-      count.to_int() == values_at(links, side, range * @range_size() + k).size
-    }
+) {
+  proved require @holds(links, side) and @has_slots(links, side, range, counts.size)
+  proved require links.size <= S.highest()
+  claim every k, count in counts {
+    count.to_int() == values_at(links, side, range * @range_size() + k).size
   }
 
   var no_items = List<u32>()
   counts.fill(S.from_int(0))
   spec start = Tally.of(counts, no_items)
-  @sweep(range, links, side, :counting, edit counts, edit no_items)
-  proof slots_count(start, @layout.entries_for(links, side, range))
+  spec entries = @layout.entries_for(links, side, range)
   proof slots_are_keys(@layout, links, side, range)
-  counts.sum(count => count.to_int())
+  proof keys_have_slots(@layout, links, side, range, counts.size)
+  proof room_is_enough(start, entries, S.highest(), @range_size())
+  @sweep(range, links, side, :counting, edit counts, edit no_items)
+  proof slots_count(start, entries)
 }
 
 // Stretches of these sizes, from these starts, lie one after another in a list of `room` items.
@@ -448,22 +504,27 @@ pub simd fn Spool.place_range<S: Start + Plain>(
   spec sizes =
     range_list(0, firsts.size).map(k => values_at(links, side, range * @range_size() + k).size)
 
-  proved require 0 <= range < @range_count() and next.size <= @range_size()
-  claim if @holds(links, side) and have_room(firsts, sizes, items.size) {
-    every k, first in firsts {
-      items[first..first + sizes[k]] == values_at(links, side, range * @range_size() + k)
-    }
+  proved require @holds(links, side) and @has_slots(links, side, range, next.size)
+  proved require have_room(firsts, sizes, items.size) and items.size <= S.highest()
+  claim every k, first in firsts {
+    items[first..first + sizes[k]] == values_at(links, side, range * @range_size() + k)
   }
 
   spec start = Tally.of(next, items)
-  @sweep(range, links, side, :placing, edit next, edit items)
+  spec entries = @layout.entries_for(links, side, range)
   proof slots_are_keys(@layout, links, side, range)
-  proof if have_room(firsts, sizes, items.size) {
-    slots_place(start, sizes, @layout.entries_for(links, side, range))
-  }
+  proof keys_have_slots(@layout, links, side, range, next.size)
+  proof room_is_enough(start, entries, items.size, @range_size())
+  @sweep(range, links, side, :placing, edit next, edit items)
+  proof slots_place(start, sizes, entries)
 }
 
 type Pass = counting | placing
+
+// How far a pass can move a slot.
+spec fn limit_of<S: Start + Plain>(pass: Pass, items: [u32]) -> Int {
+  if pass is :placing { min(items.size, S.highest()) } else { S.highest() }
+}
 
 // Moves a key's slot on by one. The placing pass first writes the value where the slot says.
 inline fn advance<S: Start + Plain>(pass: Pass, value: u32, edit slot: S, edit items: [u32]) {
@@ -487,25 +548,27 @@ inline fn Spool.sweep<S: Start + Plain>(
   edit items: [u32],
 ) {
   spec start = Tally.of(old slots, old items)
+  spec limit = limit_of<S>(pass, old items)
 
-  proved require 0 <= range < @range_count() and slots.size <= @range_size()
+  proved require @holds(links, side) and 0 <= range < @range_count() and slots.size <= @range_size()
   proved require pass is :placing or items.is_empty()
-  claim if @holds(links, side) {
-    Tally.of(slots, items) == start.after(@layout.entries_for(links, side, range))
-  }
+  proved require start.can_take(@layout.entries_for(links, side, range), limit, @range_size())
+  claim Tally.of(slots, items) == start.after(@layout.entries_for(links, side, range))
 
   for k, part in @parts {
     spec done = @layout.entries_for(links.first_items(k * @layout.part_size), side, range)
 
-    invariant if @holds(links, side) { Tally.of(slots, items) == start.after(done) }
+    invariant Tally.of(slots, items) == start.after(done)
 
     given = links.chunk_up_to(k, @layout.part_size)
     bytes = @bytes.chunk(k, @layout.part_room)
-    sweep_pieces(part[range], range, given, side, bytes, @layout, pass, edit slots, edit items)
     prove links.first_items((k + 1) * @layout.part_size)
       == links.first_items(k * @layout.part_size) + given
-    prove if @holds(links, side) { @layout.is_dealt(part, given, side, bytes) }
+    prove @layout.is_dealt(part, given, side, bytes)
     proof unfold @layout.is_dealt(part, given, side, bytes)
+    proof links_can_be_taken(start, @layout, links, side, range, limit, (k + 1) * @layout.part_size)
+    proof taking_splits(start, done, @layout.entries_for(given, side, range), limit, @range_size())
+    sweep_pieces(part[range], range, given, side, bytes, @layout, pass, edit slots, edit items)
     proof tallies_join(start, done, @layout.entries_for(given, side, range))
   }
 }
@@ -522,26 +585,36 @@ inline fn sweep_pieces<S: Start + Plain>(
   edit items: [u32],
 ) {
   spec start = Tally.of(old slots, old items)
-  spec are_whole = every piece in pieces { layout.has_whole_entries(piece) }
+  spec limit = limit_of<S>(pass, old items)
+  spec slot_count = 1 << layout.range_bits
 
-  proved require 0 <= range and slots.size <= 1 << layout.range_bits
+  proved require 0 <= range < most_ranges and slots.size <= slot_count
   proved require pass is :placing or items.is_empty()
-  claim if are_whole {
-    Tally.of(slots, items) == start.after(layout.in_pieces(pieces, range, links, side, bytes))
+  proved require every piece in pieces {
+    layout.has_whole_entries(piece) and layout.is_inside(piece, links.size, bytes.size)
   }
+
+  proved require start.can_take(
+    layout.in_pieces(pieces, range, links, side, bytes),
+    limit,
+    slot_count,
+  )
+  claim Tally.of(slots, items) == start.after(layout.in_pieces(pieces, range, links, side, bytes))
 
   first_key = u32(range << layout.range_bits)
   for k, piece in pieces {
     spec done = layout.in_pieces(pieces[..k], range, links, side, bytes)
 
-    invariant if are_whole { Tally.of(slots, items) == start.after(done) }
+    invariant Tally.of(slots, items) == start.after(done)
 
     spec own = layout.in_piece(piece, range, links, side, bytes)
     prove layout.in_pieces(pieces[..k + 1], range, links, side, bytes) == done + own
     proof tallies_join(start, done, own)
+    proof pieces_can_be_taken(start, layout, pieces, range, links, side, bytes, limit, k + 1)
+    proof taking_splits(start, done, own, limit, slot_count)
     if piece.is_given {
       given = links[piece.start..piece.end]
-      proof other_ranges_are_ignored(Tally.of(slots, items), layout, given, side, range)
+      proof other_ranges_are_ignored(Tally.of(slots, items), layout, given, side, range, limit)
       if side is :from {
         sweep_given(given, :from, first_key, pass, edit slots, edit items)
       } else {
@@ -550,10 +623,7 @@ inline fn sweep_pieces<S: Start + Plain>(
     } else {
       next = if pieces.get(k + 1) is some(later) and not later.is_given { later } else { piece }
       entries = bytes[piece.start..piece.end - layout.entry_size + word_size]
-      prove if are_whole {
-        entries[..piece.end - piece.start] == bytes[piece.start..piece.end]
-      }
-
+      prove entries[..piece.end - piece.start] == bytes[piece.start..piece.end]
       sweep_entries(entries, bytes[next.start..], layout, pass, edit slots, edit items)
     }
   }
@@ -568,8 +638,10 @@ inline fn sweep_given<S: Start + Plain>(
   edit items: [u32],
 ) {
   spec start = Tally.of(old slots, old items)
+  spec limit = limit_of<S>(pass, old items)
 
   proved require pass is :placing or items.is_empty()
+  proved require start.can_take(entries_from(links, side, first_key), limit, 0)
   claim Tally.of(slots, items) == start.after(entries_from(links, side, first_key))
 
   for i, link in links {
@@ -578,6 +650,7 @@ inline fn sweep_given<S: Start + Plain>(
     spec entry = Entry { slot: key_of(link, side) - first_key, value: value_of(link, side) }
     prove entries_from(links[..i + 1], side, first_key)
       == entries_from(links[..i], side, first_key) + [entry]
+    proof given_can_be_taken(start, links, side, first_key, limit, i + 1)
     spec next = Tally.of(slots, items).advanced(entry)
     links.prefetch(i + 256)
     if edit slots.get(Int(key_of(link, side)) - first_key) is some(slot) {
@@ -598,12 +671,13 @@ inline fn sweep_entries<S: Start + Plain>(
   edit items: [u32],
 ) {
   spec start = Tally.of(old slots, old items)
+  spec limit = limit_of<S>(pass, old items)
   spec size = entries.size + layout.entry_size - word_size
 
   proved require pass is :placing or items.is_empty()
-  claim if size >= 0 and size % layout.entry_size == 0 {
-    Tally.of(slots, items) == start.after(layout.decode(entries[..size]))
-  }
+  proved require size >= 0 and size % layout.entry_size == 0
+  proved require start.can_take(layout.decode(entries[..size]), limit, 1 << layout.range_bits)
+  claim Tally.of(slots, items) == start.after(layout.decode(entries[..size]))
 
   key_mask = (u64(1) << layout.range_bits) - 1
   value_mask = u32.wrap((u64(1) << (layout.entry_size * 8 - layout.range_bits)) - 1)
@@ -618,6 +692,8 @@ inline fn sweep_entries<S: Start + Plain>(
     spec read = Entry { slot: Int(entry & key_mask), value }
     prove layout.entry_in(entry) == read by { unfold layout.entry_in(entry) }
     proof next_entry(layout, entries, at)
+    proof bytes_can_be_taken(start, layout, entries, at + layout.entry_size, size, limit)
+    prove Tally.of(slots, items).allows(read, limit, 1 << layout.range_bits)
     spec wanted = Tally.of(slots, items).advanced(read)
     advance(pass, value, edit slots[Int(entry & key_mask)], edit items)
     prove Tally.of(slots, items) == wanted

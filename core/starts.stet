@@ -5,18 +5,21 @@ pub type Starts { narrow: List<u32>, wide: List<Int> } where narrow.is_empty() o
 
 // A type that starts are stored as. Code that fills in starts is written once, for both.
 pub trait Start {
+  highest() -> Int
   from_int(position: Int) -> Self
   to_int(self) -> Int
   pack(take starts: List<Self>) -> Starts
 }
 
 pub u32 is Start {
+  fn highest() -> Int { u32.max_value() }
   fn from_int(position: Int) -> u32 { u32(position) }
   fn to_int(self) -> Int { Int(self) }
   fn pack(take starts: List<u32>) -> Starts { Starts { narrow: starts, wide: [] } }
 }
 
 pub Int is Start {
+  fn highest() -> Int { Int.max_value() }
   fn from_int(position: Int) -> Int { position }
   fn to_int(self) -> Int { self }
   fn pack(take starts: List<Int>) -> Starts { Starts { narrow: [], wide: starts } }

@@ -102,7 +102,18 @@ spec fn Layout.is_dealt(
   opaque
   pieces.size == @range_count and every range, own in pieces {
     @in_pieces(own, range, links, side, bytes) == @entries_for(links, side, range)
-      and every piece in own { @has_whole_entries(piece) }
+      and every piece in own {
+        @has_whole_entries(piece) and @is_inside(piece, links.size, bytes.size)
+      }
+  }
+}
+
+// A piece's last entry can be read as a whole word.
+spec fn Layout.is_inside(self, piece: Piece, link_count: Int, room: Int) -> Bool {
+  if piece.is_given {
+    0 <= piece.start <= piece.end <= link_count
+  } else {
+    0 <= piece.start < piece.end and piece.end - @entry_size + word_size <= room
   }
 }
 
@@ -329,6 +340,7 @@ proof fn place_in_page(layout: Layout, at: Int, limit: Int) {
   require limit % layout.page_size == 0
     and 0 <= limit - layout.page_size <= at < limit <= Int.max_value()
   claim at & (layout.page_size - 1) == at - (limit - layout.page_size)
+  claim at % layout.page_size == at - (limit - layout.page_size)
 }
 
 proof fn writing_adds_entry(
@@ -383,6 +395,119 @@ proof fn writing_adds_entry(
       }
     }
   }
+}
+
+// Why a part never runs out of pages
+
+// The bytes that a page has been charged for by the time that it's full.
+spec fn Layout.page_worth(self) -> Int { @page_size - word_size }
+
+// Each range may waste two pages: the start of its first, and the end of its last.
+spec fn Layout.allowance(self, link_count: Int) -> Int {
+  2 * @range_count * @page_worth() + link_count * @entry_size
+}
+
+spec fn Layout.has_room_for(self, link_count: Int) -> Bool {
+  @part_room % @page_size == 0
+    and @allowance(link_count) < (@part_room / @page_size + 1) * @page_worth()
+}
+
+spec fn Layout.can_deal(self, links: [Link], side: Side, start: Int, end: Int, room: Int) -> Bool {
+  @has_room_for(links.size) and room == @part_room and every i, link in links {
+    if start <= i < end { @range_of(link, side) < @range_count }
+  }
+}
+
+spec fn Layout.depths(self, cursors: [Int]) -> Int { cursors.sum(cursor => cursor % @page_size) }
+
+spec fn Dealer.spent(self) -> Int {
+  @free / @layout.page_size * @layout.page_worth() + @layout.depths(@cursors)
+}
+
+spec fn Dealer.is_thrifty(self, done: Int) -> Bool { @spent() <= @layout.allowance(done) }
+
+spec fn Dealer.is_full(self, range: Int) -> Bool {
+  @cursors.get(range) is some(cursor) and cursor % @layout.page_size > @layout.page_worth()
+}
+
+spec fn Dealer.is_inside(self, link_count: Int) -> Bool {
+  @has_ranges() and every range in 0..@layout.range_count {
+    (@firsts[range] == @cursors[range]
+        or @cursors[range] - @layout.entry_size + word_size <= @limits[range])
+      and every piece in @pieces[range] { @layout.is_inside(piece, link_count, @free) }
+  }
+}
+
+proof fn pages_are_enough(page_size: PageSize, entry_size: EntrySize, link_count: Size) {
+  claim link_count * entry_size
+      < (link_count / ((page_size - word_size) / entry_size) + 1) * (page_size - word_size) by {
+    cases entry_size
+  }
+}
+
+proof fn first_pages_have_room(layout: Layout, cursors: [Int]) {
+  require every cursor in cursors { cursor % layout.page_size <= layout.page_worth() }
+  decreases cursors.size
+  claim layout.depths(cursors) <= cursors.size * layout.page_worth()
+
+  if cursors.size > 0 { first_pages_have_room(layout, cursors[..cursors.size - 1]) }
+}
+
+proof fn pages_fit(dealer: Dealer, done: Int, link_count: Int) {
+  spec layout = dealer.layout
+
+  require dealer.is_sound() and dealer.is_thrifty(done)
+  require done <= link_count and layout.has_room_for(link_count)
+
+  claim dealer.free <= layout.part_room
+
+  prove layout.depths(dealer.cursors) >= 0
+  prove layout.allowance(done) <= layout.allowance(link_count)
+  prove dealer.free / layout.page_size <= layout.part_room / layout.page_size
+}
+
+proof fn depth_moves(layout: Layout, cursors: [Int], range: Int, cursor: Int) {
+  require 0 <= range < cursors.size
+  claim layout.depths(cursors.with_item_at(range, cursor))
+    == layout.depths(cursors) - cursors[range] % layout.page_size + cursor % layout.page_size
+}
+
+proof fn writing_spends_entry(
+  before: Dealer,
+  after: Dealer,
+  range: Int,
+  done: Int,
+  link_count: Int,
+) {
+  spec layout = before.layout
+  spec at = before.cursors[range]
+
+  require before.is_sound() and before.has_room() and 0 <= range < layout.range_count
+  require before.is_thrifty(done) and before.is_inside(link_count) and before.free <= 1 << 56
+  require (after.layout, after.firsts, after.limits, after.free, after.pieces)
+    == (before.layout, before.firsts, before.limits, before.free, before.pieces)
+  require after.cursors == before.cursors.with_item_at(range, at + layout.entry_size)
+
+  claim after.is_thrifty(done + 1) and after.is_inside(link_count)
+  claim after.is_full(range)
+    == (at & (layout.page_size - 1) > layout.page_worth() - layout.entry_size)
+
+  place_in_page(layout, at, before.limits[range])
+  place_in_page(layout, at + layout.entry_size, before.limits[range])
+  depth_moves(layout, before.cursors, range, at + layout.entry_size)
+}
+
+proof fn new_page_spends_nothing(before: Dealer, after: Dealer, range: Int) {
+  spec layout = before.layout
+
+  require before.is_full(range) and before.free % layout.page_size == 0 and before.free >= 0
+  require after.layout == layout and after.free == before.free + layout.page_size
+  require after.cursors == before.cursors.with_item_at(range, before.free)
+
+  claim after.spent() <= before.spent()
+
+  depth_moves(layout, before.cursors, range, before.free)
+  prove after.free / layout.page_size == before.free / layout.page_size + 1
 }
 
 // Sweeping
@@ -444,15 +569,20 @@ proof fn other_ranges_are_ignored(
   links: [Link],
   side: Side,
   range: Int,
+  limit: Int,
 ) {
   require start.slots.size <= 1 << layout.range_bits
   decreases links.size
+  claim if start.can_take(layout.entries_for(links, side, range), limit, 1 << layout.range_bits) {
+    start.can_take(entries_from(links, side, range << layout.range_bits), limit, 0)
+  }
+
   claim start.after(entries_from(links, side, range << layout.range_bits))
     == start.after(layout.entries_for(links, side, range))
 
   if links.last() is some(last) {
     rest = links[..links.size - 1]
-    other_ranges_are_ignored(start, layout, rest, side, range)
+    other_ranges_are_ignored(start, layout, rest, side, range, limit)
     prove links == rest + [last]
     entry = Entry {
       slot: key_of(last, side) - (range << layout.range_bits),
@@ -522,5 +652,176 @@ proof fn slots_place(start: Tally, sizes: [Int], entries: [Entry]) {
 
     slots_place(start, sizes, rest)
     slots_count(start, rest)
+  }
+}
+
+// Why a sweep stays inside its lists
+
+// The entry's slot is still below the limit. It can only be missing if it's not in `0..slot_count`.
+spec fn Tally.allows(self, entry: Entry, limit: Int, slot_count: Int) -> Bool {
+  if @slots.get(entry.slot) is some(at) {
+    0 <= at < limit
+  } else {
+    not 0 <= entry.slot < slot_count
+  }
+}
+
+spec fn Tally.can_take(self, entries: [Entry], limit: Int, slot_count: Int) -> Bool {
+  decreases entries.size
+
+  last = entries.last() else return true
+  rest = entries[..entries.size - 1]
+  @can_take(rest, limit, slot_count) and @after(rest).allows(last, limit, slot_count)
+}
+
+proof fn keys_have_slots(layout: Layout, links: [Link], side: Side, range: Int, count: Int) {
+  spec size = 1 << layout.range_bits
+
+  require count == size or keys_below(links, side, range * size + count)
+
+  claim every entry in layout.entries_for(links, side, range) { 0 <= entry.slot < count }
+
+  prove every link in links {
+    if layout.range_of(link, side) == range { 0 <= layout.entry_for(link, side).slot < count }
+  }
+}
+
+proof fn room_is_enough(start: Tally, entries: [Entry], limit: Int, slot_count: Int) {
+  require every entry in entries { 0 <= entry.slot < start.slots.size }
+  require every slot, first in start.slots {
+    0 <= first and first + values_in(entries, slot).size <= limit
+  }
+
+  decreases entries.size
+  claim start.can_take(entries, limit, slot_count)
+
+  if entries.last() is some(last) {
+    rest = entries[..entries.size - 1]
+    prove entries == rest + [last]
+    prove every slot in 0..start.slots.size {
+      values_in(entries, slot).size == values_in(rest, slot).size + Int(last.slot == slot)
+    }
+
+    room_is_enough(start, rest, limit, slot_count)
+    slots_count(start, rest)
+  }
+}
+
+proof fn taking_splits(start: Tally, first: [Entry], second: [Entry], limit: Int, slot_count: Int) {
+  require start.can_take(first + second, limit, slot_count)
+  decreases second.size
+  claim start.can_take(first, limit, slot_count)
+    and start.after(first).can_take(second, limit, slot_count)
+
+  if second.size > 0 {
+    rest = second[..second.size - 1]
+    prove (first + second)[..first.size + second.size - 1] == first + rest
+    taking_splits(start, first, rest, limit, slot_count)
+    tallies_join(start, first, rest)
+  } else {
+    prove first + second == first
+  }
+}
+
+proof fn links_can_be_taken(
+  start: Tally,
+  layout: Layout,
+  links: [Link],
+  side: Side,
+  range: Int,
+  limit: Int,
+  count: Int,
+) {
+  spec slot_count = 1 << layout.range_bits
+  spec first = links[..min(count, links.size)]
+
+  require count >= 0 and start.can_take(layout.entries_for(links, side, range), limit, slot_count)
+
+  claim start.can_take(layout.entries_for(first, side, range), limit, slot_count)
+
+  rest = links[first.size..]
+  prove links == first + rest
+  (ours, others) = (layout.entries_for(first, side, range), layout.entries_for(rest, side, range))
+  prove layout.entries_for(links, side, range) == ours + others
+  taking_splits(start, ours, others, limit, slot_count)
+}
+
+proof fn pieces_can_be_taken(
+  start: Tally,
+  layout: Layout,
+  pieces: [Piece],
+  range: Int,
+  links: [Link],
+  side: Side,
+  bytes: [u8],
+  limit: Int,
+  count: Int,
+) {
+  spec slot_count = 1 << layout.range_bits
+
+  require 0 <= count <= pieces.size
+  require start.can_take(layout.in_pieces(pieces, range, links, side, bytes), limit, slot_count)
+  decreases pieces.size
+
+  claim start.can_take(
+    layout.in_pieces(pieces[..count], range, links, side, bytes),
+    limit,
+    slot_count,
+  )
+
+  if count < pieces.size {
+    rest = pieces[..pieces.size - 1]
+    last = layout.in_piece(pieces[pieces.size - 1], range, links, side, bytes)
+    taking_splits(start, layout.in_pieces(rest, range, links, side, bytes), last, limit, slot_count)
+    pieces_can_be_taken(start, layout, rest, range, links, side, bytes, limit, count)
+    prove rest[..count] == pieces[..count]
+  } else {
+    prove pieces[..count] == pieces
+  }
+}
+
+proof fn given_can_be_taken(
+  start: Tally,
+  links: [Link],
+  side: Side,
+  first_key: Int,
+  limit: Int,
+  count: Int,
+) {
+  require 0 <= count <= links.size
+    and start.can_take(entries_from(links, side, first_key), limit, 0)
+  claim start.can_take(entries_from(links[..count], side, first_key), limit, 0)
+
+  (first, rest) =
+    (entries_from(links[..count], side, first_key), entries_from(links[count..], side, first_key))
+  prove entries_from(links, side, first_key) == first + rest
+  taking_splits(start, first, rest, limit, 0)
+}
+
+proof fn bytes_can_be_taken(
+  start: Tally,
+  layout: Layout,
+  bytes: [u8],
+  end: Int,
+  size: Int,
+  limit: Int,
+) {
+  spec slot_count = 1 << layout.range_bits
+
+  require 0 <= end <= size <= bytes.size
+    and end % layout.entry_size == 0
+    and size % layout.entry_size == 0
+  require start.can_take(layout.decode(bytes[..size]), limit, slot_count)
+  decreases size
+
+  claim start.can_take(layout.decode(bytes[..end]), limit, slot_count)
+
+  if end < size {
+    last = size - layout.entry_size
+    prove end <= last and last % layout.entry_size == 0
+    prove bytes[..size][..last] == bytes[..last]
+    entry = layout.entry_in(word_of(bytes[..size][last..]))
+    taking_splits(start, layout.decode(bytes[..last]), [entry], limit, slot_count)
+    bytes_can_be_taken(start, layout, bytes, end, last, limit)
   }
 }
