@@ -5,13 +5,13 @@
 import parallel
 import ./batches
 import ./digraph { Graph, Node }
-import ./node_set { NodeSet, has_node, is_in, is_rising }
+import ./node_set { NodeSet, covers, has_node, is_in, is_rising, rank }
 import ./partition {
   Giant, Partition, are_names, is_giant, is_named, is_naming, is_set_of, is_tangle,
 }
 import ./paths { is_graph, is_reverse }
 import ./probe
-import ./rows { Rows }
+import ./rows { Rows, short_row }
 import ./small_sort
 import ./starts { Start, Starts }
 
@@ -86,6 +86,7 @@ type Written { sizes: List<u32>, total: Size, self_linked: List<Node> }
 
 pub fn GroupLinks.of(graph: Graph, partition: Partition) -> GroupLinks {
   proved require partition.name_of.size == graph.forward.row_count()
+  claim never panics
   claim result.holds(Grouping.of(graph, partition), partition.names)
 
   node_count = graph.node_count()
@@ -94,7 +95,8 @@ pub fn GroupLinks.of(graph: Graph, partition: Partition) -> GroupLinks {
   spec plan = Plan { grouping: Grouping.of(graph, partition), names, size }
   (spaced, spaced_bounds, written) = write_batches(graph, partition, size)
 
-  count = written.sum(batch => batch.total)
+  proof totals_fit(written, spaced_bounds, written.size)
+  count = total_of(written)
   proof totals_add_up(plan, written, partition.names)
   var items = spaced, bounds = spaced_bounds
   if count < items.size / 2 {
@@ -104,6 +106,7 @@ pub fn GroupLinks.of(graph: Graph, partition: Partition) -> GroupLinks {
     proof gaps_change_nothing(plan, written, old_items, old_bounds, items, bounds)
   }
 
+  proof sizes_fit(plan, written, items, bounds)
   firsts = if starts.is_narrow(items.size) {
     row_starts<u32>(names, size, bounds, written)
   } else {
@@ -120,9 +123,20 @@ pub fn GroupLinks.of(graph: Graph, partition: Partition) -> GroupLinks {
     row_is_found(plan, written, bounds, rows, name)
   }
 
-  self_linked = lone_knots(node_count, written)
   proof lone_knots_are_found(plan, written)
+  prove every batch in written {
+    every node in batch.self_linked { has_node(batch.self_linked, node) and node < node_count }
+  }
+
+  self_linked = lone_knots(node_count, written)
   GroupLinks { rows, batch_bits, count, self_linked }
+}
+
+fn total_of(written: [Written]) -> Size {
+  proved require written.sum(batch => batch.total) <= 1 << 48
+  claim result == written.sum(batch => batch.total)
+
+  written.sum(batch => batch.total)
 }
 
 // Returns all the rows, where each batch's start, and what each batch has written.
@@ -138,17 +152,23 @@ fn write_batches(
   }
 
   proved require partition.name_of.size == graph.forward.row_count() and size > 0 and size % 64 == 0
+  proved require partition.name_of.size.ceil_div(size) <= batches.most_batches
+  claim never panics
+  claim result.1[0] == 0
+    and every k, batch in result.2 { result.1[k] + batch.total <= result.1[k + 1] }
   claim result.1.size == result.2.size + 1
     and plan.is_written(result.2)
     and plan.is_placed(result.0, result.1, result.2.size)
 
   node_count = graph.node_count()
   from_giants = partition.giants.map(giant => targets_of_giant(graph, partition, giant))
-  bounds = batches.bounds_of(parallel.filled_by(node_count.ceil_div(size), k => {
+  rooms = parallel.filled_by(node_count.ceil_div(size), k => {
     room_for(graph, partition, from_giants, k * size, min(k * size + size, node_count))
-  }))
+  })
 
+  bounds = batches.bounds_of(rooms)
   var items = List.filled(bounds[bounds.size - 1], u32(0))
+  prove every room in rooms { room <= items.size < batches.most_size }
   written = parallel.map_parts(edit items, bounds, (k, edit own) => {
     invariant plan.is_placed(items, bounds, k)
 
@@ -159,6 +179,10 @@ fn write_batches(
 }
 
 fn lone_knots(node_count: Size, written: [Written]) -> NodeSet {
+  proved require every batch in written {
+    every node in batch.self_linked { node < node_count }
+  }
+
   claim result.node_count == node_count and result.words.size == node_count.ceil_div(64)
   claim every node: Int {
     result.holds(node) == any batch in written { has_node(batch.self_linked, node) }
@@ -202,25 +226,49 @@ simd fn room_for(
   graph: Graph,
   partition: Partition,
   from_giants: [List<Node>],
-  start: Int,
-  end: Int,
-) -> Int {
-  var room = small_sort.width
-  partition.name_numbers.set.each_in(start, end, name => { room += graph.forward.size_of(name) })
+  start: Size,
+  end: Size,
+) -> Size {
+  spec forward = graph.forward
+
+  proved require is_batch(forward, partition, from_giants, start, end)
+  claim result <= batches.most_size
+  claim result == batches.most_size or result >= room_needed(forward, partition, start, end)
+
+  names = partition.name_numbers.set.list_in(start, end)
+  proof node_set.members_are_known(partition.name_numbers.set, names, start, end)
+  var room: Size = small_sort.width
+  for k, name in names {
+    invariant room == capped(small_sort.width + forward.total_size(names[..k]))
+
+    prove has_node(names, name)
+    room = add_room(room, graph.forward.size_of(name))
+  }
 
   listed = partition.tangle_members
   (first, last) = (partition.tangles.of(u32(start)), partition.tangles.count_below(end))
+  proof room_is_enough(forward, partition, start, end)
   members = listed.items[listed.starts.at(first)..listed.starts.at(last)]
-  for member in members {
-    room += graph.forward.size_of(member) * Int(partition.renamed.has(member))
+  spec for_names = small_sort.width + forward.total_size(names)
+  for k, member in members {
+    invariant room == capped(for_names + renamed_size(forward, partition, members[..k]))
+
+    room = add_room(room, graph.forward.size_of(member) * Int(partition.renamed.has(member)))
   }
 
+  spec for_members = for_names + renamed_size(forward, partition, members)
+  spec grouping = Grouping.of(graph, partition)
   for k, giant in partition.giants {
-    if start <= giant.name < end { room += from_giants[k].size }
+    invariant room == capped(for_members + giants_size(grouping, partition.giants[..k], start, end))
+
+    if start <= giant.name < end { room = add_room(room, from_giants[k].size) }
   }
 
   room
 }
+
+// The sum stops at a size that no list could have.
+inline fn add_room(room: Size, more: Size) -> Size { min(room + more, batches.most_size) }
 
 // Writes the rows of the groups whose names are in `start..end`.
 simd fn write_batch(
@@ -234,12 +282,8 @@ simd fn write_batch(
   spec grouping = Grouping.of(graph, partition)
   spec own_names = partition.name_numbers.set.members_in(start, end)
 
-  proved require partition.name_of.size == graph.forward.row_count()
-  proved require start % 64 == 0 and (end % 64 == 0 or end == partition.name_of.size)
-  proved require every k, giant in partition.giants {
-    from_giants.get(k) is some(row) and row == grouping.targets(giant.name)
-  }
-
+  proved require is_batch(graph.forward, partition, from_giants, start, end)
+  proved require out.size >= room_needed(graph.forward, partition, start, end)
   claim result.describes(grouping, own_names)
     and result.total <= out.size
     and out[..result.total] == grouping.rows_of(own_names)
@@ -261,9 +305,12 @@ simd fn write_batch(
       and out[..total] == grouping.rows_of(names[..done])
     invariant are_sizes(grouping, names[..done], sizes)
       and are_lone_knots(grouping, names[..done], self_linked)
+    invariant total <= room_of(graph.forward, partition, names[..done])
 
     spec earlier = out[..total]
     if partition.giants.find_where(giant => giant.name == names[done]) is some(k) {
+      proof rooms_add_up(graph.forward, partition, names, done, done + 1)
+      proof targets_are_few(grouping, names[done])
       out[total..total + from_giants[k].size].copy_from(from_giants[k])
       sizes[done] = u32(from_giants[k].size)
       total += from_giants[k].size
@@ -277,6 +324,7 @@ simd fn write_batch(
     spec copied = links
     rename(partition, edit links[..ends[run - 1]], edit picked)
     proof renaming_finds_groups(grouping, names[done..done + run], copied, links, ends)
+    proof rooms_add_up(graph.forward, partition, names, done, done + run)
 
     total += sort_rows(
       partition,
@@ -310,8 +358,9 @@ simd fn sort_rows(
   spec grouping = Grouping { links: forward, name_of: partition.name_of }
 
   proved require are_renamed_links(grouping, names, links, ends)
-  proved require every name in names { name < partition.name_of.size }
-  claim result <= out.size
+  proved require names.size <= sizes.size and every name in names { name < partition.name_of.size }
+  proved require start_of(ends, names.size) + small_sort.width <= min(links.size, out.size)
+  claim result <= start_of(ends, names.size)
     and out[..result] == grouping.rows_of(names)
     and are_sizes(grouping, names, sizes)
   claim every node: Int {
@@ -323,7 +372,7 @@ simd fn sort_rows(
   var from: Size = 0, total: Size = 0
   for k, name in names {
     invariant from == start_of(ends, k)
-      and total <= out.size
+      and total <= from <= start_of(ends, names.size)
       and out[..total] == grouping.rows_of(names[..k])
     invariant are_sizes(grouping, names[..k], sizes)
     invariant every node: Int {
@@ -338,6 +387,9 @@ simd fn sort_rows(
       small_sort.sort_distinct(links[from..], ends[k] - from, name, edit out[total..])
     prove links[from..][..ends[k] - from] == links[from..ends[k]]
     proof targets_are_known(grouping, name, out[total..][..size])
+    prove every target in out[total..][..size] { has_node(out[total..][..size], target) }
+    proof node_set.rising_part_is_short(out[total..][..size], links[from..ends[k]])
+    proof targets_are_few(grouping, name)
     if has_own and not partition.tangles.set.has(name) { self_linked.push(name) }
     sizes[k] = u32(size)
     total += size
@@ -361,13 +413,17 @@ simd fn copy_links(
   spec grouping = Grouping { links: forward, name_of: partition.name_of }
 
   proved require every name in names { is_named(partition.name_of, name, name) }
-  claim result <= names.size and are_copied_links(grouping, names[..result], links, ends)
+  proved require is_graph(forward) and forward.row_count() == partition.name_of.size
+  proved require ends.size > 0 and names.size > 0 and not is_giant(partition.giants, names[0])
+  claim 0 < result <= names.size and are_copied_links(grouping, names[..result], links, ends)
+  claim is_run(forward, partition, names[..result], links, ends[result - 1])
 
   var count: Size = 0
   for k, name in names.first_items(ends.size) {
     invariant count == start_of(ends, k)
       and count <= links.size
       and are_copied_links(grouping, names[..k], links, ends)
+    invariant is_run(forward, partition, names[..k], links, count)
 
     if count >= run_links { return k }
     forward.prefetch_ahead(names, k)
@@ -376,6 +432,7 @@ simd fn copy_links(
     if partition.tangles.set.has(name) {
       listed = partition.tangle_members
       number = partition.tangles.of(name)
+      prove has_node(listed.listed(number), name) != is_giant(partition.giants, name)
       if listed.size_of(number) == 0 { return k }
       count = copy_members(forward, listed, number, edit links, count)
     } else {
@@ -387,6 +444,11 @@ simd fn copy_links(
       has_node(links[start_of(old_ends, k)..count], node) == grouping.leads(name, node)
     }
 
+    prove every node in links[start_of(old_ends, k)..count] {
+      has_node(links[start_of(old_ends, k)..count], node) and node < forward.row_count()
+    }
+
+    prove count == start_of(old_ends, k) + room_of_group(forward, partition, name)
     proof copy_grows(grouping, names, k, old_links, old_ends, links, ends)
   }
 
@@ -401,7 +463,11 @@ inline fn copy_members(
   edit links: List<Node>,
   start: Size,
 ) -> Size {
-  proved require members.has_row(tangle) and start <= links.size
+  proved require members.listed(tangle).size > 0
+    and forward.has_rows(members.items)
+    and start <= links.size
+  claim result == start + forward.total_size(members.listed(tangle))
+    and result + short_row <= links.size
   claim start <= result <= links.size and links[..start] == (old links)[..start]
   claim every node: Int {
     has_node(links[start..result], node) == forward.any_leads(members.listed(tangle), node)
@@ -411,6 +477,8 @@ inline fn copy_members(
   first = members.starts.at(tangle)
   for at in first..members.starts.at(Int(tangle) + 1) {
     invariant start <= count <= links.size and links[..start] == (old links)[..start]
+    invariant count == start + forward.total_size(members.items[first..at])
+    invariant at == first or count + short_row <= links.size
     invariant every node: Int {
       has_node(links[start..count], node) == forward.any_leads(members.items[first..at], node)
     }
@@ -427,6 +495,7 @@ inline fn copy_members(
 // Replaces each node with its group's name. The sets are asked first, since they fit in the cache.
 // Each loop picks out the positions that the next has to look at, with no branches.
 simd fn rename(partition: Partition, edit nodes: [Node], edit picked: [u32; run_links]) {
+  proved require every node in nodes { node < partition.name_of.size }
   claim every k, name in nodes { is_renamed(partition.name_of, (old nodes)[k], name) }
 
   for number in 0..nodes.size.ceil_div(run_links) {
@@ -443,7 +512,7 @@ simd fn rename(partition: Partition, edit nodes: [Node], edit picked: [u32; run_
 }
 
 inline fn rename_run(partition: Partition, edit nodes: [Node], edit picked: [u32; run_links]) {
-  require nodes.size <= run_links
+  proved require nodes.size <= run_links and every node in nodes { node < partition.name_of.size }
   claim every k, name in nodes { is_renamed(partition.name_of, (old nodes)[k], name) }
 
   (renamed, name_of) = (partition.renamed.words[..], partition.name_of[..])
@@ -473,13 +542,16 @@ inline fn rename_run(partition: Partition, edit nodes: [Node], edit picked: [u32
   for k, at in picked[..count] {
     invariant are_picked(picked[k..count], name_of, old nodes, nodes)
 
+    prove has_node(picked[k..count], at)
     nodes[at] = name_of[nodes[at]]
   }
 }
 
 // Renames the nodes that are in giants, and picks the others.
 inline fn name_giants(partition: Partition, edit nodes: [Node], edit picked: [u32]) -> Size {
-  proved require picked.size == nodes.size
+  proved require picked.size == nodes.size <= run_links
+  proved require every node in nodes { node < partition.name_of.size }
+  claim every node in nodes { node < partition.name_of.size }
   claim result <= picked.size
     and are_outside(picked[..result], partition.giants, partition.name_of, old nodes, nodes)
 
@@ -490,6 +562,8 @@ inline fn name_giants(partition: Partition, edit nodes: [Node], edit picked: [u3
   for k, giant in partition.giants {
     invariant 0 <= count <= picked.size
       and are_outside(picked[..count], partition.giants[..k], partition.name_of, old nodes, nodes)
+
+    invariant every node in nodes { node < partition.name_of.size }
 
     spec old_picks = picked[..count]
     spec earlier = nodes
@@ -512,6 +586,8 @@ inline fn name_giants(partition: Partition, edit nodes: [Node], edit picked: [u3
 // Gives a name to the picked nodes that are its members, and keeps the other picks.
 inline fn name_members(name: Node, members: [u64], edit nodes: [Node], edit picked: [u32]) -> Size {
   proved require is_rising(picked)
+    and covers(members, nodes)
+    and every at in picked { at < nodes.size }
   claim result <= picked.size and are_kept(picked[..result], old picked, members, old nodes, false)
   claim are_named(name, members, old picked, old nodes, nodes)
 
@@ -523,8 +599,8 @@ inline fn name_members(name: Node, members: [u64], edit nodes: [Node], edit pick
 
     spec before = picked[..count]
     at = picked[k]
-    is_member = node_set.is_marked(members, nodes[at])
     prove not has_node((old picked)[..k], at) and nodes[at] == (old nodes)[at]
+    is_member = node_set.is_marked(members, nodes[at])
     nodes[at] = either(is_member, name, nodes[at])
     picked[count] = at
     count += Int(not is_member)
@@ -548,6 +624,8 @@ inline fn either(is_first: Bool, first: Node, second: Node) -> Node {
 // Keeps the picks whose nodes are marked.
 inline fn keep_marked(marks: [u64], nodes: [Node], edit picked: [u32]) -> Size {
   proved require is_rising(picked)
+    and covers(marks, nodes)
+    and every at in picked { at < nodes.size }
   claim result <= picked.size and are_kept(picked[..result], old picked, marks, nodes, true)
 
   var count: Size = 0
@@ -566,6 +644,11 @@ inline fn keep_marked(marks: [u64], nodes: [Node], edit picked: [u32]) -> Size {
 }
 
 fn without_gaps(items: [Node], bounds: [Int], written: [Written]) -> (List<Node>, List<Int>) {
+  proved require written.size <= batches.most_batches and written.size < bounds.size
+  proved require every k, batch in written {
+    0 <= bounds[k] and bounds[k] + batch.total <= items.size
+  }
+
   claim are_moved(written, written.size, items, bounds, result.0, result.1)
     and result.1.size == written.size + 1
 
@@ -587,8 +670,12 @@ fn row_starts<S: Start + Plain>(
   bounds: [Int],
   written: [Written],
 ) -> Starts {
-  proved require size > 0 and size % 64 == 0 and names.is_over(names.node_count)
+  proved require 0 < size <= 1 << 48 and size % 64 == 0 and names.is_sound()
   proved require written.size == names.node_count.ceil_div(size) and bounds.size == written.size + 1
+  proved require every k, batch in written {
+    can_start(batch_names(names, size, k).size, batch.sizes, bounds[k], S.highest())
+  }
+
   claim result.count() == names.node_count + written.size
   claim every k, batch in written {
     every j, name in batch_names(names, size, k) {
@@ -613,6 +700,7 @@ fn row_starts<S: Start + Plain>(
 
     own_names = names.list_in(k * size, min(k * size + size, node_count))
     proof node_set.members_are_known(names, own_names, k * size, min(k * size + size, node_count))
+    prove every name in own_names { has_node(own_names, name) }
     write_starts(
       own_names,
       k * size,
@@ -633,7 +721,8 @@ fn write_starts<S: Start + Plain>(
   start: Int,
   edit firsts: [S],
 ) {
-  proved require is_rising(names)
+  proved require is_rising(names) and can_start(names.size, sizes, start, S.highest())
+  proved require every name in names { first <= name < first + firsts.size - 1 }
   claim are_starts(firsts, first, names, sizes, start)
 
   var at = start

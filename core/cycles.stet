@@ -46,11 +46,20 @@ pub spec fn are_examples(cycles: Rows, links: Rows, tangles: NodeSet) -> Bool {
 // Has a row for each tangle.
 pub fn example_cycles(graph: Graph, partition: Partition) -> Rows {
   proved require are_names(graph.forward, partition.name_of)
+  claim never panics
   claim are_examples(result, graph.forward, partition.tangles.set)
 
   names = partition.tangles.set.list()
   built = batches.map(names.size, (start, end) => cycles_in(graph, partition, names, start, end))
-  Rows.join(names.size, built)
+  prove every batch in built {
+    every number in batch.first..batch.end() {
+      0 <= number < names.size and is_example(graph.forward, names[number], batch.listed(number))
+    }
+  }
+
+  cycles = Rows.join(names.size, built)
+  prove every number, name in names { is_example(graph.forward, name, cycles.listed(number)) }
+  cycles
 }
 
 simd fn cycles_in(
@@ -60,9 +69,10 @@ simd fn cycles_in(
   start: Size,
   end: Size,
 ) -> RowBatch {
-  require start <= end <= names.size
+  proved require start <= end <= names.size
   proved require are_names(graph.forward, partition.name_of)
     and partition.tangles.set.is_listed_in(names)
+  claim never panics
   claim result.spans(start, end)
   claim every number in start..end {
     is_example(graph.forward, names[number], result.listed(number))
@@ -73,25 +83,23 @@ simd fn cycles_in(
   var behind = Search { side: 2 }
   var sides = List<u8>()
   listed = partition.tangle_members
+  proof node_set.count_is_last_rank(partition.tangles.set)
   for number in start..end {
     invariant cycles.spans(start, number) and ahead.side == 1 and behind.side == 2
+    invariant sides.size <= 1 << 32
     invariant every done in start..number {
       is_example(graph.forward, names[done], cycles.listed(done))
     }
 
-    // All the members are in one list, so looking ahead runs on into the next tangles.
-    for at in listed.starts.at(number)..listed.starts.at(Int(number) + 1) {
-      graph.forward.prefetch_ahead(listed.items, at)
-      graph.backward.prefetch_ahead(listed.items, at)
-    }
-
+    prove listed.has_row(number)
+    prefetch_links(graph, listed, number)
+    prove has_node(names, names[number])
     members = if listed.size_of(number) > 0 {
       listed.row(number)
     } else {
       partition.members(names[number])
     }
 
-    prove has_node(names, names[number])
     prove are_members(members, partition.name_of, names[number])
     proof members_are_a_group(graph.forward, partition.name_of, names[number], members)
     spec before = cycles
@@ -100,6 +108,7 @@ simd fn cycles_in(
       proof pair_is_a_cycle(graph.forward, members)
       prove cycles.items[before.items.size..] == members
     } else {
+      proof node_set.rising_list_is_short(members, 1 << 32)
       knot = Knot(members, partition.name_of)
       if knot.slot_count() <= sides.size {
         sides[..knot.slot_count()].fill(0)
@@ -115,6 +124,19 @@ simd fn cycles_in(
   }
 
   cycles
+}
+
+// All the members are in one list, so looking ahead runs on into the next tangles.
+inline fn prefetch_links(graph: Graph, members: Rows, tangle: Size) {
+  proved require members.has_row(tangle)
+  proved require every member in members.items { member < graph.forward.row_count() }
+  claim never panics
+
+  prove graph.forward.has_rows(members.items) and graph.backward.has_rows(members.items)
+  for at in members.starts.at(tangle)..members.starts.at(Int(tangle) + 1) {
+    graph.forward.prefetch_ahead(members.items, at)
+    graph.backward.prefetch_ahead(members.items, at)
+  }
 }
 
 // A knot is dense if its members are at least one in this many of the nodes that they span.
@@ -185,8 +207,11 @@ inline fn add_shortest_cycle(
 ) {
   proved require knot.is_sound() and is_group(graph.forward, knot.members)
   proved require ahead.side == 1 and behind.side == 2
-  proved require knot.slot_total() <= sides.size
+  proved require knot.name_of.size == graph.forward.row_count()
+  proved require knot.slot_total() <= sides.size <= 1 << 32
     and every slot in 0..knot.slot_total() { sides[slot] == 0 }
+  claim never panics
+  claim terminates
   claim ahead.side == 1 and behind.side == 2
   claim (old cycle).is_prefix_of(cycle)
     and is_example(graph.forward, knot.name, cycle[old cycle.size..])
@@ -200,10 +225,14 @@ inline fn add_shortest_cycle(
     invariant ahead.side == 1 and behind.side == 2 and cycle == old cycle
     invariant ahead.is_ready(graph.forward, knot) and behind.is_ready(graph.backward, knot)
     invariant ahead.is_marked_in(sides, behind, knot)
+    invariant ahead.has_room(sides) and behind.has_room(sides)
     decreases ahead.work_left(sides) + behind.visits.size - behind.done
 
     spec least = ahead.radius + behind.radius + 1
     proof cycles_are_longer(graph.forward, graph.backward, knot, ahead, behind)
+    proof group_turns_round(graph.forward, graph.backward, knot.members)
+    proof search_goes_on(graph.forward, knot, ahead)
+    proof search_goes_on(graph.backward, knot, behind)
     if ahead.visits.size <= behind.visits.size {
       meeting = ahead.advance(graph.forward, behind, knot, edit sides) else continue
       proof meeting_is_a_cycle(
@@ -232,6 +261,9 @@ inline fn Search.advance(
     and @is_ready(links, knot)
     and @is_marked_in(sides, other, knot)
     and other.has(knot.name)
+  proved require is_graph(links) and knot.name_of.size == links.row_count()
+  proved require @done < @visits.size and @has_room(sides)
+  claim never panics
   claim @side == old @side
   claim if result is some(meeting) {
     @is_tree(links, knot)
@@ -241,22 +273,21 @@ inline fn Search.advance(
     @is_ready(links, knot)
       and @is_marked_in(sides, other, knot)
       and @work_left(sides) < (old self).work_left(old sides)
+      and @has_room(sides)
+      and unmarked_in(sides) <= unmarked_in(old sides)
   }
 
   level_end = @visits.size
-  if @done == level_end {
-    panic("the two searches of a knot meet before either runs out")
-  }
-
   for at in @done..level_end {
     invariant @is_under_way(links, knot, at, level_end) and @is_marked_in(sides, other, knot)
-    invariant @work_left(sides) == (old self).work_left(old sides)
+    invariant @work_left(sides) == (old self).work_left(old sides) and @done == old @done
 
     node = @visits[at].node
+    prove has_node(knot.members, node) and links.has_row(node)
     targets = links.row(node)
     for k, next in targets {
       invariant @is_under_way(links, knot, at, level_end) and @is_marked_in(sides, other, knot)
-      invariant @work_left(sides) == (old self).work_left(old sides)
+      invariant @work_left(sides) == (old self).work_left(old sides) and @done == old @done
       invariant @visits[at].node == node
         and every j in 0..k { @has_followed(knot, node, targets[j], @radius) }
 
@@ -265,6 +296,7 @@ inline fn Search.advance(
 
       prove links.leads(node, next)
       if sides[slot] & other.side != 0 {
+        prove other.has(next)
         theirs = other.visits.find_last_where(visit => visit.node == next)
           else panic("a marked node was visited")
         return Meeting { ours: at, theirs }
@@ -273,6 +305,7 @@ inline fn Search.advance(
       if sides[slot] == 0 {
         spec before = self
         spec unmarked = sides
+        prove at < 1 << 32
         sides[slot] = @side
         @visits.push(Visit { node: next, parent: u32(at), depth: proof_only(@radius + 1) })
         proof visit_is_added(before, self, links, knot, at, level_end, next)

@@ -156,6 +156,7 @@ pub inline fn Graph.sources(self, node: Node) -> [Node] { @backward.row(node) }
 // The graph of just these nodes, numbered from 0 in the same order. `listed` is `nodes.list()`.
 internal fn Graph.restricted_to(self, nodes: NodeSet, listed: [Node]) -> Graph {
   proved require nodes.is_over(@node_count()) and nodes.is_listed_in(listed)
+  claim never panics
   claim is_restriction(result.forward, @forward, listed)
 
   numbering = Numbering(nodes)
@@ -167,6 +168,7 @@ internal fn Graph.restricted_to(self, nodes: NodeSet, listed: [Node]) -> Graph {
 }
 
 fn restrict(links: Rows, numbering: Numbering, listed: [Node]) -> Rows {
+  proved require is_graph(links) and numbering.set.is_over(links.row_count())
   proved require numbering.set.is_listed_in(listed) and listed.size <= max_nodes
   claim is_graph(result) and is_restriction(result, links, listed)
 
@@ -182,13 +184,14 @@ fn restrict_batch(
   start: Size,
   end: Size,
 ) -> RowBatch {
-  require start <= end <= listed.size
-  proved require numbering.set.is_listed_in(listed)
+  proved require is_graph(links) and numbering.set.is_over(links.row_count())
+  proved require numbering.set.is_listed_in(listed) and start <= end <= listed.size
   claim result.spans(start, end)
   claim every row in start..end {
     is_restricted_row(result.listed(row), links, listed, listed[row])
   }
 
+  prove every node in listed { has_node(listed, node) and links.has_row(node) }
   var batch = RowBatch { first: start }
   batch.ends.reserve(end - start)
   for row in start..end {
@@ -199,6 +202,7 @@ fn restrict_batch(
 
     spec before = batch
     links.prefetch_ahead(listed, row)
+    prove every target in links.listed(listed[row]) { links.leads(listed[row], target) }
     add_numbers(numbering, links.row(listed[row]), edit batch.items)
     batch.end_row()
     proof rows.row_is_added(before, batch)
@@ -210,6 +214,7 @@ fn restrict_batch(
 
 // Adds the numbers of those nodes that have one.
 inline fn add_numbers(numbering: Numbering, nodes: [Node], edit numbers: List<u32>) {
+  proved require node_set.covers(numbering.set.words, nodes)
   claim (old numbers).is_prefix_of(numbers)
   claim every number: Int {
     has_node(numbers[old numbers.size..], number)

@@ -1,7 +1,7 @@
 // The nodes that a search has reached, but whose links it has yet to follow.
 import ./digraph { Node }
 import ./node_set { count_of, has_node, is_in }
-import ./paths { reaches }
+import ./paths { is_graph, reaches }
 import ./rows { Rows }
 
 // A step stops taking nodes once it has this many links.
@@ -72,6 +72,21 @@ pub spec fn View.has_handled(self, node: Int) -> Bool {
   }
 }
 
+// The mail has only the graph's nodes, and each is bound for its own lane.
+pub spec fn is_addressed(mail: [List<Node>], lane_size: Int, node_count: Int) -> Bool {
+  every k, own in mail {
+    every node in own {
+      node < node_count and lane_size > 0 and node / lane_size == k
+    }
+  }
+}
+
+pub spec fn View.is_within(self, node_count: Int) -> Bool {
+  (every node in @nodes { node < node_count })
+    and ((@first == 0 and node_count <= 64 * @unseen.size) or node_count <= @mail.size * @lane_size)
+    and is_addressed(@mail, @lane_size, node_count)
+}
+
 pub spec fn are_reached(along: Rows, origin: Int, nodes: [Node]) -> Bool {
   every node in nodes { reaches(along, origin, node) }
 }
@@ -117,7 +132,8 @@ pub spec fn View.has_sifted(self, earlier: View, candidates: [Node]) -> Bool {
     })
     and every k, own in @mail {
       (every node in earlier.mail[k] { has_node(own, node) }) and every node in own {
-        has_node(earlier.mail[k], node) or has_node(candidates, node)
+        has_node(earlier.mail[k], node)
+          or (has_node(candidates, node) and @lane_size > 0 and node / @lane_size == k)
       }
     }
 }
@@ -141,12 +157,14 @@ pub inline fn Frontier.step(
     mail: old mail,
   }
 
-  proved require first % 64 == 0
+  proved require first % 64 == 0 and is_graph(along)
+  proved require before.nodes.size > 0 and before.is_within(along.row_count())
+  claim View { first, unseen, nodes: @nodes(), lane_size, mail }.is_within(along.row_count())
   claim if before.is_reached(along, origin) {
     View { first, unseen, nodes: @nodes(), lane_size, mail }.follows(before, along, origin)
   }
 
-  claim @work_left(unseen) < (old self).work_left(old unseen)
+  claim @work_left(unseen) < (old self).work_left(old unseen) and result <= 1 << 48
 
   if @done * 2 > @queue.size {
     @queue.remove_range(0, @done)
@@ -158,6 +176,7 @@ pub inline fn Frontier.step(
   links = if node_count == 0 { along.row(@queue[@done]) } else { @buffer[..link_count] }
   @done += max(node_count, 1)
   prove @queue[@done..] == before.nodes[max(node_count, 1)..]
+  prove every node in links { has_node(links, node) and node < along.row_count() }
   sift(links, first, edit unseen, edit @queue, proof_only(@done), lane_size, edit mail)
   proof sifting_follows(
     before,
@@ -167,7 +186,21 @@ pub inline fn Frontier.step(
     along,
     origin,
   )
+  proof sifting_stays_within(
+    View { ..before, nodes: before.nodes[max(node_count, 1)..] },
+    View { first, unseen, nodes: @queue[@done..], lane_size, mail },
+    links,
+    along.row_count(),
+  )
   links.size
+}
+
+proof fn sifting_stays_within(before: View, after: View, candidates: [Node], node_count: Int) {
+  require before.is_within(node_count) and after.has_sifted(before, candidates)
+  require every node in candidates { node < node_count }
+  claim after.is_within(node_count)
+
+  prove every node in after.nodes { has_node(after.nodes, node) }
 }
 
 proof fn sifting_follows(
@@ -205,6 +238,7 @@ pub inline fn Frontier.admit(edit self, candidates: [Node], first: Node, edit un
   }
 
   proved require first % 64 == 0
+    and every node in candidates { first <= node < first + 64 * unseen.size }
   claim View { ..before, unseen, nodes: @nodes() }.has_sifted(before, candidates)
   claim @work_left(unseen) == (old self).work_left(old unseen)
   claim (old self).nodes().is_prefix_of(@nodes())
@@ -232,6 +266,11 @@ inline fn sift(
   }
 
   proved require first % 64 == 0 and done <= queue.size
+  proved require every node in candidates {
+    first <= node < first + 64 * unseen.size or node < mail.size * lane_size
+  }
+
+  claim never panics
   claim (old queue).is_prefix_of(queue)
   claim queue.size + count_of(unseen) == old queue.size + count_of(old unseen)
   claim View { first, unseen, nodes: queue[done..], lane_size, mail }.has_sifted(before, candidates)
@@ -253,6 +292,7 @@ inline fn sift(
       end += Int((word >> (node % 64)) & 1)
       word &= ~(u64(1) << (node % 64))
     } else {
+      prove mail.size == old mail.size and node < mail.size * lane_size
       edit own = mail.get(node / lane_size) else panic("a node has either a bit or a lane")
       own.push(node)
     }

@@ -17,6 +17,7 @@ const most_misses = 2
 // since a second giant would otherwise be left to one thread.
 pub fn extract(graph: Graph, edit living: NodeSet, edit names: [Node]) {
   proved require is_progress(graph.forward, living, names)
+  claim never panics
   claim is_progress(graph.forward, living, names)
 
   proof paths.paths_join(graph.forward)
@@ -76,6 +77,7 @@ fn group_of(graph: Graph, living: NodeSet, pivot: Node) -> NodeSet? {
 // so may the next such node. But the middle node is as likely to be in a knot as the knot is large.
 // A search from the middle also reaches all of the lanes soonest.
 fn choose_pivot(graph: Graph, living: NodeSet, misses: Int) -> Node? {
+  proved require living.is_over(graph.forward.row_count())
   claim if result is some(node) { living.holds(node) }
 
   var pivot: Node? = none, best = (0, 0)

@@ -28,6 +28,9 @@ spec fn Groups.answers_for(self, node: Node) -> Bool {
 pub fn Groups.of(graph: Graph) -> Groups {
   spec nodes = all_nodes(graph)
 
+  claim never panics
+  claim terminates
+
   // Each of its methods answers for every node of the graph.
   claim every node in nodes { result.answers_for(node) }
 

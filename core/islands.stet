@@ -6,6 +6,7 @@
 import parallel
 import ./batches
 import ./digraph { Graph, Link, Node }
+import ./paths { is_graph }
 import ./rows { Rows }
 
 part proofs/islands
@@ -24,7 +25,8 @@ pub spec fn labels_agree(links: Rows, labels: [Node]) -> Bool {
 
 // Labels each node with the lowest node of its island.
 pub fn label(graph: Graph) -> List<Node> {
-  claim labels_agree(graph.forward, result)
+  claim never panics
+  claim labels_agree(graph.forward, result) and every node, own in result { own <= node }
 
   var labels = parallel.filled_by(graph.node_count(), node => u32(node))
   for _ in 0..spreading_rounds {
@@ -59,6 +61,7 @@ pub fn label(graph: Graph) -> List<Node> {
 
 // Gives each node the lowest label among itself and its neighbors.
 fn spread(graph: Graph, labels: [Node]) -> List<Node> {
+  proved require labels.size == graph.forward.row_count()
   claim result.size == labels.size and every node, own in result { own <= labels[node] }
 
   var next = parallel.map(labels, label => label)
@@ -73,8 +76,10 @@ fn spread(graph: Graph, labels: [Node]) -> List<Node> {
 }
 
 fn lower_labels(links: Rows, labels: [Node], start: Size, edit own: [Node]) {
+  proved require is_batch(links, labels, start, start + own.size)
   claim every k, lowered in own { lowered <= (old own)[k] }
 
+  proof paths.rows_hold_nodes(links, start, start + own.size)
   first = links.starts.at(start)
   far = far_labels(links, labels, start, start + own.size)
   for k, edit lowered in own {
@@ -104,6 +109,8 @@ fn shortcut(labels: [Node]) -> List<Node> {
 
 // The two labels of each link whose ends disagree.
 fn find_seams(links: Rows, labels: [Node]) -> List<List<Link>> {
+  proved require is_graph(links) and labels.size == links.row_count() and is_forest(labels)
+  claim every seams in result { are_in(seams, labels) }
   claim every from in 0..labels.size {
     any seams in result { has_seams_of(seams, links, labels, from) }
   }
@@ -120,16 +127,21 @@ fn find_seams(links: Rows, labels: [Node]) -> List<List<Link>> {
 }
 
 fn seams_in(links: Rows, labels: [Node], start: Size, end: Size) -> List<Link> {
-  claim every from in start..end { has_seams_of(result, links, labels, from) }
+  proved require is_batch(links, labels, start, end) and is_forest(labels)
+  claim are_in(result, labels)
+    and every from in start..end { has_seams_of(result, links, labels, from) }
 
+  proof paths.rows_hold_nodes(links, start, end)
   first = links.starts.at(start)
   far = far_labels(links, labels, start, end)
   var seams = List<Link>()
   for node in start..end {
-    invariant every from in start..node { has_seams_of(seams, links, labels, from) }
+    invariant are_in(seams, labels)
+      and every from in start..node { has_seams_of(seams, links, labels, from) }
 
     for at in links.starts.at(node)..links.starts.at(node + 1) {
-      invariant every from in start..node { has_seams_of(seams, links, labels, from) }
+      invariant are_in(seams, labels)
+        and every from in start..node { has_seams_of(seams, links, labels, from) }
       invariant every done in links.starts.value(node)..at {
         links.items.get(done) is some(to) and has_seam(seams, labels, node, to)
       }
@@ -146,15 +158,18 @@ fn seams_in(links: Rows, labels: [Node], start: Size, end: Size) -> List<Link> {
 // The label at the far end of each link of the nodes in `start..end`. They're fetched first, in a
 // loop with no branches, so their loads overlap.
 inline fn far_labels(links: Rows, labels: [Node], start: Size, end: Size) -> List<Node> {
+  proved require is_batch(links, labels, start, end)
+  claim result.size == links.starts.value(end) - links.starts.value(start)
   claim every k, far in result {
     links.items.get(links.starts.value(start) + k) is some(to) and labels.get(to) == far
   }
 
+  proof paths.rows_hold_nodes(links, start, end)
   links.items[links.starts.at(start)..links.starts.at(end)].map(other => labels[other])
 }
 
 fn join_all(seams: [Link], edit labels: [Node]) {
-  proved require is_forest(labels)
+  proved require is_forest(labels) and are_in(seams, labels)
   claim is_coarser(labels, old labels) and are_joined(labels, seams)
 
   for at, seam in seams {
@@ -170,11 +185,8 @@ fn join_all(seams: [Link], edit labels: [Node]) {
 }
 
 inline fn join(edit labels: [Node], a: Node, b: Node) {
-  proved require is_forest(labels)
-  claim is_coarser(labels, old labels)
-    and a < labels.size
-    and b < labels.size
-    and root_of(labels, a) == root_of(labels, b)
+  proved require is_forest(labels) and a < labels.size and b < labels.size
+  claim is_coarser(labels, old labels) and root_of(labels, a) == root_of(labels, b)
 
   root_a = find_root(edit labels, a)
   root_b = find_root(edit labels, b)
@@ -187,16 +199,12 @@ inline fn join(edit labels: [Node], a: Node, b: Node) {
 
 // It halves the path as it goes, which keeps later searches short.
 inline fn find_root(edit labels: [Node], start: Node) -> Node {
-  proved require is_forest(labels)
-  claim has_same_roots(labels, old labels)
-    and start < labels.size
-    and result == root_of(labels, start)
+  proved require is_forest(labels) and start < labels.size
+  claim has_same_roots(labels, old labels) and result == root_of(labels, start)
 
   var node = start
   while labels[node] < node {
-    invariant has_same_roots(labels, old labels)
-      and node <= start
-      and (node == start or start < labels.size)
+    invariant has_same_roots(labels, old labels) and node <= start
     invariant root_of(old labels, node) == root_of(old labels, start)
     decreases node
 

@@ -17,6 +17,7 @@ part proofs/leftovers
 
 pub fn name_groups(graph: Graph, living: NodeSet, edit names: [Node]) {
   proved require is_progress(graph.forward, living, names)
+  claim never panics
   claim are_names(graph.forward, names)
 
   listed = living.list()
@@ -29,6 +30,7 @@ pub fn name_groups(graph: Graph, living: NodeSet, edit names: [Node]) {
 }
 
 fn lowest_in_group(graph: Graph) -> List<Node> {
+  claim never panics
   claim are_names(graph.forward, result)
 
   labels = islands.label(graph)
@@ -51,8 +53,9 @@ fn lowest_in_group(graph: Graph) -> List<Node> {
 // Names the groups of a task whose nodes are at the positions from `first` on. The task numbers
 // them from 0, so that its search stays in the cache.
 fn run_task(links: Rows, nodes: [Node], positions: [u32], first: u32, edit names: [Node]) {
-  proved require is_task(links, nodes, positions, first)
-  claim nodes.size <= names.size and every k, node in nodes { is_name_of(links, node, names[k]) }
+  proved require is_task(links, nodes, positions, first) and names.size == nodes.size
+  claim never panics
+  claim every k, node in nodes { is_name_of(links, node, names[k]) }
 
   built =
     batches.map(nodes.size, (start, end) => task_batch(links, nodes, positions, first, start, end))
@@ -61,7 +64,7 @@ fn run_task(links: Rows, nodes: [Node], positions: [u32], first: u32, edit names
   lowest = tarjan.lowest_in_group(small)
   proof names_carry_over(small, links, nodes, lowest)
   for row, own in lowest {
-    invariant row <= names.size and every k in 0..row { names[k] == nodes[lowest[k]] }
+    invariant every k in 0..row { names[k] == nodes[lowest[k]] }
 
     names[row] = nodes[own]
   }
@@ -75,8 +78,7 @@ fn task_batch(
   start: Size,
   end: Size,
 ) -> RowBatch {
-  require start <= end <= nodes.size
-  proved require is_task(links, nodes, positions, first)
+  proved require is_task(links, nodes, positions, first) and start <= end <= nodes.size
   claim result.spans(start, end)
   claim every row in start..end {
     paths.is_restricted_row(result.listed(row), links, nodes, nodes[row])
@@ -93,6 +95,10 @@ fn task_batch(
     spec before = batch
     links.prefetch_ahead(nodes, row)
     links.prefetch_entries(nodes, row, positions)
+    prove every to in links.listed(nodes[row]) {
+      links.leads(nodes[row], to) and has_node(nodes, to)
+    }
+
     add_positions(links.row(nodes[row]), positions, first, edit batch.items)
     batch.end_row()
     proof rows.row_is_added(before, batch)
@@ -103,6 +109,7 @@ fn task_batch(
 }
 
 inline fn add_positions(nodes: [Node], positions: [u32], first: u32, edit items: List<u32>) {
+  proved require every node in nodes { positions.get(node) is some(position) and position >= first }
   claim items.size == old items.size + nodes.size and (old items).is_prefix_of(items)
   claim every k, node in nodes {
     node < positions.size and items[old items.size + k] == positions[node] - first
@@ -114,7 +121,9 @@ inline fn add_positions(nodes: [Node], positions: [u32], first: u32, edit items:
 // Lists the nodes island by island, and says where each task's nodes start. A task has whole
 // islands. An island's nodes stay in order, so a task's numbers agree on which of them is lowest.
 fn plan_tasks(labels: [Node]) -> (List<Node>, List<Int>) {
+  proved require are_positions(labels)
   claim is_order_of(result.0, labels) and are_cuts(result.1, result.0, labels)
+  claim every k in 1..result.1.size { result.1[k - 1] < result.1[k] }
 
   by_label = order_by(labels)
   ends = batches.map(labels.size, (_, end) => {
@@ -125,10 +134,11 @@ fn plan_tasks(labels: [Node]) -> (List<Node>, List<Int>) {
   prove if labels.size > 0 { ends.last() == labels.size }
   var bounds: List<Int> = [0]
   for k, end in ends {
-    invariant bounds.first() == 0 and bounds.last() == (ends.get(k - 1) else 0)
+    invariant bounds.first() == 0 and bounds[bounds.size - 1] >= (ends.get(k - 1) else 0)
+    invariant every j in 1..bounds.size { bounds[j - 1] < bounds[j] }
     invariant every bound in bounds { is_cut(bound, by_label.items, labels) }
 
-    if bounds.last() != end { bounds.push(end) }
+    if bounds[bounds.size - 1] < end { bounds.push(end) }
   }
 
   (by_label.items, bounds)
@@ -136,7 +146,10 @@ fn plan_tasks(labels: [Node]) -> (List<Node>, List<Int>) {
 
 // Row k has the positions in `keys` that hold k. Each key is a position too.
 fn order_by(keys: [u32]) -> Rows {
-  claim is_order_of(result.items, keys) and are_keyed(result, keys)
+  proved require are_positions(keys)
+  claim result.row_count() == keys.size
+    and is_order_of(result.items, keys)
+    and are_keyed(result, keys)
   claim every key in 0..keys.size + 1 { is_cut(result.starts.value(key), result.items, keys) }
 
   pairs = parallel.filled_by(keys.size, at => Link { from: keys[at], to: u32(at) })

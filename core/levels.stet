@@ -23,6 +23,7 @@ pub fn search(
   proved require within.is_over(along.row_count()) and unseen.node_count == along.row_count()
   proved require is_search(along, origin, within.words, unseen.words, nodes)
   proved require least > 0
+  claim never panics
   claim is_search(along, origin, within.words, unseen.words, result)
     and unseen.node_count == along.row_count()
   claim count_of(unseen.words) + result.size <= count_of(old unseen.words)
@@ -30,14 +31,15 @@ pub fn search(
   proof paths.paths_join(along)
   var level = NodeSet.empty(along.count())
   for k, node in nodes {
-    invariant level.words.size == within.words.size
+    invariant level.node_count == along.row_count()
+      and level.words.size == within.words.size
       and every other: Int { level.holds(other) == has_node(nodes[..k], other) }
 
     level.add(node)
   }
 
   loop {
-    invariant unseen.is_over(along.row_count()) and level.words.size == within.words.size
+    invariant unseen.is_over(along.row_count()) and level.is_over(along.row_count())
     invariant is_level(along, origin, within, unseen, level) and not unseen.holds(origin)
     invariant count_of(unseen.words) <= count_of(old unseen.words)
     decreases count_of(unseen.words)
@@ -95,14 +97,18 @@ spec fn is_target(along: Rows, level: NodeSet, start: Int, end: Int, node: Int) 
 // Whether it's cheaper for each unseen node to look for a link from a reached one. That can read
 // the same links many times, but only once the level has taken a third of the nodes that were left.
 fn should_look_back(along: Rows, level: NodeSet, unseen: NodeSet) -> Bool {
+  proved require is_graph(along) and level.is_over(along.row_count()) and unseen.is_sized()
+
   (width, left) = (level.count(), unseen.count())
   left <= width or (left <= 2 * width and level.estimate(node => along.size_of(node)) > 12 * left)
 }
 
 // The unseen nodes that the level links to.
 fn follow_all(along: Rows, level: NodeSet, unseen: NodeSet) -> NodeSet {
-  proved require unseen.is_over(along.row_count())
-  claim result.words.size == unseen.words.size
+  proved require is_graph(along)
+    and level.is_over(along.row_count())
+    and unseen.is_over(along.row_count())
+  claim result.is_over(along.row_count())
   claim every node: Int {
     result.holds(node)
       == (unseen.holds(node) and is_target(along, level, 0, along.row_count(), node))
@@ -130,6 +136,7 @@ fn follow_all(along: Rows, level: NodeSet, unseen: NodeSet) -> NodeSet {
 
 // The nodes that the level's members in `start..end` link to.
 simd fn targets_of(along: Rows, level: NodeSet, start: Size, end: Size) -> NodeSet {
+  proved require is_graph(along) and level.is_over(along.row_count())
   proved require start % 64 == 0 and end % 64 == 0
   claim result.words.size == along.count().ceil_div(64)
   claim every node: Int {
@@ -145,7 +152,9 @@ simd fn targets_of(along: Rows, level: NodeSet, start: Size, end: Size) -> NodeS
     }
 
     next = min(at + node_set.listed_span, end)
-    mark_targets(along, level.list_in(at, min(next, along.count())), edit buffer, edit marks)
+    nodes = level.list_in(at, min(next, along.count()))
+    prove every node in nodes { has_node(nodes, node) }
+    mark_targets(along, nodes, edit buffer, edit marks)
     at = next
   }
 
@@ -153,6 +162,7 @@ simd fn targets_of(along: Rows, level: NodeSet, start: Size, end: Size) -> NodeS
 }
 
 inline fn mark_targets(along: Rows, nodes: [Node], edit buffer: [Node], edit marks: [u64]) {
+  proved require is_graph(along) and along.has_rows(nodes) and along.row_count() <= 64 * marks.size
   claim every node: Int {
     is_in(marks, node) == (is_in(old marks, node) or along.any_leads(nodes, node))
   }
@@ -166,6 +176,7 @@ inline fn mark_targets(along: Rows, nodes: [Node], edit buffer: [Node], edit mar
 
     (node_count, link_count) = along.copy_some(nodes[done..], edit buffer)
     targets = if node_count == 0 { along.row(nodes[done]) } else { buffer[..link_count] }
+    prove every target in targets { has_node(targets, target) and target < along.row_count() }
     node_set.mark_all(edit marks, targets)
     prove every node: Int {
       along.any_leads(nodes[..done + max(node_count, 1)], node)

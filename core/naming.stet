@@ -1,6 +1,6 @@
 // Works out which group each node is in. Each step takes whole groups out of the living nodes.
 import parallel
-import ./digraph { Graph, Node }
+import ./digraph { Graph, Node, max_nodes }
 import ./giant
 import ./leftovers
 import ./nearby
@@ -9,7 +9,10 @@ import ./trim
 
 // Returns the lowest node of each node's group.
 pub fn group_names(graph: Graph) -> List<Node> {
+  claim never panics
   claim paths.are_names(graph.forward, result)
+
+  prove graph.node_count() <= max_nodes
 
   // A node that's trimmed keeps its own number as its name.
   var names = parallel.filled_by(graph.node_count(), node => u32(node))

@@ -16,6 +16,7 @@ part proofs/nearby
 // Trims the groups that have no way out of their batch, and then those that have no way in.
 pub fn trim_enclosed(graph: Graph, edit living: NodeSet, edit names: [Node]) {
   proved require is_progress(graph.forward, living, names)
+  claim never panics
   claim is_progress(graph.forward, living, names)
 
   proof paths.paths_turn_round(graph.forward, graph.backward)
@@ -34,6 +35,7 @@ const least_living_share = 16
 // way back into their batch. In a graph of dependencies, that's nearly all of them.
 pub fn trim_in_order(graph: Graph, edit living: NodeSet, edit names: [Node]) {
   proved require is_progress(graph.forward, living, names)
+  claim never panics
   claim is_progress(graph.forward, living, names)
 
   proof paths.paths_turn_round(graph.forward, graph.backward)
@@ -57,6 +59,7 @@ fn trim_falling(links: Rows, edit living: NodeSet, edit names: [Node]) {
 // All of batch k's nodes that an earlier batch links to. It's none if they aren't known, or if a
 // link leaps over the batch.
 fn entries_of(rises: [Rise], k: Size, size: Size) -> [Node]? {
+  proved require (rises.is_empty() or k <= rises.size) and k * size <= 1 << 32
   claim if result is some(entries) {
     rises.size > 0
       and (k == 0 or (is_never_leapt(rises, k, size) and entries == rises[k - 1].entries))
@@ -74,32 +77,36 @@ fn entries_of(rises: [Rise], k: Size, size: Size) -> [Node]? {
 }
 
 fn mostly_falls(links: Rows, living: NodeSet) -> Bool {
+  proved require is_graph(links) and living.is_over(links.row_count())
+
   size = batches.size_for(links.count())
-  var rising = 0, falling = 0
+  var rising: u32 = 0, falling: u32 = 0
   living.each_sampled(node => {
     start = Int(node) & ~(size - 1)
     for target in links.row(node).first_items(16) {
-      rising += Int(target >= start + size)
-      falling += Int(target < start)
+      rising = rising.saturating_add(u32(target >= start + size))
+      falling = falling.saturating_add(u32(target < start))
     }
   })
 
   // Where hardly any links leave their batches, the sample says nothing, and it's worth a try.
-  (rising - falling_share) * falling_share <= falling
+  (Int(rising) - falling_share) * falling_share <= falling
 }
 
 // A batch's links to later ones. `entries` are their targets in the next, which ends at `next_end`.
 type Rise { entries: List<Node>, highest: Node, next_end: Int }
 
 simd fn rising_from(links: Rows, start: Size, end: Size, size: Size) -> Rise {
-  proved require is_graph(links)
+  proved require is_graph(links) and start < end <= links.row_count()
   claim result.next_end == end + size and result.describes(links, start, end)
 
+  proof paths.rows_hold_nodes(links, start, end)
   var rise = Rise { entries: [], highest: 0, next_end: end + size }
   all = links.items[links.starts.at(start)..links.starts.at(end)]
   for number in 0..all.size.ceil_div(256) {
     invariant rise.next_end == end + size
       and every i in 0..min(256 * number, all.size) { rise.notes(all[i], end) }
+    invariant every entry in rise.entries { entry < links.row_count() }
 
     targets = all.chunk_up_to(number, 256)
     var highest: Node = 0
@@ -111,6 +118,7 @@ simd fn rising_from(links: Rows, start: Size, end: Size, size: Size) -> Rise {
     for k, target in targets {
       invariant rise.next_end == end + size and rise.highest >= highest
       invariant every i in 0..256 * number + k { rise.notes(all[i], end) }
+      invariant every entry in rise.entries { entry < links.row_count() }
 
       if end <= target < rise.next_end { rise.entries.push(target) }
     }
@@ -123,7 +131,9 @@ simd fn rising_from(links: Rows, start: Size, end: Size, size: Size) -> Rise {
 // `rises` has one for each batch, or else is empty.
 fn trim_batches(links: Rows, rises: [Rise], edit living: NodeSet, edit names: [Node]) {
   proved require is_graph(links) and is_progress(links, living, names)
-  proved require rises.is_empty() or are_rises(rises, links, batches.size_for(names.size))
+  proved require rises.is_empty()
+    or (rises.size == names.size.ceil_div(batches.size_for(names.size))
+      and are_rises(rises, links, batches.size_for(names.size)))
   claim is_progress(links, living, names)
 
   size = batches.size_for(names.size)
@@ -175,8 +185,8 @@ fn trim_batch(
   edit left: [u64],
 ) {
   proved require is_graph(links) and living.is_over(links.row_count()) and is_whole(links, living)
-  proved require first % 64 == 0
-    and (names.size % 64 == 0 or first + names.size == links.row_count())
+  proved require first % 64 == 0 and living.is_batch_end(first + names.size)
+  proved require names.size <= 64 * left.size
   proved require if entries is some(known) { are_entries(known, links, first) }
   claim is_batch_trimmed(links, living, first, old names, names, left)
 
@@ -184,6 +194,7 @@ fn trim_batch(
   nodes = living.list_in(first, Int(first) + names.size)
   if nodes.is_empty() { return }
 
+  prove every node in nodes { has_node(nodes, node) }
   var search = Search(first, names.size, nodes)
   if entries is some(known)
       and reached_from(links, living, first, names.size, known) is some(entered) {
@@ -206,6 +217,7 @@ fn trim_batch(
 // Takes these nodes out of a search that has yet to start, and leaves them living.
 fn set_aside(nodes: [Node], edit search: Search, edit left: [u64]) {
   proved require search.is_at_rest() and search.unnamed().is_empty()
+  proved require search.ranks.size <= 64 * left.size and every node in nodes { search.covers(node) }
   claim search.is_at_rest()
     and search.first == old search.first
     and search.ranks.size == old search.ranks.size
@@ -231,6 +243,7 @@ fn set_aside(nodes: [Node], edit search: Search, edit left: [u64]) {
 }
 
 fn mark_left(nodes: [Node], first: Node, edit left: [u64]) {
+  proved require every node in nodes { first <= node < first + 64 * left.size }
   claim every k: Int {
     is_in(left, k) == (is_in(old left, k) or has_node(nodes, first + k))
   }
@@ -253,7 +266,9 @@ fn reached_from(
   size: Size,
   entries: [Node],
 ) -> List<Node>? {
-  proved require are_entries(entries, links, first)
+  proved require is_graph(links)
+    and living.is_over(links.row_count())
+    and are_entries(entries, links, first)
   claim if result is some(entered) { is_fenced(links, living, first, size, entered) }
 
   var seen = NodeSet.empty(size), reached = List<Node>(), done: Size = 0
@@ -268,6 +283,8 @@ fn reached_from(
     invariant reached.size == count_of(seen.words) and seen.words.size == size.ceil_div(64)
     decreases 64 * seen.words.size - done
 
+    proof node_set.count_fits_words(seen.words)
+    prove every target in links.listed(reached[done]) { links.leads(reached[done], target) }
     if not add_unseen(links.row(reached[done]), living, first, size, edit seen, edit reached) {
       return none
     }
@@ -288,6 +305,7 @@ inline fn add_unseen(
   edit reached: List<Node>,
 ) -> Bool {
   proved require is_list_of(reached, seen, living, first, size)
+  proved require node_set.covers(living.words, targets) and size <= 64 * seen.words.size
   claim is_list_of(reached, seen, living, first, size) and (old reached).is_prefix_of(reached)
   claim if result { has_all(reached, targets, living, first) }
   claim reached.size - count_of(seen.words) == old reached.size - count_of(old seen.words)
@@ -318,6 +336,9 @@ simd fn search_enclosed(
   edit names: [Node],
 ) {
   proved require is_graph(links) and search.is_at_rest() and names.size == search.ranks.size
+  proved require living.is_over(links.row_count())
+    and search.first + names.size <= links.row_count()
+  proved require every node in nodes { search.covers(node) }
   proved require search.can_see(links, 0, living.words)
   claim search.is_at_rest() and search.has_named(old search, links, old names, names)
   claim every node in nodes { not search.is_unseen(node) }
@@ -347,6 +368,9 @@ simd fn search_falling(
   edit names: [Node],
 ) {
   proved require is_graph(links) and search.is_at_rest() and names.size == search.ranks.size
+  proved require living.is_over(links.row_count())
+    and search.first + names.size <= links.row_count()
+  proved require every node in nodes { search.covers(node) }
   proved require search.can_see(links, search.first, living.words)
   proved require node_set.is_rising(nodes)
   proved require every node: Int {
@@ -382,6 +406,7 @@ simd fn search_falling(
 }
 
 inline fn only_falls(links: Rows, node: Node) -> Bool {
+  proved require links.has_row(node)
   claim if result {
     every target in links.listed(node) { target <= node }
   }

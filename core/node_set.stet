@@ -3,7 +3,7 @@
 import masks
 import parallel
 import ./batches
-import ./digraph { Node }
+import ./digraph { Node, max_nodes }
 
 part proofs/node_set
 
@@ -20,6 +20,23 @@ pub spec fn is_in(words: [u64], node: Int) -> Bool {
 pub spec fn NodeSet.holds(self, node: Int) -> Bool { is_in(@words, node) }
 
 pub spec fn count_of(words: [u64]) -> Int { words.sum(word => word.count_ones()) }
+
+// It has the right number of words, and each of their bits has a node's number.
+pub spec fn NodeSet.is_sized(self) -> Bool {
+  @node_count <= max_nodes and @words.size == @node_count.ceil_div(64)
+}
+
+pub spec fn NodeSet.is_sound(self) -> Bool { @is_sized() and @is_over(@node_count) }
+
+// A batch never splits a word.
+pub spec fn NodeSet.is_batch_end(self, end: Int) -> Bool {
+  0 <= end <= @node_count and (end % 64 == 0 or end == @node_count)
+}
+
+// The words have a bit for each of these nodes.
+pub spec fn covers(words: [u64], nodes: [Node]) -> Bool {
+  every node in nodes { node < 64 * words.size }
+}
 
 // It has a bit for each of this many nodes, and has no others.
 pub spec fn NodeSet.is_over(self, node_count: Int) -> Bool {
@@ -103,6 +120,7 @@ pub inline fn NodeSet.add(edit self, node: Node) {
 }
 
 pub inline fn NodeSet.remove(edit self, node: Node) {
+  proved require node < 64 * @words.size
   claim @node_count == old @node_count and @words.size == old @words.size
   claim every other: Int { @holds(other) == ((old self).holds(other) and other != node) }
 
@@ -110,7 +128,7 @@ pub inline fn NodeSet.remove(edit self, node: Node) {
 }
 
 pub fn NodeSet.remove_all(edit self, other: NodeSet) {
-  require other.words.size == @words.size
+  proved require other.words.size == @words.size
   claim @node_count == old @node_count and @words.size == old @words.size
   claim every node: Int {
     @holds(node) == ((old self).holds(node) and not other.holds(node))
@@ -120,6 +138,7 @@ pub fn NodeSet.remove_all(edit self, other: NodeSet) {
 }
 
 pub fn NodeSet.without(self, other: NodeSet) -> NodeSet {
+  proved require other.words.size == @words.size
   claim result.node_count == @node_count and result.words.size == @words.size
   claim every node: Int {
     result.holds(node) == (@holds(node) and not other.holds(node))
@@ -131,7 +150,7 @@ pub fn NodeSet.without(self, other: NodeSet) -> NodeSet {
 }
 
 pub fn NodeSet.union(self, other: NodeSet) -> NodeSet {
-  require other.words.size == @words.size
+  proved require other.words.size == @words.size
   claim result.node_count == @node_count and result.words.size == @words.size
   claim every node: Int { result.holds(node) == (@holds(node) or other.holds(node)) }
 
@@ -141,7 +160,7 @@ pub fn NodeSet.union(self, other: NodeSet) -> NodeSet {
 }
 
 pub fn NodeSet.keep_only(edit self, other: NodeSet) {
-  require other.words.size == @words.size
+  proved require other.words.size == @words.size
   claim @node_count == old @node_count and @words.size == old @words.size
   claim every node: Int {
     @holds(node) == ((old self).holds(node) and other.holds(node))
@@ -163,6 +182,7 @@ simd fn count_in(words: [u64]) -> Size {
 }
 
 pub fn NodeSet.first(self) -> Node? {
+  proved require @is_sized()
   claim if result is some(first) { @holds(first) }
   claim every node: Int {
     if @holds(node) { result is some(first) and first <= node }
@@ -173,14 +193,9 @@ pub fn NodeSet.first(self) -> Node? {
   u32(i * 64 + @words[i].trailing_zeros())
 }
 
-// Visits the members of one batch of nodes, lowest first. A batch never splits a word.
-pub inline fn NodeSet.each_in(self, start: Int, end: Int, visit: fn(Node)) {
-  for i in start / 64..end.ceil_div(64) { each_bit(@words[i], bit => visit(u32(i * 64 + bit))) }
-}
-
 // The members of one batch of nodes, lowest first.
 pub fn NodeSet.list_in(self, start: Int, end: Int) -> List<Node> {
-  proved require 0 <= start and start % 64 == 0
+  proved require @is_sized() and 0 <= start <= end <= 64 * @words.size and start % 64 == 0
   claim is_rising(result)
   claim every node: Int {
     has_node(result, node) == (start <= node < end.round_up(64) and @holds(node))
@@ -211,7 +226,8 @@ fn positions_in(byte: Int) -> [u8; 8] {
 
 // `words` has the bits of the nodes from `start` on, and `nodes` has just enough room for them.
 simd fn write_members(words: [u64], start: Int, edit nodes: [Node]) {
-  proved require 0 <= start and start % 64 == 0
+  proved require 0 <= start and start % 64 == 0 and start + 64 * words.size <= 1 << 32
+  proved require nodes.size == count_of(words)
   claim are_listed(nodes, words, start, 64 * words.size)
 
   var at: Size = 0
@@ -222,6 +238,7 @@ simd fn write_members(words: [u64], start: Int, edit nodes: [Node]) {
     proof ranks_in_word(words, i)
     if word == 0 { continue }
 
+    proof rank_is_within_count(words, 64 * i + 64)
     spec before = nodes
     write_word(word, u32(start + i * 64), edit nodes[at..])
     prove every k in 0..at { nodes[k] == before[k] }
@@ -231,7 +248,7 @@ simd fn write_members(words: [u64], start: Int, edit nodes: [Node]) {
 
 // Writes the members of the word whose first node is `first`. It may write up to 64 nodes.
 inline fn write_word(word: u64, first: Node, edit nodes: [Node]) {
-  proved require first % 64 == 0
+  proved require first % 64 == 0 and word.count_ones() <= nodes.size
   claim are_written(nodes, word, first, 64)
 
   if nodes.size < 64 {
@@ -266,17 +283,6 @@ inline fn write_word(word: u64, first: Node, edit nodes: [Node]) {
   }
 }
 
-inline fn each_bit(word: u64, visit: fn(Int)) {
-  var rest = word
-  while rest != 0 {
-    invariant rest & ~word == 0
-
-    prove is_set(word, rest.trailing_zeros())
-    visit(rest.trailing_zeros())
-    rest &= rest - 1
-  }
-}
-
 // About how many words a sample has.
 const sampled_words = 256
 
@@ -285,23 +291,37 @@ fn NodeSet.sample_step(self) -> Int { (@words.size / sampled_words) | 1 }
 
 // Visits the members in an evenly spread sample of the nodes, which is all of a small graph.
 pub inline fn NodeSet.each_sampled(self, visit: fn(Node)) {
-  for i in 0..@words.size by @sample_step() { @each_in(i * 64, i * 64 + 64, visit) }
+  for i in 0..@words.size by @sample_step() {
+    word = @words[i]
+    var rest = word
+    while rest != 0 {
+      invariant rest & ~word == 0
+
+      node = i * 64 + rest.trailing_zeros()
+      prove @holds(node)
+      visit(u32(node))
+      rest &= rest - 1
+    }
+  }
 }
 
 // Roughly the sum of an amount for each member, going by a sample.
 pub inline fn NodeSet.estimate(self, amount: fn(Node) -> Int) -> Int {
   var total = 0
-  @each_sampled(node => { total += amount(node) })
-  total * @sample_step()
+  @each_sampled(node => { total = total.saturating_add(amount(node)) })
+  total.saturating_mul(@sample_step())
 }
 
 // The members, lowest first.
 pub fn NodeSet.list(self) -> List<Node> {
+  proved require @is_sized()
+  claim never panics
   claim @is_listed_in(result) and result.size == count_of(@words)
 
   size = max(batches.size_for(@node_count), 4096) / 64
   counts =
     parallel.filled_by(@words.size.ceil_div(size), k => count_in(@words.chunk_up_to(k, size)))
+  prove @words.size <= batches.most_batches * size
   bounds = batches.bounds_of(counts)
   proof bounds_are_ranks(@words, size, bounds)
   var nodes = List.filled(bounds[counts.size], u32(0))
@@ -319,6 +339,7 @@ pub fn NodeSet.list(self) -> List<Node> {
 
 // Sets each member's entry in `table` to one value, in parallel.
 pub fn NodeSet.fill(self, edit table: [u32], value: u32) {
+  proved require @is_sized() and table.size == @node_count
   claim every node, entry in table {
     entry == if @holds(node) { value } else { (old table)[node] }
   }
@@ -335,6 +356,7 @@ pub fn NodeSet.fill(self, edit table: [u32], value: u32) {
 }
 
 simd fn fill_members(words: [u64], edit table: [u32], value: u32) {
+  proved require table.size <= 64 * words.size
   claim every node, entry in table {
     entry == if is_in(words, node) { value } else { (old table)[node] }
   }
@@ -362,6 +384,8 @@ simd fn fill_members(words: [u64], edit table: [u32], value: u32) {
 
 // Sets the members' entries in `table` to these values, in order, and leaves the others alone.
 pub fn NodeSet.assign(self, edit table: [u32], values: [u32]) {
+  proved require @is_sound() and table.size == @node_count and values.size == count_of(@words)
+  claim never panics
   claim every node, entry in table {
     if @holds(node) { values.get(rank(@words, node)) == entry } else { entry == (old table)[node] }
   }
@@ -382,7 +406,10 @@ pub fn NodeSet.assign(self, edit table: [u32], values: [u32]) {
 }
 
 fn assign_batch(numbering: Numbering, start: Size, values: [u32], edit table: [u32]) {
-  proved require start % 64 == 0
+  spec end = start + table.size
+
+  proved require numbering.set.is_sound() and values.size == count_of(numbering.set.words)
+  proved require start % 64 == 0 and numbering.set.is_batch_end(end)
   claim every k, entry in table {
     if numbering.set.holds(start + k) {
       values.get(rank(numbering.set.words, start + k)) == entry
@@ -401,12 +428,15 @@ fn assign_batch(numbering: Numbering, start: Size, values: [u32], edit table: [u
       }
     }
 
+    prove has_node(nodes, node)
+    proof rank_is_within_count(numbering.set.words, node)
     table[Int(node) - start] = values[numbering.of(node)]
   }
 }
 
 // The nodes for which `test(node, table[node])` is true, which runs in parallel, on vectors.
 pub inline fn NodeSet.matching(table: [u32], test: pure fn(Node, u32) -> Bool) -> NodeSet {
+  proved require table.size <= max_nodes
   claim result.is_over(table.size)
   claim every node, entry in table {
     node > u32.max_value() or result.holds(node) == test(u32(node), entry)
@@ -428,6 +458,7 @@ simd fn match_words(
   edit words: [u64],
   test: pure fn(Node, u32) -> Bool,
 ) {
+  proved require table.size <= max_nodes and first + words.size <= table.size.ceil_div(64)
   claim every i, word in words { is_match(word, table, first + i, test) }
 
   for i, edit word in words {
@@ -484,6 +515,7 @@ pub fn NodeSet.union_of(node_count: Size, sets: [NodeSet]) -> NodeSet {
 }
 
 fn add_words(sets: [NodeSet], first: Size, edit words: [u64]) {
+  proved require every set in sets { first + words.size <= set.words.size }
   proved require every word in words { word == 0 }
   claim every i, word in words { is_union(word, sets, first + i) }
 
@@ -510,6 +542,7 @@ pub inline fn mark(edit marks: [u64], node: Node) {
 }
 
 pub inline fn mark_all(edit marks: [u64], nodes: [Node]) {
+  proved require covers(marks, nodes)
   claim every node: Int {
     is_in(marks, node) == (is_in(old marks, node) or has_node(nodes, node))
   }
@@ -531,7 +564,8 @@ pub inline fn is_marked(marks: [u64], node: Node) -> Bool {
 
 // The members' entries in `table`, found in parallel.
 pub fn NodeSet.image(self, table: [Node]) -> NodeSet {
-  require @node_count == table.size and @words.size == table.size.ceil_div(64)
+  proved require @can_map(table)
+  claim never panics
   claim result.node_count == table.size and result.words.size == @words.size
   claim every entry: Int {
     result.holds(entry) == @has_entry(table, entry, 0, table.size)
@@ -553,13 +587,18 @@ pub fn NodeSet.image(self, table: [Node]) -> NodeSet {
   NodeSet.union_of(@node_count, images)
 }
 
+// The table has a node for each node.
+pub spec fn NodeSet.can_map(self, table: [Node]) -> Bool {
+  @is_sound() and table.size == @node_count and every entry in table { entry < table.size }
+}
+
 // Some member in `start..end` has this entry in the table.
 pub spec fn NodeSet.has_entry(self, table: [Node], entry: Int, start: Int, end: Int) -> Bool {
   any node, own in table { start <= node < end and @holds(node) and own == entry }
 }
 
 fn NodeSet.image_of(self, table: [Node], start: Size, end: Size) -> NodeSet {
-  proved require @node_count == table.size and @words.size == table.size.ceil_div(64)
+  proved require @can_map(table)
   proved require start % 64 == 0 and end % 64 == 0
   claim result.words.size == @words.size
   claim every entry: Int { result.holds(entry) == @has_entry(table, entry, start, end) }
@@ -579,6 +618,7 @@ fn NodeSet.image_of(self, table: [Node], start: Size, end: Size) -> NodeSet {
             or any j in 0..k { nodes[j] < table.size and table[nodes[j]] == entry })
       }
 
+      prove has_node(nodes, node)
       image.add(table[node])
     }
 
@@ -598,6 +638,7 @@ pub spec fn Numbering.gives(self, node: Int, number: Int) -> Bool {
 }
 
 pub simd fn Numbering.new(take set: NodeSet) -> Numbering {
+  proved require set.is_sound()
   claim result.set == set
 
   var count_before = List.filled(set.words.size + 1, u32(0))
@@ -606,6 +647,7 @@ pub simd fn Numbering.new(take set: NodeSet) -> Numbering {
     invariant every j in 0..i + 1 { count_before[j] == rank(set.words, 64 * j) }
 
     proof ranks_in_word(set.words, i)
+    proof rank_is_within_set(set, 64 * i + 64)
     count_before[i + 1] = count_before[i] + u32(word.count_ones())
   }
 
@@ -623,8 +665,15 @@ pub inline fn Numbering.of(self, node: Node) -> u32 {
   claim result == rank(@set.words, node)
 
   proof if node / 64 < @set.words.size { ranks_in_word(@set.words, node / 64) }
+  proof if node / 64 < @set.words.size { rank_is_at_most_node(@set.words, node) }
   @count_before[node / 64] + u32((@set.words[node / 64] & (bit_of(node) - 1)).count_ones())
 }
 
 // The same for the end of a batch, which may be the end of the graph.
-pub fn Numbering.count_below(self, end: Int) -> Size { @count_before[end.ceil_div(64)] }
+pub fn Numbering.count_below(self, end: Int) -> Size {
+  proved require @set.is_sound() and @set.is_batch_end(end)
+  claim result == rank(@set.words, end)
+
+  proof rank_is_within_set(@set, end.round_up(64))
+  @count_before[end.ceil_div(64)]
+}

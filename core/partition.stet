@@ -4,7 +4,7 @@
 import parallel
 import ./digraph { Link, Node, max_nodes }
 import ./link_sort
-import ./node_set { NodeSet, Numbering, has_node, is_rising, rank }
+import ./node_set { NodeSet, Numbering, count_of, has_node, is_rising, rank }
 import ./rows { Rows }
 
 // A tangle with more than about one part in this many of the nodes is a giant.
@@ -32,6 +32,7 @@ pub type Partition {
   claim are_names(@name_numbers.set, @name_of) and @name_numbers.set.is_listed_in(@names)
   claim are_tangles(@tangles.set, @name_of) and are_renamed(@renamed, @giants, @name_of)
   claim are_tangle_members(@tangle_members, @tangles.set, @giants, @name_of)
+  claim is_table(@tangle_members, count_of(@tangles.set.words), @name_of.size)
 
 pub spec fn is_named(name_of: [Node], node: Int, name: Int) -> Bool {
   name_of.get(node) is some(own) and own == name
@@ -102,9 +103,18 @@ pub spec fn are_tangle_members(
   }
 }
 
+// It has this many rows, and only nodes in them.
+pub spec fn is_table(members: Rows, row_count: Int, node_count: Int) -> Bool {
+  members.row_count() == row_count
+    and members.starts.value(0) == 0
+    and (every row in 0..row_count { members.has_row(row) })
+    and every member in members.items { member < node_count }
+}
+
 // `name_of` has the lowest node of each node's group.
 pub fn Partition.new(take name_of: List<Node>) -> Partition {
   proved require is_naming(name_of)
+  claim never panics
   claim result.name_of == name_of
 
   named = NodeSet.matching(name_of, (node, name) => name == node)
@@ -177,7 +187,7 @@ fn list_members(
   listed: [Node],
   giants: ProofOnly<List<Giant>>,
 ) -> Rows {
-  proved require are_tangles(tangles.set, name_of) and is_rising(listed)
+  proved require is_naming(name_of) and are_tangles(tangles.set, name_of) and is_rising(listed)
   proved require every node: Int {
     has_node(listed, node)
       == (name_of.get(node) is some(name)
@@ -186,11 +196,14 @@ fn list_members(
   }
 
   claim are_tangle_members(result, tangles.set, giants, name_of)
+  claim is_table(result, count_of(tangles.set.words), name_of.size)
 
+  prove every node in listed { has_node(listed, node) }
+  proof node_set.ranks_differ(tangles.set.words)
+  proof node_set.count_is_last_rank(tangles.set)
   places = parallel.map(listed, node => Link { from: tangles.of(name_of[node]), to: node })
   members = link_sort.by_from(places, tangles.count(), name_of.size)
-  proof node_set.ranks_differ(tangles.set.words)
-  prove every k, place in places { has_node(listed, listed[k]) and place.to < name_of.size }
+  proof link_sort.items_are_values(members, places, tangles.count(), name_of.size)
   prove every name in 0..name_of.size {
     row = members.listed(rank(tangles.set.words, name))
     if tangles.set.holds(name) {
@@ -221,6 +234,8 @@ fn common_names(name_of: [Node]) -> List<Node> {
 
 // The members of the group with this name, lowest first.
 pub fn Partition.members(self, name: Node) -> [Node] {
+  proved require name < @name_of.size
+  claim never panics
   claim if is_named(@name_of, name, name) { are_members(result, @name_of, name) }
 
   if not @tangles.set.has(name) { return @alone(name) }

@@ -91,6 +91,37 @@ pub spec fn is_progress(links: Rows, living: NodeSet, names: [u32]) -> Bool {
     }
 }
 
+// The links of the nodes in `start..end` are one stretch of the items, and each is a node.
+pub proof fn rows_hold_nodes(links: Rows, start: Int, end: Int) {
+  spec first = links.starts.value(start)
+  spec last = links.starts.value(end)
+
+  require is_graph(links) and 0 <= start < end <= links.row_count()
+  decreases end
+
+  claim 0 <= first <= last <= links.items.size
+  claim every row in start..end + 1 { first <= links.starts.value(row) <= last }
+  claim every at in first..last { links.items[at] < links.row_count() }
+
+  if start < end - 1 { rows_hold_nodes(links, start, end - 1) }
+  prove links.has_row(end - 1)
+  prove every at in links.starts.value(end - 1)..last {
+    links.listed(end - 1)[at - links.starts.value(end - 1)] == links.items[at]
+      and links.leads(end - 1, links.items[at])
+  }
+}
+
+pub proof fn targets_are_nodes(links: Rows) {
+  require is_graph(links)
+  claim every row in 0..links.row_count() {
+    every at in links.starts.value(row)..links.starts.value(row + 1) {
+      links.items.get(at) is some(to) and to < links.row_count()
+    }
+  } by {
+    rows_hold_nodes(links, row, row + 1)
+  }
+}
+
 pub proof fn reaches_after(links: Rows, from: Int, to: Int, steps: Steps) {
   require reaches_in(links, from, to, steps.count)
   claim reaches(links, from, to)
@@ -245,13 +276,6 @@ pub proof fn paths_turn_round(links: Rows, turned: Rows) {
     if reaches(links, a, b) { path_turns_round(links, turned, a, b) }
     if reaches(turned, b, a) { path_turns_round(turned, links, b, a) }
   }
-}
-
-pub proof fn progress_turns_round(links: Rows, turned: Rows, living: NodeSet, names: [u32]) {
-  require is_reverse(links, turned) and is_progress(links, living, names)
-  claim is_progress(turned, living, names)
-
-  paths_turn_round(links, turned)
 }
 
 // A node that isn't alone has a link to another node of its group.

@@ -14,6 +14,8 @@ pub spec fn is_linked(rows: Rows, row: Int, wanted: [u64]) -> Bool {
 // The rows in `among` that have an item in `wanted`, other than their own number.
 pub fn linked_to(rows: Rows, wanted: NodeSet, among: NodeSet) -> NodeSet {
   proved require is_graph(rows) and among.is_over(rows.row_count())
+  proved require wanted.words.size == among.words.size
+  claim never panics
   claim result.is_over(rows.row_count())
   claim every row: Int {
     result.holds(row) == (among.holds(row) and is_linked(rows, row, wanted.words))
@@ -59,6 +61,7 @@ data Probe { row: u32, item: u32, next: Int, end: Int }
 
 simd fn find_linked(rows: Rows, wanted: NodeSet, among: NodeSet, first: Size, edit found: [u64]) {
   proved require is_graph(rows) and among.is_over(rows.row_count())
+  proved require wanted.words.size == among.words.size and first + found.size <= among.words.size
   claim are_found(found, found.size, first, rows, wanted.words, among)
 
   var unsure = List<Probe>()
@@ -78,6 +81,7 @@ simd fn find_linked(rows: Rows, wanted: NodeSet, among: NodeSet, first: Size, ed
     nodes = among.list_in(base, Int(base) + own.size * 64)
     unsure.grow_to(nodes.size, Probe { row: 0, item: 0, next: 0, end: 0 })
     var hits = [u8(0); probed_rows]
+    prove every node in nodes { has_node(nodes, node) }
     probe_all(rows, wanted.words, nodes, base, edit unsure, edit hits)
     for i, edit word in own {
       invariant are_found(own, i, first + start, rows, wanted.words, among)
@@ -97,13 +101,17 @@ inline fn probe_all(
   edit unsure: [Probe],
   edit hits: [u8; probed_rows],
 ) {
-  proved require every node in nodes { rows.has_row(node) }
+  proved require is_graph(rows)
+    and rows.row_count() <= 64 * wanted.size
+    and nodes.size <= unsure.size
+  proved require every node in nodes { rows.has_row(node) and base <= node < base + probed_rows }
   proved require every hit in hits { hit == 0 }
   claim every k, hit in hits {
     (hit != 0) == (has_node(nodes, base + k) and is_linked(rows, base + k, wanted))
   }
 
   items = rows.items[..]
+  proof paths.targets_are_nodes(rows)
   var count = start_probes(rows, nodes, edit unsure)
   for _ in 0..probes {
     invariant count <= unsure.size and are_probes(unsure[..count], rows, nodes)
@@ -125,6 +133,7 @@ inline fn probe_all(
       }
     }
 
+    prove node_set.covers(wanted, items[probe.next..probe.end])
     is_found = items[probe.next..probe.end].any(
       item => node_set.is_marked(wanted, item) and item != probe.row
     )
@@ -163,12 +172,13 @@ spec fn will_hit(unsure: [Probe], node: Int, items: [u32], wanted: [u64]) -> Boo
 
 // Makes a probe for each row that isn't empty, and returns how many that is.
 inline fn start_probes(rows: Rows, nodes: [Node], edit unsure: [Probe]) -> Size {
+  proved require rows.has_rows(nodes) and nodes.size <= unsure.size
   claim result <= unsure.size and are_probes(unsure[..result], rows, nodes)
   claim every node in nodes { has_probe(unsure[..result], rows, node) }
 
   var count: Size = 0
   for k, row in nodes {
-    invariant count <= unsure.size and are_probes(unsure[..count], rows, nodes)
+    invariant count <= k and are_probes(unsure[..count], rows, nodes)
     invariant every j in 0..k { has_probe(unsure[..count], rows, nodes[j]) }
 
     spec before = unsure[..count]
@@ -246,6 +256,12 @@ inline fn probe_once(
   edit unsure: [Probe],
   edit hits: [u8; probed_rows],
 ) -> Size {
+  proved require every probe in unsure {
+    base <= probe.row < base + probed_rows
+      and items.get(probe.next) is some(item)
+      and item < 64 * wanted.size
+  }
+
   claim result <= unsure.size
   claim is_round(old unsure, unsure.size, unsure[..result], old hits, hits, base, items, wanted)
 

@@ -39,6 +39,7 @@ pub spec fn is_reach(along: Rows, within: NodeSet, start: Int, found: NodeSet) -
 pub simd fn reach(along: Rows, against: Rows, within: NodeSet, start: Node) -> NodeSet? {
   proved require is_graph(along) and is_graph(against) and is_reverse(along, against)
   proved require within.is_over(along.row_count()) and within.holds(start)
+  claim never panics
   claim if result is some(found) { is_reach(along, within, start, found) }
 
   var unseen = copy within, frontier = Frontier.of([start]), no_mail = List<List<Node>>(), depth = 0
@@ -53,17 +54,18 @@ pub simd fn reach(along: Rows, against: Rows, within: NodeSet, start: Node) -> N
     most_links: wide * links_per_node,
   }
 
+  proof node_set.count_fits_words(unseen.words)
   while not frontier.nodes().is_empty() {
     invariant is_search(along, start, within.words, unseen.words, frontier.nodes())
     invariant unseen.node_count == along.row_count() and no_mail.is_empty()
+    invariant 0 <= depth and depth + frontier.work_left(unseen.words) <= 1 << 33
     decreases frontier.work_left(unseen.words)
 
     nodes = frontier.nodes()
-    if nodes.size >= wide or nodes.sum(node => along.size_of(node)) > limits.most_links {
+    if nodes.size >= wide or has_more_links(along, nodes, limits.most_links) {
       frontier =
         Frontier.of(levels.search(along, against, within, nodes, edit unseen, wide, origin))
     } else if nodes.size >= least_shared {
-      proof rows.each_is_within_total(along, nodes)
       frontier =
         Frontier.of(lanes.search(along, nodes, edit unseen, limits, origin, proof_only(within)))
     } else {
@@ -76,4 +78,20 @@ pub simd fn reach(along: Rows, against: Rows, within: NodeSet, start: Node) -> N
   }
 
   within.without(unseen)
+}
+
+// Whether these nodes have more than this many links in all.
+inline fn has_more_links(along: Rows, nodes: [Node], most: Size) -> Bool {
+  proved require along.has_rows(nodes)
+  claim result or every node in nodes { along.listed(node).size <= most }
+
+  var left: Int = most
+  for k, node in nodes {
+    invariant 0 <= left <= most and every j in 0..k { along.listed(nodes[j]).size <= most }
+
+    left -= along.size_of(node)
+    if left < 0 { return true }
+  }
+
+  false
 }

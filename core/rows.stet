@@ -24,6 +24,12 @@ pub spec fn Rows.listed(self, row: Int) -> [u32] {
 // In a graph's rows, whether there's a link from one node to another.
 pub spec fn Rows.leads(self, from: Int, to: Int) -> Bool { has_node(@listed(from), to) }
 
+pub spec fn Rows.has_rows(self, rows: [u32]) -> Bool {
+  every row in rows { @has_row(row) }
+}
+
+pub spec fn Rows.total_size(self, rows: [u32]) -> Int { rows.sum(row => @listed(row).size) }
+
 // Whether any of these nodes has a link to another.
 pub spec fn Rows.any_leads(self, nodes: [u32], to: Int) -> Bool {
   any from in nodes { @leads(from, to) }
@@ -55,11 +61,12 @@ pub inline fn Rows.prefetch_entries(self, order: [u32], at: Int, table: [u32]) {
 }
 
 // A row of up to this many items is copied with no loop.
-const short_row = 16
+pub const short_row = 16
 
 // Copies these rows into `out`, end to end, while they fit. Returns the numbers of rows and items.
 // A loop over the copy is faster than one for each row, whose end can't be predicted.
 pub inline fn Rows.copy_some(self, rows: [u32], edit out: [u32]) -> (Size, Size) {
+  proved require @has_rows(rows)
   claim result.0 <= rows.size and result.1 <= out.size
   claim every item: Int {
     has_node(out[..result.1], item) == @any_leads(rows[..result.0], item)
@@ -87,8 +94,8 @@ pub inline fn Rows.copy_some(self, rows: [u32], edit out: [u32]) -> (Size, Size)
 // Copies a row into `out` from `at` on, and returns where it ends. `out` grows as it needs to, and
 // always has some items to spare after that.
 pub inline fn Rows.copy_row(self, row: u32, edit out: List<u32>, at: Size) -> Size {
-  proved require at <= out.size
-  claim result <= out.size and out[..result] == (old out)[..at] + @listed(row)
+  proved require @has_row(row) and at <= out.size
+  claim result + short_row <= out.size and out[..result] == (old out)[..at] + @listed(row)
 
   start = @starts.at(row)
   size = Size(@starts.at(Int(row) + 1) - start)
@@ -99,7 +106,7 @@ pub inline fn Rows.copy_row(self, row: u32, edit out: List<u32>, at: Size) -> Si
 
 // It may write up to `short_row` items, whatever the size.
 inline fn copy_items(items: [u32], start: Int, size: Size, edit out: [u32]) {
-  claim 0 <= start and start + size <= items.size and size <= out.size
+  proved require 0 <= start and start + size <= items.size and size + short_row <= out.size
   claim out[..size] == items[start..start + size]
 
   if size <= short_row and start + short_row <= items.size {
@@ -155,6 +162,7 @@ pub spec fn are_batches(built: [RowBatch], row_count: Size, size: Size) -> Bool 
 // Joins the rows that `batches.map` has built.
 pub fn Rows.join(row_count: Size, built: [RowBatch]) -> Rows {
   proved require are_batches(built, row_count, batches.size_for(row_count))
+  claim never panics
   claim result.row_count() == row_count
   claim every row in 0..row_count {
     result.has_row(row) and any batch in built {
@@ -185,8 +193,17 @@ pub fn Rows.join(row_count: Size, built: [RowBatch]) -> Rows {
   rows
 }
 
+// Where each batch's items start once they're joined.
+spec fn are_bounds(bounds: [Int], built: [RowBatch]) -> Bool {
+  bounds.size == built.size + 1
+    and bounds[0] == 0
+    and (every bound in bounds { 0 <= bound <= bounds[built.size] })
+    and every k, batch in built { bounds[k + 1] == bounds[k] + batch.items.size }
+}
+
 fn join_items(built: [RowBatch], bounds: [Int]) -> List<u32> {
-  proved require bounds.size == built.size + 1
+  proved require are_bounds(bounds, built)
+  claim result.size == bounds[built.size]
   claim every k, batch in built {
     0 <= bounds[k] <= bounds[k + 1] <= result.size
       and result[bounds[k]..bounds[k + 1]] == batch.items
@@ -203,10 +220,8 @@ fn join_starts<S: Start + Plain>(
   built: [RowBatch],
   bounds: [Int],
 ) -> Starts {
-  proved require are_batches(built, row_count, size)
-    and bounds.size == built.size + 1
-    and bounds[0] == 0
-  proved require every k, batch in built { bounds[k + 1] == bounds[k] + batch.items.size }
+  proved require are_batches(built, row_count, size) and are_bounds(bounds, built)
+  proved require bounds[built.size] <= S.highest()
   claim result.count() == row_count + 1
   claim every k, batch in built {
     every row in batch.first..batch.end() + 1 {
@@ -224,6 +239,10 @@ fn join_starts<S: Start + Plain>(
     }
 
     edit own = ends.chunk_up_to(k, size)
+    prove every row, end in built[k].ends {
+      end == built[k].start_of(built[k].first + row + 1) and 0 <= end <= built[k].items.size
+    }
+
     for row, edit end in own { end = S.from_int(bounds[k] + built[k].ends[row]) }
   })
 
@@ -253,13 +272,4 @@ pub proof fn item_has_row(rows: Rows, at: Int, end: Int) {
   claim any row in 0..end { rows.starts.value(row) <= at < rows.starts.value(row + 1) }
 
   if at < rows.starts.value(end - 1) and end > 0 { item_has_row(rows, at, end - 1) }
-}
-
-pub spec fn Rows.total_size(self, rows: [u32]) -> Int {
-  rows.sum(row => @starts.value(row + 1) - @starts.value(row))
-}
-
-pub proof fn each_is_within_total(rows: Rows, numbers: [u32]) {
-  require every row in numbers { rows.has_row(row) }
-  claim every row in numbers { rows.listed(row).size <= rows.total_size(numbers) }
 }

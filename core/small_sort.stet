@@ -30,7 +30,8 @@ pub inline fn sort_distinct(
   unwanted: Node,
   edit out: [Node],
 ) -> (Size, Bool) {
-  claim size <= nodes.size and result.0 <= out.size
+  proved require size + width <= nodes.size and size + width <= out.size
+  claim result.0 <= out.size
   claim if unwanted != absent and not has_node(nodes[..size], absent) {
     is_sorting_of(out[..result.0], nodes[..size], unwanted)
       and result.1 == has_node(nodes[..size], unwanted)
@@ -165,12 +166,13 @@ inline fn close_gaps(edit slots: [Node], kept: u32) -> Size {
 }
 
 fn sort_long(nodes: [Node], unwanted: Node, edit out: [Node]) -> (Size, Bool) {
+  proved require nodes.size <= out.size
   claim result.0 <= out.size and is_sorting_of(out[..result.0], nodes, unwanted)
   claim result.1 == has_node(nodes, unwanted)
 
   var size: Size = 0, previous = unwanted
   for k, node in nodes {
-    invariant size <= out.size and (previous == unwanted or has_node(out[..size], previous))
+    invariant size <= k and (previous == unwanted or has_node(out[..size], previous))
     invariant every other: Int {
       has_node(out[..size], other) == (other != unwanted and has_node(nodes[..k], other))
     }

@@ -43,9 +43,7 @@ pub spec fn Search.is_closed(self, node: Int) -> Bool {
 }
 
 // Between runs, each node is unseen, closed, or has been given up.
-pub spec fn Search.is_at_rest(self) -> Bool {
-  @has_ranks() and @given_up == @open.size and @path.size == 0
-}
+pub spec fn Search.is_at_rest(self) -> Bool { @is_idle() and @has_room() }
 
 // The rest of each group that has yet to be closed is in sight, or is a way out.
 pub spec fn Search.can_see(self, links: Rows, floor: Int, ways_out: [u64]) -> Bool {
@@ -91,6 +89,7 @@ pub spec fn Search.has_named(
 
 // A search of these nodes alone, in a range of this size. It ignores the range's other nodes.
 pub fn Search.new(first: Node, size: Size, nodes: [Node]) -> Search {
+  proved require every node in nodes { first <= node < first + size }
   claim result.is_at_rest() and result.unnamed().is_empty()
   claim every node: Int { result.covers(node) == (first <= node < first + size) }
   claim every node in first..first + size { result.is_closed(node) != has_node(nodes, node) }
@@ -112,7 +111,7 @@ pub fn Search.unnamed(self) -> [Node] { @open }
 
 // Takes a node out of the search, since it's known to be a group by itself.
 pub inline fn Search.skip(edit self, node: Node) {
-  proved require @is_at_rest() and not @is_open(node)
+  proved require @is_at_rest() and @covers(node) and not @is_open(node)
   claim @is_at_rest()
     and @open == old @open
     and @first == old @first
@@ -142,6 +141,8 @@ pub inline fn Search.run(
   ways_out: [u64],
 ) {
   proved require is_graph(links) and names.size == @ranks.size
+  proved require @first + @ranks.size <= links.row_count()
+  proved require ways_out.is_empty() or links.row_count() <= 64 * ways_out.size
   proved require @is_at_rest() and @is_unseen(root) and @can_see(links, floor, ways_out)
   claim @is_at_rest() and not @is_unseen(root) and @has_named(old self, links, old names, names)
   claim every node: Int {
@@ -158,13 +159,14 @@ pub inline fn Search.run(
   proof run_starts(start, self, links, floor, ways_out, names, root, visit)
   loop {
     invariant @is_running(links, floor, ways_out, visit) and @rank_of(root) != unseen
-    invariant @has_closed(start, links, old names, names)
+    invariant @has_closed(start, links, old names, names) and @has_room()
     decreases @steps_left()
 
     spec most_steps = @steps_left()
     while visit.next < visit.end {
       invariant @is_running(links, floor, ways_out, visit) and @rank_of(root) != unseen
-      invariant @has_closed(start, links, old names, names) and @steps_left() <= most_steps
+      invariant @has_closed(start, links, old names, names) and @has_room()
+      invariant @steps_left() <= most_steps
       decreases (@steps_left(), visit.end - visit.next)
 
       proof link_is_followed(self, links, floor, ways_out, visit)
@@ -206,8 +208,10 @@ pub inline fn Search.run(
 }
 
 inline fn Search.enter(edit self, links: Rows, node: Node) -> Visit {
+  proved require is_graph(links) and @first + @ranks.size <= links.row_count()
+  proved require @is_unseen(node) and @has_room()
   claim @has_entered(old self, links, node, result) and @path == old @path
-  claim @unseen_count() == (old self).unseen_count() - Int((old self).is_unseen(node))
+  claim @unseen_count() == (old self).unseen_count() - 1
 
   @open.push(node)
   rank = u32(@open.size)
@@ -217,6 +221,8 @@ inline fn Search.enter(edit self, links: Rows, node: Node) -> Visit {
 
 // The open nodes from `start` on are a group.
 inline fn Search.close(edit self, start: Int, edit names: [Node]) {
+  proved require 0 <= start < @open.size and names.size == @ranks.size
+  proved require every node in @open { @covers(node) }
   claim @is_closing_of(old self, start, old names, names)
   claim @unseen_count() <= (old self).unseen_count()
 
@@ -247,6 +253,7 @@ inline fn Search.give_up(edit self) {
 // Returns the lowest node of each node's group. Row n of `links` has the nodes that n links to.
 pub simd fn lowest_in_group(links: Rows) -> List<Node> {
   proved require is_graph(links)
+  claim never panics
   claim paths.are_names(links, result)
 
   var names = List.filled(links.count(), u32(0))

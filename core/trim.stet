@@ -13,6 +13,7 @@ const most_rounds = 64
 
 // The nodes that have links both in and out. This first round only looks at how many there are.
 pub fn linked_nodes(graph: Graph) -> NodeSet {
+  claim never panics
   claim result.is_over(graph.forward.row_count())
   claim every node in 0..graph.forward.row_count() {
     result.holds(node) or is_alone(graph.forward, node)
@@ -37,6 +38,7 @@ pub fn linked_nodes(graph: Graph) -> NodeSet {
 // would take a round for every two nodes.
 pub fn trim(graph: Graph, edit living: NodeSet) {
   proved require living.is_over(graph.forward.row_count()) and is_whole(graph.forward, living)
+  claim never panics
   claim is_trimmed(graph.forward, old living, living)
 
   proof paths.paths_turn_round(graph.forward, graph.backward)

@@ -434,3 +434,214 @@ proof fn totals_add_up(plan: Plan, written: [Written], names: [Node]) {
   rows_add_up(plan.grouping, names)
   node_set.members_are_known(plan.names, names, 0, plan.names.node_count)
 }
+
+// Why a batch has room for its rows
+
+spec fn is_batch(
+  forward: Rows,
+  partition: Partition,
+  from_giants: [List<Node>],
+  start: Int,
+  end: Int,
+) -> Bool {
+  grouping = Grouping { links: forward, name_of: partition.name_of }
+  partition.name_of.size == forward.row_count()
+    and 0 <= start < end
+    and start % 64 == 0
+    and partition.name_numbers.set.is_batch_end(end)
+    and every k, giant in partition.giants {
+      from_giants.get(k) is some(row) and row == grouping.targets(giant.name)
+    }
+}
+
+// A group's row is no longer than this.
+spec fn room_of_group(forward: Rows, partition: Partition, name: Int) -> Int {
+  if is_giant(partition.giants, name) {
+    Grouping { links: forward, name_of: partition.name_of }.targets(name).size
+  } else if partition.tangles.set.holds(name) {
+    forward.total_size(partition.tangle_members.listed(rank(partition.tangles.set.words, name)))
+  } else {
+    forward.listed(name).size
+  }
+}
+
+spec fn room_of(forward: Rows, partition: Partition, names: [Node]) -> Int {
+  names.sum(name => room_of_group(forward, partition, name))
+}
+
+spec fn room_needed(forward: Rows, partition: Partition, start: Int, end: Int) -> Int {
+  small_sort.width + room_of(forward, partition, partition.name_numbers.set.members_in(start, end))
+}
+
+// The first `count` links are those of these groups, and there are some slots to spare after them.
+spec fn is_run(
+  forward: Rows,
+  partition: Partition,
+  names: [Node],
+  links: [Node],
+  count: Int,
+) -> Bool {
+  count == room_of(forward, partition, names)
+    and 0 <= count <= links.size
+    and (names.is_empty() or count + short_row <= links.size)
+    and every at in 0..count { links[at] < forward.row_count() }
+}
+
+spec fn capped(room: Int) -> Int { min(room, batches.most_size) }
+
+spec fn renamed_size(forward: Rows, partition: Partition, members: [Node]) -> Int {
+  members.sum(member => if partition.renamed.holds(member) {
+    forward.listed(member).size
+  } else {
+    0
+  })
+}
+
+spec fn giants_size(grouping: Grouping, giants: [Giant], start: Int, end: Int) -> Int {
+  giants.sum(giant => if start <= giant.name < end { grouping.targets(giant.name).size } else { 0 })
+}
+
+// Where the members of the tangles from this node on start.
+spec fn members_from(partition: Partition, node: Int) -> Int {
+  partition.tangle_members.starts.value(rank(partition.tangles.set.words, node))
+}
+
+proof fn targets_are_few(grouping: Grouping, name: Int) {
+  require is_naming(grouping.name_of)
+  claim grouping.targets(name).size <= grouping.name_of.size
+
+  targets_are_rising(grouping, name)
+  prove every target in grouping.targets(name) { has_node(grouping.targets(name), target) }
+  node_set.rising_list_is_short(grouping.targets(name), grouping.name_of.size)
+}
+
+proof fn rooms_add_up(forward: Rows, partition: Partition, names: [Node], start: Int, end: Int) {
+  require 0 <= start <= end <= names.size
+  claim room_of(forward, partition, names[..start]) + room_of(forward, partition, names[start..end])
+    == room_of(forward, partition, names[..end])
+  claim room_of(forward, partition, names[..end]) <= room_of(forward, partition, names)
+
+  prove names[..end] == names[..start] + names[start..end]
+  prove names == names[..end] + names[end..]
+  prove every name in names[end..] { room_of_group(forward, partition, name) >= 0 }
+}
+
+proof fn next_giant(grouping: Grouping, giants: [Giant], start: Int, name: Int) {
+  require start <= name
+  decreases giants.size
+  claim giants_size(grouping, giants, start, name + 1)
+    >= giants_size(grouping, giants, start, name)
+      + if is_giant(giants, name) { grouping.targets(name).size } else { 0 }
+
+  if giants.size > 0 { next_giant(grouping, giants[..giants.size - 1], start, name) }
+}
+
+proof fn others_are_renamed(forward: Rows, partition: Partition, members: [Node], name: Int) {
+  require is_rising(members)
+    and every member in members { member == name or partition.renamed.holds(member) }
+  decreases members.size
+  claim forward.total_size(members)
+    <= renamed_size(forward, partition, members)
+      + if has_node(members, name) { forward.listed(name).size } else { 0 }
+
+  if members.size > 0 {
+    others_are_renamed(forward, partition, members[..members.size - 1], name)
+  }
+}
+
+// What one node adds to a batch's members and to the room that it needs.
+proof fn next_members(forward: Rows, partition: Partition, node: Int) {
+  spec from = members_from(partition, node)
+  spec to = members_from(partition, node + 1)
+
+  require 0 <= node < partition.name_of.size
+
+  claim 0 <= from <= to <= partition.tangle_members.items.size
+  claim is_giant(partition.giants, node)
+    or room_of_group(forward, partition, node)
+      <= forward.listed(node).size
+        + renamed_size(forward, partition, partition.tangle_members.items[from..to])
+
+  (listed, words) = (partition.tangle_members, partition.tangles.set.words)
+  node_set.next_rank(words, node)
+  node_set.rank_is_within_count(words, node)
+  prove listed.has_row(rank(words, node))
+    or listed.has_row(rank(words, node) - 1)
+    or rank(words, node) == 0
+  if partition.tangles.set.holds(node) and not is_giant(partition.giants, node) {
+    members = listed.listed(rank(words, node))
+    prove every member in members {
+      has_node(members, member) and is_named(partition.name_of, member, node)
+    }
+
+    others_are_renamed(forward, partition, members, node)
+  }
+}
+
+proof fn room_is_enough(forward: Rows, partition: Partition, start: Int, end: Int) {
+  spec grouping = Grouping { links: forward, name_of: partition.name_of }
+  spec names = partition.name_numbers.set.members_in(start, end)
+  spec items = partition.tangle_members.items
+  spec from = members_from(partition, start)
+  spec to = members_from(partition, end)
+
+  require 0 <= start < partition.name_of.size and start <= end <= partition.name_of.size
+  decreases end
+
+  claim 0 <= from <= to <= items.size
+  claim 0 <= rank(partition.tangles.set.words, start) <= partition.tangle_members.row_count()
+  claim 0 <= rank(partition.tangles.set.words, end) <= partition.tangle_members.row_count()
+  claim room_of(forward, partition, names)
+    <= forward.total_size(names)
+      + renamed_size(forward, partition, items[from..to])
+      + giants_size(grouping, partition.giants, start, end)
+
+  set = partition.name_numbers.set
+  node_set.rank_is_within_count(partition.tangles.set.words, start)
+  node_set.rank_is_within_count(partition.tangles.set.words, end)
+  unfold set.members_in(start, end)
+  if start == end {
+    next_members(forward, partition, start)
+    prove giants_size(grouping, partition.giants, start, end) >= 0
+  } else {
+    node = end - 1
+    room_is_enough(forward, partition, start, node)
+    next_members(forward, partition, node)
+    next_giant(grouping, partition.giants, start, node)
+    unfold set.members_in(start, node)
+    middle = members_from(partition, node)
+    prove names == set.members_in(start, node) + if set.holds(node) { [u32(node)] } else { [] }
+    prove items[from..to] == items[from..middle] + items[middle..to]
+    prove renamed_size(forward, partition, items[middle..to]) >= 0
+  }
+}
+
+proof fn totals_fit(written: [Written], bounds: [Int], count: Int) {
+  require 0 <= count <= written.size < bounds.size and bounds[0] == 0
+  require every k, batch in written { bounds[k] + batch.total <= bounds[k + 1] }
+  decreases count
+  claim written[..count].sum(batch => batch.total) <= bounds[count]
+
+  if count > 0 { totals_fit(written, bounds, count - 1) }
+}
+
+// Rows of the first few of these sizes, from `start` on, end within a limit.
+spec fn can_start(count: Int, sizes: [u32], start: Int, limit: Int) -> Bool {
+  0 <= count <= sizes.size
+    and 0 <= start <= limit
+    and every k in 0..count + 1 { 0 <= start + sizes[..k].sum() <= limit }
+}
+
+proof fn sizes_fit(plan: Plan, written: [Written], items: [Node], bounds: [Int]) {
+  require plan.is_written(written) and plan.is_placed(items, bounds, written.size)
+  claim every k, batch in written {
+    can_start(plan.names_in(k).size, batch.sizes, bounds[k], items.size)
+  } by {
+    names = plan.names_in(k)
+    prove every j in 0..names.size + 1 {
+      0 <= batch.sizes[..j].sum() <= plan.grouping.rows_of(names).size
+    } by {
+      if j > 0 { row_is_in_rows(plan.grouping, names, batch.sizes, j - 1) }
+    }
+  }
+}

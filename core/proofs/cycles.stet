@@ -99,8 +99,13 @@ proof fn mark_is_added(
 // Searching
 
 // The visits that it has yet to follow, and those that it could still make.
-spec fn Search.work_left(self, sides: [u8]) -> Int {
-  @visits.size - @done + sides.count(side => side == 0)
+spec fn Search.work_left(self, sides: [u8]) -> Int { @visits.size - @done + unmarked_in(sides) }
+
+spec fn unmarked_in(sides: [u8]) -> Int { sides.count(side => side == 0) }
+
+// Each visit marks a slot, so its position fits in a u32.
+spec fn Search.has_room(self, sides: [u8]) -> Bool {
+  @visits.size + unmarked_in(sides) <= sides.size <= 1 << 32
 }
 
 spec fn Search.has_parents(self) -> Bool {
@@ -176,6 +181,38 @@ proof fn visit_is_added(
   claim every node: Int { after.has(node) == (before.has(node) or node == next) }
   claim every node: Int {
     if before.has_within(node, before.radius + 1) { after.has_within(node, before.radius + 1) }
+  }
+}
+
+proof fn group_turns_round(links: Rows, turned: Rows, members: [Node]) {
+  require is_reverse(links, turned) and is_group(links, members)
+  claim is_group(turned, members)
+
+  paths.paths_turn_round(links, turned)
+}
+
+// If it had run out, it would have seen the whole knot, and so a link back to the name.
+proof fn search_goes_on(links: Rows, knot: Knot, search: Search) {
+  require knot.is_sound() and is_group(links, knot.members) and search.is_ready(links, knot)
+  claim search.done < search.visits.size
+
+  if search.done == search.visits.size {
+    other = knot.members[1]
+    paths.paths_join(links)
+    prove has_node(knot.members, other) and search.has(knot.name)
+    prove every from: Int {
+      every to: Int {
+        if search.has(from)
+            and links.leads(from, to)
+            and has_node(knot.members, to)
+            and to != from {
+          search.has(to) and to != knot.name
+        }
+      }
+    }
+
+    paths.holds_in_group(links, knot.name, other, node => search.has(node))
+    paths.holds_in_group(links, other, knot.name, node => search.has(node) and node != knot.name)
   }
 }
 

@@ -26,6 +26,14 @@ spec fn is_coarser(labels: [Node], before: [Node]) -> Bool {
   }
 }
 
+spec fn is_batch(links: Rows, labels: [Node], start: Int, end: Int) -> Bool {
+  is_graph(links) and labels.size == links.row_count() and 0 <= start < end <= labels.size
+}
+
+spec fn are_in(seams: [Link], labels: [Node]) -> Bool {
+  every seam in seams { seam.from < labels.size and seam.to < labels.size }
+}
+
 spec fn are_joined(labels: [Node], seams: [Link]) -> Bool {
   every seam in seams {
     seam.from < labels.size

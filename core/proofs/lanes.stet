@@ -29,6 +29,7 @@ spec fn Lane.has_received(
   unseen: [u64],
 ) -> Bool {
   (@first, @size, @mail, unseen.size) == (before.first, before.size, before.mail, old_unseen.size)
+    and @node_count == before.node_count
     and (every node: Int {
       is_in(unseen, node - @first)
         == (is_in(old_unseen, node - @first) and not is_sent_to(sent, number, node))
@@ -42,7 +43,8 @@ spec fn Lane.has_received(
 
 spec fn is_posted(before: Lane, after: Lane, sent: [List<Node>]) -> Bool {
   sent == before.mail
-    and (after.first, after.size, after.frontier) == (before.first, before.size, before.frontier)
+    and (after.first, after.size, after.frontier, after.node_count)
+      == (before.first, before.size, before.frontier, before.node_count)
 }
 
 spec fn Task.is_mail_reached(self, mail: [List<Node>]) -> Bool {
@@ -261,6 +263,40 @@ proof fn sharing_ends(
 
   prove every node: Int {
     if is_in(words, node) { not task.is_on_its_way(lanes, sent, lanes.size, 0, node) }
+  }
+}
+
+// Staying inside the lists
+
+spec fn Lane.is_for(self, along: Rows) -> Bool {
+  @node_count == along.row_count() <= @mail.size * @size
+}
+
+spec fn are_within(lanes: [Lane], along: Rows) -> Bool {
+  every lane in lanes {
+    lane.is_for(along)
+      and lane.mail.size == lanes.size
+      and is_addressed(lane.mail, lane.size, lane.node_count)
+  }
+}
+
+spec fn are_addressed(sent: [List<List<Node>>], size: Int, along: Rows) -> Bool {
+  every mail in sent {
+    mail.size == sent.size and is_addressed(mail, size, along.row_count())
+  }
+}
+
+proof fn mail_has_bits(task: Task, sent: [List<List<Node>>], k: Int, words: [u64]) {
+  spec first = 64 * (k * task.lane_words)
+
+  require task.lane_words > 0 and 0 <= k < sent.size and task.along.row_count() <= 64 * words.size
+  require are_addressed(sent, 64 * task.lane_words, task.along)
+
+  claim every mail in sent {
+    every node in mail[k] { first <= node < first + 64 * task.own(words, k).size }
+  } by {
+    prove node / (64 * task.lane_words) == k
+    prove first <= node < first + 64 * task.lane_words
   }
 }
 

@@ -61,6 +61,10 @@ proof fn names_carry_over(small: Rows, links: Rows, nodes: [Node], names: [Node]
   }
 }
 
+spec fn are_positions(keys: [u32]) -> Bool {
+  keys.size <= max_nodes and every key in keys { key < keys.size }
+}
+
 // The order has each position in `keys` once, by its key and then by itself.
 spec fn is_order_of(order: [u32], keys: [u32]) -> Bool {
   order.size == keys.size
@@ -161,6 +165,7 @@ proof fn positions_undo_order(keys: [u32], order: [u32], positions: [u32]) {
 // The task's nodes are whole groups, with no link to any other node, and `positions` finds them.
 spec fn is_task(links: Rows, nodes: [Node], positions: [u32], first: Int) -> Bool {
   nodes.size <= max_nodes
+    and links.has_rows(nodes)
     and are_whole_groups(links, nodes)
     and (every k, node in nodes {
       positions.get(node) is some(position) and position == first + k

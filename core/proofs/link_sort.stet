@@ -132,3 +132,16 @@ pub proof fn rows_keep_order(links: [Link], key: Int) {
     }
   }
 }
+
+pub proof fn items_are_values(sorted: Rows, links: [Link], row_count: Size, value_count: Int) {
+  require are_rows_of(sorted, links, :from, row_count) and values_below(links, :from, value_count)
+  claim every at, item in sorted.items { item < value_count } by {
+    rows.item_has_row(sorted, at, row_count)
+    prove every row in 0..row_count {
+      start = sorted.starts.value(row)
+      if start <= at < sorted.starts.value(row + 1) {
+        values_at(links, :from, row)[at - start] == item and item < value_count
+      }
+    }
+  }
+}

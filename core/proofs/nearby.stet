@@ -3,7 +3,7 @@ part of nearby
 
 // Every link that rises past `first` from below it leads to one of the entries.
 spec fn are_entries(entries: [Node], links: Rows, first: Int) -> Bool {
-  every from in 0..first {
+  (every entry in entries { entry < links.row_count() }) and every from in 0..first {
     every to: Int {
       if links.leads(from, to) and to >= first { has_node(entries, to) }
     }
@@ -15,7 +15,7 @@ spec fn Rise.notes(self, target: Int, end: Int) -> Bool {
 }
 
 spec fn Rise.describes(self, links: Rows, start: Int, end: Int) -> Bool {
-  every from in start..end {
+  (every entry in @entries { entry < links.row_count() }) and every from in start..end {
     every to: Int {
       if links.leads(from, to) { @notes(to, end) }
     }

@@ -167,7 +167,7 @@ pub proof fn rank_of_node(words: [u64], node: Int) {
   rank_of_word(words, node / 64 + 1)
 }
 
-proof fn next_rank(words: [u64], node: Int) {
+pub proof fn next_rank(words: [u64], node: Int) {
   require 0 <= node < 64 * words.size
   claim rank(words, node + 1) == rank(words, node) + Int(is_in(words, node))
 
@@ -427,21 +427,24 @@ pub proof fn rank_is_at_most_node(words: [u64], node: Int) {
   }
 }
 
-// Two parts of a set that share no node have no more members than it does.
+// Two parts of a set, which share no node.
+pub spec fn are_parts(first: [u64], second: [u64], whole: [u64]) -> Bool {
+  every node in 0..64 * whole.size {
+    if is_in(first, node) {
+      is_in(whole, node) and not is_in(second, node)
+    } else {
+      is_in(whole, node) or not is_in(second, node)
+    }
+  }
+}
+
 pub proof fn parts_are_smaller(first: [u64], second: [u64], whole: [u64]) {
   require first.size == whole.size and second.size == whole.size
-  require every node: Int {
-    Int(is_in(first, node)) + Int(is_in(second, node)) <= Int(is_in(whole, node))
-  }
+  require are_parts(first, second, whole)
 
   claim count_of(first) + count_of(second) <= count_of(whole)
 
-  prove every end in 0..64 * whole.size + 1 {
-    rank(first, end) + rank(second, end) <= rank(whole, end)
-  } by {
-    ranks_add_up(first, second, whole, end)
-  }
-
+  ranks_add_up(first, second, whole, 64 * whole.size)
   rank_of_word(first, whole.size)
   rank_of_word(second, whole.size)
   rank_of_word(whole, whole.size)
@@ -449,9 +452,7 @@ pub proof fn parts_are_smaller(first: [u64], second: [u64], whole: [u64]) {
 
 proof fn ranks_add_up(first: [u64], second: [u64], whole: [u64], end: Int) {
   require first.size == whole.size and second.size == whole.size and 0 <= end <= 64 * whole.size
-  require every node: Int {
-    Int(is_in(first, node)) + Int(is_in(second, node)) <= Int(is_in(whole, node))
-  }
+  require are_parts(first, second, whole)
 
   decreases end
   claim rank(first, end) + rank(second, end) <= rank(whole, end)
@@ -474,4 +475,57 @@ pub proof fn member_is_counted(words: [u64], node: Int) {
 
   rank_rises(words, node, 64 * words.size)
   rank_of_word(words, words.size)
+}
+
+pub proof fn rank_is_within_count(words: [u64], node: Int) {
+  require 0 <= node <= 64 * words.size
+  claim 0 <= rank(words, node) and rank(words, node) + Int(is_in(words, node)) <= count_of(words)
+
+  rank_is_at_most_node(words, node)
+  rank_of_word(words, words.size)
+  if node < 64 * words.size { rank_rises(words, node, 64 * words.size) }
+}
+
+// The spare bits of the last word add nothing.
+proof fn rank_is_within_set(set: NodeSet, end: Int) {
+  require set.is_sound() and 0 <= end <= 64 * set.words.size
+  decreases end
+  claim rank(set.words, end) == rank(set.words, min(end, set.node_count))
+  claim rank(set.words, end) <= set.node_count
+
+  if end > set.node_count {
+    rank_is_within_set(set, end - 1)
+    next_rank(set.words, end - 1)
+  } else {
+    rank_is_at_most_node(set.words, end)
+  }
+}
+
+// A rising list of some of these nodes is no longer than they are.
+pub proof fn rising_part_is_short(rising: [Node], nodes: [Node]) {
+  require is_rising(rising) and every node in rising { has_node(nodes, node) }
+  decreases rising.size
+  claim if rising.last() is some(last) { rising.size <= nodes.count(node => node <= last) }
+  claim rising.size <= nodes.size
+
+  if rising.last() is some(last) {
+    rest = rising[..rising.size - 1]
+    rising_part_is_short(rest, nodes)
+    prove nodes.count(node => node == last) > 0
+    if rest.last() is some(before) {
+      prove before < last
+      prove nodes.count(node => node <= before) + nodes.count(node => node == last)
+        <= nodes.count(node => node <= last)
+    }
+  }
+}
+
+pub proof fn count_fits_words(words: [u64]) { claim 0 <= count_of(words) <= 64 * words.size }
+
+pub proof fn count_is_last_rank(set: NodeSet) {
+  require set.is_sound()
+  claim count_of(set.words) == rank(set.words, 64 * set.words.size) <= set.node_count
+
+  rank_of_word(set.words, set.words.size)
+  rank_is_within_set(set, 64 * set.words.size)
 }

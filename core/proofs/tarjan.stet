@@ -11,7 +11,14 @@ spec fn Search.has_ranks(self) -> Bool {
   }
 }
 
+spec fn Search.is_idle(self) -> Bool {
+  @has_ranks() and @given_up == @open.size and @path.size == 0
+}
+
 spec fn Search.unseen_count(self) -> Int { @ranks.count(rank => rank == unseen) }
+
+// No node is opened twice, so a rank fits in a u32.
+spec fn Search.has_room(self) -> Bool { @open.size + @unseen_count() <= @ranks.size }
 
 // The search steps down to each node once, and back up from it once.
 spec fn Search.steps_left(self) -> Int { 2 * @unseen_count() + @path.size }
@@ -185,6 +192,7 @@ proof fn link_is_followed(search: Search, links: Rows, floor: Int, ways_out: [u6
 
   require search.is_running(links, floor, ways_out, visit) and visit.next < visit.end
 
+  claim links.leads(search.ranked(visit.rank), target)
   claim if target < floor or not (search.covers(target) or is_in(ways_out, target)) {
     search.is_running(links, floor, ways_out, Visit { ..visit, next: visit.next + 1 })
   }
@@ -257,7 +265,7 @@ spec fn Search.can_resume(self, links: Rows, floor: Int, ways_out: [u64], child:
       low: min(parent.low, child.low),
     })
   } else {
-    @is_at_rest()
+    @is_idle()
   }
 }
 
