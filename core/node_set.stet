@@ -298,7 +298,7 @@ pub inline fn NodeSet.each_sampled(self, visit: fn(Node)) {
       invariant rest & ~word == 0
 
       node = i * 64 + rest.trailing_zeros()
-      prove @holds(node)
+      prove @holds(node)  // So a caller's closure knows that it's given a member.
       visit(u32(node))
       rest &= rest - 1
     }

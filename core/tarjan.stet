@@ -130,8 +130,8 @@ pub inline fn Search.skip(edit self, node: Node) {
 pub inline fn Search.has_seen(self, node: Node) -> Bool { @ranks[node - @first] != unseen }
 
 // Searches from a node that it hasn't seen. `names` has an entry for each node of the range, which
-// is set to the lowest node of its group. Targets below `floor` are ignored,
-// and so are the others outside the range, unless they're marked in `ways_out`.
+// is set to the lowest node of its group. Targets below `floor` are ignored, and so are the others
+// outside the range, unless they're marked in `ways_out`, which is a set's words or else empty.
 pub inline fn Search.run(
   edit self,
   links: Rows,
