@@ -80,11 +80,26 @@ A graph takes 8 bytes a node and 8 a link, or 16 a node if it has over four bill
 To time your machine, build with `stet build bench/load.stet -o tmp/load`, and run `tmp/load 10000000`, or `tmp/load 1000000 web ring`. bench/main.stet takes the same arguments, and makes the second table.
 
 ## What's proved, and what's tested
-**Proved:** if `Graph.new` returns, it has refused the graph exactly when the node count is out of range or a link names a node that doesn't exist.
+**Proved,** for every graph of any size, about the code that really runs. The claims are on `Graph.new` (core/digraph.stet) and `Groups.of` (core/groups.stet), and the longer arguments are in core/proofs/.
+- `Graph.new` and `Groups.of` always finish, and never panic or overflow the stack. Each method in the table above returns for every node of the graph.
+- A graph is refused exactly when its node count is out of range or a link names a node that doesn't exist. The failure names the bad count, or the first bad end.
+- A graph holds every link that it was given, both ways and in order, and no others.
+- Two nodes share a group exactly when each can reach the other, and a group's name is its lowest node. `names`, `members` and `knots` list just what the table says, lowest first, and `index_of` finds the name.
+- Every knot has a cycle, and no other group does. It starts at the name, can be walked, stays in its group, and is a shortest one through the name. It's a link to itself only in a group of one.
+- A group's targets are exactly the other groups that its members link to, lowest first and each once. No target can reach back, so they form no cycle. `link_count` is their total.
 
-**Only tested:** that a graph holds the links that it was given, and everything about the answers, which are the groups, their names, the cycles and the graph between groups.
-- They're compared with the spec's own words on every graph of up to three nodes, and on generated ones of up to 14 (tests/model.tests). laws.stet has the main rules as tested claims.
-- They're compared with a plain version, which uses another algorithm, on sixteen shapes of graph, with and without stray links (tests/shapes.tests).
-- test/threads.sh does that on real threads at 300,000 nodes, and checks that 1, 2, 3, 4 and 8 threads agree. Its deep and lopsided shapes would show up a stack overflow or quadratic time. slow/huge.sh runs four of the shapes at 20 million nodes. Nothing larger has been tried, so the code for over four billion links has only been run on small lists.
+**Where the proofs stop:**
+- They say nothing about time or memory, and assume that neither runs out. A step that's only there for speed, such as trimming, would meet its claims by doing nothing.
+- They take on trust Stet's compiler, the claims of its standard library and its `sorted` package, and its rule that a parallel loop gives a plain loop's result. It's by that rule that the number of threads can't matter.
+- They don't say which of several equally short cycles is the example.
 
-**Checked at run time:** the indexes and sums that the compiler can't prove safe. A bug there causes a panic.
+**Only tested:**
+- **No shape takes quadratic time.** test/pace.sh fails if a graph of 131,072 nodes takes over three times as long, for each node and link, as a plain version does on a shuffled ring. It tries sixteen shapes, and eight families that are sized around each power of two so as to sit on the code's thresholds, in order and shuffled. slow/pace.sh does so at a million nodes, where a small quadratic term shows more. A shape that's in none of those could still be slow.
+- **Real threads agree.** test/threads.sh checks each shape's answer at 300,000 nodes, and that 1, 2, 3, 4 and 8 threads give the very same one, cycles included. slow/huge.sh runs four of the shapes at 20 million nodes. Nothing larger has been run, so the code for over four billion links is proved, but has only run on small lists.
+
+The proved rules are tested too, in words that share nothing with the claims:
+- tests/model.tests uses the spec's own words, on every graph of up to three nodes and on generated ones of up to 14.
+- laws.stet states the whole answer by a table of distances. That's tested on generated graphs of 8 nodes, on each shape at 600, which is three batches, and on three at 2,200, where searches run in lanes and by levels.
+- tests/shapes.tests compares each shape, with and without stray links, with the plain version, which uses another algorithm.
+
+**Checked at run time:** that a node which you pass to a method is in the graph. `stet add` also reports 6 calls of `panic`, 212 unproved guards and 10 loops that may not terminate, since it counts without running the proofs. Those checks stay in the code, but the first claim above rules out all of them in `Graph.new` and `Groups.of`. `stet prove deps` checks that in your copy, which takes several minutes.
