@@ -44,8 +44,6 @@ pub fn bounds_of(sizes: [Int]) -> List<Int> {
   var bounds: List<Int> = [0]
   for k, size in sizes {
     invariant bounds.size == k + 1 and bounds[0] == 0 and bounds[k] <= k * most_size
-    invariant every j in 0..k { bounds[j + 1] == bounds[j] + sizes[j] }
-    invariant every bound in bounds { 0 <= bound <= bounds[k] }
 
     bounds.push(bounds[k] + size)
   }

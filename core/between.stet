@@ -99,12 +99,7 @@ pub fn GroupLinks.of(graph: Graph, partition: Partition) -> GroupLinks {
   count = total_of(written)
   proof totals_add_up(plan, written, partition.names)
   var items = spaced, bounds = spaced_bounds
-  if count < items.size / 2 {
-    spec old_items = items
-    spec old_bounds = bounds
-    (items, bounds) = without_gaps(items, bounds, written)
-    proof gaps_change_nothing(plan, written, old_items, old_bounds, items, bounds)
-  }
+  if count < items.size / 2 { (items, bounds) = without_gaps(items, bounds, written) }
 
   proof sizes_fit(plan, written, items, bounds)
   firsts = if starts.is_narrow(items.size) {
@@ -119,7 +114,6 @@ pub fn GroupLinks.of(graph: Graph, partition: Partition) -> GroupLinks {
     rows.has_row(name + (Int(name) >> batch_bits))
       and rows.listed(name + (Int(name) >> batch_bits)) == plan.grouping.targets(name)
   } by {
-    prove has_node(partition.names, name) and Int(name) >> batch_bits == name / size
     row_is_found(plan, written, bounds, rows, name)
   }
 
@@ -168,10 +162,7 @@ fn write_batches(
 
   bounds = batches.bounds_of(rooms)
   var items = List.filled(bounds[bounds.size - 1], u32(0))
-  prove every room in rooms { room <= items.size < batches.most_size }
   written = parallel.map_parts(edit items, bounds, (k, edit own) => {
-    invariant plan.is_placed(items, bounds, k)
-
     write_batch(graph, partition, from_giants, k * size, min(k * size + size, node_count), edit own)
   })
 
@@ -189,14 +180,7 @@ fn lone_knots(node_count: Size, written: [Written]) -> NodeSet {
   }
 
   var knots = NodeSet.empty(node_count)
-  for k, batch in written {
-    invariant knots.node_count == node_count and knots.words.size == node_count.ceil_div(64)
-    invariant every node: Int {
-      knots.holds(node) == any j in 0..k { has_node(written[j].self_linked, node) }
-    }
-
-    node_set.mark_all(edit knots.words, batch.self_linked)
-  }
+  for batch in written { node_set.mark_all(edit knots.words, batch.self_linked) }
 
   knots
 }
@@ -374,14 +358,12 @@ simd fn sort_rows(
     invariant from == start_of(ends, k)
       and total <= from <= start_of(ends, names.size)
       and out[..total] == grouping.rows_of(names[..k])
-    invariant are_sizes(grouping, names[..k], sizes)
     invariant every node: Int {
       has_node(self_linked, node)
         == (has_node(old self_linked, node)
           or (has_node(names[..k], node) and grouping.is_lone_knot(node)))
     }
 
-    spec earlier = out[..total]
     out.prefetch(total + 256)
     (size, has_own) =
       small_sort.sort_distinct(links[from..], ends[k] - from, name, edit out[total..])
@@ -393,8 +375,6 @@ simd fn sort_rows(
     if has_own and not partition.tangles.set.has(name) { self_linked.push(name) }
     sizes[k] = u32(size)
     total += size
-    prove out[..total] == earlier + grouping.targets(name)
-    prove names[..k + 1] == names[..k] + [name]
     from = ends[k]
   }
 
@@ -476,17 +456,13 @@ inline fn copy_members(
   var count = start
   first = members.starts.at(tangle)
   for at in first..members.starts.at(Int(tangle) + 1) {
-    invariant start <= count <= links.size and links[..start] == (old links)[..start]
     invariant count == start + forward.total_size(members.items[first..at])
-    invariant at == first or count + short_row <= links.size
     invariant every node: Int {
       has_node(links[start..count], node) == forward.any_leads(members.items[first..at], node)
     }
 
-    spec earlier = links[start..count]
     forward.prefetch_ahead(members.items, at)
     count = forward.copy_row(members.items[at], edit links, count)
-    prove links[start..count] == earlier + forward.listed(members.items[at])
   }
 
   count
@@ -526,10 +502,8 @@ inline fn rename_run(partition: Partition, edit nodes: [Node], edit picked: [u32
 
       invariant every earlier in picked[..count] { earlier < at }
 
-      spec before = picked[..count]
       picked[count] = u32(at)
       count += Int(node_set.is_marked(renamed, node))
-      prove picked[..count] == before + if is_in(renamed, node) { [u32(at)] } else { [] }
     }
   } else {
     count = name_giants(partition, edit nodes, edit picked[..nodes.size])
@@ -538,7 +512,6 @@ inline fn rename_run(partition: Partition, edit nodes: [Node], edit picked: [u32
     proof others_keep_their_names(partition, old nodes, nodes, unnamed, picked[..count])
   }
 
-  prove are_picked(picked[..count], name_of, old nodes, nodes)
   for k, at in picked[..count] {
     invariant are_picked(picked[k..count], name_of, old nodes, nodes)
 
@@ -593,20 +566,15 @@ inline fn name_members(name: Node, members: [u64], edit nodes: [Node], edit pick
 
   var count: Size = 0
   for k in 0..picked.size {
-    invariant count <= k and are_kept(picked[..count], (old picked)[..k], members, old nodes, false)
     invariant every j in k..picked.size { picked[j] == (old picked)[j] }
     invariant are_named(name, members, (old picked)[..k], old nodes, nodes)
 
     spec before = picked[..count]
     at = picked[k]
-    prove not has_node((old picked)[..k], at) and nodes[at] == (old nodes)[at]
     is_member = node_set.is_marked(members, nodes[at])
     nodes[at] = either(is_member, name, nodes[at])
     picked[count] = at
     count += Int(not is_member)
-    prove every other: Int {
-      has_node((old picked)[..k + 1], other) == (other == at or has_node((old picked)[..k], other))
-    }
 
     proof keeping_grows(before, picked[..count], old picked, k, members, old nodes, false)
   }
@@ -630,9 +598,6 @@ inline fn keep_marked(marks: [u64], nodes: [Node], edit picked: [u32]) -> Size {
 
   var count: Size = 0
   for k in 0..picked.size {
-    invariant count <= k and are_kept(picked[..count], (old picked)[..k], marks, nodes, true)
-    invariant every j in k..picked.size { picked[j] == (old picked)[j] }
-
     spec before = picked[..count]
     at = picked[k]
     picked[count] = at
@@ -655,8 +620,6 @@ fn without_gaps(items: [Node], bounds: [Int], written: [Written]) -> (List<Node>
   closed = batches.bounds_of(written.map(batch => batch.total))
   var kept = List.filled(closed[written.size], u32(0))
   parallel.parts(edit kept, closed, (k, edit own) => {
-    invariant are_moved(written, k, items, bounds, kept, closed)
-
     own.copy_from(items[bounds[k]..bounds[k] + own.size])
   })
 
@@ -700,7 +663,6 @@ fn row_starts<S: Start + Plain>(
 
     own_names = names.list_in(k * size, min(k * size + size, node_count))
     proof node_set.members_are_known(names, own_names, k * size, min(k * size + size, node_count))
-    prove every name in own_names { has_node(own_names, name) }
     write_starts(
       own_names,
       k * size,

@@ -51,14 +51,8 @@ pub fn example_cycles(graph: Graph, partition: Partition) -> Rows {
 
   names = partition.tangles.set.list()
   built = batches.map(names.size, (start, end) => cycles_in(graph, partition, names, start, end))
-  prove every batch in built {
-    every number in batch.first..batch.end() {
-      0 <= number < names.size and is_example(graph.forward, names[number], batch.listed(number))
-    }
-  }
 
   cycles = Rows.join(names.size, built)
-  prove every number, name in names { is_example(graph.forward, name, cycles.listed(number)) }
   cycles
 }
 
@@ -222,10 +216,7 @@ inline fn add_shortest_cycle(
 
   // Each search takes a whole level at a time, so the first meeting closes a shortest cycle.
   loop {
-    invariant ahead.side == 1 and behind.side == 2 and cycle == old cycle
-    invariant ahead.is_ready(graph.forward, knot) and behind.is_ready(graph.backward, knot)
     invariant ahead.is_marked_in(sides, behind, knot)
-    invariant ahead.has_room(sides) and behind.has_room(sides)
     decreases ahead.work_left(sides) + behind.visits.size - behind.done
 
     spec least = ahead.radius + behind.radius + 1
@@ -345,7 +336,6 @@ fn Search.add_way_back(self, from: Int, edit path: List<Node>) {
 
   var at = from
   while at != 0 {
-    invariant 0 <= at <= from and path + @way_back(at) == old path + @way_back(from)
     decreases at
 
     path.push(@visits[at].node)

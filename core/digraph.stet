@@ -160,7 +160,6 @@ internal fn Graph.restricted_to(self, nodes: NodeSet, listed: [Node]) -> Graph {
   claim is_restriction(result.forward, @forward, listed)
 
   numbering = Numbering(nodes)
-  proof node_set.rising_list_is_short(listed, @node_count())
   Graph {
     forward: restrict(@forward, numbering, listed),
     backward: restrict(@backward, numbering, listed),
@@ -191,11 +190,9 @@ fn restrict_batch(
     is_restricted_row(result.listed(row), links, listed, listed[row])
   }
 
-  prove every node in listed { has_node(listed, node) and links.has_row(node) }
   var batch = RowBatch { first: start }
   batch.ends.reserve(end - start)
   for row in start..end {
-    invariant batch.spans(start, row)
     invariant every done in start..row {
       is_restricted_row(batch.listed(done), links, listed, listed[done])
     }
@@ -206,7 +203,6 @@ fn restrict_batch(
     add_numbers(numbering, links.row(listed[row]), edit batch.items)
     batch.end_row()
     proof rows.row_is_added(before, batch)
-    prove is_restricted_row(batch.listed(row), links, listed, listed[row])
   }
 
   batch
@@ -221,13 +217,7 @@ inline fn add_numbers(numbering: Numbering, nodes: [Node], edit numbers: List<u3
       == any node in nodes { numbering.gives(node, number) }
   }
 
-  for k, node in nodes {
-    invariant (old numbers).is_prefix_of(numbers)
-    invariant every number: Int {
-      has_node(numbers[old numbers.size..], number)
-        == any j in 0..k { numbering.gives(nodes[j], number) }
-    }
-
+  for node in nodes {
     if numbering.set.has(node) { numbers.push(numbering.of(node)) }
   }
 }

@@ -175,8 +175,6 @@ pub inline fn Frontier.step(
   (node_count, link_count) = along.copy_some(@queue[@done..], edit @buffer)
   links = if node_count == 0 { along.row(@queue[@done]) } else { @buffer[..link_count] }
   @done += max(node_count, 1)
-  prove @queue[@done..] == before.nodes[max(node_count, 1)..]
-  prove every node in links { has_node(links, node) and node < along.row_count() }
   sift(links, first, edit unseen, edit @queue, proof_only(@done), lane_size, edit mail)
   proof sifting_follows(
     before,
@@ -199,8 +197,6 @@ proof fn sifting_stays_within(before: View, after: View, candidates: [Node], nod
   require before.is_within(node_count) and after.has_sifted(before, candidates)
   require every node in candidates { node < node_count }
   claim after.is_within(node_count)
-
-  prove every node in after.nodes { has_node(after.nodes, node) }
 }
 
 proof fn sifting_follows(
@@ -314,10 +310,6 @@ inline fn sift(
 proof fn siftings_join(start: View, middle: View, end: View, first: [Node], second: [Node]) {
   require middle.has_sifted(start, first) and end.has_sifted(middle, second)
   claim end.has_sifted(start, first + second)
-
-  prove every node: Int {
-    has_node(first + second, node) == (has_node(first, node) or has_node(second, node))
-  }
 }
 
 pub proof fn steps_join(start: View, middle: View, end: View, along: Rows, origin: Int) {

@@ -39,7 +39,6 @@ pub fn extract(graph: Graph, edit living: NodeSet, edit names: [Node]) {
     spec before = living
     living.remove_all(group)
     proof node_set.parts_are_smaller(living.words, group.words, before.words)
-    proof node_set.member_is_counted(group.words, pivot)
   }
 }
 
@@ -55,6 +54,8 @@ fn group_of(graph: Graph, living: NodeSet, pivot: Node) -> NodeSet? {
   }
 
   ahead = try reach(graph.forward, graph.backward, living, pivot)
+
+  // A path from the pivot to a node of its group stays in the group, so it stays among the living.
   prove every node: Int {
     if are_together(graph.forward, pivot, node) { ahead.holds(node) }
   } by {

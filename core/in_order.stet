@@ -119,21 +119,10 @@ proof fn rows_are_stretches(rows: Rows, links: [Link], side: Side, row_count: In
   require every row in 0..row_count + 1 { is_start(links, side, row, rows.starts.value(row)) }
   claim are_rows_of(rows, links, side, row_count)
 
-  prove is_start(links, side, 0, rows.starts.value(0))
-    and is_start(links, side, row_count, rows.starts.value(row_count))
-  prove if rows.starts.value(0) > 0 { key_of(links[0], side) < 0 }
-  prove if rows.starts.value(row_count) < links.size {
-    key_of(links[links.size - 1], side) >= row_count
-  }
-
   prove every row in 0..row_count {
     rows.has_row(row) and rows.listed(row) == values_at(links, side, row)
   } by {
     (start, end) = (rows.starts.value(row), rows.starts.value(row + 1))
-    prove is_start(links, side, row, start) and is_start(links, side, row + 1, end)
-    prove start <= end by {
-      if end < start { prove key_of(links[end], side) < row }
-    }
 
     lemmas.filter_is_stretch(links, start, end, link => key_of(link, side) == row)
   }
@@ -145,7 +134,6 @@ simd fn copy_values(links: [Link], side: Side, row_count: Size, edit values: [u3
   claim if result { are_copied(links, side, row_count, values, 0, links.size) }
 
   for number in 0..links.size.ceil_div(block_size) {
-    invariant are_copied(links, side, row_count, values, 0, min(number * block_size, links.size))
     invariant if 0 < number * block_size < links.size {
       key_of(links[number * block_size - 1], side) <= key_of(links[number * block_size], side)
     }
@@ -165,10 +153,6 @@ inline fn is_sorted(links: [Link], side: Side) -> Bool {
 
   var falls: u32 = 0
   for i in 1..links.size {
-    invariant if falls == 0 {
-      every j in 1..min(i, links.size) { key_of(links[j - 1], side) <= key_of(links[j], side) }
-    }
-
     falls |= u32(key_of(links[i], side) < key_of(links[i - 1], side))
   }
 
@@ -207,15 +191,7 @@ simd fn find_ends<S: Start + Plain>(
 
   // An empty row ends where the one before it does.
   var latest = start
-  spec marked = ends
-  for k, edit end in ends {
-    invariant is_start(links, side, first_row + k, latest - start)
-    invariant every j in 0..k {
-      is_start(links, side, first_row + j + 1, ends[j].to_int() - start)
-    }
-
-    invariant every j in k..ends.size { ends[j].to_int() == marked[j].to_int() }
-
+  for edit end in ends {
     latest = max(latest, end.to_int())
     end = S.from_int(latest)
   }

@@ -29,11 +29,7 @@ pub fn label(graph: Graph) -> List<Node> {
   claim labels_agree(graph.forward, result) and every node, own in result { own <= node }
 
   var labels = parallel.filled_by(graph.node_count(), node => u32(node))
-  for _ in 0..spreading_rounds {
-    invariant is_forest(labels) and labels.size == graph.forward.row_count()
-
-    labels = shortcut(spread(graph, labels))
-  }
+  for _ in 0..spreading_rounds { labels = shortcut(spread(graph, labels)) }
 
   spec spread_labels = labels
   seams = find_seams(graph.forward, labels)
@@ -66,8 +62,6 @@ fn spread(graph: Graph, labels: [Node]) -> List<Node> {
 
   var next = parallel.map(labels, label => label)
   next.parallel_chunks(batches.size_for(labels.size), (start, edit own) => {
-    invariant every node, lowered in next { lowered <= labels[node] }
-
     lower_labels(graph.forward, labels, start, edit own)
     lower_labels(graph.backward, labels, start, edit own)
   })
@@ -83,11 +77,7 @@ fn lower_labels(links: Rows, labels: [Node], start: Size, edit own: [Node]) {
   first = links.starts.at(start)
   far = far_labels(links, labels, start, start + own.size)
   for k, edit lowered in own {
-    invariant every j in 0..own.size { own[j] <= (old own)[j] }
-
     for at in links.starts.at(start + k)..links.starts.at(start + k + 1) {
-      invariant lowered <= (old own)[k]
-
       lowered = min(lowered, far[at - first])
     }
   }
@@ -103,7 +93,6 @@ fn shortcut(labels: [Node]) -> List<Node> {
 
   next = parallel.map(labels, label => labels[label])
   proof shortcuts_keep_roots(labels, next)
-  proof lower_labels_add_up(labels, next)
   next
 }
 
@@ -119,8 +108,6 @@ fn find_seams(links: Rows, labels: [Node]) -> List<List<Link>> {
   spec size = batches.size_for(labels.size)
   prove every from in 0..labels.size {
     0 <= from / size < found.size and has_seams_of(found[from / size], links, labels, from)
-  } by {
-    prove from / size * size <= from < from / size * size + size
   }
 
   found
@@ -136,9 +123,6 @@ fn seams_in(links: Rows, labels: [Node], start: Size, end: Size) -> List<Link> {
   far = far_labels(links, labels, start, end)
   var seams = List<Link>()
   for node in start..end {
-    invariant are_in(seams, labels)
-      and every from in start..node { has_seams_of(seams, links, labels, from) }
-
     for at in links.starts.at(node)..links.starts.at(node + 1) {
       invariant are_in(seams, labels)
         and every from in start..node { has_seams_of(seams, links, labels, from) }
@@ -173,8 +157,6 @@ fn join_all(seams: [Link], edit labels: [Node]) {
   claim is_coarser(labels, old labels) and are_joined(labels, seams)
 
   for at, seam in seams {
-    invariant is_coarser(labels, old labels) and are_joined(labels, seams[..at])
-
     if seams.get(at + 16) is some(later) {
       labels.prefetch(later.from)
       labels.prefetch(later.to)

@@ -186,7 +186,6 @@ fn lanes_for(nodes: [Node], count: Size, size: u32, node_count: ProofOnly<Int>) 
 
   for k, node in nodes {
     invariant lanes.size == count and are_lanes(lanes, size) and waiting_in(lanes) == k
-    invariant every lane in lanes { lane.mail == no_mail and lane.node_count == node_count }
     invariant every other: Int { is_waiting(lanes, other) == has_node(nodes[..k], other) }
 
     lanes[node / size].frontier.push(node)
@@ -200,12 +199,7 @@ fn frontier_of(lanes: [Lane]) -> List<Node> {
   claim result.size == waiting_in(lanes)
 
   var nodes = List<Node>()
-  for k, lane in lanes {
-    invariant every node: Int { has_node(nodes, node) == is_waiting(lanes[..k], node) }
-    invariant nodes.size == waiting_in(lanes[..k])
-
-    nodes.extend(lane.frontier.nodes())
-  }
+  for lane in lanes { nodes.extend(lane.frontier.nodes()) }
 
   nodes
 }
@@ -222,13 +216,7 @@ fn post(edit lanes: [Lane], edit sent: [List<List<Node>>]) -> Int {
 
   var waiting = 0
   for k, edit lane in lanes {
-    invariant every j in 0..k {
-      is_posted((old lanes)[j], lanes[j], sent[j]) and lanes[j].mail == (old sent)[j]
-    }
-
-    invariant every j in k..lanes.size { lanes[j] == (old lanes)[j] and sent[j] == (old sent)[j] }
     invariant 0 <= waiting <= k * (1 << 53)
-    invariant if every j in 0..k { (old lanes)[j].is_empty() } { waiting == 0 }
 
     swap(edit lane.mail, edit sent[k])
     waiting += lane.frontier.nodes().size + size_of(sent[k])
@@ -242,11 +230,7 @@ fn size_of(mail: [List<Node>]) -> Size {
   claim result <= 1 << 52 and if every own in mail { own.size == 0 } { result == 0 }
 
   var size: Size = 0
-  for k, own in mail {
-    invariant size <= k * (1 << 48) and if every j in 0..k { mail[j].size == 0 } { size == 0 }
-
-    size += own.size
-  }
+  for own in mail { size += own.size }
 
   size
 }
@@ -264,13 +248,8 @@ simd fn Lane.receive(edit self, sent: [List<List<Node>>], number: Int, edit unse
   for k, mail in sent {
     invariant @has_received(old self, sent[..k], number, old unseen, unseen)
     invariant @frontier.work_left(unseen) == (old @frontier).work_left(old unseen)
-    invariant (old @frontier).nodes().is_prefix_of(@frontier.nodes())
 
     @frontier.admit(mail[number], @first, edit unseen)
-    prove every node: Int {
-      is_sent_to(sent[..k + 1], number, node)
-        == (is_sent_to(sent[..k], number, node) or has_node(mail[number], node))
-    }
 
     prove every node in @frontier.nodes() {
       has_node(@frontier.nodes(), node) and node < @node_count
@@ -300,8 +279,6 @@ simd fn Lane.run(
 
   var spent = 0
   while spent < round_links and not @frontier.nodes().is_empty() and not @is_at_hub(along, limits) {
-    invariant if start.is_reached(along, origin) { @view(unseen).follows(start, along, origin) }
-    invariant spent >= 0 and @mail.size == old @mail.size and @view(unseen).is_within(@node_count)
     invariant if spent == 0 {
       @frontier == old @frontier and unseen == old unseen and @has_no_mail()
     } else {

@@ -63,11 +63,7 @@ fn run_task(links: Rows, nodes: [Node], positions: [u32], first: u32, edit names
   prove is_graph(small) and is_restriction(small, links, nodes)
   lowest = tarjan.lowest_in_group(small)
   proof names_carry_over(small, links, nodes, lowest)
-  for row, own in lowest {
-    invariant every k in 0..row { names[k] == nodes[lowest[k]] }
-
-    names[row] = nodes[own]
-  }
+  for row, own in lowest { names[row] = nodes[own] }
 }
 
 fn task_batch(
@@ -92,7 +88,6 @@ fn task_batch(
       paths.is_restricted_row(batch.listed(done), links, nodes, nodes[done])
     }
 
-    spec before = batch
     links.prefetch_ahead(nodes, row)
     links.prefetch_entries(nodes, row, positions)
     prove every to in links.listed(nodes[row]) {
@@ -101,8 +96,6 @@ fn task_batch(
 
     add_positions(links.row(nodes[row]), positions, first, edit batch.items)
     batch.end_row()
-    proof rows.row_is_added(before, batch)
-    proof row_is_renumbered(links, nodes, positions, first, row, batch.listed(row))
   }
 
   batch
@@ -130,12 +123,9 @@ fn plan_tasks(labels: [Node]) -> (List<Node>, List<Int>) {
     by_label.starts.at(Int(labels[by_label.items[end - 1]]) + 1)
   })
 
-  prove every end in ends { is_cut(end, by_label.items, labels) }
   prove if labels.size > 0 { ends.last() == labels.size }
   var bounds: List<Int> = [0]
-  for k, end in ends {
-    invariant bounds.first() == 0 and bounds[bounds.size - 1] >= (ends.get(k - 1) else 0)
-    invariant every j in 1..bounds.size { bounds[j - 1] < bounds[j] }
+  for end in ends {
     invariant every bound in bounds { is_cut(bound, by_label.items, labels) }
 
     if bounds[bounds.size - 1] < end { bounds.push(end) }

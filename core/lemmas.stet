@@ -6,8 +6,6 @@ pub proof fn filter_is_stretch<T: Exact>(items: [T], start: Int, end: Int, test:
   require every i, item in items { test(item) == (start <= i < end) }
   claim items.filter(test) == items[start..end]
 
-  prove items == items[..start] + items[start..end] + items[end..]
   prove items[..start].filter(test) == []
   prove items[end..].filter(test) == []
-  prove items[start..end].filter(test) == items[start..end]
 }

@@ -72,9 +72,6 @@ fn gather<S: Start + Plain>(spool: Spool, links: [Link], side: Side, row_count: 
 
   (firsts, bounds) = row_starts<S>(spool, links, side, row_count)
   items = place_values(spool, links, side, firsts, bounds)
-  proof rows_lie_end_to_end(links, side, row_count)
-  proof all_links_are_below(links, side, row_count)
-  prove links_below(links, side, 0) == 0
   Rows { starts: S.pack(firsts), items }
 }
 
@@ -113,7 +110,6 @@ fn row_starts<S: Start + Plain>(
   })
 
   firsts[row_count] = S.from_int(links.size)
-  proof all_links_are_below(links, side, row_count)
   (firsts, bounds)
 }
 
@@ -135,9 +131,6 @@ fn count_rows<S: Start + Plain>(
   var totals = List.filled(spool.range_count(), 0)
   parallel.each_index(totals.size, range => {
     invariant are_sizes(counts, links, side, 0, min(range * size, row_count))
-    invariant every done in 0..range {
-      totals[done] == links_in(links, side, done * size, min(done * size + size, row_count))
-    }
 
     edit own = counts.chunk_up_to(range, size)
     spool.count_range(range, links, side, edit own)
@@ -188,10 +181,6 @@ fn place_values<S: Start + Plain>(
 
     prove have_room(places, sizes, own.size)
     spool.place_range(range, links, side, edit next, edit own)
-    prove every key in range * size..min(range * size + size, row_count) {
-      start = links_below(links, side, key) - bounds[range]
-      own[start..start + values_at(links, side, key).size] == values_at(links, side, key)
-    }
   })
 
   items

@@ -12,8 +12,6 @@ pub fn group_names(graph: Graph) -> List<Node> {
   claim never panics
   claim paths.are_names(graph.forward, result)
 
-  prove graph.node_count() <= max_nodes
-
   // A node that's trimmed keeps its own number as its name.
   var names = parallel.filled_by(graph.node_count(), node => u32(node))
   var living = trim.linked_nodes(graph)

@@ -115,16 +115,11 @@ simd fn rising_from(links: Rows, start: Size, end: Size, size: Size) -> Rise {
     if highest < end { continue }
 
     rise.highest = max(rise.highest, highest)
-    for k, target in targets {
-      invariant rise.next_end == end + size and rise.highest >= highest
-      invariant every i in 0..256 * number + k { rise.notes(all[i], end) }
-      invariant every entry in rise.entries { entry < links.row_count() }
-
+    for target in targets {
       if end <= target < rise.next_end { rise.entries.push(target) }
     }
   }
 
-  proof rows.rows_are_together(links, start, end)
   rise
 }
 
@@ -229,15 +224,7 @@ fn set_aside(nodes: [Node], edit search: Search, edit left: [u64]) {
     is_in(left, k) == (is_in(old left, k) or has_node(nodes, search.first + k))
   }
 
-  for done, node in nodes {
-    invariant search.is_at_rest() and search.unnamed().is_empty()
-    invariant search.first == old search.first and search.ranks.size == old search.ranks.size
-    invariant every other: Int {
-      search.is_closed(other) == ((old search).is_closed(other) or has_node(nodes[..done], other))
-    }
-
-    search.skip(node)
-  }
+  for node in nodes { search.skip(node) }
 
   mark_left(nodes, search.first, edit left)
 }
@@ -248,13 +235,7 @@ fn mark_left(nodes: [Node], first: Node, edit left: [u64]) {
     is_in(left, k) == (is_in(old left, k) or has_node(nodes, first + k))
   }
 
-  for done, node in nodes {
-    invariant every k: Int {
-      is_in(left, k) == (is_in(old left, k) or has_node(nodes[..done], first + k))
-    }
-
-    node_set.mark(edit left, node - first)
-  }
+  for node in nodes { node_set.mark(edit left, node - first) }
 }
 
 // The living nodes that the entries reach within their batch. It's none if they also reach a later
@@ -311,10 +292,7 @@ inline fn add_unseen(
   claim reached.size - count_of(seen.words) == old reached.size - count_of(old seen.words)
   claim seen.words.size == old seen.words.size
 
-  for k, target in targets {
-    invariant is_list_of(reached, seen, living, first, size) and (old reached).is_prefix_of(reached)
-    invariant has_all(reached, targets[..k], living, first)
-    invariant reached.size - count_of(seen.words) == old reached.size - count_of(old seen.words)
+  for target in targets {
     invariant seen.words.size == old seen.words.size
 
     if target < first or not living.has(target) { continue }
@@ -345,16 +323,11 @@ simd fn search_enclosed(
 
   for k, root in nodes {
     invariant search.is_at_rest() and search.has_named(old search, links, old names, names)
-    invariant every j in 0..k { not search.is_unseen(nodes[j]) }
 
-    spec before = search
-    spec old_names = names
-    proof sight_is_kept(old search, search, links, 0, living.words, old names, names)
     links.prefetch_ahead(nodes, k)
     if search.has_seen(root) { continue }
 
     search.run(links, root, 0, edit names, living.words)
-    proof namings_join(old search, before, search, links, old names, old_names, names)
   }
 }
 
@@ -384,8 +357,6 @@ simd fn search_falling(
     invariant search.is_at_rest() and search.has_named(old search, links, old names, names)
     invariant every j in 0..k { not search.is_unseen(nodes[j]) }
 
-    spec before = search
-    spec old_names = names
     proof sight_is_kept(old search, search, links, search.first, living.words, old names, names)
     if search.has_seen(root) { continue }
 
@@ -396,12 +367,9 @@ simd fn search_falling(
     if floor == root and only_falls(links, root) {
       proof paths.has_way_on(links, root)
       search.skip(root)
-      prove search.has_named(before, links, old_names, names)
     } else {
       search.run(links, root, floor, edit names, living.words)
     }
-
-    proof namings_join(old search, before, search, links, old names, old_names, names)
   }
 }
 

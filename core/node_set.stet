@@ -97,7 +97,6 @@ pub fn NodeSet.full(node_count: Size) -> NodeSet {
   claim result.is_over(node_count)
   claim every node: Int { result.holds(node) == (0 <= node < node_count) }
 
-  proof bits_of_mask(node_count % 64)
   var words = List.filled(node_count / 64, u64.max_value())
   if node_count % 64 > 0 { words.push((u64(1) << (node_count % 64)) - 1) }
   NodeSet { node_count, words }
@@ -189,7 +188,6 @@ pub fn NodeSet.first(self) -> Node? {
   }
 
   i = try @words.find_where(word => word != 0)
-  proof lowest_bit(@words[i])
   u32(i * 64 + @words[i].trailing_zeros())
 }
 
@@ -321,13 +319,10 @@ pub fn NodeSet.list(self) -> List<Node> {
   size = max(batches.size_for(@node_count), 4096) / 64
   counts =
     parallel.filled_by(@words.size.ceil_div(size), k => count_in(@words.chunk_up_to(k, size)))
-  prove @words.size <= batches.most_batches * size
   bounds = batches.bounds_of(counts)
   proof bounds_are_ranks(@words, size, bounds)
   var nodes = List.filled(bounds[counts.size], u32(0))
   parallel.parts(edit nodes, bounds, (k, edit own) => {
-    invariant are_listed(nodes, @words, 0, 64 * min(k * size, @words.size))
-
     spec before = nodes
     write_members(@words.chunk_up_to(k, size), k * size * 64, edit own)
     proof stretch_is_listed(before, nodes, @words, k * size, min(k * size + size, @words.size))
@@ -351,7 +346,6 @@ pub fn NodeSet.fill(self, edit table: [u32], value: u32) {
     }
 
     fill_members(@words[start / 64..], edit own, value)
-    proof words_in_stretch(@words, start / 64, @words.size)
   })
 }
 
@@ -392,7 +386,6 @@ pub fn NodeSet.assign(self, edit table: [u32], values: [u32]) {
 
   numbering = Numbering(self)
   table.parallel_chunks(batches.size_for(@node_count), (start, edit own) => {
-    invariant start % 64 == 0
     invariant every node, entry in table {
       if node < start and @holds(node) {
         values.get(rank(@words, node)) == entry
@@ -519,14 +512,8 @@ fn add_words(sets: [NodeSet], first: Size, edit words: [u64]) {
   proved require every word in words { word == 0 }
   claim every i, word in words { is_union(word, sets, first + i) }
 
-  for k, set in sets {
-    invariant every i, word in words { is_union(word, sets[..k], first + i) }
-
-    spec before = words
+  for set in sets {
     for i, word in set.words[first..first + words.size] { words[i] |= word }
-    prove every i, word in words { is_union(word, sets[..k + 1], first + i) } by {
-      union_grows(before[i], sets, k, first + i)
-    }
   }
 }
 
@@ -547,13 +534,7 @@ pub inline fn mark_all(edit marks: [u64], nodes: [Node]) {
     is_in(marks, node) == (is_in(old marks, node) or has_node(nodes, node))
   }
 
-  for k, node in nodes {
-    invariant every other: Int {
-      is_in(marks, other) == (is_in(old marks, other) or has_node(nodes[..k], other))
-    }
-
-    mark(edit marks, node)
-  }
+  for node in nodes { mark(edit marks, node) }
 }
 
 pub inline fn is_marked(marks: [u64], node: Node) -> Bool {
@@ -611,7 +592,6 @@ fn NodeSet.image_of(self, table: [Node], start: Size, end: Size) -> NodeSet {
     next = min(at + listed_span, end)
     nodes = @list_in(at, min(next, @node_count))
     for k, node in nodes {
-      invariant image.words.size == @words.size
       invariant every entry: Int {
         image.holds(entry)
           == (@has_entry(table, entry, start, at)
@@ -642,7 +622,6 @@ pub simd fn Numbering.new(take set: NodeSet) -> Numbering {
   claim result.set == set
 
   var count_before = List.filled(set.words.size + 1, u32(0))
-  proof rank_of_word(set.words, 0)
   for i, word in set.words {
     invariant every j in 0..i + 1 { count_before[j] == rank(set.words, 64 * j) }
 

@@ -153,8 +153,6 @@ fn find_giants(name_of: [Node]) -> List<Giant> {
 
   var giants = List<Giant>()
   for giant in common_names(name_of) {
-    invariant are_giants(giants, name_of)
-
     nodes = NodeSet.matching(name_of, (_, name) => name == giant)
     members = nodes.list()
     if members.size > 1 {

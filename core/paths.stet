@@ -104,7 +104,6 @@ pub proof fn rows_hold_nodes(links: Rows, start: Int, end: Int) {
   claim every at in first..last { links.items[at] < links.row_count() }
 
   if start < end - 1 { rows_hold_nodes(links, start, end - 1) }
-  prove links.has_row(end - 1)
   prove every at in links.starts.value(end - 1)..last {
     links.listed(end - 1)[at - links.starts.value(end - 1)] == links.items[at]
       and links.leads(end - 1, links.items[at])
@@ -117,23 +116,15 @@ pub proof fn targets_are_nodes(links: Rows) {
     every at in links.starts.value(row)..links.starts.value(row + 1) {
       links.items.get(at) is some(to) and to < links.row_count()
     }
-  } by {
-    rows_hold_nodes(links, row, row + 1)
   }
 }
 
 pub proof fn reaches_after(links: Rows, from: Int, to: Int, steps: Steps) {
   require reaches_in(links, from, to, steps.count)
   claim reaches(links, from, to)
-
-  unfold reaches(links, from, to)
 }
 
-pub proof fn reaches_itself(links: Rows, node: Int) {
-  claim reaches(links, node, node)
-
-  reaches_after(links, node, node, Steps { count: 0 })
-}
+pub proof fn reaches_itself(links: Rows, node: Int) { claim reaches(links, node, node) }
 
 pub proof fn reaches_on(links: Rows, from: Int, via: Int, to: Int) {
   require reaches(links, from, via) and links.leads(via, to)
@@ -159,7 +150,6 @@ pub proof fn holds_along(links: Rows, from: Int, to: Int, is_true: fn(Int) -> Bo
 
   claim is_true(to)
 
-  unfold reaches(links, from, to)
   prove every steps: Steps {
     if reaches_in(links, from, to, steps.count) { is_true(to) }
   } by {
@@ -183,7 +173,6 @@ proof fn holds_for_steps(links: Rows, from: Int, to: Int, steps: Int, is_true: f
       if links.leads(via, to) and reaches_in(links, from, via, steps - 1) { is_true(to) }
     } by {
       holds_for_steps(links, from, via, steps - 1, is_true)
-      reaches_after(links, from, via, Steps { count: steps - 1 })
     }
   }
 }
@@ -205,13 +194,12 @@ pub proof fn reaches_through(links: Rows, from: Int, via: Int, to: Int) {
 
 // These three are all that most proofs need to know.
 pub proof fn paths_join(links: Rows) {
-  claim every a: Int { reaches(links, a, a) } by { reaches_itself(links, a) }
+  claim every a: Int { reaches(links, a, a) }
   claim every a: Int {
     every b: Int {
       if links.leads(a, b) { reaches(links, a, b) }
     }
   } by {
-    reaches_itself(links, a)
     if links.leads(a, b) { reaches_on(links, a, a, b) }
   }
 
@@ -252,10 +240,6 @@ pub proof fn groups_are_in_graph(links: Rows) {
     every b: Int {
       if reaches(links, a, b) { a == b or 0 <= b < links.row_count() }
     }
-  } by {
-    if reaches(links, a, b) {
-      holds_along(links, a, b, node => node == a or 0 <= node < links.row_count())
-    }
   }
 }
 
@@ -273,7 +257,6 @@ pub proof fn paths_turn_round(links: Rows, turned: Rows) {
   claim every a: Int {
     every b: Int { reaches(links, a, b) == reaches(turned, b, a) }
   } by {
-    if reaches(links, a, b) { path_turns_round(links, turned, a, b) }
     if reaches(turned, b, a) { path_turns_round(turned, links, b, a) }
   }
 }

@@ -66,15 +66,6 @@ simd fn find_linked(rows: Rows, wanted: NodeSet, among: NodeSet, first: Size, ed
 
   var unsure = List<Probe>()
   for number in 0..found.size.ceil_div(probed_words) {
-    invariant are_found(
-      found,
-      min(number * probed_words, found.size),
-      first,
-      rows,
-      wanted.words,
-      among,
-    )
-
     start = number * probed_words
     edit own = found[start..].first_items(probed_words)
     base = u32((first + start) * 64)
@@ -87,7 +78,6 @@ simd fn find_linked(rows: Rows, wanted: NodeSet, among: NodeSet, first: Size, ed
       invariant are_found(own, i, first + start, rows, wanted.words, among)
 
       word = masks.bitmask_x64(k => hits[i * 64 + k] != 0)
-      prove is_found(word, first + start + i, rows, wanted.words, among)
     }
   }
 }
@@ -133,7 +123,6 @@ inline fn probe_all(
       }
     }
 
-    prove node_set.covers(wanted, items[probe.next..probe.end])
     is_found = items[probe.next..probe.end].any(
       item => node_set.is_marked(wanted, item) and item != probe.row
     )
@@ -178,17 +167,11 @@ inline fn start_probes(rows: Rows, nodes: [Node], edit unsure: [Probe]) -> Size 
 
   var count: Size = 0
   for k, row in nodes {
-    invariant count <= k and are_probes(unsure[..count], rows, nodes)
-    invariant every j in 0..k { has_probe(unsure[..count], rows, nodes[j]) }
-
-    spec before = unsure[..count]
     if nodes.get(k + 24) is some(later) { rows.starts.prefetch(later) }
     (next, end) = (rows.starts.at(row), rows.starts.at(Int(row) + 1))
     rows.items.prefetch(next)
     unsure[count] = Probe { row, item: 0, next, end }
     count += Int(next < end)
-    prove unsure[..count]
-      == before + if next < end { [Probe { row, item: 0, next, end }] } else { [] }
   }
 
   count

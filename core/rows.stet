@@ -75,9 +75,6 @@ pub inline fn Rows.copy_some(self, rows: [u32], edit out: [u32]) -> (Size, Size)
   items = @items[..]
   var count: Size = 0
   for k, row in rows {
-    invariant count <= out.size
-      and every item: Int { has_node(out[..count], item) == @any_leads(rows[..k], item) }
-
     spec before = out[..count]
     @prefetch_ahead(rows, k)
     start = @starts.at(row)
@@ -239,16 +236,9 @@ fn join_starts<S: Start + Plain>(
     }
 
     edit own = ends.chunk_up_to(k, size)
-    prove every row, end in built[k].ends {
-      end == built[k].start_of(built[k].first + row + 1) and 0 <= end <= built[k].items.size
-    }
 
     for row, edit end in own { end = S.from_int(bounds[k] + built[k].ends[row]) }
   })
-
-  prove every k, batch in built { firsts[batch.first].to_int() == bounds[k] } by {
-    if k > 0 { prove built[k - 1].first < built[k - 1].end() == batch.first }
-  }
 
   S.pack(firsts)
 }

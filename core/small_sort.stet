@@ -53,10 +53,6 @@ pub inline fn sort_distinct(
     lanes[k] = if lanes[k] == unwanted { absent } else { lanes[k] }
   }
 
-  prove every k, lane in lanes {
-    lane == if k < size and nodes[k] != unwanted { nodes[k] } else { absent }
-  }
-
   prove every node: Int {
     node == absent or has_node(lanes, node) == (node != unwanted and has_node(nodes[..size], node))
   }
@@ -116,7 +112,6 @@ inline fn sort_lanes(edit lanes: [Node; width]) {
   exchange(edit lanes, 4, 4)
   exchange(edit lanes, 2, 2)
   exchange(edit lanes, 1, 1)
-  proof neighbors_are_enough(lanes)
 }
 
 // Orders each lane k with lane `k ^ flip`. The higher of the two is the one that has `top_bit`.
@@ -135,9 +130,7 @@ inline fn exchange(edit lanes: [Node; width], flip: masks.Lane16, top_bit: masks
     }
   }
 
-  prove lanes == exchanged(old lanes, flip, top_bit) by {
-    unfold exchanged(old lanes, flip, top_bit)
-  }
+  prove lanes == exchanged(old lanes, flip, top_bit)
 
   prove every k in 0..width {
     (k ^ flip) ^ flip == k and ((old lanes)[k] == lanes[k] or (old lanes)[k] == lanes[k ^ flip])
@@ -151,15 +144,9 @@ inline fn close_gaps(edit slots: [Node], kept: u32) -> Size {
 
   var count: Size = 0
   for k in 0..width {
-    invariant count <= k and is_sorting_of(slots[..count], (old slots)[..k], absent)
-    invariant every j in k..width { slots[j] == (old slots)[j] }
-
     proof sorting_grows(old slots, k, absent, slots[..count])
-    spec before = slots[..count]
     slots[count] = slots[k]
     count += Int((kept >> k) & 1)
-    prove slots[..count]
-      == before + if is_first(old slots, k, absent) { [(old slots)[k]] } else { [] }
   }
 
   count
@@ -177,10 +164,8 @@ fn sort_long(nodes: [Node], unwanted: Node, edit out: [Node]) -> (Size, Bool) {
       has_node(out[..size], other) == (other != unwanted and has_node(nodes[..k], other))
     }
 
-    spec before = out[..size]
     out[size] = node
     size += Int((node != unwanted) & (node != previous))
-    prove out[..size] == before + if node != unwanted and node != previous { [node] } else { [] }
     previous = node
   }
 
@@ -197,16 +182,13 @@ inline fn drop_repeats(edit nodes: [Node], unused: Node) -> Size {
 
   var count: Size = 0, previous = unused
   for k in 0..nodes.size {
-    invariant count <= k and is_sorting_of(nodes[..count], (old nodes)[..k], unused)
     invariant previous == ((old nodes).get(k - 1) else unused)
       and every j in k..nodes.size { nodes[j] == (old nodes)[j] }
 
     proof sorting_grows(old nodes, k, unused, nodes[..count])
-    spec before = nodes[..count]
     node = nodes[k]
     nodes[count] = node
     count += Int(node != previous)
-    prove nodes[..count] == before + if is_first(old nodes, k, unused) { [node] } else { [] }
     previous = node
   }
 

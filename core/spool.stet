@@ -396,7 +396,6 @@ inline fn Dealer.fill_page(
   last_entry = layout.page_size - word_size - layout.entry_size
   for i in start..end {
     invariant @is_sound() and @has_room() and @has_dealt(links, side, i, bytes)
-    invariant @is_inside(links.size) and @is_thrifty(i)
 
     proof pages_fit(self, i, links.size)
     spec before = self
@@ -477,7 +476,6 @@ pub simd fn Spool.count_range<S: Start + Plain>(
   spec start = Tally.of(counts, no_items)
   spec entries = @layout.entries_for(links, side, range)
   proof slots_are_keys(@layout, links, side, range)
-  proof keys_have_slots(@layout, links, side, range, counts.size)
   proof room_is_enough(start, entries, S.highest(), @range_size())
   @sweep(range, links, side, :counting, edit counts, edit no_items)
   proof slots_count(start, entries)
@@ -513,7 +511,6 @@ pub simd fn Spool.place_range<S: Start + Plain>(
   spec start = Tally.of(next, items)
   spec entries = @layout.entries_for(links, side, range)
   proof slots_are_keys(@layout, links, side, range)
-  proof keys_have_slots(@layout, links, side, range, next.size)
   proof room_is_enough(start, entries, items.size, @range_size())
   @sweep(range, links, side, :placing, edit next, edit items)
   proof slots_place(start, sizes, entries)
@@ -565,7 +562,6 @@ inline fn Spool.sweep<S: Start + Plain>(
     prove links.first_items((k + 1) * @layout.part_size)
       == links.first_items(k * @layout.part_size) + given
     prove @layout.is_dealt(part, given, side, bytes)
-    proof unfold @layout.is_dealt(part, given, side, bytes)
     proof links_can_be_taken(start, @layout, links, side, range, limit, (k + 1) * @layout.part_size)
     proof taking_splits(start, done, @layout.entries_for(given, side, range), limit, @range_size())
     sweep_pieces(part[range], range, given, side, bytes, @layout, pass, edit slots, edit items)
@@ -608,7 +604,6 @@ inline fn sweep_pieces<S: Start + Plain>(
     invariant Tally.of(slots, items) == start.after(done)
 
     spec own = layout.in_piece(piece, range, links, side, bytes)
-    prove layout.in_pieces(pieces[..k + 1], range, links, side, bytes) == done + own
     proof tallies_join(start, done, own)
     proof pieces_can_be_taken(start, layout, pieces, range, links, side, bytes, limit, k + 1)
     proof taking_splits(start, done, own, limit, slot_count)
@@ -623,7 +618,6 @@ inline fn sweep_pieces<S: Start + Plain>(
     } else {
       next = if pieces.get(k + 1) is some(later) and not later.is_given { later } else { piece }
       entries = bytes[piece.start..piece.end - layout.entry_size + word_size]
-      prove entries[..piece.end - piece.start] == bytes[piece.start..piece.end]
       sweep_entries(entries, bytes[next.start..], layout, pass, edit slots, edit items)
     }
   }
@@ -651,13 +645,10 @@ inline fn sweep_given<S: Start + Plain>(
     prove entries_from(links[..i + 1], side, first_key)
       == entries_from(links[..i], side, first_key) + [entry]
     proof given_can_be_taken(start, links, side, first_key, limit, i + 1)
-    spec next = Tally.of(slots, items).advanced(entry)
     links.prefetch(i + 256)
     if edit slots.get(Int(key_of(link, side)) - first_key) is some(slot) {
       advance(pass, value_of(link, side), edit slot, edit items)
     }
-
-    prove Tally.of(slots, items) == next
   }
 }
 
@@ -690,13 +681,10 @@ inline fn sweep_entries<S: Start + Plain>(
     entry = entries.load_le64(at)
     value = u32.wrap(entry >> layout.range_bits) & value_mask
     spec read = Entry { slot: Int(entry & key_mask), value }
-    prove layout.entry_in(entry) == read by { unfold layout.entry_in(entry) }
     proof next_entry(layout, entries, at)
     proof bytes_can_be_taken(start, layout, entries, at + layout.entry_size, size, limit)
     prove Tally.of(slots, items).allows(read, limit, 1 << layout.range_bits)
-    spec wanted = Tally.of(slots, items).advanced(read)
     advance(pass, value, edit slots[Int(entry & key_mask)], edit items)
-    prove Tally.of(slots, items) == wanted
     at += layout.entry_size
   }
 }

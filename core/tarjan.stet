@@ -159,7 +159,6 @@ pub inline fn Search.run(
   proof run_starts(start, self, links, floor, ways_out, names, root, visit)
   loop {
     invariant @is_running(links, floor, ways_out, visit) and @rank_of(root) != unseen
-    invariant @has_closed(start, links, old names, names) and @has_room()
     decreases @steps_left()
 
     spec most_steps = @steps_left()
@@ -228,11 +227,6 @@ inline fn Search.close(edit self, start: Int, edit names: [Node]) {
 
   name = @open[start..].min() else panic("a group has the node that closed it")
   for k, node in @open[start..] {
-    invariant @ranks.size == old @ranks.size and @unseen_count() <= (old self).unseen_count()
-    invariant every i, rank in @ranks {
-      rank == if has_node(@open[start..start + k], @first + i) { closed } else { (old @ranks)[i] }
-    }
-
     invariant every i, own in names {
       own == if has_node(@open[start..start + k], @first + i) { name } else { (old names)[i] }
     }
@@ -258,10 +252,8 @@ pub simd fn lowest_in_group(links: Rows) -> List<Node> {
 
   var names = List.filled(links.count(), u32(0))
   var search = Search { first: 0, ranks: List.filled(links.count(), unseen) }
-  proof paths.groups_are_in_graph(links)
   for root in 0..links.count() {
     invariant search.is_at_rest() and search.open.is_empty() and search.first == 0
-    invariant search.ranks.size == names.size and search.can_see(links, 0, [])
     invariant every node in 0..root { search.is_closed(node) }
     invariant every node, name in names {
       if search.is_closed(node) { is_name_of(links, node, name) }

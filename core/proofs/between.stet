@@ -11,7 +11,6 @@ proof fn targets_are_known(grouping: Grouping, name: Int, row: [Node]) {
 
   claim row == grouping.targets(name)
 
-  unfold grouping.targets(name)
   node_set.rising_list_is_known(
     row,
     0,
@@ -27,7 +26,6 @@ pub proof fn targets_are_rising(grouping: Grouping, name: Int) {
     has_node(grouping.targets(name), other) == (other != name and grouping.joins(name, other))
   }
 
-  unfold grouping.targets(name)
   node_set.nodes_are_rising(
     0,
     grouping.name_of.size,
@@ -41,10 +39,6 @@ proof fn giant_leads_there(grouping: Grouping, backward: Rows, giant: Giant) {
   claim every node, name in grouping.name_of {
     name == giant.name
       or probe.is_linked(backward, node, giant.nodes.words) == grouping.leads(giant.name, node)
-  } by {
-    prove every member in backward.listed(node) {
-      backward.leads(node, member) and grouping.links.leads(member, node)
-    }
   }
 }
 
@@ -95,11 +89,6 @@ proof fn copy_grows(
   }
 
   claim are_copied_links(grouping, names[..k + 1], links, ends)
-
-  prove are_ends(ends, k + 1, links.size)
-  prove every j in 0..k {
-    links[start_of(ends, j)..ends[j]] == old_links[start_of(old_ends, j)..old_ends[j]]
-  }
 }
 
 spec fn is_renamed(name_of: [Node], node: Node, name: Node) -> Bool {
@@ -176,8 +165,6 @@ proof fn keeping_grows(
   require after
     == before + if is_kept(picked[k], marks, nodes, if_marked) { [picked[k]] } else { [] }
   claim are_kept(after, picked[..k + 1], marks, nodes, if_marked)
-
-  prove every at in before { has_node(before, at) and at < picked[k] }
 }
 
 spec fn are_named(
@@ -221,8 +208,6 @@ proof fn giant_is_named(
   require are_kept(kept, picked, giants[k].nodes.words, before, false)
   require are_named(giants[k].name, giants[k].nodes.words, picked, before, after)
   claim are_outside(kept, giants[..k + 1], name_of, first, after)
-
-  prove every at in kept { has_node(kept, at) }
 }
 
 proof fn others_keep_their_names(
@@ -235,8 +220,6 @@ proof fn others_keep_their_names(
   require are_outside(picked, partition.giants, partition.name_of, first, nodes)
   require are_kept(kept, picked, partition.renamed.words, nodes, true)
   claim are_picked(kept, partition.name_of, first, nodes)
-
-  prove every at in kept { has_node(kept, at) }
 }
 
 // Batches
@@ -300,19 +283,6 @@ spec fn are_moved(
   }
 }
 
-proof fn gaps_change_nothing(
-  plan: Plan,
-  written: [Written],
-  items: [Node],
-  bounds: [Int],
-  kept: [Node],
-  closed: [Int],
-) {
-  require plan.is_written(written) and plan.is_placed(items, bounds, written.size)
-  require are_moved(written, written.size, items, bounds, kept, closed)
-  claim plan.is_placed(kept, closed, written.size)
-}
-
 spec fn are_starts<S: Start + Plain>(
   firsts: [S],
   first: Int,
@@ -332,10 +302,7 @@ proof fn sizes_add_up(grouping: Grouping, names: [Node], sizes: [u32], count: In
   decreases count
   claim sizes[..count].sum() == grouping.rows_of(names[..count]).size
 
-  if count > 0 {
-    sizes_add_up(grouping, names, sizes, count - 1)
-    prove names[..count] == names[..count - 1] + [names[count - 1]]
-  }
+  if count > 0 { sizes_add_up(grouping, names, sizes, count - 1) }
 }
 
 proof fn row_is_in_rows(grouping: Grouping, names: [Node], sizes: [u32], j: Int) {
@@ -345,9 +312,6 @@ proof fn row_is_in_rows(grouping: Grouping, names: [Node], sizes: [u32], j: Int)
     == grouping.targets(names[j])
 
   sizes_add_up(grouping, names, sizes, j)
-  prove names == names[..j] + [names[j]] + names[j + 1..]
-  prove grouping.rows_of(names)
-    == grouping.rows_of(names[..j]) + grouping.targets(names[j]) + grouping.rows_of(names[j + 1..])
 }
 
 proof fn name_has_batch(plan: Plan, written: [Written], name: Int) {
@@ -358,7 +322,6 @@ proof fn name_has_batch(plan: Plan, written: [Written], name: Int) {
   claim 0 <= name / plan.size < written.size and has_node(plan.names_in(name / plan.size), name)
 
   k = name / plan.size
-  prove k * plan.size <= name < k * plan.size + plan.size
   node_set.members_are_rising(
     plan.names,
     k * plan.size,
@@ -409,12 +372,9 @@ proof fn batches_add_up(plan: Plan, written: [Written], count: Int) {
       plan.names.members_in(0, min(count * plan.size, plan.names.node_count))
     ).size
 
-  if count == 0 {
-    unfold plan.names.members_in(0, 0)
-  } else {
+  if count > 0 {
     batches_add_up(plan, written, count - 1)
     start = (count - 1) * plan.size
-    prove start < plan.names.node_count
     node_set.members_join(plan.names, 0, start, min(start + plan.size, plan.names.node_count))
   }
 }
@@ -430,7 +390,6 @@ proof fn totals_add_up(plan: Plan, written: [Written], names: [Node]) {
   claim written.sum(batch => batch.total) == names.sum(name => plan.grouping.targets(name).size)
 
   batches_add_up(plan, written, written.size)
-  prove written.size * plan.size >= plan.names.node_count and written[..written.size] == written
   rows_add_up(plan.grouping, names)
   node_set.members_are_known(plan.names, names, 0, plan.names.node_count)
 }
@@ -511,7 +470,6 @@ proof fn targets_are_few(grouping: Grouping, name: Int) {
   claim grouping.targets(name).size <= grouping.name_of.size
 
   targets_are_rising(grouping, name)
-  prove every target in grouping.targets(name) { has_node(grouping.targets(name), target) }
   node_set.rising_list_is_short(grouping.targets(name), grouping.name_of.size)
 }
 
@@ -521,8 +479,6 @@ proof fn rooms_add_up(forward: Rows, partition: Partition, names: [Node], start:
     == room_of(forward, partition, names[..end])
   claim room_of(forward, partition, names[..end]) <= room_of(forward, partition, names)
 
-  prove names[..end] == names[..start] + names[start..end]
-  prove names == names[..end] + names[end..]
   prove every name in names[end..] { room_of_group(forward, partition, name) >= 0 }
 }
 
@@ -570,9 +526,6 @@ proof fn next_members(forward: Rows, partition: Partition, node: Int) {
     or rank(words, node) == 0
   if partition.tangles.set.holds(node) and not is_giant(partition.giants, node) {
     members = listed.listed(rank(words, node))
-    prove every member in members {
-      has_node(members, member) and is_named(partition.name_of, member, node)
-    }
 
     others_are_renamed(forward, partition, members, node)
   }
@@ -597,18 +550,13 @@ proof fn room_is_enough(forward: Rows, partition: Partition, start: Int, end: In
       + giants_size(grouping, partition.giants, start, end)
 
   set = partition.name_numbers.set
-  node_set.rank_is_within_count(partition.tangles.set.words, start)
   node_set.rank_is_within_count(partition.tangles.set.words, end)
   unfold set.members_in(start, end)
-  if start == end {
-    next_members(forward, partition, start)
-    prove giants_size(grouping, partition.giants, start, end) >= 0
-  } else {
+  if start < end {
     node = end - 1
     room_is_enough(forward, partition, start, node)
     next_members(forward, partition, node)
     next_giant(grouping, partition.giants, start, node)
-    unfold set.members_in(start, node)
     middle = members_from(partition, node)
     prove names == set.members_in(start, node) + if set.holds(node) { [u32(node)] } else { [] }
     prove items[from..to] == items[from..middle] + items[middle..to]

@@ -16,8 +16,6 @@ proof fn members_are_a_group(links: Rows, name_of: [Node], name: Int, members: [
   claim is_group(links, members) and members[0] == name
 
   paths.names_are_groups(links, name_of)
-  paths.groups_are_in_graph(links)
-  prove has_node(members, name) and has_node(members, members[0])
 }
 
 proof fn pair_is_a_cycle(links: Rows, members: [Node]) {
@@ -25,14 +23,9 @@ proof fn pair_is_a_cycle(links: Rows, members: [Node]) {
   claim is_example(links, members[0], members)
 
   paths.paths_join(links)
-  prove has_node(members, members[1])
-  prove every node: Int {
-    has_node(members, node) == (node == members[0] or node == members[1])
-  }
 
   if not links.leads(members[0], members[1]) { paths.has_way_on(links, members[0]) }
   if not links.leads(members[1], members[0]) { paths.has_way_on(links, members[1]) }
-  unfold is_example(links, members[0], members)
 }
 
 // Slots
@@ -199,17 +192,6 @@ proof fn search_goes_on(links: Rows, knot: Knot, search: Search) {
   if search.done == search.visits.size {
     other = knot.members[1]
     paths.paths_join(links)
-    prove has_node(knot.members, other) and search.has(knot.name)
-    prove every from: Int {
-      every to: Int {
-        if search.has(from)
-            and links.leads(from, to)
-            and has_node(knot.members, to)
-            and to != from {
-          search.has(to) and to != knot.name
-        }
-      }
-    }
 
     paths.holds_in_group(links, knot.name, other, node => search.has(node))
     paths.holds_in_group(links, other, knot.name, node => search.has(node) and node != knot.name)
@@ -285,8 +267,6 @@ proof fn way_round_is_long(
       }
     } by {
       path_stays_in_group(links, knot.members, via, node, steps - 1)
-      prove turned.leads(node, via)
-      prove via != knot.name and behind.has_within(via, depth + 1)
       way_round_is_long(links, turned, knot, ahead, behind, via, steps - 1, depth + 1)
     }
   }
@@ -303,12 +283,10 @@ proof fn cycles_are_longer(links: Rows, turned: Rows, knot: Knot, ahead: Search,
         and reaches_in(links, knot.name, last, steps))
     }
   } by {
-    prove has_node(knot.members, knot.name)
     path_stays_in_group(links, knot.members, last, knot.name, steps)
     if behind.radius == 0 {
       search_has_near_nodes(links, knot, ahead, last, steps)
     } else {
-      prove turned.leads(behind.visits[0].node, last)
       way_round_is_long(links, turned, knot, ahead, behind, last, steps, 1)
     }
   }
@@ -379,7 +357,6 @@ proof fn meeting_is_a_cycle(
   way_back_is_a_path(ahead, links, knot, last_out)
   way_back_is_a_path(behind, turned, knot, first_home)
   (out, home) = (ahead.way_back(last_out), behind.way_back(first_home))
-  prove cycle.size == 1 + out.size + home.size
   prove every k, node in cycle {
     node
       == if k == 0 {
@@ -391,9 +368,7 @@ proof fn meeting_is_a_cycle(
       }
   }
 
-  prove every k, from in cycle { links.leads(from, cycle.get(k + 1) else cycle[0]) } by {
-    cases k < out.size, k == out.size
-  }
+  prove every k, from in cycle { links.leads(from, cycle.get(k + 1) else cycle[0]) }
 
   prove has_node(knot.members, knot.name)
   unfold is_example(links, knot.name, cycle)

@@ -40,15 +40,12 @@ proof fn walk_has_steps(graph: Graph, walk: Walk, from: Int, to: Int) {
 proof fn walk_reaches(graph: Graph, walk: Walk, from: Int, to: Int) {
   require graph.has_walk(walk, from, to)
   claim graph.reaches(from, to)
-
-  unfold graph.reaches(from, to)
 }
 
 proof fn walk_goes_on(graph: Graph, from: Int, via: Int, to: Int) {
   require graph.reaches(from, via) and graph.has_link(via, to)
   claim graph.reaches(from, to)
 
-  unfold graph.reaches(from, via)
   prove every walk: Walk {
     if graph.has_walk(walk, from, via) { graph.reaches(from, to) }
   } by {
@@ -60,12 +57,10 @@ proof fn walk_is_path(graph: Graph, from: Int, to: Int) {
   claim graph.reaches(from, to) == reaches(graph.forward, from, to)
 
   if graph.reaches(from, to) {
-    unfold graph.reaches(from, to)
     prove every walk: Walk {
       if graph.has_walk(walk, from, to) { reaches(graph.forward, from, to) }
     } by {
       walk_has_steps(graph, walk, from, to)
-      paths.reaches_after(graph.forward, from, to, paths.Steps { count: walk.nodes.size - 1 })
     }
   } else if reaches(graph.forward, from, to) {
     walk_reaches(graph, Walk { nodes: [from] }, from, from)
@@ -90,7 +85,6 @@ proof fn groups_are_right(graph: Graph, groups: Groups) {
   } by {
     paths.names_are_groups(graph.forward, groups.partition.name_of)
     walk_is_path(graph, a, b)
-    walk_is_path(graph, b, a)
   }
 }
 
@@ -98,19 +92,6 @@ proof fn lists_are_right(graph: Graph, groups: Groups) {
   require groups.is_answer_for(graph)
   claim every name in groups.partition.name_of {
     groups.partition.names.get(node_set.rank(groups.partition.name_numbers.set.words, name)) == name
-  } by {
-    prove has_node(groups.partition.names, name)
-  }
-}
-
-proof fn members_are_counted(members: [Node], name_of: [Node], name: Node) {
-  require is_named(name_of, name, name) and partition.are_members(members, name_of, name)
-  claim members.size > 0 and (members.size > 1) == is_tangle(name_of, name)
-
-  prove has_node(members, name)
-
-  if members.size > 1 {
-    prove has_node(members, members[0]) and has_node(members, members[1])
   }
 }
 
@@ -130,8 +111,6 @@ proof fn knots_are_right(graph: Graph, groups: Groups) {
     if is_named(name_of, name, name) and groups.partition.members(name) returns members {
       members.size > 0 and (members.size > 1) == is_tangle(name_of, name)
     }
-  } by {
-    members_are_counted(groups.partition.members(name), name_of, name)
   }
 }
 
@@ -149,7 +128,6 @@ proof fn cycles_are_right(graph: Graph, groups: Groups) {
     }
   } by {
     paths.names_are_groups(graph.forward, name_of)
-    paths.groups_are_in_graph(graph.forward)
     unfold cycles.is_example(graph.forward, name, groups.example(name))
   }
 }

@@ -66,9 +66,7 @@ proof fn shortcuts_keep_roots(before: [Node], after: [Node]) {
   require every node, own in after { own == before[node] or own == before[before[node]] }
   claim has_same_roots(after, before)
 
-  prove every node in 0..after.size { root_of(after, node) == root_of(before, node) } by {
-    unfold root_of(before, node) 2
-  }
+  prove every node in 0..after.size { root_of(after, node) == root_of(before, node) }
 }
 
 proof fn roots_merge(before: [Node], after: [Node], high: Node, low: Node) {
@@ -94,20 +92,5 @@ proof fn links_are_joined(links: Rows, before: [Node], seams: [List<Link>], afte
     every to in 0..after.size {
       if links.leads(from, to) { root_of(after, from) == root_of(after, to) }
     }
-  }
-
-  prove every node, parent in before { root_of(after, node) == root_of(after, parent) } by {
-    prove root_of(before, node) == root_of(before, parent)
-  }
-}
-
-proof fn lower_labels_add_up(before: [Node], after: [Node]) {
-  require after.size == before.size and every node, own in after { own <= before[node] }
-  decreases after.size
-  claim after.sum(own => Int(own)) + Int(any node, own in after { own != before[node] })
-    <= before.sum(own => Int(own))
-
-  if after.size > 0 {
-    lower_labels_add_up(before[..after.size - 1], after[..after.size - 1])
   }
 }

@@ -176,9 +176,7 @@ proof fn receiving_keeps(
   claim task.is_shared(words, lanes, sent, k + 1, ran)
 
   own_words(task, k, old_words, old_lanes, words, lanes)
-  size = 64 * task.lane_words
   prove lanes[k].first == 64 * (k * task.lane_words)
-  prove every node in k * size..k * size + size { node / size == k }
   prove every node: Int {
     if is_in(words, node) and task.is_on_its_way(old_lanes, sent, k, ran, node) {
       task.is_on_its_way(lanes, sent, k + 1, ran, node)
@@ -220,12 +218,6 @@ proof fn running_keeps(
       task.is_on_its_way(lanes, sent, k + 1, k + 1, node)
     }
   }
-
-  prove every node: Int {
-    if is_in(words, node) and lanes[k].view(task.own(words, k)).has_handled(node) {
-      task.is_on_its_way(lanes, sent, k + 1, k + 1, node)
-    }
-  }
 }
 
 proof fn posting_keeps(
@@ -242,12 +234,6 @@ proof fn posting_keeps(
   claim task.is_shared(words, lanes, sent, 0, 0)
 
   prove every node: Int { is_waiting(lanes, node) == is_waiting(old_lanes, node) }
-  prove every node: Int {
-    if is_in(words, node)
-        and task.is_on_its_way(old_lanes, old_sent, lanes.size, lanes.size, node) {
-      task.is_on_its_way(lanes, sent, 0, 0, node)
-    }
-  }
 }
 
 proof fn sharing_ends(
@@ -260,10 +246,6 @@ proof fn sharing_ends(
   require task.is_shared(words, lanes, sent, lanes.size, 0)
   require every node: Int { has_node(left, node) == is_waiting(lanes, node) }
   claim is_search(task.along, task.origin, task.within, words, left)
-
-  prove every node: Int {
-    if is_in(words, node) { not task.is_on_its_way(lanes, sent, lanes.size, 0, node) }
-  }
 }
 
 // Staying inside the lists
@@ -294,9 +276,6 @@ proof fn mail_has_bits(task: Task, sent: [List<List<Node>>], k: Int, words: [u64
 
   claim every mail in sent {
     every node in mail[k] { first <= node < first + 64 * task.own(words, k).size }
-  } by {
-    prove node / (64 * task.lane_words) == k
-    prove first <= node < first + 64 * task.lane_words
   }
 }
 

@@ -32,7 +32,6 @@ proof fn group_carries_back(small: Rows, links: Rows, nodes: [Node], a: Int, b: 
   claim reaches(small, a, b)
 
   paths.paths_join(small)
-  paths.reaches_itself(links, nodes[b])
   paths.holds_in_group(links, nodes[a], nodes[b], node => is_reached_as(small, nodes, a, node))
 }
 
@@ -48,7 +47,6 @@ proof fn names_carry_over(small: Rows, links: Rows, nodes: [Node], names: [Node]
   claim every k, name in names {
     name < nodes.size and is_name_of(links, nodes[k], nodes[name])
   } by {
-    path_carries_over(small, links, nodes, k, name)
     path_carries_over(small, links, nodes, name, k)
     paths.paths_join(links)
     prove every j, other in nodes {
@@ -142,24 +140,11 @@ proof fn rows_are_an_order(sorted: Rows, pairs: [Link], keys: [u32]) {
   }
 
   prove every at, key in keys { has_node(sorted.items, at) } by { prove sorted.leads(key, at) }
-  prove is_order_of(sorted.items, keys)
 }
 
 proof fn positions_undo_order(keys: [u32], order: [u32], positions: [u32]) {
   require is_order_of(order, keys) and is_order_of(positions, order)
   claim every at, position in positions { order[position] == at }
-
-  undone = positions.map(position => order.get(position) else 0)
-  prove every j in 0..order.size {
-    every i in 0..j { order[i] != order[j] }
-  }
-
-  prove is_rising(undone)
-  prove every k in 0..undone.size { k <= undone[k] }
-  prove every k in 0..undone.size { undone[undone.size - 1 - k] <= undone.size - 1 - k }
-  prove every k in 0..undone.size { undone[k] <= k } by {
-    prove undone[undone.size - 1 - (undone.size - 1 - k)] <= k
-  }
 }
 
 // The task's nodes are whole groups, with no link to any other node, and `positions` finds them.
@@ -175,27 +160,6 @@ spec fn is_task(links: Rows, nodes: [Node], positions: [u32], first: Int) -> Boo
         if links.leads(node, to) { has_node(nodes, to) }
       }
     }
-}
-
-proof fn row_is_renumbered(
-  links: Rows,
-  nodes: [Node],
-  positions: [u32],
-  first: Int,
-  row: Int,
-  items: [u32],
-) {
-  require is_task(links, nodes, positions, first) and 0 <= row < nodes.size
-  require items.size == links.listed(nodes[row]).size
-  require every k, to in links.listed(nodes[row]) {
-    to < positions.size and items[k] == positions[to] - first
-  }
-
-  claim paths.is_restricted_row(items, links, nodes, nodes[row])
-
-  prove every k, to in links.listed(nodes[row]) {
-    links.leads(nodes[row], to) and nodes.get(items[k]) == to
-  }
 }
 
 proof fn groups_share_labels(links: Rows, labels: [Node]) {
@@ -227,20 +191,7 @@ proof fn task_stands_alone(
   require is_cut(start, order, labels) and is_cut(end, order, labels) and start <= end
   claim is_task(links, order[start..end], positions, start)
 
-  nodes = order[start..end]
   groups_share_labels(links, labels)
-  prove every k, node in order { positions[node] == k }
-  prove every node in nodes {
-    every other, own in labels {
-      if own == labels[node] { has_node(nodes, other) }
-    }
-  } by {
-    if own == labels[node] {
-      prove start <= positions[node] < end
-      prove start <= positions[other] < end
-      prove nodes[positions[other] - start] == other
-    }
-  }
 }
 
 proof fn tasks_stand_alone(

@@ -46,17 +46,10 @@ spec fn are_placed(items: [u32], links: [Link], side: Side, row_count: Int) -> B
   }
 }
 
-proof fn next_row_start(links: [Link], side: Side, key: Int) {
-  claim links_below(links, side, key + 1)
-    == links_below(links, side, key) + values_at(links, side, key).size
-}
-
 proof fn rows_lie_end_to_end(links: [Link], side: Side, row_count: Int) {
   claim every key in 0..row_count {
     links_below(links, side, key + 1)
       == links_below(links, side, key) + values_at(links, side, key).size
-  } by {
-    next_row_start(links, side, key)
   }
 
   claim every later in 0..row_count + 1 {
@@ -79,7 +72,6 @@ proof fn sizes_add_up<S: Start + Plain>(sizes: [S], links: [Link], side: Side, f
 
   if sizes.size > 0 {
     sizes_add_up(sizes[..sizes.size - 1], links, side, first_key)
-    next_row_start(links, side, first_key + sizes.size - 1)
   }
 }
 
@@ -103,9 +95,6 @@ proof fn totals_add_up(
   claim are_bounds(bounds, links, side, row_count, size)
 
   prove links_below(links, side, 0) == 0
-  prove every range in 0..bounds.size {
-    bounds[range] == links_below(links, side, min(range * size, row_count))
-  }
 }
 
 // If the links' values rise, so do those of each row.
@@ -124,12 +113,6 @@ pub proof fn rows_keep_order(links: [Link], key: Int) {
   if links.last() is some(last) {
     rest = links[..links.size - 1]
     rows_keep_order(rest, key)
-    prove links == rest + [last]
-    prove values_at(links, :from, key)
-      == values_at(rest, :from, key) + if last.from == key { [last.to] } else { [] }
-    prove every value in values_at(rest, :from, key) {
-      has_node(values_at(rest, :from, key), value) and value < last.to
-    }
   }
 }
 
@@ -137,11 +120,5 @@ pub proof fn items_are_values(sorted: Rows, links: [Link], row_count: Size, valu
   require are_rows_of(sorted, links, :from, row_count) and values_below(links, :from, value_count)
   claim every at, item in sorted.items { item < value_count } by {
     rows.item_has_row(sorted, at, row_count)
-    prove every row in 0..row_count {
-      start = sorted.starts.value(row)
-      if start <= at < sorted.starts.value(row + 1) {
-        values_at(links, :from, row)[at - start] == item and item < value_count
-      }
-    }
   }
 }

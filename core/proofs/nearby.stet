@@ -44,10 +44,7 @@ proof fn only_last_batch_enters(rises: [Rise], links: Rows, size: Int, k: Int) {
     }
   } by {
     j = from / size
-    prove 0 <= j < k and j * size <= from < j * size + size and j * size + size <= k * size
     prove rises[j].notes(to, min(j * size + size, links.row_count()))
-    prove rises[..k][j] == rises[j]
-    prove j == k - 1 or j * size + 2 * size <= k * size
   }
 }
 
@@ -103,30 +100,6 @@ proof fn sight_is_kept(
   require before.can_see(links, floor, ways_out)
     and after.has_named(before, links, old_names, names)
   claim after.can_see(links, floor, ways_out)
-
-  prove every a: Int {
-    every b: Int {
-      if are_together(links, a, b) and after.is_closed(b) and not before.is_closed(b) {
-        after.is_closed(a)
-      }
-    }
-  } by {
-    if after.is_closed(b) { prove names.get(b - after.first) is not none }
-  }
-}
-
-proof fn namings_join(
-  start: Search,
-  middle: Search,
-  end: Search,
-  links: Rows,
-  first_names: [Node],
-  middle_names: [Node],
-  names: [Node],
-) {
-  require middle.has_named(start, links, first_names, middle_names)
-    and end.has_named(middle, links, middle_names, names)
-  claim end.has_named(start, links, first_names, names)
 }
 
 // A node was living and isn't now, so it has its name, or is alone and has kept its own.
@@ -191,8 +164,6 @@ proof fn batch_is_trimmed(
   }
 
   claim is_batch_trimmed(links, living, end.first, old_names, names, left)
-
-  prove every node: Int { has_node(end.unnamed(), node) == end.is_open(node) }
 }
 
 // The same, for all the nodes below `end`.
@@ -249,14 +220,4 @@ proof fn batch_is_added(
   require every i, word in left { first_word <= i < end_word or word == old_left[i] }
 
   claim is_trimmed_up_to(links, living, first_names, names, left, end)
-
-  node_set.words_in_stretch(left, first_word, end_word)
-  prove every node: Int {
-    first <= node < 64 * end_word or is_in(left, node) == is_in(old_left, node)
-  }
-
-  prove every node in first..end {
-    names[first..end][node - first] == names[node]
-      and old_names[first..end][node - first] == old_names[node]
-  }
 }

@@ -38,23 +38,6 @@ spec fn is_union(word: u64, sets: [NodeSet], i: Int) -> Bool {
   }
 }
 
-proof fn union_grows(word: u64, sets: [NodeSet], k: Int, i: Int) {
-  require 0 <= k < sets.size and 0 <= i < sets[k].words.size and is_union(word, sets[..k], i)
-  claim is_union(word | sets[k].words[i], sets[..k + 1], i)
-}
-
-proof fn bits_of_mask(count: Int) {
-  require 0 <= count < 64
-  claim every bit in 0..64 { is_set((u64(1) << count) - 1, bit) == (bit < count) }
-  claim every bit in 0..64 { is_set(u64.max_value(), bit) }
-}
-
-proof fn lowest_bit(word: u64) {
-  require word != 0
-  claim is_set(word, word.trailing_zeros())
-  claim every bit in 0..word.trailing_zeros() { not is_set(word, bit) }
-}
-
 proof fn half_of_word(words: [u64], half: Int, bits: u32) {
   require 0 <= half < 2 * words.size and bits == u32.wrap(words[half / 2] >> (half % 2 * 32))
   claim every k in 0..32 { is_in(words, 32 * half + k) == ((bits >> k) & 1 == 1) }
@@ -74,7 +57,7 @@ pub proof fn words_in_stretch(words: [u64], start: Int, end: Int) {
 
 proof fn next_rank_in(word: u64, bit: Int) {
   require 0 <= bit < 64
-  claim rank_in(word, bit + 1) == rank_in(word, bit) + Int(is_set(word, bit)) by { cases bit }
+  claim rank_in(word, bit + 1) == rank_in(word, bit) + Int(is_set(word, bit))
 }
 
 proof fn ranks_rise(word: u64) {
@@ -152,8 +135,6 @@ proof fn positions_are_ranks(word: u64, byte: Int) {
 proof fn rank_of_word(words: [u64], i: Int) {
   require 0 <= i <= words.size
   claim rank(words, 64 * i) == words[..i].sum(word => word.count_ones())
-
-  unfold rank(words, 64 * i)
 }
 
 pub proof fn rank_of_node(words: [u64], node: Int) {
@@ -162,9 +143,7 @@ pub proof fn rank_of_node(words: [u64], node: Int) {
   claim rank(words, node / 64 * 64 + 64)
     == rank(words, node / 64 * 64) + words[node / 64].count_ones()
 
-  unfold rank(words, node)
   rank_of_word(words, node / 64)
-  rank_of_word(words, node / 64 + 1)
 }
 
 pub proof fn next_rank(words: [u64], node: Int) {
@@ -193,9 +172,7 @@ proof fn ranks_in_word(words: [u64], i: Int) {
     rank_of_node(words, node)
   }
 
-  claim rank(words, 64 * i + 64) == rank(words, 64 * i) + words[i].count_ones() by {
-    rank_of_node(words, 64 * i)
-  }
+  claim rank(words, 64 * i + 64) == rank(words, 64 * i) + words[i].count_ones()
 
   claim every node in 0..64 * i {
     if is_in(words, node) { rank(words, node) < rank(words, 64 * i) }
@@ -223,7 +200,6 @@ proof fn rank_has_member(words: [u64], position: Int, end: Int) {
 
   claim is_in(words, member) and rank(words, member) == position
 
-  rank_of_word(words, 0)
   next_rank(words, end - 1)
   if rank(words, end - 1) > position { rank_has_member(words, position, end - 1) }
 }
@@ -239,7 +215,6 @@ proof fn listed_in_order(nodes: [Node], words: [u64], start: Int) {
   claim is_rising(nodes)
   claim every node: Int { has_node(nodes, node) == is_in(words, node - start) }
 
-  rank_of_word(words, words.size)
   prove every k, node in nodes {
     is_in(words, node - start) and rank(words, node - start) == k
   } by {
@@ -278,10 +253,7 @@ proof fn rank_in_stretch(words: [u64], start: Int, end: Int, node: Int) {
   require 0 <= start <= end <= words.size and 64 * start <= node < 64 * end
   claim rank(words, node) == rank(words, 64 * start) + rank(words[start..end], node - 64 * start)
 
-  unfold rank(words, node)
-  unfold rank(words[start..end], node - 64 * start)
   rank_of_word(words, start)
-  prove words[..node / 64] == words[..start] + words[start..end][..node / 64 - start]
 }
 
 proof fn stretch_is_listed(before: [Node], nodes: [Node], words: [u64], start: Int, end: Int) {
@@ -296,7 +268,6 @@ proof fn stretch_is_listed(before: [Node], nodes: [Node], words: [u64], start: I
 
   claim are_listed(nodes, words, 0, 64 * end)
 
-  words_in_stretch(words, start, end)
   prove every node in 0..64 * end {
     if is_in(words, node) {
       nodes.get(rank(words, node)) is some(listed) and listed == node
@@ -315,8 +286,6 @@ pub proof fn rising_list_is_short(nodes: [Node], limit: Int) {
   claim nodes.size <= limit
 
   prove every k in 0..nodes.size { k <= nodes[k] }
-
-  if nodes.size > 0 { prove nodes.size - 1 <= nodes[nodes.size - 1] }
 }
 
 // Each member has its own rank, which is below the number of members.
@@ -331,9 +300,6 @@ pub proof fn ranks_differ(words: [u64]) {
     every b in 0..64 * words.size {
       if is_in(words, a) and is_in(words, b) and rank(words, a) == rank(words, b) { a == b }
     }
-  } by {
-    if a < b { rank_rises(words, a, b) }
-    if b < a { rank_rises(words, b, a) }
   }
 }
 
@@ -354,10 +320,6 @@ pub proof fn rising_list_is_known(nodes: [Node], start: Int, end: Int, test: fn(
       nodes
     }
 
-    prove every node: Int {
-      has_node(rest, node) == (has_node(nodes, node) and node != end - 1)
-    }
-
     rising_list_is_known(rest, start, end - 1, test)
   }
 }
@@ -370,12 +332,7 @@ pub proof fn nodes_are_rising(start: Int, end: Int, test: fn(Int) -> Bool) {
     has_node(nodes_where(start, end, test), node) == (start <= node < end and test(node))
   }
 
-  if start < end {
-    nodes_are_rising(start, end - 1, test)
-    prove every node in nodes_where(start, end - 1, test) {
-      has_node(nodes_where(start, end - 1, test), node)
-    }
-  }
+  if start < end { nodes_are_rising(start, end - 1, test) }
 }
 
 pub proof fn members_are_known(set: NodeSet, nodes: [Node], start: Int, end: Int) {
@@ -385,7 +342,6 @@ pub proof fn members_are_known(set: NodeSet, nodes: [Node], start: Int, end: Int
 
   claim nodes == set.members_in(start, end)
 
-  unfold set.members_in(start, end)
   rising_list_is_known(nodes, start, end, node => set.holds(node))
 }
 
@@ -395,9 +351,6 @@ pub proof fn members_are_rising(set: NodeSet, start: Int, end: Int) {
   claim every node: Int {
     has_node(set.members_in(start, end), node) == (start <= node < end and set.holds(node))
   }
-
-  unfold set.members_in(start, end)
-  nodes_are_rising(start, end, node => set.holds(node))
 }
 
 pub proof fn members_join(set: NodeSet, start: Int, middle: Int, end: Int) {
@@ -405,13 +358,7 @@ pub proof fn members_join(set: NodeSet, start: Int, middle: Int, end: Int) {
   decreases end - middle
   claim set.members_in(start, end) == set.members_in(start, middle) + set.members_in(middle, end)
 
-  unfold set.members_in(start, end)
-  unfold set.members_in(middle, end)
-  if middle < end {
-    members_join(set, start, middle, end - 1)
-    unfold set.members_in(start, end - 1)
-    unfold set.members_in(middle, end - 1)
-  }
+  if middle < end { members_join(set, start, middle, end - 1) }
 }
 
 pub proof fn rank_is_at_most_node(words: [u64], node: Int) {
@@ -419,9 +366,7 @@ pub proof fn rank_is_at_most_node(words: [u64], node: Int) {
   decreases node
   claim 0 <= rank(words, node) <= node
 
-  if node == 0 {
-    rank_of_word(words, 0)
-  } else {
+  if node > 0 {
     rank_is_at_most_node(words, node - 1)
     next_rank(words, node - 1)
   }
@@ -446,8 +391,6 @@ pub proof fn parts_are_smaller(first: [u64], second: [u64], whole: [u64]) {
 
   ranks_add_up(first, second, whole, 64 * whole.size)
   rank_of_word(first, whole.size)
-  rank_of_word(second, whole.size)
-  rank_of_word(whole, whole.size)
 }
 
 proof fn ranks_add_up(first: [u64], second: [u64], whole: [u64], end: Int) {
@@ -457,11 +400,7 @@ proof fn ranks_add_up(first: [u64], second: [u64], whole: [u64], end: Int) {
   decreases end
   claim rank(first, end) + rank(second, end) <= rank(whole, end)
 
-  if end == 0 {
-    rank_of_word(first, 0)
-    rank_of_word(second, 0)
-    rank_of_word(whole, 0)
-  } else {
+  if end > 0 {
     ranks_add_up(first, second, whole, end - 1)
     next_rank(first, end - 1)
     next_rank(second, end - 1)
@@ -473,7 +412,6 @@ pub proof fn member_is_counted(words: [u64], node: Int) {
   require is_in(words, node)
   claim count_of(words) > 0
 
-  rank_rises(words, node, 64 * words.size)
   rank_of_word(words, words.size)
 }
 
@@ -481,8 +419,6 @@ pub proof fn rank_is_within_count(words: [u64], node: Int) {
   require 0 <= node <= 64 * words.size
   claim 0 <= rank(words, node) and rank(words, node) + Int(is_in(words, node)) <= count_of(words)
 
-  rank_is_at_most_node(words, node)
-  rank_of_word(words, words.size)
   if node < 64 * words.size { rank_rises(words, node, 64 * words.size) }
 }
 
@@ -511,12 +447,6 @@ pub proof fn rising_part_is_short(rising: [Node], nodes: [Node]) {
   if rising.last() is some(last) {
     rest = rising[..rising.size - 1]
     rising_part_is_short(rest, nodes)
-    prove nodes.count(node => node == last) > 0
-    if rest.last() is some(before) {
-      prove before < last
-      prove nodes.count(node => node <= before) + nodes.count(node => node == last)
-        <= nodes.count(node => node <= last)
-    }
   }
 }
 
@@ -526,6 +456,5 @@ pub proof fn count_is_last_rank(set: NodeSet) {
   require set.is_sound()
   claim count_of(set.words) == rank(set.words, 64 * set.words.size) <= set.node_count
 
-  rank_of_word(set.words, set.words.size)
   rank_is_within_set(set, 64 * set.words.size)
 }

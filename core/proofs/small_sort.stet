@@ -21,8 +21,6 @@ proof fn sorting_grows(nodes: [Node], k: Int, unwanted: Node, sorted: [Node]) {
     nodes[..k + 1],
     unwanted,
   )
-
-  prove every node in sorted { has_node(sorted, node) and node <= nodes[k - 1] }
 }
 
 proof fn low_bits_are_kept(mask: u32) {
@@ -39,12 +37,8 @@ proof fn firsts_are_sorting(nodes: [Node], unwanted: Node, count: Int) {
 
   if nodes.size > 0 {
     last = nodes.size - 1
-    prove every k in 0..last {
-      is_first(nodes[..last], k, unwanted) == is_first(nodes, k, unwanted)
-    }
 
     firsts_are_sorting(nodes[..last], unwanted, min(count, last))
-    sorting_grows(nodes, last, unwanted, nodes[..min(count, last)])
   }
 }
 
@@ -52,9 +46,6 @@ proof fn sorting_keeps_nodes(before: [Node], after: [Node]) {
   require is_permutation(after, before) and every i in 1..after.size { after[i - 1] <= after[i] }
   claim never_falls(after)
   claim every node: Int { has_node(after, node) == has_node(before, node) }
-
-  prove every node in after { before.has(node) }
-  prove every node in before { after.has(node) }
 }
 
 spec fn exchanged(lanes: [Node], flip: masks.Lane16, top_bit: masks.Lane16) -> [Node] {
@@ -84,9 +75,4 @@ proof fn fours_merge(lanes: [Node]) {
 proof fn eights_merge(lanes: [Node]) {
   require has_runs(lanes, 8)
   claim has_runs(exchanged(exchanged(exchanged(exchanged(lanes, 15, 8), 4, 4), 2, 2), 1, 1), 16)
-}
-
-proof fn neighbors_are_enough(nodes: [Node]) {
-  require every k in 1..nodes.size { nodes[k - 1] <= nodes[k] }
-  claim never_falls(nodes)
 }

@@ -263,7 +263,6 @@ proof fn block_entries(
         []
       }
 
-  prove links[..end] == links[..start] + links[start..end]
   prove every link in links[start..end] {
     Int(low) >> layout.range_bits <= layout.range_of(link, side) <= Int(high) >> layout.range_bits
   }
@@ -297,9 +296,7 @@ spec fn Layout.word_for(self, link: Link, side: Side) -> u64 {
 
 proof fn word_reads_back(layout: Layout, link: Link, side: Side) {
   require value_of(link, side) < layout.value_limit()
-  claim layout.entry_in(layout.word_for(link, side)) == layout.entry_for(link, side) by {
-    cases layout.range_bits
-  }
+  claim layout.entry_in(layout.word_for(link, side)) == layout.entry_for(link, side)
 }
 
 // A word's spare bytes don't matter.
@@ -310,7 +307,7 @@ proof fn entry_is_low_bytes(layout: Layout, bytes: [u8], at: Int) {
 
   word = bytes.load_le64(at)
   low = word & u64((1 << (8 * layout.entry_size)) - 1)
-  prove word_of(bytes[at..at + layout.entry_size]) == low by { cases layout.entry_size }
+  prove word_of(bytes[at..at + layout.entry_size]) == low
   spare_bits_are_ignored(layout, word)
 }
 
@@ -440,9 +437,7 @@ spec fn Dealer.is_inside(self, link_count: Int) -> Bool {
 
 proof fn pages_are_enough(page_size: PageSize, entry_size: EntrySize, link_count: Size) {
   claim link_count * entry_size
-      < (link_count / ((page_size - word_size) / entry_size) + 1) * (page_size - word_size) by {
-    cases entry_size
-  }
+    < (link_count / ((page_size - word_size) / entry_size) + 1) * (page_size - word_size)
 }
 
 proof fn first_pages_have_room(layout: Layout, cursors: [Int]) {
@@ -460,16 +455,6 @@ proof fn pages_fit(dealer: Dealer, done: Int, link_count: Int) {
   require done <= link_count and layout.has_room_for(link_count)
 
   claim dealer.free <= layout.part_room
-
-  prove layout.depths(dealer.cursors) >= 0
-  prove layout.allowance(done) <= layout.allowance(link_count)
-  prove dealer.free / layout.page_size <= layout.part_room / layout.page_size
-}
-
-proof fn depth_moves(layout: Layout, cursors: [Int], range: Int, cursor: Int) {
-  require 0 <= range < cursors.size
-  claim layout.depths(cursors.with_item_at(range, cursor))
-    == layout.depths(cursors) - cursors[range] % layout.page_size + cursor % layout.page_size
 }
 
 proof fn writing_spends_entry(
@@ -494,7 +479,6 @@ proof fn writing_spends_entry(
 
   place_in_page(layout, at, before.limits[range])
   place_in_page(layout, at + layout.entry_size, before.limits[range])
-  depth_moves(layout, before.cursors, range, at + layout.entry_size)
 }
 
 proof fn new_page_spends_nothing(before: Dealer, after: Dealer, range: Int) {
@@ -505,9 +489,6 @@ proof fn new_page_spends_nothing(before: Dealer, after: Dealer, range: Int) {
   require after.cursors == before.cursors.with_item_at(range, before.free)
 
   claim after.spent() <= before.spent()
-
-  depth_moves(layout, before.cursors, range, before.free)
-  prove after.free / layout.page_size == before.free / layout.page_size + 1
 }
 
 // Sweeping
@@ -549,18 +530,13 @@ proof fn next_entry(layout: Layout, bytes: [u8], at: Int) {
     == layout.decode(bytes[..at]) + [layout.entry_in(bytes.load_le64(at))]
 
   entry_is_low_bytes(layout, bytes, at)
-  prove bytes[..at + layout.entry_size][at..] == bytes[at..at + layout.entry_size]
-  prove bytes[..at + layout.entry_size][..at] == bytes[..at]
 }
 
 proof fn tallies_join(start: Tally, first: [Entry], second: [Entry]) {
   decreases second.size
   claim start.after(first + second) == start.after(first).after(second)
 
-  if second.size > 0 {
-    tallies_join(start, first, second[..second.size - 1])
-    prove (first + second)[..first.size + second.size - 1] == first + second[..second.size - 1]
-  }
+  if second.size > 0 { tallies_join(start, first, second[..second.size - 1]) }
 }
 
 proof fn other_ranges_are_ignored(
@@ -583,7 +559,6 @@ proof fn other_ranges_are_ignored(
   if links.last() is some(last) {
     rest = links[..links.size - 1]
     other_ranges_are_ignored(start, layout, rest, side, range, limit)
-    prove links == rest + [last]
     entry = Entry {
       slot: key_of(last, side) - (range << layout.range_bits),
       value: value_of(last, side),
@@ -627,10 +602,7 @@ proof fn slots_count(start: Tally, entries: [Entry]) {
     start.after(entries).slots[slot] == first + values_in(entries, slot).size
   }
 
-  if entries.last() is some(last) {
-    slots_count(start, entries[..entries.size - 1])
-    prove entries == entries[..entries.size - 1] + [last]
-  }
+  if entries.last() is some(last) { slots_count(start, entries[..entries.size - 1]) }
 }
 
 proof fn slots_place(start: Tally, sizes: [Int], entries: [Entry]) {
@@ -674,18 +646,6 @@ spec fn Tally.can_take(self, entries: [Entry], limit: Int, slot_count: Int) -> B
   @can_take(rest, limit, slot_count) and @after(rest).allows(last, limit, slot_count)
 }
 
-proof fn keys_have_slots(layout: Layout, links: [Link], side: Side, range: Int, count: Int) {
-  spec size = 1 << layout.range_bits
-
-  require count == size or keys_below(links, side, range * size + count)
-
-  claim every entry in layout.entries_for(links, side, range) { 0 <= entry.slot < count }
-
-  prove every link in links {
-    if layout.range_of(link, side) == range { 0 <= layout.entry_for(link, side).slot < count }
-  }
-}
-
 proof fn room_is_enough(start: Tally, entries: [Entry], limit: Int, slot_count: Int) {
   require every entry in entries { 0 <= entry.slot < start.slots.size }
   require every slot, first in start.slots {
@@ -697,10 +657,6 @@ proof fn room_is_enough(start: Tally, entries: [Entry], limit: Int, slot_count: 
 
   if entries.last() is some(last) {
     rest = entries[..entries.size - 1]
-    prove entries == rest + [last]
-    prove every slot in 0..start.slots.size {
-      values_in(entries, slot).size == values_in(rest, slot).size + Int(last.slot == slot)
-    }
 
     room_is_enough(start, rest, limit, slot_count)
     slots_count(start, rest)
@@ -715,11 +671,7 @@ proof fn taking_splits(start: Tally, first: [Entry], second: [Entry], limit: Int
 
   if second.size > 0 {
     rest = second[..second.size - 1]
-    prove (first + second)[..first.size + second.size - 1] == first + rest
     taking_splits(start, first, rest, limit, slot_count)
-    tallies_join(start, first, rest)
-  } else {
-    prove first + second == first
   }
 }
 
@@ -740,9 +692,7 @@ proof fn links_can_be_taken(
   claim start.can_take(layout.entries_for(first, side, range), limit, slot_count)
 
   rest = links[first.size..]
-  prove links == first + rest
   (ours, others) = (layout.entries_for(first, side, range), layout.entries_for(rest, side, range))
-  prove layout.entries_for(links, side, range) == ours + others
   taking_splits(start, ours, others, limit, slot_count)
 }
 
@@ -774,9 +724,6 @@ proof fn pieces_can_be_taken(
     last = layout.in_piece(pieces[pieces.size - 1], range, links, side, bytes)
     taking_splits(start, layout.in_pieces(rest, range, links, side, bytes), last, limit, slot_count)
     pieces_can_be_taken(start, layout, rest, range, links, side, bytes, limit, count)
-    prove rest[..count] == pieces[..count]
-  } else {
-    prove pieces[..count] == pieces
   }
 }
 
@@ -794,7 +741,6 @@ proof fn given_can_be_taken(
 
   (first, rest) =
     (entries_from(links[..count], side, first_key), entries_from(links[count..], side, first_key))
-  prove entries_from(links, side, first_key) == first + rest
   taking_splits(start, first, rest, limit, 0)
 }
 
@@ -818,10 +764,6 @@ proof fn bytes_can_be_taken(
 
   if end < size {
     last = size - layout.entry_size
-    prove end <= last and last % layout.entry_size == 0
-    prove bytes[..size][..last] == bytes[..last]
-    entry = layout.entry_in(word_of(bytes[..size][last..]))
-    taking_splits(start, layout.decode(bytes[..last]), [entry], limit, slot_count)
     bytes_can_be_taken(start, layout, bytes, end, last, limit)
   }
 }

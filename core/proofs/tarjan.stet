@@ -182,7 +182,6 @@ proof fn run_starts(
     and after.has_closed(before, links, names, names)
 
   paths.reaches_itself(links, root)
-  prove every node: Int { after.is_closed(node) == before.is_closed(node) }
 }
 
 // The next link can be passed over, or may lower the visit's `low`.
@@ -206,9 +205,6 @@ proof fn link_is_followed(search: Search, links: Rows, floor: Int, ways_out: [u6
   }
 
   node = search.ranked(visit.rank)
-  prove search.is_open(node) and search.covers(node)
-  prove links.listed(node)[visit.next - links.starts.value(node)] == target
-  paths.reaches_itself(links, node)
   paths.reaches_on(links, node, node, target)
 }
 
@@ -233,14 +229,11 @@ proof fn run_descends(
 
   node = before.ranked(parent.rank)
   prove links.listed(node)[parent.next - links.starts.value(node)] == target
-  prove links.leads(node, target)
   paths.paths_join(links)
-  prove every other: Int { after.is_closed(other) == before.is_closed(other) }
   visit_is_kept(before, after, links, parent, before.open.size)
   path_is_kept(before, after, links, before.path, parent.rank)
   prove after.without_path()
     .is_visit(links, Visit { ..parent, next: parent.next + 1 }, before.open.size)
-  prove after.path[..after.path.size - 1] == before.path
   prove after.without_path().is_path(links, after.path, visit.rank)
   prove after.is_visit(links, visit, after.open.size)
 }
@@ -279,8 +272,6 @@ proof fn run_returns(search: Search, links: Rows, floor: Int, ways_out: [u64], v
   paths.paths_join(links)
   if search.path.last() is some(parent) {
     prove search.without_path().is_visit(links, parent, visit.rank - 1)
-    prove reaches(links, search.open[visit.low - 1], search.ranked(parent.rank))
-    prove reaches(links, search.ranked(visit.rank), search.ranked(parent.rank))
     prove search.is_visit(
       links,
       Visit { ..parent, low: min(parent.low, visit.low) },
@@ -304,11 +295,6 @@ proof fn stretch_is_group(search: Search, links: Rows, floor: Int, ways_out: [u6
   stretch_is_finished(search, links, visit)
   paths.paths_join(links)
   prove every member in group { are_together(links, node, member) and search.is_open(member) }
-  prove every other: Int {
-    if search.is_open(other) and search.rank_of(other) >= visit.rank { has_node(group, other) }
-  } by {
-    prove group[search.rank_of(other) - visit.rank] == other
-  }
 
   prove every a in group {
     every b: Int {
@@ -319,7 +305,6 @@ proof fn stretch_is_group(search: Search, links: Rows, floor: Int, ways_out: [u6
   prove every other: Int {
     if are_together(links, node, other) { has_node(group, other) }
   } by {
-    prove group[0] == node
     paths.holds_in_group(links, node, other, member => has_node(group, member))
   }
 }
@@ -346,14 +331,6 @@ proof fn run_closes(
   stretch_is_group(before, links, floor, ways_out, visit)
   prove every node: Int {
     has_node(group, node) == (before.is_open(node) and before.rank_of(node) >= visit.rank)
-  } by {
-    if before.is_open(node) and before.rank_of(node) >= visit.rank {
-      prove group[before.rank_of(node) - visit.rank] == node
-    }
-  }
-
-  prove every node: Int {
-    after.rank_of(node) == if has_node(group, node) { closed } else { before.rank_of(node) }
   }
 
   prove every node: Int {
@@ -361,7 +338,6 @@ proof fn run_closes(
   }
 
   prove after.has_ranks() and after.can_see(links, floor, ways_out)
-  prove after.has_closed(before, links, old_names, names)
   if before.path.last() is some(parent) {
     visit_is_kept(before.without_path(), after, links, parent, visit.rank - 1)
     path_is_kept(before, after, links, before.path[..before.path.size - 1], parent.rank)
