@@ -102,4 +102,4 @@ The proved rules are tested too, in words that share nothing with the claims:
 - laws.stet states the whole answer by a table of distances. That's tested on generated graphs of 8 nodes, on each shape at 600, which is three batches, and on three at 2,200, where searches run in lanes and by levels.
 - tests/shapes.tests compares each shape, with and without stray links, with the plain version, which uses another algorithm.
 
-**Checked at run time:** that a node which you pass to a method is in the graph. `stet add` also reports 6 calls of `panic`, 212 unproved guards and 10 loops that may not terminate, since it counts without running the proofs. Those checks stay in the code, but the first claim above rules out all of them in `Graph.new` and `Groups.of`. `stet prove deps` checks that in your copy, which takes several minutes.
+**Checked at run time:** that a node which you pass to a method is in the graph. `stet add` also reports 6 calls of `panic`, 212 unproved guards and 10 loops that may not terminate, since it counts without running the proofs. Those checks stay in the code, but the first claim above rules out all of them in `Graph.new` and `Groups.of`. Proving the package from scratch takes about 40 minutes of processor time.
