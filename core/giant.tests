@@ -1,4 +1,5 @@
 import ./digraph { Link }
+import ./trim
 
 fn ring(start: Int, end: Int) -> List<Link> {
   List.filled_by(end - start, k => {
@@ -44,4 +45,43 @@ test "a wide knot is extracted, though a long, thin loop hangs from it" {
 
   (left, names) = extracted(20_000, links)
   expect left.is_empty() and names.all(name => name == 0)
+}
+
+// A knot of the nodes in `start..end`, which a search crosses in a few wide steps.
+fn wide_knot(start: Int, end: Int) -> List<Link> {
+  var links = ring(start, end)
+  for k in 0..end - start {
+    for step in [3 * k, 7 * k + 1] {
+      links.push(Link { from: u32(start + k), to: u32(start + step % (end - start)) })
+    }
+  }
+
+  links
+}
+
+// Whether a node is extracted, after the first trim that `Groups.of` does.
+fn is_extracted(node_count: Size, links: [Link], node: Node) -> Bool {
+  graph = Graph.new(node_count, links)
+  var living = trim.linked_nodes(graph), names = List.filled_by(node_count, k => u32(k))
+  expect living.has(node)
+  extract(graph, edit living, edit names)
+  not living.has(node)
+}
+
+test "a giant is extracted, though most nodes are leaves that hang from it" {
+  var links = wide_knot(0, 1000)
+  for leaf in 1000..20_000 { links.push(Link { from: u32(leaf % 1000), to: u32(leaf) }) }
+  expect is_extracted(20_000, links, 0)
+}
+
+test "a giant is extracted, though a long path leads out of it" {
+  var links = wide_knot(0, 8000)
+  for node in 8000..10_000 { links.push(Link { from: u32(node - 1), to: u32(node) }) }
+  expect is_extracted(10_000, links, 0)
+}
+
+test "a giant is extracted, though it has neither the busiest node nor the middle one" {
+  var links = wide_knot(0, 400)
+  for start in 400..1000 by 2 { links.append(ring(start, start + 2).repeat(9)) }
+  expect is_extracted(1000, links, 0)
 }
