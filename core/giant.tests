@@ -1,5 +1,6 @@
 import ./digraph { Link }
 import ./trim
+import ../test/support/shapes { Shape }
 
 fn ring(start: Int, end: Int) -> List<Link> {
   List.filled_by(end - start, k => {
@@ -84,4 +85,34 @@ test "a giant is extracted, though it has neither the busiest node nor the middl
   var links = wide_knot(0, 400)
   for start in 400..1000 by 2 { links.append(ring(start, start + 2).repeat(9)) }
   expect is_extracted(1000, links, 0)
+}
+
+// The giant has a third of the nodes that have links, and the others are in no wide knot.
+test "a giant is extracted, whatever surrounds it and however the nodes are numbered" {
+  set_time_limit(120s)
+
+  (size, others) = (6000, 12_000)
+  shape = each(Shape.crumbs, :ladder, :layers, :ring, :chain, :deps)
+  (start, others_start) = each((0, size), (others, 0))
+
+  // Each of the others' links is there four times, so that they make the busiest pivots.
+  var links = wide_knot(start, start + size)
+  for link in shape.links(others, 1) {
+    links.grow_by(4, Link { from: link.from + u32(others_start), to: link.to + u32(others_start) })
+  }
+
+  // Either all of the others lead into the giant, or it leads to their first.
+  if each(true, false) {
+    for k in 0..others {
+      links.push(Link { from: u32(others_start + k), to: u32(start) })
+    }
+  } else {
+    links.push(Link { from: u32(start), to: u32(others_start) })
+  }
+
+  node_count = each(1, 20) * (size + others)
+  if each(false, true) { links = shapes.shuffled(node_count, links, 1) }
+
+  // The first link is one of the giant's.
+  expect is_extracted(node_count, links, links[0].from)
 }
