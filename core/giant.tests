@@ -30,11 +30,11 @@ test "busy nodes in small knots don't hide the giant" {
 test "small knots are left for the tasks" {
   var links = List<Link>()
   for start in 0..100 by 2 { links.append(ring(start, start + 2)) }
-  expect extracted(100, links).0.size == 96
+  expect extracted(100, links).0.size == 100 - 2 * many_pivots
 }
 
 test "a long, thin knot is left for the tasks too" {
-  expect extracted(2000, ring(0, 2000)).0.size == 2000
+  expect extracted(20_000, ring(0, 20_000)).0.size == 20_000
 }
 
 test "a wide knot is extracted, though a long, thin loop hangs from it" {

@@ -35,12 +35,19 @@ pub spec fn is_reach(along: Rows, within: NodeSet, start: Int, found: NodeSet) -
 // `along`, and `against` has the same links turned round.
 //
 // It gives up on a thin search, and returns none. No other thread could help with one, and Tarjan's
-// search does in one pass what a pivot needs two for.
-pub simd fn reach(along: Rows, against: Rows, within: NodeSet, start: Node) -> NodeSet? {
+// search does in one pass what a pivot needs two for. But once it has found `enough` nodes it goes
+// on, since the thin part may only be a path that leads out of a giant.
+pub simd fn reach(
+  along: Rows,
+  against: Rows,
+  within: NodeSet,
+  start: Node,
+  enough: Size,
+) -> NodeSet? {
   proved require is_graph(along) and is_graph(against) and is_reverse(along, against)
   proved require within.is_over(along.row_count()) and within.holds(start)
   claim never panics
-  claim if result is some(found) { is_reach(along, within, start, found) }
+  claim if result is some(found) { is_reach(along, within, start, found) } else { enough > 0 }
 
   var unseen = copy within, frontier = Frontier.of([start]), no_mail = List<List<Node>>(), depth = 0
   unseen.remove(start)
@@ -72,7 +79,7 @@ pub simd fn reach(along: Rows, against: Rows, within: NodeSet, start: Node) -> N
       _ = frontier.step(along, 0, edit unseen.words[..], 1, edit no_mail[..], origin)
       depth += 1
       if depth >= thin_depth and depth.is_power_of_two() {
-        if within.count() - unseen.count() < depth * thin_width { return none }
+        if within.without(unseen).count() < min(depth * thin_width, enough) { return none }
       }
     }
   }

@@ -25,8 +25,8 @@ test "a level is crossed on one thread, in lanes, or all at once in either direc
   expected = List
     .filled_by(2 * width + 1, node => u32(node))
     .filter(node => node != 3 and node != 4 and node != width + 4)
-  expect reach(graph.forward, graph.backward, within, 0)?.list() == expected
-  expect reach(graph.backward, graph.forward, within, u32(width + 2))?.list()
+  expect reach(graph.forward, graph.backward, within, 0, 0)?.list() == expected
+  expect reach(graph.backward, graph.forward, within, u32(width + 2), 0)?.list()
     == [0, 1, 2, u32(width + 2)]
 }
 
@@ -39,6 +39,6 @@ test "lanes hand a hub back, and nothing that they've found is lost" {
 
   for to in 801..10_000 { links.push(Link { from: 800, to: u32(to) }) }
   graph = Graph.new(10_001, links)
-  expect reach(graph.forward, graph.backward, NodeSet.full(10_001), 0)?.list()
+  expect reach(graph.forward, graph.backward, NodeSet.full(10_001), 0, 0)?.list()
     == List.filled_by(10_000, node => u32(node))
 }
