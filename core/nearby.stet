@@ -29,7 +29,7 @@ pub fn trim_enclosed(graph: Graph, edit living: NodeSet, edit names: [Node]) {
 const falling_share = 8
 
 // Finding the rising links reads them all, which isn't worth it for less than this share of nodes.
-const least_living_share = 16
+const least_living_share = 256
 
 // If links mostly lead to older nodes, or mostly to newer ones, this trims the groups that have no
 // way back into their batch. In a graph of dependencies, that's nearly all of them.

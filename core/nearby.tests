@@ -26,6 +26,15 @@ test "a knot inside a batch is named, and one across two is left" {
   expect trimmed(graph, true) == ([511, 512], [(401, 400)])
 }
 
+test "links that fall are trimmed, though most nodes have none" {
+  graph =
+    Graph.new(20_000, List.filled_by(700, node => Link { from: u32(node + 300), to: u32(node) }))
+  var living = NodeSet.empty(20_000), names = List.filled_by(20_000, node => u32(node))
+  for node in 0..1000 { living.add(u32(node)) }
+  trim_in_order(graph, edit living, edit names)
+  expect living.count() == 0
+}
+
 test "a knot is left whole if its cycle falls through a batch, and leaps back over it" {
   (left, renamed) = trimmed(falling_with([(10, 610), (310, 311), (311, 310)]), true)
   expect [10, 310, 311, 610].all(node => left.has(u32(node))) and renamed.is_empty()
