@@ -14,7 +14,7 @@ test "a group's links are found in any batch, and under any of its members" {
   ])
   name_of = List.filled_by(600, node => u32(if node == 300 or node == 599 { 3 } else { node }))
 
-  found = GroupLinks.of(Graph.new(600, links), Partition(name_of))
+  found = GroupLinks.of(Graph.new(600, links), Partition(name_of, []))
   expect found.targets(3)
     == List.filled_by(500, k => u32(k)).filter(name => name != 3 and name != 300)
   expect found.targets(255) == [3] and found.targets(256) == [0] and found.targets(598).is_empty()

@@ -153,6 +153,16 @@ pub inline fn Graph.targets(self, node: Node) -> [Node] { @forward.row(node) }
 // The nodes that link to a node, in the order that the links were given.
 pub inline fn Graph.sources(self, node: Node) -> [Node] { @backward.row(node) }
 
+// The node that each link leaves.
+internal fn Graph.all_sources(self) -> [Node] {
+  claim never panics
+  claim every source in result { source < @forward.row_count() }
+
+  if @node_count() == 0 { return [] }
+  proof paths.rows_hold_nodes(@backward, 0, @node_count())
+  @backward.items[@backward.starts.at(0)..@backward.starts.at(@node_count())]
+}
+
 // The graph of just these nodes, numbered from 0 in the same order. `listed` is `nodes.list()`.
 internal fn Graph.restricted_to(self, nodes: NodeSet, listed: [Node]) -> Graph {
   proved require nodes.is_over(@node_count()) and nodes.is_listed_in(listed)

@@ -7,7 +7,7 @@ import ./link_sort
 import ./node_set { NodeSet, Numbering, count_of, has_node, is_rising, rank }
 import ./rows { Rows }
 
-// A tangle with more than about one part in this many of the nodes is a giant.
+// A tangle with more than about one part in this many of the nodes, or of the links, is a giant.
 const giant_share = 8
 const sample_size = 256
 
@@ -111,14 +111,15 @@ pub spec fn is_table(members: Rows, row_count: Int, node_count: Int) -> Bool {
     and every member in members.items { member < node_count }
 }
 
-// `name_of` has the lowest node of each node's group.
-pub fn Partition.new(take name_of: List<Node>) -> Partition {
-  proved require is_naming(name_of)
+// `name_of` has the lowest node of each node's group, and `sources` has the node that each link
+// leaves.
+pub fn Partition.new(take name_of: List<Node>, sources: [Node]) -> Partition {
+  proved require is_naming(name_of) and every source in sources { source < name_of.size }
   claim never panics
   claim result.name_of == name_of
 
   named = NodeSet.matching(name_of, (node, name) => name == node)
-  giants = find_giants(name_of)
+  giants = find_giants(name_of, sources)
   renamed = find_renamed(name_of, named, giants)
 
   var tangled = renamed.image(name_of)
@@ -147,12 +148,12 @@ pub fn Partition.new(take name_of: List<Node>) -> Partition {
   }
 }
 
-fn find_giants(name_of: [Node]) -> List<Giant> {
-  proved require is_naming(name_of)
+fn find_giants(name_of: [Node], sources: [Node]) -> List<Giant> {
+  proved require is_naming(name_of) and every source in sources { source < name_of.size }
   claim are_giants(result, name_of)
 
   var giants = List<Giant>()
-  for giant in common_names(name_of) {
+  for giant in large_groups(name_of, sources) {
     nodes = NodeSet.matching(name_of, (_, name) => name == giant)
     members = nodes.list()
     if members.size > 1 {
@@ -220,10 +221,19 @@ fn list_members(
   members
 }
 
-// Goes by a sample. Which tangles count as giants changes the time that it takes, and no answer.
-fn common_names(name_of: [Node]) -> List<Node> {
-  count = min(name_of.size, sample_size)
-  sample = List.filled_by(count, k => name_of[k * name_of.size / count]).sorted()
+// Goes by samples. Which tangles count as giants changes the time that it takes, and no answer.
+fn large_groups(name_of: [Node], sources: [Node]) -> List<Node> {
+  proved require every source in sources { source < name_of.size }
+
+  var names = common_names(name_of.size, node => name_of[node])
+  for name in common_names(sources.size, link => name_of[sources[link]]) { names.push_unique(name) }
+  names
+}
+
+// The names that make up a giant's share of `name_at(0)` to `name_at(size - 1)`.
+inline fn common_names(size: Size, name_at: fn(Int) -> Node) -> List<Node> {
+  count = min(size, sample_size)
+  sample = List.filled_by(count, k => name_at(k * size / count)).sorted()
   sample
     .chunks_by(name => name)
     .filter(run => run.size > max(count / giant_share, 1))
