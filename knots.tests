@@ -27,6 +27,7 @@ test "the first link to or from a node that doesn't exist is refused" {
 test "a node count that's out of range is refused" {
   expect graph_of(-1, []) fails :bad_node_count(-1)
   expect graph_of(max_nodes + 1, []) fails :bad_node_count(0x1_0000_0000)
+  expect graph_of(-1, [(0, 0)]) fails :bad_node_count(-1)
 }
 
 test "a refusal says what was wrong" {

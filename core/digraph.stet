@@ -62,7 +62,8 @@ pub fn Graph.new(node_count: Int, links: [Link]) -> Graph fails GraphError {
   // The failure names the bad count, or else the first bad end.
   claim if fails :bad_node_count(count) { count == node_count and not 0 <= count <= max_nodes }
   claim if fails :unknown_node(bad) {
-    links.get(bad.position) is some(link)
+    0 <= node_count <= max_nodes
+      and links.get(bad.position) is some(link)
       and bad.node >= node_count
       and bad.node == (if link.from >= node_count { link.from } else { link.to })
       and every earlier in links[..bad.position] {
@@ -73,6 +74,12 @@ pub fn Graph.new(node_count: Int, links: [Link]) -> Graph fails GraphError {
   // It has every link that it was given, both ways and in order, and no others.
   claim if succeeds {
     result.node_count() == node_count and result.link_count() == links.size
+  }
+
+  claim if succeeds {
+    every node in 0..node_count {
+      result.targets(u32(node)) returns _ and result.sources(u32(node)) returns _
+    }
   }
 
   claim if succeeds {
