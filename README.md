@@ -94,7 +94,7 @@ To time your machine, build with `stet build bench/load.stet -o tmp/load`, and r
 - They don't say which of several equally short cycles is the example.
 
 **Only tested:**
-- **No shape takes quadratic time.** test/pace.sh fails if a graph of 131,072 nodes takes over three times as long, for each node and link, as a plain version does on a shuffled ring. It tries sixteen shapes, and eight families that are sized around each power of two so as to sit on the code's thresholds, in order and shuffled. slow/pace.sh does so at a million nodes, where a small quadratic term shows more. A shape that's in none of those could still be slow.
+- **No shape takes quadratic time.** test/pace.sh fails if a graph of 131,072 nodes takes over three times as long, for each node and link, as a plain version does on a shuffled ring. It tries sixteen shapes, and nine families that are sized around each power of two so as to sit on the code's thresholds, in order and shuffled. slow/pace.sh does so at a million nodes, where a small quadratic term shows more. A shape that's in none of those could still be slow.
 - **Real threads agree.** test/threads.sh checks each shape's answer at 300,000 nodes, and that 1, 2, 3, 4 and 8 threads give the very same one, cycles included. slow/huge.sh runs four of the shapes at 20 million nodes. Nothing larger has been run, so the code for over four billion links is proved, but has only run on small lists.
 
 The proved rules are tested too, in words that share nothing with the claims:

@@ -13,6 +13,7 @@ pub type Edge =
   | combs   // Interleaved rings, so that each spans this many nodes for each member.
   | leaps   // A falling path, where one node in this many links back up that far, in a cycle.
   | fans    // No cycles, and one node in this many has that many links, which rise and then fall.
+  | tails   // Half lead through one node to one in this many of the rest, and on to a long path.
 
 // Each power of two up to a quarter of the nodes, and the numbers beside it.
 pub fn sizes(node_count: Size) -> List<Size> {
@@ -61,6 +62,13 @@ pub fn Edge.links(self, node_count: Size, size: Size) -> List<Link> {
       for k in 0..size {
         links.push(link(node, node + 1 + min(2 * k, 2 * (size - k) - 1)))
       }
+    }
+    :tails => {
+      waist = node_count / 2
+      tail = min(waist + 1 + waist / size, node_count - 1)
+      for node in 1..waist { links.extend([link(0, node), link(node, waist)]) }
+      for node in waist + 1..tail { links.extend([link(waist, node), link(node, tail)]) }
+      for node in tail + 1..node_count { links.push(link(node - 1, node)) }
     }
   }
 
