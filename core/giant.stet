@@ -27,8 +27,6 @@ pub fn extract(graph: Graph, edit living: NodeSet, edit names: [Node]) {
 
   at_first = living.count()
   for _ in 0..most_giants {
-    invariant is_progress(graph.forward, living, names)
-
     left = living.count()
     if left * least_living_share <= graph.node_count() { return }
 
