@@ -3,6 +3,7 @@
 ## Open questions about the spec
 - Is a lone node that links to itself a knot? It lies on a cycle, and someone who hunts for cycles would want to hear of it, so here it is one. A lone node with no such link is a group, and not a knot.
 - How large is "huge"? It's taken to mean tens of millions of nodes and hundreds of millions of links, held in memory.
+- What if the leftovers aren't small? The spec only speaks of many small ones. Here, leftovers that are all joined up are searched by one thread, which takes about 6 s for 10 million nodes that are numbered at random. Splitting them among threads would take another algorithm.
 
 ## Rules that must always hold
 1. Two nodes share a group exactly when each can reach the other.

@@ -73,17 +73,17 @@ It helps to number nodes that are near each other together. Numbered at random, 
 | `ladder`: one long line of small knots | 13M | 0.1 | 5.5 | 3.6 |
 | `ring`: one long cycle | 10M | 0.1 | 6.3 | 4.2 |
 
-An island is searched by one thread, so a graph whose leftovers are one huge island, like the last two, gains little from more cores.
+An island is searched by one thread, so a graph whose leftovers are one huge island, like the last two, gains little from more cores. The same goes for a giant knot that every pivot misses. Sixteen are tried, so in a graph that's numbered at random, expect that up to one time in eight for a knot with an eighth of the linked nodes, and one in a hundred for one with a quarter.
 
-A graph takes 8 bytes a node and 8 a link, or 16 a node if it has over four billion links. Building it takes up to about 5.5 more a link, or 6.5 beyond 16 million nodes and 7.5 beyond 268 million. The `social` graph peaks at 2.2 GB, of which 0.8 GB is its list of links.
+A graph takes 8 bytes a node and 8 a link, or 16 a node if it has over four billion links. Building it takes up to about 5.5 more a link, or 6.5 beyond 16 million nodes and 7.5 beyond 268 million. The `social` graph peaks at 2.2 GB, of which 0.8 GB is its list of links. `Groups.of` needs the most where it leaves the most to the islands: with 10 million nodes numbered at random, 0.7 GB more for `ring`, and 1.2 GB more for `deps`.
 
 To time your machine, build with `stet build bench/load.stet -o tmp/load`, and run `tmp/load 10000000`, or `tmp/load 1000000 web ring`. bench/main.stet takes the same arguments, and makes the second table.
 
 ## What's proved, and what's tested
 **Proved,** for every graph of any size, about the code that really runs. The claims are on `Graph.new` (core/digraph.stet) and `Groups.of` (core/groups.stet), and the longer arguments are in core/proofs/.
 - `Graph.new` and `Groups.of` always finish, and never panic or overflow the stack. Each method in the table above returns for every node of the graph.
-- A graph is refused exactly when its node count is out of range or a link names a node that doesn't exist. The failure names the bad count, or the first bad end.
-- A graph holds every link that it was given, both ways and in order, and no others.
+- A graph is refused exactly when its node count is out of range or a link names a node that doesn't exist. The failure names the bad count, or else the first bad end.
+- A graph holds every link that it was given, and no others. `graph.targets(node)` and `graph.sources(node)` list a node's links in the order that they were given.
 - Two nodes share a group exactly when each can reach the other, and a group's name is its lowest node. `names`, `members` and `knots` list just what the table says, lowest first, and `index_of` finds the name.
 - Every knot has a cycle, and no other group does. It starts at the name, can be walked, stays in its group, and is a shortest one through the name. It's a link to itself only in a group of one.
 - A group's targets are exactly the other groups that its members link to, lowest first and each once. No target can reach back, so they form no cycle. `link_count` is their total.
@@ -95,11 +95,12 @@ To time your machine, build with `stet build bench/load.stet -o tmp/load`, and r
 
 **Only tested:**
 - **No shape takes quadratic time.** test/pace.sh fails if a graph of 131,072 nodes takes over three times as long, for each node and link, as a plain version does on a shuffled ring. It tries sixteen shapes, and nine families that are sized around each power of two so as to sit on the code's thresholds, in order and shuffled. slow/pace.sh does so at a million nodes, where a small quadratic term shows more. A shape that's in none of those could still be slow.
-- **Real threads agree.** test/threads.sh checks each shape's answer at 300,000 nodes, and that 1, 2, 3, 4 and 8 threads give the very same one, cycles included. slow/huge.sh runs four of the shapes at 20 million nodes. Nothing larger has been run, so the code for over four billion links is proved, but has only run on small lists.
+- **The giant isn't left to one thread.** core/giant.tests puts a knot with a third of the linked nodes in 192 settings, and expects a pivot to find it in each.
+- **Real threads agree.** test/threads.sh checks each shape's answer at 300,000 nodes, and that 1, 2, 3, 4 and 8 threads give the very same one, cycles included. slow/huge.sh runs four of the shapes at 20 million nodes. One sparse graph of 600 million nodes has been checked by hand. The code for over four billion links is proved, but has only run on small lists.
 
 The proved rules are tested too, in words that share nothing with the claims:
 - tests/model.tests uses the spec's own words, on every graph of up to three nodes and on generated ones of up to 14.
 - laws.stet states the whole answer by a table of distances. That's tested on generated graphs of 8 nodes, on each shape at 600, which is three batches, and on three at 2,200, where searches run in lanes and by levels.
 - tests/shapes.tests compares each shape, with and without stray links, with the plain version, which uses another algorithm.
 
-**Checked at run time:** that a node which you pass to a method is in the graph. `stet add` also reports 6 calls of `panic`, 212 unproved guards and 10 loops that may not terminate, since it counts without running the proofs. Those checks stay in the code, but the first claim above rules out all of them in `Graph.new` and `Groups.of`. Proving the package from scratch takes about 40 minutes of processor time.
+**Checked at run time:** that a node which you pass to a method is in the graph. `stet add` also reports 7 calls of `panic`, 218 unproved guards and 9 loops that may not terminate, since it counts without running the proofs. Those checks stay in the code, but the first claim above rules out all of them in `Graph.new` and `Groups.of`. Proving the package from scratch takes about 40 minutes of processor time.
