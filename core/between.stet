@@ -4,7 +4,7 @@
 // room for all of their members' links. So there's a gap after each part.
 import parallel
 import ./batches
-import ./digraph { Graph, Node }
+import ./digraph { Node }
 import ./node_set { NodeSet, covers, has_node, is_in, is_rising, rank }
 import ./partition {
   Giant, Partition, are_names, is_giant, is_named, is_naming, is_set_of, is_tangle,
@@ -23,8 +23,16 @@ const run_links = 2048
 // A graph, and the name of each node's group.
 pub spec data Grouping { links: Rows, name_of: List<Node> }
 
-pub spec fn Grouping.of(graph: Graph, partition: Partition) -> Grouping {
-  Grouping { links: graph.forward, name_of: partition.name_of }
+pub spec fn Grouping.of(links: Rows, partition: Partition) -> Grouping {
+  Grouping { links, name_of: partition.name_of }
+}
+
+// The links of a graph of this many nodes, in one direction and in the other.
+spec fn are_both_ways(forward: Rows, backward: Rows, node_count: Int) -> Bool {
+  is_graph(forward)
+    and is_graph(backward)
+    and is_reverse(forward, backward)
+    and forward.row_count() == node_count
 }
 
 // A member of the group links to a node.
@@ -84,16 +92,17 @@ pub inline fn GroupLinks.targets(self, name: Node) -> [Node] {
 // What a batch has written: the size of each of its groups' rows, and their total.
 type Written { sizes: List<u32>, total: Size, self_linked: List<Node> }
 
-pub fn GroupLinks.of(graph: Graph, partition: Partition) -> GroupLinks {
-  proved require partition.name_of.size == graph.forward.row_count()
+// With a graph's two directions swapped, each group's row has its sources in place of its targets.
+pub fn GroupLinks.of(forward: Rows, backward: Rows, partition: Partition) -> GroupLinks {
+  proved require are_both_ways(forward, backward, partition.name_of.size)
   claim never panics
-  claim result.holds(Grouping.of(graph, partition), partition.names)
+  claim result.holds(Grouping.of(forward, partition), partition.names)
 
-  node_count = graph.node_count()
+  node_count = forward.count()
   size = batches.size_for(node_count)
   names = partition.name_numbers.set
-  spec plan = Plan { grouping: Grouping.of(graph, partition), names, size }
-  (spaced, spaced_bounds, written) = write_batches(graph, partition, size)
+  spec plan = Plan { grouping: Grouping.of(forward, partition), names, size }
+  (spaced, spaced_bounds, written) = write_batches(forward, backward, partition, size)
 
   proof totals_fit(written, spaced_bounds, written.size)
   count = total_of(written)
@@ -135,17 +144,20 @@ fn total_of(written: [Written]) -> Size {
 
 // Returns all the rows, where each batch's start, and what each batch has written.
 fn write_batches(
-  graph: Graph,
+  forward: Rows,
+  backward: Rows,
   partition: Partition,
   size: Size,
 ) -> (List<Node>, List<Int>, List<Written>) {
   spec plan = Plan {
-    grouping: Grouping.of(graph, partition),
+    grouping: Grouping.of(forward, partition),
     names: partition.name_numbers.set,
     size,
   }
 
-  proved require partition.name_of.size == graph.forward.row_count() and size > 0 and size % 64 == 0
+  proved require are_both_ways(forward, backward, partition.name_of.size)
+    and size > 0
+    and size % 64 == 0
   proved require partition.name_of.size.ceil_div(size) <= batches.most_batches
   claim never panics
   claim result.1[0] == 0
@@ -154,16 +166,23 @@ fn write_batches(
     and plan.is_written(result.2)
     and plan.is_placed(result.0, result.1, result.2.size)
 
-  node_count = graph.node_count()
-  from_giants = partition.giants.map(giant => targets_of_giant(graph, partition, giant))
+  node_count = forward.count()
+  from_giants = partition.giants.map(giant => targets_of_giant(forward, backward, partition, giant))
   rooms = parallel.filled_by(node_count.ceil_div(size), k => {
-    room_for(graph, partition, from_giants, k * size, min(k * size + size, node_count))
+    room_for(forward, partition, from_giants, k * size, min(k * size + size, node_count))
   })
 
   bounds = batches.bounds_of(rooms)
   var items = List.filled(bounds[bounds.size - 1], u32(0))
   written = parallel.map_parts(edit items, bounds, (k, edit own) => {
-    write_batch(graph, partition, from_giants, k * size, min(k * size + size, node_count), edit own)
+    write_batch(
+      forward,
+      partition,
+      from_giants,
+      k * size,
+      min(k * size + size, node_count),
+      edit own,
+    )
   })
 
   (items, bounds, written)
@@ -187,15 +206,20 @@ fn lone_knots(node_count: Size, written: [Written]) -> NodeSet {
 
 // Most of a giant's links stay inside it. So this never reads them, and has the other nodes look
 // for a link from the giant, in parallel.
-fn targets_of_giant(graph: Graph, partition: Partition, giant: Giant) -> List<Node> {
-  proved require partition.name_of.size == graph.forward.row_count()
+fn targets_of_giant(
+  forward: Rows,
+  backward: Rows,
+  partition: Partition,
+  giant: Giant,
+) -> List<Node> {
+  proved require are_both_ways(forward, backward, partition.name_of.size)
     and is_set_of(giant.nodes, partition.name_of, giant.name)
-  claim result == Grouping.of(graph, partition).targets(giant.name)
+  claim result == Grouping.of(forward, partition).targets(giant.name)
 
-  outside = NodeSet.full(graph.node_count()).without(giant.nodes)
-  linked = probe.linked_to(graph.backward, giant.nodes, outside)
-  spec grouping = Grouping.of(graph, partition)
-  proof giant_leads_there(grouping, graph.backward, giant)
+  outside = NodeSet.full(forward.count()).without(giant.nodes)
+  linked = probe.linked_to(backward, giant.nodes, outside)
+  spec grouping = Grouping.of(forward, partition)
+  proof giant_leads_there(grouping, backward, giant)
   prove every node, name in partition.name_of {
     linked.holds(node) == (name != giant.name and grouping.leads(giant.name, node))
   }
@@ -207,14 +231,12 @@ fn targets_of_giant(graph: Graph, partition: Partition, giant: Giant) -> List<No
 
 // The most that a batch could write, which is all of its groups' links before repeats are dropped.
 simd fn room_for(
-  graph: Graph,
+  forward: Rows,
   partition: Partition,
   from_giants: [List<Node>],
   start: Size,
   end: Size,
 ) -> Size {
-  spec forward = graph.forward
-
   proved require is_batch(forward, partition, from_giants, start, end)
   claim result <= batches.most_size
   claim result == batches.most_size or result >= room_needed(forward, partition, start, end)
@@ -226,7 +248,7 @@ simd fn room_for(
     invariant room == capped(small_sort.width + forward.total_size(names[..k]))
 
     prove has_node(names, name)
-    room = add_room(room, graph.forward.size_of(name))
+    room = add_room(room, forward.size_of(name))
   }
 
   listed = partition.tangle_members
@@ -237,11 +259,11 @@ simd fn room_for(
   for k, member in members {
     invariant room == capped(for_names + renamed_size(forward, partition, members[..k]))
 
-    room = add_room(room, graph.forward.size_of(member) * Int(partition.renamed.has(member)))
+    room = add_room(room, forward.size_of(member) * Int(partition.renamed.has(member)))
   }
 
   spec for_members = for_names + renamed_size(forward, partition, members)
-  spec grouping = Grouping.of(graph, partition)
+  spec grouping = Grouping.of(forward, partition)
   for k, giant in partition.giants {
     invariant room == capped(for_members + giants_size(grouping, partition.giants[..k], start, end))
 
@@ -256,18 +278,18 @@ inline fn add_room(room: Size, more: Size) -> Size { min(room + more, batches.mo
 
 // Writes the rows of the groups whose names are in `start..end`.
 simd fn write_batch(
-  graph: Graph,
+  forward: Rows,
   partition: Partition,
   from_giants: [List<Node>],
   start: Size,
   end: Size,
   edit out: [Node],
 ) -> Written {
-  spec grouping = Grouping.of(graph, partition)
+  spec grouping = Grouping.of(forward, partition)
   spec own_names = partition.name_numbers.set.members_in(start, end)
 
-  proved require is_batch(graph.forward, partition, from_giants, start, end)
-  proved require out.size >= room_needed(graph.forward, partition, start, end)
+  proved require is_batch(forward, partition, from_giants, start, end)
+  proved require out.size >= room_needed(forward, partition, start, end)
   claim result.describes(grouping, own_names)
     and result.total <= out.size
     and out[..result.total] == grouping.rows_of(own_names)
@@ -289,11 +311,11 @@ simd fn write_batch(
       and out[..total] == grouping.rows_of(names[..done])
     invariant are_sizes(grouping, names[..done], sizes)
       and are_lone_knots(grouping, names[..done], self_linked)
-    invariant total <= room_of(graph.forward, partition, names[..done])
+    invariant total <= room_of(forward, partition, names[..done])
 
     spec earlier = out[..total]
     if partition.giants.find_where(giant => giant.name == names[done]) is some(k) {
-      proof rooms_add_up(graph.forward, partition, names, done, done + 1)
+      proof rooms_add_up(forward, partition, names, done, done + 1)
       proof targets_are_few(grouping, names[done])
       out[total..total + from_giants[k].size].copy_from(from_giants[k])
       sizes[done] = u32(from_giants[k].size)
@@ -304,11 +326,11 @@ simd fn write_batch(
       continue
     }
 
-    run = copy_links(graph.forward, partition, names[done..], edit links, edit ends)
+    run = copy_links(forward, partition, names[done..], edit links, edit ends)
     spec copied = links
     rename(partition, edit links[..ends[run - 1]], edit picked)
     proof renaming_finds_groups(grouping, names[done..done + run], copied, links, ends)
-    proof rooms_add_up(graph.forward, partition, names, done, done + run)
+    proof rooms_add_up(forward, partition, names, done, done + run)
 
     total += sort_rows(
       partition,
@@ -318,7 +340,7 @@ simd fn write_batch(
       edit out[total..],
       edit sizes[done..],
       edit self_linked,
-      proof_only(graph.forward),
+      proof_only(forward),
     )
     prove out[..total] == earlier + grouping.rows_of(names[done..done + run])
     prove names[..done + run] == names[..done] + names[done..done + run]

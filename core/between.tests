@@ -1,4 +1,4 @@
-import ./digraph { Link }
+import ./digraph { Graph, Link }
 
 test "a group's links are found in any batch, and under any of its members" {
   // Nodes 3, 300 and 599 are a tangle, which has more links than a run does.
@@ -14,11 +14,15 @@ test "a group's links are found in any batch, and under any of its members" {
   ])
   name_of = List.filled_by(600, node => u32(if node == 300 or node == 599 { 3 } else { node }))
 
-  found = GroupLinks.of(Graph.new(600, links), Partition(name_of, []))
+  (graph, partition) = (Graph.new(600, links), Partition(name_of, []))
+  found = GroupLinks.of(graph.forward, graph.backward, partition)
   expect found.targets(3)
     == List.filled_by(500, k => u32(k)).filter(name => name != 3 and name != 300)
   expect found.targets(255) == [3] and found.targets(256) == [0] and found.targets(598).is_empty()
   expect found.count == 500 and found.self_linked.list() == [256]
+
+  turned = GroupLinks.of(graph.backward, graph.forward, partition)
+  expect turned.targets(3) == [255] and turned.targets(0) == [3, 256] and turned.count == 500
 }
 
 test "wide starts are the same as narrow ones" {

@@ -123,7 +123,7 @@ pub fn Groups.of(graph: Graph) -> Groups {
   names = naming.group_names(graph)
   proof paths.names_are_groups(graph.forward, names)
   partition = Partition(names, graph.all_sources())
-  links = GroupLinks.of(graph, partition)
+  links = GroupLinks.of(graph.forward, graph.backward, partition)
   knots = links.self_linked.union(partition.tangles.set).list()
   groups = Groups { cycles: cycles.example_cycles(graph, partition), partition, knots, links }
   prove groups.is_answer_for(graph)

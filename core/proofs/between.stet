@@ -404,7 +404,8 @@ spec fn is_batch(
   end: Int,
 ) -> Bool {
   grouping = Grouping { links: forward, name_of: partition.name_of }
-  partition.name_of.size == forward.row_count()
+  is_graph(forward)
+    and partition.name_of.size == forward.row_count()
     and 0 <= start < end
     and start % 64 == 0
     and partition.name_numbers.set.is_batch_end(end)

@@ -9,7 +9,7 @@ spec fn all_nodes(graph: Graph) -> [Node] {
   range_list(0, graph.forward.row_count()).map(node => u32(node))
 }
 
-spec fn Groups.grouping(self, graph: Graph) -> Grouping { Grouping.of(graph, @partition) }
+spec fn Groups.grouping(self, graph: Graph) -> Grouping { Grouping.of(graph.forward, @partition) }
 
 spec fn Groups.example(self, name: Int) -> [Node] {
   @cycles.listed(node_set.rank(@partition.tangles.set.words, name))
