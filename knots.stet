@@ -4,6 +4,7 @@ pub module
 
 import ./core/digraph
 import ./core/groups
+import ./core/plan
 
 pub type Node = digraph.Node
 pub type Link = digraph.Link
@@ -11,6 +12,7 @@ pub type Graph = digraph.Graph
 pub type GraphError = digraph.GraphError
 pub type UnknownNode = digraph.UnknownNode
 pub type Groups = groups.Groups
+pub type Plan = plan.Plan
 pub type Walk = digraph.Walk
 
 pub const max_nodes = digraph.max_nodes

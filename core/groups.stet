@@ -14,7 +14,12 @@ part proofs/groups
 //
 // A method that takes a node answers for that node's group, so it takes a group's name or any other
 // member. Like an index into a list, a node that isn't in the graph causes a panic.
-pub type Groups { partition: Partition, cycles: Rows, knots: List<Node>, links: GroupLinks }
+pub type Groups {
+  internal readonly partition: Partition,
+  cycles: Rows,
+  knots: List<Node>,
+  links: GroupLinks,
+}
 
 spec fn Groups.answers_for(self, node: Node) -> Bool {
   @group_of(node) returns _

@@ -1,11 +1,15 @@
 // Compares the package with the plain version, on graphs that are cut into many batches.
-import knots { Graph, Groups, Link }
+import knots { Graph, Groups, Link, Plan }
 import random
 import ../test/support/plain
+import ../test/support/plain_plan
 import ../test/support/shapes { Shape }
 
 fn mistake_on(node_count: Size, links: [Link]) -> Text? {
-  plain.first_mistake(node_count, links, Groups.of(Graph.new(node_count, links)))
+  graph = Graph.new(node_count, links)
+  groups = Groups.of(graph)
+  plain.first_mistake(node_count, links, groups)
+    else plain_plan.first_mistake(node_count, links, groups, Plan.of(graph, groups))
 }
 
 test "each shape gets the plain version's answer" {
