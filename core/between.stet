@@ -82,12 +82,24 @@ pub spec fn GroupLinks.listed(self, name: Int) -> [Node] {
 pub inline fn GroupLinks.targets(self, name: Node) -> [Node] {
   claim result == @listed(name)
 
-  row = @rows.row(Int(name) + (Int(name) >> @batch_bits))
+  row = @rows.row(@row_of(name))
 
   // Callers mostly read the groups in order.
   row.prefetch(256)
   row
 }
+
+// Replaces what `out` has with the targets of a few groups, end to end. All of their rows are asked
+// for before any is read, so that the waits for memory overlap.
+pub fn GroupLinks.copy_targets(self, names: [Node], edit out: List<Node>) {
+  for name in names { @rows.starts.prefetch(@row_of(name)) }
+  for name in names { @rows.items.prefetch(@rows.starts.at(@row_of(name))) }
+
+  out.clear()
+  for name in names { out.extend(@rows.row(@row_of(name))) }
+}
+
+inline fn GroupLinks.row_of(self, name: Node) -> Int { Int(name) + (Int(name) >> @batch_bits) }
 
 // What a batch has written: the size of each of its groups' rows, and their total.
 type Written { sizes: List<u32>, total: Size, self_linked: List<Node> }

@@ -1,14 +1,18 @@
 // The order to work through a graph's groups in, and what to redo after a change.
+import parallel
 import ./between { GroupLinks }
-import ./digraph { Graph, Node }
+import ./digraph { Graph, Link, Node }
 import ./groups { Groups }
+import ./heights { Height }
+import ./link_sort
+import ./rows { Rows }
 
 // A plan for working through a graph's groups, where a link from a to b means that a needs b. It
 // keeps all that it needs, so it can outlive the graph and its groups.
 //
 // A method that takes a node answers for that node's group, so it takes a group's name or any other
 // member. Like an index into a list, a node or a level that doesn't exist causes a panic.
-pub type Plan { name_of: List<Node>, backward: GroupLinks }
+pub type Plan { name_of: List<Node>, backward: GroupLinks, heights: List<Height>, levels: Rows }
 
 // Makes the plan for a graph. `groups` has to be that graph's own.
 pub fn Plan.of(graph: Graph, groups: Groups) -> Plan {
@@ -16,8 +20,45 @@ pub fn Plan.of(graph: Graph, groups: Groups) -> Plan {
   if partition.name_of.size != graph.node_count() { panic("these groups are another graph's") }
 
   backward = GroupLinks.of(graph.backward, graph.forward, partition)
-  Plan { name_of: partition.name_of, backward }
+  if backward.count != groups.link_count() { panic("these groups are another graph's") }
+
+  found = heights.heights_of(groups, backward)
+  levels = sort_by_level(partition.names, found)
+  Plan { name_of: partition.name_of, backward, heights: found, levels }
 }
+
+// Returns a row for each level, which has its groups' names.
+fn sort_by_level(names: [Node], found: [Height]) -> Rows {
+  places = parallel.map(names, name => Link { from: found[name].level, to: name })
+  var level_count = 0
+  for place in places { level_count = max(level_count, Int(place.from) + 1) }
+  link_sort.by_from(places, level_count, found.size)
+}
+
+// The level of a node's group. It's 0 if the group has no targets, and otherwise one more than the
+// highest level among its targets.
+pub fn Plan.level_of(self, node: Node) -> Size { @heights[@name_of[node]].level }
+
+// The number of levels, which is 0 for a graph with no nodes.
+pub fn Plan.level_count(self) -> Size { @levels.count() }
+
+// The names of the groups on a level, lowest first. None of them needs another.
+pub fn Plan.groups_on(self, level: Int) -> [Node] { @levels.row(level) }
+
+// The working order, which has every group's name once: by level from 0 up, and then by name.
+pub fn Plan.order(self) -> [Node] { @levels.items }
 
 // The names of the other groups that link to a node's group, lowest first and each once.
 pub fn Plan.sources(self, node: Node) -> [Node] { @backward.targets(@name_of[node]) }
+
+// Why a node's group waits so long: a longest chain of groups from it down to level 0, with both
+// ends. Each step goes to the lowest-named target that's exactly one level lower.
+pub fn Plan.chain(self, node: Node) -> List<Node> {
+  var name = @name_of[node], chain: List<Node> = [name]
+  for _ in 0..@heights[name].level {
+    name = @heights[name].next
+    chain.push(name)
+  }
+
+  chain
+}

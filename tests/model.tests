@@ -1,6 +1,7 @@
 // Compares the package with the spec's own words, on graphs small enough to try every pair of
 // nodes.
-import knots { Graph, Groups, Link, Node }
+import knots { Graph, Groups, Link, Node, Plan }
+import ../test/support/plain_plan
 
 // Whether each node can reach each other one, in any number of steps, including none.
 fn reach_table(node_count: Int, links: [Link]) -> List<List<Bool>> {
@@ -45,8 +46,14 @@ fn expect_no_cycles_between(node_count: Int, groups: Groups) {
   expect not links.any(link => reaches[link.to][link.from])
 }
 
+// Nothing is built twice, or before something that it needs.
+fn expect_needs_first(reaches: [List<Bool>], order: [Node]) {
+  for k, name in order { expect not order[k + 1..].any(later => reaches[name][later]) }
+}
+
 fn expect_the_spec(node_count: Int, links: [Link]) {
-  groups = Groups.of(Graph.new(node_count, links))
+  graph = Graph.new(node_count, links)
+  groups = Groups.of(graph)
   reaches = reach_table(node_count, links)
   nodes = List.filled_by(node_count, node => u32(node))
   mutual = nodes.map(node => nodes.filter(other => reaches[node][other] and reaches[other][node]))
@@ -67,6 +74,10 @@ fn expect_the_spec(node_count: Int, links: [Link]) {
 
   expect groups.knots() == groups.names()
     .filter(name => links.any(link => link.from == name and reaches[link.to][name]))
+
+  plan = Plan.of(graph, groups)
+  expect plain_plan.first_mistake(node_count, links, groups, plan) is none
+  expect_needs_first(reaches, plan.order())
 }
 
 test "every graph of up to three nodes meets the spec" {

@@ -25,18 +25,51 @@ fn panics(run: fn()) -> Bool {
   false
 }
 
+test "the working order is by level, and then by name" {
+  plan = sample_plan(each(false, true))
+  expect plan.level_count() == 4 and plan.groups_on(0) == [2, 6, 9] and plan.groups_on(1) == [5, 7]
+  expect plan.groups_on(2) == [1] and plan.groups_on(3) == [0]
+  expect plan.order() == [2, 6, 9, 5, 7, 1, 0]
+  expect plan.level_of(8) == 1 and plan.level_of(4) == 2
+}
+
+test "a chain takes the lowest-named target on the level below" {
+  plan = sample_plan(each(false, true))
+  expect plan.chain(0) == [0, 1, 5, 2] and plan.chain(4) == [1, 5, 2] and plan.chain(6) == [6]
+}
+
 test "a group's sources are the other groups that link to it" {
   plan = sample_plan(each(false, true))
   expect plan.sources(2) == [0, 1, 5, 7] and plan.sources(8) == [1] and plan.sources(6) == [5]
   expect plan.sources(0).is_empty() and plan.sources(9).is_empty()
 }
 
+test "a graph with no nodes has no levels" {
+  plan = plan_of(0, [])
+  expect plan.level_count() == 0 and plan.order().is_empty()
+  expect panics(() => { _ = plan.groups_on(0) })
+}
+
+test "a level that doesn't exist causes a panic" {
+  (plan, level) = (sample_plan(false), each(4, -1, 1 << 32, Int.max_value()))
+  expect panics(() => { _ = plan.groups_on(level) })
+}
+
 test "a node that doesn't exist causes a panic" {
   (plan, node) = (sample_plan(false), each(u32(10), 0xffff_ffff))
   expect panics(() => { _ = plan.sources(node) })
+  expect panics(() => { _ = plan.level_of(node) })
+  expect panics(() => { _ = plan.chain(node) })
 }
 
 test "so do the groups of a graph with another number of nodes" {
   (graph, groups) = (Graph.new(3, []), Groups.of(Graph.new(each(2, 4), [])))
+  expect panics(() => { _ = Plan.of(graph, groups) })
+}
+
+test "and groups that were found before a link was added, dropped or turned round" {
+  groups = Groups.of(Graph.new(3, links_of([(0, 1), (1, 2)])))
+  pairs = each(List<(Node, Node)>.filled(1, (0, 1)), [(0, 1), (1, 2), (2, 0)], [(0, 1), (2, 1)])
+  graph = Graph.new(3, links_of(pairs))
   expect panics(() => { _ = Plan.of(graph, groups) })
 }

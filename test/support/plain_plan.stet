@@ -1,15 +1,23 @@
 // A plain version of a plan, in the ticket's own words. It takes the groups as given, since
 // plain.stet checks those, and works the rest out from the list of links.
 import knots { Groups, Link, Node, Plan }
+import random
 
 // Says how the package's plan differs from the plain one, or returns none if they agree.
 pub fn first_mistake(node_count: Size, links: [Link], groups: Groups, plan: Plan) -> Text? {
   model = Model(node_count, links, groups)
   model.mistake_in_sources(plan)
+    else model.mistake_in_levels(plan)
+    else model.mistake_in_chains(plan)
 }
 
 // A group's targets and sources are under its name, lowest first.
-type Model { name_of: List<Node>, targets: List<List<Node>>, sources: List<List<Node>> }
+type Model {
+  name_of: List<Node>,
+  targets: List<List<Node>>,
+  sources: List<List<Node>>,
+  levels: List<Int>,
+}
 
 fn Model.new(node_count: Size, links: [Link], groups: Groups) -> Model {
   name_of = List.filled_by(node_count, node => groups.group_of(u32(node)))
@@ -25,7 +33,75 @@ fn Model.new(node_count: Size, links: [Link], groups: Groups) -> Model {
     sources[target].push(source)
   }
 
-  Model { name_of, targets, sources }
+  Model { name_of, levels: levels_of(targets), targets, sources }
+}
+
+// A depth-first search, which comes back to a group once its targets have their levels.
+fn levels_of(targets: [List<Node>]) -> List<Int> {
+  var levels = List.filled(targets.size, -1)
+  var stack = List.filled_by(targets.size, node => u32(node))
+  while stack.last() is some(name) {
+    waiting = if levels[name] < 0 { targets[name].filter(target => levels[target] < 0) } else { [] }
+    if not waiting.is_empty() {
+      stack.extend(waiting)
+      continue
+    }
+
+    if levels[name] < 0 {
+      levels[name] = 1 + (targets[name].map(target => levels[target]).max() else -1)
+    }
+
+    _ = stack.pop()
+  }
+
+  levels
+}
+
+fn Model.in_working_order(self, names: [Node]) -> List<Node> {
+  names.sorted_by(name => (@levels[name], name))
+}
+
+fn Model.mistake_in_levels(self, plan: Plan) -> Text? {
+  for node, name in @name_of {
+    if plan.level_of(u32(node)) != @levels[name] { return "node {node} is on the wrong level" }
+  }
+
+  order = @in_working_order(Set.of(@name_of).keys())
+  if plan.order() != order { return "the working order is wrong" }
+
+  levels = order.chunks_by(name => @levels[name]).list()
+  if plan.level_count() != levels.size { return "the count of levels is wrong" }
+  for level, names in levels {
+    if plan.groups_on(level) != names { return "level {level} has the wrong groups" }
+  }
+
+  none
+}
+
+// All of a deep graph's chains would take quadratic time, so this stops after a few for each node.
+fn Model.mistake_in_chains(self, plan: Plan) -> Text? {
+  next = List.filled_by(@name_of.size, name => {
+    @targets[name].filter(target => @levels[target] == @levels[name] - 1).min()
+  })
+
+  var steps_left = 1000 + 2 * @name_of.size
+  for node in spread(@name_of.size) {
+    var chain: List<Node> = [@name_of[node]]
+    while next[chain[chain.size - 1]] is some(target) { chain.push(target) }
+    if plan.chain(node) != chain { return "node {node} has the wrong chain" }
+
+    steps_left -= chain.size
+    if steps_left < 0 { break }
+  }
+
+  none
+}
+
+// Every node, in an order whose first few are from all over the graph.
+fn spread(node_count: Size) -> List<Node> {
+  var nodes = List.filled_by(node_count, node => u32(node)), rng = random.new(1)
+  rng.shuffle(edit nodes)
+  nodes
 }
 
 fn Model.mistake_in_sources(self, plan: Plan) -> Text? {
