@@ -1,6 +1,7 @@
 // The order to work through a graph's groups in, and what to redo after a change.
 import parallel
 import ./between { GroupLinks }
+import ./crossings { Crossings }
 import ./digraph { Graph, Link, Node }
 import ./groups { Groups }
 import ./heights { Height }
@@ -12,7 +13,13 @@ import ./rows { Rows }
 //
 // A method that takes a node answers for that node's group, so it takes a group's name or any other
 // member. Like an index into a list, a node or a level that doesn't exist causes a panic.
-pub type Plan { name_of: List<Node>, backward: GroupLinks, heights: List<Height>, levels: Rows }
+pub type Plan {
+  name_of: List<Node>,
+  backward: GroupLinks,
+  heights: List<Height>,
+  levels: Rows,
+  crossings: Crossings,
+}
 
 // Makes the plan for a graph. `groups` has to be that graph's own.
 pub fn Plan.of(graph: Graph, groups: Groups) -> Plan {
@@ -22,9 +29,13 @@ pub fn Plan.of(graph: Graph, groups: Groups) -> Plan {
   backward = GroupLinks.of(graph.backward, graph.forward, partition)
   if backward.count != groups.link_count() { panic("these groups are another graph's") }
 
-  found = heights.heights_of(groups, backward)
+  // Proposing the levels takes one thread, so the others have a job to do meanwhile.
+  (found, crossed) = parallel.both_complete(
+    () => heights.heights_of(groups, backward),
+    () => Crossings.of(graph, partition),
+  )
   levels = sort_by_level(partition.names, found)
-  Plan { name_of: partition.name_of, backward, heights: found, levels }
+  Plan { name_of: partition.name_of, backward, heights: found, levels, crossings: crossed }
 }
 
 // Returns a row for each level, which has its groups' names.
@@ -61,4 +72,17 @@ pub fn Plan.chain(self, node: Node) -> List<Node> {
   }
 
   chain
+}
+
+// One of the graph's own links that leads from one node's group to another's. Of several, it's the
+// one that starts at the lowest node, and of those, the one that ends at the lowest. It's none if
+// no link joins the groups directly in that direction, or if the nodes share a group.
+pub fn Plan.link_behind(self, from: Node, to: Node) -> Link? {
+  (source, target) = (@name_of[from], @name_of[to])
+  if @crossings.lowest(source, target) is some(link) { return link }
+
+  // Any other link between groups joins two lone nodes.
+  sources = @backward.targets(target)
+  if sources.get(sources.partition_point(name => name < source)) != source { return none }
+  Link { from: source, to: target }
 }

@@ -44,6 +44,20 @@ test "a group's sources are the other groups that link to it" {
   expect plan.sources(0).is_empty() and plan.sources(9).is_empty()
 }
 
+test "the link behind a step is the lowest of my own" {
+  plan = sample_plan(each(false, true))
+  expect plan.link_behind(1, 5) == Link { from: 3, to: 8 }
+  expect plan.link_behind(4, 8) == Link { from: 3, to: 8 }
+  expect plan.link_behind(0, 1) == Link { from: 0, to: 3 }
+  expect plan.link_behind(7, 2) == Link { from: 7, to: 2 }
+}
+
+test "there's none against a link, along a longer path, or inside a group" {
+  plan = sample_plan(each(false, true))
+  expect plan.link_behind(5, 1) is none and plan.link_behind(0, 5) is none
+  expect plan.link_behind(1, 4) is none and plan.link_behind(6, 6) is none
+}
+
 test "a graph with no nodes has no levels" {
   plan = plan_of(0, [])
   expect plan.level_count() == 0 and plan.order().is_empty()
@@ -60,6 +74,9 @@ test "a node that doesn't exist causes a panic" {
   expect panics(() => { _ = plan.sources(node) })
   expect panics(() => { _ = plan.level_of(node) })
   expect panics(() => { _ = plan.chain(node) })
+  expect panics(() => { _ = plan.link_behind(node, 0) })
+  expect panics(() => { _ = plan.link_behind(9, node) })
+  expect panics(() => { _ = plan.link_behind(node, node) })
 }
 
 test "so do the groups of a graph with another number of nodes" {

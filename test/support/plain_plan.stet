@@ -9,6 +9,7 @@ pub fn first_mistake(node_count: Size, links: [Link], groups: Groups, plan: Plan
   model.mistake_in_sources(plan)
     else model.mistake_in_levels(plan)
     else model.mistake_in_chains(plan)
+    else model.mistake_in_links_behind(links, plan)
 }
 
 // A group's targets and sources are under its name, lowest first.
@@ -92,6 +93,30 @@ fn Model.mistake_in_chains(self, plan: Plan) -> Text? {
 
     steps_left -= chain.size
     if steps_left < 0 { break }
+  }
+
+  none
+}
+
+// Asks about the ends of each link, both ways round, and about other pairs, which are all of them
+// in a small graph.
+fn Model.mistake_in_links_behind(self, links: [Link], plan: Plan) -> Text? {
+  var lowest = Map<(Node, Node), (Node, Node)>()
+  for link in links {
+    step = (@name_of[link.from], @name_of[link.to])
+    ends = (link.from, link.to)
+    if step.0 != step.1 and ends <= (lowest.get(step) else ends) { lowest[step] = ends }
+  }
+
+  nodes = spread(@name_of.size).first_items(16).list()
+  others = nodes.flat_map(from => nodes.map(to => Link { from, to }))
+  for link in links + others {
+    for (from, to) in [(link.from, link.to), (link.to, link.from)] {
+      found = plan.link_behind(from, to).map(behind => (behind.from, behind.to))
+      if found != lowest.get((@name_of[from], @name_of[to])) {
+        return "the wrong link is behind ({from}, {to})"
+      }
+    }
   }
 
   none
