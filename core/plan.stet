@@ -1,5 +1,7 @@
 // The order to work through a graph's groups in, and what to redo after a change.
 import parallel
+import sorted/numbers
+import ./affected
 import ./between { GroupLinks }
 import ./crossings { Crossings }
 import ./digraph { Graph, Link, Node }
@@ -19,6 +21,15 @@ pub type Plan {
   heights: List<Height>,
   levels: Rows,
   crossings: Crossings,
+}
+
+// The changed node at this position in the list isn't in the graph.
+pub data UnknownChange { position: Int, node: Node }
+
+UnknownChange is Shown {
+  fn text(self) -> Text {
+    "change {@position} names node {@node}, which isn't in the graph"
+  }
 }
 
 // Makes the plan for a graph. `groups` has to be that graph's own.
@@ -85,4 +96,22 @@ pub fn Plan.link_behind(self, from: Node, to: Node) -> Link? {
   sources = @backward.targets(target)
   if sources.get(sources.partition_point(name => name < source)) != source { return none }
   Link { from: source, to: target }
+}
+
+// What to redo after a change: the name of every group that holds a changed node or can reach one,
+// each once, in working order. The nodes may come in any order, or be repeated. If several aren't
+// in the graph, the failure names the first.
+pub fn Plan.redo(self, changed: [Node]) -> List<Node> fails UnknownChange {
+  if changed.find_where(node => node >= @name_of.size) is some(position) {
+    fail UnknownChange { position, node: changed[position] }
+  }
+
+  names = affected.groups_reaching(changed.map(node => @name_of[node]), @backward, @name_of.size)
+  in_working_order(names, @heights)
+}
+
+fn in_working_order(names: [Node], found: [Height]) -> List<Node> {
+  var keys = names.map(name => (u64(found[name].level) << 32) + u64(name))
+  numbers.sort_u64s(edit keys)
+  keys.map(key => u32.wrap(key))
 }

@@ -78,6 +78,13 @@ fn expect_the_spec(node_count: Int, links: [Link]) {
   plan = Plan.of(graph, groups)
   expect plain_plan.first_mistake(node_count, links, groups, plan) is none
   expect_needs_first(reaches, plan.order())
+  for node in nodes {
+    changed: List<Node> = [node, nodes[(2 * node + 1) % node_count]]
+    listed = plan.redo(changed)
+    expect listed.sorted()
+      == groups.names().filter(name => changed.any(other => reaches[name][other]))
+    expect_needs_first(reaches, listed)
+  }
 }
 
 test "every graph of up to three nodes meets the spec" {

@@ -1,5 +1,5 @@
 // Plans for a few graphs whose answers are known.
-import knots { Graph, Groups, Link, Node, Plan }
+import knots { Graph, Groups, Link, Node, Plan, UnknownChange }
 import sim
 import tasks
 
@@ -58,10 +58,28 @@ test "there's none against a link, along a longer path, or inside a group" {
   expect plan.link_behind(1, 4) is none and plan.link_behind(6, 6) is none
 }
 
+test "a list to redo has the changed groups and all that need them, in working order" {
+  plan = sample_plan(each(false, true))
+  expect plan.redo([6]) == [6, 5, 1, 0] and plan.redo([4, 7, 4]) == [7, 1, 0]
+  expect plan.redo([0, 9]) == [9, 0] and plan.redo([2]) == [2, 5, 7, 1, 0]
+  expect plan.redo([]).is_empty()
+}
+
+test "the first changed node that doesn't exist is refused, and leaves no trace" {
+  plan = sample_plan(each(false, true))
+  expect plan.redo([2, 12, 10]) fails UnknownChange { position: 1, node: 12 }
+  expect plan.redo([10]) fails UnknownChange { position: 0, node: 10 }
+  expect plan.redo([6]) == [6, 5, 1, 0]
+  expect "{UnknownChange { position: 1, node: 12 }}"
+    == "change 1 names node 12, which isn't in the graph"
+}
+
 test "a graph with no nodes has no levels" {
   plan = plan_of(0, [])
   expect plan.level_count() == 0 and plan.order().is_empty()
   expect panics(() => { _ = plan.groups_on(0) })
+  expect plan.redo([]).is_empty()
+  expect plan.redo([0]) fails UnknownChange { position: 0, node: 0 }
 }
 
 test "a level that doesn't exist causes a panic" {

@@ -10,6 +10,7 @@ pub fn first_mistake(node_count: Size, links: [Link], groups: Groups, plan: Plan
     else model.mistake_in_levels(plan)
     else model.mistake_in_chains(plan)
     else model.mistake_in_links_behind(links, plan)
+    else model.mistake_in_redoing(plan)
 }
 
 // A group's targets and sources are under its name, lowest first.
@@ -117,6 +118,31 @@ fn Model.mistake_in_links_behind(self, links: [Link], plan: Plan) -> Text? {
         return "the wrong link is behind ({from}, {to})"
       }
     }
+  }
+
+  none
+}
+
+// Changes a few nodes at a time, some of them twice, and stops after a few passes' worth of work.
+fn Model.mistake_in_redoing(self, plan: Plan) -> Text? {
+  nodes = spread(@name_of.size)
+  var work_left = 1000 + 2 * @name_of.size
+  for k, node in nodes {
+    changed = nodes[k..].first_items(k % 3).list() + [node]
+    var found = Set.of(changed.map(each => @name_of[each])), done = 0
+    while done < found.size {
+      name = found.key_at(done)
+      work_left -= 1 + @sources[name].size
+      found.extend(@sources[name])
+      done += 1
+    }
+
+    listed = plan.redo(changed) catch e { return "{e}" }
+    if listed != @in_working_order(found.keys()) {
+      return "the list to redo for {changed} is wrong"
+    }
+
+    if work_left < 0 { break }
   }
 
   none
