@@ -1,9 +1,11 @@
-// Prints a hash of the whole answer for each shape, so that a script can compare thread counts.
+// Prints a hash of the whole answer for each shape, and one of its plan, so that a script can
+// compare thread counts.
 //
 // The arguments are "hash" or "check", a number of nodes, and any shapes to use in place of all of
 // them. "check" also compares each answer with the plain version's.
-import knots { Graph, Groups, Node }
+import knots { Graph, Groups, Link, Node, Plan }
 import ./plain
+import ./plain_plan
 import ./shapes { Shape }
 
 fn mix(hash: u64, nodes: [Node]) -> u64 {
@@ -25,6 +27,29 @@ fn fingerprint(node_count: Size, groups: Groups) -> u64 {
   hash
 }
 
+// The chains and the lists to redo may each be as long as the graph, so there are only a few.
+fn plan_fingerprint(node_count: Size, groups: Groups, plan: Plan) -> u64 {
+  var hash = mix(0, plan.order())
+  for name in groups.names() {
+    hash = mix(mix(hash, [u32(plan.level_of(name))]), plan.sources(name))
+    for target in groups.targets(name) {
+      link = plan.link_behind(name, target) else panic("each step has a link behind it")
+      hash = mix(hash, [link.from, link.to])
+    }
+  }
+
+  for node in 0..node_count by node_count / 4 {
+    hash = mix(mix(hash, plan.chain(u32(node))), plan.redo([u32(node)]))
+  }
+
+  hash
+}
+
+fn first_mistake(node_count: Size, links: [Link], groups: Groups, plan: Plan) -> Text? {
+  plain.first_mistake(node_count, links, groups)
+    else plain_plan.first_mistake(node_count, links, groups, plan)
+}
+
 fn main() -> u8 {
   args = Env.args()
   [mode, count, ..] = args else return 2
@@ -39,13 +64,16 @@ fn main() -> u8 {
         shape.links(node_count, 7)
       }
 
-      groups = Groups.of(Graph.new(node_count, links))
-      if should_check and plain.first_mistake(node_count, links, groups) is some(mistake) {
+      graph = Graph.new(node_count, links)
+      groups = Groups.of(graph)
+      plan = Plan.of(graph, groups)
+      if should_check and first_mistake(node_count, links, groups, plan) is some(mistake) {
         Log.line("{shape}, with is_shuffled = {is_shuffled}: {mistake}")
         return 1
       }
 
-      Console.print("{shape} {is_shuffled} {fingerprint(node_count, groups).hex(16)}")
+      hashes = [fingerprint(node_count, groups), plan_fingerprint(node_count, groups, plan)]
+      Console.print("{shape} {is_shuffled} {hashes[0].hex(16)} {hashes[1].hex(16)}")
     }
   }
 

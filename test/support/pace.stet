@@ -2,10 +2,11 @@
 //
 // The arguments are a number of nodes, and then "shapes" or the name of an edge. Run it with
 // STET_CORES=1, since it counts one thread's processor time, which a busy machine changes little.
-import knots { Graph, Groups, Link }
+import knots { Graph, Groups, Link, Plan }
 import unix { Process }
 import ./edges { Edge }
 import ./plain
+import ./plain_plan
 import ./shapes { Shape }
 
 // The yardstick is what the plain version takes for each node and link of a shuffled ring, where
@@ -33,16 +34,47 @@ fn yardstick_for(node_count: Size) -> Int {
   (Process.read_clock(:thread) - start) / (node_count + links.size)
 }
 
+// Finding the groups has a limit of its own, and so does making a plan and asking it everything.
 fn Pace.check(edit self, title: Str, links: [Link]) {
+  node_count = @node_count
+  (graph, groups) = @run_in_time(title, links.size, () => {
+    built = Graph.new(node_count, links) catch _ { panic("a shape's links are in range") }
+    found = Groups.of(built)
+    (built, found)
+  })
+
+  if plain.first_mistake(node_count, links, groups) is some(why) { fail Failure { title, why } }
+
+  plan = @run_in_time("{title}, planned", links.size, () => plan_and_ask(graph, groups))
+  if plain_plan.first_mistake(node_count, links, groups, plan) is some(why) {
+    fail Failure { title, why }
+  }
+}
+
+// Asks for the link behind every step, the longest chain, and all that depends on level 0.
+fn plan_and_ask(graph: Graph, groups: Groups) -> Plan {
+  plan = Plan.of(graph, groups)
+  for name in groups.names() {
+    for target in groups.targets(name) {
+      if plan.link_behind(name, target) is none { panic("each step has a link behind it") }
+    }
+  }
+
+  top = plan.groups_on(plan.level_count() - 1)[0]
+  if plan.chain(top).size != plan.level_count() { panic("a chain has a group on each level") }
+  listed = plan.redo(plan.groups_on(0)) catch _ { panic("a level's groups are in the graph") }
+  if listed != plan.order() { panic("every group is on level 0, or needs one that is") }
+  plan
+}
+
+fn Pace.run_in_time<T>(edit self, title: Str, link_count: Size, run: fn() -> T) -> T {
   for _ in 0..tries {
     start = Process.read_clock(:thread)
-    groups = Groups.of(Graph.new(@node_count, links))
-    time = (Process.read_clock(:thread) - start) / (@node_count + links.size)
-    if plain.first_mistake(@node_count, links, groups) is some(why) { fail Failure { title, why } }
-
+    answer = run()
+    time = (Process.read_clock(:thread) - start) / (@node_count + link_count)
     if time <= most_yardsticks * @yardstick {
       if time > @slowest { (@slowest, @slowest_title) = (time, title) }
-      return
+      return answer
     }
 
     // The machine may have slowed down.

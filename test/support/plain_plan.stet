@@ -99,19 +99,20 @@ fn Model.mistake_in_chains(self, plan: Plan) -> Text? {
   none
 }
 
-// Asks about the ends of each link, both ways round, and about other pairs, which are all of them
-// in a small graph.
+// Asks about the ends of each link between groups, both ways round, and about other pairs, which
+// are all of them in a small graph.
 fn Model.mistake_in_links_behind(self, links: [Link], plan: Plan) -> Text? {
+  between = links.filter(link => @name_of[link.from] != @name_of[link.to])
   var lowest = Map<(Node, Node), (Node, Node)>()
-  for link in links {
+  for link in between {
     step = (@name_of[link.from], @name_of[link.to])
     ends = (link.from, link.to)
-    if step.0 != step.1 and ends <= (lowest.get(step) else ends) { lowest[step] = ends }
+    if ends <= (lowest.get(step) else ends) { lowest[step] = ends }
   }
 
   nodes = spread(@name_of.size).first_items(16).list()
   others = nodes.flat_map(from => nodes.map(to => Link { from, to }))
-  for link in links + others {
+  for link in between + others {
     for (from, to) in [(link.from, link.to), (link.to, link.from)] {
       found = plan.link_behind(from, to).map(behind => (behind.from, behind.to))
       if found != lowest.get((@name_of[from], @name_of[to])) {
