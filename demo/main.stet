@@ -1,5 +1,5 @@
-// Finds the import cycles among a program's modules, and shows what depends on what.
-import knots { Graph, Groups, Link, Node }
+// Finds the import cycles among a program's modules, shows what depends on what, and plans a build.
+import knots { Graph, Groups, Link, Node, Plan }
 
 const imports: List<(Text, Text)> = [
   ("app", "orders"),
@@ -29,7 +29,8 @@ fn main() {
   }
 
   modules = numbers.keys()
-  groups = Groups.of(Graph.new(modules.size, links))
+  graph = Graph.new(modules.size, links)
+  groups = Groups.of(graph)
 
   for knot in groups.knots() {
     steps = groups.cycle(knot).map(node => modules[node])
@@ -41,6 +42,24 @@ fn main() {
       Console.print("{describe(groups, modules, name)} needs {describe(groups, modules, target)}")
     }
   }
+
+  plan = Plan.of(graph, groups)
+  for level in 0..plan.level_count() {
+    Console.print("level {level}: {describe_all(groups, modules, plan.groups_on(level))}")
+  }
+
+  chain = plan.chain(numbers["app"])
+  for k in 1..chain.size {
+    link = plan.link_behind(chain[k - 1], chain[k]) else panic("a chain follows links")
+    Console.print("app waits because {modules[link.from]} imports {modules[link.to]}")
+  }
+
+  stale = plan.redo([numbers["cache"]])
+  Console.print("if cache changes, redo {describe_all(groups, modules, stale)}")
+}
+
+fn describe_all(groups: Groups, modules: [Text], names: [Node]) -> Text {
+  names.map(name => describe(groups, modules, name)).join(" ")
 }
 
 fn describe(groups: Groups, modules: [Text], name: Node) -> Text {
