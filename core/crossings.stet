@@ -13,7 +13,12 @@ data Crossing { source: Node, target: Node, link: Link }
 
 // There's a list for each batch of `1 << batch_bits` nodes, which has the crossings whose sources
 // are in that batch. It's sorted by source and then target, and has one for each such pair.
-pub type Crossings { lists: List<List<Crossing>>, batch_bits: Int where 0 <= it <= 48 }
+pub type Crossings {
+  // All the members of the tangles.
+  tangled: NodeSet,
+  lists: List<List<Crossing>>,
+  batch_bits: Int where 0 <= it <= 48,
+}
 
 pub fn Crossings.of(graph: Graph, partition: Partition) -> Crossings {
   tangled = NodeSet.matching(partition.name_of, (_, name) => partition.tangles.set.has(name))
@@ -21,10 +26,15 @@ pub fn Crossings.of(graph: Graph, partition: Partition) -> Crossings {
     graph.node_count(),
     (start, end) => list_batch(graph, partition, tangled, start, end),
   )
-  Crossings { lists, batch_bits: batches.bits_for(graph.node_count()) }
+  Crossings { tangled, lists, batch_bits: batches.bits_for(graph.node_count()) }
 }
 
-// The lowest link from one group to another, if there is one and either group is a tangle.
+// Whether any links between these nodes' groups are kept here.
+pub inline fn Crossings.covers(self, from: Node, to: Node) -> Bool {
+  @tangled.has(from) or @tangled.has(to)
+}
+
+// The lowest link from one group to another, if they're covered and there is one.
 pub fn Crossings.lowest(self, source: Node, target: Node) -> Link? {
   list = @lists[Int(source) >> @batch_bits]
   found = try list.get(
@@ -33,7 +43,6 @@ pub fn Crossings.lowest(self, source: Node, target: Node) -> Link? {
   if found.source == source and found.target == target { found.link } else { none }
 }
 
-// `tangled` has all the members of the tangles.
 fn list_batch(
   graph: Graph,
   partition: Partition,

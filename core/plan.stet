@@ -89,13 +89,13 @@ pub fn Plan.chain(self, node: Node) -> List<Node> {
 // one that starts at the lowest node, and of those, the one that ends at the lowest. It's none if
 // no link joins the groups directly in that direction, or if the nodes share a group.
 pub fn Plan.link_behind(self, from: Node, to: Node) -> Link? {
-  (source, target) = (@name_of[from], @name_of[to])
-  if @crossings.lowest(source, target) is some(link) { return link }
+  if max(from, to) >= @name_of.size { panic("that node isn't in the graph") }
+  if @crossings.covers(from, to) { return @crossings.lowest(@name_of[from], @name_of[to]) }
 
-  // Any other link between groups joins two lone nodes.
-  sources = @backward.targets(target)
-  if sources.get(sources.partition_point(name => name < source)) != source { return none }
-  Link { from: source, to: target }
+  // They're both lone nodes, and so are their groups' names.
+  sources = @backward.targets(to)
+  if sources.get(sources.partition_point(name => name < from)) != from { return none }
+  Link { from, to }
 }
 
 // What to redo after a change: the name of every group that holds a changed node or can reach one,
