@@ -74,6 +74,10 @@ pub spec fn GroupLinks.holds(self, grouping: Grouping, names: [Node]) -> Bool {
     }
 }
 
+pub spec fn GroupLinks.has_row(self, name: Int) -> Bool {
+  @rows.has_row(name + (name >> @batch_bits))
+}
+
 pub spec fn GroupLinks.listed(self, name: Int) -> [Node] {
   @rows.listed(name + (name >> @batch_bits))
 }

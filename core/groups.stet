@@ -18,7 +18,7 @@ pub type Groups {
   internal readonly partition: Partition,
   cycles: Rows,
   knots: List<Node>,
-  links: GroupLinks,
+  internal readonly links: GroupLinks,
 }
 
 spec fn Groups.answers_for(self, node: Node) -> Bool {
@@ -35,6 +35,9 @@ pub fn Groups.of(graph: Graph) -> Groups {
 
   claim never panics
   claim terminates
+
+  // This is what a plan asks of its groups.
+  claim result.is_answer_for(graph)
 
   // Each of its methods answers for every node of the graph.
   claim every node in nodes { result.answers_for(node) }

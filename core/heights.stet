@@ -3,7 +3,7 @@
 import parallel
 import ./between { GroupLinks }
 import ./digraph { Node }
-import ./groups { Groups }
+import ./partition { Partition }
 
 // A group's level, and its lowest-named target on the level below. On level 0, `next` means
 // nothing.
@@ -15,30 +15,75 @@ const run_size = 128
 // How many items ahead a loop starts loading what it will look up.
 const lookahead = 48
 
-// Returns a height for each node, which only means anything if it's a name. `backward` has each
-// group's sources.
-pub fn heights_of(groups: Groups, backward: GroupLinks) -> List<Height> {
-  levels = propose_levels(groups, backward)
-  parallel.filled_by(levels.size, node => {
-    if node + 16 < levels.size {
-      for target in own_targets(groups, u32(node + 16)).first_items(16) { levels.prefetch(target) }
-    }
+// The level is one more than the highest target's, and `next` is the first target that's so high.
+pub spec fn Height.is_above(self, targets: [Node], level_of: fn(Int) -> Int) -> Bool {
+  (every target in targets { level_of(target) < @level })
+    and (@level == 0 or any k, target in targets {
+      target == @next
+        and level_of(target) == @level - 1
+        and every j in 0..k { level_of(targets[j]) < @level - 1 }
+    })
+}
 
-    height = height_above(own_targets(groups, u32(node)), levels)
-    if height.level != levels[node] { panic("these groups are another graph's") }
-    height
-  })
+pub spec fn level_in(heights: [Height], name: Int) -> Int {
+  if heights.get(name) is some(height) { Int(height.level) } else { 0 }
+}
+
+// Returns a height for each node, which only means anything if it's a name. `forward` has each
+// group's targets, and `backward` its sources.
+pub fn heights_of(partition: Partition, forward: GroupLinks, backward: GroupLinks) -> List<Height> {
+  spec name_of = partition.name_of
+
+  claim result.size == name_of.size and every height in result { height.next < name_of.size }
+  claim every node, name in name_of {
+    if name == node {
+      result[node].is_above(forward.listed(node), target => level_in(result, target))
+    }
+  }
+
+  levels = propose_levels(partition, forward, backward)
+  parallel.filled_by(levels.size, node => checked_height(partition, forward, levels, u32(node)))
+}
+
+inline fn checked_height(
+  partition: Partition,
+  forward: GroupLinks,
+  levels: [u32],
+  node: Node,
+) -> Height {
+  claim levels.get(node) == result.level and result.next < levels.size
+  claim if partition.name_of[node] == node {
+    (every target in forward.listed(node) { target < levels.size })
+      and result.is_above(forward.listed(node), target => levels.get(target) else 0)
+  }
+
+  if Int(node) + 16 < levels.size {
+    for target in own_targets(partition, forward, node + 16).first_items(16) {
+      levels.prefetch(target)
+    }
+  }
+
+  height = height_above(own_targets(partition, forward, node), levels)
+  if height.level != levels[node] { panic("these groups are another graph's") }
+  height
 }
 
 // A group's targets under its name, and none under its other members.
-inline fn own_targets(groups: Groups, node: Node) -> [Node] {
-  if groups.group_of(node) == node { groups.targets(node) } else { [] }
+inline fn own_targets(partition: Partition, forward: GroupLinks, node: Node) -> [Node] {
+  if partition.name_of[node] == node { forward.targets(node) } else { [] }
 }
 
-// Of the highest targets, this takes the first.
 inline fn height_above(targets: [Node], levels: [u32]) -> Height {
+  claim result.is_above(targets, target => levels.get(target) else 0)
+  claim (result.next == 0 or result.next < levels.size)
+    and every target in targets { target < levels.size }
+
   var level: u32 = 0, next: Node = 0
-  for target in targets {
+  for k, target in targets {
+    invariant Height { level, next }.is_above(targets[..k], each => levels.get(each) else 0)
+    invariant (next == 0 or next < levels.size)
+      and every each in targets[..k] { each < levels.size }
+
     above = levels[target] + 1
     next = if above > level { target } else { next }
     level = max(level, above)
@@ -49,12 +94,15 @@ inline fn height_above(targets: [Node], levels: [u32]) -> Height {
 
 // Kahn's algorithm, a level at a time. A group's entry in the table counts the targets that it's
 // waiting for, and is its level once it has been reached.
-fn propose_levels(groups: Groups, backward: GroupLinks) -> List<u32> {
-  node_count = groups.partition.name_of.size
-  var table = parallel.filled_by(node_count, node => u32(own_targets(groups, u32(node)).size))
-  var queue = parallel.filter(groups.names(), name => table[name] == 0)
+fn propose_levels(partition: Partition, forward: GroupLinks, backward: GroupLinks) -> List<u32> {
+  claim result.size == partition.name_of.size
+
+  node_count = partition.name_of.size
+  var table =
+    parallel.filled_by(node_count, node => u32(own_targets(partition, forward, u32(node)).size))
+  var queue = parallel.filter(partition.names, name => table[name] == 0)
   var queued = queue.size, done = 0, level: u32 = 0, sources = List<Node>()
-  queue.grow_to(groups.names().size + 1, 0)
+  queue.grow_to(partition.names.size + 1, 0)
   while done < queued {
     level_end = queued
     while done < level_end {

@@ -2,13 +2,19 @@
 import parallel
 import sorted/numbers
 import ./affected
-import ./between { GroupLinks }
+import ./between { GroupLinks, Grouping }
 import ./crossings { Crossings }
 import ./digraph { Graph, Link, Node }
 import ./groups { Groups }
-import ./heights { Height }
+import ./heights { Height, level_in }
 import ./link_sort
+import ./node_set { has_node, is_rising }
+import ./partition { Partition, is_named, is_naming }
+import ./paths
 import ./rows { Rows }
+import ./spool
+
+part proofs/plan
 
 // A plan for working through a graph's groups, where a link from a to b means that a needs b. It
 // keeps all that it needs, so it can outlive the graph and its groups.
@@ -21,6 +27,42 @@ pub type Plan {
   heights: List<Height>,
   levels: Rows,
   crossings: Crossings,
+  graph: ProofOnly<Graph>,
+}
+  claim is_naming(@name_of) and @name_of.size == @graph.forward.row_count()
+  claim are_sources(@backward, @graph, @name_of)
+  claim @heights.size == @name_of.size and every height in @heights { height.next < @name_of.size }
+  claim are_levels(@levels, @name_of, @heights)
+
+// Its groups are really its graph's, and their heights are right.
+pub spec fn Plan.is_sound(self) -> Bool {
+  paths.are_names(@graph.forward, @name_of) and are_heights(@heights, @graph, @name_of)
+}
+
+spec fn Plan.is_name(self, node: Int) -> Bool { is_named(@name_of, node, node) }
+
+spec fn Plan.level(self, name: Int) -> Int { level_in(@heights, name) }
+
+// A member of one group links to a member of another.
+spec fn Plan.needs(self, source: Int, target: Int) -> Bool {
+  source != target and Grouping { links: @graph.forward, name_of: @name_of }.joins(source, target)
+}
+
+// By level, and then by name, with no repeats.
+spec fn is_in_working_order(names: [Node], found: [Height]) -> Bool {
+  every j in 0..names.size {
+    every i in 0..j {
+      (earlier, later) = (level_in(found, names[i]), level_in(found, names[j]))
+      earlier < later or (earlier == later and names[i] < names[j])
+    }
+  }
+}
+
+// No group comes before one that it needs, even by way of others.
+spec fn Plan.has_needs_first(self, names: [Node]) -> Bool {
+  every j in 0..names.size {
+    every i in 0..j { not @graph.reaches(names[i], names[j]) }
+  }
 }
 
 // The changed node at this position in the list isn't in the graph.
@@ -34,6 +76,10 @@ UnknownChange is Shown {
 
 // Makes the plan for a graph. `groups` has to be that graph's own.
 pub fn Plan.of(graph: Graph, groups: Groups) -> Plan {
+  // Each method's claims say what it answers for a sound plan.
+  claim identical(result.graph, graph) and result.name_of == groups.partition.name_of
+  claim if groups.is_answer_for(graph) { result.is_sound() }
+
   partition = groups.partition
   if partition.name_of.size != graph.node_count() { panic("these groups are another graph's") }
 
@@ -42,47 +88,135 @@ pub fn Plan.of(graph: Graph, groups: Groups) -> Plan {
 
   // Proposing the levels takes one thread, so the others have a job to do meanwhile.
   (found, crossed) = parallel.both_complete(
-    () => heights.heights_of(groups, backward),
+    () => heights.heights_of(partition, groups.links, backward),
     () => Crossings.of(graph, partition),
   )
-  levels = sort_by_level(partition.names, found)
-  Plan { name_of: partition.name_of, backward, heights: found, levels, crossings: crossed }
+  levels = sort_by_level(partition, found)
+  proof sources_are_right(graph, partition, backward)
+  proof if groups.is_answer_for(graph) { heights_are_right(graph, partition, groups.links, found) }
+  Plan {
+    name_of: partition.name_of,
+    backward,
+    heights: found,
+    levels,
+    crossings: crossed,
+    graph: proof_only(graph),
+  }
 }
 
 // Returns a row for each level, which has its groups' names.
-fn sort_by_level(names: [Node], found: [Height]) -> Rows {
-  places = parallel.map(names, name => Link { from: found[name].level, to: name })
-  var level_count = 0
-  for place in places { level_count = max(level_count, Int(place.from) + 1) }
-  link_sort.by_from(places, level_count, found.size)
+fn sort_by_level(partition: Partition, found: [Height]) -> Rows {
+  proved require found.size == partition.name_of.size
+  claim are_levels(result, partition.name_of, found)
+
+  places = parallel.map(partition.names, name => Link { from: found[name].level, to: name })
+  var level_count: u32 = 0
+  for k, place in places {
+    invariant every earlier in places[..k] { earlier.from < level_count }
+    invariant level_count == 0 or any earlier in places[..k] { earlier.from == level_count - 1 }
+
+    level_count = max(level_count, place.from + 1)
+  }
+
+  prove every name in partition.names { has_node(partition.names, name) and name < found.size }
+  levels = link_sort.by_from(places, level_count, found.size)
+  proof levels_are_right(partition, found, places, levels, level_count)
+  levels
 }
 
 // The level of a node's group. It's 0 if the group has no targets, and otherwise one more than the
 // highest level among its targets.
-pub fn Plan.level_of(self, node: Node) -> Size { @heights[@name_of[node]].level }
+pub fn Plan.level_of(self, node: Node) -> Size {
+  spec name = @name_of[node]
+
+  require node < @name_of.size
+  claim never panics
+  claim result == @level(name)
+  claim if @is_sound() {
+    (every target: Int { not @needs(name, target) or @level(target) < result })
+      and (result == 0 or any target: Int { @needs(name, target) and @level(target) == result - 1 })
+  }
+
+  proof if @is_sound() { step_is_right(self, name) }
+  @heights[@name_of[node]].level
+}
 
 // The number of levels, which is 0 for a graph with no nodes.
-pub fn Plan.level_count(self) -> Size { @levels.count() }
+pub fn Plan.level_count(self) -> Size {
+  claim never panics
+  claim every name in @name_of { @level(name) < result }
+  claim result == 0 or any name in @name_of { @level(name) == result - 1 }
+
+  @levels.count()
+}
 
 // The names of the groups on a level, lowest first. None of them needs another.
-pub fn Plan.groups_on(self, level: Int) -> [Node] { @levels.row(level) }
+pub fn Plan.groups_on(self, level: Int) -> [Node] {
+  require 0 <= level < @level_count()
+  claim never panics
+  claim is_rising(result) and every name: Int {
+    has_node(result, name) == (@is_name(name) and @level(name) == level)
+  }
+
+  @levels.row(level)
+}
 
 // The working order, which has every group's name once: by level from 0 up, and then by name.
-pub fn Plan.order(self) -> [Node] { @levels.items }
+pub fn Plan.order(self) -> [Node] {
+  claim never panics
+  claim is_in_working_order(result, @heights)
+    and every name: Int { has_node(result, name) == @is_name(name) }
+  claim if @is_sound() { @has_needs_first(result) }
+
+  proof order_is_right(@levels, @name_of, @heights)
+  proof if @is_sound() { needs_come_first(self, @levels.items) }
+  @levels.items
+}
 
 // The names of the other groups that link to a node's group, lowest first and each once.
-pub fn Plan.sources(self, node: Node) -> [Node] { @backward.targets(@name_of[node]) }
+pub fn Plan.sources(self, node: Node) -> [Node] {
+  require node < @name_of.size
+  claim never panics
+  claim is_rising(result)
+    and every source: Int { has_node(result, source) == @needs(source, @name_of[node]) }
+
+  @backward.targets(@name_of[node])
+}
 
 // Why a node's group waits so long: a longest chain of groups from it down to level 0, with both
 // ends. Each step goes to the lowest-named target that's exactly one level lower.
 pub fn Plan.chain(self, node: Node) -> List<Node> {
+  require node < @name_of.size
+  claim never panics
+  claim result.size == @level(@name_of[node]) + 1 and result[0] == @name_of[node]
+  claim if @is_sound() {
+    every k in 1..result.size { @is_step_down(result[k - 1], result[k]) }
+  }
+
   var name = @name_of[node], chain: List<Node> = [name]
-  for _ in 0..@heights[name].level {
+  for step in 0..@heights[name].level {
+    invariant chain.size == step + 1
+      and chain[0] == @name_of[node]
+      and chain[step] == name
+      and name < @name_of.size
+    invariant if @is_sound() {
+      @is_name(name)
+        and @level(name) == @level(@name_of[node]) - step
+        and every k in 1..chain.size { @is_step_down(chain[k - 1], chain[k]) }
+    }
+
+    proof if @is_sound() { step_is_right(self, name) }
     name = @heights[name].next
     chain.push(name)
   }
 
   chain
+}
+
+spec fn Plan.is_step_down(self, name: Int, next: Int) -> Bool {
+  @needs(name, next) and @level(next) == @level(name) - 1 and every target: Int {
+    if @needs(name, target) and @level(target) == @level(next) { next <= target }
+  }
 }
 
 // One of the graph's own links that leads from one node's group to another's. Of several, it's the

@@ -15,7 +15,7 @@ spec fn Groups.example(self, name: Int) -> [Node] {
   @cycles.listed(node_set.rank(@partition.tangles.set.words, name))
 }
 
-spec fn Groups.is_answer_for(self, graph: Graph) -> Bool {
+pub spec fn Groups.is_answer_for(self, graph: Graph) -> Bool {
   are_names(graph.forward, @partition.name_of)
     and @links.holds(@grouping(graph), @partition.names)
     and cycles.are_examples(@cycles, graph.forward, @partition.tangles.set)
@@ -53,7 +53,7 @@ proof fn walk_goes_on(graph: Graph, from: Int, via: Int, to: Int) {
   }
 }
 
-proof fn walk_is_path(graph: Graph, from: Int, to: Int) {
+pub proof fn walk_is_path(graph: Graph, from: Int, to: Int) {
   claim graph.reaches(from, to) == reaches(graph.forward, from, to)
 
   if graph.reaches(from, to) {

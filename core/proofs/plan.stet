@@ -1,0 +1,196 @@
+// Why a plan's tables give the answers that its methods claim.
+part of plan
+
+spec fn are_sources(backward: GroupLinks, graph: Graph, name_of: [Node]) -> Bool {
+  grouping = Grouping { links: graph.forward, name_of }
+  every name in name_of {
+    backward.has_row(name) and is_rising(backward.listed(name)) and every source: Int {
+      has_node(backward.listed(name), source) == (source != name and grouping.joins(source, name))
+    }
+  }
+}
+
+spec fn are_heights(found: [Height], graph: Graph, name_of: [Node]) -> Bool {
+  grouping = Grouping { links: graph.forward, name_of }
+  every name in name_of {
+    found.get(name) is some(height)
+      and height.is_above(grouping.targets(name), target => level_in(found, target))
+  }
+}
+
+// There's a row for each level up to the highest, which has just its groups, and no other items.
+spec fn are_levels(levels: Rows, name_of: [Node], found: [Height]) -> Bool {
+  count = levels.row_count()
+  count >= 0
+    and levels.starts.value(0) == 0
+    and levels.starts.value(count) == levels.items.size
+    and (every name in name_of { level_in(found, name) < count })
+    and (count == 0 or any name in name_of { level_in(found, name) == count - 1 })
+    and every level in 0..count {
+      levels.has_row(level) and is_rising(levels.listed(level)) and every name: Int {
+        has_node(levels.listed(level), name)
+          == (is_named(name_of, name, name) and level_in(found, name) == level)
+      }
+    }
+}
+
+proof fn sources_are_right(graph: Graph, partition: Partition, backward: GroupLinks) {
+  spec turned = Grouping.of(graph.backward, partition)
+
+  require partition.name_of.size == graph.forward.row_count()
+  require backward.holds(turned, partition.names)
+
+  claim are_sources(backward, graph, partition.name_of)
+
+  prove every name in partition.name_of {
+    backward.has_row(name) and is_rising(backward.listed(name)) and every source: Int {
+      has_node(backward.listed(name), source) == (source != name and turned.joins(name, source))
+    }
+  } by {
+    prove has_node(partition.names, name)
+    between.targets_are_rising(turned, name)
+  }
+
+  prove every name: Int {
+    every source: Int {
+      turned.joins(name, source) == Grouping.of(graph.forward, partition).joins(source, name)
+    }
+  }
+}
+
+proof fn heights_are_right(
+  graph: Graph,
+  partition: Partition,
+  forward: GroupLinks,
+  found: [Height],
+) {
+  require forward.holds(Grouping.of(graph.forward, partition), partition.names)
+  require found.size == partition.name_of.size and every node, name in partition.name_of {
+    if name == node {
+      found[node].is_above(forward.listed(node), target => level_in(found, target))
+    }
+  }
+
+  claim are_heights(found, graph, partition.name_of)
+
+  prove every name in partition.name_of { has_node(partition.names, name) }
+}
+
+proof fn levels_are_right(
+  partition: Partition,
+  found: [Height],
+  places: [Link],
+  levels: Rows,
+  count: Int,
+) {
+  require found.size == partition.name_of.size and places.size == partition.names.size
+  require every k, name in partition.names {
+    places[k].to == name and places[k].from == level_in(found, name)
+  }
+
+  require count >= 0 and every place in places { place.from < count }
+  require count == 0 or any place in places { place.from == count - 1 }
+  require spool.are_rows_of(levels, places, :from, count)
+  claim are_levels(levels, partition.name_of, found)
+
+  prove every name in partition.name_of { has_node(partition.names, name) }
+  prove every name in partition.names {
+    has_node(partition.names, name) and is_named(partition.name_of, name, name)
+  }
+
+  prove every level in 0..count {
+    is_rising(levels.listed(level)) and every name: Int {
+      has_node(levels.listed(level), name)
+        == (has_node(partition.names, name) and level_in(found, name) == level)
+    }
+  } by {
+    link_sort.rows_keep_order(places, level)
+  }
+}
+
+proof fn order_is_right(levels: Rows, name_of: [Node], found: [Height]) {
+  require is_naming(name_of) and are_levels(levels, name_of, found)
+  claim is_in_working_order(levels.items, found)
+  claim every name: Int {
+    has_node(levels.items, name) == is_named(name_of, name, name)
+  }
+
+  levels_are_in_order(levels, name_of, found, levels.row_count())
+}
+
+// The lowest few levels, end to end.
+proof fn levels_are_in_order(levels: Rows, name_of: [Node], found: [Height], count: Int) {
+  spec end = levels.starts.value(count)
+
+  require are_levels(levels, name_of, found) and 0 <= count <= levels.row_count()
+  decreases count
+
+  claim 0 <= end <= levels.items.size
+  claim is_in_working_order(levels.items[..end], found)
+  claim every name: Int {
+    has_node(levels.items[..end], name)
+      == (is_named(name_of, name, name) and level_in(found, name) < count)
+  }
+
+  if count > 0 {
+    levels_are_in_order(levels, name_of, found, count - 1)
+    (lower, top) = (levels.items[..levels.starts.value(count - 1)], levels.listed(count - 1))
+    prove levels.items[..end] == lower + top
+    prove every name in lower { has_node(lower, name) and level_in(found, name) < count - 1 }
+    prove every name in top { has_node(top, name) and level_in(found, name) == count - 1 }
+  }
+}
+
+proof fn step_is_right(plan: Plan, name: Int) {
+  require plan.is_sound() and plan.is_name(name)
+  claim every target: Int {
+    not plan.needs(name, target) or plan.level(target) < plan.level(name)
+  }
+
+  claim plan.level(name) == 0
+    or (plan.is_name(plan.heights[name].next) and plan.is_step_down(name, plan.heights[name].next))
+
+  grouping = Grouping { links: plan.graph.forward, name_of: plan.name_of }
+  between.targets_are_rising(grouping, name)
+  prove plan.heights[name].is_above(
+    grouping.targets(name),
+    target => level_in(plan.heights, target),
+  )
+  prove every target in grouping.targets(name) { has_node(grouping.targets(name), target) }
+}
+
+// Every path out of a group leads to a lower level.
+proof fn paths_lead_down(plan: Plan, name: Int, other: Int) {
+  require plan.is_sound()
+    and plan.is_name(name)
+    and plan.is_name(other)
+    and plan.graph.reaches(name, other)
+  claim name == other or plan.level(other) < plan.level(name)
+
+  groups.walk_is_path(plan.graph, name, other)
+  prove every a, source in plan.name_of {
+    every b, target in plan.name_of {
+      if plan.graph.has_link(a, b) { source == target or plan.level(target) < plan.level(source) }
+    }
+  } by {
+    step_is_right(plan, source)
+    prove not plan.graph.has_link(a, b) or source == target or plan.needs(source, target)
+  }
+
+  paths.holds_along(plan.graph.forward, name, other, node => {
+    plan.name_of.get(node) is some(own) and (own == name or plan.level(own) < plan.level(name))
+  })
+}
+
+proof fn needs_come_first(plan: Plan, names: [Node]) {
+  require plan.is_sound() and is_in_working_order(names, plan.heights)
+  require every name: Int { not has_node(names, name) or plan.is_name(name) }
+  claim plan.has_needs_first(names)
+
+  prove every j in 0..names.size {
+    every i in 0..j { not plan.graph.reaches(names[i], names[j]) }
+  } by {
+    prove has_node(names, names[i]) and has_node(names, names[j])
+    if plan.graph.reaches(names[i], names[j]) { paths_lead_down(plan, names[i], names[j]) }
+  }
+}
