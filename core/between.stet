@@ -82,6 +82,10 @@ pub spec fn GroupLinks.listed(self, name: Int) -> [Node] {
   @rows.listed(name + (name >> @batch_bits))
 }
 
+pub spec fn GroupLinks.any_leads(self, names: [Node], target: Int) -> Bool {
+  any name in names { has_node(@listed(name), target) }
+}
+
 // The names of the other groups that a group links to, lowest first.
 pub inline fn GroupLinks.targets(self, name: Node) -> [Node] {
   claim result == @listed(name)
@@ -96,11 +100,17 @@ pub inline fn GroupLinks.targets(self, name: Node) -> [Node] {
 // Replaces what `out` has with the targets of a few groups, end to end. All of their rows are asked
 // for before any is read, so that the waits for memory overlap.
 pub fn GroupLinks.copy_targets(self, names: [Node], edit out: List<Node>) {
+  claim every target: Int { has_node(out, target) == @any_leads(names, target) }
+
   for name in names { @rows.starts.prefetch(@row_of(name)) }
   for name in names { @rows.items.prefetch(@rows.starts.at(@row_of(name))) }
 
   out.clear()
-  for name in names { out.extend(@rows.row(@row_of(name))) }
+  for k, name in names {
+    invariant every target: Int { has_node(out, target) == @any_leads(names[..k], target) }
+
+    out.extend(@rows.row(@row_of(name)))
+  }
 }
 
 inline fn GroupLinks.row_of(self, name: Node) -> Int { Int(name) + (Int(name) >> @batch_bits) }

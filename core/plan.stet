@@ -236,16 +236,47 @@ pub fn Plan.link_behind(self, from: Node, to: Node) -> Link? {
 // each once, in working order. The nodes may come in any order, or be repeated. If several aren't
 // in the graph, the failure names the first.
 pub fn Plan.redo(self, changed: [Node]) -> List<Node> fails UnknownChange {
+  claim never panics
+  claim succeeds == every node in changed { node < @name_of.size }
+  claim if fails UnknownChange(bad) {
+    changed.get(bad.position) == bad.node
+      and bad.node >= @name_of.size
+      and every earlier in changed[..bad.position] { earlier < @name_of.size }
+  }
+
+  claim if succeeds { is_in_working_order(result, @heights) }
+  claim if succeeds and @is_sound() { @has_needs_first(result) }
+  claim if succeeds and @is_sound() {
+    every name: Int {
+      has_node(result, name)
+        == (@is_name(name) and any node in changed { @graph.reaches(name, node) })
+    }
+  }
+
   if changed.find_where(node => node >= @name_of.size) is some(position) {
     fail UnknownChange { position, node: changed[position] }
   }
 
-  names = affected.groups_reaching(changed.map(node => @name_of[node]), @backward, @name_of.size)
-  in_working_order(names, @heights)
+  starts = changed.map(node => @name_of[node])
+  names = affected.groups_reaching(starts, @backward, @name_of)
+  listed = in_working_order(names, @heights)
+  proof if @is_sound() {
+    affected_are_found(self, changed, starts, names)
+    needs_come_first(self, listed)
+  }
+
+  listed
 }
 
 fn in_working_order(names: [Node], found: [Height]) -> List<Node> {
-  var keys = names.map(name => (u64(found[name].level) << 32) + u64(name))
+  proved require affected.are_distinct(names) and every name in names { name < found.size }
+  claim is_in_working_order(result, found)
+  claim every name: Int { has_node(result, name) == has_node(names, name) }
+
+  var keys = names.map(name => u64(found[name].level) * 0x1_0000_0000 + u64(name))
+  spec unsorted = keys
   numbers.sort_u64s(edit keys)
-  keys.map(key => u32.wrap(key))
+  listed = keys.map(key => u32(key % 0x1_0000_0000))
+  proof keys_are_in_order(names, found, unsorted, keys, listed)
+  listed
 }

@@ -194,3 +194,143 @@ proof fn needs_come_first(plan: Plan, names: [Node]) {
     if plan.graph.reaches(names[i], names[j]) { paths_lead_down(plan, names[i], names[j]) }
   }
 }
+
+proof fn keys_are_in_order(
+  names: [Node],
+  found: [Height],
+  unsorted: [u64],
+  keys: [u64],
+  listed: [Node],
+) {
+  require affected.are_distinct(names) and unsorted.size == names.size and listed.size == keys.size
+  require every k, name in names { unsorted[k] == level_in(found, name) * 0x1_0000_0000 + name }
+  require is_permutation(keys, unsorted) and every i in 1..keys.size { keys[i - 1] <= keys[i] }
+  require every k, key in keys { listed[k] == key % 0x1_0000_0000 }
+  claim is_in_working_order(listed, found)
+  claim every name: Int { has_node(listed, name) == has_node(names, name) }
+
+  prove unsorted.all_distinct(key => key)
+
+  permutation_distinct(keys, unsorted, key => key)
+  prove every j in 0..keys.size {
+    every i in 0..j { keys[i] < keys[j] }
+  }
+
+  prove every k, key in keys {
+    unsorted.has(key)
+      and has_node(names, listed[k])
+      and key == level_in(found, listed[k]) * 0x1_0000_0000 + listed[k]
+  }
+
+  prove every k, name in names { keys.has(unsorted[k]) and has_node(listed, name) }
+}
+
+// `starts` has the changed nodes' names, and `names` is what the search found from those.
+proof fn affected_are_found(plan: Plan, changed: [Node], starts: [Node], names: [Node]) {
+  spec forward = plan.graph.forward
+
+  require plan.is_sound() and starts.size == changed.size
+  require every k, node in changed { is_named(plan.name_of, node, starts[k]) }
+  require affected.are_traced(names, starts, plan.backward)
+    and every name in names { plan.is_name(name) }
+  require every name: Int {
+    if has_node(starts, name) or plan.backward.any_leads(names, name) { has_node(names, name) }
+  }
+
+  claim every name: Int {
+    has_node(names, name)
+      == (plan.is_name(name) and any node in changed { plan.graph.reaches(name, node) })
+  }
+
+  prove every k, name in names {
+    any node in changed { paths.reaches(forward, name, node) }
+  } by {
+    change_is_reached(plan, changed, starts, names, k + 1)
+  }
+
+  prove every name: Int {
+    every node in changed {
+      plan.graph.reaches(name, node) == paths.reaches(forward, name, node)
+    }
+  } by {
+    groups.walk_is_path(plan.graph, name, node)
+  }
+
+  prove every name: Int {
+    every k, node in changed {
+      if plan.is_name(name) and paths.reaches(forward, name, node) { has_node(names, name) }
+    }
+  } by {
+    prove has_node(starts, starts[k])
+    if plan.is_name(name) and paths.reaches(forward, name, node) {
+      sources_are_found(plan, names, name, node)
+    }
+  }
+}
+
+// Each of the first few that were found can reach a changed node.
+proof fn change_is_reached(plan: Plan, changed: [Node], starts: [Node], names: [Node], count: Int) {
+  spec forward = plan.graph.forward
+
+  require plan.is_sound() and starts.size == changed.size and 0 <= count <= names.size
+  require every k, node in changed { is_named(plan.name_of, node, starts[k]) }
+  require affected.are_traced(names, starts, plan.backward)
+    and every name in names { plan.is_name(name) }
+  decreases count
+
+  claim every k in 0..count {
+    any node in changed { paths.reaches(forward, names[k], node) }
+  }
+
+  if count > 0 {
+    change_is_reached(plan, changed, starts, names, count - 1)
+    paths.paths_join(forward)
+    name = names[count - 1]
+    prove every j in 0..count - 1 {
+      if has_node(plan.backward.listed(names[j]), name) { paths.reaches(forward, name, names[j]) }
+    } by {
+      if has_node(plan.backward.listed(names[j]), name) { needs_are_reached(plan, name, names[j]) }
+    }
+
+    prove every k, node in changed { paths.reaches(forward, starts[k], node) }
+  }
+}
+
+proof fn needs_are_reached(plan: Plan, source: Int, target: Int) {
+  require plan.is_sound() and plan.needs(source, target)
+  claim paths.reaches(plan.graph.forward, source, target)
+
+  paths.paths_join(plan.graph.forward)
+}
+
+// If a list has all the sources of its groups, it has every group that can reach one of them.
+proof fn sources_are_found(plan: Plan, names: [Node], name: Int, node: Int) {
+  spec name_of = plan.name_of
+
+  require plan.is_name(name) and paths.reaches(plan.graph.forward, name, node)
+  require name_of.get(node) is some(own) and has_node(names, own)
+  require every source: Int {
+    if plan.backward.any_leads(names, source) { has_node(names, source) }
+  }
+
+  claim has_node(names, name)
+
+  prove every a, source in name_of {
+    every b, target in name_of {
+      if plan.graph.has_link(a, b) and has_node(names, target) { has_node(names, source) }
+    }
+  } by {
+    prove not plan.graph.has_link(a, b)
+      or source == target
+      or has_node(plan.backward.listed(target), source)
+  }
+
+  if not has_node(names, name) {
+    paths.holds_along(
+      plan.graph.forward,
+      name,
+      node,
+      at => name_of.get(at) is some(group) and not has_node(names, group),
+    )
+  }
+}
