@@ -33,6 +33,7 @@ pub type Plan {
   claim are_sources(@backward, @graph, @name_of)
   claim @heights.size == @name_of.size and every height in @heights { height.next < @name_of.size }
   claim are_levels(@levels, @name_of, @heights)
+  claim @crossings.holds(Grouping { links: @graph.forward, name_of: @name_of })
 
 // Its groups are really its graph's, and their heights are right.
 pub spec fn Plan.is_sound(self) -> Bool {
@@ -223,10 +224,19 @@ spec fn Plan.is_step_down(self, name: Int, next: Int) -> Bool {
 // one that starts at the lowest node, and of those, the one that ends at the lowest. It's none if
 // no link joins the groups directly in that direction, or if the nodes share a group.
 pub fn Plan.link_behind(self, from: Node, to: Node) -> Link? {
-  if max(from, to) >= @name_of.size { panic("that node isn't in the graph") }
-  if @crossings.covers(from, to) { return @crossings.lowest(@name_of[from], @name_of[to]) }
+  spec grouping = Grouping { links: @graph.forward, name_of: @name_of }
+
+  require from < @name_of.size and to < @name_of.size
+  claim never panics
+  claim crossings.is_lowest(result, grouping, @name_of[from], @name_of[to])
+
+  if @crossings.covers(from, to) {
+    return @crossings.lowest(@name_of[from], @name_of[to], proof_only(grouping))
+  }
 
   // They're both lone nodes, and so are their groups' names.
+  prove @is_name(from) and @is_name(to)
+  proof lone_link_is_lowest(self, from, to)
   sources = @backward.targets(to)
   if sources.get(sources.partition_point(name => name < from)) != from { return none }
   Link { from, to }
@@ -237,6 +247,7 @@ pub fn Plan.link_behind(self, from: Node, to: Node) -> Link? {
 // in the graph, the failure names the first.
 pub fn Plan.redo(self, changed: [Node]) -> List<Node> fails UnknownChange {
   claim never panics
+  claim terminates
   claim succeeds == every node in changed { node < @name_of.size }
   claim if fails UnknownChange(bad) {
     changed.get(bad.position) == bad.node

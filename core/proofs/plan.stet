@@ -334,3 +334,17 @@ proof fn sources_are_found(plan: Plan, names: [Node], name: Int, node: Int) {
     )
   }
 }
+
+// Only one link can lead from one lone node to another.
+proof fn lone_link_is_lowest(plan: Plan, from: Node, to: Node) {
+  spec grouping = Grouping { links: plan.graph.forward, name_of: plan.name_of }
+
+  require plan.is_name(from) and not partition.is_tangle(plan.name_of, from)
+  require plan.is_name(to) and not partition.is_tangle(plan.name_of, to)
+
+  claim if has_node(plan.backward.listed(to), from) {
+    crossings.is_lowest(Link { from, to }, grouping, from, to)
+  } else {
+    crossings.is_lowest(none, grouping, from, to)
+  }
+}
