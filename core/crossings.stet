@@ -104,7 +104,6 @@ fn list_batch(
   names = partition.name_numbers.set.list_in(start, end)
   for k, name in names {
     invariant are_sorted(list) and are_real(list, grouping)
-    invariant every crossing in list { has_node(names[..k], crossing.source) }
     invariant every done in names[..k] { has_lowest(list, grouping, done) }
 
     prove has_node(names, name) and is_named(partition.name_of, name, name)
@@ -118,7 +117,6 @@ fn list_batch(
       gather(graph, partition, name, _ => true, edit own)
     }
 
-    prove has_lowest(own, grouping, name)
     spec gathered = own
     spec before = list
     parallel.sort_by_int(edit own, crossing => crossing.target)
@@ -189,10 +187,6 @@ inline fn add_lowest(found: [Crossing], edit list: List<Crossing>) {
   claim has_lowest_of(list, old list, found)
 
   for k, crossing in found {
-    invariant has_lowest_of(list, old list, found[..k])
-    invariant k == 0
-      or (list.size > (old list).size and list[list.size - 1].target == found[k - 1].target)
-
     if k == 0 or crossing.target != found[k - 1].target {
       list.push(crossing)
     } else if is_lower(crossing.link, list[list.size - 1].link) {

@@ -79,11 +79,7 @@ inline fn height_above(targets: [Node], levels: [u32]) -> Height {
     and every target in targets { target < levels.size }
 
   var level: u32 = 0, next: Node = 0
-  for k, target in targets {
-    invariant Height { level, next }.is_above(targets[..k], each => levels.get(each) else 0)
-    invariant (next == 0 or next < levels.size)
-      and every each in targets[..k] { each < levels.size }
-
+  for target in targets {
     above = levels[target] + 1
     next = if above > level { target } else { next }
     level = max(level, above)

@@ -112,14 +112,8 @@ fn sort_by_level(partition: Partition, found: [Height]) -> Rows {
 
   places = parallel.map(partition.names, name => Link { from: found[name].level, to: name })
   var level_count: u32 = 0
-  for k, place in places {
-    invariant every earlier in places[..k] { earlier.from < level_count }
-    invariant level_count == 0 or any earlier in places[..k] { earlier.from == level_count - 1 }
+  for place in places { level_count = max(level_count, place.from + 1) }
 
-    level_count = max(level_count, place.from + 1)
-  }
-
-  prove every name in partition.names { has_node(partition.names, name) and name < found.size }
   levels = link_sort.by_from(places, level_count, found.size)
   proof levels_are_right(partition, found, places, levels, level_count)
   levels

@@ -84,9 +84,6 @@ proof fn group_is_added(
   }
 
   prove every j in before.size..list.size { gathered.has(list[j]) and list[j].source == source }
-  prove every crossing in gathered {
-    sorted.has(crossing) and stands_for(list, crossing.link, source, crossing.target)
-  }
 }
 
 proof fn batch_is_found(crossings: Crossings, grouping: Grouping, source: Int) {

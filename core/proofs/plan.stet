@@ -132,13 +132,7 @@ proof fn levels_are_in_order(levels: Rows, name_of: [Node], found: [Height], cou
       == (is_named(name_of, name, name) and level_in(found, name) < count)
   }
 
-  if count > 0 {
-    levels_are_in_order(levels, name_of, found, count - 1)
-    (lower, top) = (levels.items[..levels.starts.value(count - 1)], levels.listed(count - 1))
-    prove levels.items[..end] == lower + top
-    prove every name in lower { has_node(lower, name) and level_in(found, name) < count - 1 }
-    prove every name in top { has_node(top, name) and level_in(found, name) == count - 1 }
-  }
+  if count > 0 { levels_are_in_order(levels, name_of, found, count - 1) }
 }
 
 proof fn step_is_right(plan: Plan, name: Int) {
@@ -174,7 +168,6 @@ proof fn paths_lead_down(plan: Plan, name: Int, other: Int) {
     }
   } by {
     step_is_right(plan, source)
-    prove not plan.graph.has_link(a, b) or source == target or plan.needs(source, target)
   }
 
   paths.holds_along(plan.graph.forward, name, other, node => {
@@ -190,7 +183,6 @@ proof fn needs_come_first(plan: Plan, names: [Node]) {
   prove every j in 0..names.size {
     every i in 0..j { not plan.graph.reaches(names[i], names[j]) }
   } by {
-    prove has_node(names, names[i]) and has_node(names, names[j])
     if plan.graph.reaches(names[i], names[j]) { paths_lead_down(plan, names[i], names[j]) }
   }
 }
@@ -209,9 +201,6 @@ proof fn keys_are_in_order(
   claim is_in_working_order(listed, found)
   claim every name: Int { has_node(listed, name) == has_node(names, name) }
 
-  prove unsorted.all_distinct(key => key)
-
-  permutation_distinct(keys, unsorted, key => key)
   prove every j in 0..keys.size {
     every i in 0..j { keys[i] < keys[j] }
   }
@@ -221,8 +210,6 @@ proof fn keys_are_in_order(
       and has_node(names, listed[k])
       and key == level_in(found, listed[k]) * 0x1_0000_0000 + listed[k]
   }
-
-  prove every k, name in names { keys.has(unsorted[k]) and has_node(listed, name) }
 }
 
 // `starts` has the changed nodes' names, and `names` is what the search found from those.
@@ -291,8 +278,6 @@ proof fn change_is_reached(plan: Plan, changed: [Node], starts: [Node], names: [
     } by {
       if has_node(plan.backward.listed(names[j]), name) { needs_are_reached(plan, name, names[j]) }
     }
-
-    prove every k, node in changed { paths.reaches(forward, starts[k], node) }
   }
 }
 
