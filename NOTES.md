@@ -17,7 +17,6 @@
 
 ## Other rules
 - "Huge" means tens of millions of nodes, held in memory.
-- A caller who makes no plan pays nothing for plans, in time or in memory.
 - If several cycles are equally short, which one is the example can depend on the order that the links were given in. No other answer about groups does.
 - If several links are bad, the failure names the first of them, and its `from` before its `to`.
-- A graph with no nodes is allowed, and has no groups. Its plan has no levels.
+- A graph with no nodes is allowed, and has no groups.

@@ -1,12 +1,12 @@
 # knots
 
-Finds the strongly connected groups of a huge directed graph, on all cores. Two nodes share a group exactly when each can reach the other, and a group that has a cycle is a *knot*. You get the groups, an example cycle for each knot, and the smaller graph that connects them. Each group is named by its lowest node, and every answer is the same on any number of threads.
+Finds the strongly connected groups of a huge directed graph, on all cores. Two nodes share a group exactly when each can reach the other, and a group that has a cycle is a *knot*. You get the groups, an example cycle for each knot, and the smaller graph that connects them. If you want, you also get a plan for working through the groups. Each group is named by its lowest node, and every answer is the same on any number of threads.
 
 ## Using it
 Add this folder to your program with `stet add DIR me/knots`. It needs no permissions.
 
 ```stet
-import me/knots { Graph, Groups, Link }
+import me/knots { Graph, Groups, Link, Plan }
 
 fn main() {
   graph = Graph.new(5, [
@@ -19,6 +19,10 @@ fn main() {
   Console.print("{groups.members(1)}")  // [1, 3, 4]
   Console.print("{groups.cycle(1)}")  // [1, 4, 3]
   Console.print("{groups.targets(0)}")  // [1]
+
+  plan = Plan.of(graph, groups)
+  Console.print("{plan.order()}")  // [2, 1, 0]
+  Console.print("{plan.redo([4])}")  // [1, 0]
 }
 ```
 
@@ -35,7 +39,27 @@ Nodes are u32s, numbered from 0, and a graph has at most 2^32 - 1 of them. Links
 | `targets(node)` | The names of the other groups that it links to, lowest first and each once. These links have no cycles |
 | `link_count()` | How many such links there are in all |
 
-Passing one of those a node that isn't in the graph causes a panic. demo/main.stet finds import cycles among named modules: build it with `stet build demo/main.stet -o tmp/demo`, and run `tmp/demo`.
+Passing one of those a node that isn't in the graph causes a panic.
+
+### Planning the work
+In a plan, a link from a to b means that a needs b, and a knot is one job. `Plan.of(graph, groups)` makes one, which keeps all that it needs, so you can then drop the graph and the groups. As above, any member stands for its group, and groups are listed by name.
+
+| A `Plan` has | Which is |
+|-|-|
+| `level_of(node)` | 0 if the group has no targets, and otherwise one more than the highest level among them |
+| `level_count()` | How many levels there are, which is 0 for a graph with no nodes |
+| `groups_on(level)` | The groups on that level, lowest name first |
+| `order()` | The working order: every group once, by level from 0 up, and then by name |
+| `sources(node)` | The other groups that link to it, lowest first and each once |
+| `chain(node)` | A longest chain from the group down to level 0, with both ends. Each step goes to the lowest-named target that's exactly one level lower |
+| `link_behind(from, to)` | Your own link from the one's group to the other's that starts at the lowest node, and of those, ends at the lowest. It's none if there's no such link, or they share a group |
+| `redo(changed)` | Every group that holds a changed node or can reach one, each once, in working order. The nodes may come in any order, or be repeated |
+
+If a changed node doesn't exist, `redo` fails with an `UnknownChange`, which has the first such `node` and its `position`. Elsewhere, a node or a level that doesn't exist causes a panic. No answer depends on the order of your links, on repeated links, or on earlier questions.
+
+**The groups have to be that graph's own,** so find them again when its links change. `Plan.of` panics if it sees that they aren't, but it can't always tell, as when a link was dropped from a knot.
+
+demo/main.stet finds import cycles among named modules, and plans their build. Build it with `stet build demo/main.stet -o tmp/demo`, and run `tmp/demo`.
 
 `STET_CORES` limits the threads. Inside a server's request, Stet runs parallel loops on one thread.
 
@@ -47,6 +71,8 @@ Passing one of those a node that isn't in the graph causes a panic. demo/main.st
 4. **Spread labels** (islands.stet) to split the leftovers into islands with no links between them.
 5. **Share the islands** among threads as tasks (leftovers.stet), each of which runs Tarjan's search.
 6. List the members (partition.stet), the links between groups (between.stet) and the cycles (cycles.stet).
+
+`Plan.of` (plan.stet) lists each group's sources as step 6 lists its targets. One thread then proposes the levels from the bottom up, and all of them check those (heights.stet). Meanwhile the others find the lowest link behind each step into or out of a group of several nodes (crossings.stet). `redo` searches back along the sources (affected.stet).
 
 There are no locks or atomics. A thread writes only its own part of a list, and how work is cut up doesn't depend on the number of threads.
 
@@ -79,14 +105,38 @@ A graph takes 8 bytes a node and 8 a link, or 16 a node if it has over four bill
 
 To time your machine, build with `stet build bench/load.stet -o tmp/load`, and run `tmp/load 10000000`, or `tmp/load 1000000 web ring`. bench/main.stet takes the same arguments, and makes the second table.
 
+### A plan's time and memory
+A caller who makes no plan pays nothing for them. These are for the same 10 million nodes, in seconds. The last two columns are on one thread.
+
+| Shape | Links between groups | `Plan.of` | It keeps | At its peak | `link_behind` for all of those links | `redo` of every group |
+|-|-:|-:|-:|-:|-:|-:|
+| `crawl` | 4M | 1.5 | 0.3 GB | 0.7 GB | 0.4 | 0.2 |
+| `social` | 4M | 0.7 | 0.3 GB | 0.3 GB | 0.4 | 0.2 |
+| `deps` | 48M | 1.1 | 0.6 GB | 0.7 GB | 7 | 1.3 |
+| `roads` | 0.4M | 0.2 | 0.2 GB | 0.2 GB | 0.1 | 0.03 |
+
+Numbered at random, `deps` takes about as long to plan. The slowest plans that were found take over 4 s: one path through all of the nodes, numbered at random, and a giant knot with 50 million links out of it. bench/plan.stet takes the same arguments as the others, and gives the table's times.
+
+A plan keeps 16 bytes a node, up to 8 a group, and 4 to 8 for each link between groups, or 16 more if either group has several nodes. Making it also takes up to 32 bytes for each of your links that leave a large knot.
+
+`level_of`, `level_count`, `groups_on`, `order` and `sources` take constant time, and `link_behind` is one binary search. `chain` costs as much as its answer. `redo` costs as much as the changed nodes, the groups that it lists and their sources, and a sort of its answer.
+
 ## What's proved, and what's tested
 **Proved,** for every graph of any size, about the code that really runs. The claims are on `Graph.new` (core/digraph.stet) and `Groups.of` (core/groups.stet), and the longer arguments are in core/proofs/.
-- `Graph.new` and `Groups.of` always finish, and never panic or overflow the stack. Each method in the table above returns for every node of the graph.
+- `Graph.new` and `Groups.of` always finish, and never panic or overflow the stack. Each method of a `Groups` returns for every node of the graph.
 - A graph is refused exactly when its node count is out of range or a link names a node that doesn't exist. The failure names the bad count, or else the first bad end.
 - A graph holds every link that it was given, and no others. `graph.targets(node)` and `graph.sources(node)` list a node's links in the order that they were given.
 - Two nodes share a group exactly when each can reach the other, and a group's name is its lowest node. `names`, `members` and `knots` list just what the table says, lowest first, and `index_of` finds the name.
 - Every knot has a cycle, and no other group does. It starts at the name, can be walked, stays in its group, and is a shortest one through the name. It's a link to itself only in a group of one.
 - A group's targets are exactly the other groups that its members link to, lowest first and each once. No target can reach back, so they form no cycle. `link_count` is their total.
+
+**Proved of a plan,** once `Plan.of` has returned one for a graph and its own groups. The claims are on its methods (core/plan.stet).
+- Each method gives just what its table says, in terms of the graph's links. So the order of the links and their repeats can't matter, and since no method changes the plan, nor can earlier questions.
+- In the working order, and in a list to redo, no group comes before one that it can reach.
+- A list to redo has every group that can reach a changed node, and no other. It's refused exactly when a node doesn't exist, and the failure names the first.
+- No method panics or overflows the stack, for a node and a level that exist.
+
+The rule for levels is **checked on every call** of `Plan.of`. The search that proposes them isn't proved. A proved check then compares each group with its targets, and would panic before it let a wrong level through.
 
 **Where the proofs stop:**
 - They say nothing about time or memory, and assume that neither runs out. A step that's only there for speed, such as trimming, would meet its claims by doing nothing.
@@ -94,13 +144,16 @@ To time your machine, build with `stet build bench/load.stet -o tmp/load`, and r
 - They don't say which of several equally short cycles is the example.
 
 **Only tested:**
-- **No shape takes quadratic time.** test/pace.sh fails if a graph of 131,072 nodes takes over three times as long, for each node and link, as a plain version does on a shuffled ring. It tries sixteen shapes, and nine families that are sized around each power of two so as to sit on the code's thresholds, in order and shuffled. slow/pace.sh does so at a million nodes, where a small quadratic term shows more. A shape that's in none of those could still be slow.
+- **`Plan.of` finishes, and doesn't panic or overflow the stack,** for a graph and its own groups. All the tests that compare with the plain version make a plan too, and test/large_plans.sh makes one that's a million levels deep.
+- **A small question is cheap.** test/large_plans.sh asks a million of each of `redo`, `link_behind`, `chain` and `sources`, beside a giant knot with a million targets or sources, and allows 10 s.
+- **No shape takes quadratic time.** test/pace.sh fails if a graph of 131,072 nodes takes over three times as long, for each node and link, as a plain version does on a shuffled ring. The same limit applies to making its plan, and asking for the link behind every step, the longest chain and the longest list to redo. It tries sixteen shapes, and nine families that are sized around each power of two so as to sit on the code's thresholds, in order and shuffled. slow/pace.sh does so at a million nodes, where a small quadratic term shows more. A shape that's in none of those could still be slow.
 - **The giant isn't left to one thread.** core/giant.tests puts a knot with a third of the linked nodes in 192 settings, and expects a pivot to find it in each.
-- **Real threads agree.** test/threads.sh checks each shape's answer at 300,000 nodes, and that 1, 2, 3, 4 and 8 threads give the very same one, cycles included. slow/huge.sh runs four of the shapes at 20 million nodes. One sparse graph of 600 million nodes has been checked by hand. The code for over four billion links is proved, but has only run on small lists.
+- **Real threads agree.** test/threads.sh checks each shape's answer and plan at 300,000 nodes, and that 1, 2, 3, 4 and 8 threads give the very same ones, cycles included. slow/huge.sh runs four of the shapes at 20 million nodes. One sparse graph of 600 million nodes has been checked by hand. The code for over four billion links is proved, but has only run on small lists.
 
 The proved rules are tested too, in words that share nothing with the claims:
 - tests/model.tests uses the spec's own words, on every graph of up to three nodes and on generated ones of up to 14.
 - laws.stet states the whole answer by a table of distances. That's tested on generated graphs of 8 nodes, on each shape at 600, which is three batches, and on three at 2,200, where searches run in lanes and by levels.
 - tests/shapes.tests compares each shape, with and without stray links, with the plain version, which uses another algorithm.
+- That file and tests/model.tests compare each plan with a plain one (test/support/plain_plan.stet), and tests/plan.tests has worked examples.
 
-**Checked at run time:** that a node which you pass to a method is in the graph. `stet add` also reports 7 calls of `panic`, 218 unproved guards and 9 loops that may not terminate, since it counts without running the proofs. Those checks stay in the code, but the first claim above rules out all of them in `Graph.new` and `Groups.of`. Proving the package from scratch takes about 40 minutes of processor time.
+**Checked at run time:** that a node or a level which you pass to a method exists. `stet add` also reports 10 calls of `panic`, 238 unproved guards and 10 loops that may not terminate, since it counts without running the proofs. Those checks stay in the code, but the claims above rule out all of them in `Graph.new`, `Groups.of` and a plan's methods. Proving the package from scratch takes about 40 minutes of processor time.
