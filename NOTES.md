@@ -1,7 +1,7 @@
 # Notes
 
 ## Open questions about the spec
-- What if a plan is made from a graph and another graph's groups? The ticket doesn't say. Here it's the caller's mistake. It causes a panic where it shows, as when the node counts differ, but it can't always be seen without finding the groups again.
+- What if a quick group in a list to redo needs a slow one that's in the list too? The ticket sends the slow groups to the end, but the quick one would then be redone before something that it needs, against rule 7. None of the ticket's cases has this. Here rule 7 wins: whatever needs a slow group in the list, even by way of others, moves to the end with it, and all that move keep their working order. In the ticket's graph, changing [0] with the slow nodes [5] gives [0, 1, 2, 3, 7, 5, 6], and not [0, 1, 2, 3, 7, 6, 5], since 6 needs 5. Is that what you want?
 
 ## Rules that must always hold
 1. Two nodes share a group exactly when each can reach the other.
@@ -9,14 +9,17 @@
 3. Every knot has an example cycle that I can really walk in my graph, and no other group has one.
 4. The graph between groups has a link wherever my graph has one from a group to another, and nowhere else. It has no cycles and no repeated links.
 5. No shape of graph, however deep or lopsided, overflows the stack or takes quadratic time, in finding its groups or in a plan.
-6. A link to a node that doesn't exist is refused, and never dropped. So is a changed node that doesn't exist.
+6. A link to a node that doesn't exist is refused, and never dropped. So is a changed node or a slow node that doesn't exist.
 7. In the working order, and in a list to redo, no group comes before one that it needs.
-8. A list to redo has every group that a change can affect, and no other.
+8. A list to redo has every group that a change can affect, each once, and no other, whichever nodes are slow.
 9. No answer of a plan depends on the order of my links, on repeated links, or on earlier questions.
 10. No question to a plan costs a pass over the whole graph, or over a giant knot, when its answer is small.
+11. With no slow nodes, a list to redo is in working order, whichever way I ask for it.
 
 ## Other rules
 - "Huge" means tens of millions of nodes, held in memory.
 - If several cycles are equally short, which one is the example can depend on the order that the links were given in. No other answer about groups does.
 - If several links are bad, the failure names the first of them, and its `from` before its `to`.
 - A graph with no nodes is allowed, and has no groups.
+- Making a plan from another graph's groups is the caller's mistake, which causes a panic where it shows.
+- A slow group that the change doesn't affect holds nothing back, not even the groups in the list that need it.
