@@ -14,6 +14,7 @@ pub type UnknownNode = digraph.UnknownNode
 pub type Groups = groups.Groups
 pub type Plan = plan.Plan
 pub type UnknownChange = plan.UnknownChange
+pub type UnknownSlowNode = plan.UnknownSlowNode
 pub type Walk = digraph.Walk
 
 pub const max_nodes = digraph.max_nodes

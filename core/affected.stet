@@ -15,7 +15,7 @@ const bits_share = 512
 type Marks = few(Set<Node>) | many(NodeSet)
 
 // The groups that have been found, each once.
-type Found { names: List<Node>, marks: Marks, node_count: Size }
+pub type Found { names: List<Node>, marks: Marks, node_count: Size }
 
 spec fn Found.is_marked(self) -> Bool {
   are_distinct(@names) and (every name in @names { name < @node_count }) and match @marks {
@@ -87,6 +87,20 @@ pub fn groups_reaching(changed: [Node], backward: GroupLinks, name_of: [Node]) -
   }
 
   found.names
+}
+
+// Makes a list of groups quick to look in, at a cost that depends only on its size.
+pub fn Found.of(names: [Node], node_count: Size) -> Found {
+  var found = Found { names: [], marks: :few(Set()), node_count }
+  found.add_all(names)
+  found
+}
+
+pub fn Found.has(self, name: Node) -> Bool {
+  match @marks {
+    :few(set) => set.has(name)
+    :many(set) => set.has(name)
+  }
 }
 
 fn Found.add_all(edit self, names: [Node]) {

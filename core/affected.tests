@@ -6,6 +6,7 @@ test "a group is found once, before, at and after the change to bits" (runs: Lis
     found.add_all(names)
     expected.extend(names)
     expect found.names == expected.keys()
+    expect names.all(name => found.has(name) and not found.has(name + 1))
   }
 
   expect found.marks is :many(_)

@@ -1,7 +1,7 @@
 // The order to work through a graph's groups in, and what to redo after a change.
 import parallel
 import sorted/numbers
-import ./affected
+import ./affected { Found }
 import ./between { GroupLinks, Grouping }
 import ./crossings { Crossings }
 import ./digraph { Graph, Link, Node }
@@ -72,6 +72,15 @@ pub data UnknownChange { position: Int, node: Node }
 UnknownChange is Shown {
   fn text(self) -> Text {
     "change {@position} names node {@node}, which isn't in the graph"
+  }
+}
+
+// The slow node at this position in the list isn't in the graph.
+pub data UnknownSlowNode { position: Int, node: Node }
+
+UnknownSlowNode is Shown {
+  fn text(self) -> Text {
+    "slow node {@node}, at position {@position}, isn't in the graph"
   }
 }
 
@@ -271,6 +280,28 @@ pub fn Plan.redo(self, changed: [Node]) -> List<Node> fails UnknownChange {
   }
 
   listed
+}
+
+// The same groups as `redo` lists, with the slow ones last. A group is slow if any of its members
+// is. No group may come before one that it needs, so whatever needs a slow group in the list moves
+// with it. The groups that move keep their working order, and so do the others.
+//
+// The slow nodes may come in any order, or be repeated, and one that the change doesn't affect
+// makes no difference. The failure names the first changed node that isn't in the graph, or else
+// the first such slow node.
+pub fn Plan.redo_slow_last(self, changed: [Node], slow: [Node]) -> List<Node>
+    fails UnknownChange | UnknownSlowNode {
+  // A refusal mustn't cost a search, so this comes before `redo`, but leaves bad changes to it.
+  if slow.find_where(node => node >= @name_of.size) is some(position)
+      and changed.all(node => node < @name_of.size) {
+    fail UnknownSlowNode { position, node: slow[position] }
+  }
+
+  listed = @redo(changed)
+  stale = Found.of(listed, @name_of.size)
+  starts = slow.map(node => @name_of[node]).filter(name => stale.has(name))
+  late = Found.of(affected.groups_reaching(starts, @backward, @name_of), @name_of.size)
+  listed.filter(name => not late.has(name)) + listed.filter(name => late.has(name))
 }
 
 fn in_working_order(names: [Node], found: [Height]) -> List<Node> {

@@ -1,5 +1,5 @@
 // Plans for a few graphs whose answers are known.
-import knots { Graph, Groups, Link, Node, Plan, UnknownChange }
+import knots { Graph, Groups, Link, Node, Plan, UnknownChange, UnknownSlowNode }
 import sim
 import tasks
 
@@ -17,6 +17,11 @@ fn sample_plan(is_reversed: Bool) -> Plan {
   others = links_of([(4, 7), (5, 8), (8, 5), (8, 6), (5, 2), (7, 2), (7, 2), (6, 6)])
   links = from_low_groups + others
   plan_of(10, if is_reversed { links.reversed() } else { links })
+}
+
+// Its only knot is {3, 4}, and its working order is [0, 9, 1, 2, 3, 8, 5, 7, 6].
+fn jobs_plan() -> Plan {
+  plan_of(10, links_of([(1, 0), (2, 0), (3, 4), (4, 3), (4, 0), (5, 1), (6, 5), (7, 1), (8, 9)]))
 }
 
 fn panics(run: fn()) -> Bool {
@@ -74,12 +79,73 @@ test "the first changed node that doesn't exist is refused, and leaves no trace"
     == "change 1 names node 12, which isn't in the graph"
 }
 
+test "with no slow nodes, a list to redo is in working order" {
+  plan = jobs_plan()
+  expect plan.order() == [0, 9, 1, 2, 3, 8, 5, 7, 6] and plan.redo([0]) == [0, 1, 2, 3, 5, 7, 6]
+  expect plan.redo_slow_last([0], []) == [0, 1, 2, 3, 5, 7, 6]
+}
+
+test "a group goes last if any of its members is slow" {
+  plan = jobs_plan()
+  expect plan.redo_slow_last([0], [2]) == [0, 1, 3, 5, 7, 6, 2]
+  expect plan.redo_slow_last([0], [4]) == [0, 1, 2, 5, 7, 6, 3]
+  expect plan.redo_slow_last([0], [3, 4]) == [0, 1, 2, 5, 7, 6, 3]
+}
+
+test "the slow groups keep their working order, however they're given" {
+  plan = jobs_plan()
+  expect plan.redo_slow_last([0], [7, 2, 4, 7]) == [0, 1, 5, 6, 2, 3, 7]
+  expect plan.redo_slow_last([9, 0], [8, 2]) == [0, 9, 1, 3, 5, 7, 6, 2, 8]
+}
+
+test "a changed group can be slow" {
+  plan = jobs_plan()
+  expect plan.redo_slow_last([8, 2], [8, 2]) == [2, 8]
+  expect plan.redo_slow_last([8, 2], [2]) == [8, 2]
+}
+
+test "a slow group that the change doesn't affect makes no difference" {
+  plan = jobs_plan()
+  expect plan.redo_slow_last([1], [2, 7, 8]) == [1, 5, 6, 7]
+  expect plan.redo_slow_last([1], [2, 8]) == [1, 5, 7, 6]
+  expect plan.redo_slow_last([], [2]).is_empty()
+
+  // 2 needs 0, but 0 isn't being redone, so there's nothing to wait for.
+  expect plan.redo_slow_last([2, 8], [0]) == [2, 8]
+}
+
+test "whatever needs a slow group in the list moves with it" {
+  plan = jobs_plan()
+  expect plan.redo_slow_last([0], [5]) == [0, 1, 2, 3, 7, 5, 6]
+  expect plan.redo_slow_last([0], [1]) == [0, 2, 3, 1, 5, 7, 6]
+  expect plan.redo_slow_last([0], [2, 1]) == [0, 3, 1, 2, 5, 7, 6]
+  expect plan.redo_slow_last([0, 9], [0]) == [9, 8, 0, 1, 2, 3, 5, 7, 6]
+
+  // 8 is slow, and 1 needs its group by a link from 3.
+  expect sample_plan(each(false, true)).redo_slow_last([2], [8]) == [2, 7, 5, 1, 0]
+}
+
+test "the first slow node that doesn't exist is refused, even if nothing changed" {
+  plan = jobs_plan()
+  expect plan.redo_slow_last([0], [2, 12, 10]) fails UnknownSlowNode { position: 1, node: 12 }
+  expect plan.redo_slow_last([], [10]) fails UnknownSlowNode { position: 0, node: 10 }
+  expect "{UnknownSlowNode { position: 1, node: 12 }}"
+    == "slow node 12, at position 1, isn't in the graph"
+}
+
+test "but a changed node that doesn't exist is reported ahead of it" {
+  slow: List<Node> = [each(u32(10), 2)]
+  expect jobs_plan().redo_slow_last([0, 11], slow) fails UnknownChange { position: 1, node: 11 }
+}
+
 test "a graph with no nodes has no levels" {
   plan = plan_of(0, [])
   expect plan.level_count() == 0 and plan.order().is_empty()
   expect panics(() => { _ = plan.groups_on(0) })
   expect plan.redo([]).is_empty()
   expect plan.redo([0]) fails UnknownChange { position: 0, node: 0 }
+  expect plan.redo_slow_last([], []).is_empty()
+  expect plan.redo_slow_last([], [0]) fails UnknownSlowNode { position: 0, node: 0 }
 }
 
 test "a level that doesn't exist causes a panic" {
