@@ -51,6 +51,24 @@ fn expect_needs_first(reaches: [List<Bool>], order: [Node]) {
   for k, name in order { expect not order[k + 1..].any(later => reaches[name][later]) }
 }
 
+// The ticket's list has just the slow groups at its end. It's the answer unless it would put a
+// group before one that it needs, and then no more groups move than have to.
+fn expect_slow_last(reaches: [List<Bool>], plan: Plan, changed: [Node], slow: [Node]) {
+  (usual, listed) = (plan.redo(changed), plan.redo_slow_last(changed, slow))
+  expect listed.sorted() == usual.sorted()
+  expect_needs_first(reaches, listed)
+
+  slow_groups = usual.filter(name => slow.any(node => reaches[name][node] and reaches[node][name]))
+  quick = usual.filter(name => not slow_groups.has(name))
+  held_up = quick.filter(name => slow_groups.any(other => reaches[name][other]))
+  if held_up.is_empty() {
+    expect listed == quick + slow_groups
+  } else {
+    free = quick.filter(name => not held_up.has(name))
+    expect listed == free + usual.filter(name => not free.has(name))
+  }
+}
+
 fn expect_the_spec(node_count: Int, links: [Link]) {
   graph = Graph.new(node_count, links)
   groups = Groups.of(graph)
@@ -84,6 +102,12 @@ fn expect_the_spec(node_count: Int, links: [Link]) {
     expect listed.sorted()
       == groups.names().filter(name => changed.any(other => reaches[name][other]))
     expect_needs_first(reaches, listed)
+
+    expect plan.redo_slow_last(changed, []) == listed
+    for slow in nodes {
+      expect_slow_last(reaches, plan, changed, [slow])
+      expect_slow_last(reaches, plan, changed, [slow, nodes[(slow + node) % node_count]])
+    }
   }
 }
 

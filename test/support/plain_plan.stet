@@ -143,10 +143,33 @@ fn Model.mistake_in_redoing(self, plan: Plan) -> Text? {
       return "the list to redo for {changed} is wrong"
     }
 
+    // Two slow nodes are in the list, and any others are from all over the graph.
+    slow = [listed[node % listed.size], listed[listed.size / 2]] + nodes.last_items(k % 4)
+    reordered = plan.redo_slow_last(changed, slow) catch e { return "{e}" }
+    if reordered != @with_slow_last(listed, slow) {
+      return "the list to redo for {changed} is wrong, with the slow nodes {slow}"
+    }
+
     if work_left < 0 { break }
   }
 
   none
+}
+
+// Goes through the list once. A slow group moves to the end, and so do the sources of one that has.
+fn Model.with_slow_last(self, listed: [Node], slow: [Node]) -> List<Node> {
+  var to_move = Set.of(slow.map(node => @name_of[node]))
+  var stayed = List<Node>(), moved = List<Node>()
+  for name in listed {
+    if to_move.has(name) {
+      moved.push(name)
+      to_move.extend(@sources[name])
+    } else {
+      stayed.push(name)
+    }
+  }
+
+  stayed + moved
 }
 
 // Every node, in an order whose first few are from all over the graph.
