@@ -42,7 +42,7 @@ fn plan_fingerprint(node_count: Size, groups: Groups, plan: Plan) -> u64 {
     hash = mix(mix(hash, plan.chain(u32(node))), plan.redo([u32(node)]))
   }
 
-  hash
+  mix(hash, plan.redo_slow_last(plan.groups_on(0), groups.knots()))
 }
 
 fn first_mistake(node_count: Size, links: [Link], groups: Groups, plan: Plan) -> Text? {

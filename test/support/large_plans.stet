@@ -1,6 +1,6 @@
-// Plans for graphs of two million nodes, which are very deep or have a giant knot with very many
-// links out of it. It prints what's wrong, if anything is.
-import knots { Graph, Groups, Link, Node, Plan }
+// Plans for graphs of up to two million nodes, which are very deep or have a group with very many
+// links. It prints what's wrong, if anything is.
+import knots { Graph, Groups, Link, Node, Plan, UnknownSlowNode }
 
 const million = 1_000_000
 const last: Node = 1_999_999
@@ -36,6 +36,7 @@ fn check_pairs() {
   check("the pairs' highest level", plan.groups_on(999_999) == [0] and plan.level_of(0) == 999_999)
   check("the chain through all the pairs", plan.chain(1) == evens)
   check("redoing all the pairs", plan.redo([last]) == evens.reversed())
+  check("waiting for the lowest pair", plan.redo_slow_last([last], [last]) == evens.reversed())
 
   start = Clock.monotonic()
   for _ in 0..million { check("redoing two pairs", plan.redo([3]) == [2, 0]) }
@@ -91,6 +92,38 @@ fn check_roots() {
   }
 
   check("the time for all the roots", Clock.monotonic() - start < time_limit)
+  check_slow_roots(plan)
+}
+
+fn check_slow_roots(plan: Plan) {
+  // The ring is slow, and every root needs it, but these changes don't affect it.
+  start = Clock.monotonic()
+  for root in u32(million)..last {
+    listed = plan.redo_slow_last([root, last], [0, root])
+    check("redoing a slow root", listed == [last, root])
+  }
+
+  check("the time for the slow roots", Clock.monotonic() - start < time_limit)
+
+  // A change to the ring would affect every root.
+  refusing_start = Clock.monotonic()
+  for _ in 0..million {
+    _ = plan.redo_slow_last([0], [last + 1]) catch UnknownSlowNode(_) { continue }
+    fail Wrong { what: "a slow node that doesn't exist was allowed" }
+  }
+
+  check("the time to refuse a slow node", Clock.monotonic() - refusing_start < time_limit)
+}
+
+// Every node but 0 links to 0, and the odd ones are slow.
+fn check_slow_odds() {
+  start = Clock.monotonic()
+  graph = Graph.new(million + 1, List.filled_by(million, k => link(k + 1, 0)))
+  evens = List.filled_by(million / 2 + 1, k => u32(2 * k))
+  odds = List.filled_by(million / 2, k => u32(2 * k + 1))
+  listed = Plan.of(graph, Groups.of(graph)).redo_slow_last([0], odds)
+  check("leaving the odd nodes until last", listed == evens + odds)
+  check("the time for the odd nodes", Clock.monotonic() - start < time_limit)
 }
 
 fn main() -> u8 {
@@ -99,6 +132,7 @@ fn main() -> u8 {
     check_leaves()
     check_late_chain()
     check_roots()
+    check_slow_odds()
   } catch Wrong(wrong) {
     Log.line("wrong: {wrong.what}")
     return 1

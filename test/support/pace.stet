@@ -51,7 +51,8 @@ fn Pace.check(edit self, title: Str, links: [Link]) {
   }
 }
 
-// Asks for the link behind every step, the longest chain, and all that depends on level 0.
+// Asks for the link behind every step, the longest chain, and all that depends on level 0, first
+// with no slow groups and then with only slow ones.
 fn plan_and_ask(graph: Graph, groups: Groups) -> Plan {
   plan = Plan.of(graph, groups)
   for name in groups.names() {
@@ -64,6 +65,9 @@ fn plan_and_ask(graph: Graph, groups: Groups) -> Plan {
   if plan.chain(top).size != plan.level_count() { panic("a chain has a group on each level") }
   listed = plan.redo(plan.groups_on(0)) catch _ { panic("a level's groups are in the graph") }
   if listed != plan.order() { panic("every group is on level 0, or needs one that is") }
+
+  all_slow = plan.redo_slow_last(listed, listed) catch _ { panic("those groups are in the graph") }
+  if all_slow != listed { panic("the groups that move keep their working order") }
   plan
 }
 
