@@ -91,12 +91,19 @@ pub fn groups_reaching(changed: [Node], backward: GroupLinks, name_of: [Node]) -
 
 // Makes a list of groups quick to look in, at a cost that depends only on its size.
 pub fn Found.of(names: [Node], node_count: Size) -> Found {
+  proved require every name in names { name < node_count }
+  claim result.is_marked() and result.node_count == node_count
+  claim every name: Int { has_node(result.names, name) == has_node(names, name) }
+
   var found = Found { names: [], marks: :few(Set()), node_count }
   found.add_all(names)
   found
 }
 
 pub fn Found.has(self, name: Node) -> Bool {
+  proved require @is_marked() and name < @node_count
+  claim result == has_node(@names, name)
+
   match @marks {
     :few(set) => set.has(name)
     :many(set) => set.has(name)

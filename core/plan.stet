@@ -66,6 +66,15 @@ spec fn Plan.has_needs_first(self, names: [Node]) -> Bool {
   }
 }
 
+spec fn Plan.is_affected(self, node: Int, changed: [Node]) -> Bool {
+  any other in changed { @graph.reaches(node, other) }
+}
+
+// The group holds a slow node that the change affects, or can reach one.
+spec fn Plan.is_late(self, name: Int, changed: [Node], slow: [Node]) -> Bool {
+  any node in slow { @is_affected(node, changed) and @graph.reaches(name, node) }
+}
+
 // The changed node at this position in the list isn't in the graph.
 pub data UnknownChange { position: Int, node: Node }
 
@@ -259,6 +268,10 @@ pub fn Plan.redo(self, changed: [Node]) -> List<Node> fails UnknownChange {
   }
 
   claim if succeeds { is_in_working_order(result, @heights) }
+  claim if succeeds {
+    every name in result { @is_name(name) }
+  }
+
   claim if succeeds and @is_sound() { @has_needs_first(result) }
   claim if succeeds and @is_sound() {
     every name: Int {
@@ -291,6 +304,27 @@ pub fn Plan.redo(self, changed: [Node]) -> List<Node> fails UnknownChange {
 // the first such slow node.
 pub fn Plan.redo_slow_last(self, changed: [Node], slow: [Node]) -> List<Node>
     fails UnknownChange | UnknownSlowNode {
+  spec are_changes_known = every node in changed { node < @name_of.size }
+
+  claim never panics
+  claim terminates
+  claim succeeds == (are_changes_known and every node in slow { node < @name_of.size })
+  claim if fails UnknownChange(bad) { @is_first_unknown(changed, bad.position, bad.node) }
+  claim if fails UnknownSlowNode(bad) {
+    are_changes_known and @is_first_unknown(slow, bad.position, bad.node)
+  }
+
+  claim if succeeds and slow.is_empty() { is_in_working_order(result, @heights) }
+  claim if succeeds { affected.are_distinct(result) }
+  claim if succeeds and @is_sound() { @has_needs_first(result) }
+  claim if succeeds and @is_sound() {
+    every name: Int {
+      has_node(result, name) == (@is_name(name) and @is_affected(name, changed))
+    }
+  }
+
+  claim if succeeds and @is_sound() { @has_late_last(result, changed, slow) }
+
   // A refusal mustn't cost a search, so this comes before `redo`, but leaves bad changes to it.
   if slow.find_where(node => node >= @name_of.size) is some(position)
       and changed.all(node => node < @name_of.size) {
@@ -298,10 +332,74 @@ pub fn Plan.redo_slow_last(self, changed: [Node], slow: [Node]) -> List<Node>
   }
 
   listed = @redo(changed)
-  stale = Found.of(listed, @name_of.size)
-  starts = slow.map(node => @name_of[node]).filter(name => stale.has(name))
-  late = Found.of(affected.groups_reaching(starts, @backward, @name_of), @name_of.size)
-  listed.filter(name => not late.has(name)) + listed.filter(name => late.has(name))
+  starts = @listed_groups_of(slow, listed)
+  waiting = affected.groups_reaching(starts, @backward, @name_of)
+  (early, late) = @split_off(listed, waiting)
+  proof if slow.is_empty() { none_is_traced(waiting, starts, @backward) }
+  proof parts_are_distinct(early, late, @heights)
+  proof if @is_sound() {
+    late_are_found(self, changed, slow, listed, starts, waiting)
+    late_come_last(self, changed, slow, early, late)
+  }
+
+  early + late
+}
+
+// The names of the nodes' groups, leaving out those that aren't in the list.
+fn Plan.listed_groups_of(self, nodes: [Node], listed: [Node]) -> List<Node> {
+  proved require (every node in nodes { node < @name_of.size })
+    and every name in listed { name < @name_of.size }
+  claim every name in result { @is_name(name) }
+  claim every name: Int {
+    has_node(result, name)
+      == (has_node(listed, name) and any node in nodes { is_named(@name_of, node, name) })
+  }
+
+  found = Found.of(listed, @name_of.size)
+  nodes.map(node => @name_of[node]).filter(name => found.has(name))
+}
+
+// Returns the groups in the list that aren't waiting, and then those that are.
+fn Plan.split_off(self, listed: [Node], waiting: [Node]) -> (List<Node>, List<Node>) {
+  proved require (every name in listed { name < @name_of.size })
+    and every name in waiting { name < @name_of.size }
+  proved require is_in_working_order(listed, @heights)
+  claim is_in_working_order(result.0, @heights) and is_in_working_order(result.1, @heights)
+  claim every name: Int {
+    has_node(result.0, name) == (has_node(listed, name) and not has_node(waiting, name))
+      and has_node(result.1, name) == (has_node(listed, name) and has_node(waiting, name))
+  }
+
+  found = Found.of(waiting, @name_of.size)
+  var early = List<Node>(), late = List<Node>()
+  for k, name in listed {
+    invariant is_in_working_order(early, @heights) and is_in_working_order(late, @heights)
+    invariant every other: Int {
+      has_node(early, other) == (has_node(listed[..k], other) and not has_node(waiting, other))
+        and has_node(late, other) == (has_node(listed[..k], other) and has_node(waiting, other))
+    }
+
+    prove every other in early { has_node(early, other) and has_node(listed[..k], other) }
+    prove every other in late { has_node(late, other) and has_node(listed[..k], other) }
+    if found.has(name) { late.push(name) } else { early.push(name) }
+  }
+
+  (early, late)
+}
+
+spec fn Plan.is_first_unknown(self, nodes: [Node], position: Int, node: Node) -> Bool {
+  nodes.get(position) == node
+    and node >= @name_of.size
+    and every earlier in nodes[..position] { earlier < @name_of.size }
+}
+
+// The late groups come after all of the others, and each part is in working order.
+spec fn Plan.has_late_last(self, names: [Node], changed: [Node], slow: [Node]) -> Bool {
+  any split in 0..names.size + 1 {
+    (every k, name in names { @is_late(name, changed, slow) == (k >= split) })
+      and is_in_working_order(names[..split], @heights)
+      and is_in_working_order(names[split..], @heights)
+  }
 }
 
 fn in_working_order(names: [Node], found: [Height]) -> List<Node> {

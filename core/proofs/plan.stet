@@ -320,6 +320,120 @@ proof fn sources_are_found(plan: Plan, names: [Node], name: Int, node: Int) {
   }
 }
 
+// A search that starts from nothing finds nothing.
+proof fn none_is_traced(names: [Node], starts: [Node], backward: GroupLinks) {
+  require affected.are_traced(names, starts, backward)
+    and every name: Int { not has_node(starts, name) }
+  claim names.is_empty()
+
+  if not names.is_empty() { prove has_node(starts, names[0]) }
+}
+
+proof fn parts_are_distinct(early: [Node], late: [Node], found: [Height]) {
+  require is_in_working_order(early, found) and is_in_working_order(late, found)
+  require every name: Int { not (has_node(early, name) and has_node(late, name)) }
+  claim affected.are_distinct(early + late)
+  claim every name: Int {
+    has_node(early + late, name) == (has_node(early, name) or has_node(late, name))
+  }
+}
+
+proof fn reaches_join(graph: Graph) {
+  claim every a: Int {
+    every b: Int {
+      every c: Int {
+        if graph.reaches(a, b) and graph.reaches(b, c) { graph.reaches(a, c) }
+      }
+    }
+  } by {
+    groups.walk_is_path(graph, a, b)
+    groups.walk_is_path(graph, b, c)
+    groups.walk_is_path(graph, a, c)
+    paths.paths_join(graph.forward)
+  }
+}
+
+proof fn names_are_reached(plan: Plan) {
+  require plan.is_sound()
+  claim every node, name in plan.name_of {
+    plan.graph.reaches(node, name) and plan.graph.reaches(name, node)
+  } by {
+    groups.walk_is_path(plan.graph, node, name)
+    groups.walk_is_path(plan.graph, name, node)
+  }
+}
+
+// `starts` has the slow groups that are in the list, and `waiting` is what the search found from
+// those.
+proof fn late_are_found(
+  plan: Plan,
+  changed: [Node],
+  slow: [Node],
+  listed: [Node],
+  starts: [Node],
+  waiting: [Node],
+) {
+  require plan.is_sound() and every node in slow { node < plan.name_of.size }
+  require every name: Int {
+    has_node(listed, name) == (plan.is_name(name) and plan.is_affected(name, changed))
+  }
+
+  require every name: Int {
+    has_node(starts, name)
+      == (has_node(listed, name) and any node in slow { is_named(plan.name_of, node, name) })
+  }
+
+  require affected.are_traced(waiting, starts, plan.backward)
+    and every name in waiting { plan.is_name(name) }
+  require every name: Int {
+    if has_node(starts, name) or plan.backward.any_leads(waiting, name) { has_node(waiting, name) }
+  }
+
+  claim every name: Int {
+    has_node(waiting, name) == (plan.is_name(name) and plan.is_late(name, changed, slow))
+  }
+
+  prove every name in starts { has_node(starts, name) and plan.is_name(name) }
+
+  affected_are_found(plan, starts, starts, waiting)
+  reaches_join(plan.graph)
+  names_are_reached(plan)
+  prove every node in slow {
+    has_node(starts, plan.name_of[node]) == plan.is_affected(node, changed)
+  }
+}
+
+// Whatever can reach a late group is late too, so no early group needs one.
+proof fn late_come_last(plan: Plan, changed: [Node], slow: [Node], early: [Node], late: [Node]) {
+  require plan.is_sound()
+  require is_in_working_order(early, plan.heights) and is_in_working_order(late, plan.heights)
+  require every name: Int {
+    if has_node(early, name) { plan.is_name(name) and not plan.is_late(name, changed, slow) }
+  }
+
+  require every name: Int {
+    if has_node(late, name) { plan.is_name(name) and plan.is_late(name, changed, slow) }
+  }
+
+  claim plan.has_late_last(early + late, changed, slow)
+  claim plan.has_needs_first(early + late)
+
+  needs_come_first(plan, early)
+  needs_come_first(plan, late)
+  prove every name in early {
+    has_node(early, name) and not plan.is_late(name, changed, slow)
+  }
+
+  prove every name in late { has_node(late, name) and plan.is_late(name, changed, slow) }
+  prove every name in early {
+    every other in late { not plan.graph.reaches(name, other) }
+  } by {
+    reaches_join(plan.graph)
+  }
+
+  prove (early + late)[..early.size] == early and (early + late)[early.size..] == late
+}
+
 // Only one link can lead from one lone node to another.
 proof fn lone_link_is_lowest(plan: Plan, from: Node, to: Node) {
   spec grouping = Grouping { links: plan.graph.forward, name_of: plan.name_of }
