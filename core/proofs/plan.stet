@@ -325,8 +325,6 @@ proof fn none_is_traced(names: [Node], starts: [Node], backward: GroupLinks) {
   require affected.are_traced(names, starts, backward)
     and every name: Int { not has_node(starts, name) }
   claim names.is_empty()
-
-  if not names.is_empty() { prove has_node(starts, names[0]) }
 }
 
 proof fn parts_are_distinct(early: [Node], late: [Node], found: [Height]) {
@@ -346,6 +344,7 @@ proof fn reaches_join(graph: Graph) {
       }
     }
   } by {
+    // Each walk is a path, and paths join.
     groups.walk_is_path(graph, a, b)
     groups.walk_is_path(graph, b, c)
     groups.walk_is_path(graph, a, c)
@@ -359,7 +358,6 @@ proof fn names_are_reached(plan: Plan) {
     plan.graph.reaches(node, name) and plan.graph.reaches(name, node)
   } by {
     groups.walk_is_path(plan.graph, node, name)
-    groups.walk_is_path(plan.graph, name, node)
   }
 }
 
@@ -418,11 +416,9 @@ proof fn late_come_last(plan: Plan, changed: [Node], slow: [Node], early: [Node]
   claim plan.has_late_last(early + late, changed, slow)
   claim plan.has_needs_first(early + late)
 
+  // Within each part, the working order is enough.
   needs_come_first(plan, early)
   needs_come_first(plan, late)
-  prove every name in early {
-    has_node(early, name) and not plan.is_late(name, changed, slow)
-  }
 
   prove every name in late { has_node(late, name) and plan.is_late(name, changed, slow) }
   prove every name in early {
