@@ -1,4 +1,5 @@
-// Times making a plan, and asking it for the link behind every step and for a long list to redo.
+// Times making a plan, and asking it for the link behind every step and for a long list to redo,
+// first as it is and then with one node in a hundred slow.
 //
 // The arguments are a number of nodes, and then any shapes to time in place of the usual four.
 import knots { Graph, Groups, Plan }
@@ -12,16 +13,19 @@ fn count_links_behind(groups: Groups, plan: Plan) -> Int {
 }
 
 fn time(shape: Shape, graph: Graph, groups: Groups) {
+  slow = List.filled_by(graph.node_count() / 100, k => u32(100 * k + 99))
   start = Clock.monotonic()
   plan = Plan.of(graph, groups)
   made = Clock.monotonic()
   steps = count_links_behind(groups, plan)
   asked = Clock.monotonic()
   listed = plan.redo(plan.groups_on(0))
+  redone = Clock.monotonic()
+  _ = plan.redo_slow_last(plan.groups_on(0), slow)
   end = Clock.monotonic()
 
   counts = [plan.level_count(), steps, listed.size]
-  times = [made - start, asked - made, end - asked]
+  times = [made - start, asked - made, redone - asked, end - redone]
   print_row([shape.name] + counts.map(n => "{n}") + times.map(t => "{t.ms()}"))
 }
 
@@ -40,7 +44,7 @@ fn main() -> u8 {
   if not 4 <= node_count <= knots.max_nodes { return usage() }
 
   named = shapes.named(args[1..].map(name => "{name}")) else return usage()
-  print_row(["shape", "levels", "steps", "to redo", "plan ms", "links ms", "redo ms"])
+  print_row(["shape", "levels", "steps", "to redo", "plan ms", "links ms", "redo ms", "slow ms"])
   for shape in if args.size > 1 { named } else { usual_shapes } {
     graph = Graph.new(node_count, shape.links(node_count, 1))
     groups = Groups.of(graph)
