@@ -54,11 +54,33 @@ In a plan, a link from a to b means that a needs b, and a knot is one job. `Plan
 | `chain(node)` | A longest chain from the group down to level 0, with both ends. Each step goes to the lowest-named target that's exactly one level lower |
 | `link_behind(from, to)` | Your own link from the one's group to the other's that starts at the lowest node, and of those, ends at the lowest. It's none if there's no such link, or they share a group |
 | `redo(changed)` | Every group that holds a changed node or can reach one, each once, in working order. The nodes may come in any order, or be repeated |
+| `redo_slow_last(changed, slow)` | The same groups, with the slow ones at the end, along with any that need them. See below |
 
-If a changed node doesn't exist, `redo` fails with an `UnknownChange`, which has the first such `node` and its `position`. Elsewhere, a node or a level that doesn't exist causes a panic. No answer depends on the order of your links, on repeated links, or on earlier questions.
+If a changed node doesn't exist, both ways to redo fail with an `UnknownChange`, which has the first such `node` and its `position`. Otherwise, if a slow node doesn't exist, `redo_slow_last` fails with an `UnknownSlowNode`, which has the same fields, even if nothing changed. Elsewhere, a node or a level that doesn't exist causes a panic. No answer depends on the order of your links, on repeated links, or on earlier questions.
 
 **The groups have to be that graph's own,** so find them again when its links change. `Plan.of` panics if it sees that they aren't, but it can't always tell, as when a link was dropped from a knot.
 
+### Leaving the slow jobs until last
+`redo_slow_last` also takes a list of slow nodes, and a group is slow if any of its members is. The slow groups go to the end of the list. Both the groups that move and those that don't keep their working order.
+
+**A group that needs a slow one in the list moves with it,** even if it only needs it by way of others, since it can't be redone any sooner. So the list is still safe to work through from the top, but a quick job can be among the last.
+
+```stet
+// 1, 2 and 3 need 0, and 4 needs 2.
+graph = Graph.new(5, [
+  Link { from: 1, to: 0 }, Link { from: 2, to: 0 }, Link { from: 3, to: 0 },
+  Link { from: 4, to: 2 },
+])
+
+plan = Plan.of(graph, Groups.of(graph))
+Console.print("{plan.redo([0])}")  // [0, 1, 2, 3, 4]
+Console.print("{plan.redo_slow_last([0], [1])}")  // [0, 2, 3, 4, 1]
+Console.print("{plan.redo_slow_last([0], [2])}")  // [0, 1, 3, 2, 4], since 4 waits for 2
+```
+
+The slow nodes may come in any order, or be repeated. With none, the list is `redo`'s. A slow group that the change doesn't affect makes no difference, even to the groups that need it, so one list can serve a whole project.
+
+### The demo, and threads
 demo/main.stet finds import cycles among named modules, and plans their build. Build it with `stet build demo/main.stet -o tmp/demo`, and run `tmp/demo`.
 
 `STET_CORES` limits the threads. Inside a server's request, Stet runs parallel loops on one thread.
@@ -72,7 +94,7 @@ demo/main.stet finds import cycles among named modules, and plans their build. B
 5. **Share the islands** among threads as tasks (leftovers.stet), each of which runs Tarjan's search.
 6. List the members (partition.stet), the links between groups (between.stet) and the cycles (cycles.stet).
 
-`Plan.of` (plan.stet) lists each group's sources as step 6 lists its targets. One thread then proposes the levels from the bottom up, and all of them check those (heights.stet). Meanwhile the others find the lowest link behind each step into or out of a group of several nodes (crossings.stet). `redo` searches back along the sources (affected.stet).
+`Plan.of` (plan.stet) lists each group's sources as step 6 lists its targets. One thread then proposes the levels from the bottom up, and all of them check those (heights.stet). Meanwhile the others find the lowest link behind each step into or out of a group of several nodes (crossings.stet). `redo` searches back along the sources (affected.stet), and `redo_slow_last` searches again from the slow groups in that list, to find all that move.
 
 There are no locks or atomics. A thread writes only its own part of a list, and how work is cut up doesn't depend on the number of threads.
 
@@ -119,7 +141,7 @@ Numbered at random, `deps` takes about as long to plan. The slowest plans that w
 
 A plan keeps 16 bytes a node, up to 8 a group, and 4 to 8 for each link between groups, or 16 more if either group has several nodes. Making it also takes up to 32 bytes for each of your links that leave a large knot.
 
-`level_of`, `level_count`, `groups_on`, `order` and `sources` take constant time, and `link_behind` is one binary search. `chain` costs as much as its answer. `redo` costs as much as the changed nodes, the groups that it lists and their sources, and a sort of its answer.
+`level_of`, `level_count`, `groups_on`, `order` and `sources` take constant time, and `link_behind` is one binary search. `chain` costs as much as its answer. `redo` costs as much as the changed nodes, the groups that it lists and their sources, and a sort of its answer. `redo_slow_last` adds a pass over the slow nodes, and a second search of just the groups that move. With one node in a hundred slow, it takes 1.2 to 1.7 times as long as the table's `redo`.
 
 ## What's proved, and what's tested
 **Proved,** for every graph of any size, about the code that really runs. The claims are on `Graph.new` (core/digraph.stet) and `Groups.of` (core/groups.stet), and the longer arguments are in core/proofs/.
@@ -134,6 +156,7 @@ A plan keeps 16 bytes a node, up to 8 a group, and 4 to 8 for each link between 
 - Each method gives just what its table says, in terms of the graph's links. So the order of the links and their repeats can't matter, and since no method changes the plan, nor can earlier questions.
 - In the working order, and in a list to redo, no group comes before one that it can reach.
 - A list to redo has every group that can reach a changed node, and no other. It's refused exactly when a node doesn't exist, and the failure names the first.
+- Those two rules hold with any slow nodes too, and no group is listed twice. The groups at the end are exactly those that hold a slow node which the change affects, or can reach one. They're in working order, and so are the others. A bad changed node is reported ahead of a bad slow one.
 - No method panics or overflows the stack, for a node and a level that exist.
 
 The rule for levels is **checked on every call** of `Plan.of`. The search that proposes them isn't proved. A proved check then compares each group with its targets, and would panic before it let a wrong level through.
@@ -145,8 +168,8 @@ The rule for levels is **checked on every call** of `Plan.of`. The search that p
 
 **Only tested:**
 - **`Plan.of` finishes, and doesn't panic or overflow the stack,** for a graph and its own groups. All the tests that compare with the plain version make a plan too, and test/large_plans.sh makes one that's a million levels deep.
-- **A small question is cheap.** test/large_plans.sh asks a million of each of `redo`, `link_behind`, `chain` and `sources`, beside a giant knot with a million targets or sources, and allows 10 s.
-- **No shape takes quadratic time.** test/pace.sh fails if a graph of 131,072 nodes takes over three times as long, for each node and link, as a plain version does on a shuffled ring. The same limit applies to making its plan, and asking for the link behind every step, the longest chain and the longest list to redo. It tries sixteen shapes, and nine families that are sized around each power of two so as to sit on the code's thresholds, in order and shuffled. slow/pace.sh does so at a million nodes, where a small quadratic term shows more. A shape that's in none of those could still be slow.
+- **A small question is cheap.** test/large_plans.sh asks a million of each of `redo`, `link_behind`, `chain` and `sources`, beside a giant knot with a million targets or sources, and allows 10 s. It does the same for `redo_slow_last`, with a slow giant that the change doesn't affect, and with a slow node that's refused. It also gives 10 s to plan a million jobs and move half of them to the end.
+- **No shape takes quadratic time.** test/pace.sh fails if a graph of 131,072 nodes takes over three times as long, for each node and link, as a plain version does on a shuffled ring. The same limit applies to making its plan, and asking for the link behind every step, the longest chain and the longest list to redo, with and without slow nodes. It tries sixteen shapes, and nine families that are sized around each power of two so as to sit on the code's thresholds, in order and shuffled. slow/pace.sh does so at a million nodes, where a small quadratic term shows more. A shape that's in none of those could still be slow.
 - **The giant isn't left to one thread.** core/giant.tests puts a knot with a third of the linked nodes in 192 settings, and expects a pivot to find it in each.
 - **Real threads agree.** test/threads.sh checks each shape's answer and plan at 300,000 nodes, and that 1, 2, 3, 4 and 8 threads give the very same ones, cycles included. slow/huge.sh runs four of the shapes at 20 million nodes. One sparse graph of 600 million nodes has been checked by hand. The code for over four billion links is proved, but has only run on small lists.
 
@@ -154,6 +177,6 @@ The proved rules are tested too, in words that share nothing with the claims:
 - tests/model.tests uses the spec's own words, on every graph of up to three nodes and on generated ones of up to 14.
 - laws.stet states the whole answer by a table of distances. That's tested on generated graphs of 8 nodes, on each shape at 600, which is three batches, and on three at 2,200, where searches run in lanes and by levels.
 - tests/shapes.tests compares each shape, with and without stray links, with the plain version, which uses another algorithm.
-- That file and tests/model.tests compare each plan with a plain one (test/support/plain_plan.stet), and tests/plan.tests has worked examples.
+- That file and tests/model.tests compare each plan with a plain one (test/support/plain_plan.stet), lists with slow groups last included, and tests/plan.tests has worked examples.
 
-**Checked at run time:** that a node or a level which you pass to a method exists. `stet add` also reports 10 calls of `panic`, 238 unproved guards and 10 loops that may not terminate, since it counts without running the proofs. Those checks stay in the code, but the claims above rule out all of them in `Graph.new`, `Groups.of` and a plan's methods. Proving the package from scratch takes about 40 minutes of processor time.
+**Checked at run time:** that a node or a level which you pass to a method exists. `stet add` also reports 10 calls of `panic`, 239 unproved guards and 10 loops that may not terminate, since it counts without running the proofs. Those checks stay in the code, but the claims above rule out all of them in `Graph.new`, `Groups.of` and a plan's methods. Proving the package from scratch takes about 40 minutes of processor time.
