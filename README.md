@@ -148,23 +148,25 @@ A plan keeps 16 bytes a node, up to 8 a group, and 4 to 8 for each link between 
 - `Graph.new` and `Groups.of` always finish, and never panic or overflow the stack. Each method of a `Groups` returns for every node of the graph.
 - A graph is refused exactly when its node count is out of range or a link names a node that doesn't exist. The failure names the bad count, or else the first bad end.
 - A graph holds every link that it was given, and no others. `graph.targets(node)` and `graph.sources(node)` list a node's links in the order that they were given.
-- Two nodes share a group exactly when each can reach the other, and a group's name is its lowest node. `names`, `members` and `knots` list just what the table says, lowest first, and `index_of` finds the name.
+- Two nodes share a group exactly when each can reach the other, and a group's name is its lowest node. `names`, `members` and `knots` list just what the table says, lowest first, and `index_of` gives the group's position in `names()`.
 - Every knot has a cycle, and no other group does. It starts at the name, can be walked, stays in its group, and is a shortest one through the name. It's a link to itself only in a group of one.
 - A group's targets are exactly the other groups that its members link to, lowest first and each once. No target can reach back, so they form no cycle. `link_count` is their total.
 
 **Proved of a plan,** once `Plan.of` has returned one for a graph and its own groups. The claims are on its methods (core/plan.stet).
-- Each method gives just what its table says, in terms of the graph's links. So the order of the links and their repeats can't matter, and since no method changes the plan, nor can earlier questions.
-- In the working order, and in a list to redo, no group comes before one that it can reach.
-- A list to redo has every group that can reach a changed node, and no other. It's refused exactly when a node doesn't exist, and the failure names the first.
-- Those two rules hold with any slow nodes too, and no group is listed twice. The groups at the end are exactly those that hold a slow node which the change affects, or can reach one. They're in working order, and so are the others. A bad changed node is reported ahead of a bad slow one.
+- Each method gives just what the table under "Planning the work" says. The order of your links, their repeats and earlier questions make no difference.
+- In the working order, and in a list to redo, no group comes before one that it needs, even by way of others.
+- A list to redo has every group that holds a changed node or can reach one, each once, and no other, whichever nodes are slow.
+- `redo_slow_last` moves to the end just the slow groups in that list and the groups that need them. Those that move keep their working order, and so do the rest. With no slow nodes, the list is `redo`'s.
+- A list to redo is refused exactly when a changed node or a slow node doesn't exist. The failure names the first such changed node, or else the first such slow one.
 - No method panics or overflows the stack, for a node and a level that exist.
 
-The rule for levels is **checked on every call** of `Plan.of`. The search that proposes them isn't proved. A proved check then compares each group with its targets, and would panic before it let a wrong level through.
+The levels, which the working order and the chains rest on, are **checked on every call** of `Plan.of`. The search that proposes them isn't proved. A proved check then compares each group with its targets, and would panic before it let a wrong level through.
 
 **Where the proofs stop:**
 - They say nothing about time or memory, and assume that neither runs out. A step that's only there for speed, such as trimming, would meet its claims by doing nothing.
 - They take on trust Stet's compiler, the claims of its standard library and its `sorted` package, and its rule that a parallel loop gives a plain loop's result. It's by that rule that the number of threads can't matter.
 - They don't say which of several equally short cycles is the example.
+- They don't promise a right plan from groups that were found before the links changed. That plan can be wrong with no panic.
 
 **Only tested:**
 - **`Plan.of` finishes, and doesn't panic or overflow the stack,** for a graph and its own groups. All the tests that compare with the plain version make a plan too, and test/large_plans.sh makes one that's a million levels deep.
