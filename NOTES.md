@@ -1,7 +1,7 @@
 # Notes
 
 ## Open questions about the spec
-- What if a quick group in a list to redo needs a slow one that's in the list too? The ticket sends the slow groups to the end, but the quick one would then be redone before something that it needs, against rule 7. None of the ticket's cases has this. Here rule 7 wins: whatever needs a slow group in the list, even by way of others, moves to the end with it, and all that move keep their working order. In the ticket's graph, changing [0] with the slow nodes [5] gives [0, 1, 2, 3, 7, 5, 6], and not [0, 1, 2, 3, 7, 6, 5], since 6 needs 5. Is that what you want?
+None.
 
 ## Rules that must always hold
 1. Two nodes share a group exactly when each can reach the other.
