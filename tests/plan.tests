@@ -174,3 +174,32 @@ test "and groups that were found before a link was added, dropped or turned roun
   graph = Graph.new(3, links_of(pairs))
   expect panics(() => { _ = Plan.of(graph, groups) })
 }
+
+// The graph's links have changed since its groups were found.
+fn stale_plan(node_count: Int, before: [(Node, Node)], now: [(Node, Node)]) -> Plan {
+  groups = Groups.of(Graph.new(node_count, links_of(before)))
+  Plan.of(Graph.new(node_count, links_of(now)), groups)
+}
+
+test "old groups can't put a job before one that it now needs" {
+  expect panics(() => { _ = stale_plan(2, [(1, 0)], [(0, 1)]) })
+  expect plan_of(2, links_of([(0, 1)])).order() == [1, 0]
+}
+
+test "old groups can't hide a new knot" {
+  expect panics(() => { _ = stale_plan(4, [(1, 0), (2, 3)], [(1, 2), (2, 1)]) })
+  expect plan_of(4, links_of([(1, 2), (2, 1)])).order() == [0, 1, 3]
+}
+
+test "old groups cause a panic even if no level has changed" {
+  expect panics(() => { _ = stale_plan(4, [(2, 0), (3, 1)], [(2, 1), (3, 0)]) })
+}
+
+test "old groups that still fit give a plan, with the graph's new links" {
+  plan = stale_plan(3, [(0, 1), (1, 0), (2, 0)], [(2, 1), (1, 0), (0, 1), (2, 1)])
+  expect plan.order() == [0, 2] and plan.link_behind(2, 0) == Link { from: 2, to: 1 }
+}
+
+test "a knot that has come apart stays one job" {
+  expect stale_plan(3, [(0, 1), (1, 0), (2, 0)], [(0, 1), (2, 0)]).order() == [0, 2]
+}
