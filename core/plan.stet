@@ -32,13 +32,11 @@ pub type Plan {
   claim is_naming(@name_of) and @name_of.size == @graph.forward.row_count()
   claim are_sources(@backward, @graph, @name_of)
   claim @heights.size == @name_of.size and every height in @heights { height.next < @name_of.size }
-  claim are_levels(@levels, @name_of, @heights)
+  claim are_heights(@heights, @graph, @name_of) and are_levels(@levels, @name_of, @heights)
   claim @crossings.holds(Grouping { links: @graph.forward, name_of: @name_of })
 
-// Its groups are really its graph's, and their heights are right.
-pub spec fn Plan.is_sound(self) -> Bool {
-  paths.are_names(@graph.forward, @name_of) and are_heights(@heights, @graph, @name_of)
-}
+// Its groups are really its graph's. Groups that only fit may have a knot that has come apart.
+pub spec fn Plan.is_sound(self) -> Bool { paths.are_names(@graph.forward, @name_of) }
 
 spec fn Plan.is_name(self, node: Int) -> Bool { is_named(@name_of, node, node) }
 
@@ -93,9 +91,23 @@ UnknownSlowNode is Shown {
   }
 }
 
-// Makes the plan for a graph. `groups` has to be that graph's own.
+// They have the graph's number of nodes, and its links lead from one group to another for exactly
+// the pairs that their targets list.
+pub spec fn groups_fit(groups: Groups, graph: Graph) -> Bool {
+  name_of = groups.partition.name_of
+  name_of.size == graph.forward.row_count() and every name in name_of {
+    every target: Int {
+      has_node(groups.links.listed(name), target)
+        == (target != name and Grouping { links: graph.forward, name_of }.joins(name, target))
+    }
+  }
+}
+
+// Makes the plan for a graph. It panics unless the groups fit the graph, as its own always do.
 pub fn Plan.of(graph: Graph, groups: Groups) -> Plan {
-  // Each method's claims say what it answers for a sound plan.
+  claim groups_fit(groups, graph)
+
+  // Each method's claims say what it answers for any plan, and what more for a sound one.
   claim identical(result.graph, graph) and result.name_of == groups.partition.name_of
   claim if groups.is_answer_for(graph) { result.is_sound() }
 
@@ -145,12 +157,10 @@ pub fn Plan.level_of(self, node: Node) -> Size {
   require node < @name_of.size
   claim never panics
   claim result == @level(name)
-  claim if @is_sound() {
-    (every target: Int { not @needs(name, target) or @level(target) < result })
-      and (result == 0 or any target: Int { @needs(name, target) and @level(target) == result - 1 })
-  }
+  claim (every target: Int { not @needs(name, target) or @level(target) < result })
+    and (result == 0 or any target: Int { @needs(name, target) and @level(target) == result - 1 })
 
-  proof if @is_sound() { step_is_right(self, name) }
+  proof step_is_right(self, name)
   @heights[@name_of[node]].level
 }
 
@@ -179,10 +189,10 @@ pub fn Plan.order(self) -> [Node] {
   claim never panics
   claim is_in_working_order(result, @heights)
     and every name: Int { has_node(result, name) == @is_name(name) }
-  claim if @is_sound() { @has_needs_first(result) }
+  claim @has_needs_first(result)
 
   proof order_is_right(@levels, @name_of, @heights)
-  proof if @is_sound() { needs_come_first(self, @levels.items) }
+  proof needs_come_first(self, @levels.items)
   @levels.items
 }
 
@@ -202,9 +212,7 @@ pub fn Plan.chain(self, node: Node) -> List<Node> {
   require node < @name_of.size
   claim never panics
   claim result.size == @level(@name_of[node]) + 1 and result[0] == @name_of[node]
-  claim if @is_sound() {
-    every k in 1..result.size { @is_step_down(result[k - 1], result[k]) }
-  }
+  claim every k in 1..result.size { @is_step_down(result[k - 1], result[k]) }
 
   var name = @name_of[node], chain: List<Node> = [name]
   for step in 0..@heights[name].level {
@@ -212,13 +220,11 @@ pub fn Plan.chain(self, node: Node) -> List<Node> {
       and chain[0] == @name_of[node]
       and chain[step] == name
       and name < @name_of.size
-    invariant if @is_sound() {
-      @is_name(name)
-        and @level(name) == @level(@name_of[node]) - step
-        and every k in 1..chain.size { @is_step_down(chain[k - 1], chain[k]) }
-    }
+    invariant @is_name(name)
+      and @level(name) == @level(@name_of[node]) - step
+      and every k in 1..chain.size { @is_step_down(chain[k - 1], chain[k]) }
 
-    proof if @is_sound() { step_is_right(self, name) }
+    proof step_is_right(self, name)
     name = @heights[name].next
     chain.push(name)
   }
@@ -272,7 +278,7 @@ pub fn Plan.redo(self, changed: [Node]) -> List<Node> fails UnknownChange {
     every name in result { @is_name(name) }
   }
 
-  claim if succeeds and @is_sound() { @has_needs_first(result) }
+  claim if succeeds { @has_needs_first(result) }
   claim if succeeds and @is_sound() {
     every name: Int {
       has_node(result, name)
@@ -287,11 +293,8 @@ pub fn Plan.redo(self, changed: [Node]) -> List<Node> fails UnknownChange {
   starts = changed.map(node => @name_of[node])
   names = affected.groups_reaching(starts, @backward, @name_of)
   listed = in_working_order(names, @heights)
-  proof if @is_sound() {
-    affected_are_found(self, changed, starts, names)
-    needs_come_first(self, listed)
-  }
-
+  proof if @is_sound() { affected_are_found(self, changed, starts, names) }
+  proof needs_come_first(self, listed)
   listed
 }
 

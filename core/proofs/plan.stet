@@ -136,7 +136,7 @@ proof fn levels_are_in_order(levels: Rows, name_of: [Node], found: [Height], cou
 }
 
 proof fn step_is_right(plan: Plan, name: Int) {
-  require plan.is_sound() and plan.is_name(name)
+  require plan.is_name(name)
   claim every target: Int {
     not plan.needs(name, target) or plan.level(target) < plan.level(name)
   }
@@ -155,10 +155,7 @@ proof fn step_is_right(plan: Plan, name: Int) {
 
 // Every path out of a group leads to a lower level.
 proof fn paths_lead_down(plan: Plan, name: Int, other: Int) {
-  require plan.is_sound()
-    and plan.is_name(name)
-    and plan.is_name(other)
-    and plan.graph.reaches(name, other)
+  require plan.is_name(name) and plan.is_name(other) and plan.graph.reaches(name, other)
   claim name == other or plan.level(other) < plan.level(name)
 
   groups.walk_is_path(plan.graph, name, other)
@@ -176,7 +173,7 @@ proof fn paths_lead_down(plan: Plan, name: Int, other: Int) {
 }
 
 proof fn needs_come_first(plan: Plan, names: [Node]) {
-  require plan.is_sound() and is_in_working_order(names, plan.heights)
+  require is_in_working_order(names, plan.heights)
   require every name: Int { not has_node(names, name) or plan.is_name(name) }
   claim plan.has_needs_first(names)
 
