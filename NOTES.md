@@ -15,11 +15,12 @@ None.
 9. No answer of a plan depends on the order of my links, on repeated links, or on earlier questions.
 10. No question to a plan costs a pass over the whole graph, or over a giant knot, when its answer is small.
 11. With no slow nodes, a list to redo is in working order, whichever way I ask for it.
+12. I never get a plan from groups that don't fit my graph, and a graph's own groups never cause a panic.
 
 ## Other rules
 - "Huge" means tens of millions of nodes, held in memory.
 - If several cycles are equally short, which one is the example can depend on the order that the links were given in. No other answer about groups does.
 - If several links are bad, the failure names the first of them, and its `from` before its `to`.
 - A graph with no nodes is allowed, and has no groups.
-- Making a plan from another graph's groups is the caller's mistake, which causes a panic where it shows.
+- A link from a node to itself, or any other link inside a group, makes no difference to whether the groups fit.
 - A slow group that the change doesn't affect holds nothing back, not even the groups in the list that need it.

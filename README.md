@@ -58,7 +58,7 @@ In a plan, a link from a to b means that a needs b, and a knot is one job. `Plan
 
 If a changed node doesn't exist, both ways to redo fail with an `UnknownChange`, which has the first such `node` and its `position`. Otherwise, if a slow node doesn't exist, `redo_slow_last` fails with an `UnknownSlowNode`, which has the same fields, even if nothing changed. Elsewhere, a node or a level that doesn't exist causes a panic. No answer depends on the order of your links, on repeated links, or on earlier questions.
 
-**The groups have to be that graph's own,** so find them again when its links change. `Plan.of` panics if it sees that they aren't, but it can't always tell, as when a link was dropped from a knot.
+**`Plan.of` panics unless the groups fit the graph.** They fit if they have its number of nodes, and its links lead from one group to another for exactly the pairs that their `targets` list. A graph's own groups always do. The rule doesn't look inside a group, so a knot that has come apart may go unnoticed, and stay one job. So find the groups again when the links change.
 
 ### Leaving the slow jobs until last
 `redo_slow_last` also takes a list of slow nodes, and a group is slow if any of its members is. The slow groups go to the end of the list. Both the groups that move and those that don't keep their working order.
@@ -94,7 +94,7 @@ demo/main.stet finds import cycles among named modules, and plans their build. B
 5. **Share the islands** among threads as tasks (leftovers.stet), each of which runs Tarjan's search.
 6. List the members (partition.stet), the links between groups (between.stet) and the cycles (cycles.stet).
 
-`Plan.of` (plan.stet) lists each group's sources as step 6 lists its targets. One thread then proposes the levels from the bottom up, and all of them check those (heights.stet). Meanwhile the others find the lowest link behind each step into or out of a group of several nodes (crossings.stet). `redo` searches back along the sources (affected.stet), and `redo_slow_last` searches again from the slow groups in that list, to find all that move.
+`Plan.of` (plan.stet) lists each group's sources as step 6 lists its targets. One thread then proposes the levels from the bottom up, and all of them check those (heights.stet). Meanwhile the others check that the groups fit (fit.stet), and find the lowest link behind each step into or out of a group of several nodes (crossings.stet). `redo` searches back along the sources (affected.stet), and `redo_slow_last` searches again from the slow groups in that list, to find all that move.
 
 There are no locks or atomics. A thread writes only its own part of a list, and how work is cut up doesn't depend on the number of threads.
 
@@ -152,6 +152,10 @@ A plan keeps 16 bytes a node, up to 8 a group, and 4 to 8 for each link between 
 - Every knot has a cycle, and no other group does. It starts at the name, can be walked, stays in its group, and is a shortest one through the name. It's a link to itself only in a group of one.
 - A group's targets are exactly the other groups that its members link to, lowest first and each once. No target can reach back, so they form no cycle. `link_count` is their total.
 
+**Proved of making a plan,** from any groups at all.
+- `Plan.of` never returns a plan from groups that don't fit the graph.
+- In any plan that it returns, no group comes before one that it needs, in the working order or in `redo`'s list.
+
 **Proved of a plan,** once `Plan.of` has returned one for a graph and its own groups. The claims are on its methods (core/plan.stet).
 - Each method gives just what the table under "Planning the work" says. The order of your links, their repeats and earlier questions make no difference.
 - In the working order, and in a list to redo, no group comes before one that it needs, even by way of others.
@@ -166,10 +170,10 @@ The levels, which the working order and the chains rest on, are **checked on eve
 - They say nothing about time or memory, and assume that neither runs out. A step that's only there for speed, such as trimming, would meet its claims by doing nothing.
 - They take on trust Stet's compiler, the claims of its standard library and its `sorted` package, and its rule that a parallel loop gives a plain loop's result. It's by that rule that the number of threads can't matter.
 - They don't say which of several equally short cycles is the example.
-- They don't promise a right plan from groups that were found before the links changed. That plan can be wrong with no panic.
+- They don't say just which groups are in a list to redo, or which move to its end, if the groups only fit. A knot that has come apart is redone whole.
 
 **Only tested:**
-- **`Plan.of` finishes, and doesn't panic or overflow the stack,** for a graph and its own groups. All the tests that compare with the plain version make a plan too, and test/large_plans.sh makes one that's a million levels deep.
+- **`Plan.of` finishes, and doesn't panic or overflow the stack,** for a graph and its own groups. All the tests that compare with the plain version make a plan too, and test/large_plans.sh makes one that's a million levels deep. tests/fit.tests changes some links after the groups are found, and expects the plain version's plan if they still fit, and otherwise a panic that says they don't.
 - **A small question is cheap.** test/large_plans.sh asks a million of each of `redo`, `link_behind`, `chain` and `sources`, beside a giant knot with a million targets or sources, and allows 10 s. It does the same for `redo_slow_last`, with a slow giant that the change doesn't affect, and with a slow node that's refused. It also gives 10 s to plan a million jobs and move half of them to the end.
 - **No shape takes quadratic time.** test/pace.sh fails if a graph of 131,072 nodes takes over three times as long, for each node and link, as a plain version does on a shuffled ring. The same limit applies to making its plan, and asking for the link behind every step, the longest chain and the longest list to redo, with and without slow nodes. It tries sixteen shapes, and nine families that are sized around each power of two so as to sit on the code's thresholds, in order and shuffled. slow/pace.sh does so at a million nodes, where a small quadratic term shows more. A shape that's in none of those could still be slow.
 - **The giant isn't left to one thread.** core/giant.tests puts a knot with a third of the linked nodes in 192 settings, and expects a pivot to find it in each.

@@ -15,7 +15,7 @@ import ./rows { Rows, short_row }
 import ./small_sort
 import ./starts { Start, Starts }
 
-part proofs/between
+part fit, proofs/between, proofs/fit
 
 // Groups are handled a few at a time, about this many links' worth, to stay in the nearest cache.
 const run_links = 2048

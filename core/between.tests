@@ -1,4 +1,6 @@
+import ../test/support/shapes { Shape }
 import ./digraph { Graph, Link }
+import ./groups { Groups }
 
 test "a group's links are found in any batch, and under any of its members" {
   // Nodes 3, 300 and 599 are a tangle, which has more links than a run does.
@@ -44,4 +46,12 @@ test "the picks whose nodes are marked come first, in order" (nodes: List<u8>, m
   var picked = copy all
   count = keep_marked(marks, nodes.map(node => u32(node)), edit picked)
   expect picked[..count] == all.filter(at => node_set.is_marked(marks, nodes[at]))
+}
+
+test "either way of checking accepts a graph's own groups, whatever its shape" {
+  graph = Graph.new(600, each(Shape.all).shuffled_links(600, 1))
+  groups = Groups.of(graph)
+  sources = GroupLinks.of(graph.backward, graph.forward, groups.partition)
+  expect groups.links.are_ticked_off(sources, groups.partition, proof_only(graph.forward))
+  expect groups.links.are_found_again(graph.forward, graph.backward, groups.partition)
 }

@@ -29,8 +29,10 @@ pub spec fn level_in(heights: [Height], name: Int) -> Int {
   if heights.get(name) is some(height) { Int(height.level) } else { 0 }
 }
 
+pub fn refuse_groups() -> never { panic("these groups don't fit the graph") }
+
 // Returns a height for each node, which only means anything if it's a name. `forward` has each
-// group's targets, and `backward` its sources.
+// group's targets, and `backward` its sources. If those disagree, it may refuse the groups.
 pub fn heights_of(partition: Partition, forward: GroupLinks, backward: GroupLinks) -> List<Height> {
   spec name_of = partition.name_of
 
@@ -64,7 +66,7 @@ inline fn checked_height(
   }
 
   height = height_above(own_targets(partition, forward, node), levels)
-  if height.level != levels[node] { panic("these groups are another graph's") }
+  if height.level != levels[node] { refuse_groups() }
   height
 }
 
@@ -116,13 +118,14 @@ fn propose_levels(partition: Partition, forward: GroupLinks, backward: GroupLink
 }
 
 // Takes one from each source's count, and lists in `ready` those that reach 0. Returns how many
-// that is. It has no branch, and so needs room for one more.
+// that is. It lists them with no branch, and so needs room for one more.
 fn release(sources: [Node], edit waiting: [u32], edit ready: [Node]) -> Size {
   for source in sources.first_items(lookahead) { waiting.prefetch(source) }
 
   var count: Size = 0
   for k, source in sources {
     if sources.get(k + lookahead) is some(soon) { waiting.prefetch(soon) }
+    if waiting[source] == 0 or count == ready.size { refuse_groups() }
     waiting[source] -= 1
     ready[count] = source
     count += Int(waiting[source] == 0)

@@ -6,7 +6,7 @@ import ./between { GroupLinks, Grouping }
 import ./crossings { Crossings }
 import ./digraph { Graph, Link, Node }
 import ./groups { Groups }
-import ./heights { Height, level_in }
+import ./heights { Height, level_in, refuse_groups }
 import ./link_sort
 import ./node_set { has_node, is_rising }
 import ./partition { Partition, is_named, is_naming }
@@ -112,19 +112,24 @@ pub fn Plan.of(graph: Graph, groups: Groups) -> Plan {
   claim if groups.is_answer_for(graph) { result.is_sound() }
 
   partition = groups.partition
-  if partition.name_of.size != graph.node_count() { panic("these groups are another graph's") }
+  if partition.name_of.size != graph.node_count() { refuse_groups() }
 
   backward = GroupLinks.of(graph.backward, graph.forward, partition)
-  if backward.count != groups.link_count() { panic("these groups are another graph's") }
 
-  // Proposing the levels takes one thread, so the others have a job to do meanwhile.
-  (found, crossed) = parallel.both_complete(
+  // Proposing the levels takes one thread, so the others have jobs to do meanwhile.
+  (found, (do_fit, crossed)) = parallel.both_complete(
     () => heights.heights_of(partition, groups.links, backward),
-    () => Crossings.of(graph, partition),
+    () => parallel.both_complete(
+      () => groups.links.fit(graph.forward, graph.backward, partition, backward),
+      () => Crossings.of(graph, partition),
+    ),
   )
+  if not do_fit { refuse_groups() }
+
   levels = sort_by_level(partition, found)
+  proof lists_fit(groups, graph)
   proof sources_are_right(graph, partition, backward)
-  proof if groups.is_answer_for(graph) { heights_are_right(graph, partition, groups.links, found) }
+  proof heights_are_right(graph, partition, groups.links, found)
   Plan {
     name_of: partition.name_of,
     backward,

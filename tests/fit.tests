@@ -1,5 +1,5 @@
 // Plans a graph with the groups that were found before some of its links changed.
-import knots { Graph, Groups, Link, Node, Plan }
+import knots { Graph, Groups, Link, Plan }
 import runtime
 import sim
 import tasks
@@ -51,6 +51,7 @@ fn expect_a_plan_only_if_fit(node_count: Size, before: [Link], changes: [Change]
   sim.allow_panics(1)
   tasks.isolated(() => { _ = Plan.of(graph, groups) }) catch stop {
     expect stop.reason is :panic
+    expect runtime.last_stop()?.message == "these groups don't fit the graph"
     return
   }
 

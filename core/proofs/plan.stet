@@ -64,7 +64,7 @@ proof fn heights_are_right(
   forward: GroupLinks,
   found: [Height],
 ) {
-  require forward.holds(Grouping.of(graph.forward, partition), partition.names)
+  require forward.lists(Grouping.of(graph.forward, partition), partition.names)
   require found.size == partition.name_of.size and every node, name in partition.name_of {
     if name == node {
       found[node].is_above(forward.listed(node), target => level_in(found, target))
@@ -438,5 +438,23 @@ proof fn lone_link_is_lowest(plan: Plan, from: Node, to: Node) {
     crossings.is_lowest(Link { from, to }, grouping, from, to)
   } else {
     crossings.is_lowest(none, grouping, from, to)
+  }
+}
+
+proof fn lists_fit(groups: Groups, graph: Graph) {
+  spec grouping = Grouping.of(graph.forward, groups.partition)
+
+  require groups.partition.name_of.size == graph.forward.row_count()
+    and groups.links.lists(grouping, groups.partition.names)
+
+  claim groups_fit(groups, graph)
+
+  prove every name in groups.partition.name_of {
+    has_node(groups.partition.names, name) and every target: Int {
+      has_node(groups.links.listed(name), target)
+        == (target != name and grouping.joins(name, target))
+    }
+  } by {
+    between.targets_are_rising(grouping, name)
   }
 }
