@@ -11,6 +11,7 @@ pub type Edge =
   | funnel  // Levels that shrink by one part in this many, so each trim gains just that share.
   | knots   // A line of knots, each of which has one part in this many of the nodes that are left.
   | combs   // Interleaved rings, so that each spans this many nodes for each member.
+  | rings   // The same, where each ring also links to the one before at every node.
   | leaps   // A falling path, where one node in this many links back up that far, in a cycle.
   | fans    // No cycles, and one node in this many has that many links, which rise and then fall.
   | tails   // Half lead through one node to one in this many of the rest, and on to a long path.
@@ -51,8 +52,9 @@ pub fn Edge.links(self, node_count: Size, size: Size) -> List<Link> {
       for node in start..end { links.extend([link(start, node), link(node, start)]) }
       if start > 0 { links.push(link(start - 1, start)) }
     })
-    :combs => for node in 0..node_count {
+    :combs | :rings => for node in 0..node_count {
       links.push(link(node, if node + size < node_count { node + size } else { node % size }))
+      if self is :rings and node % size != 0 { links.push(link(node, node - 1)) }
     }
     :leaps => for node in 1..node_count {
       links.push(link(node, node - 1))

@@ -1,30 +1,26 @@
 // Checks that linked rings, numbered at random, take at most a third longer to group than one ring.
 //
 // The argument is a number of nodes. It goes by the clock, so it needs four cores to itself.
-import knots { Graph, Groups, Link }
+import knots { Graph, Groups }
+import ./edges { Edge }
 import ./shapes
 
-const ring_counts: List<Size> = [2, 15, 17, 50, 200]
+const usual_counts: List<Size> = [2, 15, 50, 200]
 
 // A number of rings only fails if it's too slow this many times in a row.
 const tries = 3
 
 data Failure { ring_count: Size, why: Text }
 
-fn linked_rings(node_count: Size, ring_count: Size) -> List<Link> {
-  var links = List<Link>()
-  for node in 0..node_count {
-    links.push(Link { from: u32(node), to: u32((node + ring_count) % node_count) })
-    if node % ring_count != 0 { links.push(Link { from: u32(node), to: u32(node - 1) }) }
-  }
-
-  links
+// A power of two is a threshold, so there's a number just past each.
+fn ring_counts(node_count: Size) -> List<Size> {
+  usual_counts + edges.sizes(node_count).filter(size => size > 2 and (size - 1).is_power_of_two())
 }
 
 fn time_of(most_nodes: Size, ring_count: Size) -> Duration {
   ring_size = most_nodes / ring_count
   node_count = ring_size * ring_count
-  links = shapes.shuffled(node_count, linked_rings(node_count, ring_count), 7)
+  links = shapes.shuffled(node_count, Edge.rings.links(node_count, ring_count), 7)
   graph = Graph.new(node_count, links)
 
   start = Clock.monotonic()
@@ -57,6 +53,6 @@ fn main() -> u8 {
   node_count = count.to_int() else return 2
 
   var one_ring = min(time_of(node_count, 1), time_of(node_count, 1))
-  for ring_count in ring_counts { check(node_count, ring_count, edit one_ring) }
+  for ring_count in ring_counts(node_count) { check(node_count, ring_count, edit one_ring) }
   0
 }
