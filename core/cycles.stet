@@ -2,6 +2,7 @@
 //
 // Two breadth-first searches leave that node, one along the links and one against them, and stop
 // where they meet. In a giant knot they usually see only a tiny share of the nodes.
+import parallel
 import ./batches
 import ./digraph { Graph, Node }
 import ./node_set { NodeSet, has_node, is_rising, rank }
@@ -50,9 +51,54 @@ pub fn example_cycles(graph: Graph, partition: Partition) -> Rows {
   claim are_examples(result, graph.forward, partition.tangles.set)
 
   names = partition.tangles.set.list()
-  built = batches.map(names.size, (start, end) => cycles_in(graph, partition, names, start, end))
+  built = batches.map(names.size, (start, end) => share_out(graph, partition, names, start, end))
 
   cycles = Rows.join(names.size, built)
+  cycles
+}
+
+// A knot of this many members may take as long to search as a whole batch of small ones.
+const large_knot = 1024
+
+// Large knots have low names, so they tend to be in one batch. Each of its knots then gets a task.
+fn share_out(
+  graph: Graph,
+  partition: Partition,
+  names: [Node],
+  start: Size,
+  end: Size,
+) -> RowBatch {
+  proved require start <= end <= names.size
+  proved require are_names(graph.forward, partition.name_of)
+    and partition.tangles.set.is_listed_in(names)
+  claim never panics
+  claim result.spans(start, end)
+  claim every number in start..end {
+    is_example(graph.forward, names[number], result.listed(number))
+  }
+
+  prove every name in names { has_node(names, name) and name < partition.name_of.size }
+  if end - start == 1 or names[start..end].all(name => partition.members(name).size < large_knot) {
+    return cycles_in(graph, partition, names, start, end)
+  }
+
+  found = parallel.filled_by(
+    end - start,
+    k => cycles_in(graph, partition, names, start + k, start + k + 1),
+  )
+  var cycles = RowBatch { first: start }
+  for k, own in found {
+    invariant cycles.spans(start, start + k) and every done in start..start + k {
+      is_example(graph.forward, names[done], cycles.listed(done))
+    }
+
+    spec before = cycles
+    cycles.items.extend(own.items)
+    cycles.end_row()
+    proof rows.row_is_added(before, cycles)
+    prove cycles.listed(start + k) == own.listed(start + k)
+  }
+
   cycles
 }
 
@@ -133,8 +179,9 @@ inline fn prefetch_links(graph: Graph, members: Rows, tangle: Size) {
   }
 }
 
-// A knot is dense if its members are at least one in this many of the nodes that they span.
-const dense_share = 16
+// A knot is dense if its members are at least one in this many of the nodes that they span. Its
+// slots take up to this many bytes a member, and save a binary search for each link.
+const dense_share = 64
 
 // Gives each member of a knot a slot, for the marks that say which searches have seen it.
 type Knot { members: [Node], name_of: [Node], name: Node, span: u32, is_dense: Bool }
