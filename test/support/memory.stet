@@ -1,0 +1,69 @@
+// Checks the memory that one graph needs against the README's rule.
+//
+// The arguments are a number of nodes, a graph's name, and "ordered" or "shuffled".
+import knots { Graph, Groups, Link }
+import random
+import unix { Process }
+import ./shapes
+
+// Graphs that are hard on memory.
+type Heavy =
+  | recent  // No cycles, and ten links from each node to random ones among the thousand before it.
+  | band    // A ring, where each node links to the next ten.
+
+fn Heavy.links(self, node_count: Size) -> List<Link> {
+  var links = List<Link>(), rng = random.new(7)
+  for node in 0..node_count {
+    match self {
+      :recent => if node > 0 {
+        for _ in 0..10 {
+          links.push(link(node, node - 1 - rng.below(min(node, 1000))))
+        }
+      }
+      :band => for step in 1..=10 { links.push(link(node, (node + step) % node_count)) }
+    }
+  }
+
+  links
+}
+
+fn link(from: Int, to: Int) -> Link { Link { from: u32(from), to: u32(to) } }
+
+fn most_for_groups(graph: Graph) -> Int { 120 * graph.node_count() }
+
+fn peak_bytes() -> Int {
+  :ok(_, _, bytes) = Process.resource_usage() else panic("a process can read its own usage")
+  bytes
+}
+
+// Returns a call's result, and the most memory that it took.
+//
+// The system only keeps the highest figure so far, so this first fills memory up to that.
+fn with_peak<T>(run: fn() -> T) -> (T, Int) {
+  var ballast = List<List<u8>>()
+  earlier = peak_bytes()
+  while peak_bytes() == earlier { ballast.push(List.filled(1 << 20, u8(1))) }
+
+  before = peak_bytes()
+  answer = run()
+  taken = peak_bytes() - before
+  ballast.clear()
+  (answer, taken)
+}
+
+fn is_within(title: Str, taken: Int, most: Int) -> Bool {
+  Console.print("{title}: {taken / 1_000_000} MB, which is {100 * taken / most}% of the rule")
+  taken <= most
+}
+
+fn main() -> u8 {
+  [count, name, order] = Env.args() else return 2
+  node_count = count.to_int() else return 2
+  heavy = Heavy.from_name("{name}") else return 2
+  var links = heavy.links(node_count)
+  if "{order}" == "shuffled" { links = shapes.shuffled(node_count, links, 7) }
+
+  graph = Graph.new(node_count, links)
+  (_, for_groups) = with_peak(() => Groups.of(graph))
+  if is_within("{name}, {order}, groups", for_groups, most_for_groups(graph)) { 0 } else { 1 }
+}
