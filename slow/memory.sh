@@ -1,6 +1,8 @@
 #!/bin/sh
 # Each graph has to keep to the README's rule for memory. Run it by hand from the package's top,
-# since what it measures depends on the system. It takes several gigabytes.
+# since what it measures depends on the system. It takes a few minutes, and several gigabytes.
+#
+# An argument is a number of nodes, for the run through all of the graphs.
 set -e
 work=$(mktemp -d)
 trap 'rm -r "$work"' EXIT
@@ -11,4 +13,8 @@ check() { "$work/memory" "$@" || status=1; }
 
 check 10000000 recent shuffled
 check 10000000 band ordered
+for name in $("$work/memory"); do
+  check "${1:-2000000}" "$name" ordered
+  check "${1:-2000000}" "$name" shuffled
+done
 exit $status

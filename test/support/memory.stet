@@ -1,10 +1,12 @@
 // Checks the memory that one graph needs against the README's rule.
 //
-// The arguments are a number of nodes, a graph's name, and "ordered" or "shuffled".
+// The arguments are a number of nodes, a graph's name, and "ordered" or "shuffled". With none, it
+// lists the names.
 import knots { Graph, Groups, Link }
 import random
 import unix { Process }
-import ./shapes
+import ./edges { Edge }
+import ./shapes { Shape }
 
 // Graphs that are hard on memory.
 type Heavy =
@@ -28,6 +30,20 @@ fn Heavy.links(self, node_count: Size) -> List<Link> {
 }
 
 fn link(from: Int, to: Int) -> Link { Link { from: u32(from), to: u32(to) } }
+
+// An edge's name ends with its size.
+fn graph_names() -> List<Text> {
+  sized = Edge.all.flat_map(edge => [2, 3, 9, 63, 1025].list().map(size => "{edge}-{size}"))
+  Shape.all.map(shape => "{shape}") + Heavy.all.map(heavy => "{heavy}") + sized
+}
+
+fn links_of(name: Str, node_count: Size) -> List<Link>? {
+  if Shape.from_name(name) is some(shape) { return shape.links(node_count, 7) }
+  if Heavy.from_name(name) is some(heavy) { return heavy.links(node_count) }
+
+  (family, size) = name.cut('-')
+  (try Edge.from_name(family)).links(node_count, try size?.to_int())
+}
 
 fn most_for_groups(graph: Graph) -> Int { 120 * graph.node_count() }
 
@@ -57,10 +73,13 @@ fn is_within(title: Str, taken: Int, most: Int) -> Bool {
 }
 
 fn main() -> u8 {
-  [count, name, order] = Env.args() else return 2
+  [count, name, order] = Env.args() else {
+    Console.print(graph_names().join("\n"))
+    return 0
+  }
+
   node_count = count.to_int() else return 2
-  heavy = Heavy.from_name("{name}") else return 2
-  var links = heavy.links(node_count)
+  var links = links_of("{name}", node_count) else return 2
   if "{order}" == "shuffled" { links = shapes.shuffled(node_count, links, 7) }
 
   graph = Graph.new(node_count, links)
