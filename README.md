@@ -125,7 +125,9 @@ An island is searched by one thread, so a graph whose leftovers are one huge isl
 
 Several linked rings are one island too. On four cores, any number of them takes at most about a third longer than one `ring` of as many nodes.
 
-A graph takes 8 bytes a node and 8 a link, or 16 a node if it has over four billion links. Building it takes up to about 5.5 more a link, or 6.5 beyond 16 million nodes and 7.5 beyond 268 million. The `social` graph peaks at 2.2 GB, of which 0.8 GB is its list of links. `Groups.of` needs the most where it leaves the most to the islands: with 10 million nodes numbered at random, 0.7 GB more for `ring`, and 1.2 GB more for `deps`.
+A graph takes 8 bytes a node and 8 a link, or 16 a node if it has over four billion links. Building it takes up to about 5.5 more a link, or 6.5 beyond 16 million nodes and 7.5 beyond 268 million. The `social` graph peaks at 2.2 GB, of which 0.8 GB is its list of links.
+
+**`Groups.of` needs up to 90 bytes a node and 16 a link,** beside the graph and including its answer. That's 2.5 GB for 10 million nodes with ten links each, where the worst such graphs that were found take 2.2 GB. It needs the most where it leaves the most to the islands: numbered at random, `ring` takes 0.8 GB and `deps` 1.3 GB, but `crawl` only 0.2 GB. A small graph can go over the rule by a few MB.
 
 To time your machine, build with `stet build bench/load.stet -o tmp/load`, and run `tmp/load 10000000`, or `tmp/load 1000000 web ring`. bench/main.stet takes the same arguments, and makes the second table.
 
@@ -178,6 +180,7 @@ The levels, which the working order and the chains rest on, are **checked on eve
 - **`Plan.of` finishes, and doesn't panic or overflow the stack,** for a graph and its own groups. All the tests that compare with the plain version make a plan too, and test/large_plans.sh makes one that's a million levels deep. tests/fit.tests changes some links after the groups are found, and expects the plain version's plan if they still fit, and otherwise a panic that says they don't.
 - **A small question is cheap.** test/large_plans.sh asks a million of each of `redo`, `link_behind`, `chain` and `sources`, beside a giant knot with a million targets or sources, and allows 10 s. It does the same for `redo_slow_last`, with a slow giant that the change doesn't affect, and with a slow node that's refused. It also gives 10 s to plan a million jobs and move half of them to the end.
 - **No shape takes quadratic time.** test/pace.sh fails if a graph of 131,072 nodes takes over three times as long, for each node and link, as a plain version does on a shuffled ring. The same limit applies to making its plan, and asking for the link behind every step, the longest chain and the longest list to redo, with and without slow nodes. It tries sixteen shapes, and ten families that are sized around each power of two so as to sit on the code's thresholds, in order and shuffled. slow/pace.sh does so at a million nodes, where a small quadratic term shows more. A shape that's in none of those could still be slow.
+- **The rule for `Groups.of`'s memory.** slow/memory.sh measures its peak on all of those shapes and families at 2 million nodes, and on the worst two graphs at 10 million.
 - **Several rings are about as quick as one.** slow/rings.sh times 25 numbers of linked rings beside one ring, at 10 million nodes, and allows a third more.
 - **The giant isn't left to one thread.** core/giant.tests puts a knot with a third of the linked nodes in 192 settings, and expects a pivot to find it in each.
 - **Real threads agree.** test/threads.sh checks each shape's answer and plan at 300,000 nodes, and that 1, 2, 3, 4 and 8 threads give the very same ones, cycles included. slow/huge.sh runs four of the shapes at 20 million nodes. One sparse graph of 600 million nodes has been checked by hand. The code for over four billion links is proved, but has only run on small lists.

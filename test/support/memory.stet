@@ -45,7 +45,7 @@ fn links_of(name: Str, node_count: Size) -> List<Link>? {
   (try Edge.from_name(family)).links(node_count, try size?.to_int())
 }
 
-fn most_for_groups(graph: Graph) -> Int { 120 * graph.node_count() }
+fn most_for_groups(graph: Graph) -> Int { 90 * graph.node_count() + 16 * graph.link_count() }
 
 fn peak_bytes() -> Int {
   :ok(_, _, bytes) = Process.resource_usage() else panic("a process can read its own usage")
