@@ -1,8 +1,8 @@
-// Checks the memory that one graph needs against the README's rule.
+// Checks the memory that one graph needs against the README's rules.
 //
 // The arguments are a number of nodes, a graph's name, and "ordered" or "shuffled". With none, it
 // lists the names.
-import knots { Graph, Groups, Link }
+import knots { Graph, Groups, Link, Node, Plan }
 import random
 import unix { Process }
 import ./edges { Edge }
@@ -12,6 +12,7 @@ import ./shapes { Shape }
 type Heavy =
   | recent  // No cycles, and ten links from each node to random ones among the thousand before it.
   | band    // A ring, where each node links to the next ten.
+  | into    // A giant knot around node 1, and ten links from node 0 to each of its members.
 
 fn Heavy.links(self, node_count: Size) -> List<Link> {
   var links = List<Link>(), rng = random.new(7)
@@ -23,6 +24,10 @@ fn Heavy.links(self, node_count: Size) -> List<Link> {
         }
       }
       :band => for step in 1..=10 { links.push(link(node, (node + step) % node_count)) }
+      :into => {
+        if node > 1 { links.extend([link(1, node), link(node, 1)]) }
+        if node > 0 { links.grow_by(10, link(0, node)) }
+      }
     }
   }
 
@@ -46,6 +51,25 @@ fn links_of(name: Str, node_count: Size) -> List<Link>? {
 }
 
 fn most_for_groups(graph: Graph) -> Int { 90 * graph.node_count() + 16 * graph.link_count() }
+
+fn most_for_plan(graph: Graph, groups: Groups, links: [Link]) -> Int {
+  steps_at_knots = groups.names().sum(name => {
+    groups.targets(name).count(target => has_several(groups, name) or has_several(groups, target))
+  })
+
+  kept = 16 * graph.node_count()
+    + 8 * groups.names().size
+    + 8 * groups.link_count()
+    + 16 * steps_at_knots
+  kept + links.sum(link => bytes_while_planning(groups, link))
+}
+
+fn bytes_while_planning(groups: Groups, link: Link) -> Int {
+  is_between = groups.group_of(link.from) != groups.group_of(link.to)
+  if is_between and has_several(groups, link.from) { 32 } else { 0 }
+}
+
+fn has_several(groups: Groups, node: Node) -> Bool { groups.members(node).size > 1 }
 
 fn peak_bytes() -> Int {
   :ok(_, _, bytes) = Process.resource_usage() else panic("a process can read its own usage")
@@ -83,6 +107,15 @@ fn main() -> u8 {
   if "{order}" == "shuffled" { links = shapes.shuffled(node_count, links, 7) }
 
   graph = Graph.new(node_count, links)
-  (_, for_groups) = with_peak(() => Groups.of(graph))
-  if is_within("{name}, {order}, groups", for_groups, most_for_groups(graph)) { 0 } else { 1 }
+  (groups, for_groups) = with_peak(() => Groups.of(graph))
+  (plan, for_plan) = with_peak(() => Plan.of(graph, groups))
+  if "{name} {order}" == "into ordered" {
+    if plan.order() != [1, 0] or plan.link_behind(0, 1) != link(0, 1) { panic("the plan is wrong") }
+  }
+
+  are_within = [
+    is_within("{name}, {order}, groups", for_groups, most_for_groups(graph)),
+    is_within("{name}, {order}, plan", for_plan, most_for_plan(graph, groups, links)),
+  ]
+  if are_within.has(false) { 1 } else { 0 }
 }
