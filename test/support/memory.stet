@@ -13,6 +13,11 @@ type Heavy =
   | recent  // No cycles, and ten links from each node to random ones among the thousand before it.
   | band    // A ring, where each node links to the next ten.
   | into    // A giant knot around node 1, and ten links from node 0 to each of its members.
+  | forks   // The same with two knots, so that node 0's links have to be sorted.
+  | out_of  // Those links turned round.
+  | spray   // No cycles, and ten links for each node, which all lead from node 0.
+  | drain   // Those links turned round.
+  | clumps  // Nine knots that are just too small to be giants, with ten links inside for each node.
 
 fn Heavy.links(self, node_count: Size) -> List<Link> {
   var links = List<Link>(), rng = random.new(7)
@@ -27,6 +32,17 @@ fn Heavy.links(self, node_count: Size) -> List<Link> {
       :into => {
         if node > 1 { links.extend([link(1, node), link(node, 1)]) }
         if node > 0 { links.grow_by(10, link(0, node)) }
+      }
+      :forks | :out_of => if node > 2 {
+        links.extend([link(1 + node % 2, node), link(node, 1 + node % 2)])
+        links.grow_by(10, if self is :forks { link(0, node) } else { link(node, 0) })
+      }
+      :spray | :drain => for _ in 0..10 {
+        other = 1 + rng.below(node_count - 1)
+        links.push(if self is :spray { link(0, other) } else { link(other, 0) })
+      }
+      :clumps => for _ in 0..10 {
+        links.push(link(node, 9 * rng.below(node_count / 9 - 1) + node % 9))
       }
     }
   }
