@@ -143,7 +143,7 @@ A caller who makes no plan pays nothing for them. These are for the same 10 mill
 
 Numbered at random, `deps` takes about as long to plan. The slowest plans that were found take over 4 s: one path through all of the nodes, numbered at random, and a giant knot with 50 million links out of it. bench/plan.stet takes the same arguments as the others, and gives the table's times.
 
-A plan keeps 16 bytes a node, up to 8 a group, and 4 to 8 for each link between groups, or 16 more if either group has several nodes. Making it also takes up to 32 bytes for each of your links that leave a large knot.
+A plan keeps 16 bytes a node, up to 8 a group, and 4 to 8 for each link between groups, or 16 more if either group has several nodes. **Making it also takes** up to 12 bytes a node, 32 for each of your links that leads into or out of a knot, and 12 for each of your other links. A repeated link counts each time. Most graphs take far less, as the table shows, since a link mostly costs that much when very many pile up on one group.
 
 `level_of`, `level_count`, `groups_on`, `order` and `sources` take constant time, and `link_behind` is one binary search. `chain` costs as much as its answer. `redo` costs as much as the changed nodes, the groups that it lists and their sources, and a sort of its answer. `redo_slow_last` adds a pass over the slow nodes, and a second search of just the groups that move. With one node in a hundred slow, it takes 1.2 to 1.7 times as long as the table's `redo`.
 
@@ -180,7 +180,7 @@ The levels, which the working order and the chains rest on, are **checked on eve
 - **`Plan.of` finishes, and doesn't panic or overflow the stack,** for a graph and its own groups. All the tests that compare with the plain version make a plan too, and test/large_plans.sh makes one that's a million levels deep. tests/fit.tests changes some links after the groups are found, and expects the plain version's plan if they still fit, and otherwise a panic that says they don't.
 - **A small question is cheap.** test/large_plans.sh asks a million of each of `redo`, `link_behind`, `chain` and `sources`, beside a giant knot with a million targets or sources, and allows 10 s. It does the same for `redo_slow_last`, with a slow giant that the change doesn't affect, and with a slow node that's refused. It also gives 10 s to plan a million jobs and move half of them to the end.
 - **No shape takes quadratic time.** test/pace.sh fails if a graph of 131,072 nodes takes over three times as long, for each node and link, as a plain version does on a shuffled ring. The same limit applies to making its plan, and asking for the link behind every step, the longest chain and the longest list to redo, with and without slow nodes. It tries sixteen shapes, and ten families that are sized around each power of two so as to sit on the code's thresholds, in order and shuffled. slow/pace.sh does so at a million nodes, where a small quadratic term shows more. A shape that's in none of those could still be slow.
-- **The rule for `Groups.of`'s memory.** slow/memory.sh measures its peak on all of those shapes and families at 2 million nodes, and on the worst two graphs at 10 million.
+- **The rules for memory.** slow/memory.sh measures the peaks of `Groups.of` and `Plan.of` on all of those shapes and families, and on eight graphs that are hard on memory. It uses 2 million nodes, and 5 or 10 million for three of those eight.
 - **Several rings are about as quick as one.** slow/rings.sh times 25 numbers of linked rings beside one ring, at 10 million nodes, and allows a third more.
 - **The giant isn't left to one thread.** core/giant.tests puts a knot with a third of the linked nodes in 192 settings, and expects a pivot to find it in each.
 - **Real threads agree.** test/threads.sh checks each shape's answer and plan at 300,000 nodes, and that 1, 2, 3, 4 and 8 threads give the very same ones, cycles included. slow/huge.sh runs four of the shapes at 20 million nodes. One sparse graph of 600 million nodes has been checked by hand. The code for over four billion links is proved, but has only run on small lists.

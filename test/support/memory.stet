@@ -77,12 +77,16 @@ fn most_for_plan(graph: Graph, groups: Groups, links: [Link]) -> Int {
     + 8 * groups.names().size
     + 8 * groups.link_count()
     + 16 * steps_at_knots
-  kept + links.sum(link => bytes_while_planning(groups, link))
+  kept + 12 * graph.node_count() + links.sum(link => bytes_while_planning(groups, link))
 }
 
 fn bytes_while_planning(groups: Groups, link: Link) -> Int {
   is_between = groups.group_of(link.from) != groups.group_of(link.to)
-  if is_between and has_several(groups, link.from) { 32 } else { 0 }
+  if is_between and (has_several(groups, link.from) or has_several(groups, link.to)) {
+    32
+  } else {
+    12
+  }
 }
 
 fn has_several(groups: Groups, node: Node) -> Bool { groups.members(node).size > 1 }
