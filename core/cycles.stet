@@ -92,10 +92,8 @@ fn share_out(
       is_example(graph.forward, names[done], cycles.listed(done))
     }
 
-    spec before = cycles
     cycles.items.extend(own.items)
     cycles.end_row()
-    proof rows.row_is_added(before, cycles)
     prove cycles.listed(start + k) == own.listed(start + k)
   }
 

@@ -124,7 +124,6 @@ fn GroupLinks.has_batch(
   for k, name in names {
     invariant at == sizes[..k].sum() and @lists(grouping, names[..k])
 
-    prove has_node(names, name)
     proof row_is_in_rows(grouping, names, sizes, k)
     if @targets(name) != found[at..at + sizes[k]] { return false }
     at += sizes[k]

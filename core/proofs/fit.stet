@@ -75,8 +75,6 @@ proof fn next_is_ticked(row: [Node], targets: [Node], count: Int, target: Int) {
 proof fn all_are_ticked(row: [Node], targets: [Node], count: Int, limit: Int) {
   require is_ticked(row, targets, count, limit) and every target in targets { target < limit }
   claim (count == row.size) == (row == targets)
-
-  if count < targets.size { prove targets[count] < limit }
 }
 
 // Each name is in one of the batches.
