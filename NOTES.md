@@ -1,7 +1,7 @@
 # Notes
 
 ## Open questions about the spec
-None.
+- Checking that the groups fit may make a plan take half as long again. It keeps to that on the README's shapes and the ticket's cases, but not where each group has hundreds of targets and every link is repeated a few times. With 5,000 nodes that each link three times to every earlier one, a plan takes 0.2 s in place of 0.1 s. Here rule 12 wins, and the check is still exact. Is that acceptable?
 
 ## Rules that must always hold
 1. Two nodes share a group exactly when each can reach the other.

@@ -141,7 +141,7 @@ A caller who makes no plan pays nothing for them. These are for the same 10 mill
 | `deps` | 48M | 1.1 | 0.6 GB | 0.7 GB | 7 | 1.3 |
 | `roads` | 0.4M | 0.2 | 0.2 GB | 0.2 GB | 0.1 | 0.03 |
 
-Numbered at random, `deps` takes about as long to plan. The slowest plans that were found take over 4 s: one path through all of the nodes, numbered at random, and a giant knot with 50 million links out of it. bench/plan.stet takes the same arguments as the others, and gives the table's times.
+Numbered at random, `deps` takes about as long to plan. The slowest plans that were found take over 4 s: one path through all of the nodes, numbered at random, and a giant knot with 50 million links out of it. Checking that the groups fit adds up to about a fifth on these shapes. The most that it was found to add is as much again, where each group has hundreds of targets and every link is repeated a few times. bench/plan.stet takes the same arguments as the others, and gives the table's times.
 
 A plan keeps 16 bytes a node, up to 8 a group, and 4 to 8 for each link between groups, or 16 more if either group has several nodes. **Making it also takes** up to 12 bytes a node, 32 for each of your links that leads into or out of a knot, and 12 for each of your other links. A repeated link counts each time. Most graphs take far less, as the table shows, since a link mostly costs that much when very many pile up on one group.
 
@@ -174,7 +174,7 @@ The levels, which the working order and the chains rest on, are **checked on eve
 - They say nothing about time or memory, and assume that neither runs out. A step that's only there for speed, such as trimming, would meet its claims by doing nothing.
 - They take on trust Stet's compiler, the claims of its standard library and its `sorted` package, and its rule that a parallel loop gives a plain loop's result. It's by that rule that the number of threads can't matter.
 - They don't say which of several equally short cycles is the example.
-- They don't say just which groups are in a list to redo, or which move to its end, if the groups only fit. A knot that has come apart is redone whole.
+- For old groups that still fit, they don't say which groups are in a list to redo, or what order `redo_slow_last` puts them in.
 
 **Only tested:**
 - **`Plan.of` finishes, and doesn't panic or overflow the stack,** for a graph and its own groups. All the tests that compare with the plain version make a plan too, and test/large_plans.sh makes one that's a million levels deep. tests/fit.tests changes some links after the groups are found, and expects the plain version's plan if they still fit, and otherwise a panic that says they don't.
@@ -191,4 +191,4 @@ The proved rules are tested too, in words that share nothing with the claims:
 - tests/shapes.tests compares each shape, with and without stray links, with the plain version, which uses another algorithm.
 - That file and tests/model.tests compare each plan with a plain one (test/support/plain_plan.stet), lists with slow groups last included, and tests/plan.tests has worked examples.
 
-**Checked at run time:** that a node or a level which you pass to a method exists. `stet add` also reports 10 calls of `panic`, 239 unproved guards and 10 loops that may not terminate, since it counts without running the proofs. Those checks stay in the code, but the claims above rule out all of them in `Graph.new`, `Groups.of` and a plan's methods. Proving the package from scratch takes about 40 minutes of processor time.
+**Checked at run time:** that a node or a level which you pass to a method exists, and that a plan's groups fit its graph. `stet add` also reports 8 calls of `panic`, 245 unproved guards and 10 loops that may not terminate, since it counts without running the proofs. Those checks stay in the code, but the claims above rule out all of them in `Graph.new`, `Groups.of` and a plan's methods. Proving the package from scratch takes about 40 minutes of processor time.

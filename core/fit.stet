@@ -1,7 +1,7 @@
 // Checks that the links between groups, which may have been found in another graph, are this one's.
 part of between
 
-// Ticking off a link between groups takes about as long as planning this many of the graph's links.
+// Ticking off a link between groups takes about as long as planning one node, or this many links.
 const tick_cost = 16
 
 // Each group's row has just the other groups that its members link to, lowest first.
