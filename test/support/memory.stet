@@ -107,7 +107,7 @@ fn with_peak<T>(run: fn() -> T) -> (T, Int) {
   before = peak_bytes()
   answer = run()
   taken = peak_bytes() - before
-  ballast.clear()
+  ballast.clear()  // It has to last until here.
   (answer, taken)
 }
 
