@@ -1,6 +1,4 @@
-fn graph_of(node_count: Int, pairs: [(Node, Node)]) -> Graph {
-  Graph.new(node_count, pairs.map(((from, to)) => Link { from, to }))
-}
+import ./test/support/drawing { graph_of }
 
 test "a graph keeps its links in both directions, with repeats and in order" {
   graph = graph_of(4, [(0, 2), (1, 1), (0, 1), (0, 2)])

@@ -1,3 +1,4 @@
+import ./test/support/drawing { links_of }
 import ./test/support/shapes { Shape }
 
 fn expect_the_laws(node_count: Size, links: [Link]) {
@@ -26,8 +27,6 @@ test "they hold where a search runs in lanes, and by whole levels" {
 
   expect_the_laws(2200, each(Shape.dense, :web, :star).shuffled_links(2200, 1))
 }
-
-fn links_of(pairs: [(Node, Node)]) -> List<Link> { pairs.map(((from, to)) => Link { from, to }) }
 
 // Each answer here is the right one for another graph, which differs in just one way.
 test "the laws refuse a wrong answer" {

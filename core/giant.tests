@@ -1,12 +1,7 @@
 import ./digraph { Link }
 import ./trim
+import ../test/support/drawing { ring }
 import ../test/support/shapes { Shape }
-
-fn ring(start: Int, end: Int) -> List<Link> {
-  List.filled_by(end - start, k => {
-    Link { from: u32(start + k), to: u32(start + (k + 1) % (end - start)) }
-  })
-}
 
 // The nodes that are left, and each node's name.
 fn extracted(node_count: Size, links: [Link]) -> (List<Node>, List<Node>) {

@@ -1,10 +1,10 @@
 import random
+import ../test/support/drawing { graph_of }
 import ./digraph { Link }
 import ./node_set { NodeSet }
 
 test "islands ignore a link's direction, and aren't joined through a node that's gone" {
-  pairs: List<(Node, Node)> = [(4, 1), (4, 6), (6, 2), (2, 3), (5, 3)]
-  graph = Graph.new(7, pairs.map(((from, to)) => Link { from, to }))
+  graph = graph_of(7, [(4, 1), (4, 6), (6, 2), (2, 3), (5, 3)])
   var living = NodeSet.full(7)
   living.remove(2)
 

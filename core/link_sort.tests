@@ -1,6 +1,6 @@
 import random
-
-fn Rows.lists(self) -> List<List<u32>> { List.filled_by(@count(), row => @row(row).list()) }
+import ../test/support/drawing { turned }
+import ./rows { lists_in }
 
 fn expected_rows(row_count: Size, links: [Link]) -> List<List<u32>> {
   var expected = List.filled(row_count, List<u32>())
@@ -22,29 +22,28 @@ test "each value lands in its key's row, in order" {
   link_count = each(0, 1, 1024, 1025, 9000)
   links = drifting_links(row_count, link_count, each(1, 40, 1500))
   expected = expected_rows(row_count, links)
-  expect by_from(links, row_count, link_count).lists() == expected
+  expect lists_in(by_from(links, row_count, link_count)) == expected
 
-  turned = links.map(link => Link { from: link.to, to: link.from })
   var spool = Spool.new()
-  expect rows_of(turned, :to, row_count, link_count, edit spool).lists() == expected
+  expect lists_in(rows_of(turned(links), :to, row_count, link_count, edit spool)) == expected
 }
 
 test "links keep their order when some blocks are copied and others aren't" {
   scattered = drifting_links(1500, 1024, 1500)
   close = drifting_links(300, 1024, 40)
   links = scattered + close + close + scattered + close + scattered
-  expect by_from(links, 1500, 1024).lists() == expected_rows(1500, links)
+  expect lists_in(by_from(links, 1500, 1024)) == expected_rows(1500, links)
 }
 
 test "one link that's out of order is noticed, wherever it is" {
   var links = drifting_links(600, 20_000, 1)
   links[each(1, 255, 256, 600, 1023, 1024, 19_999)].from = each(0, 599)
-  expect by_from(links, 600, 20_000).lists() == expected_rows(600, links)
+  expect lists_in(by_from(links, 600, 20_000)) == expected_rows(600, links)
 }
 
 test "a value can use all of its bits" {
   links = drifting_links(1500, 3000, 1500).map(link => Link { ..link, to: 0xffff_fffe - link.to })
-  expect by_from(links, 1500, 0xffff_ffff).lists() == expected_rows(1500, links)
+  expect lists_in(by_from(links, 1500, 0xffff_ffff)) == expected_rows(1500, links)
 }
 
 test "a key that's out of range is refused, wherever it is" {
@@ -64,13 +63,14 @@ test "a value that's too large for the spool is refused" {
 test "the wide starts that over four billion links need give the same rows" {
   links = drifting_links(600, 3000, each(1, 600))
   var spool = Spool.new()
-  expect sort_links<Int>(links, :from, 600, 3000, edit spool).lists() == expected_rows(600, links)
+  expect lists_in(sort_links<Int>(links, :from, 600, 3000, edit spool)) == expected_rows(600, links)
 }
 
 test "a spool that's been used leaves nothing of its old links" {
   var spool = Spool.new()
   for link_count in [9000, 2000, 12_000] {
     links = drifting_links(1500, link_count, 1500)
-    expect rows_of(links, :from, 1500, link_count, edit spool).lists() == expected_rows(1500, links)
+    expect lists_in(rows_of(links, :from, 1500, link_count, edit spool))
+      == expected_rows(1500, links)
   }
 }

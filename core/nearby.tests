@@ -1,9 +1,10 @@
+import ../test/support/drawing { graph_of, links_of }
 import ./digraph { Link }
 
 // A thousand nodes make four batches of 256. Each node links to the one 300 below it.
 fn falling_with(pairs: [(Node, Node)]) -> Graph {
   falling = List.filled_by(700, node => Link { from: u32(node + 300), to: u32(node) })
-  Graph.new(1000, falling + pairs.map(((from, to)) => Link { from, to }))
+  Graph.new(1000, falling + links_of(pairs))
 }
 
 // The nodes that are left, and those that got another's name.
@@ -62,6 +63,6 @@ test "a knot with no way out of its batch is named, and so is one with no way in
     (900, 600),
     (600, 1),
   ]
-  graph = Graph.new(1000, pairs.map(((from, to)) => Link { from, to }))
+  graph = graph_of(1000, pairs)
   expect trimmed(graph, false) == ([600, 900], [(2, 1), (301, 300)])
 }

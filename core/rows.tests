@@ -1,4 +1,6 @@
-fn Rows.lists(self) -> List<List<u32>> { List.filled_by(@count(), row => @row(row).list()) }
+pub fn lists_in(rows: Rows) -> List<List<u32>> {
+  List.filled_by(rows.count(), row => rows.row(row).list())
+}
 
 fn batches_from(lists: [List<u32>]) -> List<RowBatch> {
   batches.map(lists.size, (start, end) => {
@@ -15,7 +17,7 @@ fn batches_from(lists: [List<u32>]) -> List<RowBatch> {
 test "rows that are built in batches come out in order" {
   row_count = each(0, 1, 256, 257, 1000)
   expected = List.filled_by(row_count, row => List.filled(row % 4, u32(row)))
-  expect Rows.join(row_count, batches_from(expected)).lists() == expected
+  expect lists_in(Rows.join(row_count, batches_from(expected))) == expected
 }
 
 test "the wide starts that over four billion items need give the same rows" {
@@ -27,6 +29,6 @@ test "the wide starts that over four billion items need give the same rows" {
     items: join_items(built, bounds),
   }
 
-  expect wide.lists() == expected
+  expect lists_in(wide) == expected
   expect wide.starts.filled_rows().list() == Rows.join(1000, built).starts.filled_rows().list()
 }

@@ -1,8 +1,9 @@
-import ./digraph { Link, Node }
+import ../test/support/drawing { graph_of }
+import ./digraph { Node }
 
 fn left_after_trim(node_count: Size, pairs: [(Node, Node)]) -> List<Node> {
   var living = NodeSet.full(node_count)
-  trim(Graph.new(node_count, pairs.map(((from, to)) => Link { from, to })), edit living)
+  trim(graph_of(node_count, pairs), edit living)
   living.list()
 }
 

@@ -2,8 +2,7 @@
 import knots { Graph, Groups, Link, Node, Plan, UnknownChange, UnknownSlowNode }
 import sim
 import tasks
-
-fn links_of(pairs: [(Node, Node)]) -> List<Link> { pairs.map(((from, to)) => Link { from, to }) }
+import ../test/support/drawing { graph_of, links_of }
 
 fn plan_of(node_count: Int, links: [Link]) -> Plan {
   graph = Graph.new(node_count, links)
@@ -169,16 +168,16 @@ test "so do the groups of a graph with another number of nodes" {
 }
 
 test "and groups that were found before a link was added, dropped or turned round" {
-  groups = Groups.of(Graph.new(3, links_of([(0, 1), (1, 2)])))
+  groups = Groups.of(graph_of(3, [(0, 1), (1, 2)]))
   pairs = each(List<(Node, Node)>.filled(1, (0, 1)), [(0, 1), (1, 2), (2, 0)], [(0, 1), (2, 1)])
-  graph = Graph.new(3, links_of(pairs))
+  graph = graph_of(3, pairs)
   expect panics(() => { _ = Plan.of(graph, groups) })
 }
 
 // The graph's links have changed since its groups were found.
 fn stale_plan(node_count: Int, before: [(Node, Node)], now: [(Node, Node)]) -> Plan {
-  groups = Groups.of(Graph.new(node_count, links_of(before)))
-  Plan.of(Graph.new(node_count, links_of(now)), groups)
+  groups = Groups.of(graph_of(node_count, before))
+  Plan.of(graph_of(node_count, now), groups)
 }
 
 test "old groups can't put a job before one that it now needs" {

@@ -1,6 +1,7 @@
 // Compares the package with the plain version, on graphs that are cut into many batches.
 import knots { Graph, Groups, Link, Plan }
 import random
+import ../test/support/drawing { turned }
 import ../test/support/plain
 import ../test/support/plain_plan
 import ../test/support/shapes { Shape }
@@ -77,5 +78,5 @@ test "so do dependencies with links to newer nodes, at any distance" (seed: u16)
   }
 
   expect mistake_on(node_count, links) is none
-  expect mistake_on(node_count, links.map(link => Link { from: link.to, to: link.from })) is none
+  expect mistake_on(node_count, turned(links)) is none
 }

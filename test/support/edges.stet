@@ -3,6 +3,7 @@
 // Each has a size that sets a width, a length or a share. The thresholds are all powers of two, so
 // trying the sizes around every power meets them, even if they're tuned again.
 import knots { Link }
+import ./drawing { link }
 
 pub type Edge =
   | tube    // A ring of levels that are each this wide, so a search stays at one width.
@@ -76,8 +77,6 @@ pub fn Edge.links(self, node_count: Size, size: Size) -> List<Link> {
 
   links
 }
-
-fn link(from: Int, to: Int) -> Link { Link { from: u32(from), to: u32(to) } }
 
 // Cuts the nodes into runs, each of which has one part in `share` of those that are left.
 fn each_share(node_count: Size, share: Size, visit: fn(Int, Int)) {

@@ -1,6 +1,7 @@
 // Plans for graphs of up to two million nodes, which are very deep or have a group with very many
 // links. It prints what's wrong, if anything is.
 import knots { Graph, Groups, Link, Node, Plan, UnknownSlowNode }
+import ./drawing { link, turned }
 
 const million = 1_000_000
 const last: Node = 1_999_999
@@ -18,8 +19,6 @@ fn plan_of(links: [Link]) -> Plan {
   graph = Graph.new(2 * million, links)
   Plan.of(graph, Groups.of(graph))
 }
-
-fn link(from: Int, to: Int) -> Link { Link { from: u32(from), to: u32(to) } }
 
 // Each pair of nodes is a knot, which needs the next pair.
 fn check_pairs() {
@@ -81,7 +80,7 @@ fn check_late_chain() {
 
 // With the links turned round, the ring has a million sources.
 fn check_roots() {
-  plan = plan_of(ring_with_leaves().map(each => link(each.to, each.from)))
+  plan = plan_of(turned(ring_with_leaves()))
   start = Clock.monotonic()
   for node in 0..million {
     root = last - u32(node)

@@ -5,6 +5,7 @@
 import knots { Graph, Groups, Link, Node, Plan }
 import random
 import unix { Process }
+import ./drawing { link }
 import ./edges { Edge }
 import ./shapes { Shape }
 
@@ -49,8 +50,6 @@ fn Heavy.links(self, node_count: Size) -> List<Link> {
 
   links
 }
-
-fn link(from: Int, to: Int) -> Link { Link { from: u32(from), to: u32(to) } }
 
 // An edge's name ends with its size.
 fn graph_names() -> List<Text> {

@@ -1,6 +1,7 @@
 // Graphs of any size for tests and timing. Each shape is hard for a different step.
 import knots { Link }
 import random
+import ./drawing { link }
 
 pub type Shape =
   | web     // One giant knot, with hubs, and thin fringes that lead in and out.
@@ -92,7 +93,7 @@ pub fn Shape.links(self, node_count: Size, seed: Int) -> List<Link> {
 
 type Sketch { links: List<Link>, rng: random.Rng }
 
-fn Sketch.add(edit self, from: Int, to: Int) { @links.push(Link { from: u32(from), to: u32(to) }) }
+fn Sketch.add(edit self, from: Int, to: Int) { @links.push(link(from, to)) }
 
 fn Sketch.add_random(edit self, start: Int, end: Int, link_count: Int) {
   for _ in 0..link_count {
