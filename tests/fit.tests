@@ -1,8 +1,6 @@
 // Plans a graph with the groups that were found before some of its links changed.
 import knots { Graph, Groups, Link, Plan }
-import runtime
-import sim
-import tasks
+import ../test/support/panics { panic_message }
 import ../test/support/plain_plan
 import ../test/support/shapes { Shape }
 
@@ -45,17 +43,9 @@ fn expect_a_plan_only_if_fit(node_count: Size, before: [Link], changes: [Change]
   (graph, groups) = (Graph.new(node_count, links), Groups.of(Graph.new(node_count, before)))
   if fit(groups, links) {
     expect plain_plan.first_mistake(node_count, links, groups, Plan.of(graph, groups)) is none
-    return
+  } else {
+    expect panic_message(() => { _ = Plan.of(graph, groups) }) == "these groups don't fit the graph"
   }
-
-  sim.allow_panics(1)
-  tasks.isolated(() => { _ = Plan.of(graph, groups) }) catch stop {
-    expect stop.reason is :panic
-    expect runtime.last_stop()?.message == "these groups don't fit the graph"
-    return
-  }
-
-  panic("a plan was made from groups that don't fit")
 }
 
 type FewNodes = Int where 1 <= it <= 8

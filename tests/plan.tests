@@ -1,8 +1,7 @@
 // Plans for a few graphs whose answers are known.
 import knots { Graph, Groups, Link, Node, Plan, UnknownChange, UnknownSlowNode }
-import sim
-import tasks
-import ../test/support/drawing { graph_of, links_of }
+import ../test/support/drawing { graph_of, link, links_of }
+import ../test/support/panics { panic_message, panics }
 
 fn plan_of(node_count: Int, links: [Link]) -> Plan {
   graph = Graph.new(node_count, links)
@@ -21,12 +20,6 @@ fn sample_plan(is_reversed: Bool) -> Plan {
 // Its only knot is {3, 4}, and its working order is [0, 9, 1, 2, 3, 8, 5, 7, 6].
 fn jobs_plan() -> Plan {
   plan_of(10, links_of([(1, 0), (2, 0), (3, 4), (4, 3), (4, 0), (5, 1), (6, 5), (7, 1), (8, 9)]))
-}
-
-fn panics(run: fn()) -> Bool {
-  sim.allow_panics(1)
-  tasks.isolated(() => run()) catch stop { return stop.reason is :panic }
-  false
 }
 
 test "the working order is by level, and then by name" {
@@ -201,4 +194,30 @@ test "old groups that still fit give a plan, with the graph's new links" {
 
 test "a knot that has come apart stays one job" {
   expect stale_plan(3, [(0, 1), (1, 0), (2, 0)], [(0, 1), (2, 0)]).order() == [0, 2]
+}
+
+test "links from nodes to themselves make no difference to whether groups fit" {
+  plan = stale_plan(2, [(1, 0)], [(1, 0), (0, 0), (1, 1)])
+  expect plan.order() == [0, 1] and plan.sources(0) == [1] and plan.link_behind(1, 1) is none
+}
+
+test "a knot that has come apart is one job in every answer" {
+  plan = stale_plan(3, [(0, 1), (1, 0), (2, 0)], [(0, 1), (2, 1)])
+  expect plan.redo([0]) == [0, 2] and plan.chain(2) == [2, 0]
+  expect plan.link_behind(2, 0) == Link { from: 2, to: 1 } and plan.link_behind(0, 1) is none
+}
+
+// With this many links between groups, the check finds them again and doesn't tick them off.
+test "groups with many targets fit their links in any order, and don't if one is missing" {
+  nodes = List.filled_by(40, node => u32(node))
+  links = nodes.flat_map(from => nodes[..from].map(to => Link { from, to }))
+  groups = Groups.of(Graph.new(40, links))
+
+  repeated = links.reversed().repeat(3)
+  plan = Plan.of(Graph.new(40, repeated), groups)
+  expect plan.level_count() == 40 and plan.order() == nodes
+
+  fewer = Graph.new(40, repeated.filter(given => given != link(39, 0)))
+  expect Plan.of(fewer, Groups.of(fewer)).level_count() == 40
+  expect panic_message(() => { _ = Plan.of(fewer, groups) }) == "these groups don't fit the graph"
 }
