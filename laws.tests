@@ -16,7 +16,7 @@ fn expect_the_laws(node_count: Size, links: [Link]) {
 test "the laws hold of each shape, across three batches" {
   set_time_limit(120s)
 
-  shape = each(Shape.all)
+  shape = each(shapes.light)
   expect_the_laws(600, shape.links(600, 1))
   expect_the_laws(600, shape.shuffled_links(600, 2))
 }

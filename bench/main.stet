@@ -1,6 +1,6 @@
 // Times the package on each test shape, beside the one-thread search in Stet's graph library.
 //
-// The arguments are a number of nodes, and then any shapes to time in place of all of them.
+// The arguments are a number of nodes, and then any shapes to time in place of the light ones.
 import graph
 import knots { Graph, Groups, Link }
 import ../test/support/shapes { Shape }

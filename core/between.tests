@@ -1,4 +1,4 @@
-import ../test/support/shapes { Shape }
+import ../test/support/shapes
 import ./digraph { Graph, Link }
 import ./groups { Groups }
 
@@ -49,7 +49,7 @@ test "the picks whose nodes are marked come first, in order" (nodes: List<u8>, m
 }
 
 test "either way of checking accepts a graph's own groups, whatever its shape" {
-  graph = Graph.new(600, each(Shape.all).shuffled_links(600, 1))
+  graph = Graph.new(600, each(shapes.light).shuffled_links(600, 1))
   groups = Groups.of(graph)
   sources = GroupLinks.of(graph.backward, graph.forward, groups.partition)
   expect groups.links.are_ticked_off(sources, groups.partition, proof_only(graph.forward))

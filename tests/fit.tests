@@ -2,7 +2,7 @@
 import knots { Graph, Groups, Link, Plan }
 import ../test/support/panics { panic_message }
 import ../test/support/plain_plan
-import ../test/support/shapes { Shape }
+import ../test/support/shapes { LightShape }
 
 // Each picks links by their positions, and nodes by their numbers, wrapping round. Most keep the
 // number of links, and a swap keeps each node's too.
@@ -63,7 +63,7 @@ test "a small graph gets a plan exactly when its old groups fit" (
   }
 }
 
-test "so does each shape, in three batches" (shape: Shape, seed: u16, change: Change) {
+test "so does each shape, in three batches" (shape: LightShape, seed: u16, change: Change) {
   set_time_limit(120s)
 
   expect_a_plan_only_if_fit(600, shape.shuffled_links(600, seed), [change])

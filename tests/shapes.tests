@@ -4,7 +4,7 @@ import random
 import ../test/support/drawing { turned }
 import ../test/support/plain
 import ../test/support/plain_plan
-import ../test/support/shapes { Shape }
+import ../test/support/shapes { LightShape }
 
 fn mistake_on(node_count: Size, links: [Link]) -> Text? {
   graph = Graph.new(node_count, links)
@@ -16,7 +16,7 @@ fn mistake_on(node_count: Size, links: [Link]) -> Text? {
 test "each shape gets the plain version's answer" {
   set_time_limit(120s)
 
-  shape = each(Shape.all)
+  shape = each(shapes.light)
   node_count = each(64, 257, 6000)
   expect mistake_on(node_count, shape.links(node_count, 1)) is none
   expect mistake_on(node_count, shape.shuffled_links(node_count, 2)) is none
@@ -25,7 +25,7 @@ test "each shape gets the plain version's answer" {
 type SomeNodes = Int where 4 <= it <= 700
 
 test "so does a shape with stray links" (
-  shape: Shape,
+  shape: LightShape,
   node_count: SomeNodes,
   seed: u16,
   strays: List<(u16, u16)>,
@@ -41,7 +41,7 @@ test "so does a shape with stray links" (
 }
 
 test "so does a shape that's numbered in order, with stray links" (
-  shape: Shape,
+  shape: LightShape,
   seed: u16,
   strays: List<(u16, u16)>,
 ) {

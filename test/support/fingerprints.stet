@@ -1,8 +1,8 @@
 // Prints a hash of the whole answer for each shape, and one of its plan, so that a script can
 // compare thread counts.
 //
-// The arguments are "hash" or "check", a number of nodes, and any shapes to use in place of all of
-// them. "check" also compares each answer with the plain version's.
+// The arguments are "hash" or "check", a number of nodes, and any shapes to use in place of the
+// light ones. "check" also compares each answer with the plain version's.
 import knots { Graph, Groups, Link, Node, Plan }
 import ./plain
 import ./plain_plan

@@ -3,66 +3,22 @@
 // The arguments are a number of nodes, a graph's name, and "ordered" or "shuffled". With none, it
 // lists the names.
 import knots { Graph, Groups, Link, Node, Plan }
-import random
 import unix { Process }
 import ./drawing { link }
-import ./edges { Edge }
+import ./families { Family }
 import ./shapes { Shape }
 
-// Graphs that are hard on memory.
-type Heavy =
-  | recent  // No cycles, and ten links from each node to random ones among the thousand before it.
-  | band    // A ring, where each node links to the next ten.
-  | into    // A giant knot around node 1, and ten links from node 0 to each of its members.
-  | forks   // The same with two knots, so that node 0's links have to be sorted.
-  | out_of  // Those links turned round.
-  | spray   // No cycles, and ten links for each node, which all lead from node 0.
-  | drain   // Those links turned round.
-  | clumps  // Nine knots that are just too small to be giants, with ten links inside for each node.
-
-fn Heavy.links(self, node_count: Size) -> List<Link> {
-  var links = List<Link>(), rng = random.new(7)
-  for node in 0..node_count {
-    match self {
-      :recent => if node > 0 {
-        for _ in 0..10 {
-          links.push(link(node, node - 1 - rng.below(min(node, 1000))))
-        }
-      }
-      :band => for step in 1..=10 { links.push(link(node, (node + step) % node_count)) }
-      :into => {
-        if node > 1 { links.extend([link(1, node), link(node, 1)]) }
-        if node > 0 { links.grow_by(10, link(0, node)) }
-      }
-      :forks | :out_of => if node > 2 {
-        links.extend([link(1 + node % 2, node), link(node, 1 + node % 2)])
-        links.grow_by(10, if self is :forks { link(0, node) } else { link(node, 0) })
-      }
-      :spray | :drain => for _ in 0..10 {
-        other = 1 + rng.below(node_count - 1)
-        links.push(if self is :spray { link(0, other) } else { link(other, 0) })
-      }
-      :clumps => for _ in 0..10 {
-        links.push(link(node, 9 * rng.below(node_count / 9 - 1) + node % 9))
-      }
-    }
-  }
-
-  links
-}
-
-// An edge's name ends with its size.
+// The name of a family's graph ends with its size.
 fn graph_names() -> List<Text> {
-  sized = Edge.all.flat_map(edge => [2, 3, 9, 63, 1025].list().map(size => "{edge}-{size}"))
-  Shape.all.map(shape => "{shape}") + Heavy.all.map(heavy => "{heavy}") + sized
+  sized = Family.all.flat_map(family => [2, 3, 9, 63, 1025].list().map(size => "{family}-{size}"))
+  Shape.all.map(shape => "{shape}") + sized
 }
 
 fn links_of(name: Str, node_count: Size) -> List<Link>? {
   if Shape.from_name(name) is some(shape) { return shape.links(node_count, 7) }
-  if Heavy.from_name(name) is some(heavy) { return heavy.links(node_count) }
 
   (family, size) = name.cut('-')
-  (try Edge.from_name(family)).links(node_count, try size?.to_int())
+  (try Family.from_name(family)).links(node_count, try size?.to_int())
 }
 
 fn most_for_groups(graph: Graph) -> Int { 90 * graph.node_count() + 16 * graph.link_count() }

@@ -1,10 +1,10 @@
 // Checks that each graph's time is linear in its nodes and links, and that its answer is right.
 //
-// The arguments are a number of nodes, and then "shapes" or the name of an edge. Run it with
+// The arguments are a number of nodes, and then "shapes" or the name of a family. Run it with
 // STET_CORES=1, since it counts one thread's processor time, which a busy machine changes little.
 import knots { Graph, Groups, Link, Plan }
 import unix { Process }
-import ./edges { Edge }
+import ./families { Family }
 import ./plain
 import ./plain_plan
 import ./shapes { Shape }
@@ -99,13 +99,13 @@ fn main() -> u8 {
 
   var pace = Pace(node_count)
   if "{name}" == "shapes" {
-    for shape in Shape.all {
+    for shape in shapes.light {
       pace.check_both_orders("{shape}", shape.links(node_count, 7))
     }
   } else {
-    edge = Edge.from_name("{name}") else return 2
-    for size in edges.sizes(node_count) {
-      pace.check_both_orders("{edge} {size}", edge.links(node_count, size))
+    family = Family.from_name("{name}") else return 2
+    for size in families.sizes(node_count) {
+      pace.check_both_orders("{family} {size}", family.links(node_count, size))
     }
   }
 

@@ -2,7 +2,7 @@
 //
 // The argument is a number of nodes. It goes by the clock, so it needs four cores to itself.
 import knots { Graph, Groups }
-import ./edges { Edge }
+import ./families { Family }
 import ./shapes
 
 const usual_counts: List<Size> = [2, 15, 50, 200]
@@ -14,13 +14,14 @@ data Failure { ring_count: Size, why: Text }
 
 // A power of two is a threshold, so there's a number just past each.
 fn ring_counts(node_count: Size) -> List<Size> {
-  usual_counts + edges.sizes(node_count).filter(size => size > 2 and (size - 1).is_power_of_two())
+  usual_counts
+    + families.sizes(node_count).filter(size => size > 2 and (size - 1).is_power_of_two())
 }
 
 fn time_of(most_nodes: Size, ring_count: Size) -> Duration {
   ring_size = most_nodes / ring_count
   node_count = ring_size * ring_count
-  links = shapes.shuffled(node_count, Edge.rings.links(node_count, ring_count), 7)
+  links = shapes.shuffled(node_count, Family.rings.links(node_count, ring_count), 7)
   graph = Graph.new(node_count, links)
 
   start = Clock.monotonic()

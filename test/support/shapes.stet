@@ -1,29 +1,45 @@
-// Graphs of any size for tests and timing. Each shape is hard for a different step.
+// Graphs of any size for tests and timing. Each shape is hard for a different step. For graphs that
+// also have a width or a share to vary, see families.stet.
 import knots { Link }
 import random
-import ./drawing { link }
+import ./drawing { link, ring }
 
-pub type Shape =
-  | web     // One giant knot, with hubs, and thin fringes that lead in and out.
-  | dense   // Eight random links from each node.
-  | sparse  // So few random links that a giant knot barely forms.
-  | crumbs  // Small knots, in small islands.
-  | ladder  // Small knots, each of which leads to the next.
-  | layers  // No cycles at all.
-  | ring    // One cycle through every node.
-  | chain   // One path through every node.
-  | grid    // Two-way streets, where the giant knot is wide and far across.
-  | twins   // Two giant knots, of which one leads to the other.
-  | star    // One hub, which shares a knot with half of the nodes and links to a path of the rest.
-  | decoy   // A giant knot, beside a hub in a tiny knot that makes a bad pivot.
-  | crawl   // Pages in order, which mostly link within their own site.
-  | social  // Followers of a few huge hubs, with nodes and links in no order.
-  | deps    // Dependencies on older nodes, apart from the links that close small knots.
-  | roads   // Streets between neighbors, of which some are missing and some one-way.
+// A heavy shape is there for the rules on memory, and is too slow for every test to try.
+pub table Shape | is_heavy: Bool {
+  web           | false  // One giant knot, with hubs, and thin fringes that lead in and out.
+  dense         | false  // Eight random links from each node.
+  sparse        | false  // So few random links that a giant knot barely forms.
+  crumbs        | false  // Small knots, in small islands.
+  ladder        | false  // Small knots, each of which leads to the next.
+  layers        | false  // No cycles at all.
+  ring          | false  // One cycle through every node.
+  chain         | false  // One path through every node.
+  grid          | false  // Two-way streets, where the giant knot is wide and far across.
+  twins         | false  // Two giant knots, of which one leads to the other.
+  star          | false  // A hub in a knot with half of the nodes, which links to a path of the rest.
+  decoy         | false  // A giant knot, beside a hub in a tiny knot that makes a bad pivot.
+  crawl         | false  // Pages in order, which mostly link within their own site.
+  social        | false  // Followers of a few huge hubs, with nodes and links in no order.
+  deps          | false  // Dependencies on older nodes, apart from the links that close small knots.
+  roads         | false  // Streets between neighbors, of which some are missing and some one-way.
+  recent        | true  // No cycles, and ten random links from each node to the thousand before it.
+  band          | true  // A ring, where each node links to the next ten.
+  into          | true  // A giant knot around node 1, and ten links from node 0 to each member.
+  forks         | true  // The same with two knots, so that node 0's links have to be sorted.
+  out_of        | true  // Those links turned round.
+  spray         | true  // No cycles, and ten links for each node, which all lead from node 0.
+  drain         | true  // Those links turned round.
+  clumps        | true  // Nine knots that are just too small to be giants, with ten links a node.
+}
 
-// The shapes with these names, or all of them if there are no names. It's none if one is unknown.
+pub type LightShape = Shape where not it.is_heavy
+
+pub const light: List<Shape> = Shape.all.filter(shape => not shape.is_heavy)
+
+// The shapes with these names, or the light ones if there are no names. It's none if one is
+// unknown.
 pub fn named(names: [Text]) -> List<Shape>? {
-  if names.is_empty() { return Shape.all.list() }
+  if names.is_empty() { return light }
 
   var found = List<Shape>()
   for name in names { found.push(try Shape.from_name(name)) }
@@ -48,7 +64,7 @@ pub fn shuffled(node_count: Size, take links: List<Link>, seed: Int) -> List<Lin
 
 // The shape's links, with its nodes numbered in the order that they're laid out.
 pub fn Shape.links(self, node_count: Size, seed: Int) -> List<Link> {
-  require node_count >= 4
+  require node_count >= if self is :clumps { 18 } else { 4 }
 
   var sketch = Sketch { links: [], rng: random.new(seed) }
   half = node_count / 2
@@ -61,7 +77,7 @@ pub fn Shape.links(self, node_count: Size, seed: Int) -> List<Link> {
     :layers => for node in 1..node_count {
       for _ in 0..4 { sketch.add(node, sketch.rng.below(node)) }
     }
-    :ring => for node in 0..node_count { sketch.add(node, (node + 1) % node_count) }
+    :ring => sketch.add_ring(0, node_count)
     :chain => for node in 1..node_count { sketch.add(node - 1, node) }
     :grid => sketch.add_grid(node_count)
     :twins => {
@@ -75,17 +91,38 @@ pub fn Shape.links(self, node_count: Size, seed: Int) -> List<Link> {
     }
     :decoy => {
       sketch.add_random(2, node_count, 6 * node_count)
-      for _ in 0..100 {
-        sketch.add(0, 1)
-        sketch.add(1, 0)
-      }
-
+      for _ in 0..100 { sketch.add_both_ways(0, 1) }
       sketch.add(1, half)
     }
     :crawl => sketch.add_crawl(node_count)
     :social => sketch.add_followers(node_count)
     :deps => sketch.add_dependencies(node_count)
     :roads => sketch.add_roads(node_count)
+    :recent => for node in 1..node_count {
+      for _ in 0..10 {
+        sketch.add(node, node - 1 - sketch.rng.below(min(node, 1000)))
+      }
+    }
+    :band => for node in 0..node_count {
+      for step in 1..=10 { sketch.add(node, (node + step) % node_count) }
+    }
+    :into => for node in 1..node_count {
+      if node > 1 { sketch.add_both_ways(1, node) }
+      sketch.links.grow_by(10, link(0, node))
+    }
+    :forks | :out_of => for node in 3..node_count {
+      sketch.add_both_ways(1 + node % 2, node)
+      sketch.links.grow_by(10, if self is :forks { link(0, node) } else { link(node, 0) })
+    }
+    :spray | :drain => for _ in 0..10 * node_count {
+      other = 1 + sketch.rng.below(node_count - 1)
+      if self is :spray { sketch.add(0, other) } else { sketch.add(other, 0) }
+    }
+    :clumps => for node in 0..node_count {
+      for _ in 0..10 {
+        sketch.add(node, 9 * sketch.rng.below(node_count / 9 - 1) + node % 9)
+      }
+    }
   }
 
   sketch.links
@@ -94,6 +131,11 @@ pub fn Shape.links(self, node_count: Size, seed: Int) -> List<Link> {
 type Sketch { links: List<Link>, rng: random.Rng }
 
 fn Sketch.add(edit self, from: Int, to: Int) { @links.push(link(from, to)) }
+
+fn Sketch.add_both_ways(edit self, from: Int, to: Int) {
+  @add(from, to)
+  @add(to, from)
+}
 
 fn Sketch.add_random(edit self, start: Int, end: Int, link_count: Int) {
   for _ in 0..link_count {
@@ -133,19 +175,14 @@ fn Sketch.add_small_knots(edit self, node_count: Int, chance_of_bridge: F64) {
   }
 }
 
-fn Sketch.add_ring(edit self, start: Int, end: Int) {
-  for node in start..end {
-    @add(node, if node + 1 < end { node + 1 } else { start })
-  }
-}
+fn Sketch.add_ring(edit self, start: Int, end: Int) { @links.append(ring(start, end)) }
 
 fn Sketch.add_grid(edit self, node_count: Int) {
   width = node_count.isqrt()
   for node in 0..node_count {
     for step in [1, width] {
       if node + step >= node_count or (step == 1 and (node + 1) % width == 0) { continue }
-      @add(node, node + step)
-      @add(node + step, node)
+      @add_both_ways(node, node + step)
     }
   }
 }

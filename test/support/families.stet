@@ -1,11 +1,12 @@
-// Graphs that are built to sit on a threshold, where the package changes how it works.
+// Families of graphs that are built to sit on a threshold, where the package changes how it works.
 //
-// Each has a size that sets a width, a length or a share. The thresholds are all powers of two, so
-// trying the sizes around every power meets them, even if they're tuned again.
+// A family has a graph for each size, which sets a width, a length or a share. The thresholds are
+// all powers of two, so trying the sizes around every power meets them, even if they're tuned
+// again.
 import knots { Link }
 import ./drawing { link }
 
-pub type Edge =
+pub type Family =
   | tube    // A ring of levels that are each this wide, so a search stays at one width.
   | beads   // The same with a lone node between levels, so a search keeps changing its width.
   | hubs    // A ring, in which one node in this many repeats its link that many times.
@@ -28,7 +29,7 @@ pub fn sizes(node_count: Size) -> List<Size> {
   found.keys()
 }
 
-pub fn Edge.links(self, node_count: Size, size: Size) -> List<Link> {
+pub fn Family.links(self, node_count: Size, size: Size) -> List<Link> {
   require 1 <= size <= node_count / 2
 
   var links = List<Link>()
