@@ -8,5 +8,6 @@ work=$(mktemp -d)
 trap 'rm -r "$work"' EXIT
 
 stet build test/support/pace.stet -o "$work/pace"
-printf '%s\n' tube hubs beads knots funnel leaps combs rings fans tails shapes |
-  STET_CORES=1 xargs -P 4 -n 1 timeout 1800 "$work/pace" "${1:-131072}"
+"$work/pace" > "$work/names"
+test -s "$work/names"
+STET_CORES=1 xargs -P 4 -n 1 timeout 1800 "$work/pace" "${1:-131072}" < "$work/names"

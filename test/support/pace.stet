@@ -1,7 +1,8 @@
 // Checks that each graph's time is linear in its nodes and links, and that its answer is right.
 //
-// The arguments are a number of nodes, and then "shapes" or the name of a family. Run it with
-// STET_CORES=1, since it counts one thread's processor time, which a busy machine changes little.
+// The arguments are a number of nodes, and then "shapes" or the name of a family. With none, it
+// lists those names. Run it with STET_CORES=1, since it counts one thread's processor time, which a
+// busy machine changes little.
 import knots { Graph, Groups, Link, Plan }
 import unix { Process }
 import ./families { Family }
@@ -94,7 +95,14 @@ fn Pace.check_both_orders(edit self, title: Str, links: [Link]) {
 }
 
 fn main() -> u8 {
-  [count, name] = Env.args() else return 2
+  args = Env.args()
+  if args.is_empty() {
+    for family in Family.all { Console.print(family.name) }
+    Console.print("shapes")
+    return 0
+  }
+
+  [count, name] = args else return 2
   node_count = count.to_int() else return 2
 
   var pace = Pace(node_count)
