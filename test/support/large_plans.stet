@@ -1,7 +1,8 @@
-// Plans for graphs of up to two million nodes, which are very deep or have a group with very many
+// Plans for graphs of millions of nodes, which are very deep or have a group with very many
 // links. It prints what's wrong, if anything is.
 import knots { Graph, Groups, Link, Node, Plan, UnknownSlowNode }
 import ./drawing { link, turned }
+import ./shapes { Shape }
 
 const million = 1_000_000
 const last: Node = 1_999_999
@@ -125,6 +126,14 @@ fn check_slow_odds() {
   check("the time for the odd nodes", Clock.monotonic() - start < time_limit)
 }
 
+// Node 0 links ten times to each member of a giant knot.
+fn check_links_into_giant(node_count: Size) {
+  graph = Graph.new(node_count, Shape.into.links(node_count, 7))
+  plan = Plan.of(graph, Groups.of(graph))
+  check("the order with links into a giant", plan.order() == [1, 0])
+  check("the lowest link into a giant", plan.link_behind(0, 1) == link(0, 1))
+}
+
 fn main() -> u8 {
   {
     check_pairs()
@@ -132,6 +141,8 @@ fn main() -> u8 {
     check_late_chain()
     check_roots()
     check_slow_odds()
+    check_links_into_giant(2 * million)
+    check_links_into_giant(5 * million)
   } catch Wrong(wrong) {
     Log.line("wrong: {wrong.what}")
     return 1

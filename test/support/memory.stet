@@ -4,7 +4,6 @@
 // lists the names.
 import knots { Graph, Groups, Link, Node, Plan }
 import unix { Process }
-import ./drawing { link }
 import ./families { Family }
 import ./shapes { Shape }
 
@@ -83,10 +82,7 @@ fn main() -> u8 {
 
   graph = Graph.new(node_count, links)
   (groups, for_groups) = with_peak(() => Groups.of(graph))
-  (plan, for_plan) = with_peak(() => Plan.of(graph, groups))
-  if "{name} {order}" == "into ordered" {
-    if plan.order() != [1, 0] or plan.link_behind(0, 1) != link(0, 1) { panic("the plan is wrong") }
-  }
+  (_, for_plan) = with_peak(() => Plan.of(graph, groups))
 
   are_within = [
     is_within("{name}, {order}, groups", for_groups, most_for_groups(graph)),
