@@ -129,7 +129,7 @@ A graph takes 8 bytes a node and 8 a link, or 16 a node if it has over four bill
 
 **`Groups.of` needs up to 90 bytes a node and 16 a link,** beside the graph and including its answer. That's 2.5 GB for 10 million nodes with ten links each, where the worst such graphs that were found take 2.2 GB. It needs the most where it leaves the most to the islands: numbered at random, `ring` takes 0.8 GB and `deps` 1.3 GB, but `crawl` only 0.2 GB. A small graph can go over the rule by a few MB.
 
-To time your machine, build with `stet build bench/load.stet -o tmp/load`, and run `tmp/load 10000000`, or `tmp/load 1000000 web ring`. bench/main.stet takes the same arguments, and makes the second table.
+To time your machine, build with `stet build bench/load.stet -o tmp/load`, and run `tmp/load 10000000`, or `tmp/load 1000000 web ring`. bench/compare.stet takes the same arguments, and makes the second table.
 
 ### A plan's time and memory
 A caller who makes no plan pays nothing for them. These are for the same 10 million nodes, in seconds. The last two columns are on one thread.

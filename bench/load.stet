@@ -3,8 +3,7 @@
 // The arguments are a number of nodes, and then any shapes to time in place of the usual four.
 import knots { Graph, Groups, Link, Node }
 import ../test/support/shapes { Shape }
-
-const usual_shapes: List<Shape> = [:crawl, :social, :deps, :roads]
+import ./command { print_row }
 
 // Reads each node's group, each knot's cycle and all the links between groups.
 fn checksum(node_count: Size, groups: Groups) -> u64 {
@@ -37,26 +36,14 @@ fn time(shape: Shape, node_count: Size, links: [Link]) {
   print_row([shape.name] + counts.map(n => "{n}") + times.map(t => "{t.ms()}") + [sum.hex(16)[..8]])
 }
 
-fn print_row(cells: [Text]) {
-  Console.print(cells.map(cell => cell.pad_start(10)).join(""))
-}
-
-fn usage() -> u8 {
-  Log.line("usage: load NODES [SHAPE...], with at least 4 nodes")
-  2
-}
-
 fn main() -> u8 {
-  args = Env.args()
-  node_count = args.first()?.to_int() else return usage()
-  if not 4 <= node_count <= knots.max_nodes { return usage() }
-
-  named = shapes.named(args[1..].map(name => "{name}")) else return usage()
+  arguments = command.read_arguments("load", command.realistic_shapes) else return 2
+  node_count = arguments.node_count
   print_row([
     "shape", "links", "groups", "knots", "between", "build ms", "find ms", "read ms", "all ms",
     "checksum",
   ])
-  for shape in if args.size > 1 { named } else { usual_shapes } {
+  for shape in arguments.shapes {
     links = shape.links(node_count, 1)
     for _ in 0..3 { time(shape, node_count, links) }
   }

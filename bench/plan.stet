@@ -4,8 +4,7 @@
 // The arguments are a number of nodes, and then any shapes to time in place of the usual four.
 import knots { Graph, Groups, Plan }
 import ../test/support/shapes { Shape }
-
-const usual_shapes: List<Shape> = [:crawl, :social, :deps, :roads]
+import ./command { print_row }
 
 fn count_links_behind(groups: Groups, plan: Plan) -> Int {
   groups.names()
@@ -29,23 +28,11 @@ fn time(shape: Shape, graph: Graph, groups: Groups) {
   print_row([shape.name] + counts.map(n => "{n}") + times.map(t => "{t.ms()}"))
 }
 
-fn print_row(cells: [Text]) {
-  Console.print(cells.map(cell => cell.pad_start(10)).join(""))
-}
-
-fn usage() -> u8 {
-  Log.line("usage: plan NODES [SHAPE...], with at least 4 nodes")
-  2
-}
-
 fn main() -> u8 {
-  args = Env.args()
-  node_count = args.first()?.to_int() else return usage()
-  if not 4 <= node_count <= knots.max_nodes { return usage() }
-
-  named = shapes.named(args[1..].map(name => "{name}")) else return usage()
+  arguments = command.read_arguments("plan", command.realistic_shapes) else return 2
+  node_count = arguments.node_count
   print_row(["shape", "levels", "steps", "to redo", "plan ms", "links ms", "redo ms", "slow ms"])
-  for shape in if args.size > 1 { named } else { usual_shapes } {
+  for shape in arguments.shapes {
     graph = Graph.new(node_count, shape.links(node_count, 1))
     groups = Groups.of(graph)
     for _ in 0..3 { time(shape, graph, groups) }

@@ -55,7 +55,7 @@ fn main() -> u8 {
   [mode, count, ..] = args else return 2
   should_check = "{mode}" == "check"
   node_count = count.to_int() else return 2
-  chosen = shapes.named(args[2..].map(name => "{name}")) else return 2
+  chosen = shapes.named(args[2..].map(name => "{name}"), shapes.light) else return 2
   for shape in chosen {
     for is_shuffled in [false, true] {
       links = if is_shuffled {

@@ -36,10 +36,10 @@ pub type LightShape = Shape where not it.is_heavy
 
 pub const light: List<Shape> = Shape.all.filter(shape => not shape.is_heavy)
 
-// The shapes with these names, or the light ones if there are no names. It's none if one is
+// The shapes with these names, or the usual ones if there are no names. It's none if one is
 // unknown.
-pub fn named(names: [Text]) -> List<Shape>? {
-  if names.is_empty() { return light }
+pub fn named(names: [Text], usual: [Shape]) -> List<Shape>? {
+  if names.is_empty() { return usual }
 
   var found = List<Shape>()
   for name in names { found.push(try Shape.from_name(name)) }

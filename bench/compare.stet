@@ -3,7 +3,10 @@
 // The arguments are a number of nodes, and then any shapes to time in place of the light ones.
 import graph
 import knots { Graph, Groups, Link }
-import ../test/support/shapes { Shape }
+import ../test/support/shapes
+import ./command { print_row }
+
+const column_width = 12
 
 // The shortest of three runs, in milliseconds.
 fn best_time<T, E>(run: fn() -> T fails E) -> (T, Int) fails E {
@@ -23,28 +26,19 @@ fn time_library(node_count: Size, links: [Link]) -> Int {
   best_time(() => built.strongly_connected_components()).1
 }
 
-fn print_row(cells: [Text]) {
-  Console.print(cells.map(cell => cell.pad_start(12)).join(""))
-}
-
-fn usage() -> u8 {
-  Log.line("usage: bench NODES [SHAPE...], with at least 4 nodes")
-  2
-}
-
 fn main() -> u8 {
-  args = Env.args()
-  node_count = args.first()?.to_int() else return usage()
-  if not 4 <= node_count <= knots.max_nodes { return usage() }
-
-  chosen = shapes.named(args[1..].map(name => "{name}")) else return usage()
-  print_row(["shape", "links", "build ms", "groups ms", "library ms"])
-  for shape in chosen {
+  arguments = command.read_arguments("compare", shapes.light) else return 2
+  node_count = arguments.node_count
+  print_row(["shape", "links", "build ms", "groups ms", "library ms"], column_width)
+  for shape in arguments.shapes {
     links = shape.shuffled_links(node_count, 1)
     (built, build_ms) = best_time(() => Graph.new(node_count, links))
     (_, groups_ms) = best_time(() => Groups.of(built))
     library_ms = time_library(node_count, links)
-    print_row([shape.name, "{links.size}", "{build_ms}", "{groups_ms}", "{library_ms}"])
+    print_row(
+      [shape.name, "{links.size}", "{build_ms}", "{groups_ms}", "{library_ms}"],
+      column_width,
+    )
   }
 
   0
