@@ -88,13 +88,13 @@ demo/main.stet finds import cycles among named modules, and plans their build. B
 ## How it works
 `Graph.new` sorts the links by each end (core/link_sort.stet). It copies those that are in order already (in_order.stet), and first deals the others out to ranges of nodes (spool.stet). Then `Groups.of` takes these steps:
 1. **Trim** the nodes with no way in or out (trim.stet). If links mostly lead to older nodes, or to newer ones, also trim the groups that have no way back into their batch of nearby nodes (nearby.stet).
-2. **Extract the giant** (giant.stet, reach.stet). A pivot's knot is what it reaches both forward and backward. A narrow search is shared among lanes of nodes (lanes.stet), and a wide one takes a level at a time (levels.stet). A pivot that misses splits the nodes into those it reaches and the rest, and the next is tried in a part that could hide a giant. This repeats while the knots are giant.
+2. **Extract the giant** (giant.stet, reach.stet). A pivot's knot is what it reaches both forward and backward. A narrow search is shared among lanes of nodes (lanes.stet), and a wide one takes a level at a time (wide_search.stet). A pivot that misses splits the nodes into those it reaches and the rest, and the next is tried in a part that could hide a giant. This repeats while the knots are giant.
 3. **Trim again:** first the groups with no way into or out of their batch, which is a task that runs Tarjan's search, and then single nodes, in parallel rounds.
 4. **Spread labels** (islands.stet) to split the leftovers into islands with no links between them.
 5. **Share the islands** among threads as tasks (leftovers.stet), each of which runs Tarjan's search.
 6. List the members (partition.stet), the links between groups (between.stet) and the cycles (cycles.stet).
 
-`Plan.of` (plan.stet) lists each group's sources as step 6 lists its targets. One thread then proposes the levels from the bottom up, and all of them check those (heights.stet). Meanwhile the others check that the groups fit (fit.stet), and find the lowest link behind each step into or out of a group of several nodes (crossings.stet). `redo` searches back along the sources (affected.stet), and `redo_slow_last` searches again from the slow groups in that list, to find all that move.
+`Plan.of` (plan.stet) lists each group's sources as step 6 lists its targets. One thread then proposes the levels from the bottom up, and all of them check those (plan_levels.stet). Meanwhile the others check that the groups fit (fit.stet), and find the lowest link behind each step into or out of a group of several nodes (crossings.stet). `redo` searches back along the sources (affected.stet), and `redo_slow_last` searches again from the slow groups in that list, to find all that move.
 
 There are no locks or atomics. A thread writes only its own part of a list, and how work is cut up doesn't depend on the number of threads.
 

@@ -7,7 +7,7 @@ import ./batches
 import ./digraph { Node }
 import ./node_set { NodeSet, covers, has_node, is_in, is_rising, rank }
 import ./partition {
-  Giant, Partition, are_names, is_giant, is_named, is_naming, is_set_of, is_tangle,
+  Giant, Partition, is_set_of_names, is_giant, is_named, is_naming, is_set_of, is_tangle,
 }
 import ./paths { is_graph, is_reverse }
 import ./probe
@@ -127,16 +127,16 @@ pub fn GroupLinks.of(forward: Rows, backward: Rows, partition: Partition) -> Gro
   node_count = forward.count()
   size = batches.size_for(node_count)
   names = partition.name_numbers.set
-  spec plan = Plan { grouping: Grouping.of(forward, partition), names, size }
+  spec batching = Batching { grouping: Grouping.of(forward, partition), names, size }
   (spaced, spaced_bounds, written) = write_batches(forward, backward, partition, size)
 
   proof totals_fit(written, spaced_bounds, written.size)
   count = total_of(written)
-  proof totals_add_up(plan, written, partition.names)
+  proof totals_add_up(batching, written, partition.names)
   var items = spaced, bounds = spaced_bounds
   if count < items.size / 2 { (items, bounds) = without_gaps(items, bounds, written) }
 
-  proof sizes_fit(plan, written, items, bounds)
+  proof sizes_fit(batching, written, items, bounds)
   firsts = if starts.is_narrow(items.size) {
     row_starts<u32>(names, size, bounds, written)
   } else {
@@ -147,12 +147,12 @@ pub fn GroupLinks.of(forward: Rows, backward: Rows, partition: Partition) -> Gro
   batch_bits = batches.bits_for(node_count)
   prove every name in partition.names {
     rows.has_row(name + (Int(name) >> batch_bits))
-      and rows.listed(name + (Int(name) >> batch_bits)) == plan.grouping.targets(name)
+      and rows.listed(name + (Int(name) >> batch_bits)) == batching.grouping.targets(name)
   } by {
-    row_is_found(plan, written, bounds, rows, name)
+    row_is_found(batching, written, bounds, rows, name)
   }
 
-  proof lone_knots_are_found(plan, written)
+  proof lone_knots_are_found(batching, written)
   prove every batch in written {
     every node in batch.self_linked { has_node(batch.self_linked, node) and node < node_count }
   }
@@ -175,7 +175,7 @@ fn write_batches(
   partition: Partition,
   size: Size,
 ) -> (List<Node>, List<Int>, List<Written>) {
-  spec plan = Plan {
+  spec batching = Batching {
     grouping: Grouping.of(forward, partition),
     names: partition.name_numbers.set,
     size,
@@ -189,8 +189,8 @@ fn write_batches(
   claim result.1[0] == 0
     and every k, batch in result.2 { result.1[k] + batch.total <= result.1[k + 1] }
   claim result.1.size == result.2.size + 1
-    and plan.is_written(result.2)
-    and plan.is_placed(result.0, result.1, result.2.size)
+    and batching.is_written(result.2)
+    and batching.is_placed(result.0, result.1, result.2.size)
 
   node_count = forward.count()
   from_giants = partition.giants.map(giant => targets_of_giant(forward, backward, partition, giant))

@@ -7,7 +7,7 @@ import ./batches
 import ./digraph { Graph, Node }
 import ./node_set { NodeSet, has_node, is_rising, rank }
 import ./partition { Partition, are_members, is_named }
-import ./paths { are_names, are_together, is_graph, is_reverse, reaches, reaches_in }
+import ./paths { are_group_names, are_together, is_graph, is_reverse, reaches, reaches_in }
 import ./rows { Rows, RowBatch }
 
 part proofs/cycles
@@ -46,12 +46,13 @@ pub spec fn are_examples(cycles: Rows, links: Rows, tangles: NodeSet) -> Bool {
 
 // Has a row for each tangle.
 pub fn example_cycles(graph: Graph, partition: Partition) -> Rows {
-  proved require are_names(graph.forward, partition.name_of)
+  proved require are_group_names(graph.forward, partition.name_of)
   claim never panics
   claim are_examples(result, graph.forward, partition.tangles.set)
 
   names = partition.tangles.set.list()
-  built = batches.map(names.size, (start, end) => share_out(graph, partition, names, start, end))
+  built =
+    batches.map(names.size, (start, end) => cycles_of_batch(graph, partition, names, start, end))
 
   cycles = Rows.join(names.size, built)
   cycles
@@ -60,8 +61,9 @@ pub fn example_cycles(graph: Graph, partition: Partition) -> Rows {
 // A knot of this many members may take as long to search as a whole batch of small ones.
 const large_knot = 1024
 
-// Large knots have low names, so they tend to be in one batch. Each of its knots then gets a task.
-fn share_out(
+// Finds a cycle for each of the tangles in `names[start..end]`. Large knots have low names, so they
+// tend to be in one batch. Each of its knots then gets a task.
+fn cycles_of_batch(
   graph: Graph,
   partition: Partition,
   names: [Node],
@@ -69,7 +71,7 @@ fn share_out(
   end: Size,
 ) -> RowBatch {
   proved require start <= end <= names.size
-  proved require are_names(graph.forward, partition.name_of)
+  proved require are_group_names(graph.forward, partition.name_of)
     and partition.tangles.set.is_listed_in(names)
   claim never panics
   claim result.spans(start, end)
@@ -108,7 +110,7 @@ simd fn cycles_in(
   end: Size,
 ) -> RowBatch {
   proved require start <= end <= names.size
-  proved require are_names(graph.forward, partition.name_of)
+  proved require are_group_names(graph.forward, partition.name_of)
     and partition.tangles.set.is_listed_in(names)
   claim never panics
   claim result.spans(start, end)

@@ -4,8 +4,10 @@ import ./node_set { NodeSet }
 import ./paths { are_together, is_progress, is_whole }
 import ./reach { reach }
 
-// A knot is giant if it has at least one part in this many of the living nodes.
-const giant_share = 8
+// To a pivot, a knot is giant if it has at least one part in this many of the living nodes. Once
+// all the groups are known, partition.stet picks its own `Giant`s, by their share of the whole
+// graph. A knot can be either kind of giant without being the other.
+const giant_share_of_living = 8
 
 // It isn't worth looking for one among less than one part in this many of the graph. A node costs
 // one thread about as much to search as a hundred trimmed ones cost in all.
@@ -44,7 +46,7 @@ fn extract_one(graph: Graph, pivot_count: Size, edit living: NodeSet, edit names
   claim is_progress(graph.forward, living, names)
 
   proof paths.paths_join(graph.forward)
-  giant_size = living.count().ceil_div(giant_share)
+  giant_size = living.count().ceil_div(giant_share_of_living)
   var pools: List<NodeSet> = [copy living]
   for misses in 0..pivot_count {
     invariant is_progress(graph.forward, living, names)

@@ -5,7 +5,7 @@ import ./digraph { Graph, Node, Walk }
 import ./naming
 import ./node_set { has_node, is_rising }
 import ./partition { Partition, is_named, is_tangle }
-import ./paths { are_names, reaches, reaches_in }
+import ./paths { are_group_names, reaches, reaches_in }
 import ./rows { Rows }
 
 part proofs/groups

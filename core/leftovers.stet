@@ -7,7 +7,7 @@ import ./islands { labels_agree }
 import ./link_sort
 import ./node_set { NodeSet, has_node, is_rising }
 import ./paths {
-  are_names, are_together, is_graph, is_name_of, is_progress, is_restriction, reaches,
+  are_group_names, are_together, is_graph, is_name_of, is_progress, is_restriction, reaches,
 }
 import ./rows { RowBatch, Rows }
 import ./spool { are_rows_of, values_at }
@@ -18,7 +18,7 @@ part proofs/leftovers
 pub fn name_groups(graph: Graph, living: NodeSet, edit names: [Node]) {
   proved require is_progress(graph.forward, living, names)
   claim never panics
-  claim are_names(graph.forward, names)
+  claim are_group_names(graph.forward, names)
 
   listed = living.list()
   if listed.is_empty() { return }
@@ -31,7 +31,7 @@ pub fn name_groups(graph: Graph, living: NodeSet, edit names: [Node]) {
 
 fn lowest_in_group(graph: Graph) -> List<Node> {
   claim never panics
-  claim are_names(graph.forward, result)
+  claim are_group_names(graph.forward, result)
 
   labels = islands.label(graph)
   (nodes, bounds) = plan_tasks(labels)

@@ -10,7 +10,7 @@ import ./trim
 // Returns the lowest node of each node's group.
 pub fn group_names(graph: Graph) -> List<Node> {
   claim never panics
-  claim paths.are_names(graph.forward, result)
+  claim paths.are_group_names(graph.forward, result)
 
   // A node that's trimmed keeps its own number as its name.
   var names = parallel.filled_by(graph.node_count(), node => u32(node))

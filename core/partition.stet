@@ -7,8 +7,10 @@ import ./link_sort
 import ./node_set { NodeSet, Numbering, count_of, has_node, is_rising, rank }
 import ./rows { Rows }
 
-// A tangle with more than about one part in this many of the nodes, or of the links, is a giant.
-const giant_share = 8
+// A tangle with more than about one part in this many of all the nodes, or of all the links, is a
+// `Giant`, whichever step found it. The giants that giant.stet looks for are a share of just the
+// nodes that are still living, and nothing here depends on those.
+const giant_share_of_graph = 8
 const sample_size = 256
 
 // A giant is too much work for one thread, so it's handled as a set.
@@ -29,7 +31,7 @@ pub type Partition {
   pub readonly renamed: NodeSet,
 }
   claim is_naming(@name_of) and are_giants(@giants, @name_of)
-  claim are_names(@name_numbers.set, @name_of) and @name_numbers.set.is_listed_in(@names)
+  claim is_set_of_names(@name_numbers.set, @name_of) and @name_numbers.set.is_listed_in(@names)
   claim are_tangles(@tangles.set, @name_of) and are_renamed(@renamed, @giants, @name_of)
   claim are_tangle_members(@tangle_members, @tangles.set, @giants, @name_of)
   claim is_table(@tangle_members, count_of(@tangles.set.words), @name_of.size)
@@ -70,7 +72,8 @@ pub spec fn are_giants(giants: [Giant], name_of: [Node]) -> Bool {
   }
 }
 
-pub spec fn are_names(set: NodeSet, name_of: [Node]) -> Bool {
+// It has just the nodes that are their own names.
+pub spec fn is_set_of_names(set: NodeSet, name_of: [Node]) -> Bool {
   set.is_over(name_of.size) and every node, name in name_of { set.holds(node) == (name == node) }
 }
 
@@ -166,7 +169,7 @@ fn find_giants(name_of: [Node], sources: [Node]) -> List<Giant> {
 }
 
 fn find_renamed(name_of: [Node], named: NodeSet, giants: [Giant]) -> NodeSet {
-  proved require are_names(named, name_of) and are_giants(giants, name_of)
+  proved require is_set_of_names(named, name_of) and are_giants(giants, name_of)
   claim are_renamed(result, giants, name_of)
 
   var renamed = NodeSet.full(name_of.size).without(named)
@@ -236,7 +239,7 @@ inline fn common_names(size: Size, name_at: fn(Int) -> Node) -> List<Node> {
   sample = List.filled_by(count, k => name_at(k * size / count)).sorted()
   sample
     .chunks_by(name => name)
-    .filter(run => run.size > max(count / giant_share, 1))
+    .filter(run => run.size > max(count / giant_share_of_graph, 1))
     .map(run => run[0])
 }
 

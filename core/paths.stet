@@ -61,7 +61,8 @@ pub spec fn is_name_of(links: Rows, node: Int, name: Int) -> Bool {
   }
 }
 
-pub spec fn are_names(links: Rows, names: [u32]) -> Bool {
+// Each node has the name of its group.
+pub spec fn are_group_names(links: Rows, names: [u32]) -> Bool {
   names.size == links.row_count() and every node, name in names { is_name_of(links, node, name) }
 }
 
@@ -296,7 +297,7 @@ pub proof fn trimming_is_progress(links: Rows, living: NodeSet, left: NodeSet, n
 
 // Two nodes have the same name exactly when they're together.
 pub proof fn names_are_groups(links: Rows, names: [u32]) {
-  require is_graph(links) and are_names(links, names)
+  require is_graph(links) and are_group_names(links, names)
   claim every node, name in names { name <= node and names[name] == name }
   claim every a, name in names {
     every b, other in names { (name == other) == are_together(links, a, b) }

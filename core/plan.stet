@@ -6,7 +6,7 @@ import ./between { GroupLinks, Grouping }
 import ./crossings { Crossings }
 import ./digraph { Graph, Link, Node }
 import ./groups { Groups }
-import ./heights { Height, level_in, refuse_groups }
+import ./plan_levels { Height, level_in, refuse_groups }
 import ./link_sort
 import ./node_set { has_node, is_rising }
 import ./partition { Partition, is_named, is_naming }
@@ -36,7 +36,7 @@ pub type Plan {
   claim @crossings.holds(Grouping { links: @graph.forward, name_of: @name_of })
 
 // Its groups are really its graph's. Groups that only fit may have a knot that has come apart.
-pub spec fn Plan.is_sound(self) -> Bool { paths.are_names(@graph.forward, @name_of) }
+pub spec fn Plan.is_sound(self) -> Bool { paths.are_group_names(@graph.forward, @name_of) }
 
 spec fn Plan.is_name(self, node: Int) -> Bool { is_named(@name_of, node, node) }
 
@@ -118,7 +118,7 @@ pub fn Plan.of(graph: Graph, groups: Groups) -> Plan {
 
   // Proposing the levels takes one thread, so the others have jobs to do meanwhile.
   (found, (do_fit, crossed)) = parallel.both_complete(
-    () => heights.heights_of(partition, groups.links, backward),
+    () => plan_levels.heights_of(partition, groups.links, backward),
     () => parallel.both_complete(
       () => groups.links.fit(graph.forward, graph.backward, partition, backward),
       () => Crossings.of(graph, partition),

@@ -3,7 +3,7 @@
 import ./digraph { Node }
 import ./frontier { Frontier, is_search }
 import ./lanes
-import ./levels
+import ./wide_search
 import ./node_set { NodeSet }
 import ./paths { is_graph, is_reverse, reaches }
 import ./rows { Rows }
@@ -71,7 +71,7 @@ pub simd fn reach(
     nodes = frontier.nodes()
     if nodes.size >= wide or has_more_links(along, nodes, limits.most_links) {
       frontier =
-        Frontier.of(levels.search(along, against, within, nodes, edit unseen, wide, origin))
+        Frontier.of(wide_search.search(along, against, within, nodes, edit unseen, wide, origin))
     } else if nodes.size >= least_shared {
       frontier =
         Frontier.of(lanes.search(along, nodes, edit unseen, limits, origin, proof_only(within)))

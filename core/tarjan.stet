@@ -248,7 +248,7 @@ inline fn Search.give_up(edit self) {
 pub simd fn lowest_in_group(links: Rows) -> List<Node> {
   proved require is_graph(links)
   claim never panics
-  claim paths.are_names(links, result)
+  claim paths.are_group_names(links, result)
 
   var names = List.filled(links.count(), u32(0))
   var search = Search { first: 0, ranks: List.filled(links.count(), unseen) }

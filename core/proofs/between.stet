@@ -245,18 +245,18 @@ spec fn batch_names(names: NodeSet, size: Int, k: Int) -> [Node] {
 }
 
 // How the groups are cut into batches.
-spec data Plan { grouping: Grouping, names: NodeSet, size: Int }
+spec data Batching { grouping: Grouping, names: NodeSet, size: Int }
 
-spec fn Plan.names_in(self, k: Int) -> [Node] { batch_names(@names, @size, k) }
+spec fn Batching.names_in(self, k: Int) -> [Node] { batch_names(@names, @size, k) }
 
-spec fn Plan.is_written(self, written: [Written]) -> Bool {
+spec fn Batching.is_written(self, written: [Written]) -> Bool {
   @size > 0
     and written.size == (@names.node_count + @size - 1) / @size
     and every k, batch in written { batch.describes(@grouping, @names_in(k)) }
 }
 
 // The first few batches' rows are in place.
-spec fn Plan.is_placed(self, items: [Node], bounds: [Int], count: Int) -> Bool {
+spec fn Batching.is_placed(self, items: [Node], bounds: [Int], count: Int) -> Bool {
   count < bounds.size and every k in 0..count {
     own = @grouping.rows_of(@names_in(k))
     0 <= bounds[k]
@@ -314,68 +314,81 @@ proof fn row_is_in_rows(grouping: Grouping, names: [Node], sizes: [u32], j: Int)
   sizes_add_up(grouping, names, sizes, j)
 }
 
-proof fn name_has_batch(plan: Plan, written: [Written], name: Int) {
-  require plan.is_written(written)
-    and plan.names.is_over(plan.names.node_count)
-    and plan.names.node_count <= 1 << 32
-  require plan.names.holds(name)
-  claim 0 <= name / plan.size < written.size and has_node(plan.names_in(name / plan.size), name)
+proof fn name_has_batch(batching: Batching, written: [Written], name: Int) {
+  require batching.is_written(written)
+    and batching.names.is_over(batching.names.node_count)
+    and batching.names.node_count <= 1 << 32
+  require batching.names.holds(name)
+  claim 0 <= name / batching.size < written.size
+    and has_node(batching.names_in(name / batching.size), name)
 
-  k = name / plan.size
+  k = name / batching.size
   node_set.members_are_rising(
-    plan.names,
-    k * plan.size,
-    min(k * plan.size + plan.size, plan.names.node_count),
+    batching.names,
+    k * batching.size,
+    min(k * batching.size + batching.size, batching.names.node_count),
   )
 }
 
-proof fn row_is_found(plan: Plan, written: [Written], bounds: [Int], rows: Rows, name: Int) {
-  require plan.is_written(written) and plan.is_placed(rows.items, bounds, written.size)
-  require plan.names.is_over(plan.names.node_count)
-    and plan.names.node_count <= 1 << 32
-    and plan.names.holds(name)
-  require rows.starts.count() == plan.names.node_count + written.size
+proof fn row_is_found(
+  batching: Batching,
+  written: [Written],
+  bounds: [Int],
+  rows: Rows,
+  name: Int,
+) {
+  require batching.is_written(written) and batching.is_placed(rows.items, bounds, written.size)
+  require batching.names.is_over(batching.names.node_count)
+    and batching.names.node_count <= 1 << 32
+    and batching.names.holds(name)
+  require rows.starts.count() == batching.names.node_count + written.size
   require every k, batch in written {
-    every j, own in plan.names_in(k) {
+    every j, own in batching.names_in(k) {
       j < batch.sizes.size
         and rows.starts.value(own + k) == bounds[k] + batch.sizes[..j].sum()
         and rows.starts.value(own + k + 1) == bounds[k] + batch.sizes[..j + 1].sum()
     }
   }
 
-  claim rows.has_row(name + name / plan.size)
-    and rows.listed(name + name / plan.size) == plan.grouping.targets(name)
+  claim rows.has_row(name + name / batching.size)
+    and rows.listed(name + name / batching.size) == batching.grouping.targets(name)
 
-  name_has_batch(plan, written, name)
-  k = name / plan.size
-  if plan.names_in(k).find_where(own => own == name) is some(j) {
-    row_is_in_rows(plan.grouping, plan.names_in(k), written[k].sizes, j)
+  name_has_batch(batching, written, name)
+  k = name / batching.size
+  if batching.names_in(k).find_where(own => own == name) is some(j) {
+    row_is_in_rows(batching.grouping, batching.names_in(k), written[k].sizes, j)
   }
 }
 
-proof fn lone_knots_are_found(plan: Plan, written: [Written]) {
-  require plan.is_written(written)
-    and is_naming(plan.grouping.name_of)
-    and are_names(plan.names, plan.grouping.name_of)
+proof fn lone_knots_are_found(batching: Batching, written: [Written]) {
+  require batching.is_written(written)
+    and is_naming(batching.grouping.name_of)
+    and is_set_of_names(batching.names, batching.grouping.name_of)
   claim every node: Int {
-    plan.grouping.is_lone_knot(node) == any batch in written { has_node(batch.self_linked, node) }
+    batching.grouping.is_lone_knot(node)
+      == any batch in written { has_node(batch.self_linked, node) }
   } by {
-    if plan.grouping.is_lone_knot(node) { name_has_batch(plan, written, node) }
+    if batching.grouping.is_lone_knot(node) { name_has_batch(batching, written, node) }
   }
 }
 
-proof fn batches_add_up(plan: Plan, written: [Written], count: Int) {
-  require plan.is_written(written) and 0 <= count <= written.size
+proof fn batches_add_up(batching: Batching, written: [Written], count: Int) {
+  require batching.is_written(written) and 0 <= count <= written.size
   decreases count
   claim written[..count].sum(batch => batch.total)
-    == plan.grouping.rows_of(
-      plan.names.members_in(0, min(count * plan.size, plan.names.node_count))
+    == batching.grouping.rows_of(
+      batching.names.members_in(0, min(count * batching.size, batching.names.node_count))
     ).size
 
   if count > 0 {
-    batches_add_up(plan, written, count - 1)
-    start = (count - 1) * plan.size
-    node_set.members_join(plan.names, 0, start, min(start + plan.size, plan.names.node_count))
+    batches_add_up(batching, written, count - 1)
+    start = (count - 1) * batching.size
+    node_set.members_join(
+      batching.names,
+      0,
+      start,
+      min(start + batching.size, batching.names.node_count),
+    )
   }
 }
 
@@ -383,15 +396,15 @@ proof fn rows_add_up(grouping: Grouping, names: [Node]) {
   claim grouping.rows_of(names).size == names.sum(name => grouping.targets(name).size)
 }
 
-proof fn totals_add_up(plan: Plan, written: [Written], names: [Node]) {
-  require plan.is_written(written)
-    and plan.names.is_over(plan.names.node_count)
-    and plan.names.is_listed_in(names)
-  claim written.sum(batch => batch.total) == names.sum(name => plan.grouping.targets(name).size)
+proof fn totals_add_up(batching: Batching, written: [Written], names: [Node]) {
+  require batching.is_written(written)
+    and batching.names.is_over(batching.names.node_count)
+    and batching.names.is_listed_in(names)
+  claim written.sum(batch => batch.total) == names.sum(name => batching.grouping.targets(name).size)
 
-  batches_add_up(plan, written, written.size)
-  rows_add_up(plan.grouping, names)
-  node_set.members_are_known(plan.names, names, 0, plan.names.node_count)
+  batches_add_up(batching, written, written.size)
+  rows_add_up(batching.grouping, names)
+  node_set.members_are_known(batching.names, names, 0, batching.names.node_count)
 }
 
 // Why a batch has room for its rows
@@ -581,16 +594,16 @@ spec fn can_start(count: Int, sizes: [u32], start: Int, limit: Int) -> Bool {
     and every k in 0..count + 1 { 0 <= start + sizes[..k].sum() <= limit }
 }
 
-proof fn sizes_fit(plan: Plan, written: [Written], items: [Node], bounds: [Int]) {
-  require plan.is_written(written) and plan.is_placed(items, bounds, written.size)
+proof fn sizes_fit(batching: Batching, written: [Written], items: [Node], bounds: [Int]) {
+  require batching.is_written(written) and batching.is_placed(items, bounds, written.size)
   claim every k, batch in written {
-    can_start(plan.names_in(k).size, batch.sizes, bounds[k], items.size)
+    can_start(batching.names_in(k).size, batch.sizes, bounds[k], items.size)
   } by {
-    names = plan.names_in(k)
+    names = batching.names_in(k)
     prove every j in 0..names.size + 1 {
-      0 <= batch.sizes[..j].sum() <= plan.grouping.rows_of(names).size
+      0 <= batch.sizes[..j].sum() <= batching.grouping.rows_of(names).size
     } by {
-      if j > 0 { row_is_in_rows(plan.grouping, names, batch.sizes, j - 1) }
+      if j > 0 { row_is_in_rows(batching.grouping, names, batch.sizes, j - 1) }
     }
   }
 }

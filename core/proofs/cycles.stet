@@ -10,7 +10,7 @@ spec fn is_group(links: Rows, members: [Node]) -> Bool {
 
 proof fn members_are_a_group(links: Rows, name_of: [Node], name: Int, members: [Node]) {
   require is_graph(links)
-    and are_names(links, name_of)
+    and are_group_names(links, name_of)
     and partition.is_tangle(name_of, name)
     and are_members(members, name_of, name)
   claim is_group(links, members) and members[0] == name

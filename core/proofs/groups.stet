@@ -16,7 +16,7 @@ spec fn Groups.example(self, name: Int) -> [Node] {
 }
 
 pub spec fn Groups.is_answer_for(self, graph: Graph) -> Bool {
-  are_names(graph.forward, @partition.name_of)
+  are_group_names(graph.forward, @partition.name_of)
     and @links.holds(@grouping(graph), @partition.names)
     and cycles.are_examples(@cycles, graph.forward, @partition.tangles.set)
     and is_rising(@knots)

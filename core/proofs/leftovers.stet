@@ -43,7 +43,7 @@ proof fn names_carry_over(small: Rows, links: Rows, nodes: [Node], names: [Node]
   require is_graph(small)
     and is_restriction(small, links, nodes)
     and are_whole_groups(links, nodes)
-    and are_names(small, names)
+    and are_group_names(small, names)
   claim every k, name in names {
     name < nodes.size and is_name_of(links, nodes[k], nodes[name])
   } by {

@@ -103,7 +103,7 @@ proof fn sight_is_kept(
 }
 
 // A node was living and isn't now, so it has its name, or is alone and has kept its own.
-spec fn is_named(links: Rows, node: Int, old_name: Node, name: Node) -> Bool {
+spec fn is_settled(links: Rows, node: Int, old_name: Node, name: Node) -> Bool {
   is_name_of(links, node, name) or (is_alone(links, node) and name == old_name)
 }
 
@@ -123,7 +123,7 @@ spec fn is_batch_trimmed(
     })
     and every k, name in names {
       if living.holds(first + k) and not is_in(left, k) {
-        is_named(links, first + k, old_names[k], name) and every other: Int {
+        is_settled(links, first + k, old_names[k], name) and every other: Int {
           if are_together(links, first + k, other) {
             first <= other < first + names.size and not is_in(left, other - first)
           }
@@ -181,7 +181,7 @@ spec fn is_trimmed_up_to(
     })
     and every node, name in names {
       if node < end and living.holds(node) and not is_in(left, node) {
-        is_named(links, node, old_names[node], name) and every other: Int {
+        is_settled(links, node, old_names[node], name) and every other: Int {
           if are_together(links, node, other) { other < end and not is_in(left, other) }
         }
       } else {

@@ -1,5 +1,5 @@
 // Carries on a search that has grown wide, a level at a time, by reading the graph in order on all
-// cores.
+// cores. A level here is the nodes at one distance from the search's start, and isn't a plan's.
 import parallel
 import ./digraph { Node }
 import ./frontier { is_search }

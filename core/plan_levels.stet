@@ -1,5 +1,5 @@
-// Works out each group's level. One thread proposes the levels, from the bottom up. Then all of
-// them check each group against its targets, which also finds the next step of its chain.
+// Works out each group's level in a plan. One thread proposes the levels, from the bottom up. Then
+// all of them check each group against its targets, which also finds the next step of its chain.
 import parallel
 import ./between { GroupLinks }
 import ./digraph { Node }
