@@ -32,31 +32,30 @@ pub spec fn are_distinct(names: [Node]) -> Bool {
 }
 
 // Each is changed, or is a source of an earlier one.
-pub spec fn are_traced(names: [Node], changed: [Node], backward: GroupLinks) -> Bool {
+pub spec fn are_traced(names: [Node], changed: [Node], source_rows: GroupLinks) -> Bool {
   every k, name in names {
-    has_node(changed, name) or any j in 0..k { has_node(backward.listed(names[j]), name) }
+    has_node(changed, name) or any j in 0..k { has_node(source_rows.listed(names[j]), name) }
   }
 }
 
 // A search never leaves the names, since their rows only have names.
-pub spec fn is_closed(backward: GroupLinks, name_of: [Node]) -> Bool {
+pub spec fn is_closed(source_rows: GroupLinks, name_of: [Node]) -> Bool {
   every name in name_of {
-    backward.has_row(name) and every source: Int {
-      if has_node(backward.listed(name), source) { is_named(name_of, source, source) }
+    source_rows.has_row(name) and every source: Int {
+      if has_node(source_rows.listed(name), source) { is_named(name_of, source, source) }
     }
   }
 }
 
-// Lists the changed groups and all that can reach one, each once. `backward` has each group's
-// sources.
-pub fn groups_reaching(changed: [Node], backward: GroupLinks, name_of: [Node]) -> List<Node> {
-  proved require is_closed(backward, name_of)
+// Lists the changed groups and all that can reach one, each once.
+pub fn groups_reaching(changed: [Node], source_rows: GroupLinks, name_of: [Node]) -> List<Node> {
+  proved require is_closed(source_rows, name_of)
   proved require every name in changed { is_named(name_of, name, name) }
   claim never panics
-  claim are_distinct(result) and are_traced(result, changed, backward)
+  claim are_distinct(result) and are_traced(result, changed, source_rows)
   claim every name in result { is_named(name_of, name, name) }
   claim every name: Int {
-    if has_node(changed, name) or backward.any_leads(result, name) { has_node(result, name) }
+    if has_node(changed, name) or source_rows.any_leads(result, name) { has_node(result, name) }
   }
 
   var found = Found { names: [], marks: :few(Set()), node_count: name_of.size }
@@ -66,10 +65,10 @@ pub fn groups_reaching(changed: [Node], backward: GroupLinks, name_of: [Node]) -
     invariant 0 <= done <= found.names.size
       and found.node_count == name_of.size
       and found.is_marked()
-    invariant are_traced(found.names, changed, backward)
+    invariant are_traced(found.names, changed, source_rows)
     invariant every name in found.names { is_named(name_of, name, name) }
     invariant every name: Int {
-      if has_node(changed, name) or backward.any_leads(found.names[..done], name) {
+      if has_node(changed, name) or source_rows.any_leads(found.names[..done], name) {
         has_node(found.names, name)
       }
     }
@@ -77,7 +76,7 @@ pub fn groups_reaching(changed: [Node], backward: GroupLinks, name_of: [Node]) -
     decreases (1 << 56) - done
 
     end = min(done + run_size, found.names.size)
-    backward.copy_targets(found.names[done..end], edit sources)
+    source_rows.copy_rows(found.names[done..end], edit sources)
     prove every source in sources {
       has_node(sources, source) and is_named(name_of, source, source)
     }

@@ -20,7 +20,7 @@ part fit, proofs/between, proofs/fit
 // Groups are handled a few at a time, about this many links' worth, to stay in the nearest cache.
 const run_links = 2048
 
-// A graph, and the name of each node's group.
+// A graph's links in one direction, and the name of each node's group.
 pub spec data Grouping { links: Rows, name_of: List<Node> }
 
 pub spec fn Grouping.of(links: Rows, partition: Partition) -> Grouping {
@@ -28,11 +28,11 @@ pub spec fn Grouping.of(links: Rows, partition: Partition) -> Grouping {
 }
 
 // The links of a graph of this many nodes, in one direction and in the other.
-spec fn are_both_ways(forward: Rows, backward: Rows, node_count: Int) -> Bool {
-  is_graph(forward)
-    and is_graph(backward)
-    and is_reverse(forward, backward)
-    and forward.row_count() == node_count
+spec fn are_both_ways(along: Rows, against: Rows, node_count: Int) -> Bool {
+  is_graph(along)
+    and is_graph(against)
+    and is_reverse(along, against)
+    and along.row_count() == node_count
 }
 
 // A member of the group links to a node.
@@ -54,6 +54,8 @@ pub spec fn Grouping.is_lone_knot(self, name: Int) -> Bool {
   @joins(name, name) and not is_tangle(@name_of, name)
 }
 
+// A table of each group's targets, or of its sources.
+//
 // `rows` has a row for each node, which only means anything if it's a name. After each batch of
 // `1 << batch_bits` nodes it has one more, which is the gap.
 pub type GroupLinks {
@@ -86,49 +88,51 @@ pub spec fn GroupLinks.any_leads(self, names: [Node], target: Int) -> Bool {
   any name in names { has_node(@listed(name), target) }
 }
 
-// The names of the other groups that a group links to, lowest first.
-pub inline fn GroupLinks.targets(self, name: Node) -> [Node] {
+// A group's targets or its sources, whichever this table has, lowest first.
+pub inline fn GroupLinks.row(self, name: Node) -> [Node] {
   claim result == @listed(name)
 
-  row = @rows.row(@row_of(name))
+  row = @rows.row(@row_number(name))
 
   // Callers mostly read the groups in order.
   row.prefetch(256)
   row
 }
 
-// Replaces what `out` has with the targets of a few groups, end to end. All of their rows are asked
-// for before any is read, so that the waits for memory overlap.
-pub fn GroupLinks.copy_targets(self, names: [Node], edit out: List<Node>) {
+// Replaces what `out` has with the rows of a few groups, end to end. All of them are asked for
+// before any is read, so that the waits for memory overlap.
+pub fn GroupLinks.copy_rows(self, names: [Node], edit out: List<Node>) {
   claim every target: Int { has_node(out, target) == @any_leads(names, target) }
 
-  for name in names { @rows.starts.prefetch(@row_of(name)) }
-  for name in names { @rows.items.prefetch(@rows.starts.at(@row_of(name))) }
+  for name in names { @rows.starts.prefetch(@row_number(name)) }
+  for name in names { @rows.items.prefetch(@rows.starts.at(@row_number(name))) }
 
   out.clear()
   for k, name in names {
     invariant every target: Int { has_node(out, target) == @any_leads(names[..k], target) }
 
-    out.extend(@rows.row(@row_of(name)))
+    out.extend(@rows.row(@row_number(name)))
   }
 }
 
-inline fn GroupLinks.row_of(self, name: Node) -> Int { Int(name) + (Int(name) >> @batch_bits) }
+inline fn GroupLinks.row_number(self, name: Node) -> Int { Int(name) + (Int(name) >> @batch_bits) }
 
 // What a batch has written: the size of each of its groups' rows, and their total.
 type Written { sizes: List<u32>, total: Size, self_linked: List<Node> }
 
-// With a graph's two directions swapped, each group's row has its sources in place of its targets.
-pub fn GroupLinks.of(forward: Rows, backward: Rows, partition: Partition) -> GroupLinks {
-  proved require are_both_ways(forward, backward, partition.name_of.size)
+// Each group's row has the other groups that `along` leads to from its members. So a graph's
+// forward links give the targets, and its backward links the sources. `against` is the other
+// direction.
+pub fn GroupLinks.of(along: Rows, against: Rows, partition: Partition) -> GroupLinks {
+  proved require are_both_ways(along, against, partition.name_of.size)
   claim never panics
-  claim result.holds(Grouping.of(forward, partition), partition.names)
+  claim result.holds(Grouping.of(along, partition), partition.names)
 
-  node_count = forward.count()
+  node_count = along.count()
   size = batches.size_for(node_count)
   names = partition.name_numbers.set
-  spec batching = Batching { grouping: Grouping.of(forward, partition), names, size }
-  (spaced, spaced_bounds, written) = write_batches(forward, backward, partition, size)
+  spec batching = Batching { grouping: Grouping.of(along, partition), names, size }
+  (spaced, spaced_bounds, written) = write_batches(along, against, partition, size)
 
   proof totals_fit(written, spaced_bounds, written.size)
   count = total_of(written)
@@ -170,18 +174,18 @@ fn total_of(written: [Written]) -> Size {
 
 // Returns all the rows, where each batch's start, and what each batch has written.
 fn write_batches(
-  forward: Rows,
-  backward: Rows,
+  along: Rows,
+  against: Rows,
   partition: Partition,
   size: Size,
 ) -> (List<Node>, List<Int>, List<Written>) {
   spec batching = Batching {
-    grouping: Grouping.of(forward, partition),
+    grouping: Grouping.of(along, partition),
     names: partition.name_numbers.set,
     size,
   }
 
-  proved require are_both_ways(forward, backward, partition.name_of.size)
+  proved require are_both_ways(along, against, partition.name_of.size)
     and size > 0
     and size % 64 == 0
   proved require partition.name_of.size.ceil_div(size) <= batches.most_batches
@@ -192,23 +196,16 @@ fn write_batches(
     and batching.is_written(result.2)
     and batching.is_placed(result.0, result.1, result.2.size)
 
-  node_count = forward.count()
-  from_giants = partition.giants.map(giant => targets_of_giant(forward, backward, partition, giant))
+  node_count = along.count()
+  giant_rows = partition.giants.map(giant => row_of_giant(along, against, partition, giant))
   rooms = parallel.filled_by(node_count.ceil_div(size), k => {
-    room_for(forward, partition, from_giants, k * size, min(k * size + size, node_count))
+    room_for(along, partition, giant_rows, k * size, min(k * size + size, node_count))
   })
 
   bounds = batches.bounds_of(rooms)
   var items = List.filled(bounds[bounds.size - 1], u32(0))
   written = parallel.map_parts(edit items, bounds, (k, edit own) => {
-    write_batch(
-      forward,
-      partition,
-      from_giants,
-      k * size,
-      min(k * size + size, node_count),
-      edit own,
-    )
+    write_batch(along, partition, giant_rows, k * size, min(k * size + size, node_count), edit own)
   })
 
   (items, bounds, written)
@@ -232,20 +229,15 @@ fn lone_knots(node_count: Size, written: [Written]) -> NodeSet {
 
 // Most of a giant's links stay inside it. So this never reads them, and has the other nodes look
 // for a link from the giant, in parallel.
-fn targets_of_giant(
-  forward: Rows,
-  backward: Rows,
-  partition: Partition,
-  giant: Giant,
-) -> List<Node> {
-  proved require are_both_ways(forward, backward, partition.name_of.size)
+fn row_of_giant(along: Rows, against: Rows, partition: Partition, giant: Giant) -> List<Node> {
+  proved require are_both_ways(along, against, partition.name_of.size)
     and is_set_of(giant.nodes, partition.name_of, giant.name)
-  claim result == Grouping.of(forward, partition).targets(giant.name)
+  claim result == Grouping.of(along, partition).targets(giant.name)
 
-  outside = NodeSet.full(forward.count()).without(giant.nodes)
-  linked = probe.linked_to(backward, giant.nodes, outside)
-  spec grouping = Grouping.of(forward, partition)
-  proof giant_leads_there(grouping, backward, giant)
+  outside = NodeSet.full(along.count()).without(giant.nodes)
+  linked = probe.linked_to(against, giant.nodes, outside)
+  spec grouping = Grouping.of(along, partition)
+  proof giant_leads_there(grouping, against, giant)
   prove every node, name in partition.name_of {
     linked.holds(node) == (name != giant.name and grouping.leads(giant.name, node))
   }
@@ -257,43 +249,43 @@ fn targets_of_giant(
 
 // The most that a batch could write, which is all of its groups' links before repeats are dropped.
 simd fn room_for(
-  forward: Rows,
+  along: Rows,
   partition: Partition,
-  from_giants: [List<Node>],
+  giant_rows: [List<Node>],
   start: Size,
   end: Size,
 ) -> Size {
-  proved require is_batch(forward, partition, from_giants, start, end)
+  proved require is_batch(along, partition, giant_rows, start, end)
   claim result <= batches.most_size
-  claim result == batches.most_size or result >= room_needed(forward, partition, start, end)
+  claim result == batches.most_size or result >= room_needed(along, partition, start, end)
 
   names = partition.name_numbers.set.list_in(start, end)
   proof node_set.members_are_known(partition.name_numbers.set, names, start, end)
   var room: Size = small_sort.width
   for k, name in names {
-    invariant room == capped(small_sort.width + forward.total_size(names[..k]))
+    invariant room == capped(small_sort.width + along.total_size(names[..k]))
 
     prove has_node(names, name)
-    room = add_room(room, forward.size_of(name))
+    room = add_room(room, along.size_of(name))
   }
 
   listed = partition.tangle_members
   (first, last) = (partition.tangles.of(u32(start)), partition.tangles.count_below(end))
-  proof room_is_enough(forward, partition, start, end)
+  proof room_is_enough(along, partition, start, end)
   members = listed.items[listed.starts.at(first)..listed.starts.at(last)]
-  spec for_names = small_sort.width + forward.total_size(names)
+  spec for_names = small_sort.width + along.total_size(names)
   for k, member in members {
-    invariant room == capped(for_names + renamed_size(forward, partition, members[..k]))
+    invariant room == capped(for_names + renamed_size(along, partition, members[..k]))
 
-    room = add_room(room, forward.size_of(member) * Int(partition.renamed.has(member)))
+    room = add_room(room, along.size_of(member) * Int(partition.renamed.has(member)))
   }
 
-  spec for_members = for_names + renamed_size(forward, partition, members)
-  spec grouping = Grouping.of(forward, partition)
+  spec for_members = for_names + renamed_size(along, partition, members)
+  spec grouping = Grouping.of(along, partition)
   for k, giant in partition.giants {
     invariant room == capped(for_members + giants_size(grouping, partition.giants[..k], start, end))
 
-    if start <= giant.name < end { room = add_room(room, from_giants[k].size) }
+    if start <= giant.name < end { room = add_room(room, giant_rows[k].size) }
   }
 
   room
@@ -304,18 +296,18 @@ inline fn add_room(room: Size, more: Size) -> Size { min(room + more, batches.mo
 
 // Writes the rows of the groups whose names are in `start..end`.
 simd fn write_batch(
-  forward: Rows,
+  along: Rows,
   partition: Partition,
-  from_giants: [List<Node>],
+  giant_rows: [List<Node>],
   start: Size,
   end: Size,
   edit out: [Node],
 ) -> Written {
-  spec grouping = Grouping.of(forward, partition)
+  spec grouping = Grouping.of(along, partition)
   spec own_names = partition.name_numbers.set.members_in(start, end)
 
-  proved require is_batch(forward, partition, from_giants, start, end)
-  proved require out.size >= room_needed(forward, partition, start, end)
+  proved require is_batch(along, partition, giant_rows, start, end)
+  proved require out.size >= room_needed(along, partition, start, end)
   claim result.describes(grouping, own_names)
     and result.total <= out.size
     and out[..result.total] == grouping.rows_of(own_names)
@@ -337,26 +329,26 @@ simd fn write_batch(
       and out[..total] == grouping.rows_of(names[..done])
     invariant are_sizes(grouping, names[..done], sizes)
       and are_lone_knots(grouping, names[..done], self_linked)
-    invariant total <= room_of(forward, partition, names[..done])
+    invariant total <= room_of(along, partition, names[..done])
 
     spec earlier = out[..total]
     if partition.giants.find_where(giant => giant.name == names[done]) is some(k) {
-      proof rooms_add_up(forward, partition, names, done, done + 1)
+      proof rooms_add_up(along, partition, names, done, done + 1)
       proof targets_are_few(grouping, names[done])
-      out[total..total + from_giants[k].size].copy_from(from_giants[k])
-      sizes[done] = u32(from_giants[k].size)
-      total += from_giants[k].size
+      out[total..total + giant_rows[k].size].copy_from(giant_rows[k])
+      sizes[done] = u32(giant_rows[k].size)
+      total += giant_rows[k].size
       prove out[..total] == earlier + grouping.targets(names[done])
       prove names[..done + 1] == names[..done] + [names[done]]
       done += 1
       continue
     }
 
-    run = copy_links(forward, partition, names[done..], edit links, edit ends)
+    run = copy_links(along, partition, names[done..], edit links, edit ends)
     spec copied = links
     rename(partition, edit links[..ends[run - 1]], edit picked)
     proof renaming_finds_groups(grouping, names[done..done + run], copied, links, ends)
-    proof rooms_add_up(forward, partition, names, done, done + run)
+    proof rooms_add_up(along, partition, names, done, done + run)
 
     total += sort_rows(
       partition,
@@ -366,7 +358,7 @@ simd fn write_batch(
       edit out[total..],
       edit sizes[done..],
       edit self_linked,
-      proof_only(forward),
+      proof_only(along),
     )
     prove out[..total] == earlier + grouping.rows_of(names[done..done + run])
     prove names[..done + run] == names[..done] + names[done..done + run]
@@ -385,9 +377,9 @@ simd fn sort_rows(
   edit out: [Node],
   edit sizes: [u32],
   edit self_linked: List<Node>,
-  forward: ProofOnly<Rows>,
+  along: ProofOnly<Rows>,
 ) -> Size {
-  spec grouping = Grouping { links: forward, name_of: partition.name_of }
+  spec grouping = Grouping { links: along, name_of: partition.name_of }
 
   proved require are_renamed_links(grouping, names, links, ends)
   proved require names.size <= sizes.size and every name in names { name < partition.name_of.size }
@@ -432,29 +424,29 @@ simd fn sort_rows(
 // Copies the links of the first few groups, and returns how many groups that was. Their ends in
 // `links` go in `ends`. It stops before a giant.
 simd fn copy_links(
-  forward: Rows,
+  along: Rows,
   partition: Partition,
   names: [Node],
   edit links: List<Node>,
   edit ends: [Int],
 ) -> Size {
-  spec grouping = Grouping { links: forward, name_of: partition.name_of }
+  spec grouping = Grouping { links: along, name_of: partition.name_of }
 
   proved require every name in names { is_named(partition.name_of, name, name) }
-  proved require is_graph(forward) and forward.row_count() == partition.name_of.size
+  proved require is_graph(along) and along.row_count() == partition.name_of.size
   proved require ends.size > 0 and names.size > 0 and not is_giant(partition.giants, names[0])
   claim 0 < result <= names.size and are_copied_links(grouping, names[..result], links, ends)
-  claim is_run(forward, partition, names[..result], links, ends[result - 1])
+  claim is_run(along, partition, names[..result], links, ends[result - 1])
 
   var count: Size = 0
   for k, name in names.first_items(ends.size) {
     invariant count == start_of(ends, k)
       and count <= links.size
       and are_copied_links(grouping, names[..k], links, ends)
-    invariant is_run(forward, partition, names[..k], links, count)
+    invariant is_run(along, partition, names[..k], links, count)
 
     if count >= run_links { return k }
-    forward.prefetch_ahead(names, k)
+    along.prefetch_ahead(names, k)
     spec old_links = links
     spec old_ends = ends
     if partition.tangles.set.has(name) {
@@ -462,9 +454,9 @@ simd fn copy_links(
       number = partition.tangles.of(name)
       prove has_node(listed.listed(number), name) != is_giant(partition.giants, name)
       if listed.size_of(number) == 0 { return k }
-      count = copy_members(forward, listed, number, edit links, count)
+      count = copy_members(along, listed, number, edit links, count)
     } else {
-      count = forward.copy_row(name, edit links, count)
+      count = along.copy_row(name, edit links, count)
     }
 
     ends[k] = count
@@ -473,10 +465,10 @@ simd fn copy_links(
     }
 
     prove every node in links[start_of(old_ends, k)..count] {
-      has_node(links[start_of(old_ends, k)..count], node) and node < forward.row_count()
+      has_node(links[start_of(old_ends, k)..count], node) and node < along.row_count()
     }
 
-    prove count == start_of(old_ends, k) + room_of_group(forward, partition, name)
+    prove count == start_of(old_ends, k) + room_of_group(along, partition, name)
     proof copy_grows(grouping, names, k, old_links, old_ends, links, ends)
   }
 
@@ -485,32 +477,32 @@ simd fn copy_links(
 
 // Copies the links of a tangle's members into `links` from `start` on, and returns where they end.
 inline fn copy_members(
-  forward: Rows,
+  along: Rows,
   members: Rows,
   tangle: u32,
   edit links: List<Node>,
   start: Size,
 ) -> Size {
   proved require members.listed(tangle).size > 0
-    and forward.has_rows(members.items)
+    and along.has_rows(members.items)
     and start <= links.size
-  claim result == start + forward.total_size(members.listed(tangle))
+  claim result == start + along.total_size(members.listed(tangle))
     and result + short_row <= links.size
   claim start <= result <= links.size and links[..start] == (old links)[..start]
   claim every node: Int {
-    has_node(links[start..result], node) == forward.any_leads(members.listed(tangle), node)
+    has_node(links[start..result], node) == along.any_leads(members.listed(tangle), node)
   }
 
   var count = start
   first = members.starts.at(tangle)
   for at in first..members.starts.at(Int(tangle) + 1) {
-    invariant count == start + forward.total_size(members.items[first..at])
+    invariant count == start + along.total_size(members.items[first..at])
     invariant every node: Int {
-      has_node(links[start..count], node) == forward.any_leads(members.items[first..at], node)
+      has_node(links[start..count], node) == along.any_leads(members.items[first..at], node)
     }
 
-    forward.prefetch_ahead(members.items, at)
-    count = forward.copy_row(members.items[at], edit links, count)
+    along.prefetch_ahead(members.items, at)
+    count = along.copy_row(members.items[at], edit links, count)
   }
 
   count

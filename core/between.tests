@@ -18,13 +18,12 @@ test "a group's links are found in any batch, and under any of its members" {
 
   (graph, partition) = (Graph.new(600, links), Partition(name_of, []))
   found = GroupLinks.of(graph.forward, graph.backward, partition)
-  expect found.targets(3)
-    == List.filled_by(500, k => u32(k)).filter(name => name != 3 and name != 300)
-  expect found.targets(255) == [3] and found.targets(256) == [0] and found.targets(598).is_empty()
+  expect found.row(3) == List.filled_by(500, k => u32(k)).filter(name => name != 3 and name != 300)
+  expect found.row(255) == [3] and found.row(256) == [0] and found.row(598).is_empty()
   expect found.count == 500 and found.self_linked.list() == [256]
 
   turned = GroupLinks.of(graph.backward, graph.forward, partition)
-  expect turned.targets(3) == [255] and turned.targets(0) == [3, 256] and turned.count == 500
+  expect turned.row(3) == [255] and turned.row(0) == [3, 256] and turned.count == 500
 }
 
 test "wide starts are the same as narrow ones" {

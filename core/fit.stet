@@ -52,8 +52,8 @@ fn GroupLinks.are_ticked_off(
       is_ticked(@listed(name), grouping.targets(name), ticks[name], names.get(done) else ticks.size)
     }
 
-    first = sources.rows.starts.at(sources.row_of(target))
-    row = sources.targets(target)
+    first = sources.rows.starts.at(sources.row_number(target))
+    row = sources.row(target)
     for k, source in row {
       invariant every name in names {
         limit = target + Int(has_node(row[..k], name))
@@ -63,7 +63,7 @@ fn GroupLinks.are_ticked_off(
       prove has_node(row, source) and not has_node(row[..k], source) and has_node(names, source)
       proof next_is_ticked(@listed(source), grouping.targets(source), ticks[source], target)
       @prefetch_ticks(sources.rows.items, first + k, ticks)
-      if @rows.row(@row_of(source)).get(ticks[source]) != target { return false }
+      if @rows.row(@row_number(source)).get(ticks[source]) != target { return false }
       ticks[source] += 1
     }
   }
@@ -74,18 +74,18 @@ fn GroupLinks.are_ticked_off(
     all_are_ticked(@listed(name), grouping.targets(name), ticks[name], ticks.size)
   }
 
-  names.all(name => ticks[name] == @targets(name).size)
+  names.all(name => ticks[name] == @row(name).size)
 }
 
 // Starts loading what the sources soon after `at` will look up. In a gap, they may not be nodes.
 inline fn GroupLinks.prefetch_ticks(self, sources: [Node], at: Int, ticks: [u32]) {
   if sources.get(at + 32) is some(source) {
     ticks.prefetch(source)
-    @rows.starts.prefetch(@row_of(source))
+    @rows.starts.prefetch(@row_number(source))
   }
 
   if sources.get(at + 16) is some(source) and ticks.get(source) is some(ticked) {
-    @rows.items.prefetch(@rows.starts.at(@row_of(source)) + ticked)
+    @rows.items.prefetch(@rows.starts.at(@row_number(source)) + ticked)
   }
 }
 
@@ -94,9 +94,9 @@ fn GroupLinks.are_found_again(self, forward: Rows, backward: Rows, partition: Pa
   proved require are_both_ways(forward, backward, partition.name_of.size)
   claim result == @lists(Grouping.of(forward, partition), partition.names)
 
-  from_giants = partition.giants.map(giant => targets_of_giant(forward, backward, partition, giant))
+  giant_rows = partition.giants.map(giant => row_of_giant(forward, backward, partition, giant))
   agreed = batches.map(forward.count(), (start, end) => {
-    @has_batch(forward, partition, from_giants, start, end)
+    @has_batch(forward, partition, giant_rows, start, end)
   })
 
   proof batches_cover(self, forward, partition, agreed)
@@ -107,17 +107,17 @@ fn GroupLinks.has_batch(
   self,
   forward: Rows,
   partition: Partition,
-  from_giants: [List<Node>],
+  giant_rows: [List<Node>],
   start: Size,
   end: Size,
 ) -> Bool {
   spec grouping = Grouping.of(forward, partition)
 
-  proved require is_batch(forward, partition, from_giants, start, end)
+  proved require is_batch(forward, partition, giant_rows, start, end)
   claim result == @lists_in(grouping, partition.names, start, end)
 
-  var found = List.filled(room_for(forward, partition, from_giants, start, end), u32(0))
-  sizes = write_batch(forward, partition, from_giants, start, end, edit found).sizes
+  var found = List.filled(room_for(forward, partition, giant_rows, start, end), u32(0))
+  sizes = write_batch(forward, partition, giant_rows, start, end, edit found).sizes
   names = partition.name_numbers.set.list_in(start, end)
   proof node_set.members_are_known(partition.name_numbers.set, names, start, end)
   var at: Size = 0
@@ -125,7 +125,7 @@ fn GroupLinks.has_batch(
     invariant at == sizes[..k].sum() and @lists(grouping, names[..k])
 
     proof row_is_in_rows(grouping, names, sizes, k)
-    if @targets(name) != found[at..at + sizes[k]] { return false }
+    if @row(name) != found[at..at + sizes[k]] { return false }
     at += sizes[k]
   }
 

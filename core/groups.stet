@@ -197,8 +197,8 @@ pub fn Groups.cycle(self, node: Node) -> [Node] {
 // first and each once. Following these never leads back to the same group.
 pub fn Groups.targets(self, node: Node) -> [Node] {
   // Most callers pass a name. With a branch, the row's load needn't wait for the name's.
-  if @group_of(node) == node { return @links.targets(node) }
-  @links.targets(@group_of(node))
+  if @group_of(node) == node { return @links.row(node) }
+  @links.row(@group_of(node))
 }
 
 // The number of links in the graph between groups.

@@ -23,14 +23,14 @@ part proofs/plan
 // member. Like an index into a list, a node or a level that doesn't exist causes a panic.
 pub type Plan {
   name_of: List<Node>,
-  backward: GroupLinks,
+  source_rows: GroupLinks,
   heights: List<Height>,
   levels: Rows,
   crossings: Crossings,
   graph: ProofOnly<Graph>,
 }
   claim is_naming(@name_of) and @name_of.size == @graph.forward.row_count()
-  claim are_sources(@backward, @graph, @name_of)
+  claim are_sources(@source_rows, @graph, @name_of)
   claim @heights.size == @name_of.size and every height in @heights { height.next < @name_of.size }
   claim are_heights(@heights, @graph, @name_of) and are_levels(@levels, @name_of, @heights)
   claim @crossings.holds(Grouping { links: @graph.forward, name_of: @name_of })
@@ -114,13 +114,13 @@ pub fn Plan.of(graph: Graph, groups: Groups) -> Plan {
   partition = groups.partition
   if partition.name_of.size != graph.node_count() { refuse_groups() }
 
-  backward = GroupLinks.of(graph.backward, graph.forward, partition)
+  source_rows = GroupLinks.of(graph.backward, graph.forward, partition)
 
   // Proposing the levels takes one thread, so the others have jobs to do meanwhile.
   (found, (do_fit, crossed)) = parallel.both_complete(
-    () => plan_levels.heights_of(partition, groups.links, backward),
+    () => plan_levels.heights_of(partition, groups.links, source_rows),
     () => parallel.both_complete(
-      () => groups.links.fit(graph.forward, graph.backward, partition, backward),
+      () => groups.links.fit(graph.forward, graph.backward, partition, source_rows),
       () => Crossings.of(graph, partition),
     ),
   )
@@ -128,11 +128,11 @@ pub fn Plan.of(graph: Graph, groups: Groups) -> Plan {
 
   levels = sort_by_level(partition, found)
   proof lists_fit(groups, graph)
-  proof sources_are_right(graph, partition, backward)
+  proof sources_are_right(graph, partition, source_rows)
   proof heights_are_right(graph, partition, groups.links, found)
   Plan {
     name_of: partition.name_of,
-    backward,
+    source_rows,
     heights: found,
     levels,
     crossings: crossed,
@@ -208,7 +208,7 @@ pub fn Plan.sources(self, node: Node) -> [Node] {
   claim is_rising(result)
     and every source: Int { has_node(result, source) == @needs(source, @name_of[node]) }
 
-  @backward.targets(@name_of[node])
+  @source_rows.row(@name_of[node])
 }
 
 // Why a node's group waits so long: a longest chain of groups from it down to level 0, with both
@@ -260,7 +260,7 @@ pub fn Plan.link_behind(self, from: Node, to: Node) -> Link? {
   // They're both lone nodes, and so are their groups' names.
   prove @is_name(from) and @is_name(to)
   proof lone_link_is_lowest(self, from, to)
-  sources = @backward.targets(to)
+  sources = @source_rows.row(to)
   if sources.get(sources.partition_point(name => name < from)) != from { return none }
   Link { from, to }
 }
@@ -296,7 +296,7 @@ pub fn Plan.redo(self, changed: [Node]) -> List<Node> fails UnknownChange {
   }
 
   starts = changed.map(node => @name_of[node])
-  names = affected.groups_reaching(starts, @backward, @name_of)
+  names = affected.groups_reaching(starts, @source_rows, @name_of)
   listed = in_working_order(names, @heights)
   proof if @is_sound() { affected_are_found(self, changed, starts, names) }
   proof needs_come_first(self, listed)
@@ -341,9 +341,9 @@ pub fn Plan.redo_slow_last(self, changed: [Node], slow: [Node]) -> List<Node>
 
   listed = @redo(changed)
   starts = @listed_groups_of(slow, listed)
-  waiting = affected.groups_reaching(starts, @backward, @name_of)
+  waiting = affected.groups_reaching(starts, @source_rows, @name_of)
   (early, late) = @split_off(listed, waiting)
-  proof if slow.is_empty() { none_is_traced(waiting, starts, @backward) }
+  proof if slow.is_empty() { none_is_traced(waiting, starts, @source_rows) }
   proof parts_are_distinct(early, late, @heights)
   proof if @is_sound() {
     late_are_found(self, changed, slow, listed, starts, waiting)

@@ -31,48 +31,52 @@ pub spec fn level_in(heights: [Height], name: Int) -> Int {
 
 pub fn refuse_groups() -> never { panic("these groups don't fit the graph") }
 
-// Returns a height for each node, which only means anything if it's a name. `forward` has each
-// group's targets, and `backward` its sources. If those disagree, it may refuse the groups.
-pub fn heights_of(partition: Partition, forward: GroupLinks, backward: GroupLinks) -> List<Height> {
+// Returns a height for each node, which only means anything if it's a name. If the targets and
+// the sources disagree, it may refuse the groups.
+pub fn heights_of(
+  partition: Partition,
+  target_rows: GroupLinks,
+  source_rows: GroupLinks,
+) -> List<Height> {
   spec name_of = partition.name_of
 
   claim result.size == name_of.size and every height in result { height.next < name_of.size }
   claim every node, name in name_of {
     if name == node {
-      result[node].is_above(forward.listed(node), target => level_in(result, target))
+      result[node].is_above(target_rows.listed(node), target => level_in(result, target))
     }
   }
 
-  levels = propose_levels(partition, forward, backward)
-  parallel.filled_by(levels.size, node => checked_height(partition, forward, levels, u32(node)))
+  levels = propose_levels(partition, target_rows, source_rows)
+  parallel.filled_by(levels.size, node => checked_height(partition, target_rows, levels, u32(node)))
 }
 
 inline fn checked_height(
   partition: Partition,
-  forward: GroupLinks,
+  target_rows: GroupLinks,
   levels: [u32],
   node: Node,
 ) -> Height {
   claim levels.get(node) == result.level and result.next < levels.size
   claim if partition.name_of[node] == node {
-    (every target in forward.listed(node) { target < levels.size })
-      and result.is_above(forward.listed(node), target => levels.get(target) else 0)
+    (every target in target_rows.listed(node) { target < levels.size })
+      and result.is_above(target_rows.listed(node), target => levels.get(target) else 0)
   }
 
   if Int(node) + 16 < levels.size {
-    for target in own_targets(partition, forward, node + 16).first_items(16) {
+    for target in own_targets(partition, target_rows, node + 16).first_items(16) {
       levels.prefetch(target)
     }
   }
 
-  height = height_above(own_targets(partition, forward, node), levels)
+  height = height_above(own_targets(partition, target_rows, node), levels)
   if height.level != levels[node] { refuse_groups() }
   height
 }
 
 // A group's targets under its name, and none under its other members.
-inline fn own_targets(partition: Partition, forward: GroupLinks, node: Node) -> [Node] {
-  if partition.name_of[node] == node { forward.targets(node) } else { [] }
+inline fn own_targets(partition: Partition, target_rows: GroupLinks, node: Node) -> [Node] {
+  if partition.name_of[node] == node { target_rows.row(node) } else { [] }
 }
 
 inline fn height_above(targets: [Node], levels: [u32]) -> Height {
@@ -92,12 +96,16 @@ inline fn height_above(targets: [Node], levels: [u32]) -> Height {
 
 // Kahn's algorithm, a level at a time. A group's entry in the table counts the targets that it's
 // waiting for, and is its level once it has been reached.
-fn propose_levels(partition: Partition, forward: GroupLinks, backward: GroupLinks) -> List<u32> {
+fn propose_levels(
+  partition: Partition,
+  target_rows: GroupLinks,
+  source_rows: GroupLinks,
+) -> List<u32> {
   claim result.size == partition.name_of.size
 
   node_count = partition.name_of.size
   var table =
-    parallel.filled_by(node_count, node => u32(own_targets(partition, forward, u32(node)).size))
+    parallel.filled_by(node_count, node => u32(own_targets(partition, target_rows, u32(node)).size))
   var queue = parallel.filter(partition.names, name => table[name] == 0)
   var queued = queue.size, done = 0, level: u32 = 0, sources = List<Node>()
   queue.grow_to(partition.names.size + 1, 0)
@@ -106,7 +114,7 @@ fn propose_levels(partition: Partition, forward: GroupLinks, backward: GroupLink
     while done < level_end {
       end = min(done + run_size, level_end)
       for name in queue[done..end] { table[name] = level }
-      backward.copy_targets(queue[done..end], edit sources)
+      source_rows.copy_rows(queue[done..end], edit sources)
       queued += release(sources, edit table, edit queue[queued..])
       done = end
     }

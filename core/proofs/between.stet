@@ -33,12 +33,12 @@ pub proof fn targets_are_rising(grouping: Grouping, name: Int) {
   )
 }
 
-proof fn giant_leads_there(grouping: Grouping, backward: Rows, giant: Giant) {
-  require is_reverse(grouping.links, backward)
+proof fn giant_leads_there(grouping: Grouping, against: Rows, giant: Giant) {
+  require is_reverse(grouping.links, against)
     and is_set_of(giant.nodes, grouping.name_of, giant.name)
   claim every node, name in grouping.name_of {
     name == giant.name
-      or probe.is_linked(backward, node, giant.nodes.words) == grouping.leads(giant.name, node)
+      or probe.is_linked(against, node, giant.nodes.words) == grouping.leads(giant.name, node)
   }
 }
 
@@ -410,64 +410,60 @@ proof fn totals_add_up(batching: Batching, written: [Written], names: [Node]) {
 // Why a batch has room for its rows
 
 spec fn is_batch(
-  forward: Rows,
+  along: Rows,
   partition: Partition,
-  from_giants: [List<Node>],
+  giant_rows: [List<Node>],
   start: Int,
   end: Int,
 ) -> Bool {
-  grouping = Grouping { links: forward, name_of: partition.name_of }
-  is_graph(forward)
-    and partition.name_of.size == forward.row_count()
+  grouping = Grouping { links: along, name_of: partition.name_of }
+  is_graph(along)
+    and partition.name_of.size == along.row_count()
     and 0 <= start < end
     and start % 64 == 0
     and partition.name_numbers.set.is_batch_end(end)
     and every k, giant in partition.giants {
-      from_giants.get(k) is some(row) and row == grouping.targets(giant.name)
+      giant_rows.get(k) is some(row) and row == grouping.targets(giant.name)
     }
 }
 
 // A group's row is no longer than this.
-spec fn room_of_group(forward: Rows, partition: Partition, name: Int) -> Int {
+spec fn room_of_group(along: Rows, partition: Partition, name: Int) -> Int {
   if is_giant(partition.giants, name) {
-    Grouping { links: forward, name_of: partition.name_of }.targets(name).size
+    Grouping { links: along, name_of: partition.name_of }.targets(name).size
   } else if partition.tangles.set.holds(name) {
-    forward.total_size(partition.tangle_members.listed(rank(partition.tangles.set.words, name)))
+    along.total_size(partition.tangle_members.listed(rank(partition.tangles.set.words, name)))
   } else {
-    forward.listed(name).size
+    along.listed(name).size
   }
 }
 
-spec fn room_of(forward: Rows, partition: Partition, names: [Node]) -> Int {
-  names.sum(name => room_of_group(forward, partition, name))
+spec fn room_of(along: Rows, partition: Partition, names: [Node]) -> Int {
+  names.sum(name => room_of_group(along, partition, name))
 }
 
-spec fn room_needed(forward: Rows, partition: Partition, start: Int, end: Int) -> Int {
-  small_sort.width + room_of(forward, partition, partition.name_numbers.set.members_in(start, end))
+spec fn room_needed(along: Rows, partition: Partition, start: Int, end: Int) -> Int {
+  small_sort.width + room_of(along, partition, partition.name_numbers.set.members_in(start, end))
 }
 
 // The first `count` links are those of these groups, and there are some slots to spare after them.
 spec fn is_run(
-  forward: Rows,
+  along: Rows,
   partition: Partition,
   names: [Node],
   links: [Node],
   count: Int,
 ) -> Bool {
-  count == room_of(forward, partition, names)
+  count == room_of(along, partition, names)
     and 0 <= count <= links.size
     and (names.is_empty() or count + short_row <= links.size)
-    and every at in 0..count { links[at] < forward.row_count() }
+    and every at in 0..count { links[at] < along.row_count() }
 }
 
 spec fn capped(room: Int) -> Int { min(room, batches.most_size) }
 
-spec fn renamed_size(forward: Rows, partition: Partition, members: [Node]) -> Int {
-  members.sum(member => if partition.renamed.holds(member) {
-    forward.listed(member).size
-  } else {
-    0
-  })
+spec fn renamed_size(along: Rows, partition: Partition, members: [Node]) -> Int {
+  members.sum(member => if partition.renamed.holds(member) { along.listed(member).size } else { 0 })
 }
 
 spec fn giants_size(grouping: Grouping, giants: [Giant], start: Int, end: Int) -> Int {
@@ -487,13 +483,13 @@ proof fn targets_are_few(grouping: Grouping, name: Int) {
   node_set.rising_list_is_short(grouping.targets(name), grouping.name_of.size)
 }
 
-proof fn rooms_add_up(forward: Rows, partition: Partition, names: [Node], start: Int, end: Int) {
+proof fn rooms_add_up(along: Rows, partition: Partition, names: [Node], start: Int, end: Int) {
   require 0 <= start <= end <= names.size
-  claim room_of(forward, partition, names[..start]) + room_of(forward, partition, names[start..end])
-    == room_of(forward, partition, names[..end])
-  claim room_of(forward, partition, names[..end]) <= room_of(forward, partition, names)
+  claim room_of(along, partition, names[..start]) + room_of(along, partition, names[start..end])
+    == room_of(along, partition, names[..end])
+  claim room_of(along, partition, names[..end]) <= room_of(along, partition, names)
 
-  prove every name in names[end..] { room_of_group(forward, partition, name) >= 0 }
+  prove every name in names[end..] { room_of_group(along, partition, name) >= 0 }
 }
 
 proof fn next_giant(grouping: Grouping, giants: [Giant], start: Int, name: Int) {
@@ -506,21 +502,21 @@ proof fn next_giant(grouping: Grouping, giants: [Giant], start: Int, name: Int) 
   if giants.size > 0 { next_giant(grouping, giants[..giants.size - 1], start, name) }
 }
 
-proof fn others_are_renamed(forward: Rows, partition: Partition, members: [Node], name: Int) {
+proof fn others_are_renamed(along: Rows, partition: Partition, members: [Node], name: Int) {
   require is_rising(members)
     and every member in members { member == name or partition.renamed.holds(member) }
   decreases members.size
-  claim forward.total_size(members)
-    <= renamed_size(forward, partition, members)
-      + if has_node(members, name) { forward.listed(name).size } else { 0 }
+  claim along.total_size(members)
+    <= renamed_size(along, partition, members)
+      + if has_node(members, name) { along.listed(name).size } else { 0 }
 
   if members.size > 0 {
-    others_are_renamed(forward, partition, members[..members.size - 1], name)
+    others_are_renamed(along, partition, members[..members.size - 1], name)
   }
 }
 
 // What one node adds to a batch's members and to the room that it needs.
-proof fn next_members(forward: Rows, partition: Partition, node: Int) {
+proof fn next_members(along: Rows, partition: Partition, node: Int) {
   spec from = members_from(partition, node)
   spec to = members_from(partition, node + 1)
 
@@ -528,9 +524,9 @@ proof fn next_members(forward: Rows, partition: Partition, node: Int) {
 
   claim 0 <= from <= to <= partition.tangle_members.items.size
   claim is_giant(partition.giants, node)
-    or room_of_group(forward, partition, node)
-      <= forward.listed(node).size
-        + renamed_size(forward, partition, partition.tangle_members.items[from..to])
+    or room_of_group(along, partition, node)
+      <= along.listed(node).size
+        + renamed_size(along, partition, partition.tangle_members.items[from..to])
 
   (listed, words) = (partition.tangle_members, partition.tangles.set.words)
   node_set.next_rank(words, node)
@@ -541,12 +537,12 @@ proof fn next_members(forward: Rows, partition: Partition, node: Int) {
   if partition.tangles.set.holds(node) and not is_giant(partition.giants, node) {
     members = listed.listed(rank(words, node))
 
-    others_are_renamed(forward, partition, members, node)
+    others_are_renamed(along, partition, members, node)
   }
 }
 
-proof fn room_is_enough(forward: Rows, partition: Partition, start: Int, end: Int) {
-  spec grouping = Grouping { links: forward, name_of: partition.name_of }
+proof fn room_is_enough(along: Rows, partition: Partition, start: Int, end: Int) {
+  spec grouping = Grouping { links: along, name_of: partition.name_of }
   spec names = partition.name_numbers.set.members_in(start, end)
   spec items = partition.tangle_members.items
   spec from = members_from(partition, start)
@@ -558,9 +554,9 @@ proof fn room_is_enough(forward: Rows, partition: Partition, start: Int, end: In
   claim 0 <= from <= to <= items.size
   claim 0 <= rank(partition.tangles.set.words, start) <= partition.tangle_members.row_count()
   claim 0 <= rank(partition.tangles.set.words, end) <= partition.tangle_members.row_count()
-  claim room_of(forward, partition, names)
-    <= forward.total_size(names)
-      + renamed_size(forward, partition, items[from..to])
+  claim room_of(along, partition, names)
+    <= along.total_size(names)
+      + renamed_size(along, partition, items[from..to])
       + giants_size(grouping, partition.giants, start, end)
 
   set = partition.name_numbers.set
@@ -568,13 +564,13 @@ proof fn room_is_enough(forward: Rows, partition: Partition, start: Int, end: In
   unfold set.members_in(start, end)
   if start < end {
     node = end - 1
-    room_is_enough(forward, partition, start, node)
-    next_members(forward, partition, node)
+    room_is_enough(along, partition, start, node)
+    next_members(along, partition, node)
     next_giant(grouping, partition.giants, start, node)
     middle = members_from(partition, node)
     prove names == set.members_in(start, node) + if set.holds(node) { [u32(node)] } else { [] }
     prove items[from..to] == items[from..middle] + items[middle..to]
-    prove renamed_size(forward, partition, items[middle..to]) >= 0
+    prove renamed_size(along, partition, items[middle..to]) >= 0
   }
 }
 

@@ -1,11 +1,12 @@
 // Why a plan's tables give the answers that its methods claim.
 part of plan
 
-spec fn are_sources(backward: GroupLinks, graph: Graph, name_of: [Node]) -> Bool {
+spec fn are_sources(source_rows: GroupLinks, graph: Graph, name_of: [Node]) -> Bool {
   grouping = Grouping { links: graph.forward, name_of }
   every name in name_of {
-    backward.has_row(name) and is_rising(backward.listed(name)) and every source: Int {
-      has_node(backward.listed(name), source) == (source != name and grouping.joins(source, name))
+    source_rows.has_row(name) and is_rising(source_rows.listed(name)) and every source: Int {
+      has_node(source_rows.listed(name), source)
+        == (source != name and grouping.joins(source, name))
     }
   }
 }
@@ -34,17 +35,17 @@ spec fn are_levels(levels: Rows, name_of: [Node], found: [Height]) -> Bool {
     }
 }
 
-proof fn sources_are_right(graph: Graph, partition: Partition, backward: GroupLinks) {
+proof fn sources_are_right(graph: Graph, partition: Partition, source_rows: GroupLinks) {
   spec turned = Grouping.of(graph.backward, partition)
 
   require partition.name_of.size == graph.forward.row_count()
-  require backward.holds(turned, partition.names)
+  require source_rows.holds(turned, partition.names)
 
-  claim are_sources(backward, graph, partition.name_of)
+  claim are_sources(source_rows, graph, partition.name_of)
 
   prove every name in partition.name_of {
-    backward.has_row(name) and is_rising(backward.listed(name)) and every source: Int {
-      has_node(backward.listed(name), source) == (source != name and turned.joins(name, source))
+    source_rows.has_row(name) and is_rising(source_rows.listed(name)) and every source: Int {
+      has_node(source_rows.listed(name), source) == (source != name and turned.joins(name, source))
     }
   } by {
     prove has_node(partition.names, name)
@@ -61,13 +62,13 @@ proof fn sources_are_right(graph: Graph, partition: Partition, backward: GroupLi
 proof fn heights_are_right(
   graph: Graph,
   partition: Partition,
-  forward: GroupLinks,
+  target_rows: GroupLinks,
   found: [Height],
 ) {
-  require forward.lists(Grouping.of(graph.forward, partition), partition.names)
+  require target_rows.lists(Grouping.of(graph.forward, partition), partition.names)
   require found.size == partition.name_of.size and every node, name in partition.name_of {
     if name == node {
-      found[node].is_above(forward.listed(node), target => level_in(found, target))
+      found[node].is_above(target_rows.listed(node), target => level_in(found, target))
     }
   }
 
@@ -215,10 +216,10 @@ proof fn affected_are_found(plan: Plan, changed: [Node], starts: [Node], names: 
 
   require plan.is_sound() and starts.size == changed.size
   require every k, node in changed { is_named(plan.name_of, node, starts[k]) }
-  require affected.are_traced(names, starts, plan.backward)
+  require affected.are_traced(names, starts, plan.source_rows)
     and every name in names { plan.is_name(name) }
   require every name: Int {
-    if has_node(starts, name) or plan.backward.any_leads(names, name) { has_node(names, name) }
+    if has_node(starts, name) or plan.source_rows.any_leads(names, name) { has_node(names, name) }
   }
 
   claim every name: Int {
@@ -258,7 +259,7 @@ proof fn change_is_reached(plan: Plan, changed: [Node], starts: [Node], names: [
 
   require plan.is_sound() and starts.size == changed.size and 0 <= count <= names.size
   require every k, node in changed { is_named(plan.name_of, node, starts[k]) }
-  require affected.are_traced(names, starts, plan.backward)
+  require affected.are_traced(names, starts, plan.source_rows)
     and every name in names { plan.is_name(name) }
   decreases count
 
@@ -271,9 +272,13 @@ proof fn change_is_reached(plan: Plan, changed: [Node], starts: [Node], names: [
     paths.paths_join(forward)
     name = names[count - 1]
     prove every j in 0..count - 1 {
-      if has_node(plan.backward.listed(names[j]), name) { paths.reaches(forward, name, names[j]) }
+      if has_node(plan.source_rows.listed(names[j]), name) {
+        paths.reaches(forward, name, names[j])
+      }
     } by {
-      if has_node(plan.backward.listed(names[j]), name) { needs_are_reached(plan, name, names[j]) }
+      if has_node(plan.source_rows.listed(names[j]), name) {
+        needs_are_reached(plan, name, names[j])
+      }
     }
   }
 }
@@ -292,7 +297,7 @@ proof fn sources_are_found(plan: Plan, names: [Node], name: Int, node: Int) {
   require plan.is_name(name) and paths.reaches(plan.graph.forward, name, node)
   require name_of.get(node) is some(own) and has_node(names, own)
   require every source: Int {
-    if plan.backward.any_leads(names, source) { has_node(names, source) }
+    if plan.source_rows.any_leads(names, source) { has_node(names, source) }
   }
 
   claim has_node(names, name)
@@ -304,7 +309,7 @@ proof fn sources_are_found(plan: Plan, names: [Node], name: Int, node: Int) {
   } by {
     prove not plan.graph.has_link(a, b)
       or source == target
-      or has_node(plan.backward.listed(target), source)
+      or has_node(plan.source_rows.listed(target), source)
   }
 
   if not has_node(names, name) {
@@ -318,8 +323,8 @@ proof fn sources_are_found(plan: Plan, names: [Node], name: Int, node: Int) {
 }
 
 // A search that starts from nothing finds nothing.
-proof fn none_is_traced(names: [Node], starts: [Node], backward: GroupLinks) {
-  require affected.are_traced(names, starts, backward)
+proof fn none_is_traced(names: [Node], starts: [Node], source_rows: GroupLinks) {
+  require affected.are_traced(names, starts, source_rows)
     and every name: Int { not has_node(starts, name) }
   claim names.is_empty()
 }
@@ -378,10 +383,12 @@ proof fn late_are_found(
       == (has_node(listed, name) and any node in slow { is_named(plan.name_of, node, name) })
   }
 
-  require affected.are_traced(waiting, starts, plan.backward)
+  require affected.are_traced(waiting, starts, plan.source_rows)
     and every name in waiting { plan.is_name(name) }
   require every name: Int {
-    if has_node(starts, name) or plan.backward.any_leads(waiting, name) { has_node(waiting, name) }
+    if has_node(starts, name) or plan.source_rows.any_leads(waiting, name) {
+      has_node(waiting, name)
+    }
   }
 
   claim every name: Int {
@@ -434,7 +441,7 @@ proof fn lone_link_is_lowest(plan: Plan, from: Node, to: Node) {
   require plan.is_name(from) and not partition.is_tangle(plan.name_of, from)
   require plan.is_name(to) and not partition.is_tangle(plan.name_of, to)
 
-  claim if has_node(plan.backward.listed(to), from) {
+  claim if has_node(plan.source_rows.listed(to), from) {
     crossings.is_lowest(Link { from, to }, grouping, from, to)
   } else {
     crossings.is_lowest(none, grouping, from, to)
