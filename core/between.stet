@@ -5,6 +5,7 @@
 import parallel
 import ./batches
 import ./digraph { Node }
+import ./groupings { Grouping, are_both_ways }
 import ./node_set { NodeSet, covers, has_node, is_in, is_rising, rank }
 import ./partition {
   Giant, Partition, is_set_of_names, is_giant, is_named, is_naming, is_set_of, is_tangle,
@@ -19,40 +20,6 @@ part fit, proofs/between, proofs/fit
 
 // Groups are handled a few at a time, about this many links' worth, to stay in the nearest cache.
 const run_links = 2048
-
-// A graph's links in one direction, and the name of each node's group.
-pub spec data Grouping { links: Rows, name_of: List<Node> }
-
-pub spec fn Grouping.of(links: Rows, partition: Partition) -> Grouping {
-  Grouping { links, name_of: partition.name_of }
-}
-
-// The links of a graph of this many nodes, in one direction and in the other.
-spec fn are_both_ways(along: Rows, against: Rows, node_count: Int) -> Bool {
-  is_graph(along)
-    and is_graph(against)
-    and is_reverse(along, against)
-    and along.row_count() == node_count
-}
-
-// A member of the group links to a node.
-pub spec fn Grouping.leads(self, name: Int, node: Int) -> Bool {
-  any member, own in @name_of { own == name and @links.leads(member, node) }
-}
-
-// A member of one group links to a member of another, or of the same one.
-pub spec fn Grouping.joins(self, name: Int, other: Int) -> Bool {
-  any node, own in @name_of { own == other and @leads(name, node) }
-}
-
-pub spec fn Grouping.targets(self, name: Int) -> [Node] {
-  opaque
-  node_set.nodes_where(0, @name_of.size, other => other != name and @joins(name, other))
-}
-
-pub spec fn Grouping.is_lone_knot(self, name: Int) -> Bool {
-  @joins(name, name) and not is_tangle(@name_of, name)
-}
 
 // A table of each group's targets, or of its sources.
 //
@@ -243,7 +210,7 @@ fn row_of_giant(along: Rows, against: Rows, partition: Partition, giant: Giant) 
   }
 
   targets = linked.image(partition.name_of).list()
-  proof targets_are_known(grouping, giant.name, targets)
+  proof groupings.targets_are_known(grouping, giant.name, targets)
   targets
 }
 
@@ -334,7 +301,7 @@ simd fn write_batch(
     spec earlier = out[..total]
     if partition.giants.find_where(giant => giant.name == names[done]) is some(k) {
       proof rooms_add_up(along, partition, names, done, done + 1)
-      proof targets_are_few(grouping, names[done])
+      proof groupings.targets_are_few(grouping, names[done])
       out[total..total + giant_rows[k].size].copy_from(giant_rows[k])
       sizes[done] = u32(giant_rows[k].size)
       total += giant_rows[k].size
@@ -408,10 +375,10 @@ simd fn sort_rows(
     (size, has_own) =
       small_sort.sort_distinct(links[from..], ends[k] - from, name, edit out[total..])
     prove links[from..][..ends[k] - from] == links[from..ends[k]]
-    proof targets_are_known(grouping, name, out[total..][..size])
+    proof groupings.targets_are_known(grouping, name, out[total..][..size])
     prove every target in out[total..][..size] { has_node(out[total..][..size], target) }
     proof node_set.rising_part_is_short(out[total..][..size], links[from..ends[k]])
-    proof targets_are_few(grouping, name)
+    proof groupings.targets_are_few(grouping, name)
     if has_own and not partition.tangles.set.has(name) { self_linked.push(name) }
     sizes[k] = u32(size)
     total += size

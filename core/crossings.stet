@@ -4,8 +4,8 @@
 // links that lead into or out of a tangle.
 import parallel
 import ./batches
-import ./between { Grouping }
 import ./digraph { Graph, Link, Node }
+import ./groupings { Grouping }
 import ./node_set { NodeSet, has_node }
 import ./partition { Partition, is_named, is_tangle }
 

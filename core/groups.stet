@@ -1,7 +1,8 @@
 // The answer for a graph, and the ways to read it.
-import ./between { GroupLinks, Grouping }
+import ./between { GroupLinks }
 import ./cycles
 import ./digraph { Graph, Node, Walk }
+import ./groupings { Grouping }
 import ./naming
 import ./node_set { has_node, is_rising }
 import ./partition { Partition, is_named, is_tangle }

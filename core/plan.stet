@@ -2,9 +2,10 @@
 import parallel
 import sorted/numbers
 import ./affected { Found }
-import ./between { GroupLinks, Grouping }
+import ./between { GroupLinks }
 import ./crossings { Crossings }
 import ./digraph { Graph, Link, Node }
+import ./groupings { Grouping }
 import ./groups { Groups }
 import ./plan_levels { Height, level_in, refuse_groups }
 import ./link_sort

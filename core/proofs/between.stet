@@ -1,38 +1,6 @@
 // Why each group's row has just the groups that it links to.
 part of between
 
-spec fn Grouping.rows_of(self, names: [Node]) -> [Node] { names.flat_map(name => @targets(name)) }
-
-proof fn targets_are_known(grouping: Grouping, name: Int, row: [Node]) {
-  require is_naming(grouping.name_of) and is_rising(row)
-  require every other: Int {
-    has_node(row, other) == (other != name and grouping.joins(name, other))
-  }
-
-  claim row == grouping.targets(name)
-
-  node_set.rising_list_is_known(
-    row,
-    0,
-    grouping.name_of.size,
-    other => other != name and grouping.joins(name, other),
-  )
-}
-
-pub proof fn targets_are_rising(grouping: Grouping, name: Int) {
-  require is_naming(grouping.name_of)
-  claim is_rising(grouping.targets(name))
-  claim every other: Int {
-    has_node(grouping.targets(name), other) == (other != name and grouping.joins(name, other))
-  }
-
-  node_set.nodes_are_rising(
-    0,
-    grouping.name_of.size,
-    other => other != name and grouping.joins(name, other),
-  )
-}
-
 proof fn giant_leads_there(grouping: Grouping, against: Rows, giant: Giant) {
   require is_reverse(grouping.links, against)
     and is_set_of(giant.nodes, grouping.name_of, giant.name)
@@ -473,14 +441,6 @@ spec fn giants_size(grouping: Grouping, giants: [Giant], start: Int, end: Int) -
 // Where the members of the tangles from this node on start.
 spec fn members_from(partition: Partition, node: Int) -> Int {
   partition.tangle_members.starts.value(rank(partition.tangles.set.words, node))
-}
-
-proof fn targets_are_few(grouping: Grouping, name: Int) {
-  require is_naming(grouping.name_of)
-  claim grouping.targets(name).size <= grouping.name_of.size
-
-  targets_are_rising(grouping, name)
-  node_set.rising_list_is_short(grouping.targets(name), grouping.name_of.size)
 }
 
 proof fn rooms_add_up(along: Rows, partition: Partition, names: [Node], start: Int, end: Int) {

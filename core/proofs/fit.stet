@@ -37,7 +37,7 @@ proof fn sources_are_turned(
       has_node(grouping.targets(name), target) == (target != name and grouping.joins(name, target))
     }
   } by {
-    targets_are_rising(grouping, name)
+    groupings.targets_are_rising(grouping, name)
   }
 
   prove every name in partition.names {
@@ -45,7 +45,7 @@ proof fn sources_are_turned(
       has_node(sources.listed(name), source) == (source != name and grouping.joins(source, name))
     }
   } by {
-    targets_are_rising(turned, name)
+    groupings.targets_are_rising(turned, name)
   }
 
   prove every name in partition.names {

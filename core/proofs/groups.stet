@@ -159,7 +159,7 @@ proof fn targets_are_right(graph: Graph, groups: Groups) {
           == (other != name and groups.grouping(graph).joins(name, other))
       }
   } by {
-    between.targets_are_rising(groups.grouping(graph), name)
+    groupings.targets_are_rising(groups.grouping(graph), name)
   }
 }
 

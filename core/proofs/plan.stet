@@ -49,7 +49,7 @@ proof fn sources_are_right(graph: Graph, partition: Partition, source_rows: Grou
     }
   } by {
     prove has_node(partition.names, name)
-    between.targets_are_rising(turned, name)
+    groupings.targets_are_rising(turned, name)
   }
 
   prove every name: Int {
@@ -146,7 +146,7 @@ proof fn step_is_right(plan: Plan, name: Int) {
     or (plan.is_name(plan.heights[name].next) and plan.is_step_down(name, plan.heights[name].next))
 
   grouping = Grouping { links: plan.graph.forward, name_of: plan.name_of }
-  between.targets_are_rising(grouping, name)
+  groupings.targets_are_rising(grouping, name)
   prove plan.heights[name].is_above(
     grouping.targets(name),
     target => level_in(plan.heights, target),
@@ -462,6 +462,6 @@ proof fn lists_fit(groups: Groups, graph: Graph) {
         == (target != name and grouping.joins(name, target))
     }
   } by {
-    between.targets_are_rising(grouping, name)
+    groupings.targets_are_rising(grouping, name)
   }
 }
