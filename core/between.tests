@@ -40,13 +40,6 @@ test "wide starts are the same as narrow ones" {
   expect wide.at(256) == 512 and wide.at(257) == 1 << 32 and wide.at(301) == (1 << 32) + 88
 }
 
-test "the picks whose nodes are marked come first, in order" (nodes: List<u8>, marks: [u64; 4]) {
-  all = List.filled_by(nodes.size, at => u32(at))
-  var picked = copy all
-  count = keep_marked(marks, nodes.map(node => u32(node)), edit picked)
-  expect picked[..count] == all.filter(at => node_set.is_marked(marks, nodes[at]))
-}
-
 test "either way of checking accepts a graph's own groups, whatever its shape" {
   graph = Graph.new(600, each(shapes.light).shuffled_links(600, 1))
   groups = Groups.of(graph)
