@@ -6,13 +6,12 @@ import parallel
 import ./batches
 import ./digraph { Node }
 import ./groupings { Grouping, are_both_ways }
-import ./node_set { NodeSet, covers, has_node, is_in, is_rising, rank }
-import ./partition {
-  Giant, Partition, is_set_of_names, is_giant, is_named, is_naming, is_set_of, is_tangle,
-}
+import ./node_set { NodeSet, has_node, is_rising }
+import ./partition { Giant, Partition, is_giant, is_named, is_naming, is_set_of, is_set_of_names }
 import ./paths { is_graph, is_reverse }
 import ./probe
 import ./renaming { is_renamed }
+import ./row_room { is_batch, room_for, room_needed, room_of, room_of_group }
 import ./rows { Rows, short_row }
 import ./small_sort
 import ./starts { Start, Starts }
@@ -215,53 +214,6 @@ fn row_of_giant(along: Rows, against: Rows, partition: Partition, giant: Giant) 
   targets
 }
 
-// The most that a batch could write, which is all of its groups' links before repeats are dropped.
-simd fn room_for(
-  along: Rows,
-  partition: Partition,
-  giant_rows: [List<Node>],
-  start: Size,
-  end: Size,
-) -> Size {
-  proved require is_batch(along, partition, giant_rows, start, end)
-  claim result <= batches.most_size
-  claim result == batches.most_size or result >= room_needed(along, partition, start, end)
-
-  names = partition.name_numbers.set.list_in(start, end)
-  proof node_set.members_are_known(partition.name_numbers.set, names, start, end)
-  var room: Size = small_sort.width
-  for k, name in names {
-    invariant room == capped(small_sort.width + along.total_size(names[..k]))
-
-    prove has_node(names, name)
-    room = add_room(room, along.size_of(name))
-  }
-
-  listed = partition.tangle_members
-  (first, last) = (partition.tangles.of(u32(start)), partition.tangles.count_below(end))
-  proof room_is_enough(along, partition, start, end)
-  members = listed.items[listed.starts.at(first)..listed.starts.at(last)]
-  spec for_names = small_sort.width + along.total_size(names)
-  for k, member in members {
-    invariant room == capped(for_names + renamed_size(along, partition, members[..k]))
-
-    room = add_room(room, along.size_of(member) * Int(partition.renamed.has(member)))
-  }
-
-  spec for_members = for_names + renamed_size(along, partition, members)
-  spec grouping = Grouping.of(along, partition)
-  for k, giant in partition.giants {
-    invariant room == capped(for_members + giants_size(grouping, partition.giants[..k], start, end))
-
-    if start <= giant.name < end { room = add_room(room, giant_rows[k].size) }
-  }
-
-  room
-}
-
-// The sum stops at a size that no list could have.
-inline fn add_room(room: Size, more: Size) -> Size { min(room + more, batches.most_size) }
-
 // Writes the rows of the groups whose names are in `start..end`.
 simd fn write_batch(
   along: Rows,
@@ -301,7 +253,7 @@ simd fn write_batch(
 
     spec earlier = out[..total]
     if partition.giants.find_where(giant => giant.name == names[done]) is some(k) {
-      proof rooms_add_up(along, partition, names, done, done + 1)
+      proof row_room.rooms_add_up(along, partition, names, done, done + 1)
       proof groupings.targets_are_few(grouping, names[done])
       out[total..total + giant_rows[k].size].copy_from(giant_rows[k])
       sizes[done] = u32(giant_rows[k].size)
@@ -316,7 +268,7 @@ simd fn write_batch(
     spec copied = links
     renaming.rename(partition, edit links[..ends[run - 1]], edit picked)
     proof renaming_finds_groups(grouping, names[done..done + run], copied, links, ends)
-    proof rooms_add_up(along, partition, names, done, done + run)
+    proof row_room.rooms_add_up(along, partition, names, done, done + run)
 
     total += sort_rows(
       partition,
