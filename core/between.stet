@@ -6,20 +6,18 @@ import parallel
 import ./batches
 import ./digraph { Node }
 import ./groupings { Grouping, are_both_ways }
+import ./link_runs { are_copied_links, are_ends, run_links, start_of }
 import ./node_set { NodeSet, has_node, is_rising }
-import ./partition { Giant, Partition, is_giant, is_named, is_naming, is_set_of, is_set_of_names }
+import ./partition { Giant, Partition, is_named, is_naming, is_set_of, is_set_of_names }
 import ./paths { is_graph, is_reverse }
 import ./probe
 import ./renaming { is_renamed }
-import ./row_room { is_batch, room_for, room_needed, room_of, room_of_group }
-import ./rows { Rows, short_row }
+import ./row_room { is_batch, room_for, room_needed, room_of }
+import ./rows { Rows }
 import ./small_sort
 import ./starts { Start, Starts }
 
 part fit, proofs/between, proofs/fit
-
-// Groups are handled a few at a time, about this many links' worth, to stay in the nearest cache.
-const run_links = 2048
 
 // A table of each group's targets, or of its sources.
 //
@@ -264,7 +262,7 @@ simd fn write_batch(
       continue
     }
 
-    run = copy_links(along, partition, names[done..], edit links, edit ends)
+    run = link_runs.copy_links(along, partition, names[done..], edit links, edit ends)
     spec copied = links
     renaming.rename(partition, edit links[..ends[run - 1]], edit picked)
     proof renaming_finds_groups(grouping, names[done..done + run], copied, links, ends)
@@ -339,93 +337,6 @@ simd fn sort_rows(
   }
 
   total
-}
-
-// Copies the links of the first few groups, and returns how many groups that was. Their ends in
-// `links` go in `ends`. It stops before a giant.
-simd fn copy_links(
-  along: Rows,
-  partition: Partition,
-  names: [Node],
-  edit links: List<Node>,
-  edit ends: [Int],
-) -> Size {
-  spec grouping = Grouping { links: along, name_of: partition.name_of }
-
-  proved require every name in names { is_named(partition.name_of, name, name) }
-  proved require is_graph(along) and along.row_count() == partition.name_of.size
-  proved require ends.size > 0 and names.size > 0 and not is_giant(partition.giants, names[0])
-  claim 0 < result <= names.size and are_copied_links(grouping, names[..result], links, ends)
-  claim is_run(along, partition, names[..result], links, ends[result - 1])
-
-  var count: Size = 0
-  for k, name in names.first_items(ends.size) {
-    invariant count == start_of(ends, k)
-      and count <= links.size
-      and are_copied_links(grouping, names[..k], links, ends)
-    invariant is_run(along, partition, names[..k], links, count)
-
-    if count >= run_links { return k }
-    along.prefetch_ahead(names, k)
-    spec old_links = links
-    spec old_ends = ends
-    if partition.tangles.set.has(name) {
-      listed = partition.tangle_members
-      number = partition.tangles.of(name)
-      prove has_node(listed.listed(number), name) != is_giant(partition.giants, name)
-      if listed.size_of(number) == 0 { return k }
-      count = copy_members(along, listed, number, edit links, count)
-    } else {
-      count = along.copy_row(name, edit links, count)
-    }
-
-    ends[k] = count
-    prove every node: Int {
-      has_node(links[start_of(old_ends, k)..count], node) == grouping.leads(name, node)
-    }
-
-    prove every node in links[start_of(old_ends, k)..count] {
-      has_node(links[start_of(old_ends, k)..count], node) and node < along.row_count()
-    }
-
-    prove count == start_of(old_ends, k) + room_of_group(along, partition, name)
-    proof copy_grows(grouping, names, k, old_links, old_ends, links, ends)
-  }
-
-  min(names.size, ends.size)
-}
-
-// Copies the links of a tangle's members into `links` from `start` on, and returns where they end.
-inline fn copy_members(
-  along: Rows,
-  members: Rows,
-  tangle: u32,
-  edit links: List<Node>,
-  start: Size,
-) -> Size {
-  proved require members.listed(tangle).size > 0
-    and along.has_rows(members.items)
-    and start <= links.size
-  claim result == start + along.total_size(members.listed(tangle))
-    and result + short_row <= links.size
-  claim start <= result <= links.size and links[..start] == (old links)[..start]
-  claim every node: Int {
-    has_node(links[start..result], node) == along.any_leads(members.listed(tangle), node)
-  }
-
-  var count = start
-  first = members.starts.at(tangle)
-  for at in first..members.starts.at(Int(tangle) + 1) {
-    invariant count == start + along.total_size(members.items[first..at])
-    invariant every node: Int {
-      has_node(links[start..count], node) == along.any_leads(members.items[first..at], node)
-    }
-
-    along.prefetch_ahead(members.items, at)
-    count = along.copy_row(members.items[at], edit links, count)
-  }
-
-  count
 }
 
 fn without_gaps(items: [Node], bounds: [Int], written: [Written]) -> (List<Node>, List<Int>) {

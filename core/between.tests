@@ -4,7 +4,7 @@ import ./groups { Groups }
 
 test "a group's links are found in any batch, and under any of its members" {
   // Nodes 3, 300 and 599 are a tangle, which has more links than a run does.
-  var links = List.filled_by(3 * run_links, k => Link {
+  var links = List.filled_by(3 * link_runs.run_links, k => Link {
     from: u32(if k % 2 == 0 { 300 } else { 599 }),
     to: u32(k % 500),
   })

@@ -10,53 +10,12 @@ proof fn giant_leads_there(grouping: Grouping, against: Rows, giant: Giant) {
   }
 }
 
-// Copying and renaming
-
-spec fn start_of(ends: [Int], k: Int) -> Int { ends.get(k - 1) else 0 }
-
-spec fn are_ends(ends: [Int], count: Int, room: Int) -> Bool {
-  count <= ends.size
-    and every k in 0..count { 0 <= start_of(ends, k) <= ends[k] <= ends[count - 1] <= room }
-}
-
-spec fn are_copied_links(grouping: Grouping, names: [Node], links: [Node], ends: [Int]) -> Bool {
-  are_ends(ends, names.size, links.size) and every k, name in names {
-    every node: Int {
-      has_node(links[start_of(ends, k)..ends[k]], node) == grouping.leads(name, node)
-    }
-  }
-}
-
 spec fn are_renamed_links(grouping: Grouping, names: [Node], links: [Node], ends: [Int]) -> Bool {
   are_ends(ends, names.size, links.size) and every k, name in names {
     every other: Int {
       has_node(links[start_of(ends, k)..ends[k]], other) == grouping.joins(name, other)
     }
   }
-}
-
-proof fn copy_grows(
-  grouping: Grouping,
-  names: [Node],
-  k: Int,
-  old_links: [Node],
-  old_ends: [Int],
-  links: [Node],
-  ends: [Int],
-) {
-  spec start = start_of(old_ends, k)
-
-  require 0 <= k < min(names.size, ends.size)
-    and are_copied_links(grouping, names[..k], old_links, old_ends)
-  require old_ends.size == ends.size and every j in 0..k { ends[j] == old_ends[j] }
-  require 0 <= start <= ends[k] <= links.size
-    and start <= old_links.size
-    and links[..start] == old_links[..start]
-  require every node: Int {
-    has_node(links[start..ends[k]], node) == grouping.leads(names[k], node)
-  }
-
-  claim are_copied_links(grouping, names[..k + 1], links, ends)
 }
 
 proof fn renaming_finds_groups(
@@ -89,8 +48,6 @@ proof fn renaming_finds_groups(
     }
   }
 }
-
-// Batches
 
 spec fn are_sizes(grouping: Grouping, names: [Node], sizes: [u32]) -> Bool {
   names.size <= sizes.size and every k, name in names { sizes[k] == grouping.targets(name).size }
@@ -273,20 +230,6 @@ proof fn totals_add_up(batching: Batching, written: [Written], names: [Node]) {
   batches_add_up(batching, written, written.size)
   rows_add_up(batching.grouping, names)
   node_set.members_are_known(batching.names, names, 0, batching.names.node_count)
-}
-
-// The first `count` links are those of these groups, and there are some slots to spare after them.
-spec fn is_run(
-  along: Rows,
-  partition: Partition,
-  names: [Node],
-  links: [Node],
-  count: Int,
-) -> Bool {
-  count == room_of(along, partition, names)
-    and 0 <= count <= links.size
-    and (names.is_empty() or count + short_row <= links.size)
-    and every at in 0..count { links[at] < along.row_count() }
 }
 
 proof fn totals_fit(written: [Written], bounds: [Int], count: Int) {
