@@ -1,6 +1,7 @@
 import ../test/support/shapes
 import ./digraph { Graph, Link }
 import ./groups { Groups }
+import ./link_runs
 
 test "a group's links are found in any batch, and under any of its members" {
   // Nodes 3, 300 and 599 are a tangle, which has more links than a run does.

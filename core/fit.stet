@@ -124,7 +124,7 @@ fn GroupLinks.has_batch(
   for k, name in names {
     invariant at == sizes[..k].sum() and @lists(grouping, names[..k])
 
-    proof row_is_in_rows(grouping, names, sizes, k)
+    proof row_writer.row_is_in_rows(grouping, names, sizes, k)
     if @row(name) != found[at..at + sizes[k]] { return false }
     at += sizes[k]
   }

@@ -1,69 +1,5 @@
-// Why each group's row has just the groups that it links to.
+// Why each group's row is found in the table, once the batches' rows are put together.
 part of between
-
-proof fn giant_leads_there(grouping: Grouping, against: Rows, giant: Giant) {
-  require is_reverse(grouping.links, against)
-    and is_set_of(giant.nodes, grouping.name_of, giant.name)
-  claim every node, name in grouping.name_of {
-    name == giant.name
-      or probe.is_linked(against, node, giant.nodes.words) == grouping.leads(giant.name, node)
-  }
-}
-
-spec fn are_renamed_links(grouping: Grouping, names: [Node], links: [Node], ends: [Int]) -> Bool {
-  are_ends(ends, names.size, links.size) and every k, name in names {
-    every other: Int {
-      has_node(links[start_of(ends, k)..ends[k]], other) == grouping.joins(name, other)
-    }
-  }
-}
-
-proof fn renaming_finds_groups(
-  grouping: Grouping,
-  names: [Node],
-  copied: [Node],
-  links: [Node],
-  ends: [Int],
-) {
-  require is_graph(grouping.links) and grouping.links.row_count() == grouping.name_of.size
-  require names.size > 0
-    and are_copied_links(grouping, names, copied, ends)
-    and links.size == copied.size
-  require every at in 0..ends[names.size - 1] {
-    is_renamed(grouping.name_of, copied[at], links[at])
-  }
-
-  claim are_renamed_links(grouping, names, links, ends)
-
-  prove every k, name in names {
-    every other: Int {
-      has_node(links[start_of(ends, k)..ends[k]], other) == grouping.joins(name, other)
-    }
-  } by {
-    (before, after) = (copied[start_of(ends, k)..ends[k]], links[start_of(ends, k)..ends[k]])
-    prove every at, node in before {
-      has_node(before, node)
-        and grouping.leads(name, node)
-        and is_named(grouping.name_of, node, after[at])
-    }
-  }
-}
-
-spec fn are_sizes(grouping: Grouping, names: [Node], sizes: [u32]) -> Bool {
-  names.size <= sizes.size and every k, name in names { sizes[k] == grouping.targets(name).size }
-}
-
-spec fn are_lone_knots(grouping: Grouping, names: [Node], knots: [Node]) -> Bool {
-  every node: Int {
-    has_node(knots, node) == (has_node(names, node) and grouping.is_lone_knot(node))
-  }
-}
-
-spec fn Written.describes(self, grouping: Grouping, names: [Node]) -> Bool {
-  @total == grouping.rows_of(names).size
-    and are_sizes(grouping, names, @sizes)
-    and are_lone_knots(grouping, names, @self_linked)
-}
 
 spec fn batch_names(names: NodeSet, size: Int, k: Int) -> [Node] {
   names.members_in(k * size, min(k * size + size, names.node_count))
@@ -122,23 +58,6 @@ spec fn are_starts<S: Start + Plain>(
   }
 }
 
-proof fn sizes_add_up(grouping: Grouping, names: [Node], sizes: [u32], count: Int) {
-  require are_sizes(grouping, names, sizes) and 0 <= count <= names.size
-  decreases count
-  claim sizes[..count].sum() == grouping.rows_of(names[..count]).size
-
-  if count > 0 { sizes_add_up(grouping, names, sizes, count - 1) }
-}
-
-proof fn row_is_in_rows(grouping: Grouping, names: [Node], sizes: [u32], j: Int) {
-  require are_sizes(grouping, names, sizes) and 0 <= j < names.size
-  claim sizes[..j].sum() <= sizes[..j + 1].sum() <= grouping.rows_of(names).size
-  claim grouping.rows_of(names)[sizes[..j].sum()..sizes[..j + 1].sum()]
-    == grouping.targets(names[j])
-
-  sizes_add_up(grouping, names, sizes, j)
-}
-
 proof fn name_has_batch(batching: Batching, written: [Written], name: Int) {
   require batching.is_written(written)
     and batching.names.is_over(batching.names.node_count)
@@ -181,7 +100,7 @@ proof fn row_is_found(
   name_has_batch(batching, written, name)
   k = name / batching.size
   if batching.names_in(k).find_where(own => own == name) is some(j) {
-    row_is_in_rows(batching.grouping, batching.names_in(k), written[k].sizes, j)
+    row_writer.row_is_in_rows(batching.grouping, batching.names_in(k), written[k].sizes, j)
   }
 }
 
@@ -257,7 +176,9 @@ proof fn sizes_fit(batching: Batching, written: [Written], items: [Node], bounds
     prove every j in 0..names.size + 1 {
       0 <= batch.sizes[..j].sum() <= batching.grouping.rows_of(names).size
     } by {
-      if j > 0 { row_is_in_rows(batching.grouping, names, batch.sizes, j - 1) }
+      if j > 0 {
+        row_writer.row_is_in_rows(batching.grouping, names, batch.sizes, j - 1)
+      }
     }
   }
 }
