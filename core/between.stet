@@ -9,10 +9,11 @@ import ./groupings { Grouping, are_both_ways }
 import ./node_set { NodeSet, has_node, is_rising }
 import ./partition { Partition, is_naming, is_set_of_names }
 import ./paths { is_reverse }
+import ./row_layout { batch_names, can_start }
 import ./row_room { is_batch, room_for }
 import ./row_writer { Written, row_of_giant, write_batch }
 import ./rows { Rows }
-import ./starts { Start, Starts }
+import ./starts
 
 part fit, proofs/between, proofs/fit
 
@@ -97,13 +98,15 @@ pub fn GroupLinks.of(along: Rows, against: Rows, partition: Partition) -> GroupL
   count = total_of(written)
   proof totals_add_up(batching, written, partition.names)
   var items = spaced, bounds = spaced_bounds
-  if count < items.size / 2 { (items, bounds) = without_gaps(items, bounds, written) }
+  if count < items.size / 2 {
+    (items, bounds) = row_layout.without_gaps(items, bounds, written)
+  }
 
   proof sizes_fit(batching, written, items, bounds)
   firsts = if starts.is_narrow(items.size) {
-    row_starts<u32>(names, size, bounds, written)
+    row_layout.row_starts<u32>(names, size, bounds, written)
   } else {
-    row_starts<Int>(names, size, bounds, written)
+    row_layout.row_starts<Int>(names, size, bounds, written)
   }
 
   rows = Rows { starts: firsts, items }
@@ -184,95 +187,4 @@ fn lone_knots(node_count: Size, written: [Written]) -> NodeSet {
   for batch in written { node_set.mark_all(edit knots.words, batch.self_linked) }
 
   knots
-}
-
-fn without_gaps(items: [Node], bounds: [Int], written: [Written]) -> (List<Node>, List<Int>) {
-  proved require written.size <= batches.most_batches and written.size < bounds.size
-  proved require every k, batch in written {
-    0 <= bounds[k] and bounds[k] + batch.total <= items.size
-  }
-
-  claim are_moved(written, written.size, items, bounds, result.0, result.1)
-    and result.1.size == written.size + 1
-
-  closed = batches.bounds_of(written.map(batch => batch.total))
-  var kept = List.filled(closed[written.size], u32(0))
-  parallel.parts(edit kept, closed, (k, edit own) => {
-    own.copy_from(items[bounds[k]..bounds[k] + own.size])
-  })
-
-  (kept, closed)
-}
-
-// Batch k has `size` nodes, and its rows start at `bounds[k]`.
-fn row_starts<S: Start + Plain>(
-  names: NodeSet,
-  size: Size,
-  bounds: [Int],
-  written: [Written],
-) -> Starts {
-  proved require 0 < size <= 1 << 48 and size % 64 == 0 and names.is_sound()
-  proved require written.size == names.node_count.ceil_div(size) and bounds.size == written.size + 1
-  proved require every k, batch in written {
-    can_start(batch_names(names, size, k).size, batch.sizes, bounds[k], S.highest())
-  }
-
-  claim result.count() == names.node_count + written.size
-  claim every k, batch in written {
-    every j, name in batch_names(names, size, k) {
-      j < batch.sizes.size
-        and result.value(name + k) == bounds[k] + batch.sizes[..j].sum()
-        and result.value(name + k + 1) == bounds[k] + batch.sizes[..j + 1].sum()
-    }
-  }
-
-  node_count = names.node_count
-  var firsts = List.filled(node_count + written.size, S.from_int(0))
-  parallel.each_index(written.size, k => {
-    invariant every done in 0..k {
-      are_starts(
-        firsts.chunk_up_to(done, size + 1),
-        done * size,
-        batch_names(names, size, done),
-        written[done].sizes,
-        bounds[done],
-      )
-    }
-
-    own_names = names.list_in(k * size, min(k * size + size, node_count))
-    proof node_set.members_are_known(names, own_names, k * size, min(k * size + size, node_count))
-    write_starts(
-      own_names,
-      k * size,
-      written[k].sizes,
-      bounds[k],
-      edit firsts.chunk_up_to(k, size + 1),
-    )
-  })
-
-  S.pack(firsts)
-}
-
-// `firsts` has a slot for each node from `first` on, and one more.
-fn write_starts<S: Start + Plain>(
-  names: [Node],
-  first: Size,
-  sizes: [u32],
-  start: Int,
-  edit firsts: [S],
-) {
-  proved require is_rising(names) and can_start(names.size, sizes, start, S.highest())
-  proved require every name in names { first <= name < first + firsts.size - 1 }
-  claim are_starts(firsts, first, names, sizes, start)
-
-  var at = start
-  for k, name in names {
-    invariant k <= sizes.size
-      and at == start + sizes[..k].sum()
-      and are_starts(firsts, first, names[..k], sizes, start)
-
-    firsts[name - first] = S.from_int(at)
-    at += sizes[k]
-    firsts[name - first + 1] = S.from_int(at)
-  }
 }

@@ -1,10 +1,6 @@
 // Why each group's row is found in the table, once the batches' rows are put together.
 part of between
 
-spec fn batch_names(names: NodeSet, size: Int, k: Int) -> [Node] {
-  names.members_in(k * size, min(k * size + size, names.node_count))
-}
-
 // How the groups are cut into batches.
 spec data Batching { grouping: Grouping, names: NodeSet, size: Int }
 
@@ -23,38 +19,6 @@ spec fn Batching.is_placed(self, items: [Node], bounds: [Int], count: Int) -> Bo
     0 <= bounds[k]
       and bounds[k] + own.size <= bounds[count] <= items.size
       and items[bounds[k]..bounds[k] + own.size] == own
-  }
-}
-
-spec fn are_moved(
-  written: [Written],
-  count: Int,
-  items: [Node],
-  bounds: [Int],
-  kept: [Node],
-  closed: [Int],
-) -> Bool {
-  count <= min(written.size, bounds.size) and count < closed.size and every k in 0..count {
-    total = written[k].total
-    0 <= closed[k]
-      and closed[k] + total <= closed[count] <= kept.size
-      and 0 <= bounds[k]
-      and bounds[k] + total <= items.size
-      and kept[closed[k]..closed[k] + total] == items[bounds[k]..bounds[k] + total]
-  }
-}
-
-spec fn are_starts<S: Start + Plain>(
-  firsts: [S],
-  first: Int,
-  names: [Node],
-  sizes: [u32],
-  start: Int,
-) -> Bool {
-  names.size <= sizes.size and every k, name in names {
-    0 <= name - first < firsts.size - 1
-      and firsts[name - first].to_int() == start + sizes[..k].sum()
-      and firsts[name - first + 1].to_int() == start + sizes[..k + 1].sum()
   }
 }
 
@@ -158,13 +122,6 @@ proof fn totals_fit(written: [Written], bounds: [Int], count: Int) {
   claim written[..count].sum(batch => batch.total) <= bounds[count]
 
   if count > 0 { totals_fit(written, bounds, count - 1) }
-}
-
-// Rows of the first few of these sizes, from `start` on, end within a limit.
-spec fn can_start(count: Int, sizes: [u32], start: Int, limit: Int) -> Bool {
-  0 <= count <= sizes.size
-    and 0 <= start <= limit
-    and every k in 0..count + 1 { 0 <= start + sizes[..k].sum() <= limit }
 }
 
 proof fn sizes_fit(batching: Batching, written: [Written], items: [Node], bounds: [Int]) {
