@@ -10,8 +10,8 @@ import ./node_set { NodeSet, has_node, is_rising }
 import ./partition { Partition, is_naming, is_set_of_names }
 import ./paths { is_reverse }
 import ./row_layout { batch_names, can_start }
-import ./row_room { is_batch, room_for }
-import ./row_writer { Written, row_of_giant, write_batch }
+import ./row_room { is_batch }
+import ./row_writer { RowWriter, Written }
 import ./rows { Rows }
 import ./starts
 
@@ -159,15 +159,15 @@ fn write_batches(
     and batching.is_placed(result.0, result.1, result.2.size)
 
   node_count = along.count()
-  giant_rows = partition.giants.map(giant => row_of_giant(along, against, partition, giant))
+  writer = RowWriter(along, against, partition)
   rooms = parallel.filled_by(node_count.ceil_div(size), k => {
-    room_for(along, partition, giant_rows, k * size, min(k * size + size, node_count))
+    writer.room_for(k * size, min(k * size + size, node_count))
   })
 
   bounds = batches.bounds_of(rooms)
   var items = List.filled(bounds[bounds.size - 1], u32(0))
   written = parallel.map_parts(edit items, bounds, (k, edit own) => {
-    write_batch(along, partition, giant_rows, k * size, min(k * size + size, node_count), edit own)
+    writer.write_batch(k * size, min(k * size + size, node_count), edit own)
   })
 
   (items, bounds, written)

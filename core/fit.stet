@@ -94,32 +94,23 @@ fn GroupLinks.are_found_again(self, forward: Rows, backward: Rows, partition: Pa
   proved require are_both_ways(forward, backward, partition.name_of.size)
   claim result == @lists(Grouping.of(forward, partition), partition.names)
 
-  giant_rows = partition.giants.map(giant => row_of_giant(forward, backward, partition, giant))
-  agreed = batches.map(forward.count(), (start, end) => {
-    @has_batch(forward, partition, giant_rows, start, end)
-  })
+  writer = RowWriter(forward, backward, partition)
+  agreed = batches.map(forward.count(), (start, end) => @has_batch(writer, start, end))
 
   proof batches_cover(self, forward, partition, agreed)
   not agreed.has(false)
 }
 
-fn GroupLinks.has_batch(
-  self,
-  forward: Rows,
-  partition: Partition,
-  giant_rows: [List<Node>],
-  start: Size,
-  end: Size,
-) -> Bool {
-  spec grouping = Grouping.of(forward, partition)
+fn GroupLinks.has_batch(self, writer: RowWriter, start: Size, end: Size) -> Bool {
+  spec grouping = Grouping.of(writer.along, writer.partition)
 
-  proved require is_batch(forward, partition, giant_rows, start, end)
-  claim result == @lists_in(grouping, partition.names, start, end)
+  proved require is_batch(writer.partition, start, end)
+  claim result == @lists_in(grouping, writer.partition.names, start, end)
 
-  var found = List.filled(room_for(forward, partition, giant_rows, start, end), u32(0))
-  sizes = write_batch(forward, partition, giant_rows, start, end, edit found).sizes
-  names = partition.name_numbers.set.list_in(start, end)
-  proof node_set.members_are_known(partition.name_numbers.set, names, start, end)
+  var found = List.filled(writer.room_for(start, end), u32(0))
+  sizes = writer.write_batch(start, end, edit found).sizes
+  names = writer.partition.name_numbers.set.list_in(start, end)
+  proof node_set.members_are_known(writer.partition.name_numbers.set, names, start, end)
   var at: Size = 0
   for k, name in names {
     invariant at == sizes[..k].sum() and @lists(grouping, names[..k])

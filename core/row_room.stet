@@ -10,20 +10,15 @@ import ./small_sort
 
 part proofs/row_room
 
-// The nodes in `start..end` are a batch, and `giant_rows` has each giant's row.
-pub spec fn is_batch(
-  along: Rows,
-  partition: Partition,
-  giant_rows: [List<Node>],
-  start: Int,
-  end: Int,
-) -> Bool {
+pub spec fn is_batch(partition: Partition, start: Int, end: Int) -> Bool {
+  0 <= start < end and start % 64 == 0 and partition.name_numbers.set.is_batch_end(end)
+}
+
+// There's a row for each giant, which has the other groups that it links to.
+pub spec fn are_giant_rows(giant_rows: [List<Node>], along: Rows, partition: Partition) -> Bool {
   grouping = Grouping { links: along, name_of: partition.name_of }
   is_graph(along)
     and partition.name_of.size == along.row_count()
-    and 0 <= start < end
-    and start % 64 == 0
-    and partition.name_numbers.set.is_batch_end(end)
     and every k, giant in partition.giants {
       giant_rows.get(k) is some(row) and row == grouping.targets(giant.name)
     }
@@ -56,7 +51,7 @@ pub simd fn room_for(
   start: Size,
   end: Size,
 ) -> Size {
-  proved require is_batch(along, partition, giant_rows, start, end)
+  proved require are_giant_rows(giant_rows, along, partition) and is_batch(partition, start, end)
   claim result <= batches.most_size
   claim result == batches.most_size or result >= room_needed(along, partition, start, end)
 

@@ -7,7 +7,7 @@ import ./partition { Giant, Partition, is_named, is_set_of }
 import ./paths { is_graph, is_reverse }
 import ./probe
 import ./renaming { is_renamed }
-import ./row_room { is_batch, room_needed, room_of }
+import ./row_room { are_giant_rows, is_batch, room_needed, room_of }
 import ./rows { Rows }
 import ./small_sort
 
@@ -32,9 +32,26 @@ pub spec fn Written.describes(self, grouping: Grouping, names: [Node]) -> Bool {
     and are_lone_knots(grouping, names, @self_linked)
 }
 
+// All that's worked out once, before any batch is written.
+pub type RowWriter {
+  pub readonly along: read Rows,
+  pub readonly partition: read Partition,
+  giant_rows: List<List<Node>>,
+}
+  claim are_giant_rows(@giant_rows, @along, @partition)
+
+// The rows follow the links in `along`, and `against` has the same links turned round.
+pub fn RowWriter.new(along: Rows, against: Rows, partition: Partition) -> RowWriter {
+  proved require are_both_ways(along, against, partition.name_of.size)
+  claim identical(result.along, along) and identical(result.partition, partition)
+
+  giant_rows = partition.giants.map(giant => row_of_giant(along, against, partition, giant))
+  RowWriter { along, partition, giant_rows }
+}
+
 // Most of a giant's links stay inside it. So this never reads them, and has the other nodes look
 // for a link from the giant, in parallel.
-pub fn row_of_giant(along: Rows, against: Rows, partition: Partition, giant: Giant) -> List<Node> {
+fn row_of_giant(along: Rows, against: Rows, partition: Partition, giant: Giant) -> List<Node> {
   proved require are_both_ways(along, against, partition.name_of.size)
     and is_set_of(giant.nodes, partition.name_of, giant.name)
   claim result == Grouping.of(along, partition).targets(giant.name)
@@ -52,29 +69,29 @@ pub fn row_of_giant(along: Rows, against: Rows, partition: Partition, giant: Gia
   targets
 }
 
-// Writes the rows of the groups whose names are in `start..end`.
-pub simd fn write_batch(
-  along: Rows,
-  partition: Partition,
-  giant_rows: [List<Node>],
-  start: Size,
-  end: Size,
-  edit out: [Node],
-) -> Written {
-  spec grouping = Grouping.of(along, partition)
-  spec own_names = partition.name_numbers.set.members_in(start, end)
+// The room that `write_batch` needs for a batch.
+pub inline fn RowWriter.room_for(self, start: Size, end: Size) -> Size {
+  proved require is_batch(@partition, start, end)
 
-  proved require is_batch(along, partition, giant_rows, start, end)
-  proved require out.size >= room_needed(along, partition, start, end)
+  row_room.room_for(@along, @partition, @giant_rows, start, end)
+}
+
+// Writes the rows of the groups whose names are in `start..end`.
+pub simd fn RowWriter.write_batch(self, start: Size, end: Size, edit out: [Node]) -> Written {
+  spec grouping = Grouping.of(@along, @partition)
+  spec own_names = @partition.name_numbers.set.members_in(start, end)
+
+  proved require is_batch(@partition, start, end)
+  proved require out.size >= room_needed(@along, @partition, start, end)
   claim result.describes(grouping, own_names)
     and result.total <= out.size
     and out[..result.total] == grouping.rows_of(own_names)
 
   var self_linked = List<Node>(), links = List<Node>(), picked = [u32(0); renaming.most_picks]
-  names = partition.name_numbers.set.list_in(start, end)
-  proof node_set.members_are_known(partition.name_numbers.set, names, start, end)
+  names = @partition.name_numbers.set.list_in(start, end)
+  proof node_set.members_are_known(@partition.name_numbers.set, names, start, end)
   prove every name in names {
-    has_node(names, name) and is_named(partition.name_of, name, name)
+    has_node(names, name) and is_named(@partition.name_of, name, name)
   }
 
   var sizes = List.filled(names.size, u32(0))
@@ -87,36 +104,36 @@ pub simd fn write_batch(
       and out[..total] == grouping.rows_of(names[..done])
     invariant are_sizes(grouping, names[..done], sizes)
       and are_lone_knots(grouping, names[..done], self_linked)
-    invariant total <= room_of(along, partition, names[..done])
+    invariant total <= room_of(@along, @partition, names[..done])
 
     spec earlier = out[..total]
-    if partition.giants.find_where(giant => giant.name == names[done]) is some(k) {
-      proof row_room.rooms_add_up(along, partition, names, done, done + 1)
+    if @partition.giants.find_where(giant => giant.name == names[done]) is some(k) {
+      proof row_room.rooms_add_up(@along, @partition, names, done, done + 1)
       proof groupings.targets_are_few(grouping, names[done])
-      out[total..total + giant_rows[k].size].copy_from(giant_rows[k])
-      sizes[done] = u32(giant_rows[k].size)
-      total += giant_rows[k].size
+      out[total..total + @giant_rows[k].size].copy_from(@giant_rows[k])
+      sizes[done] = u32(@giant_rows[k].size)
+      total += @giant_rows[k].size
       prove out[..total] == earlier + grouping.targets(names[done])
       prove names[..done + 1] == names[..done] + [names[done]]
       done += 1
       continue
     }
 
-    run = link_runs.copy_links(along, partition, names[done..], edit links, edit ends)
+    run = link_runs.copy_links(@along, @partition, names[done..], edit links, edit ends)
     spec copied = links
-    renaming.rename(partition, edit links[..ends[run - 1]], edit picked)
+    renaming.rename(@partition, edit links[..ends[run - 1]], edit picked)
     proof renaming_finds_groups(grouping, names[done..done + run], copied, links, ends)
-    proof row_room.rooms_add_up(along, partition, names, done, done + run)
+    proof row_room.rooms_add_up(@along, @partition, names, done, done + run)
 
     total += sort_rows(
-      partition,
+      @partition,
       names[done..done + run],
       links,
       ends,
       edit out[total..],
       edit sizes[done..],
       edit self_linked,
-      proof_only(along),
+      proof_only(@along),
     )
     prove out[..total] == earlier + grouping.rows_of(names[done..done + run])
     prove names[..done + run] == names[..done] + names[done..done + run]
