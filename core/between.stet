@@ -6,23 +6,21 @@ import parallel
 import ./batches
 import ./digraph { Node }
 import ./groupings { Grouping, are_both_ways }
-import ./node_set { NodeSet, has_node, is_rising }
+import ./node_set { NodeSet, has_node }
 import ./partition { Partition, is_naming, is_set_of_names }
-import ./paths { is_reverse }
 import ./row_layout { batch_names, can_start }
-import ./row_room { is_batch }
 import ./row_writer { RowWriter, Written }
 import ./rows { Rows }
 import ./starts
 
-part fit, proofs/between, proofs/fit
+part proofs/between
 
 // A table of each group's targets, or of its sources.
 //
 // `rows` has a row for each node, which only means anything if it's a name. After each batch of
 // `1 << batch_bits` nodes it has one more, which is the gap.
 pub type GroupLinks {
-  rows: Rows,
+  pub readonly rows: Rows,
   batch_bits: Int where 0 <= it <= 48,
   pub readonly count: Size,
 
@@ -37,6 +35,11 @@ pub spec fn GroupLinks.holds(self, grouping: Grouping, names: [Node]) -> Bool {
     and every name in names {
       @rows.has_row(name + (Int(name) >> @batch_bits)) and @listed(name) == grouping.targets(name)
     }
+}
+
+// Each group's row has just the other groups that its members link to, lowest first.
+pub spec fn GroupLinks.lists(self, grouping: Grouping, names: [Node]) -> Bool {
+  every name in names { @listed(name) == grouping.targets(name) }
 }
 
 pub spec fn GroupLinks.has_row(self, name: Int) -> Bool {
@@ -78,7 +81,10 @@ pub fn GroupLinks.copy_rows(self, names: [Node], edit out: List<Node>) {
   }
 }
 
-inline fn GroupLinks.row_number(self, name: Node) -> Int { Int(name) + (Int(name) >> @batch_bits) }
+// The position of a group's row in `rows`.
+pub inline fn GroupLinks.row_number(self, name: Node) -> Int {
+  Int(name) + (Int(name) >> @batch_bits)
+}
 
 // Each group's row has the other groups that `along` leads to from its members. So a graph's
 // forward links give the targets, and its backward links the sources. `against` is the other

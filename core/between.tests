@@ -1,6 +1,4 @@
-import ../test/support/shapes
 import ./digraph { Graph, Link }
-import ./groups { Groups }
 import ./link_runs
 
 test "a group's links are found in any batch, and under any of its members" {
@@ -25,12 +23,4 @@ test "a group's links are found in any batch, and under any of its members" {
 
   turned = GroupLinks.of(graph.backward, graph.forward, partition)
   expect turned.row(3) == [255] and turned.row(0) == [3, 256] and turned.count == 500
-}
-
-test "either way of checking accepts a graph's own groups, whatever its shape" {
-  graph = Graph.new(600, each(shapes.light).shuffled_links(600, 1))
-  groups = Groups.of(graph)
-  sources = GroupLinks.of(graph.backward, graph.forward, groups.partition)
-  expect groups.links.are_ticked_off(sources, groups.partition, proof_only(graph.forward))
-  expect groups.links.are_found_again(graph.forward, graph.backward, groups.partition)
 }

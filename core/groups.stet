@@ -37,7 +37,7 @@ pub fn Groups.of(graph: Graph) -> Groups {
   claim never panics
   claim terminates
 
-  // This is what a plan asks of its groups.
+  // A plan only needs groups that fit, but says more of those that are its graph's own.
   claim result.is_answer_for(graph)
 
   // Each of its methods answers for every node of the graph.

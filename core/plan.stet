@@ -5,13 +5,14 @@ import ./affected { Found }
 import ./between { GroupLinks }
 import ./crossings { Crossings }
 import ./digraph { Graph, Link, Node }
+import ./fit { groups_fit }
 import ./groupings { Grouping }
 import ./groups { Groups }
-import ./plan_levels { Height, level_in, refuse_groups }
 import ./link_sort
 import ./node_set { has_node, is_rising }
 import ./partition { Partition, is_named, is_naming }
 import ./paths
+import ./plan_levels { Height, level_in }
 import ./rows { Rows }
 import ./spool
 
@@ -92,18 +93,6 @@ UnknownSlowNode is Shown {
   }
 }
 
-// They have the graph's number of nodes, and its links lead from one group to another for exactly
-// the pairs that their targets list.
-pub spec fn groups_fit(groups: Groups, graph: Graph) -> Bool {
-  name_of = groups.partition.name_of
-  name_of.size == graph.forward.row_count() and every name in name_of {
-    every target: Int {
-      has_node(groups.links.listed(name), target)
-        == (target != name and Grouping { links: graph.forward, name_of }.joins(name, target))
-    }
-  }
-}
-
 // Makes the plan for a graph. It panics unless the groups fit the graph, as its own always do.
 pub fn Plan.of(graph: Graph, groups: Groups) -> Plan {
   claim groups_fit(groups, graph)
@@ -112,23 +101,23 @@ pub fn Plan.of(graph: Graph, groups: Groups) -> Plan {
   claim identical(result.graph, graph) and result.name_of == groups.partition.name_of
   claim if groups.is_answer_for(graph) { result.is_sound() }
 
+  fit.check_nodes(groups, graph)
   partition = groups.partition
-  if partition.name_of.size != graph.node_count() { refuse_groups() }
-
   source_rows = GroupLinks.of(graph.backward, graph.forward, partition)
 
   // Proposing the levels takes one thread, so the others have jobs to do meanwhile.
-  (found, (do_fit, crossed)) = parallel.both_complete(
+  (found, (_, crossed)) = parallel.both_complete(
     () => plan_levels.heights_of(partition, groups.links, source_rows),
     () => parallel.both_complete(
-      () => groups.links.fit(graph.forward, graph.backward, partition, source_rows),
+      () => fit.check_links(groups, graph, source_rows),
       () => Crossings.of(graph, partition),
     ),
-  )
-  if not do_fit { refuse_groups() }
+  ) catch _ {
+    // The check has run to its end too, and so the caller isn't at fault.
+    panic("the levels that were proposed are wrong, though the groups fit")
+  }
 
   levels = sort_by_level(partition, found)
-  proof lists_fit(groups, graph)
   proof sources_are_right(graph, partition, source_rows)
   proof heights_are_right(graph, partition, groups.links, found)
   Plan {

@@ -29,26 +29,48 @@ pub spec fn level_in(heights: [Height], name: Int) -> Int {
   if heights.get(name) is some(height) { Int(height.level) } else { 0 }
 }
 
-pub fn refuse_groups() -> never { panic("these groups don't fit the graph") }
+// The proposed levels aren't right. Either the targets and the sources disagree, because the groups
+// don't fit the graph, or `propose_levels` has a bug. Only fit.stet can tell which.
+pub data WrongLevels {}
 
-// Returns a height for each node, which only means anything if it's a name. If the targets and
-// the sources disagree, it may refuse the groups.
+// Returns a height for each node, which only means anything if it's a name. Succeeding doesn't show
+// that the groups fit.
 pub fn heights_of(
   partition: Partition,
   target_rows: GroupLinks,
   source_rows: GroupLinks,
-) -> List<Height> {
+) -> List<Height> fails WrongLevels {
   spec name_of = partition.name_of
 
-  claim result.size == name_of.size and every height in result { height.next < name_of.size }
-  claim every node, name in name_of {
-    if name == node {
-      result[node].is_above(target_rows.listed(node), target => level_in(result, target))
+  claim if succeeds {
+    result.size == name_of.size and every height in result { height.next < name_of.size }
+  }
+
+  claim if succeeds {
+    every node, name in name_of {
+      if name == node {
+        result[node].is_above(target_rows.listed(node), target => level_in(result, target))
+      }
     }
   }
 
   levels = propose_levels(partition, target_rows, source_rows)
-  parallel.filled_by(levels.size, node => checked_height(partition, target_rows, levels, u32(node)))
+
+  // With a closure that can fail, `parallel.filled_by` would take twice the memory.
+  var heights = List.filled(levels.size, Height { level: 0, next: 0 })
+  parallel.each_index(levels.size, node => {
+    heights[node] = checked_height(partition, target_rows, levels, u32(node))
+  })
+
+  prove every node, height in heights { levels.get(node) == height.level }
+  prove every node, height in heights {
+    if name_of[node] == node {
+      (every target in target_rows.listed(node) { target < levels.size })
+        and height.is_above(target_rows.listed(node), target => levels.get(target) else 0)
+    }
+  }
+
+  heights
 }
 
 inline fn checked_height(
@@ -57,8 +79,11 @@ inline fn checked_height(
   levels: [u32],
   node: Node,
 ) -> Height {
-  claim levels.get(node) == result.level and result.next < levels.size
-  claim if partition.name_of[node] == node {
+  claim if succeeds {
+    levels.get(node) == result.level and result.next < levels.size
+  }
+
+  claim if succeeds and partition.name_of[node] == node {
     (every target in target_rows.listed(node) { target < levels.size })
       and result.is_above(target_rows.listed(node), target => levels.get(target) else 0)
   }
@@ -70,7 +95,7 @@ inline fn checked_height(
   }
 
   height = height_above(own_targets(partition, target_rows, node), levels)
-  if height.level != levels[node] { refuse_groups() }
+  if height.level != levels[node] { fail WrongLevels {} }
   height
 }
 
@@ -101,7 +126,7 @@ fn propose_levels(
   target_rows: GroupLinks,
   source_rows: GroupLinks,
 ) -> List<u32> {
-  claim result.size == partition.name_of.size
+  claim if succeeds { result.size == partition.name_of.size }
 
   node_count = partition.name_of.size
   var table =
@@ -127,13 +152,16 @@ fn propose_levels(
 
 // Takes one from each source's count, and lists in `ready` those that reach 0. Returns how many
 // that is. It lists them with no branch, and so needs room for one more.
+//
+// It stops early at a source that the targets didn't count, since it would otherwise go out of
+// range.
 fn release(sources: [Node], edit waiting: [u32], edit ready: [Node]) -> Size {
   for source in sources.first_items(lookahead) { waiting.prefetch(source) }
 
   var count: Size = 0
   for k, source in sources {
     if sources.get(k + lookahead) is some(soon) { waiting.prefetch(soon) }
-    if waiting[source] == 0 or count == ready.size { refuse_groups() }
+    if waiting[source] == 0 or count == ready.size { fail WrongLevels {} }
     waiting[source] -= 1
     ready[count] = source
     count += Int(waiting[source] == 0)

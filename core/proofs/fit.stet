@@ -1,5 +1,5 @@
 // Why the rows are right exactly when ticking off each target's sources goes through all of them.
-part of between
+part of fit
 
 // The rows of `sources` are the true targets, turned round.
 spec fn are_turned(sources: GroupLinks, grouping: Grouping, names: [Node]) -> Bool {
@@ -84,7 +84,8 @@ proof fn batches_cover(links: GroupLinks, forward: Rows, partition: Partition, a
 
   require agreed.size == partition.name_of.size.ceil_div(size)
   require every k, is_right in agreed {
-    is_right == links.lists_in(
+    is_right == lists_in(
+      links,
       grouping,
       partition.names,
       k * size,
@@ -103,8 +104,32 @@ proof fn batches_cover(links: GroupLinks, forward: Rows, partition: Partition, a
   }
 }
 
-spec fn GroupLinks.lists_in(self, grouping: Grouping, names: [Node], start: Int, end: Int) -> Bool {
+spec fn lists_in(
+  links: GroupLinks,
+  grouping: Grouping,
+  names: [Node],
+  start: Int,
+  end: Int,
+) -> Bool {
   every name in names {
-    not start <= name < end or @listed(name) == grouping.targets(name)
+    not start <= name < end or links.listed(name) == grouping.targets(name)
+  }
+}
+
+proof fn lists_fit(groups: Groups, graph: Graph) {
+  spec grouping = Grouping.of(graph.forward, groups.partition)
+
+  require groups.partition.name_of.size == graph.forward.row_count()
+    and groups.links.lists(grouping, groups.partition.names)
+
+  claim groups_fit(groups, graph)
+
+  prove every name in groups.partition.name_of {
+    has_node(groups.partition.names, name) and every target: Int {
+      has_node(groups.links.listed(name), target)
+        == (target != name and grouping.joins(name, target))
+    }
+  } by {
+    groupings.targets_are_rising(grouping, name)
   }
 }

@@ -447,21 +447,3 @@ proof fn lone_link_is_lowest(plan: Plan, from: Node, to: Node) {
     crossings.is_lowest(none, grouping, from, to)
   }
 }
-
-proof fn lists_fit(groups: Groups, graph: Graph) {
-  spec grouping = Grouping.of(graph.forward, groups.partition)
-
-  require groups.partition.name_of.size == graph.forward.row_count()
-    and groups.links.lists(grouping, groups.partition.names)
-
-  claim groups_fit(groups, graph)
-
-  prove every name in groups.partition.name_of {
-    has_node(groups.partition.names, name) and every target: Int {
-      has_node(groups.links.listed(name), target)
-        == (target != name and grouping.joins(name, target))
-    }
-  } by {
-    groupings.targets_are_rising(grouping, name)
-  }
-}
