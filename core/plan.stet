@@ -135,6 +135,9 @@ fn sort_by_level(partition: Partition, found: [Height]) -> Rows {
   proved require found.size == partition.name_of.size
   claim are_levels(result, partition.name_of, found)
 
+  // These aren't the graph's links. Each leads from a level to a name, so that the parallel sort
+  // which gives each node a row can give each level one. It keeps their order, so a row's names
+  // rise.
   places = parallel.map(partition.names, name => Link { from: found[name].level, to: name })
   var level_count: u32 = 0
   for place in places { level_count = max(level_count, place.from + 1) }
@@ -262,11 +265,7 @@ pub fn Plan.redo(self, changed: [Node]) -> List<Node> fails UnknownChange {
   claim never panics
   claim terminates
   claim succeeds == every node in changed { node < @name_of.size }
-  claim if fails UnknownChange(bad) {
-    changed.get(bad.position) == bad.node
-      and bad.node >= @name_of.size
-      and every earlier in changed[..bad.position] { earlier < @name_of.size }
-  }
+  claim if fails UnknownChange(bad) { @is_first_unknown(changed, bad.position, bad.node) }
 
   claim if succeeds { is_in_working_order(result, @heights) }
   claim if succeeds {
@@ -281,16 +280,8 @@ pub fn Plan.redo(self, changed: [Node]) -> List<Node> fails UnknownChange {
     }
   }
 
-  if changed.find_where(node => node >= @name_of.size) is some(position) {
-    fail UnknownChange { position, node: changed[position] }
-  }
-
-  starts = changed.map(node => @name_of[node])
-  names = affected.groups_reaching(starts, @source_rows, @name_of)
-  listed = in_working_order(names, @heights)
-  proof if @is_sound() { affected_are_found(self, changed, starts, names) }
-  proof needs_come_first(self, listed)
-  listed
+  @check_changes(changed)
+  @list_to_redo(changed)
 }
 
 // The same groups as `redo` lists, with the slow ones last. A group is slow if any of its members
@@ -323,13 +314,11 @@ pub fn Plan.redo_slow_last(self, changed: [Node], slow: [Node]) -> List<Node>
 
   claim if succeeds and @is_sound() { @has_late_last(result, changed, slow) }
 
-  // A refusal mustn't cost a search, so this comes before `redo`, but leaves bad changes to it.
-  if slow.find_where(node => node >= @name_of.size) is some(position)
-      and changed.all(node => node < @name_of.size) {
-    fail UnknownSlowNode { position, node: slow[position] }
-  }
+  // A refusal mustn't cost a search, so both lists are checked first.
+  @check_changes(changed)
+  @check_slow_nodes(slow)
 
-  listed = @redo(changed)
+  listed = @list_to_redo(changed)
   starts = @listed_groups_of(slow, listed)
   waiting = affected.groups_reaching(starts, @source_rows, @name_of)
   (early, late) = @split_off(listed, waiting)
@@ -341,6 +330,41 @@ pub fn Plan.redo_slow_last(self, changed: [Node], slow: [Node]) -> List<Node>
   }
 
   early + late
+}
+
+fn Plan.check_changes(self, changed: [Node]) fails UnknownChange {
+  if @find_unknown(changed) is some(position) {
+    fail UnknownChange { position, node: changed[position] }
+  }
+}
+
+fn Plan.check_slow_nodes(self, slow: [Node]) fails UnknownSlowNode {
+  if @find_unknown(slow) is some(position) {
+    fail UnknownSlowNode { position, node: slow[position] }
+  }
+}
+
+// The position of the first node that isn't in the graph.
+fn Plan.find_unknown(self, nodes: [Node]) -> Int? {
+  nodes.find_where(node => node >= @name_of.size)
+}
+
+fn Plan.list_to_redo(self, changed: [Node]) -> List<Node> {
+  proved require every node in changed { node < @name_of.size }
+  claim is_in_working_order(result, @heights) and @has_needs_first(result)
+  claim every name in result { @is_name(name) }
+  claim if @is_sound() {
+    every name: Int {
+      has_node(result, name) == (@is_name(name) and @is_affected(name, changed))
+    }
+  }
+
+  starts = changed.map(node => @name_of[node])
+  names = affected.groups_reaching(starts, @source_rows, @name_of)
+  listed = in_working_order(names, @heights)
+  proof if @is_sound() { affected_are_found(self, changed, starts, names) }
+  proof needs_come_first(self, listed)
+  listed
 }
 
 // The names of the nodes' groups, leaving out those that aren't in the list.
@@ -406,6 +430,8 @@ fn in_working_order(names: [Node], found: [Height]) -> List<Node> {
   claim is_in_working_order(result, found)
   claim every name: Int { has_node(result, name) == has_node(names, name) }
 
+  // A key has the level in its high half and the name in its low one. Plain numbers sort much
+  // faster than pairs do, and each level is loaded once, and not for every comparison.
   var keys = names.map(name => u64(found[name].level) * 0x1_0000_0000 + u64(name))
   spec unsorted = keys
   numbers.sort_u64s(edit keys)
