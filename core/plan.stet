@@ -1,11 +1,12 @@
 // The order to work through a graph's groups in, and what to redo after a change.
 import parallel
 import sorted/numbers
-import ./affected { Found }
+import ./affected
 import ./between { GroupLinks }
 import ./crossings { Crossings }
 import ./digraph { Graph, Link, Node }
 import ./fit { groups_fit }
+import ./group_set { GroupSet, are_distinct }
 import ./groupings { Grouping }
 import ./groups { Groups }
 import ./link_sort
@@ -304,7 +305,7 @@ pub fn Plan.redo_slow_last(self, changed: [Node], slow: [Node]) -> List<Node>
   }
 
   claim if succeeds and slow.is_empty() { is_in_working_order(result, @heights) }
-  claim if succeeds { affected.are_distinct(result) }
+  claim if succeeds { are_distinct(result) }
   claim if succeeds and @is_sound() { @has_needs_first(result) }
   claim if succeeds and @is_sound() {
     every name: Int {
@@ -377,8 +378,8 @@ fn Plan.listed_groups_of(self, nodes: [Node], listed: [Node]) -> List<Node> {
       == (has_node(listed, name) and any node in nodes { is_named(@name_of, node, name) })
   }
 
-  found = Found.of(listed, @name_of.size)
-  nodes.map(node => @name_of[node]).filter(name => found.has(name))
+  in_list = GroupSet.of(listed, @name_of.size)
+  nodes.map(node => @name_of[node]).filter(name => in_list.has(name))
 }
 
 // Returns the groups in the list that aren't waiting, and then those that are.
@@ -392,7 +393,7 @@ fn Plan.split_off(self, listed: [Node], waiting: [Node]) -> (List<Node>, List<No
       and has_node(result.1, name) == (has_node(listed, name) and has_node(waiting, name))
   }
 
-  found = Found.of(waiting, @name_of.size)
+  moving = GroupSet.of(waiting, @name_of.size)
   var early = List<Node>(), late = List<Node>()
   for k, name in listed {
     // Each part has its share of the groups so far, in the list's order.
@@ -404,7 +405,7 @@ fn Plan.split_off(self, listed: [Node], waiting: [Node]) -> (List<Node>, List<No
 
     prove every other in early { has_node(early, other) and has_node(listed[..k], other) }
     prove every other in late { has_node(late, other) and has_node(listed[..k], other) }
-    if found.has(name) { late.push(name) } else { early.push(name) }
+    if moving.has(name) { late.push(name) } else { early.push(name) }
   }
 
   (early, late)
@@ -426,7 +427,7 @@ spec fn Plan.has_late_last(self, names: [Node], changed: [Node], slow: [Node]) -
 }
 
 fn in_working_order(names: [Node], found: [Height]) -> List<Node> {
-  proved require affected.are_distinct(names) and every name in names { name < found.size }
+  proved require are_distinct(names) and every name in names { name < found.size }
   claim is_in_working_order(result, found)
   claim every name: Int { has_node(result, name) == has_node(names, name) }
 

@@ -192,7 +192,7 @@ proof fn keys_are_in_order(
   keys: [u64],
   listed: [Node],
 ) {
-  require affected.are_distinct(names) and unsorted.size == names.size and listed.size == keys.size
+  require are_distinct(names) and unsorted.size == names.size and listed.size == keys.size
   require every k, name in names { unsorted[k] == level_in(found, name) * 0x1_0000_0000 + name }
   require is_permutation(keys, unsorted) and every i in 1..keys.size { keys[i - 1] <= keys[i] }
   require every k, key in keys { listed[k] == key % 0x1_0000_0000 }
@@ -332,7 +332,7 @@ proof fn none_is_traced(names: [Node], starts: [Node], source_rows: GroupLinks) 
 proof fn parts_are_distinct(early: [Node], late: [Node], found: [Height]) {
   require is_in_working_order(early, found) and is_in_working_order(late, found)
   require every name: Int { not (has_node(early, name) and has_node(late, name)) }
-  claim affected.are_distinct(early + late)
+  claim are_distinct(early + late)
   claim every name: Int {
     has_node(early + late, name) == (has_node(early, name) or has_node(late, name))
   }
