@@ -94,6 +94,9 @@ fn row_starts<S: Start + Plain>(links: [Link], side: Side, row_count: Size) -> L
     end = links.partition_point(link => key_of(link, side) < first_row + ends.size)
     prove is_start(links, side, first_row, start)
     prove is_start(links, side, first_row + ends.size, end)
+
+    // No earlier pass has written to this chunk.
+    prove every k in 0..ends.size { ends[k].to_int() == 0 }
     find_ends(links[start..end], side, start, first_row, edit ends)
     prove every k, found in ends { is_start(links, side, first_row + k + 1, found.to_int()) }
   })
