@@ -1,5 +1,6 @@
-// Everything that the README says of an answer, in the spec's own words. This file has no
-// "pub module" line, so users can't import it.
+// What the README says of a graph's `Groups`, in the spec's own words. Plans aren't covered here,
+// but by test/support/plain_plan.stet and tests/model.tests. This file has no "pub module" line, so
+// users can't import it.
 //
 // The laws are about plain links, so they cover building the graph too. Together they allow only
 // one answer, apart from the choice among cycles that are equally short.

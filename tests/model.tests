@@ -51,8 +51,8 @@ fn expect_needs_first(reaches: [List<Bool>], order: [Node]) {
   for k, name in order { expect not order[k + 1..].any(later => reaches[name][later]) }
 }
 
-// The ticket's list has just the slow groups at its end. It's the answer unless it would put a
-// group before one that it needs, and then no more groups move than have to.
+// Just the slow groups move to the end, unless that would put a group before one that it needs.
+// Then no more groups move than have to.
 fn expect_slow_last(reaches: [List<Bool>], plan: Plan, changed: [Node], slow: [Node]) {
   (usual, listed) = (plan.redo(changed), plan.redo_slow_last(changed, slow))
   expect listed.sorted() == usual.sorted()

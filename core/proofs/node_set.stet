@@ -408,13 +408,6 @@ proof fn ranks_add_up(first: [u64], second: [u64], whole: [u64], end: Int) {
   }
 }
 
-pub proof fn member_is_counted(words: [u64], node: Int) {
-  require is_in(words, node)
-  claim count_of(words) > 0
-
-  rank_of_word(words, words.size)
-}
-
 pub proof fn rank_is_within_count(words: [u64], node: Int) {
   require 0 <= node <= 64 * words.size
   claim 0 <= rank(words, node) and rank(words, node) + Int(is_in(words, node)) <= count_of(words)

@@ -1,4 +1,4 @@
-// A plain version of a plan, in the ticket's own words. It takes the groups as given, since
+// A plain version of a plan, in the README's own words. It takes the groups as given, since
 // plain.stet checks those, and works the rest out from the list of links.
 import knots { Groups, Link, Node, Plan }
 import random
