@@ -1,5 +1,5 @@
-// The rule that a plan is only made from groups that fit its graph, since they may have been found
-// in another. `check_nodes` and `check_links` enforce it, and nothing else refuses a plan's groups.
+// Whether a plan's groups fit its graph, since they may have been found in another. `Plan.of`
+// refuses them if their nodes or their links differ, and nothing else does.
 import ./batches
 import ./between { GroupLinks }
 import ./digraph { Graph, Node }
@@ -29,46 +29,32 @@ pub spec fn groups_fit(groups: Groups, graph: Graph) -> Bool {
   }
 }
 
-// Panics unless the groups have the graph's number of nodes.
-pub fn check_nodes(groups: Groups, graph: Graph) {
-  claim groups.partition.name_of.size == graph.forward.row_count()
+pub fn refuse_groups() -> never { panic("these groups don't fit the graph") }
 
-  if groups.partition.name_of.size != graph.node_count() { refuse_groups() }
+pub fn has_same_nodes(groups: Groups, graph: Graph) -> Bool {
+  groups.partition.name_of.size == graph.node_count()
 }
 
-// Panics unless the groups' targets are the graph's own links between them. `source_rows` has the
-// true ones, turned round.
-pub fn check_links(groups: Groups, graph: Graph, source_rows: GroupLinks) {
-  proved require groups.partition.name_of.size == graph.forward.row_count()
-    and source_rows.holds(Grouping.of(graph.backward, groups.partition), groups.partition.names)
-  claim groups_fit(groups, graph)
-  claim groups.links.lists(Grouping.of(graph.forward, groups.partition), groups.partition.names)
-
-  if not are_true_targets(groups.links, source_rows, graph, groups.partition) { refuse_groups() }
-  proof lists_fit(groups, graph)
-}
-
-fn refuse_groups() -> never { panic("these groups don't fit the graph") }
-
+// Whether the groups' targets are the graph's own links between them. `source_rows` has the true
+// ones, turned round.
+//
 // Finding them again costs as much as finding `source_rows` did, even if there are very few.
 // Ticking them off costs nothing for the graph's other links, but misses the cache for each of
 // these.
-fn are_true_targets(
-  target_rows: GroupLinks,
-  source_rows: GroupLinks,
-  graph: Graph,
-  partition: Partition,
-) -> Bool {
-  proved require partition.name_of.size == graph.forward.row_count()
-    and source_rows.holds(Grouping.of(graph.backward, partition), partition.names)
-  claim result == target_rows.lists(Grouping.of(graph.forward, partition), partition.names)
+pub fn has_same_links(groups: Groups, graph: Graph, source_rows: GroupLinks) -> Bool {
+  spec names = groups.partition.names
 
+  proved require has_same_nodes(groups, graph)
+    and source_rows.holds(Grouping.of(graph.backward, groups.partition), names)
+  claim result == groups.links.lists(Grouping.of(graph.forward, groups.partition), names)
+
+  partition = groups.partition
   if source_rows.count <= graph.node_count() + graph.link_count() / tick_cost {
     proof sources_are_turned(graph.forward, graph.backward, partition, source_rows)
-    return are_ticked_off(target_rows, source_rows, partition, proof_only(graph.forward))
+    return are_ticked_off(groups.links, source_rows, partition, proof_only(graph.forward))
   }
 
-  are_found_again(target_rows, graph, partition)
+  are_found_again(groups.links, graph, partition)
 }
 
 // Goes through the targets in order, so each has to be the next in the rows of its sources.

@@ -102,23 +102,25 @@ pub fn Plan.of(graph: Graph, groups: Groups) -> Plan {
   claim identical(result.graph, graph) and result.name_of == groups.partition.name_of
   claim if groups.is_answer_for(graph) { result.is_sound() }
 
-  fit.check_nodes(groups, graph)
+  if not fit.has_same_nodes(groups, graph) { fit.refuse_groups() }
+
   partition = groups.partition
   source_rows = GroupLinks.of(graph.backward, graph.forward, partition)
 
   // Proposing the levels takes one thread, so the others have jobs to do meanwhile.
-  (found, (_, crossed)) = parallel.both_complete(
+  (proposed, (do_fit, crossed)) = parallel.both_complete(
     () => plan_levels.heights_of(partition, groups.links, source_rows),
     () => parallel.both_complete(
-      () => fit.check_links(groups, graph, source_rows),
+      () => fit.has_same_links(groups, graph, source_rows),
       () => Crossings.of(graph, partition),
     ),
-  ) catch _ {
-    // The check has run to its end too, and so the caller isn't at fault.
-    panic("the levels that were proposed are wrong, though the groups fit")
-  }
+  )
+  if not do_fit { fit.refuse_groups() }
 
+  // Groups that fit have no cycle among them, so from here on the caller isn't at fault.
+  found = proposed else panic("the proposed levels are wrong, though the groups fit")
   levels = sort_by_level(partition, found)
+  proof fit.lists_fit(groups, graph)
   proof sources_are_right(graph, partition, source_rows)
   proof heights_are_right(graph, partition, groups.links, found)
   Plan {

@@ -29,38 +29,42 @@ pub spec fn level_in(heights: [Height], name: Int) -> Int {
   if heights.get(name) is some(height) { Int(height.level) } else { 0 }
 }
 
-// The proposed levels aren't right. Either the targets and the sources disagree, because the groups
-// don't fit the graph, or `propose_levels` has a bug. Only fit.stet can tell which.
-pub data WrongLevels {}
+// The search or the check has stopped early, since the proposed levels can't be right.
+data WrongLevels {}
 
-// Returns a height for each node, which only means anything if it's a name. Succeeding doesn't show
-// that the groups fit.
+// Returns a height for each node, which only means anything if it's a name.
+//
+// It's none if the proposed levels are wrong. Then either the targets and the sources disagree,
+// because the groups don't fit the graph, or `propose_levels` has a bug. Only fit.stet can tell
+// which, and groups that don't fit may get heights too.
 pub fn heights_of(
   partition: Partition,
   target_rows: GroupLinks,
   source_rows: GroupLinks,
-) -> List<Height> fails WrongLevels {
+) -> List<Height>? {
   spec name_of = partition.name_of
 
-  claim if succeeds {
-    result.size == name_of.size and every height in result { height.next < name_of.size }
+  claim if result is some(found) {
+    found.size == name_of.size and every height in found { height.next < name_of.size }
   }
 
-  claim if succeeds {
+  claim if result is some(found) {
     every node, name in name_of {
       if name == node {
-        result[node].is_above(target_rows.listed(node), target => level_in(result, target))
+        found[node].is_above(target_rows.listed(node), target => level_in(found, target))
       }
     }
   }
 
-  levels = propose_levels(partition, target_rows, source_rows)
+  levels = propose_levels(partition, target_rows, source_rows) catch _ { return none }
 
   // With a closure that can fail, `parallel.filled_by` would take twice the memory.
   var heights = List.filled(levels.size, Height { level: 0, next: 0 })
   parallel.each_index(levels.size, node => {
     heights[node] = checked_height(partition, target_rows, levels, u32(node))
-  })
+  }) catch _ {
+    return none
+  }
 
   prove every node, height in heights { levels.get(node) == height.level }
   prove every node, height in heights {

@@ -116,7 +116,7 @@ spec fn lists_in(
   }
 }
 
-proof fn lists_fit(groups: Groups, graph: Graph) {
+pub proof fn lists_fit(groups: Groups, graph: Graph) {
   spec grouping = Grouping.of(graph.forward, groups.partition)
 
   require groups.partition.name_of.size == graph.forward.row_count()
