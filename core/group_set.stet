@@ -55,6 +55,8 @@ pub fn GroupSet.of(names: [Node], node_count: Size) -> GroupSet {
 fn are_many(count: Int, node_count: Size) -> Bool { count > node_count / bits_share }
 
 fn bits_of(names: [Node], node_count: Size) -> NodeSet {
+  proved require every name in names { name < node_count }
+
   var set = NodeSet.empty(node_count)
   node_set.mark_all(edit set.words, names)
   set
