@@ -263,7 +263,6 @@ inline fn add_shortest_cycle(
 
   // Each search takes a whole level at a time, so the first meeting closes a shortest cycle.
   loop {
-    invariant ahead.is_marked_in(sides, behind, knot)
     decreases ahead.work_left(sides) + behind.visits.size - behind.done
 
     spec least = ahead.radius + behind.radius + 1

@@ -94,10 +94,6 @@ fn search_from(graph: Graph, pool: NodeSet, pivot: Node, giant_size: Size) -> (N
     every b: Int {
       if ahead.holds(a) and are_together(graph.forward, a, b) { ahead.holds(b) }
     }
-  } by {
-    if ahead.holds(a) and are_together(graph.forward, a, b) {
-      paths.holds_in_group(graph.forward, a, b, member => ahead.holds(member))
-    }
   }
 
   // A path from a node of the group back to the pivot never leaves what the pivot reaches. This

@@ -247,7 +247,6 @@ simd fn Lane.receive(edit self, sent: [List<List<Node>>], number: Int, edit unse
 
   for k, mail in sent {
     invariant @has_received(old self, sent[..k], number, old unseen, unseen)
-    invariant @frontier.work_left(unseen) == (old @frontier).work_left(old unseen)
 
     @frontier.admit(mail[number], @first, edit unseen)
 

@@ -123,7 +123,6 @@ fn plan_tasks(labels: [Node]) -> (List<Node>, List<Int>) {
     by_label.starts.at(Int(labels[by_label.items[end - 1]]) + 1)
   })
 
-  prove if labels.size > 0 { ends.last() == labels.size }
   var bounds: List<Int> = [0]
   for end in ends {
     invariant every bound in bounds { is_cut(bound, by_label.items, labels) }

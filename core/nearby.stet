@@ -293,8 +293,6 @@ inline fn add_unseen(
   claim seen.words.size == old seen.words.size
 
   for target in targets {
-    invariant seen.words.size == old seen.words.size
-
     if target < first or not living.has(target) { continue }
     if target - first >= size { return false }
     if not seen.has(target - first) {

@@ -398,8 +398,9 @@ fn Plan.split_off(self, listed: [Node], waiting: [Node]) -> (List<Node>, List<No
   moving = GroupSet.of(waiting, @name_of.size)
   var early = List<Node>(), late = List<Node>()
   for k, name in listed {
-    // Each part has its share of the groups so far, in the list's order.
     invariant is_in_working_order(early, @heights) and is_in_working_order(late, @heights)
+
+    // Each part has its share of the groups so far.
     invariant every other: Int {
       has_node(early, other) == (has_node(listed[..k], other) and not has_node(waiting, other))
         and has_node(late, other) == (has_node(listed[..k], other) and has_node(waiting, other))

@@ -62,7 +62,6 @@ inline fn rename_run(partition: Partition, edit nodes: [Node], edit picked: Pick
   for k, at in picked[..count] {
     invariant are_picked(picked[k..count], name_of, old nodes, nodes)
 
-    prove has_node(picked[k..count], at)
     nodes[at] = name_of[nodes[at]]
   }
 }

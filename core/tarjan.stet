@@ -254,7 +254,6 @@ pub simd fn lowest_in_group(links: Rows) -> List<Node> {
   var search = Search { first: 0, ranks: List.filled(links.count(), unseen) }
   for root in 0..links.count() {
     invariant search.is_at_rest() and search.open.is_empty() and search.first == 0
-    invariant every node in 0..root { search.is_closed(node) }
     invariant every node, name in names {
       if search.is_closed(node) { is_name_of(links, node, name) }
     }

@@ -369,7 +369,4 @@ proof fn meeting_is_a_cycle(
   }
 
   prove every k, from in cycle { links.leads(from, cycle.get(k + 1) else cycle[0]) }
-
-  prove has_node(knot.members, knot.name)
-  unfold is_example(links, knot.name, cycle)
 }

@@ -152,6 +152,8 @@ pub proof fn next_rank(words: [u64], node: Int) {
 
   rank_of_node(words, node)
   next_rank_in(words[node / 64], node % 64)
+
+  // Unless the node ends its word, the next is in the same one.
   if node % 64 < 63 { rank_of_node(words, node + 1) }
 }
 

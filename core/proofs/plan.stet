@@ -198,16 +198,6 @@ proof fn keys_are_in_order(
   require every k, key in keys { listed[k] == key % 0x1_0000_0000 }
   claim is_in_working_order(listed, found)
   claim every name: Int { has_node(listed, name) == has_node(names, name) }
-
-  prove every j in 0..keys.size {
-    every i in 0..j { keys[i] < keys[j] }
-  }
-
-  prove every k, key in keys {
-    unsorted.has(key)
-      and has_node(names, listed[k])
-      and key == level_in(found, listed[k]) * 0x1_0000_0000 + listed[k]
-  }
 }
 
 // `starts` has the changed nodes' names, and `names` is what the search found from those.
@@ -349,8 +339,6 @@ proof fn reaches_join(graph: Graph) {
     // Each walk is a path, and paths join.
     groups.walk_is_path(graph, a, b)
     groups.walk_is_path(graph, b, c)
-    groups.walk_is_path(graph, a, c)
-    paths.paths_join(graph.forward)
   }
 }
 

@@ -308,11 +308,6 @@ proof fn entry_is_low_bytes(layout: Layout, bytes: [u8], at: Int) {
   word = bytes.load_le64(at)
   low = word & u64((1 << (8 * layout.entry_size)) - 1)
   prove word_of(bytes[at..at + layout.entry_size]) == low
-  spare_bits_are_ignored(layout, word)
-}
-
-proof fn spare_bits_are_ignored(layout: Layout, word: u64) {
-  claim layout.entry_in(word) == layout.entry_in(word & u64((1 << (8 * layout.entry_size)) - 1))
 }
 
 proof fn pieces_are_untouched(
@@ -738,10 +733,6 @@ proof fn given_can_be_taken(
   require 0 <= count <= links.size
     and start.can_take(entries_from(links, side, first_key), limit, 0)
   claim start.can_take(entries_from(links[..count], side, first_key), limit, 0)
-
-  (first, rest) =
-    (entries_from(links[..count], side, first_key), entries_from(links[count..], side, first_key))
-  taking_splits(start, first, rest, limit, 0)
 }
 
 proof fn bytes_can_be_taken(
