@@ -398,6 +398,7 @@ fn Plan.split_off(self, listed: [Node], waiting: [Node]) -> (List<Node>, List<No
   moving = GroupSet.of(waiting, @name_of.size)
   var early = List<Node>(), late = List<Node>()
   for k, name in listed {
+    // Each part keeps the list's order.
     invariant is_in_working_order(early, @heights) and is_in_working_order(late, @heights)
 
     // Each part has its share of the groups so far.
