@@ -214,7 +214,7 @@ The code is in core/, and its longer proofs are in core/proofs/.
 
 The links between groups are written a batch of groups at a time (row_writer.stet). Each batch is given enough room (row_room.stet), copies its members' links (link_runs.stet), replaces their ends with names (renaming.stet) and sorts them. Then the batches are joined into one table (row_layout.stet).
 
-`Plan.of` (plan.stet) lists each group's sources as step 6 lists its targets. One thread then proposes the levels from the bottom up, and all of them check those (plan_levels.stet). Meanwhile the others check that the groups fit (fit.stet), and find the lowest link behind each step into or out of a group of several nodes (crossings.stet). `redo` searches back along the sources (affected.stet), and `redo_slow_last` searches again from the slow groups in that list, to find all that move.
+`Plan.of` (plan.stet) lists each group's sources as step 6 lists its targets. One thread then proposes the levels from the bottom up (plan_levels.stet). Meanwhile the others check that the groups fit (fit.stet), and find the lowest link behind each step into or out of a group of several nodes (crossings.stet). If the groups fit, all of the threads check the levels. `redo` searches back along the sources (affected.stet), and `redo_slow_last` searches again from the slow groups in that list, to find all that move.
 
 There are no locks or atomics. A thread writes only its own part of a list, and how work is cut up doesn't depend on the number of threads.
 

@@ -108,17 +108,13 @@ pub fn Plan.of(graph: Graph, groups: Groups) -> Plan {
   source_rows = GroupLinks.of(graph.backward, graph.forward, partition)
 
   // Proposing the levels takes one thread, so the others have jobs to do meanwhile.
-  (proposed, (do_fit, crossed)) = parallel.both_complete(
-    () => plan_levels.heights_of(partition, groups.links, source_rows),
-    () => parallel.both_complete(
-      () => fit.has_same_links(groups, graph, source_rows),
-      () => Crossings.of(graph, partition),
-    ),
+  (if_fit, crossed) = parallel.both_complete(
+    () => heights_if_fit(groups, graph, source_rows),
+    () => Crossings.of(graph, partition),
   )
-  if not do_fit { fit.refuse_groups() }
 
-  // Groups that fit have no cycle among them, so from here on the caller isn't at fault.
-  found = proposed else panic("the proposed levels are wrong, though the groups fit")
+  // A panic in one of those jobs would leave the caller's line out of its trace.
+  found = if_fit else fit.refuse_groups()
   levels = sort_by_level(partition, found)
   proof fit.lists_fit(groups, graph)
   proof sources_are_right(graph, partition, source_rows)
@@ -131,6 +127,16 @@ pub fn Plan.of(graph: Graph, groups: Groups) -> Plan {
     crossings: crossed,
     graph: proof_only(graph),
   }
+}
+
+// Returns none if the groups' links don't fit the graph.
+inline fn heights_if_fit(groups: Groups, graph: Graph, source_rows: GroupLinks) -> List<Height>? {
+  (levels, do_fit) = parallel.both_complete(
+    () => plan_levels.propose_levels(groups.partition, groups.links, source_rows),
+    () => fit.has_same_links(groups, graph, source_rows),
+  )
+  if not do_fit { return none }
+  plan_levels.checked_heights(groups.partition, groups.links, levels)
 }
 
 // Returns a row for each level, which has its groups' names.

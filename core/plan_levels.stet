@@ -29,52 +29,24 @@ pub spec fn level_in(heights: [Height], name: Int) -> Int {
   if heights.get(name) is some(height) { Int(height.level) } else { 0 }
 }
 
-// The search or the check has stopped early, since the proposed levels can't be right.
-data WrongLevels {}
-
-// Returns a height for each node, which only means anything if it's a name.
-//
-// It's none if the proposed levels are wrong. Then either the targets and the sources disagree,
-// because the groups don't fit the graph, or `propose_levels` has a bug. Only fit.stet can tell
-// which, and groups that don't fit may get heights too.
-pub fn heights_of(
+// Returns a height for each node, which only means anything if it's a name. Call this once the
+// groups are known to fit, since wrong levels can then only come from a bug in `propose_levels`.
+pub fn checked_heights(
   partition: Partition,
   target_rows: GroupLinks,
-  source_rows: GroupLinks,
-) -> List<Height>? {
+  levels: [u32],
+) -> List<Height> {
   spec name_of = partition.name_of
 
-  claim if result is some(found) {
-    found.size == name_of.size and every height in found { height.next < name_of.size }
-  }
-
-  claim if result is some(found) {
-    every node, name in name_of {
-      if name == node {
-        found[node].is_above(target_rows.listed(node), target => level_in(found, target))
-      }
+  proved require levels.size == name_of.size
+  claim result.size == name_of.size and every height in result { height.next < name_of.size }
+  claim every node, name in name_of {
+    if name == node {
+      result[node].is_above(target_rows.listed(node), target => level_in(result, target))
     }
   }
 
-  levels = propose_levels(partition, target_rows, source_rows) catch _ { return none }
-
-  // With a closure that can fail, `parallel.filled_by` would take twice the memory.
-  var heights = List.filled(levels.size, Height { level: 0, next: 0 })
-  parallel.each_index(levels.size, node => {
-    heights[node] = checked_height(partition, target_rows, levels, u32(node))
-  }) catch _ {
-    return none
-  }
-
-  prove every node, height in heights { levels.get(node) == height.level }
-  prove every node, height in heights {
-    if name_of[node] == node {
-      (every target in target_rows.listed(node) { target < levels.size })
-        and height.is_above(target_rows.listed(node), target => levels.get(target) else 0)
-    }
-  }
-
-  heights
+  parallel.filled_by(levels.size, node => checked_height(partition, target_rows, levels, u32(node)))
 }
 
 inline fn checked_height(
@@ -83,11 +55,8 @@ inline fn checked_height(
   levels: [u32],
   node: Node,
 ) -> Height {
-  claim if succeeds {
-    levels.get(node) == result.level and result.next < levels.size
-  }
-
-  claim if succeeds and partition.name_of[node] == node {
+  claim levels.get(node) == result.level and result.next < levels.size
+  claim if partition.name_of[node] == node {
     (every target in target_rows.listed(node) { target < levels.size })
       and result.is_above(target_rows.listed(node), target => levels.get(target) else 0)
   }
@@ -99,7 +68,7 @@ inline fn checked_height(
   }
 
   height = height_above(own_targets(partition, target_rows, node), levels)
-  if height.level != levels[node] { fail WrongLevels {} }
+  if height.level != levels[node] { panic("a proposed level is wrong, though the groups fit") }
   height
 }
 
@@ -125,12 +94,15 @@ inline fn height_above(targets: [Node], levels: [u32]) -> Height {
 
 // Kahn's algorithm, a level at a time. A group's entry in the table counts the targets that it's
 // waiting for, and is its level once it has been reached.
-fn propose_levels(
+//
+// This runs before the groups are known to fit. If they don't, the targets and the sources
+// disagree, so it may stop early, and its levels mean nothing.
+pub fn propose_levels(
   partition: Partition,
   target_rows: GroupLinks,
   source_rows: GroupLinks,
 ) -> List<u32> {
-  claim if succeeds { result.size == partition.name_of.size }
+  claim result.size == partition.name_of.size
 
   node_count = partition.name_of.size
   var table =
@@ -144,7 +116,8 @@ fn propose_levels(
       end = min(done + run_size, level_end)
       for name in queue[done..end] { table[name] = level }
       source_rows.copy_rows(queue[done..end], edit sources)
-      queued += release(sources, edit table, edit queue[queued..])
+      released = release(sources, edit table, edit queue[queued..]) else return table
+      queued += released
       done = end
     }
 
@@ -157,15 +130,14 @@ fn propose_levels(
 // Takes one from each source's count, and lists in `ready` those that reach 0. Returns how many
 // that is. It lists them with no branch, and so needs room for one more.
 //
-// It stops early at a source that the targets didn't count, since it would otherwise go out of
-// range.
-fn release(sources: [Node], edit waiting: [u32], edit ready: [Node]) -> Size {
+// It's none if there's a source that the targets didn't count.
+fn release(sources: [Node], edit waiting: [u32], edit ready: [Node]) -> Size? {
   for source in sources.first_items(lookahead) { waiting.prefetch(source) }
 
   var count: Size = 0
   for k, source in sources {
     if sources.get(k + lookahead) is some(soon) { waiting.prefetch(soon) }
-    if waiting[source] == 0 or count == ready.size { fail WrongLevels {} }
+    if waiting[source] == 0 or count == ready.size { return none }
     waiting[source] -= 1
     ready[count] = source
     count += Int(waiting[source] == 0)

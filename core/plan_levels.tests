@@ -1,15 +1,19 @@
 import ../test/support/drawing { graph_of }
+import ../test/support/panics { panic_message }
 import ./groups { Groups }
 
-// The levels for the groups of one graph, with the sources from another.
-fn levels_for(before: [(Node, Node)], now: [(Node, Node)]) -> List<u32>? {
-  (groups, graph) = (Groups.of(graph_of(3, before)), graph_of(3, now))
-  source_rows = GroupLinks.of(graph.backward, graph.forward, groups.partition)
-  (try heights_of(groups.partition, groups.links, source_rows)).map(height => height.level)
+test "a slip in the proposed levels causes a panic, which doesn't blame the caller" {
+  groups = Groups.of(graph_of(3, [(2, 1), (1, 0)]))
+  heights = checked_heights(groups.partition, groups.links, [0, 1, 2])
+  expect heights.map(height => height.level) == [0, 1, 2]
+  expect panic_message(() => {
+    _ = checked_heights(groups.partition, groups.links, [0, 1, 1])
+  }) == "a proposed level is wrong, though the groups fit"
 }
 
-test "there are no levels, and no panic, if the targets and the sources disagree" {
-  expect levels_for([(2, 1), (1, 0)], [(2, 1), (1, 0)]) == [0, 1, 2]
-  expect levels_for([(2, 1), (1, 0)], [(1, 0)]) is none
-  expect levels_for([(1, 0)], [(1, 0), (2, 0)]) is none
+test "proposing the levels doesn't panic if the targets and the sources disagree" {
+  groups = Groups.of(graph_of(3, [(1, 0)]))
+  graph = graph_of(3, each(List<(Node, Node)>(), [(1, 0), (2, 0)], [(0, 1)]))
+  source_rows = GroupLinks.of(graph.backward, graph.forward, groups.partition)
+  expect propose_levels(groups.partition, groups.links, source_rows).size == 3
 }
